@@ -1,0 +1,42 @@
+const ada = Person { id: "E-1", name: "Ada", email: "ada@x.org" }
+const bo = Person { id: "E-2", name: "Bo", manager: 0 }
+const cy = Person { name: "Cy", email: "cy@x.org", manager: 1 }
+
+fn three() -> Directory {
+  Directory.restore([ada, bo, cy]) else panic("they break no rule")
+}
+
+test "a person is found by either key, and nobody by a blank" {
+  expect three().find(:id, "e-2") == 1
+  expect three().find(:email, "cy@x.org") == 2
+  expect three().find(:email, "e-2") is none
+  expect three().find(:id, "") is none
+}
+
+test "an ID or an email that someone else has is a conflict, whatever its case" {
+  expect three().conflict(3, Person { id: "e-1" }) == :taken(:id, 0)
+  expect three().conflict(1, Person { ..bo, email: "cy@x.org" }) == :taken(:email, 2)
+  expect three().conflict(0, ada) is none
+}
+
+test "a manager has to exist, and can't be the person or someone under them" {
+  expect three().conflict(1, Person { ..bo, manager: 3 }) == :no_such_manager
+  expect three().conflict(1, Person { ..bo, manager: 1 }) == :manager_loop
+  expect three().conflict(0, Person { ..ada, manager: 2 }) == :manager_loop
+  expect three().conflict(2, Person { ..cy, manager: 0 }) is none
+}
+
+test "an email that's given up is free for someone else" {
+  var directory = three()
+  expect directory.try_put(0, Person { ..ada, email: "boss@x.org" })
+  expect directory.try_put(1, Person { ..bo, email: "ada@x.org" })
+  expect directory.find(:email, "ada@x.org") == 1
+}
+
+test "saved people are restored only if they keep the rules" {
+  later_manager = [Person { ..bo, manager: 1 }, ada]
+  expect Directory.restore(later_manager) is some(restored) and restored.people == later_manager
+  expect Directory.restore([ada, ada]) is none
+  expect Directory.restore([cy]) is none
+  expect Directory.restore([Person { ..ada, manager: 1 }, bo]) is none
+}
