@@ -1,14 +1,21 @@
 // The staff directory. Every change goes through `put`, and has to keep the type's claims.
 import ./person { Key, Person, Place }
+import ./ranks { Ranks }
 
 // Why a person can't be put in the directory.
 pub type Conflict = taken(key: Key, holder: Place) | no_such_manager | manager_loop
 
-pub type Directory { pub readonly people: List<Person>, places: Map<(Key, Text), Place> }
+pub type Directory {
+  pub readonly people: List<Person>,
+  places: Map<(Key, Text), Place>,
+  ranks: ProofOnly<Ranks>,
+}
   // Nobody points to a manager who doesn't exist.
   claim every person in @people {
     if person.manager is some(manager) { manager < @people.size }
   }
+  // Nobody is their own manager, at any distance.
+  claim @ranks.fit(@people)
   // Each ID and email leads to the one person who has it.
   claim every place in 0..@people.size {
     every key: Key {
@@ -19,7 +26,9 @@ pub type Directory { pub readonly people: List<Person>, places: Map<(Key, Text),
     place < @people.size and entry.1 != "" and @people[place].tag(entry.0) == entry.1
   }
 
-pub fn Directory.new() -> Directory { Directory { people: [], places: Map() } }
+pub fn Directory.new() -> Directory {
+  Directory { people: [], places: Map(), ranks: proof_only(Ranks { levels: [] }) }
+}
 
 // Rebuilds a directory from its saved people. It's none if they break one of its rules.
 pub fn Directory.restore(people: [Person]) -> Directory? {
@@ -64,6 +73,7 @@ pub fn Directory.put(edit self, place: Place, take person: Person) {
     other == place or @people[other] == (old @people)[other]
   }
 
+  @ranks = proof_only(@ranks.after_move(@people, place, person.manager))
   if place == @people.size { @people.push(Person {}) }
   retag(edit @places, place, :id, @people[place], person)
   retag(edit @places, place, :email, @people[place], person)
@@ -83,8 +93,19 @@ fn Directory.holder(self, key: Key, place: Place, person: Person) -> Place? {
 }
 
 fn Directory.is_at_or_under(self, start: Place, boss: Place) -> Bool {
+  require start < @people.size
+  claim result == @ranks.leads_to(@people, start, boss)
+
   var place = start
-  while place != boss { place = @people[place].manager else return false }
+  while place != boss {
+    invariant place < @people.size
+    invariant @ranks.leads_to(@people, place, boss) == @ranks.leads_to(@people, start, boss)
+
+    decreases @ranks.levels[place]
+
+    place = @people[place].manager else return false
+  }
+
   true
 }
 

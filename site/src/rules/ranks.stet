@@ -1,0 +1,36 @@
+// Shows that reporting lines never form a loop. Only proofs use it, so none of it runs.
+import ./person { Person, Place }
+
+// A level for each person. If everyone is on a deeper level than their manager, then no chain of
+// managers can come back to where it began.
+pub spec data Ranks { levels: List<Int> }
+
+pub spec fn Ranks.fit(self, people: [Person]) -> Bool {
+  @levels.size == people.size and every place in 0..people.size {
+    @levels[place] >= 0
+      and if people[place].manager is some(manager) {
+        manager < people.size and @levels[manager] < @levels[place]
+      }
+  }
+}
+
+// Whether `place` is `boss`, or is somewhere under them.
+pub spec fn Ranks.leads_to(self, people: [Person], place: Int, boss: Int) -> Bool {
+  require @fit(people) and 0 <= place < people.size
+  decreases @levels[place]
+
+  place == boss or (people[place].manager is some(manager) and @leads_to(people, manager, boss))
+}
+
+// Whoever moves, and all who are under them, sink below the new manager together.
+pub spec fn Ranks.after_move(self, people: [Person], moved: Int, manager: Place?) -> Ranks {
+  require @fit(people)
+  require if manager is some(place) { place < people.size }
+
+  drop = if manager is some(place) { @levels[place] + 1 } else { 0 }
+  if moved == people.size { return Ranks { levels: @levels + [drop] } }
+  Ranks {
+    levels: range_list(0, people.size)
+      .map(place => @levels[place] + (if @leads_to(people, place, moved) { drop } else { 0 })),
+  }
+}
