@@ -1,0 +1,83 @@
+// Splits pasted text into rows and cells, without yet asking what any of them mean.
+import csv
+import unicode
+
+// `number` is the one that a spreadsheet shows beside the row. There's a cell for each column,
+// and there are more if the row was pasted with too many.
+pub data Row { key number: Int, cells: List<Text> }
+
+pub data Sheet { headers: List<Text> = [], rows: List<Row> = [], empty_lines: Size = 0 }
+
+pub fn Row.cell(self, column: Size) -> Str { @cells.get(column) else "" }
+
+pub fn Sheet.header(self, column: Size) -> Text {
+  @headers.get(column) else "Extra cell {column - @headers.size + 1}"
+}
+
+// Reads cells that are separated by tabs, commas, semicolons or bars.
+pub fn Sheet.read(text: Str, has_header: Bool) -> Sheet {
+  lines = split_rows(text)
+  var rows = lines.filter(row => not row.cells.all(cell => is_blank(cell)))
+  empty_lines = lines.size - rows.size
+  if rows.is_empty() { return Sheet {} }
+
+  names: List<Text> = if has_header {
+    rows.remove(0).cells
+  } else {
+    List.filled(usual_width(rows), "")
+  }
+
+  fit_to_width(edit rows, names.size)
+  Sheet { headers: name_columns(names), rows, empty_lines }
+}
+
+// A first line that has an email in it is a person, and not the columns' names.
+pub fn seems_to_have_header(text: Str) -> Bool { not text.trim().cut('\n').0.has('@') }
+
+// Trims a cell, even of invisible marks, and turns each run of spaces or line breaks into a space.
+pub fn tidy(cell: Str) -> Text {
+  words = unicode.words(cell).map(word => unicode.trim_where(word, unicode.is_default_ignorable))
+  words.filter(word => not word.is_empty()).join(" ")
+}
+
+pub fn is_blank(cell: Str) -> Bool { tidy(cell).is_empty() }
+
+fn split_rows(pasted: Str) -> List<Row> {
+  text = pasted.strip_prefix("\u{feff}") else pasted
+  separator = csv.guess_separator(text)
+  leniency = csv.Leniency { quotes: :allow_stray, trim_around_quotes: true }
+  strict = csv.repair(text, separator, leniency)
+
+  var reader = csv.reader_with_blank_lines(strict, separator), rows = List<Row>()
+  while reader.next() {
+    cells = reader.row.map(cell => csv.unescape_formula(cell))
+    rows.push(Row { number: rows.size + 1, cells })
+  }
+
+  rows
+}
+
+fn usual_width(rows: [Row]) -> Size { rows.map(row => row.cells.size).sorted()[rows.size / 2] }
+
+// An extra cell is kept even if it's empty, since it may be the only sign that a stray comma has
+// pushed a row's values along. But when every row has one, that's just how the file was written.
+fn fit_to_width(edit rows: List<Row>, width: Size) {
+  all_trail = rows.size > 1
+    and rows.all(row => row.cells.size > width and row.cells[width..].all(cell => is_blank(cell)))
+
+  for edit row in rows {
+    if all_trail { _ = row.cells.pop() }
+    while row.cells.size < width { row.cells.push("") }
+  }
+}
+
+// Gives each column a name of its own, since its fields are labeled by it.
+fn name_columns(cells: [Text]) -> List<Text> {
+  var names = List<Text>()
+  for column, cell in cells {
+    name = if is_blank(cell) { "Column {column + 1}" } else { tidy(cell) }
+    names.push(if names.has(name) { "{name} (column {column + 1})" } else { name })
+  }
+
+  names
+}
