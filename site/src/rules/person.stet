@@ -18,6 +18,8 @@ pub table Key | field: Field {
   email       | :email
 }
 
+pub Key is Json
+
 // A person's position in the directory. An import never removes anyone, so it doesn't change.
 pub type Place = Size
 
