@@ -69,7 +69,8 @@ fn Settings.release(edit self, role: Role) {
 // Some sheets have a full name, and beside it a last name to sort by.
 fn Settings.repeats_last_name(self, sheet: Sheet) -> Bool {
   [name, last] = @columns(:name) else return false
-  sheet.rows.count(row => row.cell(name).contains(row.cell(last).trim())) * 2 > sheet.rows.size
+  filled = sheet.rows.filter(row => not row.cell(last).is_blank())
+  filled.count(row => row.cell(name).contains(row.cell(last).trim())) * 2 > filled.size
 }
 
 fn letters_of(header: Str) -> Text {

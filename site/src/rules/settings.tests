@@ -16,6 +16,7 @@ test "a sheet with no IDs is matched by email" { expect guessed("Name,Email").ke
 test "a last name is joined to a first name, but not to a full one" {
   expect guessed("Surname,First name\nByron,Ada").columns(:name) == [1, 0]
   expect guessed("Surname,Name\nByron,Ada Byron").columns(:name) == [1]
+  expect guessed("Surname,First name\n,Ada").columns(:name) == [1, 0]
 }
 
 test "a role moves to the column that it's given to" {

@@ -1,0 +1,153 @@
+// Turns rows of cells into what they ask of the directory. This finds every problem that shows in
+// the sheet alone.
+import email { Email }
+import ./dates
+import ./person { Field, Person }
+import ./problem { Problem }
+import ./settings { Blanks, Settings }
+import ./sheet { Row, Sheet, tidy }
+
+// What a row says of each field. None leaves the field alone, and an empty text erases it.
+pub data Values {
+  id: Text? = none,
+  name: Text? = none,
+  email: Text? = none,
+  title: Text? = none,
+  department: Text? = none,
+  location: Text? = none,
+  start_date: Text? = none,
+  manager: Text? = none,
+  // As much of the name as the row has. Half of one will do for a new person, but if blanks are
+  // left alone, it mustn't replace a whole one.
+  name_so_far: Text = "",
+}
+
+// `tag` is the row's matching key, and is empty if it has none that can be used.
+pub data Entry { tag: Text, values: Values, problem: Problem? }
+
+const formula_errors: List<Text> = [
+  "#N/A", "#REF!", "#VALUE!", "#NAME?", "#DIV/0!", "#NUM!", "#NULL!", "#ERROR!",
+]
+
+pub fn read_entries(sheet: Sheet, settings: Settings) -> List<Entry> {
+  claim result.size == sheet.rows.size
+
+  columns = Field.all.map(field => settings.columns(field))
+  var entries = sheet.rows.map(row => read_entry(row, sheet.headers.size, columns, settings))
+  mark_duplicates(edit entries)
+  entries
+}
+
+// Returns the person with these values, except for the manager, who has to be looked up.
+pub fn Values.applied_to(self, person: Person) -> Person {
+  claim if self == Values {} { result == person }
+
+  Person {
+    ..person,
+    id: if @id is some(id) and not id.equals_no_case_ascii(person.id) { id } else { person.id },
+    name: @name else (if person.name == "" { @name_so_far } else { person.name }),
+    email: @email else person.email,
+    title: @title else person.title,
+    department: @department else person.department,
+    location: @location else person.location,
+    start_date: @start_date else person.start_date,
+  }
+}
+
+// An address needs a dot in its domain, since "ann@example" is nearly always cut short.
+pub fn is_email(text: Str) -> Bool {
+  Email.read(text) is some(address) and address.domain.has('.')
+}
+
+// `columns` has the columns of each Field.
+fn read_entry(row: Row, width: Size, columns: [List<Size>], settings: Settings) -> Entry {
+  cells = columns.map(of_field => of_field.map(column => tidy(row.cell(column))))
+  values = read_values(cells, settings)
+  tag = read_tag(cells[Int(settings.key.field)].join(""), settings)
+
+  problem: Problem? = if row.cells.size > width {
+    :extra_cells
+  } else if broken_formula(row, settings) is some(column) {
+    :formula_error(column)
+  } else {
+    values.problem(tag, settings)
+  }
+
+  Entry { tag, values, problem }
+}
+
+fn read_values(cells: [List<Text>], settings: Settings) -> Values {
+  wanted = cells.map(parts => wanted_value(parts, settings.blanks))
+  Values {
+    id: wanted[Int(Field.id)],
+    name: wanted[Int(Field.name)],
+    email: wanted[Int(Field.email)].map(text => text.lower_ascii()),
+    title: wanted[Int(Field.title)],
+    department: wanted[Int(Field.department)],
+    location: wanted[Int(Field.location)],
+    start_date: wanted[Int(Field.start_date)].map(text => standard_date(text, settings)),
+    manager: wanted[Int(Field.manager)],
+    name_so_far: cells[Int(Field.name)].join(" ").trim(),
+  }
+}
+
+// `parts` are the cells that fill one field. There are none if it has no column.
+fn wanted_value(parts: [Text], blanks: Blanks) -> Text? {
+  claim if parts.is_empty() { result is none }
+  claim if blanks == :leave_alone and parts.has("") { result is none }
+
+  if parts.is_empty() or (blanks == :leave_alone and parts.has("")) { return none }
+  parts.filter(part => part != "").join(" ")
+}
+
+fn standard_date(text: Str, settings: Settings) -> Text {
+  if dates.readings(text, settings.date_order) is [day] { "{day}" } else { text }
+}
+
+fn read_tag(cell: Str, settings: Settings) -> Text {
+  is_usable = not formula_errors.has(cell) and (settings.key == :id or is_email(cell))
+  if is_usable { cell.lower_ascii() } else { "" }
+}
+
+fn broken_formula(row: Row, settings: Settings) -> Size? {
+  for column, role in settings.roles {
+    if role != :ignored and formula_errors.has(row.cell(column).trim()) { return column }
+  }
+
+  none
+}
+
+fn Values.problem(self, tag: Str, settings: Settings) -> Problem? {
+  if @email is some(address) and address != "" and not is_email(address) { return :bad_email }
+  if tag == "" { return :missing(settings.key.field) }
+
+  date = try @start_date
+  match dates.readings(date, settings.date_order).size {
+    0 if date != "" => :bad_date
+    2 => :ambiguous_date
+    else => none
+  }
+}
+
+// Rows that share a key but disagree are all rejected, since only a person can say which is right.
+// Exact repeats are harmless: once the first is in, the others change nothing.
+fn mark_duplicates(edit entries: [Entry]) {
+  var rows_by_tag = Map<Text, List<Size>>()
+  for row, entry in entries {
+    if entry.tag != "" { rows_by_tag.get_or_insert(entry.tag, []).push(row) }
+  }
+
+  for _, rows in rows_by_tag {
+    first = rows[0]
+    dissenter = rows[1..].first_where(row => not agree(entries[row], entries[first])) else continue
+    for row in rows {
+      rival = if agree(entries[row], entries[first]) { dissenter } else { first }
+      if entries[row].problem is none { entries[row].problem = :duplicate(rival) }
+    }
+  }
+}
+
+fn agree(one: Entry, other: Entry) -> Bool {
+  one.values.id?.lower_ascii() == other.values.id?.lower_ascii()
+    and Values { ..one.values, id: none } == Values { ..other.values, id: none }
+}

@@ -1,0 +1,19 @@
+// The reasons for which a row is rejected. Here a `row` is a position in the sheet's list of rows.
+import ./person { Field, Key, Place }
+
+// Someone whom a manager cell could mean: a person in the directory, or one whom a row would add.
+pub type Candidate = listed(Place) | incoming(row: Size)
+
+pub type Problem =
+  | extra_cells
+  | formula_error(column: Size)
+  | missing(Field)
+  | bad_email
+  | bad_date
+  | ambiguous_date
+  | duplicate(row: Size)
+  | taken(key: Key, holder: Place)
+  | unknown_manager
+  | ambiguous_manager(List<Candidate>)
+  | manager_loop
+  | manager_rejected(row: Size)
