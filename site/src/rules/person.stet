@@ -33,6 +33,8 @@ pub data Person {
   location: Text = "",
   start_date: Text = "",
   manager: Place? = none,
+  // The IDs, names and emails that they used to have, by which a sheet may still refer to them.
+  formerly: List<Text> = [],
 }
 
 pub Person is Json
@@ -42,5 +44,15 @@ pub fn Person.tag(self, key: Key) -> Text {
   match key {
     :id => @id.lower_ascii()
     :email => @email.lower_ascii()
+  }
+}
+
+// The texts by which a manager cell can refer to this person.
+pub fn Person.handles(self) -> List<Text> { [@id, @email, @name].filter(handle => handle != "") }
+
+// Adds to `formerly` each handle that `earlier` had, and this version of the person has lost.
+pub fn Person.remember(edit self, earlier: Person) {
+  for handle in earlier.handles() {
+    if not @handles().has(handle) and not @formerly.has(handle) { @formerly.push(handle) }
   }
 }
