@@ -36,7 +36,7 @@ pub fn Directory.restore(people: [Person]) -> Directory? {
 
   // A manager may be listed after their reports, so everyone goes in without one at first.
   for place, person in people {
-    if not directory.try_put(place, Person { ..person, manager: none }) { return none }
+    if not directory.try_put(place, Person { ..copy person, manager: none }) { return none }
   }
 
   for place, person in people {

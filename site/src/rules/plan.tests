@@ -1,0 +1,58 @@
+import ./helpers { small_firm }
+import ./settings { Blanks }
+
+fn plan_of(text: Str, key: Key = :id, blanks: Blanks = :leave_alone) -> Plan {
+  sheet = Sheet.read(text, true)
+  Plan(small_firm(), sheet, Settings { ..Settings.guess(sheet), key, blanks })
+}
+
+test "rows are sorted into additions, updates, unchanged rows and rejects" {
+  plan = plan_of("ID,Name,Title\n9,Zed,Cook\n2,,Head Chef\n1,Ada Byron,\n8,,Cook")
+  expect plan.outcomes == [:added(4), :updated(1), :unchanged(0), :rejected(:missing(:name))]
+  expect plan.after.people.map(it => it.title) == ["Head", "Head Chef", "Cook", "Porter", "Cook"]
+}
+
+test "a new manager can come after their reports" {
+  plan = plan_of("ID,Name,Manager\n3,,Zed\n9,Zed,Yan\n8,Yan,1")
+  expect plan.outcomes == [:updated(2), :added(5), :added(4)]
+  expect plan.after.people.map(it => it.manager) == [none, 0, 5, 1, 0, 4]
+}
+
+test "a rejected new manager takes everyone under them along" {
+  plan = plan_of("ID,Name,Manager\n3,Sammy,Zed\n9,Zed,Yan\n8,Yan,Nobody")
+  expect plan.outcomes == [
+    :rejected(:manager_rejected(1)), :rejected(:manager_rejected(2)), :rejected(:unknown_manager),
+  ]
+  expect plan.after.people == small_firm().people
+}
+
+test "a manager who's already listed will do, even if their own row is rejected" {
+  expect plan_of("ID,Name,Manager\n9,Zed,2\n2,,Nobody").outcomes
+    == [:added(4), :rejected(:unknown_manager)]
+}
+
+test "the row that would close a loop is rejected, but a boss and a report can trade places" {
+  expect plan_of("ID,Manager\n1,3").outcomes == [:rejected(:manager_loop)]
+  expect plan_of("ID,Manager\n3,4\n4,3").outcomes == [:updated(2), :rejected(:manager_loop)]
+  expect plan_of("ID,Name,Manager\n9,Zed,8\n8,Yan,9").outcomes
+    .all(it => it == :rejected(:manager_loop))
+  expect plan_of("ID,Manager\n2,3\n3,1").outcomes == [:updated(1), :updated(2)]
+}
+
+test "a changed email is an update by ID, and by email is refused as a second copy" {
+  text = "ID,Name,Email\n2,Bo Diaz,diaz@x.org"
+  expect plan_of(text).outcomes == [:updated(1)]
+  expect plan_of(text, key: :email).outcomes == [:rejected(:taken(:id, 1))]
+}
+
+test "a row can take an email that a later row gives up" {
+  expect plan_of("ID,Email\n3,bo@x.org\n2,diaz@x.org").outcomes == [:updated(2), :updated(1)]
+}
+
+test "a blank manager is erased only when asked, and a name never is" {
+  text = "ID,Name,Manager\n2,Bo Diaz,\n3,,2"
+  expect plan_of(text).outcomes == [:unchanged(1), :unchanged(2)]
+  erased = plan_of(text, blanks: :erase)
+  expect erased.outcomes == [:updated(1), :rejected(:missing(:name))]
+  expect erased.after.people[1].manager is none
+}

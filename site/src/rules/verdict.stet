@@ -1,0 +1,59 @@
+// Decides what one row would do to the directory as it stands.
+import ./directory { Directory }
+import ./entry { Entry }
+import ./managers { Managers }
+import ./person { Key, Person, Place }
+import ./problem { Problem }
+
+pub type Verdict = put(place: Place, person: Person) | same(Place) | reject(Problem)
+
+pub fn judge(
+  directory: Directory,
+  managers: Managers,
+  row: Size,
+  entry: Entry,
+  key: Key,
+) -> Verdict {
+  claim if result is :put(place, person) {
+    place <= directory.people.size and directory.conflict(place, person) is none
+  }
+
+  // A row can only change the person who has its key, and only adds someone if nobody has it.
+  claim if result is :put(place, _) {
+    place == (directory.find(key, entry.tag) else directory.people.size)
+  }
+
+  if entry.problem is some(problem) { return :reject(problem) }
+  place = directory.find(key, entry.tag) else directory.people.size
+  current = directory.people.get(place) else Person {}
+  person = revise(current, entry, managers, row) catch problem { return :reject(problem) }
+  if person == current { return :same(place) }
+
+  match directory.conflict(place, person) {
+    none => :put(place, person)
+    some(:taken(taken_key, holder)) => :reject(:taken(taken_key, holder))
+    some(:manager_loop) => :reject(:manager_loop)
+    some(:no_such_manager) => :reject(:unknown_manager)
+  }
+}
+
+fn revise(current: Person, entry: Entry, managers: Managers, row: Size) -> Person {
+  var person = entry.values.applied_to(current)
+  if person.name == "" { fail Problem.missing(:name) }
+  if entry.values.manager is some(handle) {
+    person.manager = if handle == "" { none } else { listed_manager(managers, row) }
+  }
+
+  person.remember(current)
+  person
+}
+
+fn listed_manager(managers: Managers, row: Size) -> Place {
+  match managers.candidates(row) {
+    [:listed(place)] => place
+    [:incoming(_)] if managers.is_in_loop(row) => fail Problem.manager_loop
+    [:incoming(other)] => fail Problem.manager_rejected(other)
+    [] => fail Problem.unknown_manager
+    several => fail Problem.ambiguous_manager(several)
+  }
+}
