@@ -8,27 +8,23 @@ import ./problem { Candidate }
 
 pub type Managers { by_row: List<List<Candidate>> }
 
-// Who answers to each ID, email and name.
-type Index { candidates: Map<Text, List<Candidate>> = Map() }
+// Who answers to each ID, email and name. `tag` is their matching key, which shows when a row and a
+// listed person, or two rows, are the same person.
+type Index { answers: Map<Text, List<Answer>> = Map() }
+type Answer { candidate: Candidate, tag: Text }
 
 pub fn Managers.new(directory: Directory, entries: [Entry], key: Key) -> Managers {
   var current = Index {}, doubtful = Index {}, former = Index {}
   for place, person in directory.people {
-    current.add(person.handles(), :listed(place))
-    former.add(person.formerly, :listed(place))
+    answer = Answer { candidate: :listed(place), tag: person.tag(key) }
+    current.add(person.handles(), answer)
+    former.add(person.formerly, answer)
   }
 
-  var first_rows = Map<Text, Size>()
   for row, entry in entries {
     described = entry.values.applied_to(Person {})
-    if directory.find(key, entry.tag) is some(place) {
-      current.add(described.handles(), :listed(place))
-    } else if entry.tag == "" or shares_a_tag(directory, described) {
-      // This may well be someone who's already listed, so it mustn't make their name ambiguous.
-      doubtful.add(described.handles(), :incoming(row))
-    } else {
-      current.add(described.handles(), :incoming(first_rows.get_or_insert(entry.tag, row)))
-    }
+    edit index = if is_doubtful(directory, described, entry.tag, key) { doubtful } else { current }
+    index.add(described.handles(), Answer { candidate: :incoming(row), tag: copy entry.tag })
   }
 
   by_row = entries.map(entry => {
@@ -61,15 +57,20 @@ fn Managers.climb(self, start: Size) -> Climb {
   Climb { steps: @by_row.size, came_back: false }
 }
 
-fn shares_a_tag(directory: Directory, person: Person) -> Bool {
-  Key.all.any(key => directory.find(key, person.tag(key)) is not none)
+// A row with no key, or with a new key but an ID or email that's taken, may well be someone who's
+// already listed. So it mustn't make their name ambiguous.
+fn is_doubtful(directory: Directory, described: Person, tag: Str, key: Key) -> Bool {
+  if directory.find(key, tag) is not none { return false }
+  tag == "" or Key.all.any(other => directory.find(other, described.tag(other)) is not none)
 }
 
-fn Index.add(edit self, handles: [Text], candidate: Candidate) {
+fn Index.add(edit self, handles: [Text], answer: Answer) {
   for handle in handles {
-    edit known = @candidates.get_or_insert(unicode.name_key(handle), [])
-    if not known.has(candidate) { known.push(candidate) }
+    edit known = @answers.get_or_insert(unicode.name_key(handle), [])
+    if answer.tag == "" or known.all(it => it.tag != answer.tag) { known.push(copy answer) }
   }
 }
 
-fn Index.find(self, handle: Str) -> List<Candidate>? { @candidates.get(handle) }
+fn Index.find(self, handle: Str) -> List<Candidate>? {
+  (try @answers.get(handle)).map(answer => answer.candidate)
+}

@@ -17,8 +17,9 @@ test "a manager can be further down the sheet, however often their row is repeat
   expect managers_of("9,Zed,Yan\n8,Yan,\n8,Yan,").candidates(0) == [:incoming(1)]
 }
 
-test "a manager whom the sheet renames answers to both names" {
-  expect managers_of("9,Zed,{each("Bo Diaz", "Bo Park")}\n2,Bo Park,").candidates(0) == [:listed(1)]
+test "a manager answers to their old name at once, and to a new one when its row is in" {
+  expect managers_of("9,Zed,Bo Diaz\n2,Bo Park,").candidates(0) == [:listed(1)]
+  expect managers_of("9,Zed,Bo Park\n2,Bo Park,").candidates(0) == [:incoming(1)]
 }
 
 test "a shared name has several candidates, even if one is only just arriving" {

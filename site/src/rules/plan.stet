@@ -18,6 +18,7 @@ pub data Plan { after: Directory, outcomes: List<Outcome> }
 pub fn Plan.new(before: Directory, sheet: Sheet, settings: Settings) -> Plan {
   spec asked = read_entries(sheet, settings)
   claim result.outcomes.size == sheet.rows.size
+  claim spares_the_rest(before, result.after, asked, settings.key)
   claim is_settled(result.after, asked, settings.key)
   claim if is_settled(before, asked, settings.key) {
     identical(result.after, before) and changes_nothing(result.outcomes)
@@ -32,6 +33,7 @@ pub fn Plan.new(before: Directory, sheet: Sheet, settings: Settings) -> Plan {
   }
 
   loop {
+    invariant spares_the_rest(before, plan.after, entries, settings.key)
     invariant if is_settled(before, entries, settings.key) {
       identical(plan.after, before) and changes_nothing(plan.outcomes)
     }
@@ -44,6 +46,7 @@ pub fn Plan.new(before: Directory, sheet: Sheet, settings: Settings) -> Plan {
 fn Plan.try_rows(edit self, entries: [Entry], key: Key) -> Bool {
   require @outcomes.size == entries.size
   claim @outcomes.size == entries.size
+  claim spares_the_rest(old @after, @after, entries, key)
   claim result == not is_settled(old @after, entries, key)
   claim if not result { identical(@after, old @after) }
   claim if not result and changes_nothing(old @outcomes) { changes_nothing(@outcomes) }
@@ -53,6 +56,7 @@ fn Plan.try_rows(edit self, entries: [Entry], key: Key) -> Bool {
   var has_changed = false
   for done, row in order {
     invariant @outcomes.size == entries.size
+    invariant spares_the_rest(old @after, @after, entries, key)
     invariant has_changed or identical(@after, old @after)
     invariant has_changed == any earlier in order[..done] {
       judge(old @after, managers, earlier, entries[earlier], key) is :put(..)
@@ -77,6 +81,10 @@ fn try_row(
 ) -> Outcome {
   claim result.is_change() == (judge(old directory, managers, row, entry, key) is :put(..))
   claim if not result.is_change() { identical(directory, old directory) }
+  claim directory.people.size >= old directory.people.size
+  claim every place, person in old directory.people {
+    directory.people[place] == person or person.tag(key) == entry.tag
+  }
 
   match judge(directory, managers, row, entry, key) {
     :reject(problem) => :rejected(problem)
@@ -109,4 +117,16 @@ pub spec fn is_settled(directory: Directory, entries: [Entry], key: Key) -> Bool
 
 pub spec fn changes_nothing(outcomes: [Outcome]) -> Bool {
   every outcome in outcomes { not outcome.is_change() }
+}
+
+// Whether everyone is still there, and only those whose key is in some row have changed.
+pub spec fn spares_the_rest(
+  before: Directory,
+  after: Directory,
+  entries: [Entry],
+  key: Key,
+) -> Bool {
+  after.people.size >= before.people.size and every place, person in before.people {
+    after.people[place] == person or any entry in entries { entry.tag == person.tag(key) }
+  }
 }

@@ -56,3 +56,13 @@ test "a blank manager is erased only when asked, and a name never is" {
   expect erased.outcomes == [:updated(1), :rejected(:missing(:name))]
   expect erased.after.people[1].manager is none
 }
+
+test "a manager whom the sheet renames can be given by either name" {
+  plan = plan_of("ID,Name,Manager\n9,Zed,Bo Park\n8,Yan,Bo Diaz\n2,Bo Park,")
+  expect plan.after.people[4..].map(it => it.manager) == [1, 1]
+}
+
+test "a new manager who was given someone else's ID doesn't hand their reports to that person" {
+  plan = plan_of("ID,Name,Manager\n2,Bo Diaz,1\n2,Yan,1\n9,Zed,Yan")
+  expect plan.outcomes[2] == :rejected(:manager_rejected(1))
+}

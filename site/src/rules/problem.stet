@@ -1,7 +1,8 @@
 // The reasons for which a row is rejected. Here a `row` is a position in the sheet's list of rows.
 import ./person { Field, Key, Place }
 
-// Someone whom a manager cell could mean: a person in the directory, or one whom a row would add.
+// Someone whom a manager cell could mean: a person in the directory, or one whom a row would add or
+// rename.
 pub type Candidate = listed(Place) | incoming(row: Size)
 
 pub type Problem =
