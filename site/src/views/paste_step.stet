@@ -1,0 +1,105 @@
+// The first step, where the spreadsheet comes in.
+import icons { Icon }
+import uploads
+import widgets/toasts
+import ../sample/sample
+import ../state/staff
+import ../state/wizard
+
+action open_file(files: List<File>) {
+  restart if running
+
+  file = files.first() else return
+  if await Files.read_text(file) is some(text) {
+    wizard.start_with(text)
+  } else {
+    toasts.show(
+      "That file isn’t UTF-8 text. Save it as “CSV UTF-8”, or copy its cells and paste them.",
+      kind: :error,
+    )
+  }
+}
+
+pub view PasteStep() {
+  <div class="welcome">
+    <Pitch/>
+    <uploads.DropZone class="panel stack" on.files={open_file(value)}>
+      <div class="row">
+        <h2>"Your spreadsheet"</h2>
+        <uploads.FileButton
+          class="ghost small end"
+          accept=".csv,.tsv,.txt"
+          multiple={false}
+          on.files={open_file(value)}
+        >
+          <Icon name={icons.folder_open}/>"Open a file"
+        </uploads.FileButton>
+        <button class="ghost small" disabled={wizard.text == ""} on.click={wizard.start_with("")}>
+          "Clear"
+        </button>
+      </div>
+      // A spreadsheet copies a picture of the cells too, which the drop zone would take for a file.
+      <textarea
+        aria-label="Spreadsheet rows"
+        placeholder="Copy the cells from Excel or Sheets and paste them here,\nor drop a CSV file."
+        wrap="off"
+        spellcheck="false"
+        value={wizard.text}
+        on.input={wizard.set_text(value)}
+        on.paste={event.stop_propagation()}
+      ></textarea>
+      <Findings/>
+    </uploads.DropZone>
+  </div>
+}
+
+view Pitch() {
+  <div class="pitch">
+    <h1 id="step-title" tabindex="-1">"Every row deserves a " <em>"second chance."</em></h1>
+    <p>
+      "Load a messy staff spreadsheet into your directory of {staff.directory.people.size.with_noun("person", "people")}. "
+      "See each change first, repair the rejects where they stand, and send them through again."
+    </p>
+    <ul>
+      <li><Icon name={icons.equal}/>"Every row is accounted for"</li>
+      <li><Icon name={icons.network}/>"Nobody gets a manager who doesn’t exist"</li>
+      <li><Icon name={icons.repeat}/>"Importing twice changes nothing"</li>
+      <li><Icon name={icons.lock}/>"Nothing leaves this browser"</li>
+    </ul>
+  </div>
+}
+
+view Findings() {
+  sheet = wizard.pasted_sheet
+
+  if wizard.complaint is some(complaint) {
+    <p class="alert danger" role="alert">{complaint}</p>
+  } else if sheet.headers.is_empty() {
+    <div class="row">
+      <span class="muted">"Nothing to hand?"</span>
+      <button class="primary end" on.click={wizard.start_with(sample.messy_sheet())}>
+        <Icon name={icons.sparkles}/>"Try a messy sample"
+      </button>
+    </div>
+  } else {
+    <div class="row">
+      <div>
+        <p class="found" role="status">
+          <strong>{sheet.rows.size.with_noun("row", "rows")}</strong>
+          " in {sheet.headers.size.with_noun("column", "columns")}"
+          if sheet.empty_lines > 0 {
+            ", not counting {sheet.empty_lines.with_noun("empty line", "empty lines")}"
+          }
+        </p>
+        <label>
+          <input
+            type="checkbox"
+            checked={wizard.has_header}
+            on.change={wizard.set_has_header(checked)}
+          />
+          "The first line names the columns"
+        </label>
+      </div>
+    </div>
+  }
+}
