@@ -6,14 +6,15 @@
   --font-size: 15px;
   --font-heading: "Iowan Old Style", Charter, "Bitstream Charter", Cambria, Georgia, serif;
   --font-code: ui-monospace, Menlo, Consolas, monospace;
+  scroll-padding-block: 1rem 7rem;
   --paper: light-dark(#f8f5ef, #171513);
 }
 
 html, body { background: var(--paper) }
 h1 { font-size: 2rem; letter-spacing: -0.015em }
-h2 { font-size: 1.25rem }
+h2 { font: 600 1.25rem var(--font-heading) }
 h1:focus { outline: none }
-p { margin: 0 }
+h1, h2, h3, p { margin: 0 }
 
 .panel {
   padding: 1.25rem;

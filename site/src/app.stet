@@ -1,17 +1,24 @@
 import icons { Icon }
 import site
 import widgets/toasts
+import ./state/wizard
+import ./views/match_step { MatchStep }
 import ./views/paste_step { PasteStep }
+import ./views/steps { StepList }
 
 const config = site.Config { base: "./" }
 
 view Page() {
   <div class="page">
-    <header class="top">
+    <header class="top" id="top">
       <span class="logo"><Icon name={icons.rotate_ccw}/>"Second Chances"</span>
+      <StepList/>
     </header>
     <main>
-      <PasteStep/>
+      match wizard.step {
+        :paste => <PasteStep/>
+        else => <MatchStep/>
+      }
     </main>
     <toasts.ToastList/>
   </div>

@@ -1,45 +1,64 @@
 // The import that's under way. It's saved as it goes, so a reload loses nothing.
 import json { Json }
 import storage
-import ../rules/sheet { Sheet, seems_to_have_header }
+import ../rules/plan { Plan }
+import ../rules/settings { Role, Settings }
+import ./source
+import ./staff
 
-// `has_header` is none until the administrator says, and is guessed meanwhile.
-data Pasted { text: Text = "", has_header: Bool? = none }
-
-Pasted is Json
-
-data Reading { sheet: Sheet = Sheet {}, complaint: Text? = none }
-
-live pasted = storage.slot("pasted", Pasted {})
-
-pub live text = @pasted.value.text
-pub live has_header = @pasted.value.has_header else seems_to_have_header(@text)
-
-live reading = read_pasted(@text, @has_header)
-pub live pasted_sheet = @reading.sheet
-pub live complaint = @reading.complaint
-
-pub fn set_text(new_text: Str) {
-  @pasted.set(Pasted { text: new_text, has_header: @pasted.value.has_header })
+pub table Step | label: Str {
+  paste        | "Paste"
+  columns      | "Match"
+  review       | "Review"
+  done         | "Take away"
 }
 
-pub fn set_has_header(choice: Bool) { @pasted.set(Pasted { text: @text, has_header: choice }) }
+// `settings` were chosen for a sheet with these `headers`, and hold for no other.
+data Progress { step: Step = :paste, headers: List<Text> = [], settings: Settings = Settings {} }
+
+pub Step is Json
+Progress is Json
+
+live progress = storage.slot("progress", Progress {})
+
+pub live settings = if @progress.value.headers == source.sheet.headers {
+  @progress.value.settings
+} else {
+  Settings.guess(source.sheet)
+}
+
+pub live furthest_step: Step = if source.sheet.rows.is_empty() {
+  :paste
+} else if @settings.column(@settings.key.field) is none {
+  :columns
+} else {
+  :review
+}
+
+pub live step = Step.all[min(Int(@progress.value.step), Int(@furthest_step))]
+
+pub live plan = Plan(staff.directory, source.sheet, @settings)
 
 // Forgets the import that's under way, and begins one with this text.
-pub fn start_with(new_text: Str) { @pasted.set(Pasted { text: new_text }) }
+pub fn start_with(text: Str) {
+  @progress.set(Progress {})
+  source.open(text)
+}
 
-fn read_pasted(source: Str, is_headed: Bool) -> Reading {
-  read = Sheet.read(source, is_headed) catch error {
-    advice = match error.kind {
-      :bare_cr => "has a stray line ending in it"
-      :unclosed_quote => "opens a quotation mark that’s never closed"
-      else => "has a quotation mark out of place"
-    }
+pub fn can_go_to(next: Step) -> Bool { Int(next) <= Int(@furthest_step) }
 
-    return Reading {
-      complaint: "Line {error.line} {advice}, so the rows can’t be told apart. Mend it in the box above.",
-    }
-  }
+pub fn go_to(next: Step) {
+  @progress.change(it => it.step = next)
+  Window.focus("step-title")
+  Window.scroll_to("top")
+}
 
-  Reading { sheet: read }
+pub fn choose(chosen: Settings) {
+  @progress.set(Progress { ..@progress.value, headers: source.sheet.headers, settings: chosen })
+}
+
+pub fn assign(column: Size, role: Role) {
+  var chosen = copy @settings
+  chosen.assign(column, role)
+  choose(chosen)
 }

@@ -3,6 +3,7 @@ import icons { Icon }
 import uploads
 import widgets/toasts
 import ../sample/sample
+import ../state/source
 import ../state/staff
 import ../state/wizard
 
@@ -34,7 +35,7 @@ pub view PasteStep() {
         >
           <Icon name={icons.folder_open}/>"Open a file"
         </uploads.FileButton>
-        <button class="ghost small" disabled={wizard.text == ""} on.click={wizard.start_with("")}>
+        <button class="ghost small" disabled={source.text == ""} on.click={wizard.start_with("")}>
           "Clear"
         </button>
       </div>
@@ -44,8 +45,8 @@ pub view PasteStep() {
         placeholder="Copy the cells from Excel or Sheets and paste them here,\nor drop a CSV file."
         wrap="off"
         spellcheck="false"
-        value={wizard.text}
-        on.input={wizard.set_text(value)}
+        value={source.text}
+        on.input={source.set_text(value)}
         on.paste={event.stop_propagation()}
       ></textarea>
       <Findings/>
@@ -70,9 +71,9 @@ view Pitch() {
 }
 
 view Findings() {
-  sheet = wizard.pasted_sheet
+  sheet = source.sheet
 
-  if wizard.complaint is some(complaint) {
+  if source.complaint is some(complaint) {
     <p class="alert danger" role="alert">{complaint}</p>
   } else if sheet.headers.is_empty() {
     <div class="row">
@@ -94,12 +95,19 @@ view Findings() {
         <label>
           <input
             type="checkbox"
-            checked={wizard.has_header}
-            on.change={wizard.set_has_header(checked)}
+            checked={source.has_header}
+            on.change={source.set_has_header(checked)}
           />
           "The first line names the columns"
         </label>
       </div>
+      <button
+        class="primary end"
+        disabled={not wizard.can_go_to(:columns)}
+        on.click={wizard.go_to(:columns)}
+      >
+        "Match columns"<Icon name={icons.arrow_right}/>
+      </button>
     </div>
   }
 }

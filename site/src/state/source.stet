@@ -1,0 +1,45 @@
+// The text that was pasted, and the sheet that it reads as.
+import json { Json }
+import storage
+import ../rules/sheet { Sheet, seems_to_have_header }
+
+// `has_header` is none until the administrator says, and is guessed meanwhile.
+data Pasted { text: Text = "", has_header: Bool? = none }
+
+Pasted is Json
+
+data Reading { sheet: Sheet = Sheet {}, complaint: Text? = none }
+
+live pasted = storage.slot("pasted", Pasted {})
+
+pub live text = @pasted.value.text
+pub live has_header = @pasted.value.has_header else seems_to_have_header(@text)
+
+live reading = read_pasted(@text, @has_header)
+pub live sheet = @reading.sheet
+pub live complaint = @reading.complaint
+
+pub fn set_text(new_text: Str) {
+  @pasted.set(Pasted { text: new_text, has_header: @pasted.value.has_header })
+}
+
+pub fn set_has_header(choice: Bool) { @pasted.set(Pasted { text: @text, has_header: choice }) }
+
+// Takes a different spreadsheet, whose header is guessed afresh.
+pub fn open(new_text: Str) { @pasted.set(Pasted { text: new_text }) }
+
+fn read_pasted(source: Str, is_headed: Bool) -> Reading {
+  read = Sheet.read(source, is_headed) catch error {
+    advice = match error.kind {
+      :bare_cr => "has a stray line ending in it"
+      :unclosed_quote => "opens a quotation mark that’s never closed"
+      else => "has a quotation mark out of place"
+    }
+
+    return Reading {
+      complaint: "Line {error.line} {advice}, so the rows can’t be told apart. Mend it in the box above.",
+    }
+  }
+
+  Reading { sheet: read }
+}
