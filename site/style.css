@@ -17,6 +17,7 @@ h1:focus { outline: none }
 h1, h2, h3, p { margin: 0 }
 
 .panel {
+  --background: var(--card);
   padding: 1.25rem;
   border: 1px solid var(--border);
   border-radius: 0.9rem;
@@ -25,3 +26,9 @@ h1, h2, h3, p { margin: 0 }
 }
 
 .panel.dropping { outline: 2px dashed var(--primary) }
+
+/* Each outcome keeps its colors wherever it's shown. */
+.added { --ink: var(--success); --wash: var(--success-soft) }
+.updated { --ink: light-dark(#1a5bb8, #8fbcff); --wash: light-dark(#e6f0ff, #182a45) }
+.unchanged { --ink: var(--muted-foreground); --wash: var(--secondary) }
+.rejected { --ink: var(--destructive); --wash: var(--destructive-soft) }

@@ -4,6 +4,7 @@ import widgets/toasts
 import ./state/wizard
 import ./views/match_step { MatchStep }
 import ./views/paste_step { PasteStep }
+import ./views/review_step { ReviewStep }
 import ./views/steps { StepList }
 
 const config = site.Config { base: "./" }
@@ -17,7 +18,8 @@ view Page() {
     <main>
       match wizard.step {
         :paste => <PasteStep/>
-        else => <MatchStep/>
+        :columns => <MatchStep/>
+        else => <ReviewStep/>
       }
     </main>
     <toasts.ToastList/>

@@ -7,6 +7,30 @@ pub type Outcome = added(Place) | updated(Place) | unchanged(Place) | rejected(P
 
 pub fn Outcome.is_change(self) -> Bool { self is :added(_) | :updated(_) }
 
+// The person whom the row is about, unless it was rejected.
+pub fn Outcome.place(self) -> Place? {
+  match self {
+    :added(place) | :updated(place) | :unchanged(place) => place
+    :rejected(_) => none
+  }
+}
+
+pub table Pile | one: Str    | many: Str   | heading: Str {
+  added        | "addition"  | "additions" | "New to the directory"
+  updated      | "update"    | "updates"   | "People whose details change"
+  unchanged    | "unchanged" | "unchanged" | "Already up to date"
+  rejected     | "reject"    | "rejects"   | "Waiting for a second chance"
+}
+
+pub fn Outcome.pile(self) -> Pile {
+  match self {
+    :added(_) => :added
+    :updated(_) => :updated
+    :unchanged(_) => :unchanged
+    :rejected(_) => :rejected
+  }
+}
+
 pub data Tally { added: Size, updated: Size, unchanged: Size, rejected: Size }
 
 pub Tally is Json
@@ -20,4 +44,18 @@ pub fn Tally.new(outcomes: [Outcome]) -> Tally {
     unchanged: outcomes.count(outcome => outcome is :unchanged(_)),
     rejected: outcomes.count(outcome => outcome is :rejected(_)),
   }
+}
+
+pub fn Tally.count(self, pile: Pile) -> Size {
+  match pile {
+    :added => @added
+    :updated => @updated
+    :unchanged => @unchanged
+    :rejected => @rejected
+  }
+}
+
+// The pile to look at first.
+pub fn Tally.most_pressing(self) -> Pile {
+  [Pile.rejected, Pile.updated, Pile.added].first_where(pile => @count(pile) > 0) else :unchanged
 }

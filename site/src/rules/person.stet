@@ -56,3 +56,6 @@ pub fn Person.remember(edit self, earlier: Person) {
     if not @handles().has(handle) and not @formerly.has(handle) { @formerly.push(handle) }
   }
 }
+
+// The handle that's least likely to mean anyone else.
+pub fn Person.surest_handle(self) -> Text { @handles().first() else "" }

@@ -1,7 +1,7 @@
 // The import that's under way. It's saved as it goes, so a reload loses nothing.
 import json { Json }
 import storage
-import ../rules/plan { Plan }
+import ../report/preview { Preview }
 import ../rules/settings { Role, Settings }
 import ./source
 import ./staff
@@ -37,7 +37,7 @@ pub live furthest_step: Step = if source.sheet.rows.is_empty() {
 
 pub live step = Step.all[min(Int(@progress.value.step), Int(@furthest_step))]
 
-pub live plan = Plan(staff.directory, source.sheet, @settings)
+pub live preview = Preview(staff.directory, source.sheet, @settings)
 
 // Forgets the import that's under way, and begins one with this text.
 pub fn start_with(text: Str) {

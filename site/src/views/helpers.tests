@@ -1,4 +1,4 @@
-import test_tabs { BrowserTab, open_tab }
+import test_tabs { BrowserTab, css, open_tab }
 
 pub fn match_sample() -> BrowserTab {
   tab = open_tab("/")
@@ -13,3 +13,17 @@ pub fn match_rows(text: Str) -> BrowserTab {
   tab.click("Match columns")
   tab
 }
+
+pub fn review_sample() -> BrowserTab {
+  tab = match_sample()
+  tab.click("Preview")
+  tab
+}
+
+pub fn review_rows(text: Str) -> BrowserTab {
+  tab = match_rows(text)
+  tab.click("Preview")
+  tab
+}
+
+pub fn sum_of(tab: BrowserTab) -> Text { tab.texts(css(".term")).join(", ") }

@@ -1,7 +1,6 @@
 // The second step: what each column is, how rows are matched, and what a blank means.
 import icons { Icon }
 import ../rules/dates { DateOrder }
-import ../rules/outcome { Tally }
 import ../rules/person { Key }
 import ../rules/settings { Blanks, Role, Settings }
 import ../rules/sheet { is_blank, tidy }
@@ -103,6 +102,14 @@ view BlanksChoice() {
       "The directory’s value is cleared."
     </Choice>
   </fieldset>
+
+  erased = wizard.preview.erased_count()
+
+  if erased > 0 {
+    <p class="alert warning">
+      "This will erase {erased.with_noun("value", "values")}. The preview shows each one."
+    </p>
+  }
 }
 
 view DateChoice() {
@@ -127,7 +134,7 @@ view Choice(name: HtmlName, title: Str, is_chosen: Bool, children: view(), on.ch
 view Outlook() {
   <p class="outlook" role="status">
     if wizard.can_go_to(:review) {
-      tally = Tally(wizard.plan.outcomes)
+      tally = wizard.preview.tally()
       "{tally.added} to add, {tally.updated} to update, {tally.unchanged} unchanged, {tally.rejected} rejected"
     } else {
       <span class="danger">

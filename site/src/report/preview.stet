@@ -1,0 +1,85 @@
+// A plan together with what it was made from, which is all that it takes to describe an import.
+import fields
+import unicode
+import ../rules/directory { Directory }
+import ../rules/outcome { Outcome, Pile, Tally }
+import ../rules/person { Field, Place }
+import ../rules/plan { Plan }
+import ../rules/settings { Settings }
+import ../rules/sheet { Sheet }
+import ./listing { Listing }
+
+pub data Preview {
+  before: Directory,
+  sheet: Sheet,
+  settings: Settings,
+  after: Directory,
+  outcomes: List<Outcome>,
+}
+
+pub data Change { key field: Field, was: Text, now: Text }
+
+// A row that goes through. `note` is anything about it that deserves a second look.
+pub data Accepted { row: Size, number: Int, person: Listing, changes: List<Change>, note: Text }
+
+pub Change is fields.Fields
+pub Accepted is fields.Fields
+
+pub fn Preview.new(take before: Directory, take sheet: Sheet, take settings: Settings) -> Preview {
+  Plan { after, outcomes } = Plan(before, sheet, settings)
+  Preview { before, sheet, settings, after, outcomes }
+}
+
+pub fn Preview.tally(self) -> Tally { Tally(@outcomes) }
+
+// The fields that the import changes, for someone who was listed before it.
+pub fn Preview.changes(self, place: Place) -> List<Change> {
+  (was, now) = (Listing(@before, place), Listing(@after, place))
+
+  // A manager who's only renamed is still the same manager.
+  has_moved = @before.people[place].manager != @after.people[place].manager
+  changed = Field.all.filter(field => if field == :manager {
+    has_moved
+  } else {
+    was.cell(field) != now.cell(field)
+  })
+
+  changed.map(field => Change { field, was: was.shown(field), now: now.shown(field) })
+}
+
+pub fn Preview.erased_count(self) -> Int {
+  @outcomes.sum(outcome => if outcome is :updated(place) {
+    @changes(place).count(it => it.now == "")
+  } else {
+    0
+  })
+}
+
+pub fn Preview.accepted(self, pile: Pile) -> List<Accepted> {
+  var namesakes = Map<Text, Int>()
+  for person in @after.people {
+    namesakes.get_or_insert(unicode.name_key(person.name), 0) += 1
+  }
+
+  var first_numbers = Map<Place, Int>(), found = List<Accepted>()
+  for row, outcome in @outcomes {
+    place = outcome.place() else continue
+    number = @sheet.rows[row].number
+    first_number = first_numbers.get_or_insert(place, number)
+    if outcome.pile() != pile { continue }
+
+    person = Listing(@after, place)
+    note: Text = if first_number != number {
+      "Repeats row {first_number}"
+    } else if pile == :added and namesakes[unicode.name_key(person.name)] > 1 {
+      "Shares a name"
+    } else {
+      ""
+    }
+
+    changes = if pile == :updated { @changes(place) } else { List<Change>() }
+    found.push(Accepted { row, number, person, changes, note })
+  }
+
+  found
+}

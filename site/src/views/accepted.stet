@@ -1,0 +1,57 @@
+// The table of additions, of updates or of unchanged rows.
+import icons { Icon }
+import extra/data_table { Column }
+import ../report/preview { Change }
+import ../rules/outcome { Pile }
+import ../state/wizard
+import ./cells { PersonCell, detail_columns, name_column }
+
+fn columns_for(pile: Pile) -> List<Column> {
+  first: List<Column> = [name_column(), data_table.column("number", "Row")]
+  if pile != :updated { return first + detail_columns() }
+  first + [data_table.column("changes", "Changes", cell_class: "wrap", has_data: false)]
+}
+
+pub view AcceptedRows(pile: Pile) {
+  live rows = wizard.preview.accepted(pile)
+  live columns = columns_for(pile)
+  live table = data_table.table(@rows, accepted => "{accepted.row}", @columns)
+
+  <section class="panel stack">
+    <div class="row">
+      <h2>{pile.heading}</h2>
+      <div class="end"><data_table.Search table={@table}/></div>
+    </div>
+    <data_table.Table table={@table} label={pile.heading} empty="There are none in this sheet.">
+      view cell(accepted, field) {
+        match field {
+          "number" => "{accepted.number}"
+          "changes" => <Changes changes={accepted.changes}/>
+          else => <PersonCell person={accepted.person} field={field}>
+            if accepted.note != "" { <span class="badge warning">{accepted.note}</span> }
+          </PersonCell>
+        }
+      }
+    </data_table.Table>
+    <data_table.Footer table={@table}/>
+  </section>
+}
+
+view Changes(changes: [Change]) {
+  <ul class="changes updated">
+    for change in changes {
+      <li>
+        <span class="muted">{change.field.label}</span>
+        <span class="values">
+          if change.was == "" { <em class="muted">"blank"</em> } else { <del>{change.was}</del> }
+          <Icon name={icons.arrow_right}/>
+          if change.now == "" {
+            <span class="badge danger">"erased"</span>
+          } else {
+            <ins>{change.now}</ins>
+          }
+        </span>
+      </li>
+    }
+  </ul>
+}

@@ -1,0 +1,59 @@
+// The sum that accounts for every row. Its terms are the tabs of the review.
+import widgets/tabs
+import ../rules/outcome { Pile }
+import ../state/source
+import ../state/wizard
+
+// With more rows than this, the tiles give way to a bar.
+const max_tiles = 120
+
+pub view Ledger(edit pile: Pile) {
+  live tally = wizard.preview.tally()
+
+  <section class="panel stack">
+    <div class="sum">
+      <tabs.Tabs
+        id="piles"
+        class="terms"
+        aria-label="Rows by outcome"
+        items={Pile.all}
+        selected={@pile}
+        on.select={@pile = value}
+      >
+        view label(term) {
+          count = @tally.count(term)
+          <span class="term {term.name}">
+            <strong>{count.with_commas()}</strong>
+            " {if count == 1 { term.one } else { term.many }}"
+          </span>
+        }
+      </tabs.Tabs>
+      pasted = source.sheet.rows.size
+      <span class="term total">
+        <strong>{pasted.with_commas()}</strong> " {if pasted == 1 { "row" } else { "rows" }} pasted"
+      </span>
+    </div>
+    if source.sheet.rows.size <= max_tiles {
+      <Tiles/>
+    } else {
+      <div class="bar" aria-hidden="true">
+        for share in Pile.all {
+          if @tally.count(share) > 0 {
+            <span class="{share.name}" style.flex-grow="{@tally.count(share)}"></span>
+          }
+        }
+      </div>
+    }
+  </section>
+}
+
+view Tiles() {
+  <div class="tiles" role="img" aria-label="Each row’s number, in the color of its outcome">
+    for row, outcome in wizard.preview.outcomes key row {
+      number = wizard.preview.sheet.rows.get(row)?.number else continue
+      <span class="tile {outcome.pile().name}" title="Row {number}: {outcome.pile().one}">
+        "{number}"
+      </span>
+    }
+  </div>
+}

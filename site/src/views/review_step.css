@@ -1,0 +1,1 @@
+.pile-panel { --gap: 1.25rem; margin: 0; padding: 0 }
