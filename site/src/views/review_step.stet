@@ -3,6 +3,7 @@ import widgets/tabs
 import ../state/wizard
 import ./accepted { AcceptedRows }
 import ./ledger { Ledger }
+import ./rejects { Rejects }
 import ./steps { ActionBar, StepHeading }
 
 pub view ReviewStep() {
@@ -13,7 +14,7 @@ pub view ReviewStep() {
   </StepHeading>
   <Ledger pile={edit @pile}/>
   <tabs.Panel id="piles" class="stack pile-panel">
-    <AcceptedRows key={@pile} pile={@pile}/>
+    if @pile == :rejected { <Rejects/> } else { <AcceptedRows key={@pile} pile={@pile}/> }
   </tabs.Panel>
   <ActionBar back={:columns}></ActionBar>
 }

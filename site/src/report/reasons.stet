@@ -1,0 +1,84 @@
+// Says in a sentence why a row was rejected, and which of its cells to look at.
+import ../rules/person { Field, Place }
+import ../rules/problem { Problem }
+import ../rules/sheet { tidy }
+import ./preview { Preview }
+
+pub fn reason(preview: Preview, row: Size, problem: Problem) -> Text {
+  sheet = preview.sheet
+  manager = cell_for(preview, row, :manager)
+  match problem {
+    :extra_cells => "It has {sheet.rows[row].cells.size} cells for {sheet.headers.size.with_noun("column", "columns")}."
+    :formula_error(column) => "{sheet.header(column)} says {tidy(sheet.rows[row].cell(column))}."
+    :missing(:name) if listed_as(preview, row) is not none => "A name can’t be erased."
+    :missing(:name) => "This would be a new person, and has no name."
+    :missing(field) => "It has no {field.noun} to match by."
+    :bad_email => "“{cell_for(preview, row, :email)}” isn’t an email address."
+    :bad_date => "“{cell_for(preview, row, :start_date)}” can’t be read as a date."
+    :ambiguous_date => "“{cell_for(preview, row, :start_date)}” could be either of two dates."
+    :duplicate(other) => disagreement(preview, row, other)
+    :taken(key, holder) => "{preview.after.people[holder].name} has the {key.field.noun} {cell_for(preview, row, key.field)}."
+    :unknown_manager => "Nobody goes by “{manager}”."
+    :ambiguous_manager(candidates) => "{candidates.size} people go by “{manager}”."
+    :manager_loop => "Reporting to {manager} would make {name_of(preview, row)} their own manager."
+    :manager_rejected(other) =>
+      "Reports to {name_of(preview, other)}, whose row {sheet.rows[other].number} was rejected."
+  }
+}
+
+pub fn columns_at_fault(preview: Preview, row: Size, problem: Problem) -> List<Size> {
+  settings = preview.settings
+  match problem {
+    :extra_cells => List.filled_by(preview.sheet.rows[row].cells.size, column => column)
+    :formula_error(column) => [column]
+    :missing(field) => settings.columns(field)
+    :bad_email => settings.columns(:email)
+    :bad_date | :ambiguous_date => settings.columns(:start_date)
+    :duplicate(other) =>
+      settings.columns(settings.key.field) + differing_columns(preview, row, other)
+    :taken(key, _) => settings.columns(key.field)
+    :unknown_manager | :ambiguous_manager(_) | :manager_loop => settings.columns(:manager)
+    :manager_rejected(_) => []
+  }
+}
+
+// The best name that there is for the person in a row.
+pub fn name_of(preview: Preview, row: Size) -> Text {
+  listed = listed_as(preview, row).map(place => copy preview.before.people[place].name) else ""
+  names = [
+    cell_for(preview, row, :name),
+    listed,
+    cell_for(preview, row, :email),
+    cell_for(preview, row, :id),
+  ]
+  names.first_where(name => name != "") else "No name"
+}
+
+// Whoever had this row's key before the import.
+pub fn listed_as(preview: Preview, row: Size) -> Place? {
+  key = preview.settings.key
+  preview.before.find(key, cell_for(preview, row, key.field).lower_ascii())
+}
+
+pub fn cell_for(preview: Preview, row: Size, field: Field) -> Text {
+  tidy(
+    preview.settings.columns(field).map(column => preview.sheet.rows[row].cell(column)).join(" ")
+  )
+}
+
+fn disagreement(preview: Preview, row: Size, other: Size) -> Text {
+  headers = differing_columns(preview, row, other).map(column => preview.sheet.header(column))
+  number = preview.sheet.rows[other].number
+  "Row {number} has the same {preview.settings.key.field.noun}, but differs in {headers.join(", ")}."
+}
+
+fn differing_columns(preview: Preview, row: Size, other: Size) -> List<Size> {
+  var columns = List<Size>()
+  for column, role in preview.settings.roles {
+    differs =
+      tidy(preview.sheet.rows[row].cell(column)) != tidy(preview.sheet.rows[other].cell(column))
+    if role != :ignored and differs { columns.push(column) }
+  }
+
+  columns
+}

@@ -1,0 +1,63 @@
+import test_tabs { css }
+import ./helpers { match_rows, review_rows, review_sample }
+
+with test_tabs
+
+test "the sample's rejects are grouped by cause, with the costliest first" {
+  tab = review_sample()
+  expect tab.texts(css(".cause h2, .cause h3")).join(", ")
+    == [
+      "Email isn’t valid 1, Priya Nair",
+      "Manager was also rejected 3, Jonas Becker, Amara Diallo, Hannah Weiss",
+      "Rows disagree 2, Daniel Okafor, Daniel Okafor",
+      "Too many cells 1, Nadia Petrova",
+      "Missing key or name 1, Omar Haddad",
+      "Date isn’t clear 1, Isla MacLeod",
+      "Manager not found 1, Yara Mansour",
+      "Which manager? 1, Ben Whitlock",
+      "Reporting loop 1, Theo Lindqvist",
+    ].join(", ")
+}
+
+test "each reject says why" {
+  expect review_sample().texts(css(".reason")) == [
+    "“priya at alder.example” isn’t an email address.",
+    "Reports to Priya Nair, whose row 7 was rejected.",
+    "Reports to Jonas Becker, whose row 5 was rejected.",
+    "Reports to Priya Nair, whose row 7 was rejected.",
+    "Row 26 has the same employee ID, but differs in Position, Office.",
+    "Row 17 has the same employee ID, but differs in Position, Office.",
+    "It has 10 cells for 9 columns.",
+    "It has no employee ID to match by.",
+    "“02/03/2027” could be either of two dates.",
+    "Nobody goes by “Rafeal Duarte”.",
+    "2 people go by “Sam Lee”.",
+    "Reporting to Callum Reid would make Theo Lindqvist their own manager.",
+  ]
+}
+
+test "the causes that the sample lacks say why too" {
+  tab = match_rows("ID,Name,Email\nE-1,#REF!,\nE-2,,\nE-101,,\nE-3,Ann,omar@alder.example")
+  tab.click("Erase")
+  tab.click("Preview")
+  expect tab.texts(css(".reason")) == [
+    "This would be a new person, and has no name.",
+    "A name can’t be erased.",
+    "Name says #REF!.",
+    "Omar Haddad has the email omar@alder.example.",
+  ]
+}
+
+test "a chain of rejected managers is traced to its top" {
+  tab = review_sample()
+  expect tab.texts(css("#row-7 .chain")) == ["Holding up 3 other rows"]
+  expect tab.texts(css("#row-6 .chain")) == ["It starts with Priya Nair, in row 7"]
+}
+
+test "a long group shows ten rows at a time" {
+  tab = review_rows("ID,Name\n" + List.filled_by(23, n => ",Person {n}").join("\n"))
+  expect tab.count(css(".reject")) == 10
+  tab.click("Show more (13 left)")
+  tab.click("Show more (3 left)")
+  expect tab.count(css(".reject")) == 23
+}
