@@ -32,3 +32,6 @@ h1, h2, h3, p { margin: 0 }
 .updated { --ink: light-dark(#1a5bb8, #8fbcff); --wash: light-dark(#e6f0ff, #182a45) }
 .unchanged { --ink: var(--muted-foreground); --wash: var(--secondary) }
 .rejected { --ink: var(--destructive); --wash: var(--destructive-soft) }
+
+/* Toasts stay clear of the bar of buttons. */
+.toasts { --toasts-inset: auto 1rem 6rem auto }

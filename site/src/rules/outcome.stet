@@ -59,3 +59,13 @@ pub fn Tally.count(self, pile: Pile) -> Size {
 pub fn Tally.most_pressing(self) -> Pile {
   [Pile.rejected, Pile.updated, Pile.added].first_where(pile => @count(pile) > 0) else :unchanged
 }
+
+// Counts the rows that one try rejects and the other lets through.
+pub fn rejected_only_in(one: [Outcome], other: [Outcome]) -> Int {
+  var count = 0
+  for row, outcome in one {
+    if outcome is :rejected(_) and other[row] is not :rejected(_) { count += 1 }
+  }
+
+  count
+}

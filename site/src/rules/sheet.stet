@@ -10,6 +10,12 @@ pub data Sheet { headers: List<Text> = [], rows: List<Row> = [], empty_lines: Si
 
 pub fn Row.cell(self, column: Size) -> Str { @cells.get(column) else "" }
 
+pub fn Row.cells_with(self, column: Size, text: Str) -> List<Text> {
+  var cells = copy @cells
+  cells[column] = text
+  cells
+}
+
 pub fn Sheet.header(self, column: Size) -> Text {
   @headers.get(column) else "Extra cell {column - @headers.size + 1}"
 }

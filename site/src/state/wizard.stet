@@ -2,6 +2,7 @@
 import json { Json }
 import storage
 import ../report/preview { Preview }
+import ../rules/repairs { Repairs }
 import ../rules/settings { Role, Settings }
 import ./source
 import ./staff
@@ -13,8 +14,15 @@ pub table Step | label: Str {
   done         | "Take away"
 }
 
-// `settings` were chosen for a sheet with these `headers`, and hold for no other.
-data Progress { step: Step = :paste, headers: List<Text> = [], settings: Settings = Settings {} }
+// `settings` were chosen for a sheet with these `headers`, and hold for no other. `tried` has the
+// repairs as they were at the last retry.
+data Progress {
+  step: Step = :paste,
+  headers: List<Text> = [],
+  settings: Settings = Settings {},
+  repairs: Repairs = Repairs(),
+  tried: Repairs = Repairs(),
+}
 
 pub Step is Json
 Progress is Json
@@ -37,7 +45,18 @@ pub live furthest_step: Step = if source.sheet.rows.is_empty() {
 
 pub live step = Step.all[min(Int(@progress.value.step), Int(@furthest_step))]
 
-pub live preview = Preview(staff.directory, source.sheet, @settings)
+live repairs = @progress.value.repairs
+live tried = @progress.value.tried
+pub live needs_retry = @repairs != @tried
+
+// The import as of the last retry, and as it would be after another.
+pub live preview = Preview(staff.directory, @tried.applied_to(source.sheet), @settings)
+
+pub live forecast = if @needs_retry {
+  Preview(staff.directory, @repairs.applied_to(source.sheet), @settings)
+} else {
+  @preview
+}
 
 // Forgets the import that's under way, and begins one with this text.
 pub fn start_with(text: Str) {
@@ -62,3 +81,26 @@ pub fn assign(column: Size, role: Role) {
   chosen.assign(column, role)
   choose(chosen)
 }
+
+pub fn is_repaired(row: Size) -> Bool { @forecast.sheet.rows[row] != source.sheet.rows[row] }
+
+pub fn repair(row: Size, cells: List<Text>) {
+  pasted = copy source.sheet.rows[row].cells
+  @progress.change(it => it.repairs.set(pasted, cells))
+}
+
+pub fn set_cell(row: Size, column: Size, text: Str) {
+  repair(row, @forecast.sheet.rows[row].cells_with(column, text))
+}
+
+// Takes back a repair that has been through a retry.
+pub fn withdraw_repair(row: Size) {
+  pasted = copy source.sheet.rows[row].cells
+  @progress.change(it => {
+    it.repairs.set(pasted, pasted)
+    it.tried.set(pasted, pasted)
+  })
+}
+
+// A retry plans the whole repaired sheet afresh, so it keeps every rule that a first try does.
+pub fn retry() { @progress.change(it => it.tried = it.repairs) }

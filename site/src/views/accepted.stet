@@ -29,6 +29,16 @@ pub view AcceptedRows(pile: Pile) {
           "changes" => <Changes changes={accepted.changes}/>
           else => <PersonCell person={accepted.person} field={field}>
             if accepted.note != "" { <span class="badge warning">{accepted.note}</span> }
+            if wizard.is_repaired(accepted.row) {
+              <span class="badge primary">"Repaired"</span>
+              <button
+                class="link small"
+                aria-label="Undo the repair of row {accepted.number}"
+                on.click={wizard.withdraw_repair(accepted.row)}
+              >
+                "Undo"
+              </button>
+            }
           </PersonCell>
         }
       }

@@ -52,6 +52,8 @@
   transition: background 0.6s, color 0.6s, border-color 0.6s;
 }
 
+.tile.ready { border: 2px dashed var(--success); color: var(--success); background: none }
+
 .bar { display: flex; gap: 3px; height: 0.8rem }
 .bar span { min-width: 4px; border-radius: 3px; background: var(--ink) }
 

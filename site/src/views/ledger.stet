@@ -51,7 +51,12 @@ view Tiles() {
   <div class="tiles" role="img" aria-label="Each row’s number, in the color of its outcome">
     for row, outcome in wizard.preview.outcomes key row {
       number = wizard.preview.sheet.rows.get(row)?.number else continue
-      <span class="tile {outcome.pile().name}" title="Row {number}: {outcome.pile().one}">
+      is_ready = outcome is :rejected(_) and wizard.forecast.outcomes[row] is not :rejected(_)
+      <span
+        class="tile {outcome.pile().name}"
+        class.ready={is_ready}
+        title="Row {number}: {outcome.pile().one}"
+      >
         "{number}"
       </span>
     }

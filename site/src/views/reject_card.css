@@ -18,6 +18,11 @@
   background: var(--destructive-soft);
 }
 
+.reject, .number { transition: background 0.4s, color 0.4s }
+.ready { background: var(--success-soft) }
+.ready .number { color: var(--card); background: var(--success) }
+.ready .reason { color: var(--muted-foreground); text-decoration: line-through }
+
 .number strong { font-size: 1rem }
 .story { display: grid; gap: 0.25rem; justify-items: start; overflow-wrap: anywhere }
 .chain { height: auto; white-space: normal }

@@ -2,17 +2,25 @@
 import ../report/causes { Reject }
 import ../report/reasons { name_of, reason }
 import ../state/wizard
+import ./repair_form { RepairForm }
 
 pub view RejectCard(reject: Reject) {
   number = wizard.preview.sheet.rows[reject.row].number
 
-  <article id="row-{number}" class="reject" aria-label="Row {number}">
+  <article
+    id="row-{number}"
+    class="reject"
+    class.ready={wizard.forecast.outcomes[reject.row] is not :rejected(_)}
+    tabindex="-1"
+    aria-label="Row {number}"
+  >
     <span class="number">"Row " <strong>"{number}"</strong></span>
     <div class="story">
       <h3>{name_of(wizard.preview, reject.row)}</h3>
       <p class="reason">{reason(wizard.preview, reject.row, reject.problem)}</p>
       <Chain reject={reject}/>
     </div>
+    <RepairForm row={reject.row}/>
   </article>
 }
 

@@ -1,5 +1,8 @@
 // The third step, which shows what the import would do.
+import icons { Icon }
 import widgets/tabs
+import widgets/toasts
+import ../rules/outcome { rejected_only_in }
 import ../state/wizard
 import ./accepted { AcceptedRows }
 import ./ledger { Ledger }
@@ -16,5 +19,31 @@ pub view ReviewStep() {
   <tabs.Panel id="piles" class="stack pile-panel">
     if @pile == :rejected { <Rejects/> } else { <AcceptedRows key={@pile} pile={@pile}/> }
   </tabs.Panel>
-  <ActionBar back={:columns}></ActionBar>
+  <ActionBar back={:columns}>
+    if wizard.needs_retry { <Retry/> }
+  </ActionBar>
+}
+
+view Retry() {
+  live freed = rejected_only_in(wizard.preview.outcomes, wizard.forecast.outcomes)
+  live lost = rejected_only_in(wizard.forecast.outcomes, wizard.preview.outcomes)
+
+  fn retry() {
+    left = wizard.forecast.tally().rejected
+    kind: toasts.Kind = if @freed > 0 { :success } else { :warning }
+    toasts.show(
+      "{@freed.with_noun("row", "rows")} went through, with {left} still rejected.",
+      kind: kind,
+    )
+    wizard.retry()
+    wizard.go_to(:review)
+  }
+
+  <p class="outlook">
+    "{@freed} of {wizard.preview.tally().rejected.with_noun("reject", "rejects")} would now go through."
+    if @lost > 0 {
+      <span class="danger">" {@lost.with_noun("other row", "other rows")} would be rejected."</span>
+    }
+  </p>
+  <button class="primary" on.click={retry()}><Icon name={icons.rotate_ccw}/>"Retry rejects"</button>
 }
