@@ -27,3 +27,14 @@ pub fn review_rows(text: Str) -> BrowserTab {
 }
 
 pub fn sum_of(tab: BrowserTab) -> Text { tab.texts(css(".term")).join(", ") }
+
+pub fn repair_all_of_sample(tab: BrowserTab) {
+  tab.click("Use priya@alder.example")
+  tab.click("Keep row 26’s version")
+  tab.click("Join “Buyer, Timber”")
+  tab.click("It’s Omar Haddad (E-114)")
+  tab.click("2 March 2027")
+  tab.click("Use Rafael Duarte (E-104)")
+  tab.click("Showroom Manager (E-107)")
+  tab.click("Keep Marcus Oyelaran (E-102)")
+}

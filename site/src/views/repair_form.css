@@ -7,6 +7,8 @@ label { gap: 0.15rem }
 .tools { --gap: 0.4rem }
 .tools .ghost { color: var(--muted-foreground) }
 .prospect { font-size: 0.9rem; overflow-wrap: anywhere }
+.prospect:not(:has(*)) { position: absolute }
+.prospect:has(.danger) { width: 100% }
 
 @media (max-width: 52rem) {
   .repair { grid-column: 1 / -1 }

@@ -4,6 +4,7 @@ import ../report/preview { Preview }
 import ../report/reasons { columns_at_fault, reason }
 import ../state/source
 import ../state/wizard
+import ./suggestions { ManagerField, Suggestions }
 
 fn faults(preview: Preview, row: Size) -> List<Size> {
   :rejected(problem) = preview.outcomes[row] else return []
@@ -28,6 +29,7 @@ pub view RepairForm(row: Size) {
     </div>
     <div class="row tools">
       <Prospect row={row}/>
+      <Suggestions row={row}/>
       <span class="row end">
         if wizard.is_repaired(row) {
           <button
@@ -57,14 +59,23 @@ view CellField(row: Size, column: Size, text: Str, is_at_fault: Bool) {
 
   <label>
     <span class="header">{header}</span>
-    <input
-      aria-label={name}
-      aria-invalid={is_at_fault}
-      autocomplete="off"
-      spellcheck="false"
-      value={text}
-      on.input={wizard.set_cell(row, column, value)}
-    />
+    if wizard.settings.column(:manager) == column {
+      <ManagerField
+        name={name}
+        text={text}
+        is_at_fault={is_at_fault}
+        on.input={wizard.set_cell(row, column, value)}
+      />
+    } else {
+      <input
+        aria-label={name}
+        aria-invalid={is_at_fault}
+        autocomplete="off"
+        spellcheck="false"
+        value={text}
+        on.input={wizard.set_cell(row, column, value)}
+      />
+    }
   </label>
 }
 

@@ -1,0 +1,157 @@
+// Suggests repairs for a rejected row. None is made until the administrator picks it.
+import ../rules/dates
+import ../rules/person { Field, Key, Person }
+import ../rules/problem { Candidate, Problem }
+import ../rules/sheet { is_blank, tidy }
+import ./listing { Listing }
+import ./preview { Preview }
+import ./reasons { cell_for, listed_as, name_of }
+import ./typos { is_near, mended_email }
+
+const max_people_offered = 4
+
+pub data Edit { row: Size, cells: List<Text> }
+pub data Fix { label: Text, edits: List<Edit> }
+
+type Fixer { preview: read Preview, row: Size }
+
+pub fn suggest_fixes(preview: Preview, row: Size) -> List<Fix> {
+  :rejected(problem) = preview.outcomes[row] else return []
+  Fixer { preview, row }.fixes(problem)
+}
+
+fn Fixer.fixes(self, problem: Problem) -> List<Fix> {
+  match problem {
+    :extra_cells => @realign()
+    :formula_error(column) => @give_up(@preview.settings.roles[column].field else return [])
+    :missing(:name) => @give_up(:name)
+    :missing(_) => @identify()
+    :bad_email => @mend_email()
+    :bad_date => @pick_date() + @give_up(:start_date)
+    :ambiguous_date => @pick_date()
+    :duplicate(_) => @prevail()
+    :taken(key, _) => @identify() + @give_up(key.field)
+    :unknown_manager => @respell_manager() + @give_up(:manager)
+    :ambiguous_manager(candidates) => first_few(candidates).flat_map(it => @pick_manager(it))
+    :manager_loop => @give_up(:manager)
+    :manager_rejected(_) => []
+  }
+}
+
+fn Fixer.cell(self, field: Field) -> Text { cell_for(@preview, @row, field) }
+
+fn Fixer.set(self, label: Str, field: Field, text: Str) -> Fix {
+  @set_in([@row], label, field, text)
+}
+
+fn Fixer.set_in(self, rows: [Size], label: Str, field: Field, text: Str) -> Fix {
+  column = @preview.settings.column(field) else panic("a field that's at fault has a column")
+  Fix {
+    label,
+    edits: rows.map(row => Edit { row, cells: @preview.sheet.rows[row].cells_with(column, text) }),
+  }
+}
+
+// Lets the rest of the row through without this cell. A value that the person already has is
+// written out, since a blank might erase it.
+fn Fixer.give_up(self, field: Field) -> List<Fix> {
+  if field == @preview.settings.key.field { return @identify() }
+  if listed_as(@preview, @row) is some(place) {
+    listing = Listing(@preview.before, place)
+    if listing.cell(field) != "" {
+      return [@set("Keep {listing.shown(field)}", field, listing.cell(field))]
+    }
+  }
+
+  if field == :name { [] } else { [@set("Leave it blank", field, "")] }
+}
+
+// Offers the key of each listed person whom the row seems to be about.
+fn Fixer.identify(self) -> List<Fix> {
+  if listed_as(@preview, @row) is not none { return [] }
+  key = @preview.settings.key
+  described = Person { id: @cell(:id), name: @cell(:name), email: @cell(:email) }
+  likely =
+    @preview.before.people.filter(person => person.tag(key) != "" and resembles(described, person))
+  first_few(likely).map(person => {
+    text = if key == :id { person.id } else { person.email }
+    @set("It’s {person.name} ({text})", key.field, text)
+  })
+}
+
+fn resembles(described: Person, person: Person) -> Bool {
+  if described.name != "" { return is_near(described.name, person.name) }
+  Key.all.any(key => described.tag(key) != "" and described.tag(key) == person.tag(key))
+}
+
+fn Fixer.mend_email(self) -> List<Fix> {
+  address = mended_email(@cell(:email)) else return @give_up(:email)
+  [@set("Use {address}", :email, address)]
+}
+
+fn Fixer.pick_date(self) -> List<Fix> {
+  dates.readings(@cell(:start_date), :ask)
+    .map(day => @set(dates.in_words(day), :start_date, "{day}"))
+}
+
+// Makes the other rows with this key into repeats of this one. If their names differ, they may be
+// different people, and that would lose one.
+fn Fixer.prevail(self) -> List<Fix> {
+  rows = @rows_with_same(@preview.settings.key.field)
+  if not rows.all(row => is_near(name_of(@preview, row), name_of(@preview, @row))) { return [] }
+  edits = rows.map(row => Edit { row, cells: copy @preview.sheet.rows[@row].cells })
+  [Fix { label: "Keep row {@preview.sheet.rows[@row].number}’s version", edits }]
+}
+
+// A misspelled manager is often copied down a column, so this mends every row that has it.
+fn Fixer.respell_manager(self) -> List<Fix> {
+  (typed, rows) = (@cell(:manager), @rows_with_same(:manager))
+  reach: Text = if rows.size > 1 { ", in {rows.size} rows" } else { "" }
+  first_few(@preview.after.people.filter(person => is_near(typed, person.name))).map(person => {
+    handle = person.surest_handle()
+    @set_in(rows, "Use {person.name} ({handle}){reach}", :manager, handle)
+  })
+}
+
+fn Fixer.pick_manager(self, candidate: Candidate) -> List<Fix> {
+  (handle, title) = match candidate {
+    :listed(place) =>
+      (@preview.after.people[place].surest_handle(), copy @preview.after.people[place].title)
+    :incoming(row) =>
+      (cell_for(@preview, row, @preview.settings.key.field), cell_for(@preview, row, :title))
+  }
+
+  if handle == "" { return [] }
+  [@set(if title == "" { handle } else { "{title} ({handle})" }, :manager, handle)]
+}
+
+// A comma in the middle of a phrase leaves a space at the start of the next cell.
+fn Fixer.realign(self) -> List<Fix> {
+  cells = @preview.sheet.rows[@row].cells
+  var fixes = List<Fix>()
+  for column in 1..cells.size {
+    if not cells[column].starts_with(" ") or is_blank(cells[column]) { continue }
+    var joined = copy cells
+    tail = joined.remove(column)
+    joined[column - 1].add(",{tail}")
+    fixes.push(Fix {
+      label: "Join “{tidy(joined[column - 1])}”",
+      edits: [Edit { row: @row, cells: joined }],
+    })
+  }
+
+  fixes.push(Fix {
+    label: "Drop the last cell",
+    edits: [Edit { row: @row, cells: cells[..cells.size - 1] }],
+  })
+
+  fixes
+}
+
+fn Fixer.rows_with_same(self, field: Field) -> List<Size> {
+  text = @cell(field)
+  rows: List<Size> = List.filled_by(@preview.sheet.rows.size, row => row)
+  rows.filter(row => cell_for(@preview, row, field).equals_no_case_ascii(text))
+}
+
+fn first_few<T>(people: [T]) -> [T] { people[..min(people.size, max_people_offered)] }

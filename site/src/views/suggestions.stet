@@ -1,0 +1,55 @@
+// Help with a repair: fixes that take one click, and a search for managers.
+import icons { Icon }
+import text_search
+import widgets/combobox
+import ../report/fixes { Fix, suggest_fixes }
+import ../rules/person { Person }
+import ../state/wizard
+
+const max_matches = 8
+
+pub view Suggestions(row: Size) {
+  live fixes = suggest_fixes(wizard.forecast, row)
+
+  for at, fix in @fixes key at {
+    <button
+      class="small fix"
+      on.click={for change in fix.edits { wizard.repair(change.row, change.cells) }}
+    >
+      <Icon name={icons.wand_sparkles}/>{fix.label}
+    </button>
+  }
+}
+
+pub view ManagerField(name: Str, text: Str, is_at_fault: Bool, on.input: Text) {
+  var is_searching = false
+  live matches = if @is_searching { people_like(text) } else { List<Person>() }
+
+  <combobox.Combobox
+    aria-label={name}
+    aria-invalid={is_at_fault}
+    text={text}
+    options={@matches}
+    no_options=""
+    on.focusin={@is_searching = true}
+    on.focusout={@is_searching = false}
+    on.input={on.input(value)}
+    on.pick={on.input(value.surest_handle())}
+  >
+    view row(person) {
+      "{person.name} " <small class="muted">"{person.surest_handle()} {person.title}"</small>
+    }
+  </combobox.Combobox>
+}
+
+fn people_like(typed: Str) -> List<Person> {
+  var found = List<Person>()
+  for person in wizard.preview.after.people {
+    // Once the cell says exactly who is meant, a list would only cover the buttons under it.
+    if person.surest_handle() == typed { return [] }
+    if text_search.contains(person.handles().join(" "), typed.trim()) { found.push(copy person) }
+    if found.size == max_matches { break }
+  }
+
+  found
+}

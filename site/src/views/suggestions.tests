@@ -1,0 +1,51 @@
+import test_tabs { css }
+import ./helpers { match_rows, repair_all_of_sample, review_rows, review_sample, sum_of }
+
+with test_tabs
+
+test "the suggestions are enough to repair the whole sample" {
+  tab = review_sample()
+  repair_all_of_sample(tab)
+  expect tab.value("Position in row 17") == "Account Director"
+  expect tab.value("Position in row 22") == "Buyer, Timber"
+    and tab.value("Team in row 22") == "Operations"
+  expect tab.value("Joined in row 19") == "2027-03-02"
+    and tab.value("Reports to in row 15") == "E-107"
+  expect tab.count(css(".fix")) == 0
+  tab.click("Retry rejects")
+  expect sum_of(tab) == "11 additions, 10 updates, 7 unchanged, 0 rejects, 28 rows pasted"
+}
+
+test "a misspelled manager is mended in every row that has the same slip" {
+  tab = review_rows("ID,Name,Manager\nE-1,Ann,Kenji Mory\nE-2,Bob,Nobody\nE-3,Cy,kenji mory")
+  tab.click(css("#row-2 .fix", text: "Use Kenji Mori (E-110), in 2 rows"))
+  expect tab.texts(css(".tile.ready")) == ["2", "4"]
+}
+
+test "giving up on a cell keeps the directory's value, even when blanks erase" {
+  tab = match_rows("ID,Name,Started\nE-110,Kenji Mori,soon\nE-1,Ann,#N/A")
+  tab.click("Erase")
+  tab.click("Preview")
+  tab.click("Keep 2020-01-13")
+  tab.click("Leave it blank")
+  tab.click("Retry rejects")
+  expect sum_of(tab) == "1 addition, 0 updates, 1 unchanged, 0 rejects, 2 rows pasted"
+}
+
+test "no suggestion overwrites one person with another" {
+  tab = review_rows("ID,Name,Email\nE-1,Ann,\nE-1,Bob,\nE-2,Cy,omar@alder.example")
+  expect tab.texts(css(".fix")) == ["Leave it blank"]
+}
+
+test "someone who's already listed under another key is recognized" {
+  tab = review_rows("ID,Name,Email\nE-1114,Omar Haddad,omar@alder.example")
+  tab.click("It’s Omar Haddad (E-114)")
+  expect tab.texts(css(".prospect")) == ["Will count as unchanged"]
+}
+
+test "a manager can be searched for, among those in the sheet too" {
+  tab = review_sample()
+  tab.type("Reports to in row 16", "abar")
+  tab.click(css("[role=option]", showing: "Ruth Abara"))
+  expect tab.value("Reports to in row 16") == "E-123" and tab.texts(css(".tile.ready")) == ["16"]
+}
