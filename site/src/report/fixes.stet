@@ -106,10 +106,9 @@ fn Fixer.prevail(self) -> List<Fix> {
 // A misspelled manager is often copied down a column, so this mends every row that has it.
 fn Fixer.respell_manager(self) -> List<Fix> {
   (typed, rows) = (@cell(:manager), @rows_with_same(:manager))
-  reach: Text = if rows.size > 1 { ", in {rows.size} rows" } else { "" }
   first_few(@preview.after.people.filter(person => is_near(typed, person.name))).map(person => {
     handle = person.surest_handle()
-    @set_in(rows, "Use {person.name} ({handle}){reach}", :manager, handle)
+    @set_in(rows, "Use {person.name} ({handle}){reach(rows)}", :manager, handle)
   })
 }
 
@@ -140,18 +139,33 @@ fn Fixer.realign(self) -> List<Fix> {
     })
   }
 
-  fixes.push(Fix {
-    label: "Drop the last cell",
-    edits: [Edit { row: @row, cells: cells[..cells.size - 1] }],
+  fixes + [@drop_last_cell()]
+}
+
+// Some programs end every row with a separator, and then the fix is for them all.
+fn Fixer.drop_last_cell(self) -> Fix {
+  sheet = @preview.sheet
+  width = sheet.headers.size
+  all_trail =
+    sheet.rows.all(row => row.cells.size > width and is_blank(row.cells[width..].join("")))
+  rows = @all_rows().filter(row => all_trail or row == @row)
+  edits = rows.map(row => {
+    cells = sheet.rows[row].cells
+    Edit { row, cells: cells[..cells.size - 1] }
   })
 
-  fixes
+  Fix { label: "Drop the last cell{reach(rows)}", edits }
 }
+
+fn reach(rows: [Size]) -> Text {
+  if rows.size > 1 { ", in {rows.size} rows" } else { "" }
+}
+
+fn Fixer.all_rows(self) -> List<Size> { List.filled_by(@preview.sheet.rows.size, row => row) }
 
 fn Fixer.rows_with_same(self, field: Field) -> List<Size> {
   text = @cell(field)
-  rows: List<Size> = List.filled_by(@preview.sheet.rows.size, row => row)
-  rows.filter(row => cell_for(@preview, row, field).equals_no_case_ascii(text))
+  @all_rows().filter(row => cell_for(@preview, row, field).equals_no_case_ascii(text))
 }
 
 fn first_few<T>(people: [T]) -> [T] { people[..min(people.size, max_people_offered)] }

@@ -33,7 +33,7 @@ pub fn Sheet.read(text: Str, has_header: Bool) -> Sheet {
     List.filled(usual_width(rows), "")
   }
 
-  fit_to_width(edit rows, names.size)
+  fill_out(edit rows, names.size)
   Sheet { headers: name_columns(names), rows, empty_lines }
 }
 
@@ -66,13 +66,9 @@ fn split_rows(pasted: Str) -> List<Row> {
 fn usual_width(rows: [Row]) -> Size { rows.map(row => row.cells.size).sorted()[rows.size / 2] }
 
 // An extra cell is kept even if it's empty, since it may be the only sign that a stray comma has
-// pushed a row's values along. But when every row has one, that's just how the file was written.
-fn fit_to_width(edit rows: List<Row>, width: Size) {
-  all_trail = rows.size > 1
-    and rows.all(row => row.cells.size > width and row.cells[width..].all(cell => is_blank(cell)))
-
+// pushed a row's values along.
+fn fill_out(edit rows: List<Row>, width: Size) {
   for edit row in rows {
-    if all_trail { _ = row.cells.pop() }
     while row.cells.size < width { row.cells.push("") }
   }
 }

@@ -18,8 +18,8 @@ test "a short row is filled out, and a long one keeps its extra cells" {
   expect cells_of("A,B,C\n1,2,3\n1,2\n1,2,3,\n1,2,3,4") == ["1|2|3", "1|2|", "1|2|3|", "1|2|3|4"]
 }
 
-test "a separator that ends every row isn't an extra cell" {
-  expect cells_of("A,B\n1,2,\n3,4,") == ["1|2", "3|4"]
+test "a separator that ends every row still makes an extra cell" {
+  expect cells_of("A,B\n1,2,\n3,4,") == ["1|2|", "3|4|"]
 }
 
 test "every column gets a name of its own" {

@@ -1,6 +1,7 @@
 // The import that's under way. It's saved as it goes, so a reload loses nothing.
 import json { Json }
 import storage
+import ../report/fixes { Edit }
 import ../report/preview { Preview }
 import ../rules/repairs { Repairs }
 import ../rules/settings { Role, Settings }
@@ -84,10 +85,14 @@ pub fn assign(column: Size, role: Role) {
 
 pub fn is_repaired(row: Size) -> Bool { @forecast.sheet.rows[row] != source.sheet.rows[row] }
 
-pub fn repair(row: Size, cells: List<Text>) {
-  pasted = copy source.sheet.rows[row].cells
-  @progress.change(it => it.repairs.set(pasted, cells))
+pub fn apply(edits: [Edit]) {
+  changes = edits.map(it => (copy source.sheet.rows[it.row], copy it.cells))
+  @progress.change(it => {
+    for (pasted, cells) in changes { it.repairs.set(pasted, copy cells) }
+  })
 }
+
+pub fn repair(row: Size, cells: List<Text>) { apply([Edit { row, cells }]) }
 
 pub fn set_cell(row: Size, column: Size, text: Str) {
   repair(row, @forecast.sheet.rows[row].cells_with(column, text))
@@ -95,10 +100,10 @@ pub fn set_cell(row: Size, column: Size, text: Str) {
 
 // Takes back a repair that has been through a retry.
 pub fn withdraw_repair(row: Size) {
-  pasted = copy source.sheet.rows[row].cells
+  pasted = copy source.sheet.rows[row]
   @progress.change(it => {
-    it.repairs.set(pasted, pasted)
-    it.tried.set(pasted, pasted)
+    it.repairs.set(pasted, pasted.cells)
+    it.tried.set(pasted, pasted.cells)
   })
 }
 

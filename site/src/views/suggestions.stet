@@ -12,10 +12,7 @@ pub view Suggestions(row: Size) {
   live fixes = suggest_fixes(wizard.forecast, row)
 
   for at, fix in @fixes key at {
-    <button
-      class="small fix"
-      on.click={for change in fix.edits { wizard.repair(change.row, change.cells) }}
-    >
+    <button class="small fix" on.click={wizard.apply(fix.edits)}>
       <Icon name={icons.wand_sparkles}/>{fix.label}
     </button>
   }

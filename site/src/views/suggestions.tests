@@ -49,3 +49,9 @@ test "a manager can be searched for, among those in the sheet too" {
   tab.click(css("[role=option]", showing: "Ruth Abara"))
   expect tab.value("Reports to in row 16") == "E-123" and tab.texts(css(".tile.ready")) == ["16"]
 }
+
+test "a separator at the end of every row is dropped with one click" {
+  tab = review_rows("ID,Name\nE-1,Ann,\nE-2,Bob,")
+  tab.click(css("#row-2 .fix", text: "Drop the last cell, in 2 rows"))
+  expect tab.texts(css(".tile.ready")) == ["2", "3"]
+}

@@ -1,0 +1,46 @@
+// The two files that the administrator takes away. Either can be imported again.
+import csv
+import ../rules/directory { Directory }
+import ../rules/person { Field }
+import ./listing { Listing }
+import ./preview { Preview }
+import ./reasons { reason }
+
+// These come first, so that a row's extra cells are still extra when the file is imported.
+const reject_headers: List<Text> = ["Source row", "Why it failed"]
+
+// The Manager column has an ID or an email, since a name may be shared.
+pub fn directory_file(directory: Directory) -> Text {
+  var lines: List<List<Text>> = [Field.all.map(field => "{field.label}") + ["Manager name"]]
+  for place in 0..directory.people.size {
+    listing = Listing(directory, place)
+    lines.push(Field.all.map(field => listing.cell(field)) + [listing.manager_name])
+  }
+
+  as_csv(lines)
+}
+
+// Has every cell of each rejected row, with any repairs, even in columns that aren't imported.
+pub fn rejects_file(preview: Preview) -> Text {
+  sheet = preview.sheet
+
+  // If the sheet was itself a file of rejects, its old reasons give way to the new ones.
+  start = if sheet.headers.starts_with(reject_headers) { reject_headers.size } else { 0 }
+
+  var lines: List<List<Text>> = [reject_headers + sheet.headers[start..]]
+  for at, row in sheet.rows {
+    :rejected(problem) = preview.outcomes[at] else continue
+    why: List<Text> = ["{row.number}", reason(preview, at, problem)]
+    lines.push(why + row.cells[start..])
+  }
+
+  as_csv(lines)
+}
+
+fn as_csv(lines: [List<Text>]) -> Text {
+  var writer = csv.Writer.for_people(',')
+  for line in lines { writer.write_row(line) }
+
+  // Without this mark, Excel garbles accented letters.
+  "\u{feff}{writer.take_text()}"
+}
