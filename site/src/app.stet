@@ -1,7 +1,9 @@
 import icons { Icon }
 import site
 import widgets/toasts
+import ./state/staff
 import ./state/wizard
+import ./views/done_step { DoneStep }
 import ./views/match_step { MatchStep }
 import ./views/paste_step { PasteStep }
 import ./views/review_step { ReviewStep }
@@ -16,10 +18,12 @@ view Page() {
       <StepList/>
     </header>
     <main>
+      if staff.warning is some(warning) { <p class="alert warning" role="alert">{warning}</p> }
       match wizard.step {
         :paste => <PasteStep/>
         :columns => <MatchStep/>
-        else => <ReviewStep/>
+        :review => <ReviewStep/>
+        :done => <DoneStep/>
       }
     </main>
     <toasts.ToastList/>

@@ -1,6 +1,7 @@
 // The directory that's saved in this browser.
 import json { Json }
 import storage
+import extra/undo
 import ../rules/directory { Directory }
 import ../rules/person { Person }
 import ../sample/sample
@@ -9,9 +10,45 @@ data Saved { people: List<Person> }
 
 Saved is Json
 
-live saved = storage.slot("directory", Saved { people: sample.people() }, from_text: read_saved)
+var history = undo.History<Saved>.new(max_steps: 10)
+
+live saved = storage.slot(
+  "directory",
+  Saved { people: sample.people() },
+  from_text: read_saved,
+  on.outside_change: @history.clear(),
+)
 
 pub live directory = Directory.restore(@saved.value.people) else panic("read_saved has checked it")
+
+pub live can_undo = @history.can_undo()
+
+pub live warning: Text? = if @saved.has_failed {
+  "This browser couldn’t save the directory. Download it before you leave."
+} else if @saved.is_unreadable {
+  "The directory that was saved here couldn’t be read, so this is the sample one."
+} else {
+  none
+}
+
+// Returns false, and saves nothing, if another tab has changed the directory since this one read
+// it.
+pub fn save(revised: Directory) -> Bool {
+  seen = copy @saved.value
+  is_saved = @saved.change(newest => {
+    if newest != seen { return false }
+    newest.people = revised.people
+    true
+  })
+
+  if is_saved { @history.record(seen) }
+  is_saved
+}
+
+pub fn undo_save() {
+  var value = copy @saved.value
+  if @history.undo(edit value) { @saved.set(value) }
+}
 
 // Saved text can be edited by hand, so it's held to the directory's rules like anything else.
 fn read_saved(text: Str) -> Saved? {

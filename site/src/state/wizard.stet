@@ -1,8 +1,10 @@
 // The import that's under way. It's saved as it goes, so a reload loses nothing.
 import json { Json }
 import storage
+import widgets/toasts
 import ../report/fixes { Edit }
 import ../report/preview { Preview }
+import ../report/receipt { Receipt }
 import ../rules/repairs { Repairs }
 import ../rules/settings { Role, Settings }
 import ./source
@@ -23,6 +25,7 @@ data Progress {
   settings: Settings = Settings {},
   repairs: Repairs = Repairs(),
   tried: Repairs = Repairs(),
+  receipts: List<Receipt> = [],
 }
 
 pub Step is Json
@@ -36,10 +39,18 @@ pub live settings = if @progress.value.headers == source.sheet.headers {
   Settings.guess(source.sheet)
 }
 
-pub live furthest_step: Step = if source.sheet.rows.is_empty() {
+// There's a receipt for each time that this sheet has been imported.
+pub live receipts = @progress.value.receipts
+
+live is_imported =
+  @receipts.last() is some(last) and not @needs_retry and @preview.tally() == last.second_time()
+
+live furthest_step: Step = if source.sheet.rows.is_empty() {
   :paste
 } else if @settings.column(@settings.key.field) is none {
   :columns
+} else if @is_imported {
+  :done
 } else {
   :review
 }
@@ -64,6 +75,18 @@ pub fn start_with(text: Str) {
   @progress.set(Progress {})
   source.open(text)
 }
+
+pub fn edit_text(text: Str) {
+  forget_receipts()
+  source.set_text(text)
+}
+
+pub fn set_has_header(choice: Bool) {
+  forget_receipts()
+  source.set_has_header(choice)
+}
+
+fn forget_receipts() { @progress.change(it => it.receipts.clear()) }
 
 pub fn can_go_to(next: Step) -> Bool { Int(next) <= Int(@furthest_step) }
 
@@ -109,3 +132,23 @@ pub fn withdraw_repair(row: Size) {
 
 // A retry plans the whole repaired sheet afresh, so it keeps every rule that a first try does.
 pub fn retry() { @progress.change(it => it.tried = it.repairs) }
+
+pub fn import_rows() {
+  receipt = Receipt(@preview.outcomes)
+  if not staff.save(copy @preview.after) {
+    toasts.show(
+      "The directory was changed in another tab. Check the preview again.",
+      kind: :warning,
+    )
+    return
+  }
+
+  @progress.change(it => it.receipts.push(receipt))
+  go_to(:done)
+}
+
+pub fn undo_import() {
+  staff.undo_save()
+  @progress.change(it => { _ = it.receipts.pop() })
+  go_to(:review)
+}

@@ -46,7 +46,7 @@ pub view PasteStep() {
         wrap="off"
         spellcheck="false"
         value={source.text}
-        on.input={source.set_text(value)}
+        on.input={wizard.edit_text(value)}
         on.paste={event.stop_propagation()}
       ></textarea>
       <Findings/>
@@ -96,7 +96,7 @@ view Findings() {
           <input
             type="checkbox"
             checked={source.has_header}
-            on.change={source.set_has_header(checked)}
+            on.change={wizard.set_has_header(checked)}
           />
           "The first line names the columns"
         </label>

@@ -20,7 +20,7 @@ pub view ReviewStep() {
     if @pile == :rejected { <Rejects/> } else { <AcceptedRows key={@pile} pile={@pile}/> }
   </tabs.Panel>
   <ActionBar back={:columns}>
-    if wizard.needs_retry { <Retry/> }
+    if wizard.needs_retry { <Retry/> } else { <Import/> }
   </ActionBar>
 }
 
@@ -46,4 +46,25 @@ view Retry() {
     }
   </p>
   <button class="primary" on.click={retry()}><Icon name={icons.rotate_ccw}/>"Retry rejects"</button>
+}
+
+view Import() {
+  tally = wizard.preview.tally()
+  changes = tally.added + tally.updated
+
+  <p class="outlook">
+    if tally.rejected > 0 {
+      "{tally.rejected.with_noun("reject stays", "rejects stay")} out, to repair now or later."
+    } else if changes == 0 {
+      "The directory already says all of this."
+    } else {
+      "Every row goes through."
+    }
+  </p>
+
+  // This button appears where Preview or Retry was, so a double click on those mustn't reach it.
+  <button class="primary" on.click={if event.click_count <= 1 { wizard.import_rows() }}>
+    if changes == 0 { "Finish" } else { "Import {changes.with_noun("row", "rows")}" }
+    <Icon name={icons.arrow_right}/>
+  </button>
 }

@@ -1,0 +1,88 @@
+// The last step: what was imported, and the files to take away.
+import browser
+import icons { Icon }
+import ../report/files { rejects_file }
+import ../rules/outcome { Pile }
+import ../state/source
+import ../state/staff
+import ../state/wizard
+import ./people { DownloadDirectory, People }
+import ./steps { StepHeading }
+
+pub view DoneStep() {
+  last = wizard.receipts.last() else return
+  is_quiet = last.tally == last.second_time()
+
+  <div class="row">
+    <StepHeading title={if is_quiet { "Nothing changed" } else { "The directory is updated" }}>
+      "Importing these rows again would change nothing."
+    </StepHeading>
+    <div class="row end">
+      if staff.can_undo {
+        <button class="ghost" on.click={wizard.undo_import()}>
+          <Icon name={icons.undo_2}/>"Undo this import"
+        </button>
+      }
+      <button on.click={wizard.start_with("")}>"Start a new import"</button>
+    </div>
+  </div>
+  <Receipts/>
+  <div class="columns">
+    <section class="panel parcel added">
+      <Icon name={icons.book_user}/>
+      <h2>"{staff.directory.people.size.with_noun("person", "people")} in the directory"</h2>
+      <p class="muted">"One line for each, with their manager."</p>
+      <div class="row"><DownloadDirectory class="primary"/></div>
+    </section>
+    <Leftovers/>
+  </div>
+  <section class="panel stack"><People/></section>
+}
+
+view Receipts() {
+  <ol class="panel receipts">
+    for at, receipt in wizard.receipts key at {
+      <li class="row">
+        <strong>"Pass {at + 1}"</strong>
+        for pile in Pile.all {
+          if pile != :added { <span class="muted">"+"</span> }
+          <span class="count {pile.name}">
+            {receipt.tally.count(pile).with_noun(pile.one, pile.many)}
+          </span>
+        }
+        <span>"= {source.sheet.rows.size.with_noun("row", "rows")} pasted"</span>
+      </li>
+    }
+  </ol>
+}
+
+view Leftovers() {
+  left = wizard.preview.tally().rejected
+
+  if left == 0 {
+    <section class="panel parcel unchanged">
+      <Icon name={icons.party_popper}/>
+      <h2>"No row was left behind"</h2>
+      <p class="muted">"So there’s no file of rejects."</p>
+      <div class="row">
+        <button on.click={wizard.go_to(:review)}>
+          <Icon name={icons.repeat}/>"Try the same rows again"
+        </button>
+      </div>
+    </section>
+  } else {
+    <section class="panel parcel rejected">
+      <Icon name={icons.file_x}/>
+      <h2>{left.with_noun("row still fails", "rows still fail")}</h2>
+      <p class="muted">"The file gives each one’s reason. Mend it anywhere, and import it here."</p>
+      <div class="row">
+        <button on.click={Files.download(File([rejects_file(wizard.preview)], "rejects.csv"))}>
+          <Icon name={icons.download}/>"Download rejects.csv"
+        </button>
+        <button on.click={wizard.go_to(:review)}>
+          <Icon name={icons.rotate_ccw}/>"Keep repairing"
+        </button>
+      </div>
+    </section>
+  }
+}

@@ -1,0 +1,114 @@
+import test_tabs { BrowserTab, css, open_tab }
+import ../sample/sample
+import ./helpers { match_sample, repair_all_of_sample, review_rows, review_sample, sum_of }
+
+with test_tabs
+
+fn download(tab: BrowserTab, name: Str) -> Text {
+  tab.click("Download {name}")
+  file = tab.downloads().last() else panic("nothing was downloaded")
+  expect file.name == name
+  file.text()
+}
+
+test "an import leaves a directory and a file of what still fails" {
+  tab = review_sample()
+  expect tab.is_disabled("Take away")
+  tab.click("Import 10 rows")
+  tab.reload()
+  expect tab.texts(css(".parcel h2")) == ["23 people in the directory", "12 rows still fail"]
+  expect tab.texts(css(".name:has(.mark.added) strong"))
+    == ["Elif Kaya", "Mateo Rossi", "Noor Siddiqui", "Ruth Abara", "Wen Zhao"]
+  expect tab.count(css(".mark.updated")) == 5
+
+  directory = download(tab, "directory.csv")
+  expect directory.lines().size == 24
+    and directory.contains("Creative Director")
+    and not directory.contains("Priya")
+  rejects = download(tab, "rejects.csv").replace("\"", "").lines().map(line => "{line.cut(',').0}")
+  expect rejects[1..].join(" ") == "5 6 7 8 15 16 17 18 19 22 23 26"
+}
+
+test "rejects get their second chance after an import, and nobody is added twice" {
+  tab = review_sample()
+  tab.click("Import 10 rows")
+  tab.click("Keep repairing")
+  expect sum_of(tab) == "0 additions, 0 updates, 16 unchanged, 12 rejects, 28 rows pasted"
+  repair_all_of_sample(tab)
+  tab.click("Retry rejects")
+  tab.click("Import 11 rows")
+  expect tab.texts(css(".receipts li")) == [
+    "Pass 1 5 additions + 5 updates + 6 unchanged + 12 rejects = 28 rows pasted",
+    "Pass 2 6 additions + 5 updates + 17 unchanged + 0 rejects = 28 rows pasted",
+  ]
+  expect tab.texts(css(".parcel h2")) == ["29 people in the directory", "No row was left behind"]
+}
+
+test "pasting the same rows a second time changes nothing" {
+  tab = review_sample()
+  tab.click("Import 10 rows")
+  first = download(tab, "directory.csv")
+  tab.click("Start a new import")
+  tab.paste("Spreadsheet rows", sample.messy_sheet())
+  tab.click("Review")
+  tab.click("Finish")
+  expect tab.is_visible("Nothing changed") and download(tab, "directory.csv") == first
+}
+
+test "an import can be undone" {
+  tab = review_sample()
+  tab.click("Import 10 rows")
+  tab.click("Undo this import")
+  expect sum_of(tab) == "5 additions, 5 updates, 6 unchanged, 12 rejects, 28 rows pasted"
+  tab.click("Import 10 rows")
+  expect tab.count(css(".receipts li")) == 1
+}
+
+test "the last step is closed while there's something new to import" {
+  tab = review_sample()
+  tab.click("Import 10 rows")
+  tab.click("Match")
+  expect tab.is_enabled("Take away")
+  tab.click("Erase")
+  expect tab.is_disabled("Take away")
+}
+
+test "a double click on Retry doesn't import" {
+  tab = review_rows("ID,Name\nE-1,Ann\n" + List.filled_by(9, n => ",Person {n}").join("\n"))
+  tab.type("ID in row 3", "E-2")
+  retry_box = tab.bounding_box("Retry rejects")
+  tab.double_click("Retry rejects")
+  expect tab.bounding_box("Import 2 rows").overlaps(retry_box)
+}
+
+test "a second tab follows the first, and its import can't be undone from there" {
+  first = review_sample()
+  second = open_tab("/")
+  first.click("Import 10 rows")
+  expect first.is_visible("Undo this import") and second.is_visible("23 people in the directory")
+
+  second.click("Start a new import")
+  second.type("Spreadsheet rows", "ID,Name\nE-1,Ann")
+  second.click("Review")
+  second.click("Import 1 row")
+  expect first.is_visible("24 people in the directory") and not first.is_visible("Undo this import")
+}
+
+test "an import doesn't overwrite what another tab saved a moment before" {
+  tab = review_rows("ID,Name,Manager\nE-1,Ann,E-101")
+  tab.store(:local, "directory", `{"people":[{"id":"E-9","name":"Zed"}]}`, is_heard: false)
+  tab.click("Import 1 row")
+  expect tab.has_text(css(".toast"), "changed in another tab")
+  expect sum_of(tab) == "0 additions, 0 updates, 0 unchanged, 1 reject, 1 row pasted"
+}
+
+test "with the browser's storage full, the import still ends in a file" {
+  tab = match_sample()
+  tab.set_storage_full(true)
+  tab.click("Preview")
+  tab.click("Use priya@alder.example")
+  tab.click("Retry rejects")
+  tab.click("Import 14 rows")
+  expect download(tab, "directory.csv").contains("Priya Nair")
+  expect tab.has_text(css(".alert"), "couldn’t save the directory")
+}

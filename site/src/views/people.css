@@ -1,0 +1,1 @@
+.mark { color: var(--ink); background: var(--wash) }
