@@ -17,7 +17,6 @@ h1:focus { outline: none }
 h1, h2, h3, p { margin: 0 }
 
 .panel {
-  --background: var(--card);
   padding: 1.25rem;
   border: 1px solid var(--border);
   border-radius: 0.9rem;

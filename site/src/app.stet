@@ -1,8 +1,10 @@
 import icons { Icon }
 import site
+import widgets/dialog
 import widgets/toasts
 import ./state/staff
 import ./state/wizard
+import ./views/directory_dialog { DirectoryButton }
 import ./views/done_step { DoneStep }
 import ./views/match_step { MatchStep }
 import ./views/paste_step { PasteStep }
@@ -16,6 +18,7 @@ view Page() {
     <header class="top" id="top">
       <span class="logo"><Icon name={icons.rotate_ccw}/>"Second Chances"</span>
       <StepList/>
+      <DirectoryButton/>
     </header>
     <main>
       if staff.warning is some(warning) { <p class="alert warning" role="alert">{warning}</p> }
@@ -26,6 +29,7 @@ view Page() {
         :done => <DoneStep/>
       }
     </main>
+    <dialog.ConfirmDialog/>
     <toasts.ToastList/>
   </div>
 }

@@ -7,9 +7,7 @@ fn preview_of(before: Directory, text: Str) -> Preview {
   Preview(before, sheet, Settings { ..Settings.guess(sheet), blanks: :erase })
 }
 
-fn sample_preview() -> Preview {
-  preview_of(Directory.restore(sample.people()) else panic("it's sound"), sample.messy_sheet())
-}
+fn sample_preview() -> Preview { preview_of(sample.company(), sample.messy_sheet()) }
 
 fn cells_of(text: Str) -> List<Text> { csv.rows(text, ',').map(cells => cells.join("|")) }
 

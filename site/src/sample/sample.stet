@@ -1,6 +1,5 @@
 // Alder & Co., a made-up furniture maker, and a spreadsheet with the usual things wrong with it.
 import ../rules/directory { Directory }
-import ../rules/person { Person }
 import ../rules/plan { Plan }
 import ../rules/settings { Settings }
 import ../rules/sheet { Sheet }
@@ -10,7 +9,7 @@ const sheet_file: [u8] = embed "sheet.csv"
 
 pub fn messy_sheet() -> Text { sheet_file.utf8_lossy() }
 
-pub fn people() -> List<Person> {
+pub fn company() -> Directory {
   staff = Sheet.read(directory_file.utf8_lossy(), true) catch _ { panic("the sample is valid CSV") }
-  Plan(Directory(), staff, Settings.guess(staff)).after.people
+  Plan(Directory(), staff, Settings.guess(staff)).after
 }

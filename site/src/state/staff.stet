@@ -14,13 +14,14 @@ var history = undo.History<Saved>.new(max_steps: 10)
 
 live saved = storage.slot(
   "directory",
-  Saved { people: sample.people() },
+  Saved { people: sample.company().people },
   from_text: read_saved,
   on.outside_change: @history.clear(),
 )
 
 pub live directory = Directory.restore(@saved.value.people) else panic("read_saved has checked it")
 
+pub live is_sample = @saved.value.people == sample.company().people
 pub live can_undo = @history.can_undo()
 
 pub live warning: Text? = if @saved.has_failed {
@@ -48,6 +49,11 @@ pub fn save(revised: Directory) -> Bool {
 pub fn undo_save() {
   var value = copy @saved.value
   if @history.undo(edit value) { @saved.set(value) }
+}
+
+pub fn replace_with(other: Directory) {
+  @saved.set(Saved { people: other.people })
+  @history.clear()
 }
 
 // Saved text can be edited by hand, so it's held to the directory's rules like anything else.

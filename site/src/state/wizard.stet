@@ -5,6 +5,7 @@ import widgets/toasts
 import ../report/fixes { Edit }
 import ../report/preview { Preview }
 import ../report/receipt { Receipt }
+import ../rules/directory { Directory }
 import ../rules/repairs { Repairs }
 import ../rules/settings { Role, Settings }
 import ./source
@@ -151,4 +152,9 @@ pub fn undo_import() {
   staff.undo_save()
   @progress.change(it => { _ = it.receipts.pop() })
   go_to(:review)
+}
+
+pub fn replace_directory(directory: Directory) {
+  forget_receipts()
+  staff.replace_with(directory)
 }

@@ -17,7 +17,7 @@ pub view AcceptedRows(pile: Pile) {
   live columns = columns_for(pile)
   live table = data_table.table(@rows, accepted => "{accepted.row}", @columns)
 
-  <section class="panel stack">
+  <section class="panel card stack">
     <div class="row">
       <h2>{pile.heading}</h2>
       <div class="end"><data_table.Search table={@table}/></div>

@@ -36,7 +36,7 @@ pub view DoneStep() {
     </section>
     <Leftovers/>
   </div>
-  <section class="panel stack"><People/></section>
+  <section class="panel card stack"><People/></section>
 }
 
 view Receipts() {
@@ -74,7 +74,7 @@ view Leftovers() {
     <section class="panel parcel rejected">
       <Icon name={icons.file_x}/>
       <h2>{left.with_noun("row still fails", "rows still fail")}</h2>
-      <p class="muted">"The file gives each one’s reason. Mend it anywhere, and import it here."</p>
+      <p class="muted">"The file says why, and can be mended and imported."</p>
       <div class="row">
         <button on.click={Files.download(File([rejects_file(wizard.preview)], "rejects.csv"))}>
           <Icon name={icons.download}/>"Download rejects.csv"

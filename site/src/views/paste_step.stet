@@ -67,6 +67,11 @@ view Pitch() {
       <li><Icon name={icons.repeat}/>"Importing twice changes nothing"</li>
       <li><Icon name={icons.lock}/>"Nothing leaves this browser"</li>
     </ul>
+    if staff.is_sample {
+      <small class="muted">
+        "The directory starts as a made-up company. To use your own, open Directory and empty it."
+      </small>
+    }
   </div>
 }
 

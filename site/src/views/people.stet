@@ -3,11 +3,13 @@ import browser
 import fields
 import icons { Icon }
 import extra/data_table { Column }
+import extra/tree_view
+import extra/viewers/trees
 import ../report/files { directory_file }
 import ../report/listing { Listing }
 import ../report/receipt { Receipt }
 import ../rules/outcome { Pile }
-import ../rules/person { Place }
+import ../rules/person { Person, Place }
 import ../state/staff
 import ../state/wizard
 import ./cells { PersonCell, detail_columns, name_column }
@@ -26,6 +28,7 @@ fn marks_from(receipts: [Receipt]) -> Map<Place, Pile> {
 }
 
 pub view People() {
+  var shows_tree = false
   live lines = List.filled_by(staff.directory.people.size, place => Line {
     person: Listing(staff.directory, place),
   })
@@ -34,17 +37,57 @@ pub view People() {
   live table =
     data_table.table(@lines, line => "{line.person.place}", @columns, default_sort: "person.name")
 
-  <data_table.Search table={@table}/>
-  <data_table.Table
-    table={@table}
-    label="Directory"
-    empty="Nobody yet. Import your staff list to fill it."
-  >
-    view cell(line, field) {
-      <PersonCell person={line.person} field={field}><Mark place={line.person.place}/></PersonCell>
+  <div class="row">
+    <div class="segmented" role="group" aria-label="Show as">
+      <button aria-pressed={not @shows_tree} on.click={@shows_tree = false}>"Table"</button>
+      <button aria-pressed={@shows_tree} on.click={@shows_tree = true}>"Reporting lines"</button>
+    </div>
+    if not @shows_tree { <div class="end"><data_table.Search table={@table}/></div> }
+  </div>
+  if @shows_tree and not @lines.is_empty() {
+    <ReportingLines/>
+  } else {
+    <data_table.Table
+      table={@table}
+      label="People"
+      empty="Nobody yet. Import your staff list to fill it."
+    >
+      view cell(line, field) {
+        <PersonCell person={line.person} field={field}>
+          <Mark place={line.person.place}/>
+        </PersonCell>
+      }
+    </data_table.Table>
+    <data_table.Footer table={@table}/>
+  }
+}
+
+view ReportingLines() {
+  live outline = outline_of(staff.directory.people)
+  live tree = tree_view.tree(@outline)
+
+  <tree_view.Rows tree={@tree} label="Who reports to whom">
+    view row(line) {
+      <tree_view.TreeRow tree={@tree} row={line}>
+        <strong>{line.label}</strong>
+        <span class="muted">{line.detail}</span>
+        if line.id.to_int() is some(place) { <Mark place={place}/> }
+      </tree_view.TreeRow>
     }
-  </data_table.Table>
-  <data_table.Footer table={@table}/>
+  </tree_view.Rows>
+}
+
+fn outline_of(people: [Person]) -> trees.Tree {
+  trees.from_records(
+    List.filled_by(people.size, place => place),
+    place => trees.Item {
+      id: "{place}",
+      label: people[place].name,
+      detail: people[place].title,
+      starts_open: true,
+    },
+    place => people[place].manager.map(manager => "{manager}"),
+  )
 }
 
 view Mark(place: Place) {
