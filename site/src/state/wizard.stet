@@ -71,6 +71,9 @@ pub live forecast = if @needs_retry {
   @preview
 }
 
+// Past this size, planning at every key would make typing lag.
+pub live is_large = source.sheet.rows.size + staff.directory.people.size > 600
+
 // Forgets the import that's under way, and begins one with this text.
 pub fn start_with(text: Str) {
   @progress.set(Progress {})

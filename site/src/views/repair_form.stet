@@ -6,6 +6,8 @@ import ../state/source
 import ../state/wizard
 import ./suggestions { ManagerField, Suggestions }
 
+const pause_in_typing = 600ms
+
 fn faults(preview: Preview, row: Size) -> List<Size> {
   :rejected(problem) = preview.outcomes[row] else return []
   columns_at_fault(preview, row, problem)
@@ -54,26 +56,37 @@ pub view RepairForm(row: Size) {
 }
 
 view CellField(row: Size, column: Size, text: Str, is_at_fault: Bool) {
+  var unsent: Text? = none
+
+  fn send() {
+    typed = @unsent.take() else return
+    wizard.set_cell(row, column, typed)
+  }
+
+  action hear(typed: Text) {
+    restart if running
+
+    @unsent = typed
+    if wizard.is_large { await sleep(pause_in_typing) }
+    send()
+  }
+
   header = source.sheet.header(column)
   name = "{header} in row {source.sheet.rows[row].number}"
+  shown = @unsent else text
 
-  <label>
+  <label on.focusout={send()}>
     <span class="header">{header}</span>
     if wizard.settings.column(:manager) == column {
-      <ManagerField
-        name={name}
-        text={text}
-        is_at_fault={is_at_fault}
-        on.input={wizard.set_cell(row, column, value)}
-      />
+      <ManagerField name={name} text={shown} is_at_fault={is_at_fault} on.input={hear(value)}/>
     } else {
       <input
         aria-label={name}
         aria-invalid={is_at_fault}
         autocomplete="off"
         spellcheck="false"
-        value={text}
-        on.input={wizard.set_cell(row, column, value)}
+        value={shown}
+        on.input={hear(value)}
       />
     }
   </label>

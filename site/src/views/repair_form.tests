@@ -1,4 +1,4 @@
-import test_tabs { css }
+import test_tabs { css, open_tab, wait }
 import ./helpers { review_rows, review_sample, sum_of }
 
 with test_tabs
@@ -67,4 +67,26 @@ test "a repair stays with its row through a reload and a new line above it" {
   tab.type("Spreadsheet rows", "ID,Name\n,Ann\n,Bob")
   tab.click("Review")
   expect tab.value("ID in row 2") == "" and tab.value("ID in row 3") == "E-2"
+}
+
+test "in a large sheet, a repair counts once she pauses or leaves the field" {
+  set_time_limit(120s)
+
+  // Each person reports to the next, and the last has a bad email.
+  chain = List.filled_by(999, n => "{n},Person {n},,{n + 1}").join("\n")
+  tab = open_tab("/")
+  tab.paste("Spreadsheet rows", "ID,Name,Email,Manager\n{chain}\n999,Top,top,")
+  tab.click("Review")
+  expect tab.texts(css("#row-1001 .chain")) == ["Holding up 999 other rows"]
+
+  tab.type("Email in row 1001", "top@x")
+  expect not tab.is_visible("Retry rejects")
+  wait(1s)
+  expect tab.texts(css("#row-1001 .prospect")) == ["Not yet. “top@x” isn’t an email address."]
+
+  tab.type("Email in row 1001", "top@x.org")
+  tab.press("tab")
+  tab.click("Retry rejects")
+  expect sum_of(tab) == "1,000 additions, 0 updates, 0 unchanged, 0 rejects, 1,000 rows pasted"
+  expect tab.count(css(".bar span")) == 1 and tab.count(css(".bar .added")) == 1
 }
