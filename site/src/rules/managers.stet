@@ -3,10 +3,12 @@
 import unicode
 import ./directory { Directory }
 import ./entry { Entry }
-import ./person { Key, Person }
+import ./person { Key, Person, Place }
 import ./problem { Candidate }
 
-pub type Managers { by_row: List<List<Candidate>> }
+pub type Managers { key: Key, by_row: List<Reference> }
+
+type Reference { handle: Text, answers: List<Answer> }
 
 // Who answers to each ID, email and name. `tag` is their matching key, which shows when a row and a
 // listed person, or two rows, are the same person.
@@ -29,13 +31,27 @@ pub fn Managers.new(directory: Directory, entries: [Entry], key: Key) -> Manager
 
   by_row = entries.map(entry => {
     handle = unicode.name_key(entry.values.manager else "")
-    current.find(handle) else doubtful.find(handle) else former.find(handle) else List<Candidate>()
+    found = current.find(handle) else doubtful.find(handle) else former.find(handle)
+    Reference { handle, answers: found else [] }
   })
 
-  Managers { by_row }
+  Managers { key, by_row }
 }
 
-pub fn Managers.candidates(self, row: Size) -> [Candidate] { @by_row[row] }
+pub fn Managers.candidates(self, row: Size) -> List<Candidate> {
+  @by_row[row].answers.map(answer => answer.candidate)
+}
+
+// Returns a row's manager, if there's just one candidate and they're in the directory. Their own
+// row may have gone in since these Managers were worked out.
+pub fn Managers.listed(self, row: Size, directory: Directory) -> Place? {
+  [answer] = @by_row[row].answers else return none
+  if answer.candidate is :listed(place) { return place }
+  arrived = try directory.find(@key, answer.tag)
+  answers_now =
+    directory.people[arrived].handles().any(it => unicode.name_key(it) == @by_row[row].handle)
+  if answers_now { arrived } else { none }
+}
 
 // Counts the new people above a row, each of whom has to be added before it can be.
 pub fn Managers.depth(self, row: Size) -> Size { @climb(row).steps }
@@ -48,7 +64,8 @@ type Climb { steps: Size, came_back: Bool }
 fn Managers.climb(self, start: Size) -> Climb {
   var row = start
   for steps in 0..@by_row.size {
-    [:incoming(above)] = @by_row[row] else return Climb { steps, came_back: false }
+    [Answer { candidate: :incoming(above), .. }] = @by_row[row].answers
+      else return Climb { steps, came_back: false }
     if above == start { return Climb { steps, came_back: true } }
     row = above
   }
@@ -71,6 +88,4 @@ fn Index.add(edit self, handles: [Text], answer: Answer) {
   }
 }
 
-fn Index.find(self, handle: Str) -> List<Candidate>? {
-  (try @answers.get(handle)).map(answer => answer.candidate)
-}
+fn Index.find(self, handle: Str) -> List<Answer>? { @answers.get(handle) }

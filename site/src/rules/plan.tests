@@ -66,3 +66,14 @@ test "a new manager who was given someone else's ID doesn't hand their reports t
   plan = plan_of("ID,Name,Manager\n2,Bo Diaz,1\n2,Yan,1\n9,Zed,Yan")
   expect plan.outcomes[2] == :rejected(:manager_rejected(1))
 }
+
+test "a chain of new managers goes in with one round" {
+  sheet = Sheet.read("ID,Name,Manager\n9,Zed,Yan\n8,Yan,Xi\n7,Xi,1", true)
+  var plan = Plan {
+    after: small_firm(),
+    outcomes: List.filled(3, Outcome.rejected(:unknown_manager)),
+  }
+
+  expect plan.try_rows(read_entries(sheet, Settings.guess(sheet)), :id)
+  expect plan.outcomes == [:added(6), :added(5), :added(4)]
+}

@@ -26,7 +26,10 @@ pub fn judge(
   if entry.problem is some(problem) { return :reject(problem) }
   place = directory.find(key, entry.tag) else directory.people.size
   current = directory.people.get(place) else Person {}
-  person = revise(current, entry, managers, row) catch problem { return :reject(problem) }
+  person = revise(current, entry, directory, managers, row) catch problem {
+    return :reject(problem)
+  }
+
   if person == current { return :same(place) }
 
   match directory.conflict(place, person) {
@@ -37,23 +40,29 @@ pub fn judge(
   }
 }
 
-fn revise(current: Person, entry: Entry, managers: Managers, row: Size) -> Person {
+fn revise(
+  current: Person,
+  entry: Entry,
+  directory: Directory,
+  managers: Managers,
+  row: Size,
+) -> Person {
   var person = entry.values.applied_to(current)
   if person.name == "" { fail Problem.missing(:name) }
   if entry.values.manager is some(handle) {
-    person.manager = if handle == "" { none } else { listed_manager(managers, row) }
+    person.manager = managers.listed(row, directory)
+    if person.manager is none and handle != "" { fail why_no_manager(managers, row) }
   }
 
   person.remember(current)
   person
 }
 
-fn listed_manager(managers: Managers, row: Size) -> Place {
+fn why_no_manager(managers: Managers, row: Size) -> Problem {
   match managers.candidates(row) {
-    [:listed(place)] => place
-    [:incoming(_)] if managers.is_in_loop(row) => fail Problem.manager_loop
-    [:incoming(other)] => fail Problem.manager_rejected(other)
-    [] => fail Problem.unknown_manager
-    several => fail Problem.ambiguous_manager(several)
+    [] => :unknown_manager
+    [:incoming(_)] if managers.is_in_loop(row) => :manager_loop
+    [:incoming(other)] => :manager_rejected(other)
+    several => :ambiguous_manager(several)
   }
 }
