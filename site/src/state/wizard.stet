@@ -112,6 +112,11 @@ pub fn assign(column: Size, role: Role) {
 
 pub fn is_repaired(row: Size) -> Bool { @forecast.sheet.rows[row] != source.sheet.rows[row] }
 
+// Whether a row is rejected now, but a retry would let it through.
+pub fn is_ready(row: Size) -> Bool {
+  @preview.outcomes[row] is :rejected(_) and @forecast.outcomes[row] is not :rejected(_)
+}
+
 pub fn apply(edits: [Edit]) {
   changes = edits.map(it => (copy source.sheet.rows[it.row], copy it.cells))
   @progress.change(it => {

@@ -1,7 +1,9 @@
 // The sum that accounts for every row. Its terms are the tabs of the review.
 import widgets/tabs
+import ../report/reasons { name_of }
 import ../rules/outcome { Pile }
 import ../state/source
+import ../state/spotlight
 import ../state/wizard
 
 // With more rows than this, the tiles give way to a bar.
@@ -34,7 +36,7 @@ pub view Ledger(edit pile: Pile) {
       </span>
     </div>
     if source.sheet.rows.size <= max_tiles {
-      <Tiles/>
+      <Tiles pile={edit @pile}/>
     } else {
       <div class="bar" aria-hidden="true">
         for share in Pile.all {
@@ -47,18 +49,25 @@ pub view Ledger(edit pile: Pile) {
   </section>
 }
 
-view Tiles() {
-  <div class="tiles" role="img" aria-label="Each row’s number, in the color of its outcome">
+// The tiles are a shortcut for the pointer. The keyboard reaches the same rows through the tabs.
+view Tiles(edit pile: Pile) {
+  fn show(row: Size) {
+    @pile = wizard.preview.outcomes[row].pile()
+    if @pile == :rejected { spotlight.go_to(row) }
+  }
+
+  <div class="tiles">
     for row, outcome in wizard.preview.outcomes key row {
-      number = wizard.preview.sheet.rows.get(row)?.number else continue
-      is_ready = outcome is :rejected(_) and wizard.forecast.outcomes[row] is not :rejected(_)
-      <span
-        class="tile {outcome.pile().name}"
-        class.ready={is_ready}
-        title="Row {number}: {outcome.pile().one}"
+      number = wizard.preview.sheet.rows[row].number
+      <button
+        class="plain tile {outcome.pile().name}"
+        class.ready={wizard.is_ready(row)}
+        tabindex="-1"
+        title="{name_of(wizard.preview, row)}: {outcome.pile().one}"
+        on.click={show(row)}
       >
         "{number}"
-      </span>
+      </button>
     }
   </div>
 }

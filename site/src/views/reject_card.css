@@ -25,7 +25,9 @@
 
 .number strong { font-size: 1rem }
 .story { display: grid; gap: 0.25rem; justify-items: start; overflow-wrap: anywhere }
-.chain { height: auto; white-space: normal }
+.reject:focus { outline: 2px solid var(--ring); outline-offset: -2px }
+.ready:focus { outline: none }
+.chain, .root { height: auto; white-space: normal }
 h3 { font: 600 1rem var(--font-sans) }
 
 @media (max-width: 52rem) {

@@ -1,6 +1,8 @@
 // One rejected row.
+import icons { Icon }
 import ../report/causes { Reject }
 import ../report/reasons { name_of, reason }
+import ../state/spotlight
 import ../state/wizard
 import ./repair_form { RepairForm }
 
@@ -10,7 +12,7 @@ pub view RejectCard(reject: Reject) {
   <article
     id="row-{number}"
     class="reject"
-    class.ready={wizard.forecast.outcomes[reject.row] is not :rejected(_)}
+    class.ready={wizard.is_ready(reject.row)}
     tabindex="-1"
     aria-label="Row {number}"
   >
@@ -18,21 +20,22 @@ pub view RejectCard(reject: Reject) {
     <div class="story">
       <h3>{name_of(wizard.preview, reject.row)}</h3>
       <p class="reason">{reason(wizard.preview, reject.row, reject.problem)}</p>
-      <Chain reject={reject}/>
+      if reject.held_up > 0 {
+        <span class="badge warning chain">
+          "Holding up {reject.held_up.with_noun("other row", "other rows")}"
+        </span>
+      }
     </div>
-    <RepairForm row={reject.row}/>
+    <RepairForm row={reject.row}>
+      is_waiting = wizard.forecast.outcomes[reject.row] is :rejected(:manager_rejected(_))
+      if is_waiting and reject.root != reject.row { <LinkToRoot root={reject.root}/> }
+    </RepairForm>
   </article>
 }
 
-view Chain(reject: Reject) {
-  if reject.held_up > 0 {
-    <span class="badge warning chain">
-      "Holding up {reject.held_up.with_noun("other row", "other rows")}"
-    </span>
-  } else if reject.problem is :manager_rejected(above) and above != reject.root {
-    root_number = wizard.preview.sheet.rows[reject.root].number
-    <span class="badge warning chain">
-      "It starts with {name_of(wizard.preview, reject.root)}, in row {root_number}"
-    </span>
-  }
+view LinkToRoot(root: Size) {
+  <button class="small root" on.click={spotlight.go_to(root)}>
+    <Icon name={icons.corner_left_up}/>
+    "Waiting on {name_of(wizard.preview, root)}, in row {wizard.preview.sheet.rows[root].number}"
+  </button>
 }

@@ -1,6 +1,7 @@
 // The rejected rows, in a group for each cause.
 import icons { Icon }
 import ../report/causes { Group, group_rejects }
+import ../state/spotlight
 import ../state/wizard
 import ./reject_card { RejectCard }
 
@@ -22,7 +23,9 @@ pub view Rejects() {
 view CauseGroup(group: Group) {
   var limit = cards_at_a_time
 
-  hidden = group.rejects.size - @limit
+  end = min(@limit, group.rejects.size)
+  shown = group.rejects[..end] + group.rejects[end..].filter(reject => spotlight.row == reject.row)
+  hidden = group.rejects.size - shown.size
 
   <section class="panel cause">
     <header>
@@ -31,7 +34,7 @@ view CauseGroup(group: Group) {
       </h2>
       <p class="muted">{group.cause.advice}</p>
     </header>
-    for reject in group.rejects[..min(@limit, group.rejects.size)] { <RejectCard reject={reject}/> }
+    for reject in shown { <RejectCard reject={reject}/> }
     if hidden > 0 {
       <button class="ghost more" on.click={@limit += cards_at_a_time}>
         "Show more ({hidden.with_commas()} left)"

@@ -51,7 +51,8 @@ test "the causes that the sample lacks say why too" {
 test "a chain of rejected managers is traced to its top" {
   tab = review_sample()
   expect tab.texts(css("#row-7 .chain")) == ["Holding up 3 other rows"]
-  expect tab.texts(css("#row-6 .chain")) == ["It starts with Priya Nair, in row 7"]
+  tab.click(css("#row-6 .root", text: "Waiting on Priya Nair, in row 7"))
+  expect tab.is_focused(css("#row-7"))
 }
 
 test "a long group shows ten rows at a time" {
@@ -60,4 +61,12 @@ test "a long group shows ten rows at a time" {
   tab.click("Show more (13 left)")
   tab.click("Show more (3 left)")
   expect tab.count(css(".reject")) == 23
+}
+
+test "a tile leads to its row, even from another tab and far down a group" {
+  tab = review_rows("ID,Name\nE-1,Ann\n" + List.filled_by(23, n => ",Person {n}").join("\n"))
+  tab.click(css(".tile", text: "2"))
+  expect tab.is_visible("Ann") and tab.count(css(".reject")) == 0
+  tab.click(css(".tile", text: "25"))
+  expect tab.is_focused(css("#row-25")) and tab.is_visible("Show more (12 left)")
 }

@@ -13,7 +13,7 @@ fn faults(preview: Preview, row: Size) -> List<Size> {
   columns_at_fault(preview, row, problem)
 }
 
-pub view RepairForm(row: Size) {
+pub view RepairForm(row: Size, children: view()) {
   var shows_all = false
   live pasted = source.sheet.rows[row]
   live cells = wizard.forecast.sheet.rows[row].cells
@@ -32,6 +32,7 @@ pub view RepairForm(row: Size) {
     <div class="row tools">
       <Prospect row={row}/>
       <Suggestions row={row}/>
+      children()
       <span class="row end">
         if wizard.is_repaired(row) {
           <button
