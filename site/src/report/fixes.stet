@@ -45,11 +45,19 @@ fn Fixer.set(self, label: Str, field: Field, text: Str) -> Fix {
 }
 
 fn Fixer.set_in(self, rows: [Size], label: Str, field: Field, text: Str) -> Fix {
-  column = @preview.settings.column(field) else panic("a field that's at fault has a column")
-  Fix {
-    label,
-    edits: rows.map(row => Edit { row, cells: @preview.sheet.rows[row].cells_with(column, text) }),
-  }
+  columns = @preview.settings.columns(field)
+  edits = rows.map(row => {
+    var cells = copy @preview.sheet.rows[row].cells
+
+    // A name that has two columns goes whole into the first.
+    for at, column in columns {
+      cells[column] = if at == 0 { text } else { "" }
+    }
+
+    Edit { row, cells }
+  })
+
+  Fix { label, edits }
 }
 
 // Lets the rest of the row through without this cell. A value that the person already has is

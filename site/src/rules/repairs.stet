@@ -26,10 +26,16 @@ pub fn Repairs.applied_to(self, sheet: Sheet) -> Sheet {
   claim result.rows.size == sheet.rows.size
   claim every at, row in sheet.rows { result.rows[at].number == row.number }
 
-  rows = sheet.rows.map(row => Row {
-    number: row.number,
-    cells: @by_pasted.get(key_of(row)) else row.cells,
-  })
-
+  rows =
+    sheet.rows.map(row => Row { number: row.number, cells: @cells_of(row, sheet.headers.size) })
   Sheet { headers: sheet.headers, rows, empty_lines: sheet.empty_lines }
+}
+
+// A repair that dropped an extra cell lapses if the sheet has since gained a column for it.
+fn Repairs.cells_of(self, pasted: Row, width: Size) -> List<Text> {
+  if @by_pasted.get(key_of(pasted)) is some(cells) and cells.size >= width {
+    cells
+  } else {
+    pasted.cells
+  }
 }

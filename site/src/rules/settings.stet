@@ -43,7 +43,10 @@ pub fn Settings.guess(sheet: Sheet) -> Settings {
   }
 
   var settings = Settings { roles }
-  if settings.repeats_last_name(sheet) { settings.release(:last_name) }
+  if not settings.roles.has(:name) or settings.repeats_last_name(sheet) {
+    settings.release(:last_name)
+  }
+
   if settings.column(:id) is none and settings.column(:email) is not none { settings.key = :email }
   settings
 }

@@ -24,3 +24,7 @@ test "a role moves to the column that it's given to" {
   settings.assign(2, :email)
   expect settings.roles == [:name, :ignored, :email]
 }
+
+test "a last name alone isn't taken for a whole name" {
+  expect guessed("ID,Surname\n1,Byron").roles == [:id, :ignored]
+}

@@ -60,13 +60,16 @@ pub live step = Step.all[min(Int(@progress.value.step), Int(@furthest_step))]
 
 live repairs = @progress.value.repairs
 live tried = @progress.value.tried
-pub live needs_retry = @repairs != @tried
+live repaired_sheet = @repairs.applied_to(source.sheet)
+live tried_sheet = @tried.applied_to(source.sheet)
+pub live needs_retry = @repaired_sheet != @tried_sheet
+pub live has_repairs_to_lose = @repaired_sheet != source.sheet and not @is_imported
 
 // The import as of the last retry, and as it would be after another.
-pub live preview = Preview(staff.directory, @tried.applied_to(source.sheet), @settings)
+pub live preview = Preview(staff.directory, @tried_sheet, @settings)
 
 pub live forecast = if @needs_retry {
-  Preview(staff.directory, @repairs.applied_to(source.sheet), @settings)
+  Preview(staff.directory, @repaired_sheet, @settings)
 } else {
   @preview
 }
@@ -110,7 +113,7 @@ pub fn assign(column: Size, role: Role) {
   choose(chosen)
 }
 
-pub fn is_repaired(row: Size) -> Bool { @forecast.sheet.rows[row] != source.sheet.rows[row] }
+pub fn is_repaired(row: Size) -> Bool { @repaired_sheet.rows[row] != source.sheet.rows[row] }
 
 // Whether a row is rejected now, but a retry would let it through.
 pub fn is_ready(row: Size) -> Bool {
@@ -127,7 +130,7 @@ pub fn apply(edits: [Edit]) {
 pub fn repair(row: Size, cells: List<Text>) { apply([Edit { row, cells }]) }
 
 pub fn set_cell(row: Size, column: Size, text: Str) {
-  repair(row, @forecast.sheet.rows[row].cells_with(column, text))
+  repair(row, @repaired_sheet.rows[row].cells_with(column, text))
 }
 
 // Takes back a repair that has been through a retry.

@@ -1,18 +1,31 @@
 // The first step, where the spreadsheet comes in.
 import icons { Icon }
 import uploads
+import widgets/dialog
 import widgets/toasts
 import ../sample/sample
 import ../state/source
 import ../state/staff
 import ../state/wizard
 
+action replace_sheet(text: Text) {
+  restart if running
+
+  if wizard.has_repairs_to_lose {
+    detail = "They belong to the rows that are here now, and haven’t all been imported."
+    is_sure = await dialog.confirm("Discard your repairs?", detail: detail, accept: "Discard them")
+    if not is_sure { return }
+  }
+
+  wizard.start_with(text)
+}
+
 action open_file(files: List<File>) {
   restart if running
 
   file = files.first() else return
   if await Files.read_text(file) is some(text) {
-    wizard.start_with(text)
+    replace_sheet(text)
   } else {
     toasts.show(
       "That file isn’t UTF-8 text. Save it as “CSV UTF-8”, or copy its cells and paste them.",
@@ -35,7 +48,7 @@ pub view PasteStep() {
         >
           <Icon name={icons.folder_open}/>"Open a file"
         </uploads.FileButton>
-        <button class="ghost small" disabled={source.text == ""} on.click={wizard.start_with("")}>
+        <button class="ghost small" disabled={source.text == ""} on.click={replace_sheet("")}>
           "Clear"
         </button>
       </div>
@@ -88,6 +101,11 @@ view Findings() {
       </button>
     </div>
   } else {
+    if sheet.rows.first_where(row => row.cells.any(cell => cell.has('\n'))) is some(row) {
+      <p class="alert warning">
+        "Row {row.number} runs over several lines, between quotation marks. Check that it’s one person."
+      </p>
+    }
     <div class="row">
       <div>
         <p class="found" role="status">

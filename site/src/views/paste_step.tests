@@ -1,4 +1,5 @@
-import test_tabs { css, open_tab, role }
+import test_tabs { css, open_tab }
+import ./helpers { review_sample }
 
 with test_tabs
 
@@ -34,4 +35,23 @@ test "a file can be dropped, and one that isn't text leaves the rows alone" {
   tab.drop_files("Spreadsheet rows", ["staff.xlsx"])
   expect tab.has_text(css(".toast"), "isn’t UTF-8 text")
   expect tab.value("Spreadsheet rows") == "ID,Name\n1,Ann"
+}
+
+test "quotes that join two lines into one row are pointed out" {
+  tab = open_tab("/")
+  tab.type("Spreadsheet rows", "ID,Team\n1,\"\n2,\"\n3,Sales")
+  expect tab.texts(css(".found")) == ["2 rows in 2 columns"]
+  expect tab.has_text(css(".alert"), "Row 2 runs over several lines")
+}
+
+test "repairs aren't thrown away without asking" {
+  tab = review_sample()
+  tab.click("Use priya@alder.example")
+  tab.click("Paste")
+  tab.click("Clear")
+  tab.click("Cancel")
+  expect tab.texts(css(".found")) == ["28 rows in 9 columns"]
+  tab.click("Clear")
+  tab.click("Discard them")
+  expect tab.value("Spreadsheet rows") == ""
 }

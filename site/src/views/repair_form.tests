@@ -90,3 +90,21 @@ test "in a large sheet, a repair counts once she pauses or leaves the field" {
   expect sum_of(tab) == "1,000 additions, 0 updates, 0 unchanged, 0 rejects, 1,000 rows pasted"
   expect tab.count(css(".bar span")) == 1 and tab.count(css(".bar .added")) == 1
 }
+
+test "a repair whose row has been deleted leaves nothing to retry" {
+  tab = review_rows("ID,Name\nE-1,Ann\n,Bob")
+  tab.type("ID in row 3", "E-2")
+  tab.click("Paste")
+  tab.type("Spreadsheet rows", "ID,Name\nE-1,Ann")
+  tab.click("Review")
+  expect tab.is_visible("Import 1 row")
+}
+
+test "a cell that was dropped as extra comes back once it has a column" {
+  tab = review_rows("ID,Name\nE-1,Ann,Cook")
+  tab.click("Drop the last cell")
+  tab.click("Paste")
+  tab.type("Spreadsheet rows", "ID,Name,Title\nE-1,Ann,Cook")
+  tab.click("Review")
+  expect tab.is_visible("Import 1 row") and tab.has_text(css("tbody"), "Cook")
+}

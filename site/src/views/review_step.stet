@@ -62,8 +62,7 @@ view Import() {
     }
   </p>
 
-  // This button appears where Preview or Retry was, so a double click on those mustn't reach it.
-  <button class="primary" on.click={if event.click_count <= 1 { wizard.import_rows() }}>
+  <button class="primary" on.click={wizard.import_rows()}>
     if changes == 0 { "Finish" } else { "Import {changes.with_noun("row", "rows")}" }
     <Icon name={icons.arrow_right}/>
   </button>

@@ -55,3 +55,9 @@ test "a separator at the end of every row is dropped with one click" {
   tab.click(css("#row-2 .fix", text: "Drop the last cell, in 2 rows"))
   expect tab.texts(css(".tile.ready")) == ["2", "3"]
 }
+
+test "keeping a name works when it's split over two columns" {
+  tab = review_rows("ID,First name,Last name\nE-110,Kenji,#N/A")
+  tab.click("Keep Kenji Mori")
+  expect tab.texts(css(".prospect")) == ["Will count as unchanged"]
+}
