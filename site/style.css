@@ -34,3 +34,6 @@ h1, h2, h3, p { margin: 0 }
 
 /* Toasts stay clear of the bar of buttons. */
 .toasts { --toasts-inset: auto 1rem 6rem auto }
+
+/* On a phone a table's row is a card, and its list of changes needs the card's whole width. */
+td:has(.changes) { grid-column: 1 / -1 }

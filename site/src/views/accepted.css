@@ -6,5 +6,5 @@ del { color: var(--muted-foreground); background: none }
 ins { padding-inline: 0.35rem; border-radius: 4px; font-weight: 600; text-decoration: none; color: var(--ink); background: var(--wash) }
 
 @media (max-width: 52rem) {
-  .changes li { grid-template-columns: 1fr }
+  .changes li { grid-template-columns: 5.5rem 1fr }
 }

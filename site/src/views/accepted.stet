@@ -1,13 +1,13 @@
 // The table of additions, of updates or of unchanged rows.
 import icons { Icon }
 import extra/data_table { Column }
-import ../report/preview { Change }
+import ../report/preview { Accepted, Change }
 import ../rules/outcome { Pile }
 import ../state/wizard
 import ./cells { PersonCell, detail_columns, name_column }
 
 fn columns_for(pile: Pile) -> List<Column> {
-  first: List<Column> = [name_column(), data_table.column("number", "Row")]
+  first: List<Column> = [name_column(), data_table.column("number", "Row", cell_class: "card-top")]
   if pile != :updated { return first + detail_columns() }
   first + [data_table.column("changes", "Changes", cell_class: "wrap", has_data: false)]
 }
@@ -28,23 +28,30 @@ pub view AcceptedRows(pile: Pile) {
           "number" => "{accepted.number}"
           "changes" => <Changes changes={accepted.changes}/>
           else => <PersonCell person={accepted.person} field={field}>
-            if accepted.note != "" { <span class="badge warning">{accepted.note}</span> }
-            if wizard.is_repaired(accepted.row) {
-              <span class="badge primary">"Repaired"</span>
-              <button
-                class="link small"
-                aria-label="Undo the repair of row {accepted.number}"
-                on.click={wizard.withdraw_repair(accepted.row)}
-              >
-                "Undo"
-              </button>
-            }
+            <Remarks accepted={accepted} pile={pile}/>
           </PersonCell>
         }
       }
     </data_table.Table>
     <data_table.Footer table={@table}/>
   </section>
+}
+
+view Remarks(accepted: Accepted, pile: Pile) {
+  if accepted.note != "" { <span class="badge warning">{accepted.note}</span> }
+  if wizard.is_repaired(accepted.row) {
+    <span class="badge primary">"Repaired"</span>
+    // Undoing a repair that has been imported wouldn't take it out of the directory.
+    if pile != :unchanged or wizard.receipts.is_empty() {
+      <button
+        class="link small"
+        aria-label="Undo the repair of row {accepted.number}"
+        on.click={wizard.withdraw_repair(accepted.row)}
+      >
+        "Undo"
+      </button>
+    }
+  }
 }
 
 view Changes(changes: [Change]) {

@@ -42,6 +42,10 @@ test "rejects get their second chance after an import, and nobody is added twice
     "Pass 2 6 additions + 5 updates + 17 unchanged + 0 rejects = 28 rows pasted",
   ]
   expect tab.texts(css(".parcel h2")) == ["29 people in the directory", "No row was left behind"]
+
+  tab.click("Try the same rows again")
+  expect sum_of(tab) == "0 additions, 0 updates, 28 unchanged, 0 rejects, 28 rows pasted"
+  expect tab.is_visible("Repaired") and not tab.is_visible("Undo the repair of row 7")
 }
 
 test "pasting the same rows a second time changes nothing" {

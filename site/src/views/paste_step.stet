@@ -39,7 +39,7 @@ pub view PasteStep() {
     <Pitch/>
     <uploads.DropZone class="panel stack" on.files={open_file(value)}>
       <div class="row">
-        <h2>"Your spreadsheet"</h2>
+        <h2>"Your rows"</h2>
         <uploads.FileButton
           class="ghost small end"
           accept=".csv,.tsv,.txt"
@@ -55,7 +55,7 @@ pub view PasteStep() {
       // A spreadsheet copies a picture of the cells too, which the drop zone would take for a file.
       <textarea
         aria-label="Spreadsheet rows"
-        placeholder="Copy the cells from Excel or Sheets and paste them here,\nor drop a CSV file."
+        placeholder="Paste cells from Excel or Sheets,\nor drop a CSV file here."
         wrap="off"
         spellcheck="false"
         value={source.text}

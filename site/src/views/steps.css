@@ -29,10 +29,11 @@ hgroup { margin: 0 }
   z-index: 5;
   justify-content: end;
   padding: 0.7rem 0.9rem;
-  box-shadow: 0 4px 24px #00000026;
+  background: var(--popover);
+  box-shadow: 0 4px 24px light-dark(#00000026, #000000cc);
 }
 
-.actions :global(p) { flex: 1 1 12rem; text-align: end }
+.actions :global(p) { flex: 1 1 8rem; text-align: end }
 
 @media (max-width: 52rem) {
   nav { order: 1; width: 100%; justify-content: center }
