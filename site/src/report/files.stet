@@ -21,15 +21,16 @@ pub fn directory_file(directory: Directory) -> Text {
 }
 
 // Has every cell of each rejected row, with any repairs, even in columns that aren't imported.
-pub fn rejects_file(preview: Preview) -> Text {
+pub fn rejects_file(preview: Preview, rejected_rows: [Size]) -> Text {
   sheet = preview.sheet
 
   // If the sheet was itself a file of rejects, its old reasons give way to the new ones.
   start = if sheet.headers.starts_with(reject_headers) { reject_headers.size } else { 0 }
 
   var lines: List<List<Text>> = [reject_headers + sheet.headers[start..]]
-  for at, row in sheet.rows {
-    :rejected(problem) = preview.outcomes[at] else continue
+  for at in rejected_rows {
+    row = sheet.rows[at]
+    :rejected(problem) = preview.outcomes[at] else panic("these rows still fail")
     why: List<Text> = ["{row.number}", reason(preview, at, problem)]
     lines.push(why + row.cells[start..])
   }

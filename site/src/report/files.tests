@@ -1,6 +1,7 @@
 import ../rules/settings { Settings }
 import ../rules/sheet { Sheet }
 import ../sample/sample
+import ./receipt { Receipt }
 
 fn preview_of(before: Directory, text: Str) -> Preview {
   sheet = Sheet.read(text, true)
@@ -8,6 +9,10 @@ fn preview_of(before: Directory, text: Str) -> Preview {
 }
 
 fn sample_preview() -> Preview { preview_of(sample.company(), sample.messy_sheet()) }
+
+fn rejects_of(preview: Preview) -> Text {
+  rejects_file(preview, Receipt(preview.outcomes).rejected_rows)
+}
 
 fn cells_of(text: Str) -> List<Text> { csv.rows(text, ',').map(cells => cells.join("|")) }
 
@@ -30,7 +35,7 @@ test "the directory's file changes nothing when imported, and rebuilds an empty 
 
 test "the file of rejects has their rows, reasons and unimported cells" {
   preview = preview_of(Directory(), "ID,Name,Shirt\n1,Ann,S\n,Bo,M\n3,Cy,L,XL")
-  expect cells_of(rejects_file(preview)) == [
+  expect cells_of(rejects_of(preview)) == [
     "Source row|Why it failed|ID|Name|Shirt",
     "3|It has no employee ID to match by.||Bo|M",
     "4|It has 4 cells for 3 columns.|3|Cy|L|XL",
@@ -39,9 +44,9 @@ test "the file of rejects has their rows, reasons and unimported cells" {
 
 test "the file of rejects fails again as it stands, without growing more columns" {
   first = sample_preview()
-  second = preview_of(first.after, rejects_file(first))
+  second = preview_of(first.after, rejects_of(first))
   expect second.sheet.rows.size == 12 and second.tally().rejected == 12
-  expect cells_of(rejects_file(second))[0] == cells_of(rejects_file(first))[0]
+  expect cells_of(rejects_of(second))[0] == cells_of(rejects_of(first))[0]
 }
 
 test "two misaligned rows are still misaligned in a file of their own" {
@@ -49,5 +54,5 @@ test "two misaligned rows are still misaligned in a file of their own" {
     Directory(),
     "ID,Name,Title,Team\n1,Ann,Head,\n2,Bo,Cook, Senior,\n3,Cy,Cook, Junior,",
   )
-  expect preview_of(first.after, rejects_file(first)).tally().rejected == 2
+  expect preview_of(first.after, rejects_of(first)).tally().rejected == 2
 }

@@ -3,22 +3,29 @@ import json { Json }
 import ../rules/outcome { Outcome, Pile, Tally }
 import ../rules/person { Place }
 
-pub data Receipt { tally: Tally, added: List<Place>, updated: List<Place> }
+pub data Receipt {
+  tally: Tally,
+  added: List<Place>,
+  updated: List<Place>,
+  rejected_rows: List<Size>,
+}
 
 pub Receipt is Json
 
 pub fn Receipt.new(outcomes: [Outcome]) -> Receipt {
+  rows: List<Size> = List.filled_by(outcomes.size, row => row)
   Receipt {
     tally: Tally(outcomes),
     added: places_in(outcomes, :added),
     updated: places_in(outcomes, :updated),
+    rejected_rows: rows.filter(row => outcomes[row] is :rejected(_)),
   }
 }
 
-// How the same rows are counted when they're tried again.
-pub fn Receipt.second_time(self) -> Tally {
-  unchanged = @tally.added + @tally.updated + @tally.unchanged
-  Tally { added: 0, updated: 0, unchanged, rejected: @tally.rejected }
+// Whether another try, with these outcomes, would add nothing to this import.
+pub fn Receipt.is_final(self, outcomes: [Outcome]) -> Bool {
+  not outcomes.any(outcome => outcome.is_change())
+    and @rejected_rows.all(row => outcomes.get(row) is some(:rejected(_)))
 }
 
 fn places_in(outcomes: [Outcome], pile: Pile) -> List<Place> {

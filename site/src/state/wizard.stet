@@ -44,7 +44,7 @@ pub live settings = if @progress.value.headers == source.sheet.headers {
 pub live receipts = @progress.value.receipts
 
 live is_imported =
-  @receipts.last() is some(last) and not @needs_retry and @preview.tally() == last.second_time()
+  @receipts.last() is some(last) and not @needs_retry and last.is_final(@preview.outcomes)
 
 live furthest_step: Step = if source.sheet.rows.is_empty() {
   :paste

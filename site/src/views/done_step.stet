@@ -11,7 +11,7 @@ import ./steps { StepHeading }
 
 pub view DoneStep() {
   last = wizard.receipts.last() else return
-  is_quiet = last.tally == last.second_time()
+  is_quiet = last.added.is_empty() and last.updated.is_empty()
 
   <div class="row">
     <StepHeading title={if is_quiet { "Nothing changed" } else { "The directory is updated" }}>
@@ -34,7 +34,7 @@ pub view DoneStep() {
       <p class="muted">"One line for each, with their manager."</p>
       <div class="row"><DownloadDirectory class="primary"/></div>
     </section>
-    <Leftovers/>
+    <Leftovers rows={last.rejected_rows}/>
   </div>
   <section class="panel card stack"><People/></section>
 }
@@ -56,10 +56,8 @@ view Receipts() {
   </ol>
 }
 
-view Leftovers() {
-  left = wizard.preview.tally().rejected
-
-  if left == 0 {
+view Leftovers(rows: [Size]) {
+  if rows.is_empty() {
     <section class="panel parcel unchanged">
       <Icon name={icons.party_popper}/>
       <h2>"No row was left behind"</h2>
@@ -73,10 +71,12 @@ view Leftovers() {
   } else {
     <section class="panel parcel rejected">
       <Icon name={icons.file_x}/>
-      <h2>{left.with_noun("row still fails", "rows still fail")}</h2>
+      <h2>{rows.size.with_noun("row still fails", "rows still fail")}</h2>
       <p class="muted">"The file says why, and can be mended and imported."</p>
       <div class="row">
-        <button on.click={Files.download(File([rejects_file(wizard.preview)], "rejects.csv"))}>
+        <button
+          on.click={Files.download(File([rejects_file(wizard.preview, rows)], "rejects.csv"))}
+        >
           <Icon name={icons.download}/>"Download rejects.csv"
         </button>
         <button on.click={wizard.go_to(:review)}>

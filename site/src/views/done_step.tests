@@ -1,6 +1,8 @@
-import test_tabs { BrowserTab, css, open_tab }
+import test_tabs { BrowserTab, css, open_tab, role }
 import ../sample/sample
-import ./helpers { match_sample, repair_all_of_sample, review_rows, review_sample, sum_of }
+import ./helpers {
+  match_rows, match_sample, repair_all_of_sample, review_rows, review_sample, sum_of,
+}
 
 with test_tabs
 
@@ -115,4 +117,13 @@ test "with the browser's storage full, the import still ends in a file" {
   tab.click("Import 14 rows")
   expect download(tab, "directory.csv").contains("Priya Nair")
   expect tab.has_text(css(".alert"), "couldn’t save the directory")
+}
+
+test "a row that went in isn't reported as failing, though it would no longer read the same way" {
+  // Ann takes over Omar's ID, so her manager cell means Omar the first time and herself the second.
+  tab = match_rows("ID,Name,Email,Manager\nE-200,,omar@alder.example,\nE-114,Ann,ann@x.org,E-114")
+  tab.click(role(:radio, "Email"))
+  tab.click("Preview")
+  tab.click("Import 2 rows")
+  expect tab.texts(css(".parcel h2")) == ["19 people in the directory", "No row was left behind"]
 }
