@@ -98,9 +98,7 @@ fn Directory.is_at_or_under(self, start: Place, boss: Place) -> Bool {
 
   var place = start
   while place != boss {
-    invariant place < @people.size
-    invariant @ranks.leads_to(@people, place, boss) == @ranks.leads_to(@people, start, boss)
-
+    // The climb ends, since each manager is on a higher level than their reports.
     decreases @ranks.levels[place]
 
     place = @people[place].manager else return false

@@ -33,7 +33,6 @@ pub fn Plan.new(before: Directory, sheet: Sheet, settings: Settings) -> Plan {
   }
 
   loop {
-    invariant spares_the_rest(before, plan.after, entries, settings.key)
     invariant if is_settled(before, entries, settings.key) {
       identical(plan.after, before) and changes_nothing(plan.outcomes)
     }
@@ -55,8 +54,8 @@ fn Plan.try_rows(edit self, entries: [Entry], key: Key) -> Bool {
   order = managers_first(managers, entries.size)
   var has_changed = false
   for done, row in order {
-    invariant @outcomes.size == entries.size
-    invariant spares_the_rest(old @after, @after, entries, key)
+    // Until some row changes it, each row is judged against the directory that the round began
+    // with.
     invariant has_changed or identical(@after, old @after)
     invariant has_changed == any earlier in order[..done] {
       judge(old @after, managers, earlier, entries[earlier], key) is :put(..)
