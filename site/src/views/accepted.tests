@@ -1,4 +1,4 @@
-import test_tabs { css }
+import test_tabs { css, open_tab }
 import ./helpers { match_rows, match_sample, review_rows, review_sample, sum_of }
 
 with test_tabs
@@ -69,4 +69,16 @@ test "a repeated row and a shared name are both pointed out" {
   expect tab.texts(css("tbody .name")) == ["Kenji Mori Repeats row 2"]
   tab.click(css(".term.updated"))
   expect tab.is_visible("There are none in this sheet.")
+}
+
+test "a long sheet gets a bar, whose parts are in proportion" {
+  set_time_limit(120s)
+  rows = List.filled_by(150, n => if n < 100 { "{n},Person {n}" } else { ",Person {n}" })
+  tab = open_tab("/")
+  tab.paste("Spreadsheet rows", "ID,Name\n" + rows.join("\n"))
+  tab.click("Review")
+  (added, rejected) =
+    (tab.bounding_box(css(".bar .added")), tab.bounding_box(css(".bar .rejected")))
+  expect (added.width - 2.0 * rejected.width).abs() < 1.0
+  expect tab.texts(css(".outlook")) == ["50 rejects stay out, to repair now or later."]
 }

@@ -127,3 +127,22 @@ test "a row that went in isn't reported as failing, though it would no longer re
   tab.click("Import 2 rows")
   expect tab.texts(css(".parcel h2")) == ["19 people in the directory", "No row was left behind"]
 }
+
+test "a receipt isn't shown for rows that have since been edited" {
+  tab = review_rows("ID,Name\nE-1,Ann\nE-2,Bob")
+  tab.click("Import 2 rows")
+  tab.click("Paste")
+  tab.type("Spreadsheet rows", "ID,Name\nE-1,Ann")
+  expect tab.is_disabled("Take away")
+}
+
+test "a reject that's repaired into an unchanged row leaves the file of rejects" {
+  tab = review_rows("ID,Name\n,Omar Haddad")
+  tab.click("Finish")
+  tab.click("Keep repairing")
+  tab.click("It’s Omar Haddad (E-114)")
+  tab.click("Retry rejects")
+  expect tab.is_disabled("Take away")
+  tab.click("Finish")
+  expect tab.is_visible("No row was left behind")
+}
