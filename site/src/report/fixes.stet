@@ -17,7 +17,8 @@ type Fixer { preview: read Preview, row: Size }
 
 pub fn suggest_fixes(preview: Preview, row: Size) -> List<Fix> {
   :rejected(problem) = preview.outcomes[row] else return []
-  Fixer { preview, row }.fixes(problem)
+  fixes = Fixer { preview, row }.fixes(problem)
+  fixes.filter(fix => fix.edits.any(it => it.cells != preview.sheet.rows[it.row].cells))
 }
 
 fn Fixer.fixes(self, problem: Problem) -> List<Fix> {

@@ -34,3 +34,10 @@ test "any reject has a group, a reason, and either a cell to edit or a row to wa
     }
   }
 }
+
+test "a fix that would change nothing isn't offered" {
+  // The second row's ID is also two people's name, so writing it again wouldn't settle anything.
+  sheet = Sheet.read("ID,Manager\n2,Sam Lee\nSam Lee,", true)
+  fixes = suggest_fixes(Preview(small_firm(), sheet, Settings.guess(sheet)), 0)
+  expect fixes.map(fix => fix.label) == ["Cook (3)", "Porter (4)"]
+}
