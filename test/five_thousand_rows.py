@@ -1,0 +1,134 @@
+#!/usr/bin/env python3
+"""Takes README.md's 5,000 rows through the built site in Chromium, and prints each step's time."""
+import functools
+import http.server
+import json
+import os
+import shutil
+import signal
+import subprocess
+import tempfile
+import threading
+import time
+
+ROWS = 5000
+
+# This leaves room for a busy machine. Work that grows with the square of the rows takes longer.
+MAX_SECONDS_A_STEP = 15
+
+HELPERS = """
+const texts = selector =>
+  [...document.querySelectorAll(selector)].map(it => it.textContent.trim()).join(', ');
+const click = label =>
+  [...document.querySelectorAll('button')].findLast(it => it.textContent.includes(label)).click();
+const type = (label, text) => {
+  const field = document.querySelector(`[aria-label="${label}"]`);
+  field.value = text;
+  field.dispatchEvent(new Event('input', {bubbles: true}));
+};
+"""
+
+
+class Tab:
+    """Drives Chromium's first tab by the DevTools protocol, over its standard input and output."""
+
+    def __init__(self, chromium):
+        self.chromium, self.last_id, self.session = chromium, 0, {}
+        target = self.call("Target.createTarget", url="about:blank")
+        self.session = self.call("Target.attachToTarget", flatten=True, **target)
+
+    def call(self, method, **params):
+        self.last_id += 1
+        request = {"id": self.last_id, "method": method, "params": params, **self.session}
+        self.chromium.stdin.write(json.dumps(request).encode() + b"\0")
+        self.chromium.stdin.flush()
+        while True:
+            message = bytearray()
+            while (byte := self.chromium.stdout.read(1)) not in (b"\0", b""):
+                message += byte
+            reply = json.loads(message)
+            if reply.get("id") == self.last_id:
+                return reply.get("result", {})
+
+    def run(self, script):
+        reply = self.call("Runtime.evaluate", expression=f"{{{HELPERS}{script}}}")
+        assert "exceptionDetails" not in reply, reply
+        return reply.get("result", {}).get("value")
+
+    def step(self, name, script, selector, expected):
+        started = time.monotonic()
+        self.run(script)
+        while True:
+            shown = self.run(f"window.isLeaving ? '' : texts({json.dumps(selector)})")
+            seconds = time.monotonic() - started
+            assert seconds < MAX_SECONDS_A_STEP, f"{name}: after {seconds:.0f} s it shows {shown!r}"
+            if shown == expected:
+                return print(f"{seconds:5.2f} s  {name}")
+            time.sleep(0.02)
+
+
+def sheet(title, top_email):
+    """Each person reports to the next, so the last row decides whether any can be added."""
+    lines = ["ID,Name,Email,Job title,Department,Location,Start date,Manager"]
+    for n in range(1, ROWS + 1):
+        email, manager = (top_email, "") if n == ROWS else (f"p{n}@x.org", f"Person {n + 1}")
+        lines.append(f"P-{n},Person {n},{email},{title},Workshop,Bristol,14 Mar 2020,{manager}")
+    return json.dumps("\n".join(lines))
+
+
+def sum_of(added=0, updated=0, unchanged=0, rejected=0):
+    piles = f"{added:,} additions, {updated:,} updates, {unchanged:,} unchanged, {rejected:,} rejects"
+    return ".term", f"{piles}, 5,000 rows pasted"
+
+
+def check(tab):
+    pasted = ".found", "5,000 rows in 8 columns"
+    imported = ".parcel h2", "5,018 people in the directory, No row was left behind"
+
+    tab.step("open", f"location = '{os.environ['URL']}'", ".headcount", "18")
+    tab.step("paste", f"type('Spreadsheet rows', {sheet('Joiner', 'top at x.org')})", *pasted)
+    tab.step("match", "click('Match columns')", ".outlook",
+             "0 to add, 0 to update, 0 unchanged, 5000 rejected")
+    tab.step("review", "click('Preview')", *sum_of(rejected=ROWS))
+    tab.step("repair", "click('Use top@x.org')", ".outlook",
+             "5000 of 5,000 rejects would now go through.")
+    tab.step("retry", "click('Retry rejects')", *sum_of(added=ROWS))
+    tab.step("import", "click('Import 5,000 rows')", *imported)
+    tab.step("reload", "window.isLeaving = true; location.reload()", *imported)
+    tab.step("try again", "click('Try the same rows again')", *sum_of(unchanged=ROWS))
+
+    tab.step("go back", "click('Paste')", *pasted)
+    tab.step("clear", "click('Clear')", ".found", "")
+    tab.step("paste updates", f"type('Spreadsheet rows', {sheet('Turner', 'top@x.org')})", *pasted)
+    tab.step("review updates", "click('Review')", *sum_of(updated=ROWS))
+    tab.step("import updates", "click('Import 5,000 rows')", *imported)
+    assert tab.run("texts('.alert')") == "", "the browser couldn't save it all"
+
+
+class QuietHandler(http.server.SimpleHTTPRequestHandler):
+    def log_message(self, *_):
+        pass
+
+
+def main():
+    signal.alarm(240)
+    handler = functools.partial(QuietHandler, directory=os.environ["SITE"])
+    server = http.server.ThreadingHTTPServer(("127.0.0.1", int(os.environ["PORT"])), handler)
+    threading.Thread(target=server.serve_forever, daemon=True).start()
+
+    with tempfile.TemporaryDirectory(ignore_cleanup_errors=True) as profile:
+        program = os.environ.get("CHROME_PATH") or shutil.which("chromium") or "google-chrome"
+        flags = ["--headless", "--remote-debugging-pipe", f"--user-data-dir={profile}"]
+        if os.geteuid() == 0:
+            flags.append("--no-sandbox")  # Chromium has none for root, in the page tests either.
+
+        # Chromium talks on descriptors 3 and 4, and quits when they're closed.
+        command = ["sh", "-c", 'exec "$@" 3<&0 4>&1 >/dev/null 2>&1', "sh", program, *flags]
+        with subprocess.Popen(command, stdin=subprocess.PIPE, stdout=subprocess.PIPE) as chromium:
+            try:
+                check(Tab(chromium))
+            finally:
+                chromium.terminate()
+
+
+main()
