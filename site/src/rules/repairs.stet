@@ -28,7 +28,12 @@ pub fn Repairs.applied_to(self, sheet: Sheet) -> Sheet {
 
   rows =
     sheet.rows.map(row => Row { number: row.number, cells: @cells_of(row, sheet.headers.size) })
-  Sheet { headers: sheet.headers, rows, empty_lines: sheet.empty_lines }
+  Sheet {
+    headers: sheet.headers,
+    rows,
+    empty_lines: sheet.empty_lines,
+    run_on_lines: sheet.run_on_lines,
+  }
 }
 
 // A repair that dropped an extra cell lapses if the sheet has since gained a column for it.

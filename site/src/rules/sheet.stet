@@ -1,12 +1,19 @@
 // Splits pasted text into rows and cells, without yet asking what any of them mean.
 import csv
 import unicode
+import ./records { Layout, with_usual_line_ends }
 
 // `number` is the one that a spreadsheet shows beside the row. There's a cell for each column,
 // and there are more if the row was pasted with too many.
 pub data Row { key number: Int, cells: List<Text> }
 
-pub data Sheet { headers: List<Text> = [], rows: List<Row> = [], empty_lines: Size = 0 }
+// `run_on_lines` counts the lines that continue a quoted cell.
+pub data Sheet {
+  headers: List<Text> = [],
+  rows: List<Row> = [],
+  empty_lines: Size = 0,
+  run_on_lines: Size = 0,
+}
 
 pub fn Row.cell(self, column: Size) -> Str { @cells.get(column) else "" }
 
@@ -21,10 +28,31 @@ pub fn Sheet.header(self, column: Size) -> Text {
 }
 
 // Reads cells that are separated by tabs, commas, semicolons or bars.
-pub fn Sheet.read(text: Str, has_header: Bool) -> Sheet {
-  lines = split_rows(text)
-  var rows = lines.filter(row => not row.cells.all(cell => is_blank(cell)))
-  empty_lines = lines.size - rows.size
+pub fn Sheet.read(pasted: Str, has_header: Bool) -> Sheet {
+  // Every pasted line is counted, unless none has anything in it.
+  claim if succeeds and result != Sheet {} {
+    Int(has_header) + result.rows.size + result.empty_lines + result.run_on_lines
+      == with_usual_line_ends(pasted).lines().size
+  }
+
+  // A line that could be a row by itself is never written off as part of another.
+  claim if succeeds
+      and result != Sheet {}
+      and Layout.guess(with_usual_line_ends(pasted)) returns layout {
+    Int(has_header) + result.rows.size + result.empty_lines
+      >= with_usual_line_ends(pasted).lines().count(line => layout.is_whole_row(line))
+  }
+
+  text = with_usual_line_ends(pasted)
+  lines = text.lines()
+  records = Layout.guess(text).split(lines)
+  numbered = List.filled_by(records.size, at => Row {
+    number: at + 1,
+    cells: records[at].cells.map(cell => csv.unescape_formula(cell)),
+  })
+
+  var rows = numbered.filter(row => not row.cells.all(cell => is_blank(cell)))
+  empty_lines = records.size - rows.size
   if rows.is_empty() { return Sheet {} }
 
   names: List<Text> = if has_header {
@@ -34,7 +62,7 @@ pub fn Sheet.read(text: Str, has_header: Bool) -> Sheet {
   }
 
   fill_out(edit rows, names.size)
-  Sheet { headers: name_columns(names), rows, empty_lines }
+  Sheet { headers: name_columns(names), rows, empty_lines, run_on_lines: lines.size - records.size }
 }
 
 // A first line that has an email in it is a person, and not the columns' names.
@@ -47,21 +75,6 @@ pub fn tidy(cell: Str) -> Text {
 }
 
 pub fn is_blank(cell: Str) -> Bool { tidy(cell).is_empty() }
-
-fn split_rows(pasted: Str) -> List<Row> {
-  text = pasted.strip_prefix("\u{feff}") else pasted
-  separator = csv.guess_separator(text)
-  leniency = csv.Leniency { quotes: :allow_stray, trim_around_quotes: true }
-  strict = csv.repair(text, separator, leniency)
-
-  var reader = csv.reader_with_blank_lines(strict, separator), rows = List<Row>()
-  while reader.next() {
-    cells = reader.row.map(cell => csv.unescape_formula(cell))
-    rows.push(Row { number: rows.size + 1, cells })
-  }
-
-  rows
-}
 
 fn usual_width(rows: [Row]) -> Size { rows.map(row => row.cells.size).sorted()[rows.size / 2] }
 

@@ -48,3 +48,64 @@ test "every line that has something on it becomes one row" (lines: List<(u8?, u8
   expected = written.filter(line => line != "\t").map(line => line.replace("\t", "|"))
   expect cells_of("A\tB\n" + written.join("\n")) == expected
 }
+
+test "a ditto mark is a cell, and swallows neither the next row nor the next cell" {
+  separator = each("\t", ",", ";", "|")
+  text = "ID,Name,Job title\n10,A,Cook\n11,B,\"\n12,C,\"\n13,D,Chef".replace(",", separator)
+  expect cells_of(text) == ["10|A|Cook", `11|B|"`, `12|C|"`, "13|D|Chef"]
+  expect cells_of("A,B,C,D\n1,\",\",x".replace(",", separator)) == [`1|"|"|x`]
+  expect cells_of("A,B,C\n1,x,\"\n2,\"".replace(",", separator)) == [`1|x|"`, `2|"|`]
+}
+
+test "a quotation that would take in a second whole row is refused" {
+  expect Sheet.read(
+    "ID,Name,Title\n1,A,\"Cook\n2,B,Chef\"\n3,C,Porter",
+    true,
+  ) fails csv.ParseError { line: 2, kind: :unclosed_quote }
+  expect Sheet.read("ID,\"Name\n1,A\"\n2,B", true) fails csv.ParseError {
+    line: 1,
+    kind: :unclosed_quote,
+  }
+}
+
+test "a quoted cell can run over several lines, which are counted" {
+  cell = each("Head,\nSales", "\nHead", "Head\n", "The \"\"\n\"\" sign")
+  sheet = Sheet.read("ID,\"Job\ntitle\",Team,Site\n1,\"{cell}\",x,y\n2,Cook,x,y", true)
+  expect sheet.headers[1] == "Job title" and sheet.run_on_lines == 2
+  expect sheet.rows.map(row => "{row.number} {row.cells[1]}")
+    == ["2 " + cell.replace(`""`, `"`), "3 Cook"]
+}
+
+test "any one kind of line ending will do, but a stray one is reported" {
+  expect cells_of("A,B\n1,\"x\"\n\n2,y\n".replace("\n", each("\r", "\r\n", "\r\r\n")))
+    == ["1|x", "2|y"]
+  expect Sheet.read("A,B\n1,x\r2,y\n3,z", true) fails csv.ParseError { line: 2, kind: :bare_cr }
+}
+
+type Pick = Int where 0 <= it <= 7
+
+const typed_cells: List<Text> = ["x", `"`, "", ` " `, `"x`, `x"`, `"x"`, `x "y" z`]
+
+test "whatever quotation marks are typed, each row is read or the paste is refused" (
+  rows: List<[Pick; 3]>,
+  has_tabs: Bool,
+) {
+  lines = List.filled_by(rows.size, at => "n{at}," + rows[at].map(it => typed_cells[it]).join(","))
+  text = "ID,A,B,C\n{lines.join("\n")}".replace(",", if has_tabs { "\t" } else { "," })
+  sheet = Sheet.read(text, true) catch _ {
+    expect rows.any(row => row.any(it => typed_cells[it] == `"x`))
+    return
+  }
+
+  expect sheet.rows.map(row => row.cells[0]) == List.filled_by(rows.size, at => "n{at}")
+}
+
+const written_cells: List<Text> = ["x", `"`, "", ",", "x\ny", "x, \"y\"", "\nx", "x\n\ny\n"]
+
+test "what a spreadsheet writes reads back cell for cell" (rows: List<[Pick; 3]>, has_tabs: Bool) {
+  var writer = csv.Writer.for_programs(if has_tabs { '\t' } else { ';' })
+  writer.write_row(["ID", "A", "B", "C"])
+  written: List<List<Text>> = rows.map(row => ["n"] + row.map(it => copy written_cells[it]))
+  for cells in written { writer.write_row(cells) }
+  expect Sheet.read(writer.take_text(), true).rows.map(row => row.cells) == written
+}

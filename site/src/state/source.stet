@@ -32,7 +32,7 @@ fn read_pasted(source: Str, is_headed: Bool) -> Reading {
   read = Sheet.read(source, is_headed) catch error {
     advice = match error.kind {
       :bare_cr => "has a stray line ending in it"
-      :unclosed_quote => "opens a quotation mark that’s never closed"
+      :unclosed_quote => "opens a quotation mark that isn’t closed before the row ends"
       else => "has a quotation mark out of place"
     }
 

@@ -114,6 +114,9 @@ view Findings() {
           if sheet.empty_lines > 0 {
             ", not counting {sheet.empty_lines.with_noun("empty line", "empty lines")}"
           }
+          if sheet.run_on_lines > 0 {
+            ", with {sheet.run_on_lines.with_noun("more line", "more lines")} inside quoted cells"
+          }
         </p>
         <label>
           <input

@@ -39,9 +39,15 @@ test "a file can be dropped, and one that isn't text leaves the rows alone" {
 
 test "quotes that join two lines into one row are pointed out" {
   tab = open_tab("/")
-  tab.type("Spreadsheet rows", "ID,Team\n1,\"\n2,\"\n3,Sales")
-  expect tab.texts(css(".found")) == ["2 rows in 2 columns"]
+  tab.type("Spreadsheet rows", "ID,Team\n1,\"Sales\nand Marketing\"\n3,Sales")
+  expect tab.texts(css(".found")) == ["2 rows in 2 columns, with 1 more line inside quoted cells"]
   expect tab.has_text(css(".alert"), "Row 2 runs over several lines")
+}
+
+test "ditto marks don't join two rows" {
+  tab = open_tab("/")
+  tab.type("Spreadsheet rows", "ID,Team\n1,\"\n2,\"\n3,Sales")
+  expect tab.texts(css(".found")) == ["3 rows in 2 columns"] and tab.count(css(".alert")) == 0
 }
 
 test "repairs aren't thrown away without asking" {

@@ -1,0 +1,127 @@
+// Decides which pasted lines belong together. A quoted cell may run over several lines, so a stray
+// quotation mark could swallow the rows under it, and they'd never be counted.
+import csv { ParseError, Separator }
+
+// A header, a row or an empty line.
+pub data Record { cells: List<Text>, line_count: Size }
+
+// `width` is the number of cells in the first record that has anything in it.
+pub data Layout { separator: Separator, width: Size }
+
+const leniency = csv.Leniency { quotes: :allow_stray, trim_around_quotes: true }
+
+// An old Mac ends its lines with a lone CR.
+pub fn with_usual_line_ends(text: Str) -> Text {
+  is_from_old_mac = text.cut('\n').0.trim_end().has('\r')
+  if is_from_old_mac { text.replace("\r\n", "\n").replace("\r", "\n") } else { text }
+}
+
+pub fn Layout.guess(text: Str) -> Layout {
+  separator = csv.guess_separator(text.trim_prefix("\u{feff}"))
+  lines = text.lines()
+  start = lines.find_where(line => line.split(separator).list().any(part => not part.is_blank()))
+    else return Layout { separator, width: 0 }
+
+  // No line can have this many cells, so the first record may take as many lines as it needs.
+  unlimited = Layout { separator, width: text.size + 2 }
+  Layout { separator, width: unlimited.read_record(lines, start).cells.size }
+}
+
+// Whether a line could be a row by itself, if its quotation marks meant nothing.
+pub fn Layout.is_whole_row(self, line: Str) -> Bool {
+  line.bytes.count(byte => byte == @separator) + 1 >= max(@width, 2)
+}
+
+pub fn Layout.split(self, lines: [Str]) -> List<Record> {
+  // Every line is in one record.
+  claim if succeeds { result.sum(record => record.line_count) == lines.size }
+
+  // No line that could be a row is lost inside another.
+  claim if succeeds {
+    lines.count(line => @is_whole_row(line)) <= result.size <= lines.size
+  }
+
+  claim if succeeds and lines.all(line => not line.has('"')) { result.size == lines.size }
+
+  var records = List<Record>(), at: Size = 0
+  while at < lines.size {
+    invariant at <= lines.size and records.sum(record => record.line_count) == at
+    invariant lines[..at].count(line => @is_whole_row(line)) <= records.size <= at
+    invariant if lines.all(line => not line.has('"')) { records.size == at }
+
+    record = @read_record(lines, at)
+    at += record.line_count
+    records.push(record)
+  }
+
+  records
+}
+
+// A cell that's only a quotation mark is a ditto mark, unless it opens a quotation that ends as one
+// should, and leaves the row with all of its cells.
+fn Layout.read_record(self, lines: [Str], at: Size) -> Record {
+  require at < lines.size
+  claim if succeeds { @is_one_row(lines, at, result.line_count) }
+
+  if not lines[at].has('"') and not lines[at].has('\r') {
+    return Record { cells: @parts(lines[at]), line_count: 1 }
+  }
+
+  quoted = @read_quoted(lines, at) catch error { return @read_dittos(lines[at]) else fail error }
+  ends_at_a_ditto =
+    quoted.line_count > 1 and @parts(lines[at + quoted.line_count - 1])[1..].any(is_lone_quote)
+  if quoted.cells.size >= @width and not ends_at_a_ditto { return quoted }
+  @read_dittos(lines[at]) else quoted
+}
+
+// Reads a row as CSV, taking in more lines while a quotation is open, but never a second whole row.
+fn Layout.read_quoted(self, lines: [Str], at: Size) -> Record {
+  require at < lines.size
+  claim if succeeds { @is_one_row(lines, at, result.line_count) }
+
+  var whole_rows = 0
+  for last in at..lines.size {
+    invariant whole_rows == lines[at..last].count(line => @is_whole_row(line))
+
+    if @is_whole_row(lines[last]) { whole_rows += 1 }
+    if whole_rows > 1 or (last > at and not lines[at].has('"')) { break }
+    if last > at and not lines[last].replace(`""`, "").has('"') { continue }
+
+    cells = @read_csv(lines[at..last + 1].join("\n")) catch error {
+      if error.kind == :unclosed_quote { continue }
+      fail ParseError { line: at + error.line, kind: error.kind }
+    }
+
+    return Record { cells, line_count: last + 1 - at }
+  }
+
+  fail ParseError { line: at + 1, kind: :unclosed_quote }
+}
+
+fn Layout.read_dittos(self, line: Str) -> Record? {
+  claim if result is some(record) { record.line_count == 1 }
+
+  parts = @parts(line)
+  if not parts.any(is_lone_quote) { return none }
+  escaped: List<Text> = parts.map(part => if is_lone_quote(part) { `""""` } else { copy part })
+  cells = @read_csv(escaped.join("{Char(@separator)}")) catch _ { return none }
+  Record { cells, line_count: 1 }
+}
+
+fn Layout.read_csv(self, text: Str) -> List<Text> {
+  match csv.rows(csv.repair(text, @separator, leniency), @separator) {
+    [] => [""]
+    [cells] => cells
+    else => fail ParseError { line: 1, kind: :bare_cr }
+  }
+}
+
+fn Layout.parts(self, line: Str) -> List<Text> { line.split(@separator).list().map(it => "{it}") }
+
+fn is_lone_quote(part: Text) -> Bool { part.trim() == `"` }
+
+spec fn Layout.is_one_row(self, lines: [Str], at: Int, count: Int) -> Bool {
+  0 <= at < at + count <= lines.size
+    and lines[at..at + count].count(line => @is_whole_row(line)) <= 1
+    and (count == 1 or lines[at].has('"'))
+}
