@@ -5,6 +5,7 @@ import ../rules/problem { Problem }
 pub table Cause     | title: Str                  | advice: Str {
   misaligned        | "Too many cells"            | "A stray separator has pushed values into the wrong columns."
   formula           | "Spreadsheet error"         | "A formula failed, and left its error in place of a value."
+  ditto             | "Ditto mark"                | "A cell has to spell out its value, even if the row above has the same one."
   missing           | "Missing key or name"       | "A row needs its matching key, and a person needs a name."
   email             | "Email isn’t valid"         | "An address looks like name@example.com."
   date              | "Date isn’t clear"          | "2026-03-14 and 14 March 2026 are always understood."
@@ -19,6 +20,7 @@ pub table Cause     | title: Str                  | advice: Str {
 pub table cause_of(problem: Problem) -> Cause {
   :extra_cells                 => :misaligned
   :formula_error(_)            => :formula
+  :ditto_mark(_)               => :ditto
   :missing(_)                  => :missing
   :bad_email                   => :email
   :bad_date or :ambiguous_date => :date

@@ -2,6 +2,7 @@
 import ../rules/dates
 import ../rules/person { Field, Key, Person }
 import ../rules/problem { Candidate, Problem }
+import ../rules/records { is_ditto_mark }
 import ../rules/sheet { is_blank, tidy }
 import ./listing { Listing }
 import ./preview { Preview }
@@ -25,6 +26,7 @@ fn Fixer.fixes(self, problem: Problem) -> List<Fix> {
   match problem {
     :extra_cells => @realign()
     :formula_error(column) => @give_up(@preview.settings.roles[column].field else return [])
+    :ditto_mark(column) => @copy_down(column)
     :missing(:name) => @give_up(:name)
     :missing(_) => @identify()
     :bad_email => @mend_email()
@@ -91,6 +93,15 @@ fn Fixer.identify(self) -> List<Fix> {
 fn resembles(described: Person, person: Person) -> Bool {
   if described.name != "" { return is_near(described.name, person.name) }
   Key.all.any(key => described.tag(key) != "" and described.tag(key) == person.tag(key))
+}
+
+// Offers the nearest cell above that isn't a ditto mark too.
+fn Fixer.copy_down(self, column: Size) -> List<Fix> {
+  rows = @preview.sheet.rows
+  above = rows[..@row].last_where(row => not is_ditto_mark(row.cell(column))) else return []
+  text = tidy(above.cell(column))
+  label = if text == "" { "Leave it blank" } else { "Use {text}" }
+  [Fix { label, edits: [Edit { row: @row, cells: rows[@row].cells_with(column, text) }] }]
 }
 
 fn Fixer.mend_email(self) -> List<Fix> {

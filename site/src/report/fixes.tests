@@ -5,10 +5,20 @@ import ./causes { group_rejects }
 import ./reasons { columns_at_fault, reason }
 
 const cells: List<Text> = [
-  "", "2", "9", "Sam Lee", "Bo Dias", " Zed", "bo@x.org", "z at x.org", "#N/A", "1/2/20",
+  "",
+  "2",
+  "9",
+  "Sam Lee",
+  "Bo Dias",
+  " Zed",
+  "bo@x.org",
+  "z at x.org",
+  "#N/A",
+  "1/2/20",
+  `"`,
 ]
 
-type Pick = Int where 0 <= it <= 9
+type Pick = Int where 0 <= it <= 10
 
 test "any reject has a group, a reason, and either a cell to edit or a row to wait on" (
   lines: List<([Pick; 5], Pick?)>,

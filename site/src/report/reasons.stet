@@ -10,6 +10,7 @@ pub fn reason(preview: Preview, row: Size, problem: Problem) -> Text {
   match problem {
     :extra_cells => "It has {sheet.rows[row].cells.size} cells for {sheet.headers.size.with_noun("column", "columns")}."
     :formula_error(column) => "{sheet.header(column)} says {tidy(sheet.rows[row].cell(column))}."
+    :ditto_mark(column) => "{sheet.header(column)} has only a ditto mark."
     :missing(:name) if listed_as(preview, row) is not none => "A name can’t be erased."
     :missing(:name) => "This would be a new person, and has no name."
     :missing(field) => "It has no {field.noun} to match by."
@@ -30,7 +31,7 @@ pub fn columns_at_fault(preview: Preview, row: Size, problem: Problem) -> List<S
   settings = preview.settings
   match problem {
     :extra_cells => List.filled_by(preview.sheet.rows[row].cells.size, column => column)
-    :formula_error(column) => [column]
+    :formula_error(column) | :ditto_mark(column) => [column]
     :missing(field) => settings.columns(field)
     :bad_email => settings.columns(:email)
     :bad_date | :ambiguous_date => settings.columns(:start_date)

@@ -4,6 +4,7 @@ import email { Email }
 import ./dates
 import ./person { Field, Person }
 import ./problem { Problem }
+import ./records { is_ditto_mark }
 import ./settings { Blanks, Settings }
 import ./sheet { Row, Sheet, tidy }
 
@@ -67,8 +68,8 @@ fn read_entry(row: Row, width: Size, columns: [List<Size>], settings: Settings) 
 
   problem: Problem? = if row.cells.size > width {
     :extra_cells
-  } else if broken_formula(row, settings) is some(column) {
-    :formula_error(column)
+  } else if stand_in(row, settings) is some(found) {
+    found
   } else {
     values.problem(tag, settings)
   }
@@ -105,13 +106,18 @@ fn standard_date(text: Str, settings: Settings) -> Text {
 }
 
 fn read_tag(cell: Str, settings: Settings) -> Text {
-  is_usable = not formula_errors.has(cell) and (settings.key == :id or is_email(cell))
+  is_usable = not formula_errors.has(cell)
+    and not is_ditto_mark(cell)
+    and (settings.key == :id or is_email(cell))
   if is_usable { cell.lower_ascii() } else { "" }
 }
 
-fn broken_formula(row: Row, settings: Settings) -> Size? {
+// Finds an imported cell that has something else in place of its value.
+fn stand_in(row: Row, settings: Settings) -> Problem? {
   for column, role in settings.roles {
-    if role != :ignored and formula_errors.has(row.cell(column).trim()) { return column }
+    if role == :ignored { continue }
+    if formula_errors.has(row.cell(column).trim()) { return :formula_error(column) }
+    if is_ditto_mark(row.cell(column)) { return :ditto_mark(column) }
   }
 
   none

@@ -31,6 +31,8 @@ test "each bad cell is found" {
   expect problems_of(header + "1,,,#N/A") == [none]
   expect problems_of(header + "1,a@x.org,,x,y") == [:extra_cells]
   expect problems_of(header + "1,,#REF!,") == [:formula_error(2)]
+  expect problems_of(header + `1,,,"`) == [none]
+  expect problems_of(header + `1,,",`) == [:ditto_mark(2)]
   expect problems_of(header + ",a@x.org,,") == [:missing(:id)]
   expect problems_of(header + "1,{each("a@x", "a.x.org", "a@@x.org", "a b@x.org")},,")
     == [:bad_email]

@@ -8,6 +8,7 @@ pub type Candidate = listed(Place) | incoming(row: Size)
 pub type Problem =
   | extra_cells
   | formula_error(column: Size)
+  | ditto_mark(column: Size)
   | missing(Field)
   | bad_email
   | bad_date

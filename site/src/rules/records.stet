@@ -68,8 +68,8 @@ fn Layout.read_record(self, lines: [Str], at: Size) -> Record {
   }
 
   quoted = @read_quoted(lines, at) catch error { return @read_dittos(lines[at]) else fail error }
-  ends_at_a_ditto =
-    quoted.line_count > 1 and @parts(lines[at + quoted.line_count - 1])[1..].any(is_lone_quote)
+  ends_at_a_ditto = quoted.line_count > 1
+    and @parts(lines[at + quoted.line_count - 1])[1..].any(part => is_ditto_mark(part))
   if quoted.cells.size >= @width and not ends_at_a_ditto { return quoted }
   @read_dittos(lines[at]) else quoted
 }
@@ -102,8 +102,8 @@ fn Layout.read_dittos(self, line: Str) -> Record? {
   claim if result is some(record) { record.line_count == 1 }
 
   parts = @parts(line)
-  if not parts.any(is_lone_quote) { return none }
-  escaped: List<Text> = parts.map(part => if is_lone_quote(part) { `""""` } else { copy part })
+  if not parts.any(part => is_ditto_mark(part)) { return none }
+  escaped: List<Text> = parts.map(part => if is_ditto_mark(part) { `""""` } else { copy part })
   cells = @read_csv(escaped.join("{Char(@separator)}")) catch _ { return none }
   Record { cells, line_count: 1 }
 }
@@ -118,7 +118,7 @@ fn Layout.read_csv(self, text: Str) -> List<Text> {
 
 fn Layout.parts(self, line: Str) -> List<Text> { line.split(@separator).list().map(it => "{it}") }
 
-fn is_lone_quote(part: Text) -> Bool { part.trim() == `"` }
+pub fn is_ditto_mark(cell: Str) -> Bool { cell.trim() == `"` }
 
 spec fn Layout.is_one_row(self, lines: [Str], at: Int, count: Int) -> Bool {
   0 <= at < at + count <= lines.size

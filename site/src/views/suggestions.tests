@@ -61,3 +61,13 @@ test "keeping a name works when it's split over two columns" {
   tab.click("Keep Kenji Mori")
   expect tab.texts(css(".prospect")) == ["Will count as unchanged"]
 }
+
+test "rows with ditto marks are all counted, and go in once the value above is copied down" {
+  tab = review_rows("ID\tName\tJob title\n10\tA\tCook\n11\tB\t\"\n12\tC\t\"\n13\tD\tChef")
+  expect sum_of(tab) == "2 additions, 0 updates, 0 unchanged, 2 rejects, 4 rows pasted"
+  expect tab.texts(css("#row-4 .reason")) == ["Job title has only a ditto mark."]
+  tab.click(css("#row-4 button", text: "Use Cook"))
+  tab.click(css("#row-3 button", text: "Use Cook"))
+  tab.click("Retry rejects")
+  expect sum_of(tab) == "4 additions, 0 updates, 0 unchanged, 0 rejects, 4 rows pasted"
+}
