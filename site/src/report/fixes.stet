@@ -29,6 +29,7 @@ fn Fixer.fixes(self, problem: Problem) -> List<Fix> {
     :ditto_mark(column) => @copy_down(column)
     :missing(:name) => @give_up(:name)
     :missing(_) => @identify()
+    :half_name => @complete_name() + @give_up(:name)
     :bad_email => @mend_email()
     :bad_date => @pick_date() + @give_up(:start_date)
     :ambiguous_date => @pick_date()
@@ -102,6 +103,20 @@ fn Fixer.copy_down(self, column: Size) -> List<Fix> {
   text = tidy(above.cell(column))
   label = if text == "" { "Leave it blank" } else { "Use {text}" }
   [Fix { label, edits: [Edit { row: @row, cells: rows[@row].cells_with(column, text) }] }]
+}
+
+// Fills the blank half of a name from the directory, supposing that the other replaces one word.
+fn Fixer.complete_name(self) -> List<Fix> {
+  [first, last] = @preview.settings.columns(:name) else return []
+  listed = @preview.before.people[listed_as(@preview, @row) else return []].name
+  row = @preview.sheet.rows[@row]
+  cells = if is_blank(row.cell(first)) {
+    row.cells_with(first, listed.cut_last(' ').0)
+  } else {
+    row.cells_with(last, listed.cut(' ').1 else listed)
+  }
+
+  [Fix { label: "Use {tidy(cells[first])} {tidy(cells[last])}", edits: [Edit { row: @row, cells }] }]
 }
 
 fn Fixer.mend_email(self) -> List<Fix> {

@@ -14,6 +14,7 @@ pub fn reason(preview: Preview, row: Size, problem: Problem) -> Text {
     :missing(:name) if listed_as(preview, row) is not none => "A name can’t be erased."
     :missing(:name) => "This would be a new person, and has no name."
     :missing(field) => "It has no {field.noun} to match by."
+    :half_name => "“{cell_for(preview, row, :name)}” is only half a name, and isn’t what the directory has."
     :bad_email => "“{cell_for(preview, row, :email)}” isn’t an email address."
     :bad_date => "“{cell_for(preview, row, :start_date)}” can’t be read as a date."
     :ambiguous_date => "“{cell_for(preview, row, :start_date)}” could be either of two dates."
@@ -33,6 +34,7 @@ pub fn columns_at_fault(preview: Preview, row: Size, problem: Problem) -> List<S
     :extra_cells => List.filled_by(preview.sheet.rows[row].cells.size, column => column)
     :formula_error(column) | :ditto_mark(column) => [column]
     :missing(field) => settings.columns(field)
+    :half_name => settings.columns(:name)
     :bad_email => settings.columns(:email)
     :bad_date | :ambiguous_date => settings.columns(:start_date)
     :duplicate(other) =>

@@ -8,6 +8,22 @@ import ./records { is_ditto_mark }
 import ./settings { Blanks, Settings }
 import ./sheet { Row, Sheet, tidy }
 
+// All that a row gives of a name in two columns, if the other is blank and blanks are left alone.
+pub type HalfName = first(Text) | last(Text)
+
+pub fn HalfName.text(self) -> Text {
+  match self {
+    :first(text) | :last(text) => text
+  }
+}
+
+pub fn HalfName.fits(self, name: Str) -> Bool {
+  match self {
+    :first(text) => name == text or name.starts_with("{text} ")
+    :last(text) => name == text or name.ends_with(" {text}")
+  }
+}
+
 // What a row says of each field. None leaves the field alone, and an empty text erases it.
 pub data Values {
   id: Text? = none,
@@ -18,9 +34,8 @@ pub data Values {
   location: Text? = none,
   start_date: Text? = none,
   manager: Text? = none,
-  // As much of the name as the row has. Half of one will do for a new person, but if blanks are
-  // left alone, it mustn't replace a whole one.
-  name_so_far: Text = "",
+  // Half a name will do for a new person, but it mustn't replace a whole one.
+  half_name: HalfName? = none,
 }
 
 // `tag` is the row's matching key, and is empty if it has none that can be used.
@@ -46,7 +61,7 @@ pub fn Values.applied_to(self, person: Person) -> Person {
   Person {
     ..person,
     id: if @id is some(id) and not id.equals_no_case_ascii(person.id) { id } else { person.id },
-    name: @name else (if person.name == "" { @name_so_far } else { person.name }),
+    name: @name else (if person.name == "" { @half_name?.text() else "" } else { person.name }),
     email: @email else person.email,
     title: @title else person.title,
     department: @department else person.department,
@@ -88,7 +103,7 @@ fn read_values(cells: [List<Text>], settings: Settings) -> Values {
     location: wanted[Int(Field.location)],
     start_date: wanted[Int(Field.start_date)].map(text => standard_date(text, settings)),
     manager: wanted[Int(Field.manager)],
-    name_so_far: cells[Int(Field.name)].join(" ").trim(),
+    half_name: half_of(cells[Int(Field.name)], settings.blanks),
   }
 }
 
@@ -99,6 +114,12 @@ fn wanted_value(parts: [Text], blanks: Blanks) -> Text? {
 
   if parts.is_empty() or (blanks == :leave_alone and parts.has("")) { return none }
   parts.filter(part => part != "").join(" ")
+}
+
+fn half_of(parts: [Text], blanks: Blanks) -> HalfName? {
+  [first, last] = parts else return none
+  if blanks == :erase or (first == "") == (last == "") { return none }
+  if last == "" { :first(first) } else { :last(last) }
 }
 
 fn standard_date(text: Str, settings: Settings) -> Text {

@@ -77,3 +77,12 @@ test "a chain of new managers goes in with one round" {
   expect plan.try_rows(read_entries(sheet, Settings.guess(sheet)), :id)
   expect plan.outcomes == [:added(6), :added(5), :added(4)]
 }
+
+test "half a name is unchanged only if the directory has that half" {
+  header = "ID,First name,Last name\n"
+  expect plan_of(header + each("1,Ada,", "1,,Byron", "1,Ada Byron,", "1,,")).outcomes
+    == [:unchanged(0)]
+  expect plan_of(header + each("1,,Byron-King", "1,Ad,", "1,,ron", "1,Byron,", "1,,Ada")).outcomes
+    == [:rejected(:half_name)]
+  expect plan_of(header + "1,,Lovelace", blanks: :erase).after.people[0].name == "Lovelace"
+}

@@ -71,3 +71,16 @@ test "rows with ditto marks are all counted, and go in once the value above is c
   tab.click("Retry rejects")
   expect sum_of(tab) == "4 additions, 0 updates, 0 unchanged, 0 rejects, 4 rows pasted"
 }
+
+test "half of a new name is rejected, and can be completed or given up" {
+  tab = review_rows("ID,First name,Last name\nE-103,,Chen-Park\nE-110,Ken,\nE-112,Dan,")
+  expect sum_of(tab) == "0 additions, 0 updates, 0 unchanged, 3 rejects, 3 rows pasted"
+  tab.click("Use Maya Chen-Park")
+  tab.click("Use Ken Mori")
+  tab.click("Keep Daniel Okafor")
+  tab.click("Retry rejects")
+  expect sum_of(tab) == "0 additions, 2 updates, 1 unchanged, 0 rejects, 3 rows pasted"
+  tab.click(css(".term.updated"))
+  expect tab.texts(css(".changes li"))
+    == ["Name Maya Chen Maya Chen-Park", "Name Kenji Mori Ken Mori"]
+}
