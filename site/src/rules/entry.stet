@@ -2,7 +2,7 @@
 // the sheet alone.
 import email { Email }
 import ./dates
-import ./person { Field, Person }
+import ./person { Field, Key, Person }
 import ./problem { Problem }
 import ./records { is_ditto_mark }
 import ./settings { Blanks, Settings }
@@ -47,6 +47,7 @@ const formula_errors: List<Text> = [
 
 pub fn read_entries(sheet: Sheet, settings: Settings) -> List<Entry> {
   claim result.size == sheet.rows.size
+  claim are_consistent(result, settings.key)
 
   columns = Field.all.map(field => settings.columns(field))
   var entries = sheet.rows.map(row => read_entry(row, sheet.headers.size, columns, settings))
@@ -70,6 +71,13 @@ pub fn Values.applied_to(self, person: Person) -> Person {
   }
 }
 
+fn Values.of_key(self, key: Key) -> Text {
+  match key {
+    :id => @id else ""
+    :email => @email else ""
+  }
+}
+
 // An address needs a dot in its domain, since "ann@example" is nearly always cut short.
 pub fn is_email(text: Str) -> Bool {
   Email.read(text) is some(address) and address.domain.has('.')
@@ -77,9 +85,11 @@ pub fn is_email(text: Str) -> Bool {
 
 // `columns` has the columns of each Field.
 fn read_entry(row: Row, width: Size, columns: [List<Size>], settings: Settings) -> Entry {
+  claim if result.problem is none { result.sets_its_key(settings.key) }
+
   cells = columns.map(of_field => of_field.map(column => tidy(row.cell(column))))
   values = read_values(cells, settings)
-  tag = read_tag(cells[Int(settings.key.field)].join(""), settings)
+  tag = read_tag(values.of_key(settings.key), settings)
 
   problem: Problem? = if row.cells.size > width {
     :extra_cells
@@ -159,22 +169,62 @@ fn Values.problem(self, tag: Str, settings: Settings) -> Problem? {
 // Rows that share a key but disagree are all rejected, since only a person can say which is right.
 // Exact repeats are harmless: once the first is in, the others change nothing.
 fn mark_duplicates(edit entries: [Entry]) {
-  var rows_by_tag = Map<Text, List<Size>>()
-  for row, entry in entries {
-    if entry.tag != "" { rows_by_tag.get_or_insert(entry.tag, []).push(row) }
+  claim every row, was in old entries { entries[row].is_at_most_rejected(was) }
+  claim every one in entries {
+    if one.problem is none { one.is_undisputed(old entries) }
   }
 
-  for _, rows in rows_by_tag {
-    first = rows[0]
-    dissenter = rows[1..].first_where(row => not agree(entries[row], entries[first])) else continue
-    for row in rows {
-      rival = if agree(entries[row], entries[first]) { dissenter } else { first }
-      if entries[row].problem is none { entries[row].problem = :duplicate(rival) }
-    }
+  disputes = find_disputes(entries)
+  for row in 0..entries.size {
+    invariant every at, was in old entries { entries[at].is_at_most_rejected(was) }
+    invariant every one in entries[..row] { one.problem is not none or not disputes.has(one.tag) }
+
+    (first, dissenter) = disputes.get(entries[row].tag) else continue
+    rival = if agree(entries[row], entries[first]) { dissenter } else { first }
+    if entries[row].problem is none { entries[row].problem = :duplicate(rival) }
   }
 }
 
-fn agree(one: Entry, other: Entry) -> Bool {
+// Gives each key that's in dispute its first row, and the first row that disagrees with that one.
+fn find_disputes(entries: [Entry]) -> Map<Text, (Size, Size)> {
+  claim every one in entries { result.has(one.tag) or one.is_undisputed(entries) }
+
+  var firsts = Map<Text, Size>(), disputes = Map<Text, (Size, Size)>()
+  for row, entry in entries {
+    invariant every _, first in firsts { first < row }
+    invariant every one in entries[..row] {
+      firsts.get(one.tag) is some(first) and (disputes.has(one.tag) or agree(one, entries[first]))
+    }
+
+    first = firsts.get_or_insert(entry.tag, row)
+    if not agree(entry, entries[first]) and not disputes.has(entry.tag) {
+      disputes[entry.tag] = (first, row)
+    }
+  }
+
+  disputes
+}
+
+pub fn agree(one: Entry, other: Entry) -> Bool {
   one.values.id?.lower_ascii() == other.values.id?.lower_ascii()
     and Values { ..one.values, id: none } == Values { ..other.values, id: none }
+}
+
+// Whether each row that may go in has a key, and says the same as every other row with that key.
+pub spec fn are_consistent(entries: [Entry], key: Key) -> Bool {
+  every entry in entries {
+    if entry.problem is none { entry.sets_its_key(key) and entry.is_undisputed(entries) }
+  }
+}
+
+pub spec fn Entry.sets_its_key(self, key: Key) -> Bool {
+  @tag != "" and @tag == @values.of_key(key).lower_ascii()
+}
+
+spec fn Entry.is_undisputed(self, entries: [Entry]) -> Bool {
+  every other in entries { other.tag != @tag or agree(self, other) }
+}
+
+spec fn Entry.is_at_most_rejected(self, was: Entry) -> Bool {
+  @tag == was.tag and @values == was.values and (was.problem is none or @problem == was.problem)
 }
