@@ -1,23 +1,24 @@
 // Turns rows of cells into what they ask of the directory. This finds every problem that shows in
 // the sheet alone.
 import email { Email }
+import ./asked { has_details_of, wish }
 import ./dates
-import ./person { Field, Key, Person }
+import ./person { Key, Person }
 import ./problem { Problem }
 import ./records { is_ditto_mark }
-import ./settings { Blanks, Settings }
+import ./settings { Role, Settings }
 import ./sheet { Row, Sheet, tidy }
 
 // All that a row gives of a name in two columns, if the other is blank and blanks are left alone.
 pub type HalfName = first(Text) | last(Text)
 
-pub fn HalfName.text(self) -> Text {
+fn HalfName.text(self) -> Text {
   match self {
     :first(text) | :last(text) => text
   }
 }
 
-pub fn HalfName.fits(self, name: Str) -> Bool {
+fn HalfName.fits(self, name: Str) -> Bool {
   match self {
     :first(text) => name == text or name.starts_with("{text} ")
     :last(text) => name == text or name.ends_with(" {text}")
@@ -48,9 +49,9 @@ const formula_errors: List<Text> = [
 pub fn read_entries(sheet: Sheet, settings: Settings) -> List<Entry> {
   claim result.size == sheet.rows.size
   claim are_consistent(result, settings.key)
+  claim every at, row in sheet.rows { result[at].values.are_true_to(row, settings) }
 
-  columns = Field.all.map(field => settings.columns(field))
-  var entries = sheet.rows.map(row => read_entry(row, sheet.headers.size, columns, settings))
+  var entries = sheet.rows.map(row => read_entry(row, sheet.headers.size, settings))
   mark_duplicates(edit entries)
   entries
 }
@@ -71,6 +72,9 @@ pub fn Values.applied_to(self, person: Person) -> Person {
   }
 }
 
+// The directory keeps a name whole, so it can't tell which words a new half should replace.
+pub fn Values.allow_name(self, name: Str) -> Bool { @half_name?.fits(name) else true }
+
 fn Values.of_key(self, key: Key) -> Text {
   match key {
     :id => @id else ""
@@ -83,12 +87,11 @@ pub fn is_email(text: Str) -> Bool {
   Email.read(text) is some(address) and address.domain.has('.')
 }
 
-// `columns` has the columns of each Field.
-fn read_entry(row: Row, width: Size, columns: [List<Size>], settings: Settings) -> Entry {
+fn read_entry(row: Row, width: Size, settings: Settings) -> Entry {
   claim if result.problem is none { result.sets_its_key(settings.key) }
+  claim result.values.are_true_to(row, settings)
 
-  cells = columns.map(of_field => of_field.map(column => tidy(row.cell(column))))
-  values = read_values(cells, settings)
+  values = read_values(row, settings)
   tag = read_tag(values.of_key(settings.key), settings)
 
   problem: Problem? = if row.cells.size > width {
@@ -102,34 +105,39 @@ fn read_entry(row: Row, width: Size, columns: [List<Size>], settings: Settings) 
   Entry { tag, values, problem }
 }
 
-fn read_values(cells: [List<Text>], settings: Settings) -> Values {
-  wanted = cells.map(parts => wanted_value(parts, settings.blanks))
+fn read_values(row: Row, settings: Settings) -> Values {
+  claim result.are_true_to(row, settings)
+
+  (name, half_name) = read_name(row, settings)
   Values {
-    id: wanted[Int(Field.id)],
-    name: wanted[Int(Field.name)],
-    email: wanted[Int(Field.email)].map(text => text.lower_ascii()),
-    title: wanted[Int(Field.title)],
-    department: wanted[Int(Field.department)],
-    location: wanted[Int(Field.location)],
-    start_date: wanted[Int(Field.start_date)].map(text => standard_date(text, settings)),
-    manager: wanted[Int(Field.manager)],
-    half_name: half_of(cells[Int(Field.name)], settings.blanks),
+    id: wanted_value(row, settings, :id),
+    name,
+    email: wanted_value(row, settings, :email).map(text => text.lower_ascii()),
+    title: wanted_value(row, settings, :title),
+    department: wanted_value(row, settings, :department),
+    location: wanted_value(row, settings, :location),
+    start_date: wanted_value(row, settings, :start_date).map(text => standard_date(text, settings)),
+    manager: wanted_value(row, settings, :manager),
+    half_name,
   }
 }
 
-// `parts` are the cells that fill one field. There are none if it has no column.
-fn wanted_value(parts: [Text], blanks: Blanks) -> Text? {
-  claim if parts.is_empty() { result is none }
-  claim if blanks == :leave_alone and parts.has("") { result is none }
+fn wanted_value(row: Row, settings: Settings, role: Role) -> Text? {
+  claim result == wish(row, settings, role)
 
-  if parts.is_empty() or (blanks == :leave_alone and parts.has("")) { return none }
-  parts.filter(part => part != "").join(" ")
+  column = try settings.roles.find(role)
+  text = tidy(row.cell(column))
+  if text != "" or settings.blanks == :erase { text } else { none }
 }
 
-fn half_of(parts: [Text], blanks: Blanks) -> HalfName? {
-  [first, last] = parts else return none
-  if blanks == :erase or (first == "") == (last == "") { return none }
-  if last == "" { :first(first) } else { :last(last) }
+fn read_name(row: Row, settings: Settings) -> (Text?, HalfName?) {
+  match (wanted_value(row, settings, :name), wanted_value(row, settings, :last_name)) {
+    (some(first), none) if settings.roles.has(:last_name) => (none, :first(first))
+    (none, some(last)) if settings.roles.has(:name) => (none, :last(last))
+    (some(first), some(last)) if first != "" and last != "" => ("{first} {last}", none)
+    (some(first), some(last)) => ("{first}{last}", none)
+    (first, last) => (first else last, none)
+  }
 }
 
 fn standard_date(text: Str, settings: Settings) -> Text {
@@ -208,6 +216,12 @@ fn find_disputes(entries: [Entry]) -> Map<Text, (Size, Size)> {
 pub fn agree(one: Entry, other: Entry) -> Bool {
   one.values.id?.lower_ascii() == other.values.id?.lower_ascii()
     and Values { ..one.values, id: none } == Values { ..other.values, id: none }
+}
+
+pub spec fn Values.are_true_to(self, row: Row, settings: Settings) -> Bool {
+  @manager == wish(row, settings, :manager) and every was: Person {
+    if @allow_name(@applied_to(was).name) { has_details_of(row, settings, was, @applied_to(was)) }
+  }
 }
 
 // Whether each row that may go in has a key, and says the same as every other row with that key.

@@ -1,3 +1,5 @@
+import ./settings { Blanks }
+
 fn entries_of(text: Str, blanks: Blanks = :leave_alone) -> List<Entry> {
   sheet = Sheet.read(text, true)
   read_entries(sheet, Settings { ..Settings.guess(sheet), blanks })

@@ -49,10 +49,7 @@ fn revise(
 ) -> Person {
   var person = entry.values.applied_to(current)
   if person.name == "" { fail Problem.missing(:name) }
-
-  // The directory keeps a name whole, so it can't tell which words a new half should replace.
-  if entry.values.half_name is some(half) and not half.fits(person.name) { fail Problem.half_name }
-
+  if not entry.values.allow_name(person.name) { fail Problem.half_name }
   if entry.values.manager is some(handle) {
     person.manager = managers.listed(row, directory)
     if person.manager is none and handle != "" { fail why_no_manager(managers, row) }

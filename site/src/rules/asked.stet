@@ -1,0 +1,51 @@
+// What a row asks for, in terms of its cells. Only proofs use it. It's kept apart from entry.stet,
+// which it checks, so that one slip can't change both.
+import ./dates
+import ./person { Person }
+import ./settings { Role, Settings }
+import ./sheet { Row, tidy }
+
+// It's none if no column has this role.
+pub spec fn cell_of(row: Row, settings: Settings, role: Role) -> Text? {
+  tidy(row.cell(try settings.roles.find(role)))
+}
+
+// It's none if the field is to be left alone, and empty if it's to be erased.
+pub spec fn wish(row: Row, settings: Settings, role: Role) -> Text? {
+  cell = try cell_of(row, settings, role)
+  if cell == "" and settings.blanks == :leave_alone { none } else { cell }
+}
+
+// Whether someone's fields, other than their manager, are what the row makes of what they were.
+pub spec fn has_details_of(row: Row, settings: Settings, was: Person, now: Person) -> Bool {
+  now.id.lower_ascii() == (wish(row, settings, :id) else was.id).lower_ascii()
+    and has_name_of(row, settings, was.name, now.name)
+    and (if wish(row, settings, :email) is some(email) {
+      now.email == email.lower_ascii()
+    } else {
+      now.email == was.email
+    })
+    and now.title == (wish(row, settings, :title) else was.title)
+    and now.department == (wish(row, settings, :department) else was.department)
+    and now.location == (wish(row, settings, :location) else was.location)
+    and has_date_of(row, settings, was.start_date, now.start_date)
+}
+
+pub spec fn has_name_of(row: Row, settings: Settings, was: Str, now: Str) -> Bool {
+  is_split = settings.roles.has(:name) and settings.roles.has(:last_name)
+  match (wish(row, settings, :name), wish(row, settings, :last_name)) {
+    (none, none) => now == was
+    (some(first), some(last)) =>
+      now == (if first == "" or last == "" { first + last } else { first + " " + last })
+    (some(first), none) if is_split and was != "" =>
+      now == was and (now == first or now.starts_with(first + " "))
+    (none, some(last)) if is_split and was != "" =>
+      now == was and (now == last or now.ends_with(" " + last))
+    (some(only), none) | (none, some(only)) => now == only
+  }
+}
+
+pub spec fn has_date_of(row: Row, settings: Settings, was: Str, now: Str) -> Bool {
+  text = wish(row, settings, :start_date) else return now == was
+  if dates.readings(text, settings.date_order) is [day] { now == "{day}" } else { now == text }
+}
