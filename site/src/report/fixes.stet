@@ -116,7 +116,12 @@ fn Fixer.complete_name(self) -> List<Fix> {
     row.cells_with(last, listed.cut(' ').1 else listed)
   }
 
-  [Fix { label: "Use {tidy(cells[first])} {tidy(cells[last])}", edits: [Edit { row: @row, cells }] }]
+  [
+    Fix {
+      label: "Use {tidy(cells[first])} {tidy(cells[last])}",
+      edits: [Edit { row: @row, cells }],
+    },
+  ]
 }
 
 fn Fixer.mend_email(self) -> List<Fix> {

@@ -14,7 +14,8 @@ pub fn reason(preview: Preview, row: Size, problem: Problem) -> Text {
     :missing(:name) if listed_as(preview, row) is not none => "A name can’t be erased."
     :missing(:name) => "This would be a new person, and has no name."
     :missing(field) => "It has no {field.noun} to match by."
-    :half_name => "“{cell_for(preview, row, :name)}” is only half a name, and isn’t what the directory has."
+    :half_name =>
+      "“{cell_for(preview, row, :name)}” is only half a name, and isn’t what the directory has."
     :bad_email => "“{cell_for(preview, row, :email)}” isn’t an email address."
     :bad_date => "“{cell_for(preview, row, :start_date)}” can’t be read as a date."
     :ambiguous_date => "“{cell_for(preview, row, :start_date)}” could be either of two dates."

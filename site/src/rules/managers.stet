@@ -1,6 +1,7 @@
 // Works out whom each row's manager cell means. It may hold an ID, an email or a name, of someone
 // in the directory or of someone anywhere in the same sheet.
 import unicode
+import ./arrivals { Arrival, list_arrivals }
 import ./directory { Directory }
 import ./entry { Entry }
 import ./person { Key, Person, Place }
@@ -8,7 +9,8 @@ import ./problem { Candidate }
 
 pub type Managers { key: Key, by_row: List<Reference> }
 
-type Reference { handle: Text, answers: List<Answer> }
+// `is_current` is false if only doubtful rows or former names answer to the handle.
+type Reference { handle: Text, answers: List<Answer>, is_current: Bool }
 
 // Who answers to each ID, email and name. `tag` is their matching key, which shows when a row and a
 // listed person, or two rows, are the same person.
@@ -16,26 +18,32 @@ type Index { answers: Map<Text, List<Answer>> = Map() }
 type Answer { candidate: Candidate, tag: Text }
 
 pub fn Managers.new(directory: Directory, entries: [Entry], key: Key) -> Managers {
+  arrivals = list_arrivals(directory, entries, key)
+  Managers { key, by_row: look_up(directory.people, arrivals, entries, key) }
+}
+
+fn look_up(people: [Person], arrivals: [Arrival], entries: [Entry], key: Key) -> List<Reference> {
   var current = Index {}, doubtful = Index {}, former = Index {}
-  for place, person in directory.people {
+  for place, person in people {
     answer = Answer { candidate: :listed(place), tag: person.tag(key) }
     current.add(person.handles(), answer)
     former.add(person.formerly, answer)
   }
 
-  for row, entry in entries {
-    described = entry.values.applied_to(Person {})
-    edit index = if is_doubtful(directory, described, entry.tag, key) { doubtful } else { current }
-    index.add(described.handles(), Answer { candidate: :incoming(row), tag: copy entry.tag })
+  for row, arrival in arrivals {
+    answer = Answer { candidate: :incoming(row), tag: copy arrival.tag }
+    if arrival.is_doubtful {
+      doubtful.add(arrival.handles, answer)
+    } else {
+      current.add(arrival.handles, answer)
+    }
   }
 
-  by_row = entries.map(entry => {
+  entries.map(entry => {
     handle = unicode.name_key(entry.values.manager else "")
     found = current.find(handle) else doubtful.find(handle) else former.find(handle)
-    Reference { handle, answers: found else [] }
+    Reference { is_current: current.answers.has(handle), handle, answers: found else [] }
   })
-
-  Managers { key, by_row }
 }
 
 pub fn Managers.candidates(self, row: Size) -> List<Candidate> {
@@ -44,13 +52,36 @@ pub fn Managers.candidates(self, row: Size) -> List<Candidate> {
 
 // Returns a row's manager, if there's just one candidate and they're in the directory. Their own
 // row may have gone in since these Managers were worked out.
-pub fn Managers.listed(self, row: Size, directory: Directory) -> Place? {
-  [answer] = @by_row[row].answers else return none
-  if answer.candidate is :listed(place) { return place }
-  arrived = try directory.find(@key, answer.tag)
-  answers_now =
-    directory.people[arrived].handles().any(it => unicode.name_key(it) == @by_row[row].handle)
-  if answers_now { arrived } else { none }
+//
+// A name that the `present` manager used to have still means them, unless it's someone else's now.
+// That's why a row that went in reads the same way on a second try.
+pub fn Managers.listed(self, row: Size, directory: Directory, present: Place?) -> Place? {
+  reference = @by_row[row]
+  if present is some(place) and reference.can_mean(place, directory.people[place], @key) {
+    return place
+  }
+
+  [answer] = reference.answers else return none
+  found = if answer.candidate is :listed(place) {
+    place
+  } else {
+    try directory.find(@key, answer.tag)
+  }
+
+  if reference.can_mean(found, directory.people[found], @key) { found } else { none }
+}
+
+fn Reference.can_mean(self, place: Place, person: Person, key: Key) -> Bool {
+  person.is_known_as(@handle) and @has_no_rival(place, person.tag(key))
+}
+
+fn Reference.has_no_rival(self, place: Place, tag: Str) -> Bool {
+  not @is_current or @answers.all(answer => answer.is_of(place, tag))
+}
+
+// Whether this is the person who has that place and that key.
+fn Answer.is_of(self, place: Place, tag: Str) -> Bool {
+  if @tag == "" { @candidate == :listed(place) } else { @tag == tag }
 }
 
 // Counts the new people above a row, each of whom has to be added before it can be.
@@ -72,13 +103,6 @@ fn Managers.climb(self, start: Size) -> Climb {
 
   // The row is under a loop, without being part of it.
   Climb { steps: @by_row.size, came_back: false }
-}
-
-// A row with no key, or with a new key but an ID or email that's taken, may well be someone who's
-// already listed. So it mustn't make their name ambiguous.
-fn is_doubtful(directory: Directory, described: Person, tag: Str, key: Key) -> Bool {
-  if directory.find(key, tag) is not none { return false }
-  tag == "" or Key.all.any(other => directory.find(other, described.tag(other)) is not none)
 }
 
 fn Index.add(edit self, handles: [Text], answer: Answer) {

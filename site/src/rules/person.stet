@@ -1,5 +1,6 @@
 // One person in the directory, and the fields that an import can change.
 import json { Json }
+import unicode
 
 pub table Field | label: Str    | noun: Str {
   id            | "Employee ID" | "employee ID"
@@ -19,6 +20,10 @@ pub table Key | field: Field {
 }
 
 pub Key is Json
+
+pub fn Key.other(self) -> Key {
+  if self == :id { :email } else { :id }
+}
 
 // A person's position in the directory. An import never removes anyone, so it doesn't change.
 pub type Place = Size
@@ -49,6 +54,15 @@ pub fn Person.tag(self, key: Key) -> Text {
 
 // The texts by which a manager cell can refer to this person.
 pub fn Person.handles(self) -> List<Text> { [@id, @email, @name].filter(handle => handle != "") }
+
+// Whether they have, or once had, a handle with this `unicode.name_key`.
+pub fn Person.is_known_as(self, handle: Str) -> Bool {
+  has_handle(@handles(), handle) or has_handle(@formerly, handle)
+}
+
+pub fn has_handle(handles: [Text], handle: Str) -> Bool {
+  handles.any(it => unicode.name_key(it) == handle)
+}
 
 // Adds to `formerly` each handle that `earlier` had, and this version of the person has lost.
 pub fn Person.remember(edit self, earlier: Person) {

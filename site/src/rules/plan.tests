@@ -86,3 +86,36 @@ test "half a name is unchanged only if the directory has that half" {
     == [:rejected(:half_name)]
   expect plan_of(header + "1,,Lovelace", blanks: :erase).after.people[0].name == "Lovelace"
 }
+
+test "an ID that the sheet hands on means its new holder, even if their row is rejected" {
+  rows = "ID,Name,Email,Manager\n20,,bo@x.org,\n9,Zed,z@x.org,2\n2,Yan,y@x.org,"
+  plan = plan_of(rows, key: :email)
+  expect plan.outcomes == [:updated(1), :added(5), :added(4)] and plan.after.people[5].manager == 4
+  expect plan_of(rows + "Nobody", key: :email).outcomes[1] == :rejected(:manager_rejected(2))
+  expect plan_of(rows + "2", key: :email).outcomes[2] == :rejected(:manager_loop)
+}
+
+test "a name is shared with a newcomer who has to wait for an email" {
+  plan = plan_of("ID,Name,Email,Manager\n9,Zed,,Bo Diaz\n8,Bo Diaz,sam@x.org,\n3,,s@x.org,")
+  expect plan.outcomes[0] == :rejected(:ambiguous_manager([:listed(1), :listed(4)]))
+}
+
+test "a row that went in is unchanged on a second try, though its manager's name has passed on" {
+  // The manager's name ends as one that two people used to have, or that a row with no key has.
+  rows = each("9,Zed,Ada King\n8,Ada Park,", "9,Zed,Bo Diaz\n2,Bo Park,\n,Bo Diaz,")
+  sheet = Sheet.read("ID,Name,Manager\n{rows}", true)
+  first = Plan(plan_of("ID,Name\n8,Ada King").after, sheet, Settings.guess(sheet))
+  expect first.outcomes[0] == :added(5)
+  expect Plan(first.after, sheet, Settings.guess(sheet)).outcomes[0] == :unchanged(5)
+}
+
+test "a name that two people share is rejected, even if one of them is already the manager" {
+  sheet = Sheet.read("ID,Manager\n9,Sam Lee", true)
+  expect Plan(plan_of("ID,Name,Manager\n9,Zed,3").after, sheet, Settings.guess(sheet)).outcomes
+    == [:rejected(:ambiguous_manager([:listed(2), :listed(3)]))]
+}
+
+test "half of a listed person's name isn't a manager who's on the way" {
+  expect plan_of("ID,First name,Last name,Manager\n1,Ada,,\n9,Zed,,Ada").outcomes
+    == [:unchanged(0), :rejected(:unknown_manager)]
+}

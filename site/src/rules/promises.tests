@@ -1,12 +1,23 @@
-// Imports generated sheets, whose few values often collide, and checks that the outcomes tell the
-// truth about what happened to the directory. The proofs don't cover that.
+// Imports generated sheets, whose few values often collide, and checks from their text that the
+// outcomes tell the truth about what happened to the directory.
 import ./helpers { small_firm }
+import ./outcome { Outcome }
 import ./person { Key, Person }
 import ./settings { Blanks }
 
 type Pick = Int where 0 <= it <= 7
-type Handle = id(Pick) | name(Pick) | email(Pick)
-data Line { id: Pick, name: Pick, email: Pick, manager: Handle }
+type Handle = id(Pick) | name(Pick) | first_name(Pick) | email(Pick)
+type Half = both | first | last
+
+// `details` pick a job title, a department, a location and a start date.
+data Line {
+  id: Pick,
+  name: Pick,
+  email: Pick,
+  manager: Handle,
+  half: Half = :both,
+  details: [Pick; 4] = [7; 4],
+}
 
 const ids: List<Text> = ["5", "2", "6", "3", "1", "4", "7", ""]
 const names: List<Text> = ["Zed", "Bo Diaz", "Yan", "Sam Lee", "Ada Byron", "Ada King", "Xi", ""]
@@ -15,33 +26,68 @@ const emails: List<Text> = [
   "z@x.org", "bo@x.org", "y@x.org", "sam@x.org", "ada@x.org", "lee@x.org", "bad", "",
 ]
 
-fn Line.cells(self) -> List<Text> {
+const words: List<Text> = ["Cook", "Head", "Chef", "Leeds", "", "", "", ""]
+
+// Each date as it's typed, and as it's saved.
+const days: List<(Text, Text)> = [
+  ("", ""), ("3 May 2020", "2020-05-03"), ("2020-05-03", "2020-05-03"), ("25/12/99", "1999-12-25"),
+  ("", ""), ("", ""), ("soon", "never"), ("", ""),
+]
+
+fn Line.text(self, is_name_split: Bool) -> Text {
   manager = match @manager {
     :id(pick) => ids[pick]
     :name(pick) => names[pick]
+    :first_name(pick) => "{names[pick].cut(' ').0}"
     :email(pick) => emails[pick]
   }
 
-  [ids[@id], names[@name], emails[@email], manager]
+  (first, last) = names[@name].cut(' ')
+  name: Text = match @half {
+    _ if not is_name_split => names[@name]
+    :both => "{first},{last else ""}"
+    :first => "{first},"
+    :last => ",{last else first}"
+  }
+
+  details = @details[..3].map(pick => words[pick]).join(",")
+  "{ids[@id]},{emails[@email]},{details},{days[@details[3]].0},{manager},{name}"
 }
 
-fn sheet_of(lines: [Line]) -> Sheet {
-  Sheet.read("ID,Name,Email,Manager\n" + lines.map(line => line.cells().join(",")).join("\n"), true)
+fn sheet_of(lines: [Line], is_name_split: Bool = false) -> Sheet {
+  name = if is_name_split { "First name,Last name" } else { "Name" }
+  rows = lines.map(line => line.text(is_name_split)).join("\n")
+  Sheet.read("ID,Email,Title,Team,Office,Started,Manager,{name}\n{rows}", true)
+}
+
+fn plain_fields(it: Person) -> List<Text> {
+  [it.id, it.email, it.title, it.department, it.location, it.start_date]
 }
 
 // Whether a person is as their row asked, given how they were before.
 fn obeys(cells: [Text], was: Person, now: Person, after: Directory, blanks: Blanks) -> Bool {
-  for column, (earlier, later) in [(was.id, now.id), (was.name, now.name), (was.email, now.email)] {
-    wanted = if cells[column] == "" and blanks == :leave_alone { earlier } else { cells[column] }
-    if later != wanted { return false }
+  for column, earlier in plain_fields(was) {
+    cell = days.first_where(day => day.0 == cells[column]).map(day => day.1) else cells[column]
+    wanted = if cell == "" and blanks == :leave_alone { earlier } else { cell }
+    if plain_fields(now)[column] != wanted { return false }
   }
 
-  if cells[3] == "" {
+  if not has_name(cells[7..], was.name, now.name, blanks) { return false }
+  if cells[6] == "" {
     return now.manager == (if blanks == :erase { none } else { was.manager })
   }
 
+  // Whoever has the name now comes before anyone who used to.
   manager = after.people[now.manager else return false]
-  [manager.id, manager.name, manager.email].has(cells[3]) or manager.formerly.has(cells[3])
+  holders = after.people.filter(it => [it.id, it.name, it.email].has(cells[6]))
+  if holders.is_empty() { manager.formerly.has(cells[6]) } else { holders == [manager] }
+}
+
+fn has_name(cells: [Text], was: Str, now: Str, blanks: Blanks) -> Bool {
+  typed = cells.join(" ")
+  if was == "" or blanks == :erase or not cells.has("") { return now != "" and now == typed.trim() }
+  is_part = if cells[0] == "" { " {now}".ends_with(typed) } else { "{now} ".starts_with(typed) }
+  now == was and (typed.is_blank() or is_part)
 }
 
 fn check_import(before: Directory, sheet: Sheet, settings: Settings) -> Directory {
@@ -67,7 +113,8 @@ fn check_import(before: Directory, sheet: Sheet, settings: Settings) -> Director
   again = Plan(plan.after, sheet, settings)
   expect again.after.people == people
   for row, outcome in outcomes {
-    if outcome is :rejected(_) { expect again.outcomes[row] == outcome }
+    expected: Outcome = if outcome.place() is some(place) { :unchanged(place) } else { outcome }
+    expect again.outcomes[row] == expected
   }
 
   // The page saves only the people, and builds the directory from them again.
@@ -80,10 +127,11 @@ test "each of a series of imports does just what its outcomes say" (
   lines: List<Line>,
   key: Key,
   blanks: Blanks,
+  is_name_split: Bool,
 ) {
   var directory = small_firm()
   for batch in lines.chunks(5) {
-    sheet = sheet_of(batch)
+    sheet = sheet_of(batch, is_name_split: is_name_split)
     directory = check_import(directory, sheet, Settings { ..Settings.guess(sheet), key, blanks })
   }
 }

@@ -51,8 +51,11 @@ fn revise(
   if person.name == "" { fail Problem.missing(:name) }
   if not entry.values.allow_name(person.name) { fail Problem.half_name }
   if entry.values.manager is some(handle) {
-    person.manager = managers.listed(row, directory)
-    if person.manager is none and handle != "" { fail why_no_manager(managers, row) }
+    person.manager = if handle == "" {
+      none
+    } else {
+      some(managers.listed(row, directory, current.manager) else fail why_no_manager(managers, row))
+    }
   }
 
   person.remember(current)

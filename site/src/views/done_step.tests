@@ -119,13 +119,27 @@ test "with the browser's storage full, the import still ends in a file" {
   expect tab.has_text(css(".alert"), "couldn’t save the directory")
 }
 
-test "a row that went in isn't reported as failing, though it would no longer read the same way" {
-  // Ann takes over Omar's ID, so her manager cell means Omar the first time and herself the second.
+test "a row that went in isn't reported as failing, then or on a second try" {
+  // Ann takes over Omar's ID, so Bob's manager cell means her.
+  tab = match_rows(
+    "ID,Name,Email,Manager\nE-200,,omar@alder.example,\nE-114,Ann,ann@x.org,E-200\nE-201,Bob,bob@x.org,E-114"
+  )
+  tab.click(role(:radio, "Email"))
+  tab.click("Preview")
+  tab.click("Import 3 rows")
+  expect tab.texts(css(".parcel h2")) == ["20 people in the directory", "No row was left behind"]
+  tab.click("Try the same rows again")
+  expect sum_of(tab) == "0 additions, 0 updates, 3 unchanged, 0 rejects, 3 rows pasted"
+}
+
+test "a row that takes an ID and reports to it is rejected on the first try, as on the second" {
   tab = match_rows("ID,Name,Email,Manager\nE-200,,omar@alder.example,\nE-114,Ann,ann@x.org,E-114")
   tab.click(role(:radio, "Email"))
   tab.click("Preview")
-  tab.click("Import 2 rows")
-  expect tab.texts(css(".parcel h2")) == ["19 people in the directory", "No row was left behind"]
+  expect sum_of(tab) == "0 additions, 1 update, 0 unchanged, 1 reject, 2 rows pasted"
+  tab.click("Import 1 row")
+  tab.click("Keep repairing")
+  expect tab.texts(css(".reason")) == ["Reporting to E-114 would make Ann their own manager."]
 }
 
 test "a receipt isn't shown for rows that have since been edited" {
