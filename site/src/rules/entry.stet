@@ -218,6 +218,13 @@ pub fn agree(one: Entry, other: Entry) -> Bool {
     and Values { ..one.values, id: none } == Values { ..other.values, id: none }
 }
 
+// Whether these values turn `was` into `now`. It doesn't say who a new manager is.
+pub spec fn Values.turn(self, was: Person, now: Person) -> Bool {
+  now == Person { ..@applied_to(was), manager: now.manager, formerly: now.formerly }
+    and now.name != ""
+    and (@manager is not none or now.manager == was.manager)
+}
+
 pub spec fn Values.are_true_to(self, row: Row, settings: Settings) -> Bool {
   @manager == wish(row, settings, :manager) and every was: Person {
     if @allow_name(@applied_to(was).name) { has_details_of(row, settings, was, @applied_to(was)) }

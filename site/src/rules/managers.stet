@@ -1,10 +1,10 @@
 // Works out whom each row's manager cell means. It may hold an ID, an email or a name, of someone
 // in the directory or of someone anywhere in the same sheet.
 import unicode
-import ./arrivals { Arrival, list_arrivals }
+import ./arrivals { Arrival, Claimant, list_arrivals }
 import ./directory { Directory }
 import ./entry { Entry }
-import ./person { Key, Person, Place }
+import ./person { Key, Person, Place, has_handle }
 import ./problem { Candidate }
 
 pub type Managers { key: Key, by_row: List<Reference> }
@@ -18,19 +18,35 @@ type Index { answers: Map<Text, List<Answer>> = Map() }
 type Answer { candidate: Candidate, tag: Text }
 
 pub fn Managers.new(directory: Directory, entries: [Entry], key: Key) -> Managers {
+  claim result.are_for(directory, entries, key)
+
   arrivals = list_arrivals(directory, entries, key)
   Managers { key, by_row: look_up(directory.people, arrivals, entries, key) }
 }
 
 fn look_up(people: [Person], arrivals: [Arrival], entries: [Entry], key: Key) -> List<Reference> {
+  claim result.size == entries.size
+  claim every row, reference in result {
+    reference.handle == unicode.name_key(entries[row].values.manager else "")
+      and every who: Claimant {
+        if who.handle == reference.handle {
+          reference.has_no_rival(who.place, who.tag) == is_alone(who, people, arrivals, key)
+        }
+      }
+  }
+
   var current = Index {}, doubtful = Index {}, former = Index {}
   for place, person in people {
+    invariant current.lists(people[..place], [], key)
+
     answer = Answer { candidate: :listed(place), tag: person.tag(key) }
     current.add(person.handles(), answer)
     former.add(person.formerly, answer)
   }
 
   for row, arrival in arrivals {
+    invariant current.lists(people, arrivals[..row], key)
+
     answer = Answer { candidate: :incoming(row), tag: copy arrival.tag }
     if arrival.is_doubtful {
       doubtful.add(arrival.handles, answer)
@@ -56,6 +72,9 @@ pub fn Managers.candidates(self, row: Size) -> List<Candidate> {
 // A name that the `present` manager used to have still means them, unless it's someone else's now.
 // That's why a row that went in reads the same way on a second try.
 pub fn Managers.listed(self, row: Size, directory: Directory, present: Place?) -> Place? {
+  claim if result is some(place) { @allow(row, directory, place) }
+  claim if present is some(place) and @allow(row, directory, place) { result == place }
+
   reference = @by_row[row]
   if present is some(place) and reference.can_mean(place, directory.people[place], @key) {
     return place
@@ -72,7 +91,7 @@ pub fn Managers.listed(self, row: Size, directory: Directory, present: Place?) -
 }
 
 fn Reference.can_mean(self, place: Place, person: Person, key: Key) -> Bool {
-  person.is_known_as(@handle) and @has_no_rival(place, person.tag(key))
+  person.answers_to(@handle) and @has_no_rival(place, person.tag(key))
 }
 
 fn Reference.has_no_rival(self, place: Place, tag: Str) -> Bool {
@@ -106,10 +125,67 @@ fn Managers.climb(self, start: Size) -> Climb {
 }
 
 fn Index.add(edit self, handles: [Text], answer: Answer) {
-  for handle in handles {
-    edit known = @answers.get_or_insert(unicode.name_key(handle), [])
-    if answer.tag == "" or known.all(it => it.tag != answer.tag) { known.push(copy answer) }
+  claim @extends(old self, handles, answer)
+
+  for done, handle in handles {
+    invariant @extends(old self, handles[..done], answer)
+
+    @add_one(unicode.name_key(handle), answer)
   }
 }
 
+fn Index.add_one(edit self, handle: Str, answer: Answer) {
+  claim every who: Claimant {
+    @has_only(who)
+      == ((old self).has_only(who) and (answer.is_of(who.place, who.tag) or who.handle != handle))
+  }
+
+  edit known = @answers.get_or_insert(handle, [])
+  if answer.tag == "" or known.all(it => it.tag != answer.tag) { known.push(copy answer) }
+}
+
 fn Index.find(self, handle: Str) -> List<Answer>? { @answers.get(handle) }
+
+// Whether a row's manager cell can mean the person at `place`, and nobody else has a better claim
+// to it.
+pub spec fn Managers.allow(self, row: Size, directory: Directory, place: Place) -> Bool {
+  reference = @by_row.get(row) else return false
+  person = directory.people.get(place) else return false
+  person.is_known_as(reference.handle) and reference.has_no_rival(place, person.tag(@key))
+}
+
+pub spec fn Managers.are_for(self, directory: Directory, entries: [Entry], key: Key) -> Bool {
+  @key == key and @by_row.size == entries.size and every row, reference in @by_row {
+    reference.handle == unicode.name_key(entries[row].values.manager else "")
+      and every who: Claimant {
+        if who.handle == reference.handle {
+          reference.has_no_rival(who.place, who.tag) == who.is_unrivaled(directory, entries, key)
+        }
+      }
+  }
+}
+
+spec fn is_alone(who: Claimant, people: [Person], arrivals: [Arrival], key: Key) -> Bool {
+  who.is_alone_among(people, key) and every arrival in arrivals {
+    if has_handle(arrival.handles, who.handle) and not arrival.is_doubtful {
+      arrival.tag != "" and arrival.tag == who.tag
+    }
+  }
+}
+
+spec fn Index.has_only(self, who: Claimant) -> Bool {
+  answers = @answers.get(who.handle) else return true
+  answers.all(answer => answer.is_of(who.place, who.tag))
+}
+
+spec fn Index.lists(self, people: [Person], arrivals: [Arrival], key: Key) -> Bool {
+  every who: Claimant { @has_only(who) == is_alone(who, people, arrivals, key) }
+}
+
+spec fn Index.extends(self, earlier: Index, handles: [Text], answer: Answer) -> Bool {
+  every who: Claimant {
+    @has_only(who)
+      == (earlier.has_only(who)
+        and (answer.is_of(who.place, who.tag) or not has_handle(handles, who.handle)))
+  }
+}

@@ -56,16 +56,31 @@ pub fn Person.tag(self, key: Key) -> Text {
 pub fn Person.handles(self) -> List<Text> { [@id, @email, @name].filter(handle => handle != "") }
 
 // Whether they have, or once had, a handle with this `unicode.name_key`.
-pub fn Person.is_known_as(self, handle: Str) -> Bool {
+pub fn Person.answers_to(self, handle: Str) -> Bool {
+  claim result == @is_known_as(handle)
+
+  @handles().any(it => known_name_key(it) == handle)
+    or @formerly.any(it => known_name_key(it) == handle)
+}
+
+pub spec fn Person.is_known_as(self, handle: Str) -> Bool {
   has_handle(@handles(), handle) or has_handle(@formerly, handle)
 }
 
-pub fn has_handle(handles: [Text], handle: Str) -> Bool {
-  handles.any(it => unicode.name_key(it) == handle)
+pub spec fn has_handle(handles: [Text], handle: Str) -> Bool {
+  any it in handles { known_name_key(it) == handle }
 }
+
+// The result is optional so that proofs needn't show that `name_key` returns.
+fn known_name_key(text: Str) -> Text? { unicode.name_key(text) }
 
 // Adds to `formerly` each handle that `earlier` had, and this version of the person has lost.
 pub fn Person.remember(edit self, earlier: Person) {
+  claim self == Person { ..old self, formerly: @formerly }
+  claim if old self == earlier { self == earlier }
+  claim every handle in old @formerly { @formerly.has(handle) }
+  claim every handle in earlier.handles() { @handles().has(handle) or @formerly.has(handle) }
+
   for handle in earlier.handles() {
     if not @handles().has(handle) and not @formerly.has(handle) { @formerly.push(handle) }
   }
