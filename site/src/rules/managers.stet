@@ -1,13 +1,13 @@
 // Works out whom each row's manager cell means. It may hold an ID, an email or a name, of someone
 // in the directory or of someone anywhere in the same sheet.
 import unicode
-import ./arrivals { Arrival, Claimant, list_arrivals }
+import ./arrivals { Arrival, Claimant, has_no_new_rivals, is_step, keys_stay, list_arrivals }
 import ./directory { Directory }
 import ./entry { Entry }
 import ./person { Key, Person, Place, has_handle }
 import ./problem { Candidate }
 
-pub type Managers { key: Key, by_row: List<Reference> }
+pub type Managers { pub readonly key: Key, by_row: List<Reference> }
 
 // `is_current` is false if only doubtful rows or former names answer to the handle.
 type Reference { handle: Text, answers: List<Answer>, is_current: Bool }
@@ -18,7 +18,7 @@ type Index { answers: Map<Text, List<Answer>> = Map() }
 type Answer { candidate: Candidate, tag: Text }
 
 pub fn Managers.new(directory: Directory, entries: [Entry], key: Key) -> Managers {
-  claim result.are_for(directory, entries, key)
+  claim result.key == key and result.are_for(directory, entries, key)
 
   arrivals = list_arrivals(directory, entries, key)
   Managers { key, by_row: look_up(directory.people, arrivals, entries, key) }
@@ -149,6 +149,8 @@ fn Index.find(self, handle: Str) -> List<Answer>? { @answers.get(handle) }
 // Whether a row's manager cell can mean the person at `place`, and nobody else has a better claim
 // to it.
 pub spec fn Managers.allow(self, row: Size, directory: Directory, place: Place) -> Bool {
+  opaque
+
   reference = @by_row.get(row) else return false
   person = directory.people.get(place) else return false
   person.is_known_as(reference.handle) and reference.has_no_rival(place, person.tag(@key))
@@ -188,4 +190,64 @@ spec fn Index.extends(self, earlier: Index, handles: [Text], answer: Answer) -> 
       == (earlier.has_only(who)
         and (answer.is_of(who.place, who.tag) or not has_handle(handles, who.handle)))
   }
+}
+
+pub proof fn a_manager_stays_allowed(
+  earlier: Managers,
+  later: Managers,
+  before: Directory,
+  after: Directory,
+  entries: [Entry],
+  key: Key,
+  row: Size,
+  place: Place,
+) {
+  require earlier.are_for(before, entries, key) and later.are_for(after, entries, key)
+  require has_no_new_rivals(before, after, entries, key) and earlier.allow(row, after, place)
+  claim later.allow(row, after, place)
+
+  who = Claimant { handle: earlier.by_row[row].handle, place, tag: after.people[place].tag(key) }
+  prove who.is_unrivaled(before, entries, key)
+  prove who.is_unrivaled(after, entries, key)
+}
+
+pub proof fn like_cells_mean_the_same(
+  managers: Managers,
+  seen: Directory,
+  directory: Directory,
+  entries: [Entry],
+  key: Key,
+  row: Size,
+  other: Size,
+  place: Place,
+) {
+  require managers.are_for(seen, entries, key) and managers.allow(row, directory, place)
+  require other < entries.size and entries[other].values.manager == entries[row].values.manager
+  claim managers.allow(other, directory, place)
+
+  who = Claimant {
+    handle: managers.by_row[row].handle,
+    place,
+    tag: directory.people[place].tag(key),
+  }
+
+  prove who.is_unrivaled(seen, entries, key)
+}
+
+pub proof fn a_step_allows_the_same(
+  managers: Managers,
+  before: Directory,
+  after: Directory,
+  entry: Entry,
+  changed: Place,
+) {
+  require entry.sets_its_key(managers.key) and is_step(before, after, entry, managers.key, changed)
+  require after.people[changed].remembers(before.people.get(changed) else Person {})
+  claim every row: Size {
+    every place: Place {
+      if managers.allow(row, before, place) { managers.allow(row, after, place) }
+    }
+  }
+
+  keys_stay(before, after, entry, managers.key, changed)
 }

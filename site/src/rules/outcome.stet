@@ -15,6 +15,10 @@ pub fn Outcome.place(self) -> Place? {
   }
 }
 
+pub spec fn Outcome.changed_place(self) -> Place? {
+  if @is_change() { @place() } else { none }
+}
+
 pub table Pile | one: Str    | many: Str   | heading: Str {
   added        | "addition"  | "additions" | "New to the directory"
   updated      | "update"    | "updates"   | "People whose details change"

@@ -67,6 +67,11 @@ pub spec fn Person.is_known_as(self, handle: Str) -> Bool {
   has_handle(@handles(), handle) or has_handle(@formerly, handle)
 }
 
+pub spec fn Person.remembers(self, earlier: Person) -> Bool {
+  earlier.formerly.all(it => @formerly.has(it))
+    and earlier.handles().all(it => @handles().has(it) or @formerly.has(it))
+}
+
 pub spec fn has_handle(handles: [Text], handle: Str) -> Bool {
   any it in handles { known_name_key(it) == handle }
 }
@@ -78,8 +83,7 @@ fn known_name_key(text: Str) -> Text? { unicode.name_key(text) }
 pub fn Person.remember(edit self, earlier: Person) {
   claim self == Person { ..old self, formerly: @formerly }
   claim if old self == earlier { self == earlier }
-  claim every handle in old @formerly { @formerly.has(handle) }
-  claim every handle in earlier.handles() { @handles().has(handle) or @formerly.has(handle) }
+  claim if old @formerly == earlier.formerly { @remembers(earlier) }
 
   for handle in earlier.handles() {
     if not @handles().has(handle) and not @formerly.has(handle) { @formerly.push(handle) }

@@ -1,16 +1,22 @@
 // Works out a whole import, without saving anything.
 //
 // One row can clear the way for another, by adding its manager or giving up an email. So the rows
-// are tried round after round, until a round changes nothing. That's also why a second import does
-// nothing: its first round is the same as the last round of the first.
+// are tried round after round, until a round changes nothing. No row goes in twice, so that takes
+// at most one more round than there are rows.
+import ./account { a_step_keeps_the_account, is_true_account }
+import ./arrivals { has_no_new_rivals, rivals_only_leave }
 import ./directory { Directory }
-import ./entry { Entry, read_entries }
+import ./done {
+  a_new_round_undoes_nothing, a_repeat_is_done, a_step_undoes_nothing, are_done, is_done_if_repeat,
+  stay_done,
+}
+import ./entry { Entry, are_consistent, read_entries }
 import ./managers { Managers }
 import ./outcome { Outcome, Tally }
 import ./person { Key }
 import ./settings { Settings }
 import ./sheet { Sheet }
-import ./verdict { judge }
+import ./verdict { judge, satisfies }
 
 // `outcomes` has one for each of the sheet's rows.
 pub data Plan { after: Directory, outcomes: List<Outcome> }
@@ -18,8 +24,8 @@ pub data Plan { after: Directory, outcomes: List<Outcome> }
 pub fn Plan.new(before: Directory, sheet: Sheet, settings: Settings) -> Plan {
   spec asked = read_entries(sheet, settings)
   claim result.outcomes.size == sheet.rows.size
-  claim spares_the_rest(before, result.after, asked, settings.key)
-  claim is_settled(result.after, asked, settings.key)
+  claim is_true_account(result.outcomes, before, result.after, asked, settings.key)
+  claim result.is_final(asked, settings.key)
   claim if is_settled(before, asked, settings.key) {
     identical(result.after, before) and changes_nothing(result.outcomes)
   }
@@ -33,65 +39,119 @@ pub fn Plan.new(before: Directory, sheet: Sheet, settings: Settings) -> Plan {
   }
 
   loop {
+    invariant is_true_account(plan.outcomes, before, plan.after, entries, settings.key)
+    invariant stay_done(plan.outcomes, plan.after, entries, settings.key)
     invariant if is_settled(before, entries, settings.key) {
       identical(plan.after, before) and changes_nothing(plan.outcomes)
     }
 
-    if not plan.try_rows(entries, settings.key) { return plan }
+    if not plan.try_rows(entries, settings.key, proof_only(before)) { return plan }
   }
 }
 
-// Gives every row one try, and returns whether any of them changed the directory.
-fn Plan.try_rows(edit self, entries: [Entry], key: Key) -> Bool {
-  require @outcomes.size == entries.size
-  claim @outcomes.size == entries.size
-  claim spares_the_rest(old @after, @after, entries, key)
-  claim result == not is_settled(old @after, entries, key)
-  claim if not result { identical(@after, old @after) }
-  claim if not result and changes_nothing(old @outcomes) { changes_nothing(@outcomes) }
+// Gives a try to each row that hasn't gone in, and returns whether any of them changed the
+// directory.
+fn Plan.try_rows(edit self, entries: [Entry], key: Key, before: ProofOnly<Directory>) -> Bool {
+  proved require are_consistent(entries, key)
+  proved require is_true_account(@outcomes, before, @after, entries, key)
+    and stay_done(@outcomes, @after, entries, key)
+  claim is_true_account(@outcomes, before, @after, entries, key)
+  claim stay_done(@outcomes, @after, entries, key)
+  claim if result {
+    @rows_left() < old @rows_left() and not is_settled(old @after, entries, key)
+  }
+
+  claim if not result {
+    identical(@after, old @after) and @rows_left() == old @rows_left()
+  }
+
+  claim if not result { @is_final(entries, key) }
 
   managers = Managers(@after, entries, key)
   order = managers_first(managers, entries.size)
   var has_changed = false
   for done, row in order {
-    // Until some row changes it, each row is judged against the directory that the round began
-    // with.
-    invariant has_changed or identical(@after, old @after)
-    invariant has_changed == any earlier in order[..done] {
-      judge(old @after, managers, earlier, entries[earlier], key) is :put(..)
+    invariant is_true_account(@outcomes, before, @after, entries, key)
+    invariant are_done(@outcomes, @after, managers, entries)
+    invariant has_no_new_rivals(old @after, @after, entries, key)
+    invariant if has_changed {
+      @rows_left() < old @rows_left() and not is_settled(old @after, entries, key)
     }
 
-    outcome = try_row(edit @after, managers, row, entries[row], key)
-    if outcome.is_change() { has_changed = true }
+    // Until some row changes it, each row is judged against the directory that the round began
+    // with.
+    invariant has_changed or (identical(@after, old @after) and @rows_left() == old @rows_left())
+    invariant has_changed or every earlier in order[..done] {
+      @outcomes[earlier].is_change()
+        or stands(@outcomes[earlier], old @after, managers, earlier, entries[earlier])
+    }
 
-    // A row that went in keeps that outcome, though later rounds find nothing left for it to do.
-    if not @outcomes[row].is_change() { @outcomes[row] = outcome }
+    if @outcomes[row].is_change() { continue }
+    proof a_repeat_is_done(@outcomes, before, old @after, @after, managers, entries, row)
+    @try_row(managers, row, entries, key, before)
+    if @outcomes[row].is_change() { has_changed = true }
+  }
+
+  proof a_new_round_undoes_nothing(@outcomes, old @after, @after, managers, entries, key)
+  prove every row in 0..entries.size {
+    order.has(row) and (has_changed or stands(@outcomes[row], @after, managers, row, entries[row]))
   }
 
   has_changed
 }
 
-fn try_row(
-  edit directory: Directory,
+fn Plan.try_row(
+  edit self,
   managers: Managers,
   row: Size,
-  entry: Entry,
+  entries: [Entry],
   key: Key,
-) -> Outcome {
-  claim result.is_change() == (judge(old directory, managers, row, entry, key) is :put(..))
-  claim if not result.is_change() { identical(directory, old directory) }
-  claim directory.people.size >= old directory.people.size
-  claim every place, person in old directory.people {
-    directory.people[place] == person or person.tag(key) == entry.tag
+  before: ProofOnly<Directory>,
+) {
+  proved require are_consistent(entries, key)
+    and is_true_account(@outcomes, before, @after, entries, key)
+  proved require managers.key == key and row < entries.size and not @outcomes[row].is_change()
+  proved require are_done(@outcomes, @after, managers, entries)
+    and is_done_if_repeat(@outcomes, @after, managers, entries[row], row)
+  claim @outcomes.size == entries.size
+    and @outcomes == (old @outcomes).with_item_at(row, @outcomes[row])
+  claim is_true_account(@outcomes, before, @after, entries, key)
+  claim are_done(@outcomes, @after, managers, entries)
+  claim has_no_new_rivals(old @after, @after, entries, key)
+  claim if @outcomes[row].is_change() {
+    not has_nothing_to_do(old @after, managers, row, entries[row])
+  } else {
+    identical(@after, old @after)
+      and stands(@outcomes[row], old @after, managers, row, entries[row])
   }
 
-  match judge(directory, managers, row, entry, key) {
-    :reject(problem) => :rejected(problem)
-    :same(place) => :unchanged(place)
+  match judge(@after, managers, row, entries[row], key) {
+    :reject(problem) => @outcomes[row] = :rejected(problem)
+    :same(place) => @outcomes[row] = :unchanged(place)
     :put(place, person) => {
-      is_new = place == directory.people.size
-      directory.put(place, person)
-      if is_new { :added(place) } else { :updated(place) }
+      @outcomes[row] = if place == @after.people.size { :added(place) } else { :updated(place) }
+      @after.put(place, person)
+      proof a_step_undoes_nothing(
+        old @outcomes,
+        @outcomes[row],
+        old @after,
+        @after,
+        managers,
+        entries,
+        row,
+        place,
+      )
+      proof rivals_only_leave(old @after, @after, entries, key, row, place)
+      proof a_step_keeps_the_account(
+        old @outcomes,
+        before,
+        old @after,
+        @after,
+        entries,
+        key,
+        row,
+        place,
+      )
     }
   }
 }
@@ -109,23 +169,47 @@ fn managers_first(managers: Managers, count: Size) -> List<Size> {
 // Whether no row has anything left to do.
 pub spec fn is_settled(directory: Directory, entries: [Entry], key: Key) -> Bool {
   managers = Managers(directory, entries, key)
-  every row in 0..entries.size {
-    judge(directory, managers, row, entries[row], key) is not :put(..)
-  }
+  every row in 0..entries.size { has_nothing_to_do(directory, managers, row, entries[row]) }
 }
 
 pub spec fn changes_nothing(outcomes: [Outcome]) -> Bool {
   every outcome in outcomes { not outcome.is_change() }
 }
 
-// Whether everyone is still there, and only those whose key is in some row have changed.
-pub spec fn spares_the_rest(
-  before: Directory,
-  after: Directory,
-  entries: [Entry],
-  key: Key,
+// Whether another try would reject the same rows for the same reasons, and find the rest unchanged.
+pub spec fn Plan.is_final(self, entries: [Entry], key: Key) -> Bool {
+  managers = Managers(@after, entries, key)
+  @outcomes.size == entries.size
+    and every row in 0..entries.size { stands(@outcomes[row], @after, managers, row, entries[row]) }
+}
+
+pub spec fn stands(
+  outcome: Outcome,
+  directory: Directory,
+  managers: Managers,
+  row: Size,
+  entry: Entry,
 ) -> Bool {
-  after.people.size >= before.people.size and every place, person in before.people {
-    after.people[place] == person or any entry in entries { entry.tag == person.tag(key) }
+  match outcome {
+    :added(place) | :updated(place) | :unchanged(place) => directory.find(managers.key, entry.tag)
+        == place
+      and satisfies(directory.people[place], entry, row, managers, directory)
+    :rejected(problem) => judge(directory, managers, row, entry, managers.key) == :reject(problem)
   }
 }
+
+pub spec fn has_nothing_to_do(
+  directory: Directory,
+  managers: Managers,
+  row: Size,
+  entry: Entry,
+) -> Bool {
+  if directory.find(managers.key, entry.tag) is some(place)
+      and satisfies(directory.people[place], entry, row, managers, directory) {
+    return true
+  }
+
+  judge(directory, managers, row, entry, managers.key) is :reject(_)
+}
+
+spec fn Plan.rows_left(self) -> Int { @outcomes.count(outcome => not outcome.is_change()) }

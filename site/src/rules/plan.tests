@@ -74,7 +74,7 @@ test "a chain of new managers goes in with one round" {
     outcomes: List.filled(3, Outcome.rejected(:unknown_manager)),
   }
 
-  expect plan.try_rows(read_entries(sheet, Settings.guess(sheet)), :id)
+  expect plan.try_rows(read_entries(sheet, Settings.guess(sheet)), :id, proof_only(small_firm()))
   expect plan.outcomes == [:added(6), :added(5), :added(4)]
 }
 

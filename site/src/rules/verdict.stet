@@ -23,6 +23,25 @@ pub fn judge(
     place == (directory.find(key, entry.tag) else directory.people.size)
   }
 
+  // A row is unchanged just when the directory already says all that it does.
+  claim if result is :same(place) {
+    directory.find(key, entry.tag) == place
+      and satisfies(directory.people[place], entry, row, managers, directory)
+  }
+
+  claim if directory.find(key, entry.tag) is some(place)
+      and satisfies(directory.people[place], entry, row, managers, directory) {
+    result == :same(place)
+  }
+
+  claim if result is :put(place, person) {
+    was = directory.people.get(place) else Person {}
+    person != was
+      and entry.values.turn(was, person)
+      and person.remembers(was)
+      and satisfies(person, entry, row, managers, directory)
+  }
+
   if entry.problem is some(problem) { return :reject(problem) }
   place = directory.find(key, entry.tag) else directory.people.size
   current = directory.people.get(place) else Person {}
@@ -47,6 +66,14 @@ fn revise(
   managers: Managers,
   row: Size,
 ) -> Person {
+  require entry.problem is none
+  claim if succeeds {
+    entry.values.turn(current, result) and result.remembers(current)
+  }
+
+  claim if succeeds { satisfies(result, entry, row, managers, directory) }
+  claim if satisfies(current, entry, row, managers, directory) { succeeds and result == current }
+
   var person = entry.values.applied_to(current)
   if person.name == "" { fail Problem.missing(:name) }
   if not entry.values.allow_name(person.name) { fail Problem.half_name }
@@ -69,4 +96,24 @@ fn why_no_manager(managers: Managers, row: Size) -> Problem {
     [:incoming(other)] => :manager_rejected(other)
     several => :ambiguous_manager(several)
   }
+}
+
+// Whether a person is already all that a row asks for.
+pub spec fn satisfies(
+  person: Person,
+  entry: Entry,
+  row: Size,
+  managers: Managers,
+  directory: Directory,
+) -> Bool {
+  has_manager = match entry.values.manager {
+    none => true
+    some("") => person.manager is none
+    some(_) => person.manager is some(manager) and managers.allow(row, directory, manager)
+  }
+
+  has_manager
+    and entry.problem is none
+    and entry.values.turn(person, person)
+    and entry.values.allow_name(person.name)
 }

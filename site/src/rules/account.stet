@@ -1,0 +1,88 @@
+// What it means for an import's outcomes to be true. Only proofs use it, so none of it runs.
+import ./arrivals { is_step, keys_stay }
+import ./directory { Directory }
+import ./entry { Entry }
+import ./outcome { Outcome }
+import ./person { Key, Person, Place }
+
+// Whether the additions and updates are exactly what differs between two directories. So no other
+// row, and in particular no reject, has changed anything.
+pub spec fn is_true_account(
+  outcomes: [Outcome],
+  before: Directory,
+  after: Directory,
+  entries: [Entry],
+  key: Key,
+) -> Bool {
+  outcomes.size == entries.size
+    and after.people.size == before.people.size + outcomes.count(outcome => outcome is :added(_))
+    and names_every_change(outcomes, before, after)
+    and names_nobody_twice(outcomes)
+    and every row, outcome in outcomes {
+      really_happened(outcome, before, after, entries[row], key)
+    }
+}
+
+pub spec fn names_every_change(outcomes: [Outcome], before: Directory, after: Directory) -> Bool {
+  every place, person in after.people {
+    before.people.get(place) == person
+      or any outcome in outcomes { outcome.changed_place() == place }
+  }
+}
+
+pub spec fn names_nobody_twice(outcomes: [Outcome]) -> Bool {
+  every row, outcome in outcomes {
+    every other in 0..outcomes.size {
+      other == row
+        or not outcome.is_change()
+        or outcomes[other].changed_place() != outcome.changed_place()
+    }
+  }
+}
+
+pub spec fn really_happened(
+  outcome: Outcome,
+  before: Directory,
+  after: Directory,
+  entry: Entry,
+  key: Key,
+) -> Bool {
+  place = outcome.changed_place() else return true
+  now = after.people.get(place) else return false
+  was = before.people.get(place) else Person {}
+  (outcome is :added(_)) == (place >= before.people.size)
+    and now.tag(key) == entry.tag
+    and (outcome is :added(_) or was.tag(key) == entry.tag)
+    and now != was
+    and entry.values.turn(was, now)
+}
+
+pub proof fn a_step_keeps_the_account(
+  outcomes: [Outcome],
+  before: Directory,
+  during: Directory,
+  after: Directory,
+  entries: [Entry],
+  key: Key,
+  row: Size,
+  place: Place,
+) {
+  require is_true_account(outcomes, before, during, entries, key)
+  require row < entries.size and not outcomes[row].is_change()
+  require every outcome in outcomes { outcome.changed_place() != place }
+  require entries[row].sets_its_key(key) and is_step(during, after, entries[row], key, place)
+  require during.people.get(place) != after.people[place]
+
+  spec outcome = if place == during.people.size {
+    Outcome.added(place)
+  } else {
+    Outcome.updated(place)
+  }
+
+  claim is_true_account(outcomes.with_item_at(row, outcome), before, after, entries, key)
+
+  keys_stay(during, after, entries[row], key, place)
+  prove before.people.get(place) == during.people.get(place)
+  prove really_happened(outcome, before, after, entries[row], key)
+  prove names_every_change(outcomes.with_item_at(row, outcome), before, after)
+}

@@ -1,0 +1,129 @@
+// Shows that a row which has gone in has nothing left to do, whatever goes in after it. Only proofs
+// use it, so none of it runs.
+import ./account { is_true_account }
+import ./arrivals { has_no_new_rivals, is_step }
+import ./directory { Directory }
+import ./entry { Entry, are_consistent }
+import ./managers {
+  Managers, a_manager_stays_allowed, a_step_allows_the_same, like_cells_mean_the_same,
+}
+import ./outcome { Outcome }
+import ./person { Key, Person, Place }
+import ./verdict { satisfies }
+
+// Whether each row that went in is satisfied, if manager cells mean what `managers` say.
+pub spec fn are_done(
+  outcomes: [Outcome],
+  directory: Directory,
+  managers: Managers,
+  entries: [Entry],
+) -> Bool {
+  outcomes.size == entries.size and every row, outcome in outcomes {
+    if outcome.changed_place() is some(place) {
+      place < directory.people.size
+        and satisfies(directory.people[place], entries[row], row, managers, directory)
+    }
+  }
+}
+
+// The same, when the manager cells are looked up afresh.
+pub spec fn stay_done(
+  outcomes: [Outcome],
+  directory: Directory,
+  entries: [Entry],
+  key: Key,
+) -> Bool {
+  if Managers(directory, entries, key) returns managers {
+    are_done(outcomes, directory, managers, entries)
+  }
+}
+
+// Whether a row is satisfied, if it could go in and is about someone who's already been changed.
+pub spec fn is_done_if_repeat(
+  outcomes: [Outcome],
+  directory: Directory,
+  managers: Managers,
+  entry: Entry,
+  row: Size,
+) -> Bool {
+  place = directory.find(managers.key, entry.tag) else return true
+  entry.problem is not none
+    or satisfies(directory.people[place], entry, row, managers, directory)
+    or every outcome in outcomes { outcome.changed_place() != place }
+}
+
+pub proof fn a_repeat_is_done(
+  outcomes: [Outcome],
+  before: Directory,
+  seen: Directory,
+  now: Directory,
+  managers: Managers,
+  entries: [Entry],
+  row: Size,
+) {
+  require are_consistent(entries, managers.key) and row < entries.size
+  require is_true_account(outcomes, before, now, entries, managers.key)
+  require managers.are_for(seen, entries, managers.key)
+    and are_done(outcomes, now, managers, entries)
+  claim is_done_if_repeat(outcomes, now, managers, entries[row], row)
+
+  place = now.find(managers.key, entries[row].tag) else return
+  first = outcomes.find_where(outcome => outcome.changed_place() == place) else return
+  prove entries[first].tag == entries[row].tag and entries[first].problem is none
+  prove entries[first].values.manager == entries[row].values.manager
+  if now.people[place].manager is some(manager) and managers.allow(first, now, manager) {
+    like_cells_mean_the_same(managers, seen, now, entries, managers.key, first, row, manager)
+  }
+}
+
+pub proof fn a_step_undoes_nothing(
+  outcomes: [Outcome],
+  outcome: Outcome,
+  before: Directory,
+  after: Directory,
+  managers: Managers,
+  entries: [Entry],
+  row: Size,
+  place: Place,
+) {
+  require are_done(outcomes, before, managers, entries) and row < entries.size
+  require outcome.changed_place() == place
+    and every other in outcomes { other.changed_place() != place }
+  require entries[row].sets_its_key(managers.key)
+    and is_step(before, after, entries[row], managers.key, place)
+  require after.people[place].remembers(before.people.get(place) else Person {})
+  require satisfies(after.people[place], entries[row], row, managers, before)
+  claim are_done(outcomes.with_item_at(row, outcome), after, managers, entries)
+
+  a_step_allows_the_same(managers, before, after, entries[row], place)
+  prove every at, entry in entries {
+    every person: Person {
+      if satisfies(person, entry, at, managers, before) {
+        satisfies(person, entry, at, managers, after)
+      }
+    }
+  }
+}
+
+pub proof fn a_new_round_undoes_nothing(
+  outcomes: [Outcome],
+  seen: Directory,
+  now: Directory,
+  managers: Managers,
+  entries: [Entry],
+  key: Key,
+) {
+  require managers.are_for(seen, entries, key) and are_done(outcomes, now, managers, entries)
+  require has_no_new_rivals(seen, now, entries, key)
+  claim stay_done(outcomes, now, entries, key)
+
+  if Managers(now, entries, key) returns later {
+    prove every row in 0..entries.size {
+      every place in 0..now.people.size {
+        if managers.allow(row, now, place) { later.allow(row, now, place) }
+      }
+    } by {
+      a_manager_stays_allowed(managers, later, seen, now, entries, key, row, place)
+    }
+  }
+}
