@@ -1,9 +1,12 @@
 // What it means for an import's outcomes to be true. Only proofs use it, so none of it runs.
 import ./arrivals { is_step, keys_stay }
+import ./asked { has_details_of }
 import ./directory { Directory }
-import ./entry { Entry }
+import ./entry { Entry, agree, are_consistent }
 import ./outcome { Outcome }
 import ./person { Key, Person, Place }
+import ./settings { Settings }
+import ./sheet { Row }
 
 // Whether the additions and updates are exactly what differs between two directories. So no other
 // row, and in particular no reject, has changed anything.
@@ -85,4 +88,40 @@ pub proof fn a_step_keeps_the_account(
   prove before.people.get(place) == during.people.get(place)
   prove really_happened(outcome, before, after, entries[row], key)
   prove names_every_change(outcomes.with_item_at(row, outcome), before, after)
+}
+
+// A row that's unchanged may repeat one that went in, so it too is compared with how the person
+// began.
+pub proof fn an_accepted_row_is_obeyed(
+  outcomes: [Outcome],
+  before: Directory,
+  after: Directory,
+  entries: [Entry],
+  cells: Row,
+  settings: Settings,
+  row: Size,
+  place: Place,
+) {
+  require is_true_account(outcomes, before, after, entries, settings.key)
+  require are_consistent(entries, settings.key) and row < entries.size
+  require entries[row].problem is none and after.find(settings.key, entries[row].tag) == place
+
+  spec values = entries[row].values
+  spec was = before.people.get(place) else Person {}
+  spec now = after.people[place]
+
+  require values.are_true_to(cells, settings)
+    and values.turn(now, now)
+    and values.allow_name(now.name)
+
+  claim has_details_of(cells, settings, was, now)
+  claim values.manager is not none or now.manager == was.manager
+
+  if outcomes.find_where(outcome => outcome.changed_place() == place) is some(first) {
+    prove agree(entries[row], entries[first]) and entries[first].values.turn(was, now)
+  } else {
+    prove was == now
+  }
+
+  prove has_details_of(cells, settings, was, values.applied_to(was))
 }

@@ -1,14 +1,17 @@
 // What a row asks for, in terms of its cells. Only proofs use it. It's kept apart from entry.stet,
 // which it checks, so that one slip can't change both.
 import ./dates
-import ./person { Person }
+import ./person { Person, Place, has_handle, known_name_key }
 import ./settings { Role, Settings }
 import ./sheet { Row, tidy }
 
 // It's none if no column has this role.
 pub spec fn cell_of(row: Row, settings: Settings, role: Role) -> Text? {
-  tidy(row.cell(try settings.roles.find(role)))
+  tidy_cell(row, try settings.roles.find(role))
 }
+
+// The result is optional so that proofs needn't show that `tidy` returns.
+fn tidy_cell(row: Row, column: Size) -> Text? { tidy(row.cell(column)) }
 
 // It's none if the field is to be left alone, and empty if it's to be erased.
 pub spec fn wish(row: Row, settings: Settings, role: Role) -> Text? {
@@ -48,4 +51,24 @@ pub spec fn has_name_of(row: Row, settings: Settings, was: Str, now: Str) -> Boo
 pub spec fn has_date_of(row: Row, settings: Settings, was: Str, now: Str) -> Bool {
   text = wish(row, settings, :start_date) else return now == was
   if dates.readings(text, settings.date_order) is [day] { now == "{day}" } else { now == text }
+}
+
+pub spec fn has_manager_of(
+  row: Row,
+  settings: Settings,
+  was: Person,
+  now: Person,
+  people: [Person],
+) -> Bool {
+  cell = wish(row, settings, :manager) else return now.manager == was.manager
+  if cell == "" { return now.manager is none }
+  now.manager is some(manager) and is_meant(cell, manager, people)
+}
+
+// Whether someone has or had the ID, email or name in a cell, and nobody else has it now.
+pub spec fn is_meant(cell: Str, manager: Place, people: [Person]) -> Bool {
+  handle = known_name_key(cell) else return false
+  manager < people.size and people[manager].is_known_as(handle) and every place in 0..people.size {
+    if has_handle(people[place].handles(), handle) { place == manager }
+  }
 }

@@ -2,13 +2,17 @@
 // use it, so none of it runs.
 import ./account { is_true_account }
 import ./arrivals { has_no_new_rivals, is_step }
+import ./asked { has_manager_of, wish }
 import ./directory { Directory }
 import ./entry { Entry, are_consistent }
 import ./managers {
-  Managers, a_manager_stays_allowed, a_step_allows_the_same, like_cells_mean_the_same,
+  Managers, a_manager_stays_allowed, a_step_allows_the_same, an_allowed_manager_is_meant,
+  like_cells_mean_the_same,
 }
 import ./outcome { Outcome }
 import ./person { Key, Person, Place }
+import ./settings { Settings }
+import ./sheet { Row }
 import ./verdict { satisfies }
 
 // Whether each row that went in is satisfied, if manager cells mean what `managers` say.
@@ -125,5 +129,26 @@ pub proof fn a_new_round_undoes_nothing(
     } by {
       a_manager_stays_allowed(managers, later, seen, now, entries, key, row, place)
     }
+  }
+}
+
+pub proof fn a_satisfied_row_has_its_manager(
+  directory: Directory,
+  managers: Managers,
+  entries: [Entry],
+  cells: Row,
+  settings: Settings,
+  row: Size,
+  was: Person,
+  now: Person,
+) {
+  require managers.are_for(directory, entries, managers.key) and row < entries.size
+  require satisfies(now, entries[row], row, managers, directory)
+  require entries[row].values.manager == wish(cells, settings, :manager)
+  require entries[row].values.manager is not none or now.manager == was.manager
+  claim has_manager_of(cells, settings, was, now, directory.people)
+
+  if now.manager is some(manager) and managers.allow(row, directory, manager) {
+    an_allowed_manager_is_meant(managers, directory, entries, row, manager)
   }
 }

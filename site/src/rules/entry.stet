@@ -20,8 +20,8 @@ fn HalfName.text(self) -> Text {
 
 fn HalfName.fits(self, name: Str) -> Bool {
   match self {
-    :first(text) => name == text or name.starts_with("{text} ")
-    :last(text) => name == text or name.ends_with(" {text}")
+    :first(text) => name.strip_prefix(text) is some(rest) and (rest == "" or rest.starts_with(" "))
+    :last(text) => name.strip_suffix(text) is some(rest) and (rest == "" or rest.ends_with(" "))
   }
 }
 

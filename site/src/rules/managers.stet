@@ -2,9 +2,10 @@
 // in the directory or of someone anywhere in the same sheet.
 import unicode
 import ./arrivals { Arrival, Claimant, has_no_new_rivals, is_step, keys_stay, list_arrivals }
+import ./asked { is_meant }
 import ./directory { Directory }
 import ./entry { Entry }
-import ./person { Key, Person, Place, has_handle }
+import ./person { Key, Person, Place, has_handle, known_name_key }
 import ./problem { Candidate }
 
 pub type Managers { pub readonly key: Key, by_row: List<Reference> }
@@ -27,7 +28,7 @@ pub fn Managers.new(directory: Directory, entries: [Entry], key: Key) -> Manager
 fn look_up(people: [Person], arrivals: [Arrival], entries: [Entry], key: Key) -> List<Reference> {
   claim result.size == entries.size
   claim every row, reference in result {
-    reference.handle == unicode.name_key(entries[row].values.manager else "")
+    reference.handle == known_name_key(entries[row].values.manager else "")
       and every who: Claimant {
         if who.handle == reference.handle {
           reference.has_no_rival(who.place, who.tag) == is_alone(who, people, arrivals, key)
@@ -158,7 +159,7 @@ pub spec fn Managers.allow(self, row: Size, directory: Directory, place: Place) 
 
 pub spec fn Managers.are_for(self, directory: Directory, entries: [Entry], key: Key) -> Bool {
   @key == key and @by_row.size == entries.size and every row, reference in @by_row {
-    reference.handle == unicode.name_key(entries[row].values.manager else "")
+    reference.handle == known_name_key(entries[row].values.manager else "")
       and every who: Claimant {
         if who.handle == reference.handle {
           reference.has_no_rival(who.place, who.tag) == who.is_unrivaled(directory, entries, key)
@@ -250,4 +251,24 @@ pub proof fn a_step_allows_the_same(
   }
 
   keys_stay(before, after, entry, managers.key, changed)
+}
+
+pub proof fn an_allowed_manager_is_meant(
+  managers: Managers,
+  directory: Directory,
+  entries: [Entry],
+  row: Size,
+  place: Place,
+) {
+  require managers.are_for(directory, entries, managers.key)
+    and managers.allow(row, directory, place)
+  claim is_meant(entries[row].values.manager else "", place, directory.people)
+
+  who = Claimant {
+    handle: managers.by_row[row].handle,
+    place,
+    tag: directory.people[place].tag(managers.key),
+  }
+
+  prove who.is_unrivaled(directory, entries, managers.key)
 }

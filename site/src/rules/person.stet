@@ -73,11 +73,13 @@ pub spec fn Person.remembers(self, earlier: Person) -> Bool {
 }
 
 pub spec fn has_handle(handles: [Text], handle: Str) -> Bool {
+  opaque
+
   any it in handles { known_name_key(it) == handle }
 }
 
 // The result is optional so that proofs needn't show that `name_key` returns.
-fn known_name_key(text: Str) -> Text? { unicode.name_key(text) }
+pub fn known_name_key(text: Str) -> Text? { unicode.name_key(text) }
 
 // Adds to `formerly` each handle that `earlier` had, and this version of the person has lost.
 pub fn Person.remember(edit self, earlier: Person) {

@@ -13,7 +13,7 @@ import ./done {
 import ./entry { Entry, are_consistent, read_entries }
 import ./managers { Managers }
 import ./outcome { Outcome, Tally }
-import ./person { Key }
+import ./person { Key, Place }
 import ./settings { Settings }
 import ./sheet { Sheet }
 import ./verdict { judge, satisfies }
@@ -23,6 +23,7 @@ pub data Plan { after: Directory, outcomes: List<Outcome> }
 
 pub fn Plan.new(before: Directory, sheet: Sheet, settings: Settings) -> Plan {
   spec asked = read_entries(sheet, settings)
+  claim read_entries(sheet, settings) returns _
   claim result.outcomes.size == sheet.rows.size
   claim is_true_account(result.outcomes, before, result.after, asked, settings.key)
   claim result.is_final(asked, settings.key)
@@ -179,7 +180,8 @@ pub spec fn changes_nothing(outcomes: [Outcome]) -> Bool {
 // Whether another try would reject the same rows for the same reasons, and find the rest unchanged.
 pub spec fn Plan.is_final(self, entries: [Entry], key: Key) -> Bool {
   managers = Managers(@after, entries, key)
-  @outcomes.size == entries.size
+  managers.are_for(@after, entries, key)
+    and @outcomes.size == entries.size
     and every row in 0..entries.size { stands(@outcomes[row], @after, managers, row, entries[row]) }
 }
 
@@ -190,12 +192,10 @@ pub spec fn stands(
   row: Size,
   entry: Entry,
 ) -> Bool {
-  match outcome {
-    :added(place) | :updated(place) | :unchanged(place) => directory.find(managers.key, entry.tag)
-        == place
-      and satisfies(directory.people[place], entry, row, managers, directory)
-    :rejected(problem) => judge(directory, managers, row, entry, managers.key) == :reject(problem)
-  }
+  outcome.place() == already_in(directory, managers, row, entry)
+    and if outcome is :rejected(problem) {
+      judge(directory, managers, row, entry, managers.key) == :reject(problem)
+    }
 }
 
 pub spec fn has_nothing_to_do(
@@ -204,12 +204,19 @@ pub spec fn has_nothing_to_do(
   row: Size,
   entry: Entry,
 ) -> Bool {
-  if directory.find(managers.key, entry.tag) is some(place)
-      and satisfies(directory.people[place], entry, row, managers, directory) {
-    return true
-  }
+  already_in(directory, managers, row, entry) is not none
+    or judge(directory, managers, row, entry, managers.key) is :reject(_)
+}
 
-  judge(directory, managers, row, entry, managers.key) is :reject(_)
+// The place of a row's person, if they're all that it asks for.
+pub spec fn already_in(
+  directory: Directory,
+  managers: Managers,
+  row: Size,
+  entry: Entry,
+) -> Place? {
+  place = try directory.find(managers.key, entry.tag)
+  if satisfies(directory.people[place], entry, row, managers, directory) { place } else { none }
 }
 
 spec fn Plan.rows_left(self) -> Int { @outcomes.count(outcome => not outcome.is_change()) }

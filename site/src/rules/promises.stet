@@ -1,11 +1,17 @@
 // The three rules of SPEC.md, and then what each pile means. They're proved for every directory,
 // sheet and choice of settings.
+import ./account { an_accepted_row_is_obeyed, is_true_account }
+import ./asked { has_details_of, has_manager_of, wish }
 import ./directory { Directory }
-import ./entry { read_entries }
+import ./done { a_satisfied_row_has_its_manager }
+import ./entry { are_consistent, read_entries }
+import ./managers { Managers }
 import ./outcome { Tally }
-import ./plan { Plan }
+import ./person { Person, Place }
+import ./plan { Plan, already_in, stands }
 import ./settings { Settings }
 import ./sheet { Sheet }
+import ./verdict { satisfies }
 
 pub proof fn every_row_is_counted(before: Directory, sheet: Sheet, settings: Settings) {
   claim if Plan(before, sheet, settings) returns plan {
@@ -30,6 +36,32 @@ pub proof fn a_second_import_changes_nothing(before: Directory, sheet: Sheet, se
   }
 }
 
+pub proof fn a_second_try_rejects_the_same_rows(
+  before: Directory,
+  sheet: Sheet,
+  settings: Settings,
+  row: Size,
+) {
+  require row < sheet.rows.size
+  claim if Plan(before, sheet, settings) returns first
+      and Plan(first.after, sheet, settings) returns second {
+    match first.outcomes[row].place() {
+      some(place) => second.outcomes[row] == :unchanged(place)
+      none => second.outcomes[row] == first.outcomes[row]
+    }
+  }
+
+  if Plan(before, sheet, settings) returns first
+      and Plan(first.after, sheet, settings) returns second {
+    entries = read_entries(sheet, settings)
+    managers = Managers(first.after, entries, settings.key)
+    prove identical(second.after, first.after) and not second.outcomes[row].is_change()
+    prove stands(first.outcomes[row], first.after, managers, row, entries[row])
+    prove stands(second.outcomes[row], first.after, managers, row, entries[row])
+    prove first.outcomes[row].place() == second.outcomes[row].place()
+  }
+}
+
 // Whoever is new or different is the subject of an addition or an update.
 pub proof fn a_reject_changes_nothing(before: Directory, sheet: Sheet, settings: Settings) {
   claim if Plan(before, sheet, settings) returns plan {
@@ -50,4 +82,55 @@ pub proof fn nobody_outside_the_sheet_changes(before: Directory, sheet: Sheet, s
         or any entry in read_entries(sheet, settings) { entry.tag == person.tag(settings.key) }
     }
   }
+}
+
+pub proof fn each_person_ends_as_their_row_asked(
+  before: Directory,
+  sheet: Sheet,
+  settings: Settings,
+  plan: Plan,
+  row: Size,
+  place: Place,
+) {
+  require Plan(before, sheet, settings) returns _ and identical(plan, Plan(before, sheet, settings))
+  require row < sheet.rows.size and plan.outcomes[row].place() == place
+
+  spec was = before.people.get(place) else Person {}
+  spec now = plan.after.people[place]
+  claim now.name != "" and has_details_of(sheet.rows[row], settings, was, now)
+  claim has_manager_of(sheet.rows[row], settings, was, now, plan.after.people)
+
+  entries = read_entries(sheet, settings)
+  managers = Managers(plan.after, entries, settings.key)
+  prove is_true_account(plan.outcomes, before, plan.after, entries, settings.key)
+  prove are_consistent(entries, settings.key)
+  prove entries[row].values.are_true_to(sheet.rows[row], settings)
+  prove already_in(plan.after, managers, row, entries[row]) == place
+  prove satisfies(now, entries[row], row, managers, plan.after)
+  prove entries[row].problem is none and plan.after.find(settings.key, entries[row].tag) == place
+  prove entries[row].values.turn(now, now)
+  prove entries[row].values.allow_name(now.name)
+  an_accepted_row_is_obeyed(
+    plan.outcomes,
+    before,
+    plan.after,
+    entries,
+    sheet.rows[row],
+    settings,
+    row,
+    place,
+  )
+  prove managers.are_for(plan.after, entries, managers.key)
+  prove entries[row].values.manager == wish(sheet.rows[row], settings, :manager)
+  prove entries[row].values.manager is not none or now.manager == was.manager
+  a_satisfied_row_has_its_manager(
+    plan.after,
+    managers,
+    entries,
+    sheet.rows[row],
+    settings,
+    row,
+    was,
+    now,
+  )
 }
