@@ -195,6 +195,7 @@ fn mark_duplicates(edit entries: [Entry]) {
 
 // Gives each key that's in dispute its first row, and the first row that disagrees with that one.
 fn find_disputes(entries: [Entry]) -> Map<Text, (Size, Size)> {
+  claim every _, rows in result { rows.0 < entries.size }
   claim every one in entries { result.has(one.tag) or one.is_undisputed(entries) }
 
   var firsts = Map<Text, Size>(), disputes = Map<Text, (Size, Size)>()

@@ -19,6 +19,7 @@ type Index { answers: Map<Text, List<Answer>> = Map() }
 type Answer { candidate: Candidate, tag: Text }
 
 pub fn Managers.new(directory: Directory, entries: [Entry], key: Key) -> Managers {
+  claim result.fit(directory, entries.size)
   claim result.key == key and result.are_for(directory, entries, key)
 
   arrivals = list_arrivals(directory, entries, key)
@@ -27,6 +28,7 @@ pub fn Managers.new(directory: Directory, entries: [Entry], key: Key) -> Manager
 
 fn look_up(people: [Person], arrivals: [Arrival], entries: [Entry], key: Key) -> List<Reference> {
   claim result.size == entries.size
+  claim every reference in result { are_in_range(reference.answers, people.size, arrivals.size) }
   claim every row, reference in result {
     reference.handle == known_name_key(entries[row].values.manager else "")
       and every who: Claimant {
@@ -38,6 +40,8 @@ fn look_up(people: [Person], arrivals: [Arrival], entries: [Entry], key: Key) ->
 
   var current = Index {}, doubtful = Index {}, former = Index {}
   for place, person in people {
+    invariant current.is_in_range(people.size, arrivals.size)
+    invariant former.is_in_range(people.size, arrivals.size)
     invariant current.lists(people[..place], [], key)
 
     answer = Answer { candidate: :listed(place), tag: person.tag(key) }
@@ -46,6 +50,8 @@ fn look_up(people: [Person], arrivals: [Arrival], entries: [Entry], key: Key) ->
   }
 
   for row, arrival in arrivals {
+    invariant current.is_in_range(people.size, arrivals.size)
+    invariant doubtful.is_in_range(people.size, arrivals.size)
     invariant current.lists(people, arrivals[..row], key)
 
     answer = Answer { candidate: :incoming(row), tag: copy arrival.tag }
@@ -127,8 +133,10 @@ fn Managers.climb(self, start: Size) -> Climb {
 
 fn Index.add(edit self, handles: [Text], answer: Answer) {
   claim @extends(old self, handles, answer)
+  claim @gains_only(old self, answer)
 
   for done, handle in handles {
+    invariant @gains_only(old self, answer)
     invariant @extends(old self, handles[..done], answer)
 
     @add_one(unicode.name_key(handle), answer)
@@ -136,6 +144,7 @@ fn Index.add(edit self, handles: [Text], answer: Answer) {
 }
 
 fn Index.add_one(edit self, handle: Str, answer: Answer) {
+  claim @gains_only(old self, answer)
   claim every who: Claimant {
     @has_only(who)
       == ((old self).has_only(who) and (answer.is_of(who.place, who.tag) or who.handle != handle))
@@ -165,6 +174,33 @@ pub spec fn Managers.are_for(self, directory: Directory, entries: [Entry], key: 
           reference.has_no_rival(who.place, who.tag) == who.is_unrivaled(directory, entries, key)
         }
       }
+  }
+}
+
+// Whether every person and row that's a candidate exists.
+pub spec fn Managers.fit(self, directory: Directory, rows: Size) -> Bool {
+  @by_row.size == rows
+    and every reference in @by_row { are_in_range(reference.answers, directory.people.size, rows) }
+}
+
+spec fn are_in_range(answers: [Answer], people: Size, rows: Size) -> Bool {
+  every answer in answers {
+    match answer.candidate {
+      :listed(place) => place < people
+      :incoming(row) => row < rows
+    }
+  }
+}
+
+spec fn Index.is_in_range(self, people: Size, rows: Size) -> Bool {
+  every _, answers in @answers { are_in_range(answers, people, rows) }
+}
+
+spec fn Index.gains_only(self, earlier: Index, answer: Answer) -> Bool {
+  every handle, answers in @answers {
+    every it in answers {
+      it == answer or (earlier.answers.get(handle) is some(known) and known.has(it))
+    }
   }
 }
 

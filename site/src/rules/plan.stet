@@ -31,6 +31,10 @@ pub fn Plan.new(before: Directory, sheet: Sheet, settings: Settings) -> Plan {
     identical(result.after, before) and changes_nothing(result.outcomes)
   }
 
+  claim terminates
+  claim never panics
+  claim Plan.try_rows.calls.size <= sheet.rows.size + 1
+
   entries = read_entries(sheet, settings)
 
   // The first round replaces every one of these outcomes.
@@ -40,6 +44,8 @@ pub fn Plan.new(before: Directory, sheet: Sheet, settings: Settings) -> Plan {
   }
 
   loop {
+    decreases plan.rows_left()
+    invariant Plan.try_rows.calls.size + plan.rows_left() <= entries.size
     invariant is_true_account(plan.outcomes, before, plan.after, entries, settings.key)
     invariant stay_done(plan.outcomes, plan.after, entries, settings.key)
     invariant if is_settled(before, entries, settings.key) {
@@ -74,6 +80,7 @@ fn Plan.try_rows(edit self, entries: [Entry], key: Key, before: ProofOnly<Direct
   for done, row in order {
     invariant is_true_account(@outcomes, before, @after, entries, key)
     invariant are_done(@outcomes, @after, managers, entries)
+    invariant @after.people.size >= old @after.people.size
     invariant has_no_new_rivals(old @after, @after, entries, key)
     invariant if has_changed {
       @rows_left() < old @rows_left() and not is_settled(old @after, entries, key)
@@ -111,6 +118,7 @@ fn Plan.try_row(
 ) {
   proved require are_consistent(entries, key)
     and is_true_account(@outcomes, before, @after, entries, key)
+  proved require managers.fit(@after, entries.size)
   proved require managers.key == key and row < entries.size and not @outcomes[row].is_change()
   proved require are_done(@outcomes, @after, managers, entries)
     and is_done_if_repeat(@outcomes, @after, managers, entries[row], row)
