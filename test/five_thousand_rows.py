@@ -7,6 +7,7 @@ import os
 import shutil
 import signal
 import subprocess
+import sys
 import tempfile
 import threading
 import time
@@ -102,6 +103,13 @@ def check(tab):
     tab.step("paste updates", f"type('Spreadsheet rows', {sheet('Turner', 'top@x.org')})", *pasted)
     tab.step("review updates", "click('Review')", *sum_of(updated=ROWS))
     tab.step("import updates", "click('Import 5,000 rows')", *imported)
+
+    # Each row needs the email that the next one gives up, which could take a round for every row.
+    shifted = "\n".join(["ID,Email"] + [f"P-{n},p{n + 1}@x.org" for n in range(1, ROWS + 1)])
+    tab.step("start anew", "click('Start a new import')", ".pitch em", "second chance.")
+    tab.step("paste shifted emails", f"type('Spreadsheet rows', {json.dumps(shifted)})",
+             ".found", "5,000 rows in 2 columns")
+    tab.step("review shifted emails", "click('Review')", *sum_of(updated=ROWS))
     assert tab.run("texts('.alert')") == "", "the browser couldn't save it all"
 
 
@@ -111,7 +119,8 @@ class QuietHandler(http.server.SimpleHTTPRequestHandler):
 
 
 def main():
-    signal.alarm(240)
+    signal.signal(signal.SIGALRM, lambda *_: sys.exit("The page has stopped answering."))
+    signal.alarm(120)
     handler = functools.partial(QuietHandler, directory=os.environ["SITE"])
     server = http.server.ThreadingHTTPServer(("127.0.0.1", int(os.environ["PORT"])), handler)
     threading.Thread(target=server.serve_forever, daemon=True).start()

@@ -75,7 +75,7 @@ pub fn Values.applied_to(self, person: Person) -> Person {
 // The directory keeps a name whole, so it can't tell which words a new half should replace.
 pub fn Values.allow_name(self, name: Str) -> Bool { @half_name?.fits(name) else true }
 
-fn Values.of_key(self, key: Key) -> Text {
+pub fn Values.of_key(self, key: Key) -> Text {
   match key {
     :id => @id else ""
     :email => @email else ""

@@ -12,6 +12,7 @@ import ./done {
 }
 import ./entry { Entry, are_consistent, read_entries }
 import ./managers { Managers }
+import ./order { order_rows }
 import ./outcome { Outcome, Tally }
 import ./person { Key, Place }
 import ./settings { Settings }
@@ -75,7 +76,7 @@ fn Plan.try_rows(edit self, entries: [Entry], key: Key, before: ProofOnly<Direct
   claim if not result { @is_final(entries, key) }
 
   managers = Managers(@after, entries, key)
-  order = managers_first(managers, entries.size)
+  order = order_rows(@after, managers, entries)
   var has_changed = false
   for done, row in order {
     invariant is_true_account(@outcomes, before, @after, entries, key)
@@ -163,16 +164,6 @@ fn Plan.try_row(
       )
     }
   }
-}
-
-// In this order, a chain of new managers goes in with one round, however long it is.
-fn managers_first(managers: Managers, count: Size) -> List<Size> {
-  claim every row in result { row < count }
-  claim every row in 0..count { result.has(row) }
-
-  depths = List.filled_by(count, row => managers.depth(row))
-  rows: List<Size> = List.filled_by(count, row => row)
-  rows.sorted_by(row => depths[row])
 }
 
 // Whether no row has anything left to do.

@@ -67,15 +67,25 @@ test "a new manager who was given someone else's ID doesn't hand their reports t
   expect plan.outcomes[2] == :rejected(:manager_rejected(1))
 }
 
-test "a chain of new managers goes in with one round" {
-  sheet = Sheet.read("ID,Name,Manager\n9,Zed,Yan\n8,Yan,Xi\n7,Xi,1", true)
+fn first_round(text: Str) -> List<Outcome> {
+  sheet = Sheet.read(text, true)
   var plan = Plan {
     after: small_firm(),
     outcomes: List.filled(3, Outcome.rejected(:unknown_manager)),
   }
 
   expect plan.try_rows(read_entries(sheet, Settings.guess(sheet)), :id, proof_only(small_firm()))
-  expect plan.outcomes == [:added(6), :added(5), :added(4)]
+  plan.outcomes
+}
+
+test "a chain of new managers goes in with one round" {
+  expect first_round("ID,Name,Manager\n9,Zed,Yan\n8,Yan,Xi\n7,Xi,1")
+    == [:added(6), :added(5), :added(4)]
+}
+
+test "a chain of emails that are handed on goes in with one round" {
+  expect first_round("ID,Email\n1,bo@x.org\n2,sam@x.org\n3,new@x.org")
+    == [:updated(0), :updated(1), :updated(2)]
 }
 
 test "half a name is unchanged only if the directory has that half" {
