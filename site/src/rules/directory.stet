@@ -1,6 +1,6 @@
 // The staff directory. Every change goes through `put`, and has to keep the type's claims.
 import ./person { Key, Person, Place }
-import ./ranks { Ranks }
+import ./ranks { Ranks, a_boss_ranks_higher, any_ranks_lead_alike }
 
 // Why a person can't be put in the directory.
 pub type Conflict = taken(key: Key, holder: Place) | no_such_manager | manager_loop
@@ -32,14 +32,39 @@ pub fn Directory.new() -> Directory {
 
 // Rebuilds a directory from its saved people. It's none if they break one of its rules.
 pub fn Directory.restore(people: [Person]) -> Directory? {
+  claim if result is some(restored) { restored.people == people }
+  claim every original: Directory {
+    if original.people == people { result is not none }
+  }
+
   var directory = Directory()
 
   // A manager may be listed after their reports, so everyone goes in without one at first.
   for place, person in people {
+    invariant directory.people.size == place
+    invariant every at in 0..place {
+      directory.people[at] == Person { ..people[at], manager: none }
+    }
+
     if not directory.try_put(place, Person { ..copy person, manager: none }) { return none }
   }
 
   for place, person in people {
+    invariant directory.people.size == people.size
+    invariant every at, saved in people {
+      directory.people[at] == (if at < place { saved } else { Person { ..saved, manager: none } })
+    }
+
+    prove every original: Directory {
+      if original.people == people { directory.conflict(place, person) is none }
+    } by {
+      if person.manager is some(manager) {
+        a_boss_ranks_higher(
+          original.ranks, people, directory.ranks, directory.people, manager, place,
+        )
+      }
+    }
+
     if not directory.try_put(place, person) { return none }
   }
 
@@ -57,6 +82,8 @@ pub fn Directory.find(self, key: Key, tag: Str) -> Place? {
 
 // Says what stops `person` from being put at `place`, if anything does.
 pub fn Directory.conflict(self, place: Place, person: Person) -> Conflict? {
+  claim (result is not none) == @refuses(place, person)
+
   if @holder(:id, place, person) is some(holder) { return :taken(:id, holder) }
   if @holder(:email, place, person) is some(holder) { return :taken(:email, holder) }
   manager = try person.manager
@@ -112,8 +139,46 @@ fn retag(edit places: Map<(Key, Text), Place>, place: Place, key: Key, was: Pers
   if now.tag(key) != "" { places[(key, now.tag(key))] = place }
 }
 
+// Whether someone else has this person's ID or email, or their manager is missing or under them.
+pub spec fn Directory.refuses(self, place: Place, person: Person) -> Bool {
+  is_taken = any other, holder in @people {
+    other != place
+      and ((person.id != "" and holder.tag(:id) == person.tag(:id))
+        or (person.email != "" and holder.tag(:email) == person.tag(:email)))
+  }
+
+  is_taken
+    or (person.manager is some(manager)
+      and (manager >= @people.size or @ranks.leads_to(@people, manager, place)))
+}
+
 pub proof fn nobody_is_listed_twice(directory: Directory, key: Key, first: Place, second: Place) {
   require first < second < directory.people.size
   require directory.people[first].tag(key) != ""
   claim directory.people[first].tag(key) != directory.people[second].tag(key)
+}
+
+// A restored directory isn't the very same value, but nothing can tell it from the one that was
+// saved.
+pub proof fn the_people_decide_everything(one: Directory, other: Directory) {
+  require one.people == other.people
+  claim one.answers_like(other)
+
+  prove every place in 0..one.people.size {
+    every boss: Place {
+      one.ranks.leads_to(one.people, place, boss) == other.ranks.leads_to(one.people, place, boss)
+    }
+  } by {
+    any_ranks_lead_alike(one.ranks, other.ranks, one.people, place, boss)
+  }
+}
+
+pub spec fn Directory.answers_like(self, other: Directory) -> Bool {
+  finds_alike = every key: Key {
+    every tag: Text { @find(key, tag) == other.find(key, tag) }
+  }
+
+  @people == other.people and finds_alike and every place: Place {
+    every person: Person { @refuses(place, person) == other.refuses(place, person) }
+  }
 }

@@ -79,6 +79,7 @@ pub fn Managers.candidates(self, row: Size) -> List<Candidate> {
 // A name that the `present` manager used to have still means them, unless it's someone else's now.
 // That's why a row that went in reads the same way on a second try.
 pub fn Managers.listed(self, row: Size, directory: Directory, present: Place?) -> Place? {
+  claim result == @choice(row, directory, present)
   claim if result is some(place) { @allow(row, directory, place) }
   claim if present is some(place) and @allow(row, directory, place) { result == place }
 
@@ -164,6 +165,17 @@ pub spec fn Managers.allow(self, row: Size, directory: Directory, place: Place) 
   reference = @by_row.get(row) else return false
   person = directory.people.get(place) else return false
   person.is_known_as(reference.handle) and reference.has_no_rival(place, person.tag(@key))
+}
+
+pub spec fn Managers.choice(self, row: Size, directory: Directory, present: Place?) -> Place? {
+  if present is some(place) and @allow(row, directory, place) { return place }
+  [answer] = (try @by_row.get(row)).answers else return none
+  found = match answer.candidate {
+    :listed(place) => place
+    :incoming(_) => try directory.find(@key, answer.tag)
+  }
+
+  if @allow(row, directory, found) { found } else { none }
 }
 
 pub spec fn Managers.are_for(self, directory: Directory, entries: [Entry], key: Key) -> Bool {
@@ -307,4 +319,16 @@ pub proof fn an_allowed_manager_is_meant(
   }
 
   prove who.is_unrivaled(directory, entries, managers.key)
+}
+
+pub proof fn the_people_decide_the_managers(
+  one: Directory,
+  other: Directory,
+  entries: [Entry],
+  key: Key,
+) {
+  require one.answers_like(other)
+  claim Managers(one, entries, key) == Managers(other, entries, key)
+
+  prove list_arrivals(one, entries, key) == list_arrivals(other, entries, key)
 }

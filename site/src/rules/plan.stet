@@ -17,7 +17,7 @@ import ./outcome { Outcome, Tally }
 import ./person { Key, Place }
 import ./settings { Settings }
 import ./sheet { Sheet }
-import ./verdict { judge, satisfies }
+import ./verdict { has_grounds, judge, satisfies }
 
 // `outcomes` has one for each of the sheet's rows.
 pub data Plan { after: Directory, outcomes: List<Outcome> }
@@ -193,7 +193,8 @@ pub spec fn stands(
 ) -> Bool {
   outcome.place() == already_in(directory, managers, row, entry)
     and if outcome is :rejected(problem) {
-      judge(directory, managers, row, entry, managers.key) == :reject(problem)
+      has_grounds(directory, managers, row, entry, managers.key)
+        and judge(directory, managers, row, entry, managers.key) == :reject(problem)
     }
 }
 
@@ -204,7 +205,7 @@ pub spec fn has_nothing_to_do(
   entry: Entry,
 ) -> Bool {
   already_in(directory, managers, row, entry) is not none
-    or judge(directory, managers, row, entry, managers.key) is :reject(_)
+    or has_grounds(directory, managers, row, entry, managers.key)
 }
 
 // The place of a row's person, if they're all that it asks for.

@@ -11,7 +11,7 @@ import ./person { Person, Place }
 import ./plan { Plan, already_in, stands }
 import ./settings { Settings }
 import ./sheet { Sheet }
-import ./verdict { satisfies }
+import ./verdict { has_grounds, satisfies }
 
 pub proof fn every_row_is_counted(before: Directory, sheet: Sheet, settings: Settings) {
   claim if Plan(before, sheet, settings) returns plan {
@@ -72,6 +72,17 @@ pub proof fn a_reject_changes_nothing(before: Directory, sheet: Sheet, settings:
           some(was) => (person != was) == plan.outcomes.has(:updated(place))
         }
       }
+  }
+}
+
+// This is what rules out an importer that rejects good rows. The grounds hold once all the other
+// rows are in, so no row is rejected for having been tried too early.
+pub proof fn a_reject_has_grounds(before: Directory, sheet: Sheet, settings: Settings, row: Size) {
+  require row < sheet.rows.size
+  claim if Plan(before, sheet, settings) returns plan and plan.outcomes[row] is :rejected(_) {
+    entries = read_entries(sheet, settings)
+    managers = Managers(plan.after, entries, settings.key)
+    has_grounds(plan.after, managers, row, entries[row], settings.key)
   }
 }
 

@@ -34,3 +34,42 @@ pub spec fn Ranks.after_move(self, people: [Person], moved: Int, manager: Place?
       .map(place => @levels[place] + (if @leads_to(people, place, moved) { drop } else { 0 })),
   }
 }
+
+// `some_lines` is `people` with some of their managers left out.
+pub proof fn a_boss_ranks_higher(
+  ranks: Ranks,
+  people: [Person],
+  partial: Ranks,
+  some_lines: [Person],
+  place: Int,
+  boss: Int,
+) {
+  require ranks.fit(people) and partial.fit(some_lines) and some_lines.size == people.size
+  require every at, person in some_lines {
+    person.manager is none or person.manager == people[at].manager
+  }
+
+  require 0 <= place < people.size and 0 <= boss < people.size
+  decreases partial.levels[place]
+  claim if partial.leads_to(some_lines, place, boss) { ranks.levels[boss] <= ranks.levels[place] }
+
+  if some_lines[place].manager is some(manager) {
+    a_boss_ranks_higher(ranks, people, partial, some_lines, manager, boss)
+  }
+}
+
+pub proof fn any_ranks_lead_alike(
+  one: Ranks,
+  other: Ranks,
+  people: [Person],
+  place: Int,
+  boss: Int,
+) {
+  require one.fit(people) and other.fit(people) and 0 <= place < people.size
+  decreases one.levels[place]
+  claim one.leads_to(people, place, boss) == other.leads_to(people, place, boss)
+
+  if people[place].manager is some(manager) {
+    any_ranks_lead_alike(one, other, people, manager, boss)
+  }
+}

@@ -42,6 +42,10 @@ pub fn judge(
       and satisfies(person, entry, row, managers, directory)
   }
 
+  claim if result is not :same(_) {
+    (result is :reject(_)) == has_grounds(directory, managers, row, entry, key)
+  }
+
   if entry.problem is some(problem) { return :reject(problem) }
   place = directory.find(key, entry.tag) else directory.people.size
   current = directory.people.get(place) else Person {}
@@ -67,6 +71,9 @@ fn revise(
   row: Size,
 ) -> Person {
   require entry.problem is none
+  spec wanted = revision(current, entry, directory, managers, row)
+  claim succeeds == (wanted is not none)
+  claim if succeeds { wanted == Person { ..result, formerly: current.formerly } }
   claim if succeeds {
     entry.values.turn(current, result) and result.remembers(current)
   }
@@ -116,4 +123,38 @@ pub spec fn satisfies(
     and entry.problem is none
     and entry.values.turn(person, person)
     and entry.values.allow_name(person.name)
+}
+
+// Whether a row has a bad cell, name or manager, or would break one of the directory's rules.
+pub spec fn has_grounds(
+  directory: Directory,
+  managers: Managers,
+  row: Size,
+  entry: Entry,
+  key: Key,
+) -> Bool {
+  place = directory.find(key, entry.tag) else directory.people.size
+  current = directory.people.get(place) else Person {}
+  wanted = revision(current, entry, directory, managers, row) else return true
+  entry.problem is not none or directory.refuses(place, wanted)
+}
+
+// It's none if the name won't do, or the manager can't be found.
+pub spec fn revision(
+  current: Person,
+  entry: Entry,
+  directory: Directory,
+  managers: Managers,
+  row: Size,
+) -> Person? {
+  person = entry.values.applied_to(current)
+  if person.name == "" or not entry.values.allow_name(person.name) { return none }
+  match entry.values.manager {
+    none => person
+    some("") => Person { ..person, manager: none }
+    some(_) => Person {
+      ..person,
+      manager: some(try managers.choice(row, directory, current.manager)),
+    }
+  }
 }

@@ -1,14 +1,9 @@
 // The directory that's saved in this browser.
-import json { Json }
 import storage
 import extra/undo
 import ../rules/directory { Directory }
-import ../rules/person { Person }
+import ../rules/saved { Saved, read_saved, write_saved }
 import ../sample/sample
-
-data Saved { people: List<Person> }
-
-Saved is Json
 
 var history = undo.History<Saved>.new(max_steps: 10)
 
@@ -16,6 +11,7 @@ live saved = storage.slot(
   "directory",
   Saved { people: sample.company().people },
   from_text: read_saved,
+  to_text: write_saved,
   on.outside_change: @history.clear(),
 )
 
@@ -54,11 +50,4 @@ pub fn undo_save() {
 pub fn replace_with(other: Directory) {
   @saved.set(Saved { people: other.people })
   @history.clear()
-}
-
-// Saved text can be edited by hand, so it's held to the directory's rules like anything else.
-fn read_saved(text: Str) -> Saved? {
-  found = try json.try_decode<Saved>(text)
-  _ = try Directory.restore(found.people)
-  found
 }

@@ -1,0 +1,75 @@
+// The directory as the browser stores it, and the proof that storing it loses nothing.
+import json { Json }
+import ./directory { Directory, the_people_decide_everything }
+import ./entry { Entry, read_entries }
+import ./managers { Managers, the_people_decide_the_managers }
+import ./person { Key, Person }
+import ./plan { Plan, changes_nothing, has_nothing_to_do, is_settled }
+import ./settings { Settings }
+import ./sheet { Sheet }
+
+pub data Saved { people: List<Person> }
+
+pub Saved is Json
+
+pub fn write_saved(saved: Saved) -> Text { json.encode(saved) }
+
+// Saved text can be edited by hand, so it's held to the directory's rules like anything else.
+pub fn read_saved(text: Str) -> Saved? {
+  found = try json.try_decode<Saved>(text)
+  _ = try Directory.restore(found.people)
+  found
+}
+
+pub proof fn a_directory_comes_back_the_same(directory: Directory) {
+  claim read_saved(write_saved(Saved { people: directory.people })) is some(found)
+    and Directory.restore(found.people) is some(restored)
+    and restored.people == directory.people
+}
+
+pub proof fn a_second_import_changes_nothing_after_a_reload(
+  before: Directory,
+  restored: Directory,
+  sheet: Sheet,
+  settings: Settings,
+) {
+  // A plan begins by looking up the managers, so supposing that this returns leaves nothing out.
+  claim if Plan(before, sheet, settings) returns first
+      and restored.people == first.after.people
+      and Managers(restored, read_entries(sheet, settings), settings.key) returns _
+      and Plan(restored, sheet, settings) returns second {
+    second.after.people == first.after.people and changes_nothing(second.outcomes)
+  }
+
+  if Plan(before, sheet, settings) returns first and restored.people == first.after.people {
+    entries = read_entries(sheet, settings)
+    prove is_settled(first.after, entries, settings.key)
+    stays_settled(first.after, restored, entries, settings.key)
+    prove is_settled(restored, entries, settings.key)
+  }
+}
+
+proof fn stays_settled(original: Directory, restored: Directory, entries: [Entry], key: Key) {
+  require original.people == restored.people and is_settled(original, entries, key)
+  claim is_settled(restored, entries, key)
+
+  the_people_decide_everything(original, restored)
+  the_people_decide_the_managers(original, restored, entries, key)
+  managers = Managers(original, entries, key)
+  prove every row in 0..entries.size {
+    has_nothing_to_do(restored, managers, row, entries[row])
+  } by {
+    is_judged_alike(original, restored, managers, row, entries[row])
+  }
+}
+
+proof fn is_judged_alike(
+  original: Directory,
+  restored: Directory,
+  managers: Managers,
+  row: Size,
+  entry: Entry,
+) {
+  require original.answers_like(restored) and has_nothing_to_do(original, managers, row, entry)
+  claim has_nothing_to_do(restored, managers, row, entry)
+}
