@@ -2,6 +2,8 @@ import icons { Icon }
 import site
 import widgets/dialog
 import widgets/toasts
+import ./report/preview { Preview }
+import ./report/receipt { Receipt }
 import ./state/staff
 import ./state/wizard
 import ./views/directory_dialog { DirectoryButton }
@@ -12,6 +14,21 @@ import ./views/review_step { ReviewStep }
 import ./views/steps { StepList }
 
 const config = site.Config { base: "./" }
+
+// Nothing but the review's Import button saves a plan, and it's the one that the review draws.
+claim never uses Preview.apply_to except [review_step.Import]
+
+claim before Preview.apply_to(applied, _) {
+  any wizard.shown_plan() returned shown { identical(applied, shown) }
+}
+
+// There's a receipt only for a plan that was carried out.
+claim before Receipt.new(outcomes) {
+  any Preview.apply_to(applied, _) returned true { applied.outcomes == outcomes }
+}
+
+// The directory is only replaced outright once she has said yes to that.
+claim before staff.replace_with(_) { dialog.confirm returned true }
 
 view Page() {
   <div class="page">

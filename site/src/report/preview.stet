@@ -5,17 +5,22 @@ import ../rules/directory { Directory }
 import ../rules/outcome { Outcome, Pile, Tally }
 import ../rules/person { Field, Place }
 import ../rules/plan { Plan }
+import ../rules/saved { Saved }
 import ../rules/settings { Settings }
 import ../rules/sheet { Sheet }
 import ./listing { Listing }
 
-pub data Preview {
-  before: Directory,
-  sheet: Sheet,
-  settings: Settings,
-  after: Directory,
-  outcomes: List<Outcome>,
+pub type Preview {
+  pub readonly before: Directory,
+  pub readonly sheet: Sheet,
+  pub readonly settings: Settings,
+  pub readonly after: Directory,
+  pub readonly outcomes: List<Outcome>,
 }
+  // So all that's proved of a plan is true of any preview.
+  claim if Plan(@before, @sheet, @settings) returns plan {
+    @after.people == plan.after.people and @outcomes == plan.outcomes
+  }
 
 pub data Change { key field: Field, was: Text, now: Text }
 
@@ -26,8 +31,21 @@ pub Change is fields.Fields
 pub Accepted is fields.Fields
 
 pub fn Preview.new(take before: Directory, take sheet: Sheet, take settings: Settings) -> Preview {
+  claim result.before.people == old before.people
+  claim result.sheet == old sheet and result.settings == old settings
+
   Plan { after, outcomes } = Plan(before, sheet, settings)
   Preview { before, sheet, settings, after, outcomes }
+}
+
+// Carries out the plan, unless what's saved is no longer the directory that it was made for.
+pub fn Preview.apply_to(self, edit saved: Saved) -> Bool {
+  claim result == (old saved.people == @before.people)
+  claim saved.people == (if result { @after.people } else { old saved.people })
+
+  if saved.people != @before.people { return false }
+  saved.people = @after.people
+  true
 }
 
 pub fn Preview.tally(self) -> Tally { Tally(@outcomes) }

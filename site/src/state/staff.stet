@@ -1,6 +1,7 @@
 // The directory that's saved in this browser.
 import storage
 import extra/undo
+import ../report/preview { Preview }
 import ../rules/directory { Directory }
 import ../rules/saved { Saved, read_saved, write_saved }
 import ../sample/sample
@@ -30,14 +31,9 @@ pub live warning: Text? = if @saved.has_failed {
 
 // Returns false, and saves nothing, if another tab has changed the directory since this one read
 // it.
-pub fn save(revised: Directory) -> Bool {
+pub fn save(shown: Preview) -> Bool {
   seen = copy @saved.value
-  is_saved = @saved.change(newest => {
-    if newest != seen { return false }
-    newest.people = revised.people
-    true
-  })
-
+  is_saved = @saved.change(newest => shown.apply_to(edit newest))
   if is_saved { @history.record(seen) }
   is_saved
 }

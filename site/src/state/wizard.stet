@@ -145,9 +145,12 @@ pub fn withdraw_repair(row: Size) {
 // A retry plans the whole repaired sheet afresh, so it keeps every rule that a first try does.
 pub fn retry() { @progress.change(it => it.tried = it.repairs) }
 
+// A claim can't name a live value, so app.stet's names this.
+fn shown_plan() -> Preview { @preview }
+
 pub fn import_rows() {
-  receipt = Receipt(@preview.outcomes)
-  if not staff.save(copy @preview.after) {
+  shown = shown_plan()
+  if not staff.save(shown) {
     toasts.show(
       "The directory was changed in another tab. Check the preview again.",
       kind: :warning,
@@ -155,6 +158,7 @@ pub fn import_rows() {
     return
   }
 
+  receipt = Receipt(shown.outcomes)
   @progress.change(it => it.receipts.push(receipt))
   go_to(:done)
 }

@@ -1,4 +1,6 @@
 import test_tabs { BrowserTab, css, open_tab, role }
+import ../rules/person { Person }
+import ../rules/saved { read_saved }
 import ../sample/sample
 import ./helpers {
   match_rows, match_sample, repair_all_of_sample, review_rows, review_sample, sum_of,
@@ -159,4 +161,22 @@ test "a reject that's repaired into an unchanged row leaves the file of rejects"
   expect tab.is_disabled("Take away")
   tab.click("Finish")
   expect tab.is_visible("No row was left behind")
+}
+
+test "what's stored is what the review showed, and it's all still there after a reload" {
+  tab = review_rows(
+    "ID,Name,Manager\nE-103,Maya Park,\nE-200,Zoë \"Z\" Ng,Maya Chen\nE-201,Bob,Nobody"
+  )
+  expect sum_of(tab) == "1 addition, 1 update, 0 unchanged, 1 reject, 3 rows pasted"
+  expect tab.stored(:local, "directory") is none
+  tab.click("Import 2 rows")
+
+  var expected = copy sample.company().people
+  expected[2] = Person { ..expected[2], name: "Maya Park", formerly: ["Maya Chen"] }
+  expected.push(Person { id: "E-200", name: `Zoë "Z" Ng`, manager: 2 })
+  expect read_saved(tab.stored(:local, "directory") else "")?.people == expected
+
+  tab.reload()
+  tab.click("Keep repairing")
+  expect sum_of(tab) == "0 additions, 0 updates, 2 unchanged, 1 reject, 3 rows pasted"
 }
