@@ -6,7 +6,7 @@ pub table Cause     | title: Str                  | advice: Str {
   misaligned        | "Too many cells"            | "A stray separator has pushed values into the wrong columns."
   formula           | "Spreadsheet error"         | "A formula failed, and left its error in place of a value."
   ditto             | "Ditto mark"                | "A cell has to spell out its value, even if the row above has the same one."
-  missing           | "Missing key or name"       | "A row needs its matching key, and a person needs a name."
+  missing           | "Missing key or name"       | "A row needs its matching key, and a person needs a name. Rows that have only the other key can follow in a second import, matched by that."
   half_name         | "Half a name"               | "To change a name, give both the first name and the last."
   email             | "Email isn’t valid"         | "An address looks like name@example.com."
   date              | "Date isn’t clear"          | "2026-03-14 and 14 March 2026 are always understood."

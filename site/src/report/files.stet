@@ -1,4 +1,4 @@
-// The two files that the administrator takes away. Either can be imported again.
+// The two files that the administrator takes away. Either can be read back as a sheet.
 import csv
 import ../rules/directory { Directory }
 import ../rules/person { Field }
@@ -32,7 +32,9 @@ pub fn rejects_file(preview: Preview, rejected_rows: [Size]) -> Text {
     row = sheet.rows[at]
     :rejected(problem) = preview.outcomes[at] else panic("these rows still fail")
     why: List<Text> = ["{row.number}", reason(preview, at, problem)]
-    lines.push(why + row.cells[start..])
+
+    // The import reads a line break as a space anyway, and the next line might look like a row.
+    lines.push(why + row.cells[start..].map(cell => cell.replace("\n", " ")))
   }
 
   as_csv(lines)

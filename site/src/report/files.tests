@@ -1,11 +1,12 @@
+import ../rules/person { Key, Person }
 import ../rules/settings { Settings }
 import ../rules/sheet { Sheet }
 import ../sample/sample
 import ./receipt { Receipt }
 
-fn preview_of(before: Directory, text: Str) -> Preview {
+fn preview_of(before: Directory, text: Str, key: Key = :id) -> Preview {
   sheet = Sheet.read(text, true)
-  Preview(before, sheet, Settings { ..Settings.guess(sheet), blanks: :erase })
+  Preview(before, sheet, Settings { ..Settings.guess(sheet), key, blanks: :erase })
 }
 
 fn sample_preview() -> Preview { preview_of(sample.company(), sample.messy_sheet()) }
@@ -55,4 +56,76 @@ test "two misaligned rows are still misaligned in a file of their own" {
     "ID,Name,Title,Team\n1,Ann,Head,\n2,Bo,Cook, Senior,\n3,Cy,Cook, Junior,",
   )
   expect preview_of(first.after, rejects_of(first)).tally().rejected == 2
+}
+
+type Pick = Int where 0 <= it <= 9
+type Keys = id_only | email_only | both
+
+const odd_values: List<Text> = [
+  "Cook",
+  "",
+  ",",
+  `5" pipe`,
+  `"A"`,
+  "=1+1",
+  "'=1",
+  "a;b|c",
+  "- x, @y",
+  "Zoë",
+]
+
+// Each person but the first reports to an earlier one.
+fn directory_of(staff: [(Keys, u8, Pick)]) -> Directory {
+  var people = List<Person>()
+  for place, (keys, boss, title) in staff {
+    people.push(Person {
+      id: if keys == :email_only { "" } else { "00{place}" },
+      email: if keys == :id_only { "" } else { "p{place}@x.org" },
+      name: "Sam Lee",
+      title: odd_values[title],
+      manager: if place == 0 { none } else { Int(boss) % place },
+    })
+  }
+
+  Directory.restore(people) else panic("they break no rule")
+}
+
+test "a directory's file rebuilds it by each key in turn, if some people have only one" (
+  staff: List<(Keys, u8, Pick)>,
+) {
+  file = directory_file(directory_of(staff[..min(staff.size, 12)]))
+  var rebuilt = Directory()
+  loop {
+    size_before = rebuilt.people.size
+    for key in Key.all { rebuilt = preview_of(rebuilt, file, key: key).after }
+    if rebuilt.people.size == size_before { break }
+  }
+
+  expect directory_file(rebuilt).lines().sorted() == file.lines().sorted()
+}
+
+test "whoever lacks the chosen key is rejected, with their new reports, and isn't dropped" {
+  file = directory_file(directory_of([(:id_only, 0, 0), (:email_only, 0, 0), (:both, 1, 0)]))
+  expect preview_of(Directory(), file).outcomes
+    == [:added(0), :rejected(:missing(:id)), :rejected(:manager_rejected(1))]
+}
+
+test "a file of rejects reads back cell for cell" (rows: List<[Pick; 3]>) {
+  var writer = csv.Writer.for_programs('\t')
+  writer.write_row(["ID", "Name", "Title", "Team", "Notes"])
+  for row in rows {
+    start: List<Text> = ["", "Ann"]
+    writer.write_row(start + row.map(pick => copy odd_values[pick]))
+  }
+
+  first = preview_of(Directory(), writer.take_text())
+  expect first.tally().rejected == rows.size
+  expect Sheet.read(rejects_of(first), true).rows.map(row => row.cells[2..].join("\t"))
+    == first.sheet.rows.map(row => row.cells.join("\t"))
+}
+
+test "a line of a reject's note isn't taken for a row, however many commas it has" {
+  first = preview_of(Directory(), "ID\tNotes\n\t\"Works\nMon, Tue, Wed, Thu\"")
+  expect Sheet.read(rejects_of(first), true).rows.map(row => row.cells[3])
+    == ["Works Mon, Tue, Wed, Thu"]
 }

@@ -180,3 +180,15 @@ test "what's stored is what the review showed, and it's all still there after a 
   tab.click("Keep repairing")
   expect sum_of(tab) == "0 additions, 0 updates, 2 unchanged, 1 reject, 3 rows pasted"
 }
+
+test "someone who has only an email follows in a second import, matched by that" {
+  tab = review_rows("ID,Name,Email,Manager\nE-200,Ann,,\n,Bob,bob@x.org,E-200")
+  expect tab.has_text(css("main"), "can follow in a second import")
+  tab.click("Import 1 row")
+  tab.click("Match")
+  tab.click(role(:radio, "Email"))
+  tab.click("Preview")
+  tab.click("Import 1 row")
+  expect download(tab, "directory.csv").replace("\"", "").lines()[19..]
+    == ["E-200,Ann,,,,,,,", ",Bob,bob@x.org,,,,,E-200,Ann"]
+}
