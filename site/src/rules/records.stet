@@ -17,7 +17,7 @@ pub fn with_usual_line_ends(text: Str) -> Text {
 }
 
 pub fn Layout.guess(text: Str) -> Layout {
-  separator = csv.guess_separator(text.trim_prefix("\u{feff}"))
+  separator = guess_separator(text.trim_prefix("\u{feff}"))
   lines = text.lines()
   start = lines.find_where(line => line.split(separator).list().any(part => not part.is_blank()))
     else return Layout { separator, width: 0 }
@@ -25,6 +25,17 @@ pub fn Layout.guess(text: Str) -> Layout {
   // No line can have this many cells, so the first record may take as many lines as it needs.
   unlimited = Layout { separator, width: text.size + 2 }
   Layout { separator, width: unlimited.read_record(lines, start).cells.size }
+}
+
+// Values often have commas in them, so one isn't the separator if the first line uses another.
+fn guess_separator(text: Str) -> Separator {
+  likeliest = csv.guess_separator(text)
+  first_line = text.trim_start().cut('\n').0
+  if likeliest == ',' and not first_line.has(',') {
+    csv.guess_separator(first_line)
+  } else {
+    likeliest
+  }
 }
 
 // Whether a line could be a row by itself, if its quotation marks meant nothing.

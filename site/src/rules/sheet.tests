@@ -82,6 +82,10 @@ test "any one kind of line ending will do, but a stray one is reported" {
   expect Sheet.read("A,B\n1,x\r2,y\n3,z", true) fails csv.ParseError { line: 2, kind: :bare_cr }
 }
 
+test "commas in the values don't outvote the header's separator" {
+  expect cells_of("ID;A;B;C\nn;,;\"x\ny\";,\nn;,;\"x\ny\";,") == ["n|,|x\ny|,", "n|,|x\ny|,"]
+}
+
 type Pick = Int where 0 <= it <= 7
 
 const typed_cells: List<Text> = ["x", `"`, "", ` " `, `"x`, `x"`, `"x"`, `x "y" z`]
