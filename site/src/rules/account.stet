@@ -84,10 +84,7 @@ pub proof fn a_step_keeps_the_account(
 
   claim is_true_account(outcomes.with_item_at(row, outcome), before, after, entries, key)
 
-  keys_stay(during, after, entries[row], key, place)
-  prove before.people.get(place) == during.people.get(place)
   prove really_happened(outcome, before, after, entries[row], key)
-  prove names_every_change(outcomes.with_item_at(row, outcome), before, after)
 }
 
 // A row that's unchanged may repeat one that went in, so it too is compared with how the person

@@ -18,7 +18,6 @@ pub fn list_arrivals(directory: Directory, entries: [Entry], key: Key) -> List<A
 
   var gives_up = List.filled(directory.people.size, false)
   for row, entry in entries {
-    invariant gives_up.size == directory.people.size
     invariant every holder in 0..gives_up.size {
       gives_up[holder] != keeps_other_key(directory, entries[..row], key, holder)
     }

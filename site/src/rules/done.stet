@@ -100,13 +100,6 @@ pub proof fn a_step_undoes_nothing(
   claim are_done(outcomes.with_item_at(row, outcome), after, managers, entries)
 
   a_step_allows_the_same(managers, before, after, entries[row], place)
-  prove every at, entry in entries {
-    every person: Person {
-      if satisfies(person, entry, at, managers, before) {
-        satisfies(person, entry, at, managers, after)
-      }
-    }
-  }
 }
 
 pub proof fn a_new_round_undoes_nothing(

@@ -184,9 +184,6 @@ fn mark_duplicates(edit entries: [Entry]) {
 
   disputes = find_disputes(entries)
   for row in 0..entries.size {
-    invariant every at, was in old entries { entries[at].is_at_most_rejected(was) }
-    invariant every one in entries[..row] { one.problem is not none or not disputes.has(one.tag) }
-
     (first, dissenter) = disputes.get(entries[row].tag) else continue
     rival = if agree(entries[row], entries[first]) { dissenter } else { first }
     if entries[row].problem is none { entries[row].problem = :duplicate(rival) }

@@ -5,8 +5,10 @@ import ./arrivals { Arrival, Claimant, has_no_new_rivals, is_step, keys_stay, li
 import ./asked { is_meant }
 import ./directory { Directory }
 import ./entry { Entry }
-import ./person { Key, Person, Place, has_handle, known_name_key }
+import ./person { Key, Person, Place, has_handle }
 import ./problem { Candidate }
+
+part proofs/managers
 
 pub type Managers { pub readonly key: Key, by_row: List<Reference> }
 
@@ -30,7 +32,7 @@ fn look_up(people: [Person], arrivals: [Arrival], entries: [Entry], key: Key) ->
   claim result.size == entries.size
   claim every reference in result { are_in_range(reference.answers, people.size, arrivals.size) }
   claim every row, reference in result {
-    reference.handle == known_name_key(entries[row].values.manager else "")
+    reference.handle == unicode.name_key(entries[row].values.manager else "")
       and every who: Claimant {
         if who.handle == reference.handle {
           reference.has_no_rival(who.place, who.tag) == is_alone(who, people, arrivals, key)
@@ -180,7 +182,7 @@ pub spec fn Managers.choice(self, row: Size, directory: Directory, present: Plac
 
 pub spec fn Managers.are_for(self, directory: Directory, entries: [Entry], key: Key) -> Bool {
   @key == key and @by_row.size == entries.size and every row, reference in @by_row {
-    reference.handle == known_name_key(entries[row].values.manager else "")
+    reference.handle == unicode.name_key(entries[row].values.manager else "")
       and every who: Claimant {
         if who.handle == reference.handle {
           reference.has_no_rival(who.place, who.tag) == who.is_unrivaled(directory, entries, key)
@@ -193,142 +195,4 @@ pub spec fn Managers.are_for(self, directory: Directory, entries: [Entry], key: 
 pub spec fn Managers.fit(self, directory: Directory, rows: Size) -> Bool {
   @by_row.size == rows
     and every reference in @by_row { are_in_range(reference.answers, directory.people.size, rows) }
-}
-
-spec fn are_in_range(answers: [Answer], people: Size, rows: Size) -> Bool {
-  every answer in answers {
-    match answer.candidate {
-      :listed(place) => place < people
-      :incoming(row) => row < rows
-    }
-  }
-}
-
-spec fn Index.is_in_range(self, people: Size, rows: Size) -> Bool {
-  every _, answers in @answers { are_in_range(answers, people, rows) }
-}
-
-spec fn Index.gains_only(self, earlier: Index, answer: Answer) -> Bool {
-  every handle, answers in @answers {
-    every it in answers {
-      it == answer or (earlier.answers.get(handle) is some(known) and known.has(it))
-    }
-  }
-}
-
-spec fn is_alone(who: Claimant, people: [Person], arrivals: [Arrival], key: Key) -> Bool {
-  who.is_alone_among(people, key) and every arrival in arrivals {
-    if has_handle(arrival.handles, who.handle) and not arrival.is_doubtful {
-      arrival.tag != "" and arrival.tag == who.tag
-    }
-  }
-}
-
-spec fn Index.has_only(self, who: Claimant) -> Bool {
-  answers = @answers.get(who.handle) else return true
-  answers.all(answer => answer.is_of(who.place, who.tag))
-}
-
-spec fn Index.lists(self, people: [Person], arrivals: [Arrival], key: Key) -> Bool {
-  every who: Claimant { @has_only(who) == is_alone(who, people, arrivals, key) }
-}
-
-spec fn Index.extends(self, earlier: Index, handles: [Text], answer: Answer) -> Bool {
-  every who: Claimant {
-    @has_only(who)
-      == (earlier.has_only(who)
-        and (answer.is_of(who.place, who.tag) or not has_handle(handles, who.handle)))
-  }
-}
-
-pub proof fn a_manager_stays_allowed(
-  earlier: Managers,
-  later: Managers,
-  before: Directory,
-  after: Directory,
-  entries: [Entry],
-  key: Key,
-  row: Size,
-  place: Place,
-) {
-  require earlier.are_for(before, entries, key) and later.are_for(after, entries, key)
-  require has_no_new_rivals(before, after, entries, key) and earlier.allow(row, after, place)
-  claim later.allow(row, after, place)
-
-  who = Claimant { handle: earlier.by_row[row].handle, place, tag: after.people[place].tag(key) }
-  prove who.is_unrivaled(before, entries, key)
-  prove who.is_unrivaled(after, entries, key)
-}
-
-pub proof fn like_cells_mean_the_same(
-  managers: Managers,
-  seen: Directory,
-  directory: Directory,
-  entries: [Entry],
-  key: Key,
-  row: Size,
-  other: Size,
-  place: Place,
-) {
-  require managers.are_for(seen, entries, key) and managers.allow(row, directory, place)
-  require other < entries.size and entries[other].values.manager == entries[row].values.manager
-  claim managers.allow(other, directory, place)
-
-  who = Claimant {
-    handle: managers.by_row[row].handle,
-    place,
-    tag: directory.people[place].tag(key),
-  }
-
-  prove who.is_unrivaled(seen, entries, key)
-}
-
-pub proof fn a_step_allows_the_same(
-  managers: Managers,
-  before: Directory,
-  after: Directory,
-  entry: Entry,
-  changed: Place,
-) {
-  require entry.sets_its_key(managers.key) and is_step(before, after, entry, managers.key, changed)
-  require after.people[changed].remembers(before.people.get(changed) else Person {})
-  claim every row: Size {
-    every place: Place {
-      if managers.allow(row, before, place) { managers.allow(row, after, place) }
-    }
-  }
-
-  keys_stay(before, after, entry, managers.key, changed)
-}
-
-pub proof fn an_allowed_manager_is_meant(
-  managers: Managers,
-  directory: Directory,
-  entries: [Entry],
-  row: Size,
-  place: Place,
-) {
-  require managers.are_for(directory, entries, managers.key)
-    and managers.allow(row, directory, place)
-  claim is_meant(entries[row].values.manager else "", place, directory.people)
-
-  who = Claimant {
-    handle: managers.by_row[row].handle,
-    place,
-    tag: directory.people[place].tag(managers.key),
-  }
-
-  prove who.is_unrivaled(directory, entries, managers.key)
-}
-
-pub proof fn the_people_decide_the_managers(
-  one: Directory,
-  other: Directory,
-  entries: [Entry],
-  key: Key,
-) {
-  require one.answers_like(other)
-  claim Managers(one, entries, key) == Managers(other, entries, key)
-
-  prove list_arrivals(one, entries, key) == list_arrivals(other, entries, key)
 }

@@ -71,7 +71,7 @@ fn first_round(text: Str) -> List<Outcome> {
   sheet = Sheet.read(text, true)
   var plan = Plan {
     after: small_firm(),
-    outcomes: List.filled(3, Outcome.rejected(:unknown_manager)),
+    outcomes: List.filled(sheet.rows.size, Outcome.rejected(:unknown_manager)),
   }
 
   expect plan.try_rows(read_entries(sheet, Settings.guess(sheet)), :id, proof_only(small_firm()))

@@ -36,6 +36,7 @@ pub proof fn a_second_import_changes_nothing(before: Directory, sheet: Sheet, se
   }
 }
 
+// So a row that went in never shows as a reject on the next try.
 pub proof fn a_second_try_rejects_the_same_rows(
   before: Directory,
   sheet: Sheet,
@@ -56,9 +57,7 @@ pub proof fn a_second_try_rejects_the_same_rows(
     entries = read_entries(sheet, settings)
     managers = Managers(first.after, entries, settings.key)
     prove identical(second.after, first.after) and not second.outcomes[row].is_change()
-    prove stands(first.outcomes[row], first.after, managers, row, entries[row])
     prove stands(second.outcomes[row], first.after, managers, row, entries[row])
-    prove first.outcomes[row].place() == second.outcomes[row].place()
   }
 }
 
@@ -95,6 +94,7 @@ pub proof fn nobody_outside_the_sheet_changes(before: Directory, sheet: Sheet, s
   }
 }
 
+// That goes for an addition, an update and an unchanged row. asked.stet says what a row asks.
 pub proof fn each_person_ends_as_their_row_asked(
   before: Directory,
   sheet: Sheet,
@@ -111,6 +111,7 @@ pub proof fn each_person_ends_as_their_row_asked(
   claim now.name != "" and has_details_of(sheet.rows[row], settings, was, now)
   claim has_manager_of(sheet.rows[row], settings, was, now, plan.after.people)
 
+  // The row is satisfied at the end, and only it or a repeat of it has changed this person.
   entries = read_entries(sheet, settings)
   managers = Managers(plan.after, entries, settings.key)
   prove is_true_account(plan.outcomes, before, plan.after, entries, settings.key)

@@ -57,8 +57,6 @@ pub fn Layout.split(self, lines: [Str]) -> List<Record> {
   var records = List<Record>(), at: Size = 0
   while at < lines.size {
     invariant at <= lines.size and records.sum(record => record.line_count) == at
-    invariant lines[..at].count(line => @is_whole_row(line)) <= records.size <= at
-    invariant if lines.all(line => not line.has('"')) { records.size == at }
 
     record = @read_record(lines, at)
     at += record.line_count
@@ -92,6 +90,7 @@ fn Layout.read_quoted(self, lines: [Str], at: Size) -> Record {
 
   var whole_rows = 0
   for last in at..lines.size {
+    // This count is what keeps a second whole row out of the record.
     invariant whole_rows == lines[at..last].count(line => @is_whole_row(line))
 
     if @is_whole_row(lines[last]) { whole_rows += 1 }

@@ -43,9 +43,7 @@ pub proof fn a_second_import_changes_nothing_after_a_reload(
 
   if Plan(before, sheet, settings) returns first and restored.people == first.after.people {
     entries = read_entries(sheet, settings)
-    prove is_settled(first.after, entries, settings.key)
     stays_settled(first.after, restored, entries, settings.key)
-    prove is_settled(restored, entries, settings.key)
   }
 }
 

@@ -1,0 +1,140 @@
+// What the proofs need to know about looking up a manager. None of it runs.
+part of managers
+
+spec fn are_in_range(answers: [Answer], people: Size, rows: Size) -> Bool {
+  every answer in answers {
+    match answer.candidate {
+      :listed(place) => place < people
+      :incoming(row) => row < rows
+    }
+  }
+}
+
+spec fn Index.is_in_range(self, people: Size, rows: Size) -> Bool {
+  every _, answers in @answers { are_in_range(answers, people, rows) }
+}
+
+spec fn Index.gains_only(self, earlier: Index, answer: Answer) -> Bool {
+  every handle, answers in @answers {
+    every it in answers {
+      it == answer or (earlier.answers.get(handle) is some(known) and known.has(it))
+    }
+  }
+}
+
+spec fn is_alone(who: Claimant, people: [Person], arrivals: [Arrival], key: Key) -> Bool {
+  who.is_alone_among(people, key) and every arrival in arrivals {
+    if has_handle(arrival.handles, who.handle) and not arrival.is_doubtful {
+      arrival.tag != "" and arrival.tag == who.tag
+    }
+  }
+}
+
+spec fn Index.has_only(self, who: Claimant) -> Bool {
+  answers = @answers.get(who.handle) else return true
+  answers.all(answer => answer.is_of(who.place, who.tag))
+}
+
+spec fn Index.lists(self, people: [Person], arrivals: [Arrival], key: Key) -> Bool {
+  every who: Claimant { @has_only(who) == is_alone(who, people, arrivals, key) }
+}
+
+spec fn Index.extends(self, earlier: Index, handles: [Text], answer: Answer) -> Bool {
+  every who: Claimant {
+    @has_only(who)
+      == (earlier.has_only(who)
+        and (answer.is_of(who.place, who.tag) or not has_handle(handles, who.handle)))
+  }
+}
+
+pub proof fn a_manager_stays_allowed(
+  earlier: Managers,
+  later: Managers,
+  before: Directory,
+  after: Directory,
+  entries: [Entry],
+  key: Key,
+  row: Size,
+  place: Place,
+) {
+  require earlier.are_for(before, entries, key) and later.are_for(after, entries, key)
+  require has_no_new_rivals(before, after, entries, key) and earlier.allow(row, after, place)
+  claim later.allow(row, after, place)
+
+  who = Claimant { handle: earlier.by_row[row].handle, place, tag: after.people[place].tag(key) }
+  prove who.is_unrivaled(before, entries, key)
+  prove who.is_unrivaled(after, entries, key)
+}
+
+pub proof fn like_cells_mean_the_same(
+  managers: Managers,
+  seen: Directory,
+  directory: Directory,
+  entries: [Entry],
+  key: Key,
+  row: Size,
+  other: Size,
+  place: Place,
+) {
+  require managers.are_for(seen, entries, key) and managers.allow(row, directory, place)
+  require other < entries.size and entries[other].values.manager == entries[row].values.manager
+  claim managers.allow(other, directory, place)
+
+  who = Claimant {
+    handle: managers.by_row[row].handle,
+    place,
+    tag: directory.people[place].tag(key),
+  }
+
+  prove who.is_unrivaled(seen, entries, key)
+}
+
+pub proof fn a_step_allows_the_same(
+  managers: Managers,
+  before: Directory,
+  after: Directory,
+  entry: Entry,
+  changed: Place,
+) {
+  require entry.sets_its_key(managers.key) and is_step(before, after, entry, managers.key, changed)
+  require after.people[changed].remembers(before.people.get(changed) else Person {})
+  claim every row: Size {
+    every place: Place {
+      if managers.allow(row, before, place) { managers.allow(row, after, place) }
+    }
+  }
+
+  keys_stay(before, after, entry, managers.key, changed)
+}
+
+pub proof fn an_allowed_manager_is_meant(
+  managers: Managers,
+  directory: Directory,
+  entries: [Entry],
+  row: Size,
+  place: Place,
+) {
+  require managers.are_for(directory, entries, managers.key)
+    and managers.allow(row, directory, place)
+  claim is_meant(entries[row].values.manager else "", place, directory.people)
+
+  who = Claimant {
+    handle: managers.by_row[row].handle,
+    place,
+    tag: directory.people[place].tag(managers.key),
+  }
+
+  prove who.is_unrivaled(directory, entries, managers.key)
+}
+
+pub proof fn the_people_decide_the_managers(
+  one: Directory,
+  other: Directory,
+  entries: [Entry],
+  key: Key,
+) {
+  require one.answers_like(other)
+  claim Managers(one, entries, key) == Managers(other, entries, key)
+
+  prove list_arrivals(one, entries, key) == list_arrivals(other, entries, key)
+}
