@@ -82,11 +82,11 @@ def sum_of(added=0, updated=0, unchanged=0, rejected=0):
     return ".term", f"{piles}, 5,000 rows pasted"
 
 
-def check(tab):
+def check(tab, url):
     pasted = ".found", "5,000 rows in 8 columns"
     imported = ".parcel h2", "5,018 people in the directory, No row was left behind"
 
-    tab.step("open", f"location = '{os.environ['URL']}'", ".headcount", "18")
+    tab.step("open", f"location = '{url}'", ".headcount", "18")
     tab.step("paste", f"type('Spreadsheet rows', {sheet('Joiner', 'top at x.org')})", *pasted)
     tab.step("match", "click('Match columns')", ".outlook",
              "0 to add, 0 to update, 0 unchanged, 5000 rejected")
@@ -122,7 +122,7 @@ def main():
     signal.signal(signal.SIGALRM, lambda *_: sys.exit("The page has stopped answering."))
     signal.alarm(120)
     handler = functools.partial(QuietHandler, directory=os.environ["SITE"])
-    server = http.server.ThreadingHTTPServer(("127.0.0.1", int(os.environ["PORT"])), handler)
+    server = http.server.ThreadingHTTPServer(("127.0.0.1", 0), handler)
     threading.Thread(target=server.serve_forever, daemon=True).start()
 
     with tempfile.TemporaryDirectory(ignore_cleanup_errors=True) as profile:
@@ -135,7 +135,7 @@ def main():
         command = ["sh", "-c", 'exec "$@" 3<&0 4>&1 >/dev/null 2>&1', "sh", program, *flags]
         with subprocess.Popen(command, stdin=subprocess.PIPE, stdout=subprocess.PIPE) as chromium:
             try:
-                check(Tab(chromium))
+                check(Tab(chromium), f"http://127.0.0.1:{server.server_port}/")
             finally:
                 chromium.terminate()
 
