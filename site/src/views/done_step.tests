@@ -192,3 +192,14 @@ test "someone who has only an email follows in a second import, matched by that"
   expect download(tab, "directory.csv").replace("\"", "").lines()[19..]
     == ["E-200,Ann,,,,,,,", ",Bob,bob@x.org,,,,,E-200,Ann"]
 }
+
+test "a row that has begun to fail isn't left out of what she takes away" {
+  tab = review_rows("ID,Name,When\nE-1,Ann,soon")
+  tab.click("Import 1 row")
+  tab.click("Match")
+  tab.type("Use When as", "Start date")
+  expect tab.is_disabled("Take away")
+  tab.click("Preview")
+  tab.click("Finish")
+  expect download(tab, "rejects.csv").contains("E-1,Ann,soon")
+}
