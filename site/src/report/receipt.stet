@@ -24,6 +24,13 @@ pub fn Receipt.new(outcomes: [Outcome]) -> Receipt {
 
 // Whether another try, with these outcomes, would add nothing to this import.
 pub fn Receipt.is_final(self, outcomes: [Outcome]) -> Bool {
+  // She takes a receipt's rejects away, so they have to be all of the rows that still fail.
+  claim if result {
+    every row, outcome in outcomes {
+      not outcome.is_change() and (outcome is :rejected(_)) == @rejected_rows.has(row)
+    }
+  }
+
   not outcomes.any(outcome => outcome.is_change())
     and @rejected_rows.all(row => outcomes.get(row) is some(:rejected(_)))
 }
