@@ -13,12 +13,11 @@ pub data Receipt {
 pub Receipt is Json
 
 pub fn Receipt.new(outcomes: [Outcome]) -> Receipt {
-  rows: List<Size> = List.filled_by(outcomes.size, row => row)
   Receipt {
     tally: Tally(outcomes),
     added: places_in(outcomes, :added),
     updated: places_in(outcomes, :updated),
-    rejected_rows: rows.filter(row => outcomes[row] is :rejected(_)),
+    rejected_rows: rejected_rows_in(outcomes),
   }
 }
 
@@ -31,8 +30,12 @@ pub fn Receipt.is_final(self, outcomes: [Outcome]) -> Bool {
     }
   }
 
-  not outcomes.any(outcome => outcome.is_change())
-    and @rejected_rows.all(row => outcomes.get(row) is some(:rejected(_)))
+  not outcomes.any(outcome => outcome.is_change()) and @rejected_rows == rejected_rows_in(outcomes)
+}
+
+fn rejected_rows_in(outcomes: [Outcome]) -> List<Size> {
+  rows: List<Size> = List.filled_by(outcomes.size, row => row)
+  rows.filter(row => outcomes[row] is :rejected(_))
 }
 
 fn places_in(outcomes: [Outcome], pile: Pile) -> List<Place> {
