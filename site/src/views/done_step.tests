@@ -203,3 +203,26 @@ test "a row that has begun to fail isn't left out of what she takes away" {
   tab.click("Finish")
   expect download(tab, "rejects.csv").contains("E-1,Ann,soon")
 }
+
+test "Undo doesn't overwrite what another tab saved a moment before" {
+  tab = review_rows("ID,Name\nE-1,Ann")
+  tab.click("Import 1 row")
+  tab.store(:local, "directory", `{"people":[{"id":"E-9","name":"Zed"}]}`, is_heard: false)
+  tab.click("Undo this import")
+  expect tab.texts(css(".headcount")) == ["1"]
+  expect tab.has_text(css(".toast"), "changed in another tab")
+}
+
+test "another tab's receipt doesn't come with an Undo for this tab's import" {
+  first = review_rows("ID,Name\nE-1,Ann")
+  first.click("Import 1 row")
+  import_anew(open_tab("/"), "E-103,Maya Chen", "Finish")
+  expect first.is_visible("Nothing changed") and not first.is_visible("Undo this import")
+}
+
+fn import_anew(tab: BrowserTab, row: Str, button: Str) {
+  tab.click("Start a new import")
+  tab.type("Spreadsheet rows", "ID,Name\n{row}")
+  tab.click("Review")
+  tab.click(button)
+}
