@@ -226,3 +226,37 @@ fn import_anew(tab: BrowserTab, row: Str, button: Str) {
   tab.click("Review")
   tab.click(button)
 }
+
+type NextPass = same_rows | rows_that_add | rows_that_dont
+
+fn stored_people(tab: BrowserTab) -> List<Person> {
+  read_saved(tab.stored(:local, "directory") else "")?.people else sample.company().people
+}
+
+test "whichever tab made each pass, Undo takes back just the last one that's shown" {
+  set_time_limit(240s)
+  tabs = [review_rows("ID,Name\nE-1,Ann"), open_tab("/")]
+
+  // The directory as it was before each pass that has a receipt.
+  var earlier: List<List<Person>> = [stored_people(tabs[0])]
+  tabs[0].click("Import 1 row")
+  for turn, at in [each(0, 1), 0] {
+    (tab, next) = (tabs[at], NextPass.all[each(0..3)])
+    if next != :same_rows { earlier.clear() }
+    earlier.push(stored_people(tab))
+    match next {
+      :same_rows => for button in ["Try the same rows again", "Finish"] { tab.click(button) }
+      :rows_that_add => import_anew(tab, "N-{turn},Bob", "Import 1 row")
+      :rows_that_dont => import_anew(tab, "E-103,Maya Chen", "Finish")
+    }
+  }
+
+  tab = tabs[0]
+  expect tab.is_visible("Undo this import")
+  while tab.is_visible("Undo this import") {
+    expect tab.count(css(".receipts li")) == earlier.size
+    tab.click("Undo this import")
+    expect earlier.pop() == stored_people(tab)
+    if tab.is_enabled("Take away") { tab.click("Take away") }
+  }
+}
