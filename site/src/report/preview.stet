@@ -48,6 +48,16 @@ pub fn Preview.apply_to(self, edit saved: Saved) -> Bool {
   true
 }
 
+// Undoes the plan, unless what's saved is no longer the directory that it left.
+pub fn Preview.take_back_from(self, edit saved: Saved) -> Bool {
+  claim result == (old saved.people == @after.people)
+  claim saved.people == (if result { @before.people } else { old saved.people })
+
+  if saved.people != @after.people { return false }
+  saved.people = @before.people
+  true
+}
+
 pub fn Preview.tally(self) -> Tally { Tally(@outcomes) }
 
 // The fields that the import changes, for someone who was listed before it.

@@ -1,25 +1,20 @@
 // The directory that's saved in this browser.
 import storage
-import extra/undo
 import ../report/preview { Preview }
 import ../rules/directory { Directory }
 import ../rules/saved { Saved, read_saved, write_saved }
 import ../sample/sample
-
-var history = undo.History<Saved>.new(max_steps: 10)
 
 live saved = storage.slot(
   "directory",
   Saved { people: sample.company().people },
   from_text: read_saved,
   to_text: write_saved,
-  on.outside_change: @history.clear(),
 )
 
 pub live directory = Directory.restore(@saved.value.people) else panic("read_saved has checked it")
 
 pub live is_sample = @saved.value.people == sample.company().people
-pub live can_undo = @history.can_undo()
 
 pub live warning: Text? = if @saved.has_failed {
   "This browser couldn’t save the directory. Download it before you leave."
@@ -31,19 +26,11 @@ pub live warning: Text? = if @saved.has_failed {
 
 // Returns false, and saves nothing, if another tab has changed the directory since this one read
 // it.
-pub fn save(shown: Preview) -> Bool {
-  seen = copy @saved.value
-  is_saved = @saved.change(newest => shown.apply_to(edit newest))
-  if is_saved { @history.record(seen) }
-  is_saved
+pub fn save(shown: Preview) -> Bool { @saved.change(newest => shown.apply_to(edit newest)) }
+
+// Returns false, and saves nothing, if another tab has changed the directory since that import.
+pub fn undo_save(imported: Preview) -> Bool {
+  @saved.change(newest => imported.take_back_from(edit newest))
 }
 
-pub fn undo_save() {
-  var value = copy @saved.value
-  if @history.undo(edit value) { @saved.set(value) }
-}
-
-pub fn replace_with(other: Directory) {
-  @saved.set(Saved { people: other.people })
-  @history.clear()
-}
+pub fn replace_with(other: Directory) { @saved.set(Saved { people: other.people }) }

@@ -32,6 +32,11 @@ data Progress {
 pub Step is Json
 Progress is Json
 
+// An import that this tab has made, with the receipts as it left them.
+data Pass { imported: Preview, receipts: List<Receipt> }
+
+var passes = List<Pass>()
+
 live progress = storage.slot("progress", Progress {})
 
 pub live settings = if @progress.value.headers == source.sheet.headers {
@@ -45,6 +50,11 @@ pub live receipts = @progress.value.receipts
 
 live is_imported =
   @receipts.last() is some(last) and not @needs_retry and last.is_final(@preview.outcomes)
+
+// Every tab shows the same receipts, so the last one may be for another tab's import.
+pub live can_undo = @passes.last() is some(pass)
+  and pass.receipts == @receipts
+  and pass.imported.after.people == staff.directory.people
 
 live furthest_step: Step = if source.sheet.rows.is_empty() {
   :paste
@@ -79,6 +89,7 @@ pub live is_large = source.sheet.rows.size + staff.directory.people.size > 600
 
 // Forgets the import that's under way, and begins one with this text.
 pub fn start_with(text: Str) {
+  @passes.clear()
   @progress.set(Progress {})
   source.open(text)
 }
@@ -93,7 +104,10 @@ pub fn set_has_header(choice: Bool) {
   source.set_has_header(choice)
 }
 
-fn forget_receipts() { @progress.change(it => it.receipts.clear()) }
+fn forget_receipts() {
+  @passes.clear()
+  @progress.change(it => it.receipts.clear())
+}
 
 pub fn can_go_to(next: Step) -> Bool { Int(next) <= Int(@furthest_step) }
 
@@ -160,11 +174,17 @@ pub fn import_rows() {
 
   receipt = Receipt(shown.outcomes)
   @progress.change(it => it.receipts.push(receipt))
+  @passes.push(Pass { imported: shown, receipts: @receipts })
   go_to(:done)
 }
 
 pub fn undo_import() {
-  staff.undo_save()
+  pass = @passes.pop() else panic("Undo is only offered for this tab's import")
+  if not staff.undo_save(pass.imported) {
+    toasts.show("The directory was changed in another tab, so this can’t be undone.", kind: :warning)
+    return
+  }
+
   @progress.change(it => { _ = it.receipts.pop() })
   go_to(:review)
 }

@@ -18,7 +18,7 @@ pub view DoneStep() {
       "Importing these rows again would change nothing."
     </StepHeading>
     <div class="row end">
-      if staff.can_undo {
+      if wizard.can_undo {
         <button class="ghost" on.click={wizard.undo_import()}>
           <Icon name={icons.undo_2}/>"Undo this import"
         </button>

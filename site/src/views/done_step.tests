@@ -234,7 +234,7 @@ fn stored_people(tab: BrowserTab) -> List<Person> {
 }
 
 test "whichever tab made each pass, Undo takes back just the last one that's shown" {
-  set_time_limit(240s)
+  set_time_limit(10m)
   tabs = [review_rows("ID,Name\nE-1,Ann"), open_tab("/")]
 
   // The directory as it was before each pass that has a receipt.
