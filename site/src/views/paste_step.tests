@@ -1,5 +1,5 @@
 import test_tabs { css, open_tab }
-import ./helpers { review_sample }
+import ./helpers { review_rows, review_sample }
 
 with test_tabs
 
@@ -60,4 +60,14 @@ test "repairs aren't thrown away without asking" {
   tab.click("Clear")
   tab.click("Discard them")
   expect tab.value("Spreadsheet rows") == ""
+}
+
+test "starting a new import asks before it drops the repairs of a row that still fails" {
+  tab = review_rows("ID,Name,Email,Manager\nE-1,Ann,ann,Nobody")
+  tab.type("Email in row 2", "ann@x.org")
+  for button in ["Retry rejects", "Finish", "Start a new import", "Cancel", "Keep repairing"] {
+    tab.click(button)
+  }
+
+  expect tab.value("Email in row 2") == "ann@x.org"
 }
