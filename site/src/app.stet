@@ -30,6 +30,9 @@ claim before Receipt.new(outcomes) {
 // The directory is only replaced outright once she has said yes to that.
 claim before staff.replace_with(_) { dialog.confirm returned true }
 
+// An import is only forgotten by the action that first asks about her repairs.
+claim never uses wizard.start_with except [paste_step.replace_sheet]
+
 view Page() {
   <div class="page">
     <header class="top" id="top">
