@@ -31,7 +31,7 @@ claim before Receipt.new(outcomes) {
 claim before staff.replace_with(_) { dialog.confirm returned true }
 
 // An import is only forgotten by the action that first asks about her repairs.
-claim never uses wizard.start_with except [paste_step.replace_sheet]
+claim never uses wizard.start_with except [wizard.replace_sheet]
 
 view Page() {
   <div class="page">

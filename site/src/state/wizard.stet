@@ -1,6 +1,7 @@
 // The import that's under way. It's saved as it goes, so a reload loses nothing.
 import json { Json }
 import storage
+import widgets/dialog
 import widgets/toasts
 import ../report/fixes { Edit }
 import ../report/preview { Preview }
@@ -73,7 +74,12 @@ live tried = @progress.value.tried
 live repaired_sheet = @repairs.applied_to(source.sheet)
 live tried_sheet = @tried.applied_to(source.sheet)
 pub live needs_retry = @repaired_sheet != @tried_sheet
-pub live has_repairs_to_lose = @repaired_sheet != source.sheet and not @is_imported
+
+live has_repairs_to_lose = if @is_imported and @receipts.last() is some(last) {
+  last.rejected_rows.any(row => is_repaired(row))
+} else {
+  @repaired_sheet != source.sheet
+}
 
 // The import as of the last retry, and as it would be after another.
 pub live preview = Preview(staff.directory, @tried_sheet, @settings)
@@ -87,8 +93,20 @@ pub live forecast = if @needs_retry {
 // Past this size, planning at every key would make typing lag.
 pub live is_large = source.sheet.rows.size + staff.directory.people.size > 600
 
+pub action replace_sheet(text: Text) {
+  restart if running
+
+  if @has_repairs_to_lose {
+    detail = "They belong to the rows that are here now, and haven’t all been imported."
+    is_sure = await dialog.confirm("Discard your repairs?", detail: detail, accept: "Discard them")
+    if not is_sure { return }
+  }
+
+  start_with(text)
+}
+
 // Forgets the import that's under way, and begins one with this text.
-pub fn start_with(text: Str) {
+fn start_with(text: Str) {
   @passes.clear()
   @progress.set(Progress {})
   source.open(text)

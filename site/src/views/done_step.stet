@@ -23,7 +23,7 @@ pub view DoneStep() {
           <Icon name={icons.undo_2}/>"Undo this import"
         </button>
       }
-      <button on.click={wizard.start_with("")}>"Start a new import"</button>
+      <button on.click={wizard.replace_sheet("")}>"Start a new import"</button>
     </div>
   </div>
   <Receipts/>

@@ -1,31 +1,18 @@
 // The first step, where the spreadsheet comes in.
 import icons { Icon }
 import uploads
-import widgets/dialog
 import widgets/toasts
 import ../sample/sample
 import ../state/source
 import ../state/staff
 import ../state/wizard
 
-action replace_sheet(text: Text) {
-  restart if running
-
-  if wizard.has_repairs_to_lose {
-    detail = "They belong to the rows that are here now, and haven’t all been imported."
-    is_sure = await dialog.confirm("Discard your repairs?", detail: detail, accept: "Discard them")
-    if not is_sure { return }
-  }
-
-  wizard.start_with(text)
-}
-
 action open_file(files: List<File>) {
   restart if running
 
   file = files.first() else return
   if await Files.read_text(file) is some(text) {
-    replace_sheet(text)
+    wizard.replace_sheet(text)
   } else {
     toasts.show(
       "That file isn’t UTF-8 text. Save it as “CSV UTF-8”, or copy its cells and paste them.",
@@ -48,7 +35,11 @@ pub view PasteStep() {
         >
           <Icon name={icons.folder_open}/>"Open a file"
         </uploads.FileButton>
-        <button class="ghost small" disabled={source.text == ""} on.click={replace_sheet("")}>
+        <button
+          class="ghost small"
+          disabled={source.text == ""}
+          on.click={wizard.replace_sheet("")}
+        >
           "Clear"
         </button>
       </div>
@@ -96,7 +87,7 @@ view Findings() {
   } else if sheet.headers.is_empty() {
     <div class="row">
       <span class="muted">"Nothing to hand?"</span>
-      <button class="primary end" on.click={wizard.start_with(sample.messy_sheet())}>
+      <button class="primary end" on.click={wizard.replace_sheet(sample.messy_sheet())}>
         <Icon name={icons.sparkles}/>"Try a messy sample"
       </button>
     </div>
