@@ -108,3 +108,12 @@ test "a cell that was dropped as extra comes back once it has a column" {
   tab.click("Review")
   expect tab.is_visible("Import 1 row") and tab.has_text(css("tbody"), "Cook")
 }
+
+test "giving an extra cell a column doesn't lose the other rows' repairs" {
+  tab = review_rows("ID,Name\n,Bob\nE-1,Ann,Cook")
+  tab.type("ID in row 2", "E-2")
+  tab.click("Paste")
+  tab.type("Spreadsheet rows", "ID,Name,Title\n,Bob\nE-1,Ann,Cook")
+  tab.click("Review")
+  expect tab.value("ID in row 2") == "E-2"
+}
