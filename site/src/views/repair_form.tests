@@ -117,3 +117,9 @@ test "giving an extra cell a column doesn't lose the other rows' repairs" {
   tab.click("Review")
   expect tab.value("ID in row 2") == "E-2"
 }
+
+test "a cell's line break doesn't run its words together in the field that repairs it" {
+  tab = review_rows("ID,Name,Title\n,Ann,\"Head of\nSales\"")
+  tab.click("All cells of row 2")
+  expect tab.value("Title in row 2") == "Head of Sales"
+}
