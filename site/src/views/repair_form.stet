@@ -74,7 +74,9 @@ view CellField(row: Size, column: Size, text: Str, is_at_fault: Bool) {
 
   header = source.sheet.header(column)
   name = "{header} in row {source.sheet.rows[row].number}"
-  shown = @unsent else text
+
+  // A field drops line breaks, which the import reads as spaces.
+  shown = @unsent else text.replace("\n", " ").replace("\r", " ")
 
   <label on.focusout={send()}>
     <span class="header">{header}</span>
