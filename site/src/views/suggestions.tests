@@ -1,4 +1,4 @@
-import test_tabs { css }
+import test_tabs { css, role }
 import ./helpers { match_rows, repair_all_of_sample, review_rows, review_sample, sum_of }
 
 with test_tabs
@@ -83,4 +83,12 @@ test "half of a new name is rejected, and can be completed or given up" {
   tab.click(css(".term.updated"))
   expect tab.texts(css(".changes li"))
     == ["Name Maya Chen Maya Chen-Park", "Name Kenji Mori Ken Mori"]
+}
+
+test "someone whose email has changed isn't offered a way in as a second person" {
+  tab = match_rows("ID,Name,Email\nE-103,Maya Chen-Park,maya.park@alder.example")
+  tab.click(role(:radio, "Email"))
+  tab.click("Preview")
+  expect tab.texts(css(".reason")) == ["Maya Chen has the employee ID E-103."]
+  expect tab.texts(css(".fix")) == []
 }
