@@ -51,3 +51,38 @@ test "a fix that would change nothing isn't offered" {
   fixes = suggest_fixes(Preview(small_firm(), sheet, Settings.guess(sheet)), 0)
   expect fixes.map(fix => fix.label) == ["Cook (3)", "Porter (4)"]
 }
+
+fn preview_of(text: Str, key: Key, blanks: Blanks) -> Preview {
+  sheet = Sheet.read(text, true)
+  Preview(small_firm(), sheet, Settings { ..Settings.guess(sheet), key, blanks })
+}
+
+fn with_fix(preview: Preview, fix: Fix) -> Preview {
+  var sheet = copy preview.sheet
+  for change in fix.edits { sheet.rows[change.row].cells = change.cells }
+  Preview(preview.before, sheet, preview.settings)
+}
+
+type Few = Int where 0 <= it <= 5
+
+const names_for_bo: List<Text> = ["Bo Diaz", "DÍAZ Bo", "Bo Dias", "Bo Park", "Bob Diaz", "#N/A"]
+const dates_and_managers: List<Text> = [",", "soon,", "1/2/20,", ",Nobody", ",Sam Lee", ",,"]
+
+test "no run of suggestions adds someone again, if their row has their ID or their email" (
+  key: Key,
+  blanks: Blanks,
+  is_listed: Bool,
+  name: Few,
+  other_faults: Few,
+) {
+  // Bo is in the directory or in the first row, and the second row has a new key for him.
+  (id, email) = if is_listed { ("2", "bo@x.org") } else { ("8", "b@x.org") }
+  keys = if key == :id { "9,{email}" } else { "{id},new@x.org" }
+  rows = "{id},{email},Bo Diaz\n{keys},{names_for_bo[name]},{dates_and_managers[other_faults]}"
+
+  var tries: List<Preview> = [preview_of("ID,Email,Name,Started,Manager\n{rows}", key, blanks)]
+  while tries.pop() is some(preview) {
+    expect preview.outcomes[1] is not :added(_)
+    for fix in suggest_fixes(preview, 1) { tries.push(with_fix(preview, fix)) }
+  }
+}
