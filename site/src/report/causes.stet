@@ -11,7 +11,7 @@ pub table Cause     | title: Str                  | advice: Str {
   email             | "Email isn’t valid"         | "An address looks like name@example.com."
   date              | "Date isn’t clear"          | "2026-03-14 and 14 March 2026 are always understood."
   duplicate         | "Rows disagree"             | "They have the same key, so none goes in until they agree."
-  taken             | "Belongs to someone else"   | "No two people can share an ID or an email."
+  taken             | "Belongs to someone else"   | "No two people can share an ID or an email. If it’s the same person with a new key, match by the other one."
   unknown_manager   | "Manager not found"         | "Give the ID, email or name of someone in the directory or this sheet."
   ambiguous_manager | "Which manager?"            | "An ID or an email says which one you mean."
   manager_loop      | "Reporting loop"            | "Nobody can end up as their own manager."

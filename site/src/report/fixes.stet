@@ -7,7 +7,7 @@ import ../rules/sheet { is_blank, tidy }
 import ./listing { Listing }
 import ./preview { Preview }
 import ./reasons { cell_for, listed_as, name_of }
-import ./typos { is_near, mended_email }
+import ./typos { is_near, mended_email, share_a_word }
 
 const max_people_offered = 4
 
@@ -34,6 +34,7 @@ fn Fixer.fixes(self, problem: Problem) -> List<Fix> {
     :bad_date => @pick_date() + @give_up(:start_date)
     :ambiguous_date => @pick_date()
     :duplicate(_) => @prevail()
+    :taken(_, holder) if @may_duplicate(@preview.after.people[holder]) => @identify()
     :taken(key, _) => @identify() + @give_up(key.field)
     :unknown_manager => @respell_manager() + @give_up(:manager)
     :ambiguous_manager(candidates) => first_few(candidates).flat_map(it => @pick_manager(it))
@@ -76,6 +77,14 @@ fn Fixer.give_up(self, field: Field) -> List<Fix> {
   }
 
   if field == :name { [] } else { [@set("Leave it blank", field, "")] }
+}
+
+// Whether this row could be adding someone who's already there. Their ID or email is then all that
+// stops it, so giving that up mustn't take just a click.
+fn Fixer.may_duplicate(self, person: Person) -> Bool {
+  name = @cell(:name)
+  listed_as(@preview, @row) is none
+    and (is_near(name, person.name) or share_a_word(name, person.name))
 }
 
 // Offers the key of each listed person whom the row seems to be about.

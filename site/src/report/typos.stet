@@ -15,6 +15,11 @@ pub fn is_near(typed: Str, name: Str) -> Bool {
   (first.size - second.size).abs() <= allowed and edit_distance(first, second) <= allowed
 }
 
+pub fn share_a_word(one: Str, other: Str) -> Bool {
+  words = words_of(other)
+  words_of(one).any(word => words.has(word))
+}
+
 pub fn mended_email(typed: Str) -> Text? {
   inside = typed.cut('<').1 else typed
   var text = inside.lower_ascii()
