@@ -92,3 +92,13 @@ test "someone whose email has changed isn't offered a way in as a second person"
   expect tab.texts(css(".reason")) == ["Maya Chen has the employee ID E-103."]
   expect tab.texts(css(".fix")) == []
 }
+
+test "keeping a manager keeps that person, though the sheet hands their ID on" {
+  tab = match_rows(
+    "ID,Name,Email,Manager\nE-900,,marcus@alder.example,\nE-102,Ann,ann@x.org,\n,,theo@alder.example,Nobody"
+  )
+  tab.click(role(:radio, "Email"))
+  tab.click("Preview")
+  tab.click(css(".fix", showing: "Keep Marcus Oyelaran"))
+  expect tab.texts(css(".prospect")) == ["Will count as unchanged"]
+}
