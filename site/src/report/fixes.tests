@@ -86,3 +86,22 @@ test "no run of suggestions adds someone again, if their row has their ID or the
     for fix in suggest_fixes(preview, 1) { tries.push(with_fix(preview, fix)) }
   }
 }
+
+const new_ids: List<Text> = ["1", "2", "7", "8", "9", ""]
+
+const faulty_rows: List<Text> = [
+  "3,Sam Lee,Cook,Nobody", "3,Sam Lee,Cook,#N/A", "3,Sam Lee,Cook,3", "3,Sam Lee,#N/A,bo@x.org",
+  "3,#N/A,Cook,bo@x.org", "4,Sam Lee,Cook,bo@x.org",
+]
+
+test "a suggestion to keep something leaves the person as they were, whoever else's ID changes" (
+  ids: [Few; 2],
+  fault: Few,
+  blanks: Blanks,
+) {
+  others = "ada@x.org,{new_ids[ids[0]]},Ada Byron,,\nbo@x.org,{new_ids[ids[1]]},Bo Diaz,,"
+  text = "Email,ID,Name,Title,Manager\n{others}\nsam@x.org,{faulty_rows[fault]}"
+  preview = preview_of(text, :email, blanks)
+  [keep] = suggest_fixes(preview, 2) else panic("there's nothing else to suggest")
+  expect with_fix(preview, keep).outcomes[2] == :unchanged(2)
+}
