@@ -45,6 +45,8 @@ fn Fixer.fixes(self, problem: Problem) -> List<Fix> {
 
 fn Fixer.cell(self, field: Field) -> Text { cell_for(@preview, @row, field) }
 
+fn Fixer.handle_of(self, person: Person) -> Text { person.surest_handle_by(@preview.settings.key) }
+
 fn Fixer.set(self, label: Str, field: Field, text: Str) -> Fix {
   @set_in([@row], label, field, text)
 }
@@ -70,10 +72,14 @@ fn Fixer.set_in(self, rows: [Size], label: Str, field: Field, text: Str) -> Fix 
 fn Fixer.give_up(self, field: Field) -> List<Fix> {
   if field == @preview.settings.key.field { return @identify() }
   if listed_as(@preview, @row) is some(place) {
-    listing = Listing(@preview.before, place)
-    if listing.cell(field) != "" {
-      return [@set("Keep {listing.shown(field)}", field, listing.cell(field))]
+    people = @preview.before.people
+    if field == :manager and people[place].manager is some(manager) {
+      handle = @handle_of(people[manager])
+      return [@set("Keep {people[manager].name} ({handle})", field, handle)]
     }
+
+    text = Listing(@preview.before, place).cell(field)
+    if text != "" { return [@set("Keep {text}", field, text)] }
   }
 
   if field == :name { [] } else { [@set("Leave it blank", field, "")] }
@@ -95,7 +101,7 @@ fn Fixer.identify(self) -> List<Fix> {
   likely =
     @preview.before.people.filter(person => person.tag(key) != "" and resembles(described, person))
   first_few(likely).map(person => {
-    text = if key == :id { person.id } else { person.email }
+    text = @handle_of(person)
     @set("It’s {person.name} ({text})", key.field, text)
   })
 }
@@ -156,7 +162,7 @@ fn Fixer.prevail(self) -> List<Fix> {
 fn Fixer.respell_manager(self) -> List<Fix> {
   (typed, rows) = (@cell(:manager), @rows_with_same(:manager))
   first_few(@preview.after.people.filter(person => is_near(typed, person.name))).map(person => {
-    handle = person.surest_handle()
+    handle = @handle_of(person)
     @set_in(rows, "Use {person.name} ({handle}){reach(rows)}", :manager, handle)
   })
 }
@@ -164,7 +170,7 @@ fn Fixer.respell_manager(self) -> List<Fix> {
 fn Fixer.pick_manager(self, candidate: Candidate) -> List<Fix> {
   (handle, title) = match candidate {
     :listed(place) =>
-      (@preview.after.people[place].surest_handle(), copy @preview.after.people[place].title)
+      (@handle_of(@preview.after.people[place]), copy @preview.after.people[place].title)
     :incoming(row) =>
       (cell_for(@preview, row, @preview.settings.key.field), cell_for(@preview, row, :title))
   }

@@ -94,3 +94,8 @@ pub fn Person.remember(edit self, earlier: Person) {
 
 // The handle that's least likely to mean anyone else.
 pub fn Person.surest_handle(self) -> Text { @handles().first() else "" }
+
+// The same during an import, in which only the matching key can't change hands.
+pub fn Person.surest_handle_by(self, key: Key) -> Text {
+  if key == :email and @email != "" { @email } else { @surest_handle() }
+}

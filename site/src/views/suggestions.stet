@@ -31,19 +31,21 @@ pub view ManagerField(name: Str, text: Str, is_at_fault: Bool, on.input: Text) {
     on.focusin={@is_searching = true}
     on.focusout={@is_searching = false}
     on.input={on.input(value)}
-    on.pick={on.input(value.surest_handle())}
+    on.pick={on.input(handle_of(value))}
   >
     view row(person) {
-      "{person.name} " <small class="muted">"{person.surest_handle()} {person.title}"</small>
+      "{person.name} " <small class="muted">"{handle_of(person)} {person.title}"</small>
     }
   </combobox.Combobox>
 }
+
+fn handle_of(person: Person) -> Text { person.surest_handle_by(wizard.settings.key) }
 
 fn people_like(typed: Str) -> List<Person> {
   var found = List<Person>()
   for person in wizard.preview.after.people {
     // Once the cell says exactly who is meant, a list would only cover the buttons under it.
-    if person.surest_handle() == typed { return [] }
+    if handle_of(person) == typed { return [] }
     if text_search.contains(person.handles().join(" "), typed.trim()) { found.push(copy person) }
     if found.size == max_matches { break }
   }
