@@ -2,6 +2,7 @@ import ../rules/person { Key, Person }
 import ../rules/settings { Settings }
 import ../rules/sheet { Sheet }
 import ../sample/sample
+import ./fixes { suggest_fixes }
 import ./receipt { Receipt }
 
 fn preview_of(before: Directory, text: Str, key: Key = :id) -> Preview {
@@ -128,4 +129,9 @@ test "a line of a reject's note isn't taken for a row, however many commas it ha
   first = preview_of(Directory(), "ID\tNotes\n\t\"Works\nMon, Tue, Wed, Thu\"")
   expect Sheet.read(rejects_of(first), true).rows.map(row => row.cells[3])
     == ["Works Mon, Tue, Wed, Thu"]
+}
+
+test "a ditto mark in a file of rejects isn't offered the value of an unrelated reject" {
+  first = preview_of(Directory(), "ID,Name,Title\n,Ann,Chef\n11,Bo,Cook\n12,Cy,\"")
+  expect suggest_fixes(preview_of(first.after, rejects_of(first)), 1) == []
 }
