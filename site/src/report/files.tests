@@ -135,3 +135,24 @@ test "a ditto mark in a file of rejects isn't offered the value of an unrelated 
   first = preview_of(Directory(), "ID,Name,Title\n,Ann,Chef\n11,Bo,Cook\n12,Cy,\"")
   expect suggest_fixes(preview_of(first.after, rejects_of(first)), 1) == []
 }
+
+fn labels_for(preview: Preview, row: Size) -> List<Text> {
+  suggest_fixes(preview, row).map(fix => copy fix.label)
+}
+
+test "a file of rejects suggests nothing that the rows' own sheet wouldn't" (
+  rows: List<(Bool, Bool)>,
+) {
+  var text = "ID,Name,Title"
+  for at, (has_id, is_ditto) in rows {
+    id: Text = if has_id { "{at}" } else { "" }
+    title: Text = if is_ditto { `"` } else { "Job {at}" }
+    text.add("\n{id},Ann,{title}")
+  }
+
+  imported = preview_of(preview_of(Directory(), text).after, text)
+  reopened = preview_of(imported.after, rejects_of(imported))
+  for at, row in Receipt(imported.outcomes).rejected_rows {
+    expect labels_for(reopened, at).all(label => labels_for(imported, row).has(label))
+  }
+}
