@@ -2,6 +2,7 @@
 import csv
 import ../rules/directory { Directory }
 import ../rules/person { Field }
+import ../rules/sheet { Sheet }
 import ./listing { Listing }
 import ./preview { Preview }
 import ./reasons { reason }
@@ -25,7 +26,7 @@ pub fn rejects_file(preview: Preview, rejected_rows: [Size]) -> Text {
   sheet = preview.sheet
 
   // If the sheet was itself a file of rejects, its old reasons give way to the new ones.
-  start = if sheet.headers.starts_with(reject_headers) { reject_headers.size } else { 0 }
+  start = if is_file_of_rejects(sheet) { reject_headers.size } else { 0 }
 
   var lines: List<List<Text>> = [reject_headers + sheet.headers[start..]]
   for at in rejected_rows {
@@ -39,6 +40,8 @@ pub fn rejects_file(preview: Preview, rejected_rows: [Size]) -> Text {
 
   as_csv(lines)
 }
+
+pub fn is_file_of_rejects(sheet: Sheet) -> Bool { sheet.headers.starts_with(reject_headers) }
 
 fn as_csv(lines: [List<Text>]) -> Text {
   var writer = csv.Writer.for_people(',')

@@ -4,6 +4,7 @@ import ../rules/person { Field, Key, Person }
 import ../rules/problem { Candidate, Problem }
 import ../rules/records { is_ditto_mark }
 import ../rules/sheet { is_blank, tidy }
+import ./files { is_file_of_rejects }
 import ./listing { Listing }
 import ./preview { Preview }
 import ./reasons { cell_for, listed_as, name_of }
@@ -113,6 +114,9 @@ fn resembles(described: Person, person: Person) -> Bool {
 
 // Offers the nearest cell above that isn't a ditto mark too.
 fn Fixer.copy_down(self, column: Size) -> List<Fix> {
+  // That file doesn't have the rows that went in, so the one above may be anyone's.
+  if is_file_of_rejects(@preview.sheet) { return [] }
+
   rows = @preview.sheet.rows
   above = rows[..@row].last_where(row => not is_ditto_mark(row.cell(column))) else return []
   text = tidy(above.cell(column))
