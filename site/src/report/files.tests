@@ -156,3 +156,11 @@ test "a file of rejects suggests nothing that the rows' own sheet wouldn't" (
     expect labels_for(reopened, at).all(label => labels_for(imported, row).has(label))
   }
 }
+
+test "the file of rejects has no ID that a spreadsheet would turn into another" {
+  first = preview_of(Directory(), "ID,Name,Email,Manager\n007,Ann,a,0012\n12,Bo,b,1E5")
+  expect csv.rows(rejects_of(first), ',')[1..].map(cells => cells[2..].join("|"))
+    == ["'007|Ann|a|'0012", "12|Bo|b|'1E5"]
+  expect Sheet.read(rejects_of(first), true).rows.map(row => row.cells[2..].join("|"))
+    == ["007|Ann|a|0012", "12|Bo|b|1E5"]
+}
