@@ -38,13 +38,15 @@ pub fn rejects_file(preview: Preview, rejected_rows: [Size]) -> Text {
     lines.push(why + row.cells[start..].map(cell => cell.replace("\n", " ")))
   }
 
-  as_csv(lines)
+  // She mends this file in a spreadsheet, which would save an unmarked ID of 007 as 7.
+  width = lines.map(line => line.size).max() else panic("there's a header")
+  as_csv(lines, formats: List.filled(width, csv.ColumnFormat.words))
 }
 
 pub fn is_file_of_rejects(sheet: Sheet) -> Bool { sheet.headers.starts_with(reject_headers) }
 
-fn as_csv(lines: [List<Text>]) -> Text {
-  var writer = csv.Writer.for_people(',')
+fn as_csv(lines: [List<Text>], take formats: List<csv.ColumnFormat> = []) -> Text {
+  var writer = csv.Writer.for_people(',', columns: formats)
   for line in lines { writer.write_row(line) }
 
   // Without this mark, Excel garbles accented letters.

@@ -59,7 +59,7 @@ test "two misaligned rows are still misaligned in a file of their own" {
   expect preview_of(first.after, rejects_of(first)).tally().rejected == 2
 }
 
-type Pick = Int where 0 <= it <= 9
+type Pick = Int where 0 <= it <= 12
 type Keys = id_only | email_only | both
 
 const odd_values: List<Text> = [
@@ -73,6 +73,9 @@ const odd_values: List<Text> = [
   "a;b|c",
   "- x, @y",
   "Zoë",
+  "007",
+  "03/04/2026",
+  "14 Mar 2020",
 ]
 
 // Each person but the first reports to an earlier one.
