@@ -129,3 +129,10 @@ test "half of a listed person's name isn't a manager who's on the way" {
   expect plan_of("ID,First name,Last name,Manager\n1,Ada,,\n9,Zed,,Ada").outcomes
     == [:unchanged(0), :rejected(:unknown_manager)]
 }
+
+test "a column of last names doesn't erase the first names that have no column" {
+  sheet = Sheet.read("ID,Surname\n1,Byron\n2,Park\n9,Zed", true)
+  blanks = each(Blanks.leave_alone, Blanks.erase)
+  expect Plan(small_firm(), sheet, Settings { roles: [:id, :last_name], blanks }).outcomes
+    == [:unchanged(0), :rejected(:half_name), :added(4)]
+}

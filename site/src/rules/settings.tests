@@ -28,3 +28,8 @@ test "a role moves to the column that it's given to" {
 test "a last name alone isn't taken for a whole name" {
   expect guessed("ID,Surname\n1,Byron").roles == [:id, :ignored]
 }
+
+test "a first name isn't taken for a whole name, even if the last is part of it" {
+  expect guessed("ID,First name,Last name\n1,Martina,Martin").roles == [:id, :name, :last_name]
+  expect guessed("ID,First name\n1,Ada").roles == [:id, :ignored]
+}
