@@ -42,7 +42,7 @@ pub spec fn has_name_of(row: Row, settings: Settings, was: Str, now: Str) -> Boo
       now == (if first == "" or last == "" { first + last } else { first + " " + last })
     (some(first), none) if is_split and was != "" =>
       now == was and (now == first or now.starts_with(first + " "))
-    (none, some(last)) if is_split and was != "" =>
+    (none, some(last)) if last != "" and was != "" =>
       now == was and (now == last or now.ends_with(" " + last))
     (some(only), none) | (none, some(only)) => now == only
   }

@@ -1,3 +1,6 @@
+import ./entry { read_entries }
+import ./person { Person }
+
 fn guessed(text: Str) -> Settings { Settings.guess(Sheet.read(text, true)) }
 
 test "columns are guessed from their names, however those are written" {
@@ -32,4 +35,35 @@ test "a last name alone isn't taken for a whole name" {
 test "a first name isn't taken for a whole name, even if the last is part of it" {
   expect guessed("ID,First name,Last name\n1,Martina,Martin").roles == [:id, :name, :last_name]
   expect guessed("ID,First name\n1,Ada").roles == [:id, :ignored]
+}
+
+type Pick = Int where 0 <= it <= 3
+
+const first_headers: List<Text> = ["First name", "Given name", "FORENAME", "First"]
+const last_headers: List<Text> = ["Last name", "Surname", "Family name", "Nachname"]
+const names: List<Text> = ["Martina", "Martin", "Li", "van der Linde"]
+
+test "a guess imports a name whole or not at all, whichever columns it's spread over" (
+  headers: (Pick, Pick),
+  first: Pick,
+  last: Pick,
+  has_full: Bool,
+  has_first: Bool,
+  has_last: Bool,
+) {
+  full = "{names[first]} {names[last]}"
+  var columns: List<(Text, Text)> = [("ID", "1")]
+  if has_full { columns.push(("Name", full)) }
+  if has_first { columns.push((first_headers[headers.0], names[first])) }
+  if has_last {
+    // A column that's only there to sort by is often in capitals.
+    cell = if has_full { names[last].upper_ascii() } else { names[last] }
+    columns.push((last_headers[headers.1], cell))
+  }
+
+  text = columns.map(it => copy it.0).join(",") + "\n" + columns.map(it => copy it.1).join(",")
+  sheet = Sheet.read(text, true)
+  name = read_entries(sheet, Settings.guess(sheet))[0].values.applied_to(Person {}).name
+  is_all_there = has_full or (has_first and has_last and last_headers[headers.1] != "Nachname")
+  expect name == (if is_all_there { full } else { "" })
 }
