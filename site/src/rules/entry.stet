@@ -10,6 +10,7 @@ import ./settings { Role, Settings }
 import ./sheet { Row, Sheet, tidy }
 
 // All that a row gives of a name in two columns, if the other is blank and blanks are left alone.
+// A last name with no column for the first is half a name too.
 pub type HalfName = first(Text) | last(Text)
 
 fn HalfName.text(self) -> Text {
@@ -133,7 +134,7 @@ fn wanted_value(row: Row, settings: Settings, role: Role) -> Text? {
 fn read_name(row: Row, settings: Settings) -> (Text?, HalfName?) {
   match (wanted_value(row, settings, :name), wanted_value(row, settings, :last_name)) {
     (some(first), none) if settings.roles.has(:last_name) => (none, :first(first))
-    (none, some(last)) if settings.roles.has(:name) => (none, :last(last))
+    (none, some(last)) if last != "" => (none, :last(last))
     (some(first), some(last)) if first != "" and last != "" => ("{first} {last}", none)
     (some(first), some(last)) => ("{first}{last}", none)
     (first, last) => (first else last, none)

@@ -20,6 +20,8 @@ pub table Role | label: Str                   | field: Field? | headers: Str {
   manager      | "Manager"                    | :manager      | "managerid manageremail manager linemanager reportsto supervisor managername boss"
 }
 
+const first_name_headers: List<Text> = ["firstname", "givenname", "forename", "first"]
+
 pub type Blanks = leave_alone | erase
 
 // `roles` has one for each of the sheet's columns.
@@ -35,7 +37,7 @@ pub Blanks is Json
 pub Settings is Json
 
 pub fn Settings.guess(sheet: Sheet) -> Settings {
-  headers = sheet.headers.map(header => letters_of(header))
+  headers = sheet.headers.map(header => words_of(header).join(""))
   var roles = List.filled(headers.size, Role.ignored)
   for role in Role.all {
     found = role.headers.words().list().filter_map(known => headers.find_where(it => it == known))
@@ -43,7 +45,9 @@ pub fn Settings.guess(sheet: Sheet) -> Settings {
   }
 
   var settings = Settings { roles }
-  if not settings.roles.has(:name) or settings.repeats_last_name(sheet) {
+  if settings.roles.find(:name) is some(column) and first_name_headers.has(headers[column]) {
+    if not settings.roles.has(:last_name) { settings.release(:name) }
+  } else if not settings.roles.has(:name) or settings.repeats_last_name(sheet) {
     settings.release(:last_name)
   }
 
@@ -73,9 +77,19 @@ fn Settings.release(edit self, role: Role) {
 fn Settings.repeats_last_name(self, sheet: Sheet) -> Bool {
   [name, last] = @columns(:name) else return false
   filled = sheet.rows.filter(row => not row.cell(last).is_blank())
-  filled.count(row => row.cell(name).contains(row.cell(last).trim())) * 2 > filled.size
+  filled.count(row => has_last_name(row.cell(name), row.cell(last).trim())) * 2 > filled.size
 }
 
-fn letters_of(header: Str) -> Text {
-  unicode.split_where(text_search.fold(header), c => not unicode.is_letter(c)).join("")
+fn has_last_name(name: Str, last: Str) -> Bool {
+  // A script with no capitals, such as Chinese, may have no spaces either.
+  if unicode.lower(last) == unicode.upper(last) { return name.contains(last) }
+  words_of(last).all(word => words_of(name).has(word))
+}
+
+fn words_of(text: Str) -> List<Text> {
+  folded = text_search.fold(text)
+  unicode
+    .split_where(folded, c => not unicode.is_letter(c))
+    .filter(it => it != "")
+    .map(it => "{it}")
 }

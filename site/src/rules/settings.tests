@@ -19,6 +19,8 @@ test "a sheet with no IDs is matched by email" { expect guessed("Name,Email").ke
 test "a last name is joined to a first name, but not to a full one" {
   expect guessed("Surname,First name\nByron,Ada").columns(:name) == [1, 0]
   expect guessed("Surname,Name\nByron,Ada Byron").columns(:name) == [1]
+  expect guessed("Surname,Name\n王,王小明").columns(:name) == [1]
+  expect guessed("Surname,Name\nMartin,Martina").columns(:name) == [1, 0]
   expect guessed("Surname,First name\n,Ada").columns(:name) == [1, 0]
 }
 
