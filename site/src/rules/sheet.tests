@@ -113,3 +113,7 @@ test "what a spreadsheet writes reads back cell for cell" (rows: List<[Pick; 3]>
   for cells in written { writer.write_row(cells) }
   expect Sheet.read(writer.take_text(), true).rows.map(row => row.cells) == written
 }
+
+test "an empty row at the top doesn't make the first person into a header" {
+  expect not seems_to_have_header(",,\n1,Ann,ann@x.org\n2,Bo,bo@x.org")
+}
