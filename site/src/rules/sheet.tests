@@ -117,3 +117,14 @@ test "what a spreadsheet writes reads back cell for cell" (rows: List<[Pick; 3]>
 test "an empty row at the top doesn't make the first person into a header" {
   expect not seems_to_have_header(",,\n1,Ann,ann@x.org\n2,Bo,bo@x.org")
 }
+
+test "a header is told from a person with an email, however the file is laid out" {
+  (has_header, top) = (each(true, false), each("", "\n", " , ,\n", "\u{feff}\n"))
+  header = if has_header { "ID,Title,Email\n" } else { "" }
+  person = "1,{each("Cook", "\"Head\nChef\"")},ann@x.org\n"
+  text = "{top}{header}{person}{person}"
+    .replace(",", each(",", ";", "\t"))
+    .replace("\n", each("\n", "\r\n", "\r"))
+
+  expect seems_to_have_header(text) == has_header
+}
