@@ -65,8 +65,12 @@ pub fn Sheet.read(pasted: Str, has_header: Bool) -> Sheet {
   Sheet { headers: name_columns(names), rows, empty_lines, run_on_lines: lines.size - records.size }
 }
 
-// A first line that has an email in it is a person, and not the columns' names.
-pub fn seems_to_have_header(text: Str) -> Bool { not text.trim().cut('\n').0.has('@') }
+// A first row that has an email in it is a person, and not the columns' names.
+pub fn seems_to_have_header(text: Str) -> Bool {
+  // A paste that can't be read is refused either way.
+  sheet = Sheet.read(text, true) catch _ { return true }
+  not sheet.headers.any(header => header.has('@'))
+}
 
 // Trims a cell, even of invisible marks, and turns each run of spaces or line breaks into a space.
 pub fn tidy(cell: Str) -> Text {
