@@ -48,3 +48,7 @@ test "rows that share a key are rejected only if they disagree" {
     == [:duplicate(1), :duplicate(0), :duplicate(1), none]
   expect problems_of("ID,Started\n1,soon\n1,2020-01-01") == [:bad_date, :duplicate(0)]
 }
+
+test "a spreadsheet's error isn't imported as a value" {
+  expect problems_of("ID,Title\n1,{each("#N/A\u{a0}", "#SPILL!", "#CALC!")}") == [:formula_error(1)]
+}
