@@ -52,3 +52,17 @@ test "rows that share a key are rejected only if they disagree" {
 test "a spreadsheet's error isn't imported as a value" {
   expect problems_of("ID,Title\n1,{each("#N/A\u{a0}", "#SPILL!", "#CALC!")}") == [:formula_error(1)]
 }
+
+test "what can't be seen around a cell makes no difference to how it's read" {
+  headers: List<Text> = ["ID", "Name", "Email", "Title", "Started", "Manager"]
+  row = Row { number: 2, cells: ["1", "Ann", "", "", "", ""] }
+  (column, cell) = (each(0..6), each("", "Cook", "a@x.org", "1/2/20", "#N/A", `"`))
+  unseen = each(" ", "\n", "\u{a0}", "\u{200b}")
+
+  [plain, padded] = ["{cell}", "{unseen}{cell}{unseen}"].map(text => {
+    sheet = Sheet { headers, rows: [Row { ..row, cells: row.cells_with(column, text) }] }
+    read_entries(sheet, Settings.guess(sheet))
+  }) else panic("there are two")
+
+  expect plain == padded
+}
