@@ -118,7 +118,7 @@ fn Fixer.copy_down(self, column: Size) -> List<Fix> {
   if is_file_of_rejects(@preview.sheet) { return [] }
 
   rows = @preview.sheet.rows
-  above = rows[..@row].last_where(row => not is_ditto_mark(row.cell(column))) else return []
+  above = rows[..@row].last_where(row => not is_ditto_mark(tidy(row.cell(column)))) else return []
   text = tidy(above.cell(column))
   label = if text == "" { "Leave it blank" } else { "Use {text}" }
   [Fix { label, edits: [Edit { row: @row, cells: rows[@row].cells_with(column, text) }] }]

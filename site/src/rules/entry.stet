@@ -44,7 +44,8 @@ pub data Values {
 pub data Entry { tag: Text, values: Values, problem: Problem? }
 
 const formula_errors: List<Text> = [
-  "#N/A", "#REF!", "#VALUE!", "#NAME?", "#DIV/0!", "#NUM!", "#NULL!", "#ERROR!",
+  "#N/A", "#REF!", "#VALUE!", "#NAME?", "#DIV/0!", "#NUM!", "#NULL!", "#ERROR!", "#SPILL!",
+  "#CALC!",
 ]
 
 pub fn read_entries(sheet: Sheet, settings: Settings) -> List<Entry> {
@@ -156,8 +157,9 @@ fn read_tag(cell: Str, settings: Settings) -> Text {
 fn stand_in(row: Row, settings: Settings) -> Problem? {
   for column, role in settings.roles {
     if role == :ignored { continue }
-    if formula_errors.has(row.cell(column).trim()) { return :formula_error(column) }
-    if is_ditto_mark(row.cell(column)) { return :ditto_mark(column) }
+    cell = tidy(row.cell(column))
+    if formula_errors.has(cell) { return :formula_error(column) }
+    if is_ditto_mark(cell) { return :ditto_mark(column) }
   }
 
   none

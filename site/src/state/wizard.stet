@@ -199,7 +199,10 @@ pub fn import_rows() {
 pub fn undo_import() {
   pass = @passes.pop() else panic("Undo is only offered for this tab's import")
   if not staff.undo_save(pass.imported) {
-    toasts.show("The directory was changed in another tab, so this can’t be undone.", kind: :warning)
+    toasts.show(
+      "The directory was changed in another tab, so this can’t be undone.",
+      kind: :warning,
+    )
     return
   }
 
