@@ -136,3 +136,8 @@ test "a column of last names doesn't erase the first names that have no column" 
   expect Plan(small_firm(), sheet, Settings { roles: [:id, :last_name], blanks }).outcomes
     == [:unchanged(0), :rejected(:half_name), :added(4)]
 }
+
+test "a row that's rejected for having a manager's email doesn't hold up that manager's reports" {
+  expect plan_of("ID,Name,Email,Manager\n3,,bo@x.org,\n9,Zed,,bo@x.org").outcomes
+    == [:rejected(:taken(:email, 1)), :added(4)]
+}
