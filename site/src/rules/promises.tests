@@ -149,3 +149,22 @@ test "any reshuffle that ends as a tree goes in whole, in any order" (seats: [(u
   plan = Plan(small_firm(), sheet, Settings { ..Settings.guess(sheet), blanks: :erase })
   expect Tally(plan.outcomes) == Tally { added: 3, updated: 4, unchanged: 0, rejected: 0 }
 }
+
+test "an ID or an email that its holder is keeping always finds them, whatever other rows say" (
+  lines: List<Line>,
+  key: Key,
+  blanks: Blanks,
+  is_by_id: Bool,
+) {
+  // None of these is Bo's own row, or has the report's ID or email.
+  others = lines.filter(
+    line => (if key == :id { line.id } else { line.email }) != 1
+      and line.id != 0
+      and line.email != 0
+  )
+  report = Line { id: 0, name: 0, email: 0, manager: if is_by_id { :id(1) } else { :email(1) } }
+
+  sheet = sheet_of([report] + others)
+  plan = Plan(small_firm(), sheet, Settings { ..Settings.guess(sheet), key, blanks })
+  expect plan.outcomes[0] is :added(place) and plan.after.people[place].manager == 1
+}
