@@ -3,9 +3,8 @@ import ./directory { Directory }
 import ./entry { Entry, agree, are_consistent }
 import ./person { Key, Person, Place, has_handle }
 
-// A row is doubtful if it has no key, or has a new key but an ID or email that someone is keeping.
-// It can't go in, and may well be about someone who's listed, so it mustn't make their name
-// ambiguous.
+// A row is doubtful if it has no key, or has an ID or email that someone else is keeping. It can't
+// go in, and may well be about someone else who's listed, so it mustn't make them ambiguous.
 pub data Arrival { tag: Text, handles: List<Text>, is_doubtful: Bool }
 
 pub fn list_arrivals(directory: Directory, entries: [Entry], key: Key) -> List<Arrival> {
@@ -28,8 +27,8 @@ pub fn list_arrivals(directory: Directory, entries: [Entry], key: Key) -> List<A
 
   entries.map(entry => {
     person = described(directory, entry, key)
-    is_blocked = directory.find(key, entry.tag) is none
-      and directory.find(key.other(), person.tag(key.other())) is some(holder)
+    is_blocked = directory.find(key.other(), person.tag(key.other())) is some(holder)
+      and directory.find(key, entry.tag) != holder
       and not gives_up[holder]
     Arrival {
       tag: copy entry.tag,
@@ -60,9 +59,8 @@ spec fn keeps_other_key(directory: Directory, entries: [Entry], key: Key, holder
 
 pub spec fn is_doubtful(directory: Directory, entries: [Entry], key: Key, entry: Entry) -> Bool {
   if entry.tag == "" { return true }
-  directory.find(key, entry.tag) is none
-    and directory.find(key.other(), described(directory, entry, key).tag(key.other()))
-      is some(holder)
+  directory.find(key.other(), described(directory, entry, key).tag(key.other())) is some(holder)
+    and directory.find(key, entry.tag) != holder
     and keeps_other_key(directory, entries, key, holder)
 }
 
