@@ -110,6 +110,15 @@ def check(tab, url):
     tab.step("paste shifted emails", f"type('Spreadsheet rows', {json.dumps(shifted)})",
              ".found", "5,000 rows in 2 columns")
     tab.step("review shifted emails", "click('Review')", *sum_of(updated=ROWS))
+
+    # The chain of managers is turned upside down, and each row makes a loop until the next is in.
+    upended = ["ID,Manager"] + [f"P-{n},P-{n - 1}" for n in range(ROWS, 1, -1)] + ["P-1,E-101"]
+    upended = "\n".join(upended)
+    tab.step("go back", "click('Paste')", ".found", "5,000 rows in 2 columns")
+    tab.step("clear", "click('Clear')", ".found", "")
+    tab.step("paste upended chain", f"type('Spreadsheet rows', {json.dumps(upended)})",
+             ".found", "5,000 rows in 2 columns")
+    tab.step("review upended chain", "click('Review')", *sum_of(updated=ROWS))
     assert tab.run("texts('.alert')") == "", "the browser couldn't save it all"
 
 
