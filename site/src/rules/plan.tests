@@ -141,3 +141,30 @@ test "a row that's rejected for having a manager's email doesn't hold up that ma
   expect plan_of("ID,Name,Email,Manager\n3,,bo@x.org,\n9,Zed,,bo@x.org").outcomes
     == [:rejected(:taken(:email, 1)), :added(4)]
 }
+
+// Gives each of 16 people a manager, who's one of the two just above them in a ranking.
+fn reporting_lines(seats: [(u8, Bool); 16]) -> Sheet {
+  ranking = List.filled_by(16, who => who).sorted_by(who => seats[who].0)
+  var lines: List<Text> = List.filled(16, "")
+  for rank, who in ranking {
+    above = ranking.get(rank - 1 - Int(seats[who].1))
+    lines[who] = "P{who},Person {who},{above.map(it => "P{it}") else "1"}"
+  }
+
+  Sheet.read("ID,Name,Manager\n{lines.join("\n")}", true)
+}
+
+test "any reshuffle of the reporting lines goes in with two rounds" (
+  was: [(u8, Bool); 16],
+  now: [(u8, Bool); 16],
+) {
+  sheet = reporting_lines(now)
+  settings = Settings.guess(sheet)
+  before = Plan(small_firm(), reporting_lines(was), settings).after
+  var plan = Plan { after: before, outcomes: List.filled(16, Outcome.rejected(:unknown_manager)) }
+  for _ in 0..2 {
+    _ = plan.try_rows(read_entries(sheet, settings), :id, proof_only(before))
+  }
+
+  expect Tally(plan.outcomes).rejected == 0
+}
