@@ -76,7 +76,7 @@ fn Plan.try_rows(edit self, entries: [Entry], key: Key, before: ProofOnly<Direct
   claim if not result { @is_final(entries, key) }
 
   managers = Managers(@after, entries, key)
-  order = order_rows(@after, managers, entries)
+  order = order_rows(@after, managers, entries, @outcomes)
   var has_changed = false
   for done, row in order {
     invariant is_true_account(@outcomes, before, @after, entries, key)
