@@ -10,6 +10,9 @@ import ./reasons { reason }
 // These come first, so that a row's extra cells are still extra when the file is imported.
 const reject_headers: List<Text> = ["Source row", "Why it failed"]
 
+// Excel saves a longer number as 1.23457E+11.
+const max_digits_shown = 11
+
 // The Manager column has an ID or an email, since a name may be shared.
 pub fn directory_file(directory: Directory) -> Text {
   var lines: List<List<Text>> = [Field.all.map(field => "{field.label}") + ["Manager name"]]
@@ -38,9 +41,19 @@ pub fn rejects_file(preview: Preview, rejected_rows: [Size]) -> Text {
     lines.push(why + row.cells[start..].map(cell => cell.replace("\n", " ")))
   }
 
-  // She mends this file in a spreadsheet, which would save an unmarked ID of 007 as 7.
   width = lines.map(line => line.size).max() else panic("there's a header")
-  as_csv(lines, formats: List.filled(width, csv.ColumnFormat.words))
+  as_csv(lines, formats: List.filled_by(width, column => format_for(lines, column)))
+}
+
+// She mends her rejects in a spreadsheet, which would save an unmarked ID of 007 as 7. The marks
+// show there, even on an ID such as E-7, so only a column that needs them gets them.
+fn format_for(lines: [List<Text>], column: Int) -> csv.ColumnFormat {
+  is_at_risk = lines.any(line => line.get(column) is some(cell) and is_unusual_number(cell.trim()))
+  if is_at_risk { :words } else { :general }
+}
+
+fn is_unusual_number(cell: Str) -> Bool {
+  cell.to_float() is some(number) and ("{number}" != cell or cell.size > max_digits_shown)
 }
 
 pub fn is_file_of_rejects(sheet: Sheet) -> Bool { sheet.headers.starts_with(reject_headers) }

@@ -167,3 +167,8 @@ test "the file of rejects has no ID that a spreadsheet would turn into another" 
   expect Sheet.read(rejects_of(first), true).rows.map(row => row.cells[2..].join("|"))
     == ["007|Ann|a|0012", "12|Bo|b|1E5"]
 }
+
+test "a column is marked only if it has a number that would change" {
+  expect not rejects_of(sample_preview()).has('\'')
+  expect rejects_of(preview_of(Directory(), "ID,Name\n123456789012,")).contains("'123456789012")
+}
