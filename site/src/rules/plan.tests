@@ -168,3 +168,8 @@ test "any reshuffle of the reporting lines goes in with two rounds" (
 
   expect Tally(plan.outcomes).rejected == 0
 }
+
+test "a chain of rows that wait for an email and for a new manager by turns goes in with one round" {
+  rows = "9,Zed,sam@x.org,\n3,,s@x.org,8\n8,Yan,lee@x.org,\n4,,l@x.org,7\n7,Xi,,"
+  expect first_round("ID,Name,Email,Manager\n{rows}").all(outcome => outcome.is_change())
+}
