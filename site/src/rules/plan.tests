@@ -67,16 +67,23 @@ test "a new manager who was given someone else's ID doesn't hand their reports t
   expect plan.outcomes[2] == :rejected(:manager_rejected(1))
 }
 
-fn first_round(text: Str) -> List<Outcome> {
-  sheet = Sheet.read(text, true)
+fn after_rounds(rounds: Int, before: Directory, sheet: Sheet) -> List<Outcome> {
+  entries = read_entries(sheet, Settings.guess(sheet))
   var plan = Plan {
-    after: small_firm(),
-    outcomes: List.filled(sheet.rows.size, Outcome.rejected(:unknown_manager)),
+    after: before,
+    outcomes: List.filled(entries.size, Outcome.rejected(:unknown_manager)),
   }
 
-  expect plan.try_rows(read_entries(sheet, Settings.guess(sheet)), :id, proof_only(small_firm()))
+  for _ in 0..rounds {
+    was = copy plan.after.people
+    has_changed = plan.try_rows(entries, :id, proof_only(before))
+    expect has_changed == (plan.after.people != was)
+  }
+
   plan.outcomes
 }
+
+fn first_round(text: Str) -> List<Outcome> { after_rounds(1, small_firm(), Sheet.read(text, true)) }
 
 test "a chain of new managers goes in with one round" {
   expect first_round("ID,Name,Manager\n9,Zed,Yan\n8,Yan,Xi\n7,Xi,1")
@@ -161,15 +168,31 @@ test "any reshuffle of the reporting lines goes in with two rounds" (
   sheet = reporting_lines(now)
   settings = Settings.guess(sheet)
   before = Plan(small_firm(), reporting_lines(was), settings).after
-  var plan = Plan { after: before, outcomes: List.filled(16, Outcome.rejected(:unknown_manager)) }
-  for _ in 0..2 {
-    _ = plan.try_rows(read_entries(sheet, settings), :id, proof_only(before))
-  }
-
-  expect Tally(plan.outcomes).rejected == 0
+  expect Tally(after_rounds(2, before, sheet)).rejected == 0
 }
 
 test "a chain of rows that wait for an email and for a new manager by turns goes in with one round" {
   rows = "9,Zed,sam@x.org,\n3,,s@x.org,8\n8,Yan,lee@x.org,\n4,,l@x.org,7\n7,Xi,,"
   expect first_round("ID,Name,Email,Manager\n{rows}").all(outcome => outcome.is_change())
+}
+
+test "any chain of rows that each wait for the next goes in with one round" (
+  links: [(Bool, u8); 12],
+) {
+  // A row reports to the next person if they're new, and otherwise takes their email.
+  var listed = "ID,Name,Email,Manager", lines = List<(u8, Text)>()
+  for who, (is_new, position) in links {
+    if not is_new { listed.add("\n{who},Ann,old{who}@x.org,") }
+    cells: Text = match links.get(who + 1) {
+      some((true, _)) => "new{who}@x.org,{who + 1}"
+      else => "old{who + 1}@x.org,"
+    }
+
+    lines.push((position, "\n{who},Ann,{cells}"))
+  }
+
+  sheet = Sheet.read("ID,Name,Email,Manager" + lines.sorted().map(it => copy it.1).join(""), true)
+  settings = Settings.guess(sheet)
+  before = Plan(Directory(), Sheet.read(listed, true), settings).after
+  expect after_rounds(1, before, sheet).all(outcome => outcome.is_change())
 }
