@@ -113,25 +113,22 @@ fn Answer.is_of(self, place: Place, tag: Str) -> Bool {
   if @tag == "" { @candidate == :listed(place) } else { @tag == tag }
 }
 
-// Counts the new people above a row, each of whom has to be added before it can be.
-pub fn Managers.depth(self, row: Size) -> Size { @climb(row).steps }
+// The row of a manager who has to be added before this one can go in.
+pub fn Managers.awaited(self, row: Size) -> Size? {
+  [Answer { candidate: :incoming(above), .. }] = @by_row[row].answers else return none
+  above
+}
 
 // Whether a row is one of several new people who all wait for each other.
-pub fn Managers.is_in_loop(self, row: Size) -> Bool { @climb(row).came_back }
-
-type Climb { steps: Size, came_back: Bool }
-
-fn Managers.climb(self, start: Size) -> Climb {
+pub fn Managers.is_in_loop(self, start: Size) -> Bool {
   var row = start
-  for steps in 0..@by_row.size {
-    [Answer { candidate: :incoming(above), .. }] = @by_row[row].answers
-      else return Climb { steps, came_back: false }
-    if above == start { return Climb { steps, came_back: true } }
-    row = above
+  for _ in @by_row {
+    row = @awaited(row) else return false
+    if row == start { return true }
   }
 
   // The row is under a loop, without being part of it.
-  Climb { steps: @by_row.size, came_back: false }
+  false
 }
 
 fn Index.add(edit self, handles: [Text], answer: Answer) {

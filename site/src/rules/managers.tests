@@ -33,9 +33,9 @@ test "a row with no key, or a former name, counts only if nobody else answers" {
   expect managers_of("9,Zed,Ada King\n8,Ada King,").candidates(0) == [:incoming(1)]
 }
 
-test "a row's depth counts only the new people above it" {
+test "a row waits only for a manager who's new" {
   managers = managers_of("9,Zed,8\n8,Yan,7\n7,Xi,2")
-  expect [managers.depth(0), managers.depth(1), managers.depth(2)] == [2, 1, 0]
+  expect [managers.awaited(0), managers.awaited(1), managers.awaited(2)] == [1, 2, none]
 }
 
 test "a row under a loop isn't part of it" {

@@ -18,10 +18,11 @@ pub fn order_rows(
   claim every row in 0..entries.size { result.has(row) }
 
   givers = find_givers(directory, entries, managers.key)
+  awaited = List.filled_by(entries.size, row => managers.awaited(row) else givers[row])
   levels = find_levels(directory, managers, entries, outcomes)
   waits = List.filled_by(
     entries.size,
-    row => (managers.depth(row), chain_length(givers, row), levels[row]),
+    row => (chain_length(awaited, row), chain_length(givers, row), levels[row]),
   )
   rows: List<Size> = List.filled_by(entries.size, row => row)
   rows.sorted_by(row => waits[row])
