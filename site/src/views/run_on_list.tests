@@ -1,0 +1,55 @@
+import test_tabs { BrowserTab, css, open_tab }
+import ./helpers { sum_of }
+
+with test_tabs
+
+const confirm = "Confirm that each is one row"
+const stray_marks = "ID,Name,Job title\n1,Ann,\"Cook\n2,Bo\n3,Cy\"\n4,Di,Chef"
+
+const address = "ID,Name,Location\nE-201,Ann Roe,\"Flat 2, 12 High St\nLeeds, West Yorkshire, LS1 4AB\"\nE-202,Bo Diaz,York"
+
+fn paste_rows(text: Str) -> BrowserTab {
+  tab = open_tab("/")
+  tab.type("Spreadsheet rows", text)
+  tab
+}
+
+fn listed(tab: BrowserTab) -> List<Text> { tab.texts(css(".run-ons h4")) }
+
+fn is_shut(tab: BrowserTab) -> Bool {
+  ["Match columns", "Match", "Review", "Take away"].all(step => tab.is_disabled(step))
+}
+
+test "stray quotation marks keep the later steps shut until she removes them" {
+  tab = paste_rows(stray_marks)
+  expect is_shut(tab) and listed(tab) == ["Lines 2 to 4"]
+  expect tab.texts(css(".run-ons pre")) == [`1,Ann,"Cook 2,Bo 3,Cy"`]
+  tab.type("Spreadsheet rows", stray_marks.replace(`"`, ""))
+  expect listed(tab) == [] and not tab.is_visible(confirm)
+  tab.click("Review")
+  expect sum_of(tab) == "4 additions, 0 updates, 0 unchanged, 0 rejects, 4 rows pasted"
+}
+
+test "she can confirm instead that the marks are meant" {
+  tab = paste_rows(stray_marks)
+  tab.click(confirm)
+  tab.click("Review")
+  expect sum_of(tab) == "2 additions, 0 updates, 0 unchanged, 0 rejects, 2 rows pasted"
+}
+
+test "an address of two full lines goes in once she has confirmed it" {
+  tab = paste_rows(address)
+  expect listed(tab) == ["Lines 2 to 3 Possibly several people"] and is_shut(tab)
+  tab.click(confirm)
+  tab.click("Review")
+  expect sum_of(tab) == "2 additions, 0 updates, 0 unchanged, 0 rejects, 2 rows pasted"
+  expect tab.is_visible("Flat 2, 12 High St Leeds, West Yorkshire, LS1 4AB")
+
+  tab.reload()
+  tab.click("Paste")
+  tab.type("Spreadsheet rows", address.replace(",York", ",Hull"))
+  expect tab.is_enabled("Review") and not tab.is_visible(confirm)
+  tab.type("Spreadsheet rows", tab.value("Spreadsheet rows") + "\nE-203,Cy Ito,\"Unit 4\nBath\"")
+  expect is_shut(tab) and tab.is_visible(confirm)
+  expect listed(tab) == ["Lines 2 to 3 Possibly several people Confirmed", "Lines 5 to 6"]
+}
