@@ -114,6 +114,20 @@ test "what a spreadsheet writes reads back cell for cell" (rows: List<[Pick; 3]>
   expect Sheet.read(writer.take_text(), true).rows.map(row => row.cells) == written
 }
 
+test "a cell reads back whole, however many separators each of its lines has" (
+  rows: List<[List<Pick>; 3]>,
+  has_tabs: Bool,
+) {
+  separator = if has_tabs { "\t" } else { "," }
+  var writer = csv.Writer.for_programs(if has_tabs { '\t' } else { ',' })
+  writer.write_row(["ID", "A", "B", "C"])
+  written: List<List<Text>> = rows.map(
+    row => ["n"] + row.map(cell => cell.map(count => "x{separator}".repeat(count) + "y").join("\n"))
+  )
+  for cells in written { writer.write_row(cells) }
+  expect Sheet.read(writer.take_text(), true).rows.map(row => row.cells) == written
+}
+
 test "an empty row at the top doesn't make the first person into a header" {
   expect not seems_to_have_header(",,\n1,Ann,ann@x.org\n2,Bo,bo@x.org")
 }

@@ -53,3 +53,26 @@ test "an address of two full lines goes in once she has confirmed it" {
   expect is_shut(tab) and tab.is_visible(confirm)
   expect listed(tab) == ["Lines 2 to 3 Possibly several people Confirmed", "Lines 5 to 6"]
 }
+
+test "wherever a pair of marks falls, no line joins another before she has confirmed it" {
+  set_time_limit(2m)
+  last = each(1..4)
+  first = each(0..last)
+  full = ["ID,Name,Job title", "1,Ann,Cook", "2,Bo,Chef", "3,Cy,Porter"]
+  is_short = each(false, true)
+  var lines: List<Text> = full.map(line => "{line}")
+  for at in first + 1..=last {
+    if is_short { lines[at] = lines[at].cut_last(',').0 }
+  }
+
+  (start, cell) = full[first].cut_last(',')
+  lines[first] = "{start},\"{cell else ""}"
+  lines[last].add(`"`)
+
+  tab = paste_rows(lines.join("\n") + "\n4,Di,Chef")
+  mark = if is_short { "" } else { " Possibly several people" }
+  expect is_shut(tab) and listed(tab) == ["Lines {first + 1} to {last + 1}{mark}"]
+  tab.click(confirm)
+  tab.click("Review")
+  expect tab.texts(css(".term.total strong")) == ["{4 - (last - first)}"]
+}
