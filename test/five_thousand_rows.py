@@ -119,6 +119,17 @@ def check(tab, url):
     tab.step("paste upended chain", f"type('Spreadsheet rows', {json.dumps(upended)})",
              ".found", "5,000 rows in 2 columns")
     tab.step("review upended chain", "click('Review')", *sum_of(updated=ROWS))
+
+    # Everyone has an address of two full lines. A stray mark above them all is never closed.
+    addresses = "ID,Location" + "".join(f'\nP-{n},"Flat {n}\nLeeds, LS1"' for n in range(1, ROWS + 1))
+    dittos = 'ID,A,B\n1,x,"y' + '\n2,","' * ROWS
+    tab.step("go back", "click('Paste')", ".found", "5,000 rows in 2 columns")
+    tab.step("paste a stray mark", f"type('Spreadsheet rows', {json.dumps(dittos)})", ".found", "")
+    tab.step("paste addresses", f"type('Spreadsheet rows', {json.dumps(addresses)})",
+             ".run-ons h3", "5,000 rows run over several lines")
+    tab.step("confirm addresses", "click('Confirm that each is one row')",
+             ".run-ons [role=status]", "You’ve confirmed that each is one row.")
+    tab.step("review addresses", "click('Review')", *sum_of(updated=ROWS))
     assert tab.run("texts('.alert')") == "", "the browser couldn't save it all"
 
 

@@ -12,6 +12,8 @@ import ./views/match_step { MatchStep }
 import ./views/paste_step { PasteStep }
 import ./views/review_step { ReviewStep }
 import ./views/steps { StepList }
+import ./state/source
+import ./views/run_on_list
 
 const config = site.Config { base: "./" }
 
@@ -29,6 +31,9 @@ claim before Receipt.new(outcomes) {
 
 // The directory is only replaced outright once she has said yes to that.
 claim before staff.replace_with(_) { dialog.confirm returned true }
+
+// Only the button under the list of run-on rows confirms them.
+claim never uses source.confirm_run_ons except [run_on_list.RunOnList]
 
 // An import is only forgotten by the action that first asks about her repairs.
 claim never uses wizard.start_with except [wizard.replace_sheet]

@@ -1,5 +1,5 @@
 // Decides which pasted lines belong together. A quoted cell may run over several lines, so a stray
-// quotation mark could swallow the rows under it, and they'd never be counted.
+// quotation mark could swallow the rows under it. run_ons.stet lists such records for her to check.
 import csv { ParseError, Separator }
 
 // A header, a row or an empty line.
@@ -46,12 +46,7 @@ pub fn Layout.is_whole_row(self, line: Str) -> Bool {
 pub fn Layout.split(self, lines: [Str]) -> List<Record> {
   // Every line is in one record.
   claim if succeeds { result.sum(record => record.line_count) == lines.size }
-
-  // No line that could be a row is lost inside another.
-  claim if succeeds {
-    lines.count(line => @is_whole_row(line)) <= result.size <= lines.size
-  }
-
+  claim if succeeds { result.all(record => record.line_count >= 1) }
   claim if succeeds and lines.all(line => not line.has('"')) { result.size == lines.size }
 
   var records = List<Record>(), at: Size = 0
@@ -70,32 +65,35 @@ pub fn Layout.split(self, lines: [Str]) -> List<Record> {
 // should, and leaves the row with all of its cells.
 fn Layout.read_record(self, lines: [Str], at: Size) -> Record {
   require at < lines.size
-  claim if succeeds { @is_one_row(lines, at, result.line_count) }
+  claim if succeeds { is_one_row(lines, at, result.line_count) }
 
   if not lines[at].has('"') and not lines[at].has('\r') {
     return Record { cells: @parts(lines[at]), line_count: 1 }
   }
 
-  quoted = @read_quoted(lines, at) catch error { return @read_dittos(lines[at]) else fail error }
+  quoted = @read_quoted(lines, at, max_whole_rows: 1) catch error {
+    // A ditto mark never joins whole rows. Any other mark does if it's closed, and she's asked.
+    if @read_dittos(lines[at]) is some(record) { return record }
+    return @read_quoted(lines, at) catch _ { fail error }
+  }
+
   ends_at_a_ditto = quoted.line_count > 1
     and @parts(lines[at + quoted.line_count - 1])[1..].any(part => is_ditto_mark(part))
   if quoted.cells.size >= @width and not ends_at_a_ditto { return quoted }
   @read_dittos(lines[at]) else quoted
 }
 
-// Reads a row as CSV, taking in more lines while a quotation is open, but never a second whole row.
-fn Layout.read_quoted(self, lines: [Str], at: Size) -> Record {
+// Reads a row as CSV, taking in more lines while a quotation is open.
+fn Layout.read_quoted(self, lines: [Str], at: Size, max_whole_rows: Size? = none) -> Record {
   require at < lines.size
-  claim if succeeds { @is_one_row(lines, at, result.line_count) }
+  claim if succeeds { is_one_row(lines, at, result.line_count) }
 
   var whole_rows = 0
   for last in at..lines.size {
-    // This count is what keeps a second whole row out of the record.
-    invariant whole_rows == lines[at..last].count(line => @is_whole_row(line))
-
     if @is_whole_row(lines[last]) { whole_rows += 1 }
-    if whole_rows > 1 or (last > at and not lines[at].has('"')) { break }
-    if last > at and not lines[last].replace(`""`, "").has('"') { continue }
+    if max_whole_rows is some(most) and whole_rows > most { break }
+    if last > at and not lines[at].has('"') { break }
+    if last > at and @leaves_quotation_open(lines[last]) { continue }
 
     cells = @read_csv(lines[at..last + 1].join("\n")) catch error {
       if error.kind == :unclosed_quote { continue }
@@ -106,6 +104,12 @@ fn Layout.read_quoted(self, lines: [Str], at: Size) -> Record {
   }
 
   fail ParseError { line: at + 1, kind: :unclosed_quote }
+}
+
+// Looking at one line at a time saves reading a long quotation again for each.
+fn Layout.leaves_quotation_open(self, line: Str) -> Bool {
+  _ = @read_csv("\"{line}") catch error { return error.kind == :unclosed_quote }
+  false
 }
 
 fn Layout.read_dittos(self, line: Str) -> Record? {
@@ -130,8 +134,6 @@ fn Layout.parts(self, line: Str) -> List<Text> { line.split(@separator).list().m
 
 pub fn is_ditto_mark(cell: Str) -> Bool { cell.trim() == `"` }
 
-spec fn Layout.is_one_row(self, lines: [Str], at: Int, count: Int) -> Bool {
-  0 <= at < at + count <= lines.size
-    and lines[at..at + count].count(line => @is_whole_row(line)) <= 1
-    and (count == 1 or lines[at].has('"'))
+spec fn is_one_row(lines: [Str], at: Int, count: Int) -> Bool {
+  0 <= at < at + count <= lines.size and (count == 1 or lines[at].has('"'))
 }

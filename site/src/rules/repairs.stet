@@ -32,7 +32,7 @@ pub fn Repairs.applied_to(self, sheet: Sheet) -> Sheet {
     headers: sheet.headers,
     rows,
     empty_lines: sheet.empty_lines,
-    run_on_lines: sheet.run_on_lines,
+    run_ons: sheet.run_ons,
   }
 }
 

@@ -2,18 +2,21 @@
 import csv
 import unicode
 import ./records { Layout, with_usual_line_ends }
+import ./run_ons { RunOn, find_run_ons }
 
 // `number` is the one that a spreadsheet shows beside the row. There's a cell for each column,
 // and there are more if the row was pasted with too many.
 pub data Row { key number: Int, cells: List<Text> }
 
-// `run_on_lines` counts the lines that continue a quoted cell.
 pub data Sheet {
   headers: List<Text> = [],
   rows: List<Row> = [],
   empty_lines: Size = 0,
-  run_on_lines: Size = 0,
+  run_ons: List<RunOn> = [],
 }
+
+// Counts the lines that continue a quoted cell.
+pub fn Sheet.run_on_lines(self) -> Int { @run_ons.sum(it => it.extra_lines()) }
 
 pub fn Row.cell(self, column: Size) -> Str { @cells.get(column) else "" }
 
@@ -29,23 +32,24 @@ pub fn Sheet.header(self, column: Size) -> Text {
 
 // Reads cells that are separated by tabs, commas, semicolons or bars.
 pub fn Sheet.read(pasted: Str, has_header: Bool) -> Sheet {
-  // Every pasted line is counted, unless none has anything in it.
+  // Unless none has anything in it, every pasted line is counted by itself, or else continues a row
+  // that she's asked about.
   claim if succeeds and result != Sheet {} {
-    Int(has_header) + result.rows.size + result.empty_lines + result.run_on_lines
+    Int(has_header) + result.rows.size + result.empty_lines + result.run_on_lines()
       == with_usual_line_ends(pasted).lines().size
   }
 
-  // A line that could be a row by itself is never written off as part of another.
-  claim if succeeds
-      and result != Sheet {}
-      and Layout.guess(with_usual_line_ends(pasted)) returns layout {
-    Int(has_header) + result.rows.size + result.empty_lines
-      >= with_usual_line_ends(pasted).lines().count(line => layout.is_whole_row(line))
+  // Each of those has the right lines, and is marked just if two could be rows by themselves.
+  claim if succeeds and Layout.guess(with_usual_line_ends(pasted)) returns layout {
+    every run_on in result.run_ons {
+      run_on.is_true_to(layout, with_usual_line_ends(pasted).lines())
+    }
   }
 
   text = with_usual_line_ends(pasted)
   lines = text.lines()
-  records = Layout.guess(text).split(lines)
+  layout = Layout.guess(text)
+  records = layout.split(lines)
   numbered = List.filled_by(records.size, at => Row {
     number: at + 1,
     cells: records[at].cells.map(cell => csv.unescape_formula(cell)),
@@ -62,7 +66,8 @@ pub fn Sheet.read(pasted: Str, has_header: Bool) -> Sheet {
   }
 
   fill_out(edit rows, names.size)
-  Sheet { headers: name_columns(names), rows, empty_lines, run_on_lines: lines.size - records.size }
+  run_ons = find_run_ons(layout, lines, records)
+  Sheet { headers: name_columns(names), rows, empty_lines, run_ons }
 }
 
 // A first row that has an email in it is a person, and not the columns' names.

@@ -57,21 +57,34 @@ test "a ditto mark is a cell, and swallows neither the next row nor the next cel
   expect cells_of("A,B,C\n1,x,\"\n2,\"".replace(",", separator)) == [`1|x|"`, `2|"|`]
 }
 
-test "a quotation that would take in a second whole row is refused" {
+test "a quotation that takes in a second whole row is marked as possibly several people" {
+  expect Sheet.read("ID,Name,Title\n1,A,\"Cook\n2,B,Chef\"\n3,C,Porter", true).run_ons
+    == [RunOn { first_line: 2, last_line: 3, text: "1,A,\"Cook\n2,B,Chef\"", may_be_several: true }]
+  expect Sheet.read("ID,\"Name\n1,A\"\n2,B", true).run_ons
+    == [RunOn { first_line: 1, last_line: 2, text: "ID,\"Name\n1,A\"", may_be_several: true }]
+}
+
+test "the marked rows are listed first, and a blank one is listed too" {
+  text = "A,B,C\n1,x,\"a\nb\"\n\n2,x,\"a\n3,x,b\"\n\" \n \",,\n4,x,\"a\n5,x,b\""
+  expect Sheet.read(text, true).run_ons.map(it => (it.first_line, it.may_be_several))
+    == [(5, true), (9, true), (2, false), (7, false)]
+}
+
+test "a later cell's own quotation doesn't close a stray mark" {
   expect Sheet.read(
-    "ID,Name,Title\n1,A,\"Cook\n2,B,Chef\"\n3,C,Porter",
+    "A,B\n1,\"x\n2,y\n3,{each(`"z"`, `""`, `5" pipe`)}",
     true,
   ) fails csv.ParseError { line: 2, kind: :unclosed_quote }
-  expect Sheet.read("ID,\"Name\n1,A\"\n2,B", true) fails csv.ParseError {
-    line: 1,
-    kind: :unclosed_quote,
-  }
+}
+
+test "a ditto mark doesn't open a quotation that a later row could close" {
+  expect cells_of("A,B\n1,\"\n2,x\n3,5\"") == [`1|"`, "2|x", `3|5"`]
 }
 
 test "a quoted cell can run over several lines, which are counted" {
   cell = each("Head,\nSales", "\nHead", "Head\n", "The \"\"\n\"\" sign")
   sheet = Sheet.read("ID,\"Job\ntitle\",Team,Site\n1,\"{cell}\",x,y\n2,Cook,x,y", true)
-  expect sheet.headers[1] == "Job title" and sheet.run_on_lines == 2
+  expect sheet.headers[1] == "Job title" and sheet.run_on_lines() == 2
   expect sheet.rows.map(row => "{row.number} {row.cells[1]}")
     == ["2 " + cell.replace(`""`, `"`), "3 Cook"]
 }
@@ -90,7 +103,7 @@ type Pick = Int where 0 <= it <= 7
 
 const typed_cells: List<Text> = ["x", `"`, "", ` " `, `"x`, `x"`, `"x"`, `x "y" z`]
 
-test "whatever quotation marks are typed, each row is read or the paste is refused" (
+test "whatever quotation marks are typed, each row is read or asked about, or the paste is refused" (
   rows: List<[Pick; 3]>,
   has_tabs: Bool,
 ) {
@@ -101,7 +114,13 @@ test "whatever quotation marks are typed, each row is read or the paste is refus
     return
   }
 
-  expect sheet.rows.map(row => row.cells[0]) == List.filled_by(rows.size, at => "n{at}")
+  expect sheet.run_ons.is_empty() or rows.any(row => row.any(it => typed_cells[it] == `"x`))
+  line_numbers: List<Int> = List.filled_by(rows.size, at => at + 2)
+  own_rows = line_numbers.filter(
+    line => not sheet.run_ons.any(it => it.may_be_several and it.first_line < line <= it.last_line)
+  )
+
+  expect sheet.rows.map(row => row.cells[0]) == own_rows.map(line => "n{line - 2}")
 }
 
 const written_cells: List<Text> = ["x", `"`, "", ",", "x\ny", "x, \"y\"", "\nx", "x\n\ny\n"]

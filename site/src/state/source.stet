@@ -1,10 +1,11 @@
 // The text that was pasted, and the sheet that it reads as.
 import json { Json }
 import storage
+import ../rules/run_ons { Confirmed }
 import ../rules/sheet { Sheet, seems_to_have_header }
 
 // `has_header` is none until the administrator says, and is guessed meanwhile.
-data Pasted { text: Text = "", has_header: Bool? = none }
+data Pasted { text: Text = "", has_header: Bool? = none, confirmed: Confirmed = Confirmed([]) }
 
 Pasted is Json
 
@@ -18,14 +19,20 @@ pub live has_header = @pasted.value.has_header else seems_to_have_header(@text)
 live reading = read_pasted(@text, @has_header)
 pub live sheet = @reading.sheet
 pub live complaint = @reading.complaint
+pub live unconfirmed = @pasted.value.confirmed.leaves_out(@sheet.run_ons)
 
 pub fn set_text(new_text: Str) {
-  @pasted.set(Pasted { text: new_text, has_header: @pasted.value.has_header })
+  @pasted.set(Pasted { ..@pasted.value, text: new_text })
 }
 
-pub fn set_has_header(choice: Bool) { @pasted.set(Pasted { text: @text, has_header: choice }) }
+pub fn set_has_header(choice: Bool) { @pasted.set(Pasted { ..@pasted.value, has_header: choice }) }
 
-// Takes a different spreadsheet, whose header is guessed afresh.
+pub fn confirm_run_ons() {
+  listed = Confirmed(@sheet.run_ons)
+  @pasted.change(it => it.confirmed = copy listed)
+}
+
+// Takes a different spreadsheet, whose header is guessed afresh and of which nothing is confirmed.
 pub fn open(new_text: Str) { @pasted.set(Pasted { text: new_text }) }
 
 fn read_pasted(source: Str, is_headed: Bool) -> Reading {

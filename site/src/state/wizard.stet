@@ -57,7 +57,7 @@ pub live can_undo = @passes.last() is some(pass)
   and pass.receipts == @receipts
   and pass.imported.after.people == staff.directory.people
 
-live furthest_step: Step = if source.sheet.rows.is_empty() {
+live furthest_step: Step = if source.sheet.rows.is_empty() or not source.unconfirmed.is_empty() {
   :paste
 } else if @settings.column(@settings.key.field) is none {
   :columns

@@ -6,6 +6,7 @@ import ../sample/sample
 import ../state/source
 import ../state/staff
 import ../state/wizard
+import ./run_on_list { RunOnList }
 
 action open_file(files: List<File>) {
   restart if running
@@ -92,11 +93,7 @@ view Findings() {
       </button>
     </div>
   } else {
-    if sheet.rows.first_where(row => row.cells.any(cell => cell.has('\n'))) is some(row) {
-      <p class="alert warning">
-        "Row {row.number} runs over several lines, between quotation marks. Check that it’s one person."
-      </p>
-    }
+    if not sheet.run_ons.is_empty() { <RunOnList/> }
     <div class="row">
       <div>
         <p class="found" role="status">
@@ -105,8 +102,8 @@ view Findings() {
           if sheet.empty_lines > 0 {
             ", not counting {sheet.empty_lines.with_noun("empty line", "empty lines")}"
           }
-          if sheet.run_on_lines > 0 {
-            ", with {sheet.run_on_lines.with_noun("more line", "more lines")} inside quoted cells"
+          if sheet.run_on_lines() > 0 {
+            ", with {sheet.run_on_lines().with_noun("more line", "more lines")} inside quoted cells"
           }
         </p>
         <label>

@@ -41,13 +41,15 @@ test "quotes that join two lines into one row are pointed out" {
   tab = open_tab("/")
   tab.type("Spreadsheet rows", "ID,Team\n1,\"Sales\nand Marketing\"\n3,Sales")
   expect tab.texts(css(".found")) == ["2 rows in 2 columns, with 1 more line inside quoted cells"]
-  expect tab.has_text(css(".alert"), "Row 2 runs over several lines")
+  expect tab.texts(css(".run-ons h3, .run-ons h4"))
+    == ["1 row runs over several lines", "Lines 2 to 3"]
 }
 
 test "ditto marks don't join two rows" {
   tab = open_tab("/")
   tab.type("Spreadsheet rows", "ID,Team\n1,\"\n2,\"\n3,Sales")
-  expect tab.texts(css(".found")) == ["3 rows in 2 columns"] and tab.count(css(".alert")) == 0
+  expect tab.texts(css(".found")) == ["3 rows in 2 columns"]
+    and tab.count(css(".alert, .run-ons")) == 0
 }
 
 test "repairs aren't thrown away without asking" {

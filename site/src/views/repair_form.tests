@@ -119,7 +119,10 @@ test "giving an extra cell a column doesn't lose the other rows' repairs" {
 }
 
 test "a cell's line break doesn't run its words together in the field that repairs it" {
-  tab = review_rows("ID,Name,Title\n,Ann,\"Head of\nSales\"")
+  tab = open_tab("/")
+  tab.type("Spreadsheet rows", "ID,Name,Title\n,Ann,\"Head of\nSales\"")
+  tab.click("Confirm that each is one row")
+  tab.click("Review")
   tab.click("All cells of row 2")
   expect tab.value("Title in row 2") == "Head of Sales"
 }

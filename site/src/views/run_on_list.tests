@@ -76,3 +76,37 @@ test "wherever a pair of marks falls, no line joins another before she has confi
   tab.click("Review")
   expect tab.texts(css(".term.total strong")) == ["{4 - (last - first)}"]
 }
+
+test "her confirmation outlasts any edit to other lines, even one that can't be read" {
+  tab = paste_rows(address)
+  tab.click(confirm)
+  tab.type("Spreadsheet rows", address + "\nE-203,\"Ito")
+  tab.reload()
+  tab.type("Spreadsheet rows", "\n" + address.replace("Location", "Office") + "\nE-203,\"Ito, Cy\"")
+  for _ in 0..2 { tab.click("The first line names the columns") }
+  expect listed(tab) == ["Lines 3 to 4 Possibly several people Confirmed"]
+  expect tab.is_enabled("Review")
+}
+
+test "a changed row, a second copy and another sheet each ask again" {
+  tab = paste_rows(address)
+  tab.click(confirm)
+  match each(0..3) {
+    0 => tab.type("Spreadsheet rows", address.replace("Flat 2", "Flat 3"))
+    1 => tab.type("Spreadsheet rows", address + "\n" + address.lines()[1..3].join("\n"))
+    else => {
+      tab.click("Clear")
+      tab.type("Spreadsheet rows", address)
+    }
+  }
+
+  expect is_shut(tab) and tab.is_visible(confirm)
+}
+
+test "a review that was saved before she was asked goes back to Paste" {
+  tab = open_tab("/")
+  tab.store(:local, "progress", `{"step":"review"}`)
+  tab.store(:local, "pasted", `{"text":"ID,Name\n1,\"Ann\nBo\""}`)
+  tab.reload()
+  expect is_shut(tab) and listed(tab) == ["Lines 2 to 3"]
+}
