@@ -35,3 +35,30 @@ test "until then they're repaired together, and go in once" {
   tab.click("Retry rejects")
   expect sum_of(tab) == "1 addition, 0 updates, 1 unchanged, 0 rejects, 2 rows pasted"
 }
+
+test "each row that she has told apart keeps what she typed in it, whatever is done to another" {
+  set_time_limit(5m)
+  var lines: List<Text> = ["ID,Name", ",Al Wong", ",Al Wong", ",Bo", ",Al Wong"]
+  var ids: List<Text> = ["", "E-202", "E-203", "", "E-205"]
+  tab = review_rows(lines.join("\n"))
+  tell_apart(tab, 3)
+  for at in [2, 1, 4] { tab.type("ID in row {at + 1}", ids[at]) }
+
+  tab.click("Paste")
+  match each(0..4) {
+    0 => {
+      at = each(1, 2, 4)
+      (lines[at], ids[at]) = (",Al Wang", "")
+    }
+    1 => for at in [2, 1] { _ = (lines.remove(at), ids.remove(at)) }
+    2 => {
+      lines.insert(4, ",Cy")
+      ids.insert(4, "")
+    }
+    else => lines[0] = "ID,Name,Job title"
+  }
+
+  tab.type("Spreadsheet rows", lines.join("\n"))
+  tab.click("Review")
+  for at in 1..lines.size { expect tab.value("ID in row {at + 1}") == ids[at] }
+}
