@@ -3,6 +3,7 @@ import ../rules/dates
 import ../rules/person { Field, Key, Person }
 import ../rules/problem { Candidate, Problem }
 import ../rules/records { is_ditto_mark }
+import ../rules/repairs { Edit }
 import ../rules/sheet { is_blank, tidy }
 import ./files { is_file_of_rejects }
 import ./listing { Listing }
@@ -12,14 +13,13 @@ import ./typos { is_near, mended_email, share_a_word }
 
 const max_people_offered = 4
 
-pub data Edit { row: Size, cells: List<Text> }
 pub data Fix { label: Text, edits: List<Edit> }
 
-type Fixer { preview: read Preview, row: Size }
+type Fixer { preview: read Preview, row: Size, told_apart: read Set<Size> }
 
-pub fn suggest_fixes(preview: Preview, row: Size) -> List<Fix> {
+pub fn suggest_fixes(preview: Preview, row: Size, told_apart: Set<Size> = Set()) -> List<Fix> {
   :rejected(problem) = preview.outcomes[row] else return []
-  fixes = Fixer { preview, row }.fixes(problem)
+  fixes = Fixer { preview, row, told_apart }.fixes(problem)
   fixes.filter(fix => fix.edits.any(it => it.cells != preview.sheet.rows[it.row].cells))
 }
 
@@ -153,10 +153,11 @@ fn Fixer.pick_date(self) -> List<Fix> {
     .map(day => @set(dates.in_words(day), :start_date, "{day}"))
 }
 
-// Makes the other rows with this key into repeats of this one. If their names differ, they may be
-// different people, and that would lose one.
+// Makes the other rows with this key into repeats of this one. If their names differ, or she has
+// told them apart, they may be different people, and that would lose one.
 fn Fixer.prevail(self) -> List<Fix> {
   rows = @rows_with_same(@preview.settings.key.field)
+  if rows.count(row => @told_apart.has(row)) > 1 { return [] }
   if not rows.all(row => is_near(name_of(@preview, row), name_of(@preview, @row))) { return [] }
   edits = rows.map(row => Edit { row, cells: copy @preview.sheet.rows[@row].cells })
   [Fix { label: "Keep row {@preview.sheet.rows[@row].number}’s version", edits }]

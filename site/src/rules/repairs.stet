@@ -2,17 +2,40 @@
 import json { Json }
 import ./sheet { Row, Sheet }
 
+pub data Edit { row: Size, cells: List<Text> }
+
 // A repair knows its row by the cells that were pasted, so it still finds that row after other
 // lines of the paste are added or removed, or the header gains a column.
-pub type Repairs { by_pasted: Map<Text, List<Text>> }
+type Book = Map<Text, List<Text>>
 
+// Rows that were pasted alike, but that she says are different people. Each has a book of its own,
+// in order from the top.
+data Apart { pasted: List<Text>, books: List<Book> = [] }
+
+// Where such a row's book is.
+data Seat { group: Size, nth: Size }
+
+// All other rows share `by_pasted`, so those that were pasted alike are repaired together.
+pub type Repairs { by_pasted: Book, apart: List<Apart> = [] }
+
+Apart is Json
 pub Repairs is Json
 
 pub fn Repairs.new() -> Repairs { Repairs { by_pasted: Map() } }
 
 // To undo a repair, set the row back to what was pasted.
-pub fn Repairs.set(edit self, pasted: Row, take cells: List<Text>) {
-  @by_pasted[key_of(pasted.cells)] = cells
+pub fn Repairs.set(edit self, sheet: Sheet, edits: [Edit]) {
+  seats = @seats(sheet)
+  for change in edits {
+    key = key_of(sheet.rows[change.row].cells)
+    if seats[change.row] is some(seat) {
+      edit books = @apart[seat.group].books
+      while books.size <= seat.nth { books.push(Map()) }
+      books[seat.nth][key] = change.cells
+    } else {
+      @by_pasted[key] = change.cells
+    }
+  }
 }
 
 fn key_of(cells: List<Text>) -> Text { json.encode(cells) }
@@ -22,26 +45,31 @@ pub fn Repairs.applied_to(self, sheet: Sheet) -> Sheet {
   claim result.rows.size == sheet.rows.size
   claim every at, row in sheet.rows { result.rows[at].number == row.number }
 
-  widths = Set.of(@by_pasted.map((_, cells) => cells.size))
-  rows = sheet.rows.map(row => Row {
-    number: row.number,
-    cells: @cells_of(row, sheet.headers.size, widths),
+  (seats, width, shared_widths) = (@seats(sheet), sheet.headers.size, widths_in(@by_pasted))
+  rows = List.filled_by(sheet.rows.size, at => Row {
+    number: sheet.rows[at].number,
+    cells: match seats[at] {
+      some(seat) => @own_cells(seat, sheet.rows[at], width)
+      none => cells_in(@by_pasted, sheet.rows[at], width, shared_widths)
+    },
   })
 
-  Sheet {
-    headers: sheet.headers,
-    rows,
-    empty_lines: sheet.empty_lines,
-    run_ons: sheet.run_ons,
-  }
+  Sheet { headers: sheet.headers, rows, empty_lines: sheet.empty_lines, run_ons: sheet.run_ons }
 }
 
+fn Repairs.own_cells(self, seat: Seat, pasted: Row, width: Size) -> List<Text> {
+  book = @apart[seat.group].books.get(seat.nth) else return pasted.cells
+  cells_in(book, pasted, width, widths_in(book))
+}
+
+fn widths_in(book: Book) -> Set<Int> { Set.of(book.map((_, cells) => cells.size)) }
+
 // Only `repaired_widths` are worth looking up, in a row that may end in hundreds of blanks.
-fn Repairs.cells_of(self, pasted: Row, width: Size, repaired_widths: Set<Int>) -> List<Text> {
+fn cells_in(book: Book, pasted: Row, width: Size, repaired_widths: Set<Int>) -> List<Text> {
   // The blanks that end a row may be for columns that the sheet has gained since its repair.
   for size in reverse 1..=pasted.cells.size {
     may_have_one = size == pasted.cells.size or repaired_widths.has(size)
-    if may_have_one and @by_pasted.get(key_of(copy pasted.cells[..size])) is some(repaired) {
+    if may_have_one and book.get(key_of(copy pasted.cells[..size])) is some(repaired) {
       cells = repaired + pasted.cells[size..]
 
       // A repair that dropped an extra cell lapses if there's now a column for it.
@@ -52,4 +80,84 @@ fn Repairs.cells_of(self, pasted: Row, width: Size, repaired_widths: Set<Int>) -
   }
 
   pasted.cells
+}
+
+// From now on, this row and those that were pasted like it are each repaired alone. They start with
+// the repair that they shared.
+pub fn Repairs.tell_apart(edit self, sheet: Sheet, row: Size) {
+  if @seats(sheet)[row] is not none { return }
+
+  (pasted, shared) = (sheet.rows[row].cells, @applied_to(sheet).rows[row].cells)
+  @apart.push(Apart { pasted })
+  if shared != pasted {
+    @set(sheet, sheet.rows_like(row).map(at => Edit { row: at, cells: shared }))
+  }
+}
+
+// Takes that back, along with the repairs that were made to those rows since.
+pub fn Repairs.rejoin(edit self, sheet: Sheet, row: Size) {
+  @apart.retain(group => not is_pasted_as(sheet.rows[row], group.pasted, sheet.headers.size))
+}
+
+pub fn Repairs.rows_told_apart(self, sheet: Sheet) -> Set<Size> {
+  var rows = Set<Size>()
+  for row, seat in @seats(sheet) {
+    if seat is not none { rows.add(row) }
+  }
+
+  rows
+}
+
+fn Repairs.seats(self, sheet: Sheet) -> List<Seat?> {
+  var seats = List<Seat?>(), counts = List.filled(@apart.size, Size(0))
+  for row in sheet.rows {
+    if @apart.find_where(it => is_pasted_as(row, it.pasted, sheet.headers.size)) is some(group) {
+      seats.push(Seat { group, nth: counts[group] })
+      counts[group] += 1
+    } else {
+      seats.push(none)
+    }
+  }
+
+  seats
+}
+
+// As for a repair, the row may have gained blanks for new columns.
+fn is_pasted_as(row: Row, cells: [Text], width: Size) -> Bool {
+  row.cells.starts_with(cells)
+    and row.cells.size <= max(cells.size, width)
+    and row.cells[cells.size..].all(cell => cell == "")
+}
+
+// Keeps each book with its row when the paste is edited. Otherwise, deleting or changing one of the
+// rows that she told apart would hand its repair to the next.
+pub fn Repairs.follow(edit self, was: Sheet, now: Sheet) {
+  if @apart.is_empty() { return }
+
+  (before, after, origins) = (@seats(was), @seats(now), now.rows_in(was))
+  for group in 0..@apart.size {
+    count = before.count(seat => seat?.group == group)
+    var earlier_seats = List<Size?>()
+    for row, seat in after {
+      if seat?.group != group { continue }
+      earlier = if origins[row] is some(origin) { before[origin] } else { none }
+      earlier_seats.push(if earlier?.group == group { earlier?.nth } else { none })
+    }
+
+    if earlier_seats.size != count { @apart[group].reseat(count, earlier_seats) }
+  }
+}
+
+// The books of rows that have gone are kept at the end, so a row that comes back has its repair.
+fn Apart.reseat(edit self, count: Size, earlier_seats: [Size?]) {
+  var order = Set<Size>(), spare = count
+  for seat in earlier_seats {
+    order.add(seat else spare)
+    if seat is none { spare += 1 }
+  }
+
+  for nth in 0..@books.size { order.add(nth) }
+  var books = List<Book>()
+  for nth in order { books.push(@books.get(nth) else Map()) }
+  @books = books
 }

@@ -30,6 +30,34 @@ pub fn Sheet.header(self, column: Size) -> Text {
   @headers.get(column) else "Extra cell {column - @headers.size + 1}"
 }
 
+// The rows that have just the same cells as this one, which is among them.
+pub fn Sheet.rows_like(self, row: Size) -> List<Size> {
+  rows: List<Size> = List.filled_by(@rows.size, at => at)
+  rows.filter(at => @rows[at].cells == @rows[row].cells)
+}
+
+// Where each row was before an edit. Those above the edit haven't moved, and those below it are as
+// far from the end as they were. One in between is known by its number.
+pub fn Sheet.rows_in(self, was: Sheet) -> List<Size?> {
+  (size, old_size) = (@rows.size, was.rows.size)
+  var above: Size = 0, below: Size = 0
+  while above < min(size, old_size) and @rows[above] == was.rows[above] { above += 1 }
+  while above + below < min(size, old_size)
+      and @rows[size - below - 1].cells == was.rows[old_size - below - 1].cells {
+    below += 1
+  }
+
+  var between = Map<Int, Size>()
+  for at in above..old_size - below { between[was.rows[at].number] = at }
+  List.filled_by(size, at => if at < above {
+    some(at)
+  } else if at >= size - below {
+    some(at + old_size - size)
+  } else {
+    between.get(@rows[at].number)
+  })
+}
+
 // Reads cells that are separated by tabs, commas, semicolons or bars.
 pub fn Sheet.read(pasted: Str, has_header: Bool) -> Sheet {
   // Unless none has anything in it, every pasted line is counted by itself, or else continues a row

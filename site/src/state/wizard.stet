@@ -3,12 +3,12 @@ import json { Json }
 import storage
 import widgets/dialog
 import widgets/toasts
-import ../report/fixes { Edit }
 import ../report/preview { Preview }
 import ../report/receipt { Receipt }
 import ../rules/directory { Directory }
-import ../rules/repairs { Repairs }
+import ../rules/repairs { Edit, Repairs }
 import ../rules/settings { Role, Settings }
+import ../rules/sheet { Sheet }
 import ./source
 import ./staff
 
@@ -37,6 +37,9 @@ Progress is Json
 data Pass { imported: Preview, receipts: List<Receipt> }
 
 var passes = List<Pass>()
+
+// What the text read as before its latest edit, or before it stopped reading as any rows.
+var earlier_sheet = Sheet {}
 
 live progress = storage.slot("progress", Progress {})
 
@@ -74,11 +77,12 @@ live tried = @progress.value.tried
 live repaired_sheet = @repairs.applied_to(source.sheet)
 live tried_sheet = @tried.applied_to(source.sheet)
 pub live needs_retry = @repaired_sheet != @tried_sheet
+pub live rows_told_apart = @repairs.rows_told_apart(source.sheet)
 
 live has_repairs_to_lose = if @is_imported and @receipts.last() is some(last) {
-  last.rejected_rows.any(row => is_repaired(row))
+  last.rejected_rows.any(row => is_repaired(row) or @rows_told_apart.has(row))
 } else {
-  @repaired_sheet != source.sheet
+  @repaired_sheet != source.sheet or @rows_told_apart.size > 0
 }
 
 // The import as of the last retry, and as it would be after another.
@@ -112,14 +116,21 @@ fn start_with(text: Str) {
   source.open(text)
 }
 
-pub fn edit_text(text: Str) {
-  forget_receipts()
-  source.set_text(text)
-}
+pub fn edit_text(text: Str) { edit_source(() => source.set_text(text)) }
 
-pub fn set_has_header(choice: Bool) {
+pub fn set_has_header(choice: Bool) { edit_source(() => source.set_has_header(choice)) }
+
+fn edit_source(make_edit: fn()) {
   forget_receipts()
-  source.set_has_header(choice)
+  if not source.sheet.rows.is_empty() { @earlier_sheet = source.sheet }
+  make_edit()
+  if source.sheet.rows.is_empty() { return }
+
+  (was, now) = (@earlier_sheet, source.sheet)
+  @progress.change(it => {
+    it.repairs.follow(was, now)
+    it.tried.follow(was, now)
+  })
 }
 
 fn forget_receipts() {
@@ -153,10 +164,8 @@ pub fn is_ready(row: Size) -> Bool {
 }
 
 pub fn apply(edits: [Edit]) {
-  changes = edits.map(it => (copy source.sheet.rows[it.row], copy it.cells))
-  @progress.change(it => {
-    for (pasted, cells) in changes { it.repairs.set(pasted, copy cells) }
-  })
+  sheet = source.sheet
+  @progress.change(it => it.repairs.set(sheet, edits))
 }
 
 pub fn repair(row: Size, cells: List<Text>) { apply([Edit { row, cells }]) }
@@ -167,11 +176,22 @@ pub fn set_cell(row: Size, column: Size, text: Str) {
 
 // Takes back a repair that has been through a retry.
 pub fn withdraw_repair(row: Size) {
-  pasted = copy source.sheet.rows[row]
+  sheet = source.sheet
+  undoing = Edit { row, cells: sheet.rows[row].cells }
   @progress.change(it => {
-    it.repairs.set(pasted, pasted.cells)
-    it.tried.set(pasted, pasted.cells)
+    it.repairs.set(sheet, [undoing])
+    it.tried.set(sheet, [undoing])
   })
+}
+
+pub fn tell_apart(row: Size) {
+  sheet = source.sheet
+  @progress.change(it => it.repairs.tell_apart(sheet, row))
+}
+
+pub fn rejoin(row: Size) {
+  sheet = source.sheet
+  @progress.change(it => it.repairs.rejoin(sheet, row))
 }
 
 // A retry plans the whole repaired sheet afresh, so it keeps every rule that a first try does.

@@ -1,5 +1,5 @@
 import test_tabs { BrowserTab, css }
-import ./helpers { review_rows, sum_of }
+import ./helpers { paste_over, review_rows, sum_of }
 
 with test_tabs
 
@@ -58,7 +58,63 @@ test "each row that she has told apart keeps what she typed in it, whatever is d
     else => lines[0] = "ID,Name,Job title"
   }
 
-  tab.type("Spreadsheet rows", lines.join("\n"))
+  paste_over(tab, lines.join("\n"))
   tab.click("Review")
   for at in 1..lines.size { expect tab.value("ID in row {at + 1}") == ids[at] }
+}
+
+test "they start from the repair that they shared, and go back to it if she changes her mind" {
+  set_time_limit(2m)
+  tab = review_rows(two_cooks + "\n,Bo,Chef\n,Al Wong,Cook")
+  tab.type("ID in row 2", "E-2")
+  tell_apart(tab, 5)
+  expect tab.texts(css("#row-3 .alike p, #row-4 .alike p"))
+    == ["Pasted just like rows 2 and 5, but a different person."]
+  tab.type("ID in row 3", "E-3")
+  expect [2, 3, 5].map(number => tab.value("ID in row {number}")) == ["E-2", "E-3", "E-2"]
+  tab.click(css("#row-2 button", text: "Repair them together again"))
+  expect tab.value("ID in row 3") == "E-2"
+  tab.type("ID in row 3", "E-4")
+  expect [2, 3, 5].all(number => tab.value("ID in row {number}") == "E-4")
+}
+
+test "undoing one's repair leaves the other's" {
+  tab = review_rows(two_cooks)
+  tell_apart(tab, 2)
+  for number in [2, 3] { tab.type("ID in row {number}", "E-20{number}") }
+  tab.click("Retry rejects")
+  tab.click(css(".term.added"))
+  tab.click("Undo the repair of row 2")
+  expect sum_of(tab) == "1 addition, 0 updates, 0 unchanged, 1 reject, 2 rows pasted"
+  expect tab.has_text(css("tbody"), "E-203")
+}
+
+test "a repair stays with its row while the other's line can't be read" {
+  tab = review_rows(two_cooks)
+  tell_apart(tab, 2)
+  for number in [2, 3] { tab.type("ID in row {number}", "E-20{number}") }
+  tab.click("Paste")
+  for title in [`"Cook`, `"Cook, Senior"`] {
+    paste_over(tab, "ID,Name,Job title\n,Al Wong,{title}\n,Al Wong,Cook")
+  }
+
+  tab.click("Review")
+  expect tab.value("ID in row 2") == "" and tab.value("ID in row 3") == "E-203"
+}
+
+test "no suggestion makes one of them a copy of the other" {
+  tab = review_rows("ID,Name,Email\nE-201,Al Wong,al\nE-201,Al Wong,al")
+  tell_apart(tab, 2)
+  for number in [2, 3] { tab.type("Email in row {number}", "al{number}@x.org") }
+  expect tab.has_text(css("#row-2 .prospect"), "Row 3 has the same employee ID")
+  expect tab.texts(css(".fix")) == []
+}
+
+test "clearing the sheet asks before it forgets that they're different people" {
+  tab = review_rows(two_cooks)
+  tell_apart(tab, 2)
+  for button in ["Paste", "Clear", "Discard them"] { tab.click(button) }
+  paste_over(tab, two_cooks)
+  tab.click("Review")
+  expect tab.count(css("button", text: "These are different people")) == 2
 }

@@ -26,6 +26,12 @@ pub fn review_rows(text: Str) -> BrowserTab {
   tab
 }
 
+// Changes the rows in one edit, where `type` would empty the box and go a key at a time.
+pub fn paste_over(tab: BrowserTab, text: Str) {
+  tab.press_in("Spreadsheet rows", "ctrl+a")
+  tab.paste("Spreadsheet rows", text)
+}
+
 pub fn sum_of(tab: BrowserTab) -> Text { tab.texts(css(".term")).join(", ") }
 
 pub fn repair_all_of_sample(tab: BrowserTab) {

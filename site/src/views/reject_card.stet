@@ -4,6 +4,7 @@ import ../report/causes { Reject }
 import ../report/reasons { name_of, reason }
 import ../state/spotlight
 import ../state/wizard
+import ./alike_rows { AlikeRows }
 import ./repair_form { RepairForm }
 
 pub view RejectCard(reject: Reject) {
@@ -25,6 +26,7 @@ pub view RejectCard(reject: Reject) {
           "Holding up {reject.held_up.with_noun("other row", "other rows")}"
         </span>
       }
+      <AlikeRows row={reject.row}/>
     </div>
     <RepairForm row={reject.row}>
       is_waiting = wizard.forecast.outcomes[reject.row] is :rejected(:manager_rejected(_))

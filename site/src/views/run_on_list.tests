@@ -1,5 +1,5 @@
 import test_tabs { BrowserTab, css, open_tab }
-import ./helpers { sum_of }
+import ./helpers { paste_over, sum_of }
 
 with test_tabs
 
@@ -10,7 +10,7 @@ const address = "ID,Name,Location\nE-201,Ann Roe,\"Flat 2, 12 High St\nLeeds, We
 
 fn paste_rows(text: Str) -> BrowserTab {
   tab = open_tab("/")
-  tab.type("Spreadsheet rows", text)
+  paste_over(tab, text)
   tab
 }
 
@@ -24,7 +24,7 @@ test "stray quotation marks keep the later steps shut until she removes them" {
   tab = paste_rows(stray_marks)
   expect is_shut(tab) and listed(tab) == ["Lines 2 to 4"]
   expect tab.texts(css(".run-ons pre")) == [`1,Ann,"Cook 2,Bo 3,Cy"`]
-  tab.type("Spreadsheet rows", stray_marks.replace(`"`, ""))
+  paste_over(tab, stray_marks.replace(`"`, ""))
   expect listed(tab) == [] and not tab.is_visible(confirm)
   tab.click("Review")
   expect sum_of(tab) == "4 additions, 0 updates, 0 unchanged, 0 rejects, 4 rows pasted"
@@ -47,9 +47,9 @@ test "an address of two full lines goes in once she has confirmed it" {
 
   tab.reload()
   tab.click("Paste")
-  tab.type("Spreadsheet rows", address.replace(",York", ",Hull"))
+  paste_over(tab, address.replace(",York", ",Hull"))
   expect tab.is_enabled("Review") and not tab.is_visible(confirm)
-  tab.type("Spreadsheet rows", tab.value("Spreadsheet rows") + "\nE-203,Cy Ito,\"Unit 4\nBath\"")
+  paste_over(tab, tab.value("Spreadsheet rows") + "\nE-203,Cy Ito,\"Unit 4\nBath\"")
   expect is_shut(tab) and tab.is_visible(confirm)
   expect listed(tab) == ["Lines 2 to 3 Possibly several people Confirmed", "Lines 5 to 6"]
 }
@@ -80,9 +80,9 @@ test "wherever a pair of marks falls, no line joins another before she has confi
 test "her confirmation outlasts any edit to other lines, even one that can't be read" {
   tab = paste_rows(address)
   tab.click(confirm)
-  tab.type("Spreadsheet rows", address + "\nE-203,\"Ito")
+  paste_over(tab, address + "\nE-203,\"Ito")
   tab.reload()
-  tab.type("Spreadsheet rows", "\n" + address.replace("Location", "Office") + "\nE-203,\"Ito, Cy\"")
+  paste_over(tab, "\n" + address.replace("Location", "Office") + "\nE-203,\"Ito, Cy\"")
   for _ in 0..2 { tab.click("The first line names the columns") }
   expect listed(tab) == ["Lines 3 to 4 Possibly several people Confirmed"]
   expect tab.is_enabled("Review")
@@ -92,11 +92,11 @@ test "a changed row, a second copy and another sheet each ask again" {
   tab = paste_rows(address)
   tab.click(confirm)
   match each(0..3) {
-    0 => tab.type("Spreadsheet rows", address.replace("Flat 2", "Flat 3"))
-    1 => tab.type("Spreadsheet rows", address + "\n" + address.lines()[1..3].join("\n"))
+    0 => paste_over(tab, address.replace("Flat 2", "Flat 3"))
+    1 => paste_over(tab, address + "\n" + address.lines()[1..3].join("\n"))
     else => {
       tab.click("Clear")
-      tab.type("Spreadsheet rows", address)
+      paste_over(tab, address)
     }
   }
 

@@ -9,7 +9,7 @@ import ../state/wizard
 const max_matches = 8
 
 pub view Suggestions(row: Size) {
-  live fixes = suggest_fixes(wizard.forecast, row)
+  live fixes = suggest_fixes(wizard.forecast, row, told_apart: wizard.rows_told_apart)
 
   for at, fix in @fixes key at {
     <button class="small fix" on.click={wizard.apply(fix.edits)}>
