@@ -25,17 +25,45 @@ pub fn Repairs.new() -> Repairs { Repairs { by_pasted: Map() } }
 
 // To undo a repair, set the row back to what was pasted.
 pub fn Repairs.set(edit self, sheet: Sheet, edits: [Edit]) {
+  claim @groups() == (old self).groups()
+
+  // A row that she has told apart changes only by an edit of its own.
+  claim every row in (old self).rows_told_apart(sheet) {
+    edits.any(it => it.row == row)
+      or @applied_to(sheet).rows[row] == (old self).applied_to(sheet).rows[row]
+  }
+
   seats = @seats(sheet)
-  for change in edits {
+  for done, change in edits {
+    invariant @groups() == (old self).groups()
+    invariant every row, found in seats {
+      if found is some(seat) and not edits[..done].any(it => it.row == row) {
+        identical(@book_at(seat), (old self).book_at(seat))
+      }
+    }
+
     key = key_of(sheet.rows[change.row].cells)
     if seats[change.row] is some(seat) {
-      edit books = @apart[seat.group].books
-      while books.size <= seat.nth { books.push(Map()) }
-      books[seat.nth][key] = change.cells
+      @write_at(seat, key, change.cells)
     } else {
       @by_pasted[key] = change.cells
     }
   }
+}
+
+fn Repairs.write_at(edit self, seat: Seat, key: Str, cells: List<Text>) {
+  require seat.group < @apart.size
+  claim @groups() == (old self).groups()
+  claim every other: Seat {
+    if other != seat and other.group < @apart.size {
+      identical(@book_at(other), (old self).book_at(other))
+    }
+  }
+
+  proof maps_go_by_entries()
+  edit books = @apart[seat.group].books
+  books.grow_by(max(0, seat.nth + 1 - books.size), Map())
+  books[seat.nth][key] = cells
 }
 
 fn key_of(cells: List<Text>) -> Text { json.encode(cells) }
@@ -58,9 +86,11 @@ pub fn Repairs.applied_to(self, sheet: Sheet) -> Sheet {
 }
 
 fn Repairs.own_cells(self, seat: Seat, pasted: Row, width: Size) -> List<Text> {
-  book = @apart[seat.group].books.get(seat.nth) else return pasted.cells
+  book = @book_at(seat)
   cells_in(book, pasted, width, widths_in(book))
 }
+
+fn Repairs.book_at(self, seat: Seat) -> Book { @apart[seat.group].books.get(seat.nth) else Map() }
 
 fn widths_in(book: Book) -> Set<Int> { Set.of(book.map((_, cells) => cells.size)) }
 
@@ -85,6 +115,11 @@ fn cells_in(book: Book, pasted: Row, width: Size, repaired_widths: Set<Int>) -> 
 // From now on, this row and those that were pasted like it are each repaired alone. They start with
 // the repair that they shared.
 pub fn Repairs.tell_apart(edit self, sheet: Sheet, row: Size) {
+  require row < sheet.rows.size
+  claim every at, other in sheet.rows {
+    if other.cells == sheet.rows[row].cells { @rows_told_apart(sheet).has(at) }
+  }
+
   if @seats(sheet)[row] is not none { return }
 
   (pasted, shared) = (sheet.rows[row].cells, @applied_to(sheet).rows[row].cells)
@@ -100,6 +135,10 @@ pub fn Repairs.rejoin(edit self, sheet: Sheet, row: Size) {
 }
 
 pub fn Repairs.rows_told_apart(self, sheet: Sheet) -> Set<Size> {
+  claim every row: Size {
+    result.has(row) == (row < sheet.rows.size and @seats(sheet)[row] is not none)
+  }
+
   var rows = Set<Size>()
   for row, seat in @seats(sheet) {
     if seat is not none { rows.add(row) }
@@ -108,10 +147,32 @@ pub fn Repairs.rows_told_apart(self, sheet: Sheet) -> Set<Size> {
   rows
 }
 
-fn Repairs.seats(self, sheet: Sheet) -> List<Seat?> {
-  var seats = List<Seat?>(), counts = List.filled(@apart.size, Size(0))
+fn Repairs.groups(self) -> List<List<Text>> { @apart.map(it => copy it.pasted) }
+
+fn Repairs.seats(self, sheet: Sheet) -> List<Seat?> { seats_in(@groups(), sheet) }
+
+fn seats_in(groups: [List<Text>], sheet: Sheet) -> List<Seat?> {
+  claim result.size == sheet.rows.size
+  claim every found in result {
+    if found is some(seat) { seat.group < groups.size }
+  }
+
+  claim every at, row in sheet.rows {
+    (result[at] is not none) == groups.any(cells => is_pasted_as(row, cells, sheet.headers.size))
+  }
+
+  // No two rows have the same seat.
+  claim every later in 0..result.size {
+    every earlier in 0..later { result[earlier] is none or result[earlier] != result[later] }
+  }
+
+  var seats = List<Seat?>(), counts = List.filled(groups.size, Size(0))
   for row in sheet.rows {
-    if @apart.find_where(it => is_pasted_as(row, it.pasted, sheet.headers.size)) is some(group) {
+    invariant every found in seats {
+      if found is some(seat) { seat.group < groups.size and seat.nth < counts[seat.group] }
+    }
+
+    if groups.find_where(cells => is_pasted_as(row, cells, sheet.headers.size)) is some(group) {
       seats.push(Seat { group, nth: counts[group] })
       counts[group] += 1
     } else {

@@ -50,7 +50,9 @@ pub type Confirmed { copies: Map<Text, Int> }
 pub Confirmed is Json
 
 pub fn Confirmed.new(run_ons: [RunOn]) -> Confirmed {
-  claim every text: Text { result.copies_of(text) == run_ons.count(it => it.text == text) }
+  claim every text: Text {
+    result.copies_of(text) == run_ons.count(it => it.text == text)
+  }
 
   var copies = Map<Text, Int>()
   for run_on in run_ons { copies.get_or_insert(run_on.text, 0) += 1 }
@@ -66,8 +68,7 @@ pub fn Confirmed.leaves_out(self, run_ons: [RunOn]) -> List<RunOn> {
 }
 
 pub proof fn she_is_asked_just_about_new_or_changed_rows(seen: [RunOn], now: [RunOn]) {
-  claim Confirmed(seen).leaves_out(now).is_empty()
-    == every row in now {
-      now.count(it => it.text == row.text) <= seen.count(it => it.text == row.text)
-    }
+  claim Confirmed(seen).leaves_out(now).is_empty() == every row in now {
+    now.count(it => it.text == row.text) <= seen.count(it => it.text == row.text)
+  }
 }

@@ -21,9 +21,7 @@ pub live sheet = @reading.sheet
 pub live complaint = @reading.complaint
 pub live unconfirmed = @pasted.value.confirmed.leaves_out(@sheet.run_ons)
 
-pub fn set_text(new_text: Str) {
-  @pasted.set(Pasted { ..@pasted.value, text: new_text })
-}
+pub fn set_text(new_text: Str) { @pasted.set(Pasted { ..@pasted.value, text: new_text }) }
 
 pub fn set_has_header(choice: Bool) { @pasted.set(Pasted { ..@pasted.value, has_header: choice }) }
 
