@@ -82,3 +82,14 @@ test "a long sheet gets a bar, whose parts are in proportion" {
   expect (added.width - 2.0 * rejected.width).abs() < 1.0
   expect tab.texts(css(".outlook")) == ["50 rejects stay out, to repair now or later."]
 }
+
+test "an update with a wholly new name is marked, counted beside Import, and still goes in" {
+  tab = review_rows("ID,Name\nE-114,Zed New\nE-103,Maya Chen-Park\nE-111,LUCIA Soler")
+  expect sum_of(tab) == "0 additions, 3 updates, 0 unchanged, 0 rejects, 3 rows pasted"
+  expect tab.texts(css("tbody .name"))
+    == ["Zed New Different person?", "Maya Chen-Park", "LUCIA Soler"]
+  expect tab.texts(css(".actions .strangers")) == ["1 update may be a different person"]
+  tab.click("Import 3 rows")
+  expect tab.texts(css(".name:has(.mark.updated) strong"))
+    == ["LUCIA Soler", "Maya Chen-Park", "Zed New"]
+}
