@@ -9,6 +9,7 @@ import ../rules/saved { Saved }
 import ../rules/settings { Settings }
 import ../rules/sheet { Sheet }
 import ./listing { Listing }
+import ./typos { share_a_word }
 
 pub type Preview {
   pub readonly before: Directory,
@@ -83,6 +84,17 @@ pub fn Preview.erased_count(self) -> Int {
   })
 }
 
+// Whether an update may be putting a stranger in someone's place, as a reused ID or email would.
+pub fn Preview.may_be_stranger(self, row: Size) -> Bool {
+  :updated(place) = @outcomes[row] else return false
+  (was, now) = (@before.people[place].name, @after.people[place].name)
+  was != now and not share_a_word(was, now)
+}
+
+pub fn Preview.stranger_count(self) -> Int {
+  List.filled_by(@outcomes.size, row => @may_be_stranger(row)).count(it => it)
+}
+
 pub fn Preview.accepted(self, pile: Pile) -> List<Accepted> {
   var namesakes = Map<Text, Int>()
   for person in @after.people {
@@ -97,7 +109,9 @@ pub fn Preview.accepted(self, pile: Pile) -> List<Accepted> {
     if outcome.pile() != pile { continue }
 
     person = Listing(@after, place)
-    note: Text = if first_number != number {
+    note: Text = if @may_be_stranger(row) {
+      "Different person?"
+    } else if first_number != number {
       "Repeats row {first_number}"
     } else if pile == :added and namesakes[unicode.name_key(person.name)] > 1 {
       "Shares a name"

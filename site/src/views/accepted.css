@@ -1,3 +1,4 @@
+h2:focus { outline: none }
 .changes { display: grid; gap: 0.3rem; margin: 0; padding: 0.25rem 0 }
 .changes li { display: grid; grid-template-columns: 6.5rem 1fr }
 .values { display: flex; flex-wrap: wrap; gap: 0.1rem 0.5rem; align-items: center }

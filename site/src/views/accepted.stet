@@ -12,14 +12,20 @@ fn columns_for(pile: Pile) -> List<Column> {
   first + [data_table.column("changes", "Changes", cell_class: "wrap", has_data: false)]
 }
 
-pub view AcceptedRows(pile: Pile) {
+pub view AcceptedRows(pile: Pile, only_strangers: Bool, on.show_all) {
   live rows = wizard.preview.accepted(pile)
+    .filter(it => not only_strangers or wizard.preview.may_be_stranger(it.row))
   live columns = columns_for(pile)
   live table = data_table.table(@rows, accepted => "{accepted.row}", @columns)
 
   <section class="panel card stack">
     <div class="row">
-      <h2>{pile.heading}</h2>
+      <h2 id="accepted-title" tabindex="-1">
+        if only_strangers { "People whose whole name changes" } else { {pile.heading} }
+      </h2>
+      if only_strangers {
+        <button class="small" on.click={on.show_all()}>"Show all updates"</button>
+      }
       <div class="end"><data_table.Search table={@table}/></div>
     </div>
     <data_table.Table table={@table} label={pile.heading} empty="There are none in this sheet.">

@@ -93,3 +93,27 @@ test "an update with a wholly new name is marked, counted beside Import, and sti
   expect tab.texts(css(".name:has(.mark.updated) strong"))
     == ["LUCIA Soler", "Maya Chen-Park", "Zed New"]
 }
+
+test "the count beside Import leads to just the marked updates, from any pile" {
+  tab = review_rows("ID,Name\nE-103,Maya Park\nE-114,Zed New\n,Ann\nE-115,Yan Old\nE-200,Cy")
+  tab.click("2 updates may be different people")
+  expect tab.texts(css("tbody strong")) == ["Zed New", "Yan Old"]
+  expect tab.is_focused(css("#accepted-title"))
+  tab.click("Show all updates")
+  expect tab.count(css("tbody strong")) == 3
+
+  tab.click("2 updates may be different people")
+  for pile in [".term.added", ".term.updated"] { tab.click(css(pile)) }
+  expect tab.count(css("tbody strong")) == 3
+  tab.click("2 updates may be different people")
+  expect tab.count(css("tbody strong")) == 2
+}
+
+test "nothing is counted if no name changes, even one with no word in it" {
+  tab = review_rows("ID,Name\nE-200,?")
+  tab.click("Import 1 row")
+  tab.click("Start a new import")
+  tab.paste("Spreadsheet rows", "ID,Name,Title\nE-200,?,Cook")
+  tab.click("Review")
+  expect tab.texts(css("tbody .name")) == ["?"] and tab.count(css(".strangers")) == 0
+}

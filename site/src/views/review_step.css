@@ -1,1 +1,2 @@
 .pile-panel { --gap: 1.25rem; margin: 0; padding: 0 }
+.strangers { color: var(--warning); background: var(--warning-soft) }

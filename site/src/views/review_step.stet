@@ -11,16 +11,44 @@ import ./steps { ActionBar, StepHeading }
 
 pub view ReviewStep() {
   var pile = wizard.preview.tally().most_pressing()
+  var wants_strangers = false
+  live strangers = wizard.preview.stranger_count()
+  live only_strangers = @wants_strangers and @pile == :updated and @strangers > 0
+
+  fn show_strangers() {
+    (@pile, @wants_strangers) = (:updated, true)
+    Window.focus("accepted-title")
+    Window.scroll_to("accepted-title")
+  }
+
+  task forget_strangers {
+    run while not @only_strangers
+
+    @wants_strangers = false
+  }
 
   <StepHeading title="Here’s what would happen">
     "The directory doesn’t change until you import."
   </StepHeading>
   <Ledger pile={edit @pile}/>
   <tabs.Panel id="piles" class="stack pile-panel">
-    if @pile == :rejected { <Rejects/> } else { <AcceptedRows key={@pile} pile={@pile}/> }
+    if @pile == :rejected {
+      <Rejects/>
+    } else {
+      <AcceptedRows
+        key={(@pile, @only_strangers)}
+        pile={@pile}
+        only_strangers={@only_strangers}
+        on.show_all={@wants_strangers = false}
+      />
+    }
   </tabs.Panel>
   <ActionBar back={:columns}>
-    if wizard.needs_retry { <Retry/> } else { <Import/> }
+    if wizard.needs_retry {
+      <Retry/>
+    } else {
+      <Import strangers={@strangers} on.show_strangers={show_strangers()}/>
+    }
   </ActionBar>
 }
 
@@ -48,7 +76,7 @@ view Retry() {
   <button class="primary" on.click={retry()}><Icon name={icons.rotate_ccw}/>"Retry rejects"</button>
 }
 
-view Import() {
+view Import(strangers: Int, on.show_strangers) {
   tally = wizard.preview.tally()
   changes = tally.added + tally.updated
 
@@ -61,6 +89,12 @@ view Import() {
       "Every row goes through."
     }
   </p>
+  if strangers > 0 {
+    <button class="strangers" on.click={on.show_strangers()}>
+      <Icon name={icons.triangle_alert}/>
+      {strangers.with_noun("update may be a different person", "updates may be different people")}
+    </button>
+  }
 
   <button class="primary" on.click={wizard.import_rows()}>
     if changes == 0 { "Finish" } else { "Import {changes.with_noun("row", "rows")}" }
