@@ -17,8 +17,19 @@ import ./views/run_on_list
 
 const config = site.Config { base: "./" }
 
+// The directory is written in three places, and the claims below say who may reach each. The other
+// two here only save the paste and her progress.
+claim never uses Storage.set except [
+  staff.save,
+  staff.undo_save,
+  staff.replace_with,
+  source.change_pasted,
+  wizard.change_progress,
+]
+
 // Nothing but the review's Import button saves a plan, and it's the one that the review draws.
-claim never uses Preview.apply_to except [review_step.Import]
+claim never uses staff.save except [review_step.ImportButton]
+claim never uses Preview.apply_to except [review_step.ImportButton]
 
 claim before Preview.apply_to(applied, _) {
   any wizard.shown_plan() returned shown { identical(applied, shown) }
@@ -29,7 +40,14 @@ claim before Receipt.new(outcomes) {
   any Preview.apply_to(applied, _) returned true { applied.outcomes == outcomes }
 }
 
-// The directory is only replaced outright once she has said yes to that.
+claim never uses staff.undo_save except [done_step.UndoButton]
+
+// The directory is only replaced outright once she has said yes to that, and not to something else.
+claim never uses staff.replace_with except [
+  directory_dialog.empty_directory,
+  directory_dialog.restore_sample,
+]
+
 claim before staff.replace_with(_) { dialog.confirm returned true }
 
 // Only the button under the list of run-on rows confirms them.

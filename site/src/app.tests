@@ -1,5 +1,5 @@
 import test_tabs { css, open_tab }
-import ./views/helpers { review_sample }
+import ./views/helpers { paste_over, review_rows, review_sample }
 
 with test_tabs
 
@@ -30,4 +30,60 @@ test "every step fits a phone" {
     tab.click(target)
     expect not tab.overflows_horizontally(css("html"))
   }
+}
+
+test "saying that there's no header leaves an import in the directory" {
+  tab = review_rows("ID,Name\nE-201,Ann Roe")
+  for button in ["Import 1 row", "Paste", "The first line names the columns"] { tab.click(button) }
+  expect tab.texts(css(".headcount")) == ["19"]
+  tab.reload()
+  expect tab.texts(css(".headcount")) == ["19"]
+}
+
+test "nothing else that she does after an import changes the saved directory" {
+  set_time_limit(3m)
+  tab = review_rows("ID,Name\nE-201,Ann Roe\n,Omar Haddad\n,Omar Haddad")
+  tab.click("Import 1 row")
+  imported = tab.stored(:local, "directory") else panic("the import was saved")
+  always(
+    () => tab.stored(:local, "directory") == imported,
+    () => {
+      for button in ["Download rejects.csv", "Keep repairing"] { tab.click(button) }
+      for label in [
+        "These are different people",
+        "It’s Omar Haddad (E-114)",
+        "Repair them together again",
+      ] {
+        tab.click(css("#row-3 button", text: label))
+      }
+
+      tab.type("ID in row 3", "E-9")
+      for button in [
+        "Retry rejects",
+        "Match",
+        "Erase",
+        "Directory",
+        "Empty it, to load your own",
+        "Cancel",
+        "Restore the sample",
+        "Cancel",
+        "Close",
+        "Paste",
+      ] {
+        tab.click(button)
+      }
+
+      paste_over(tab, "ID,Name\n,Omar Haddad\n,Omar Haddad\n1,\"A\nB\"")
+      for button in [
+        "Confirm that each is one row",
+        "Clear",
+        "Discard them",
+        "Try a messy sample",
+      ] {
+        tab.click(button)
+      }
+
+      tab.reload()
+    },
+  )
 }

@@ -21,17 +21,20 @@ pub live sheet = @reading.sheet
 pub live complaint = @reading.complaint
 pub live unconfirmed = @pasted.value.confirmed.leaves_out(@sheet.run_ons)
 
-pub fn set_text(new_text: Str) { @pasted.set(Pasted { ..@pasted.value, text: new_text }) }
+// Every write goes through here, so that app.stet can rule out any other.
+fn change_pasted(make_change: pure fn(edit Pasted)) { @pasted.change(make_change) }
 
-pub fn set_has_header(choice: Bool) { @pasted.set(Pasted { ..@pasted.value, has_header: choice }) }
+pub fn set_text(new_text: Str) { change_pasted(it => it.text = new_text) }
+
+pub fn set_has_header(choice: Bool) { change_pasted(it => it.has_header = choice) }
 
 pub fn confirm_run_ons() {
   listed = Confirmed(@sheet.run_ons)
-  @pasted.change(it => it.confirmed = copy listed)
+  change_pasted(it => it.confirmed = copy listed)
 }
 
 // Takes a different spreadsheet, whose header is guessed afresh and of which nothing is confirmed.
-pub fn open(new_text: Str) { @pasted.set(Pasted { text: new_text }) }
+pub fn open(new_text: Str) { change_pasted(it => it = Pasted { text: new_text }) }
 
 fn read_pasted(source: Str, is_headed: Bool) -> Reading {
   read = Sheet.read(source, is_headed) catch error {

@@ -97,6 +97,9 @@ pub live forecast = if @needs_retry {
 // Past this size, planning at every key would make typing lag.
 pub live is_large = source.sheet.rows.size + staff.directory.people.size > 600
 
+// Every write goes through here, so that app.stet can rule out any other.
+fn change_progress(make_change: pure fn(edit Progress)) { @progress.change(make_change) }
+
 pub action replace_sheet(text: Text) {
   restart if running
 
@@ -112,7 +115,7 @@ pub action replace_sheet(text: Text) {
 // Forgets the import that's under way, and begins one with this text.
 fn start_with(text: Str) {
   @passes.clear()
-  @progress.set(Progress {})
+  change_progress(it => it = Progress {})
   source.open(text)
 }
 
@@ -127,7 +130,7 @@ fn edit_source(make_edit: fn()) {
   if source.sheet.rows.is_empty() { return }
 
   (was, now) = (@earlier_sheet, source.sheet)
-  @progress.change(it => {
+  change_progress(it => {
     it.repairs.follow(was, now)
     it.tried.follow(was, now)
   })
@@ -135,19 +138,20 @@ fn edit_source(make_edit: fn()) {
 
 fn forget_receipts() {
   @passes.clear()
-  @progress.change(it => it.receipts.clear())
+  change_progress(it => it.receipts.clear())
 }
 
 pub fn can_go_to(next: Step) -> Bool { Int(next) <= Int(@furthest_step) }
 
 pub fn go_to(next: Step) {
-  @progress.change(it => it.step = next)
+  change_progress(it => it.step = next)
   Window.focus("step-title")
   Window.scroll_to("top")
 }
 
 pub fn choose(chosen: Settings) {
-  @progress.set(Progress { ..@progress.value, headers: source.sheet.headers, settings: chosen })
+  headers = source.sheet.headers
+  change_progress(it => it = Progress { ..it, headers, settings: chosen })
 }
 
 pub fn assign(column: Size, role: Role) {
@@ -165,7 +169,7 @@ pub fn is_ready(row: Size) -> Bool {
 
 pub fn apply(edits: [Edit]) {
   sheet = source.sheet
-  @progress.change(it => it.repairs.set(sheet, edits))
+  change_progress(it => it.repairs.set(sheet, edits))
 }
 
 pub fn repair(row: Size, cells: List<Text>) { apply([Edit { row, cells }]) }
@@ -178,7 +182,7 @@ pub fn set_cell(row: Size, column: Size, text: Str) {
 pub fn withdraw_repair(row: Size) {
   sheet = source.sheet
   undoing = Edit { row, cells: sheet.rows[row].cells }
-  @progress.change(it => {
+  change_progress(it => {
     it.repairs.set(sheet, [undoing])
     it.tried.set(sheet, [undoing])
   })
@@ -186,16 +190,16 @@ pub fn withdraw_repair(row: Size) {
 
 pub fn tell_apart(row: Size) {
   sheet = source.sheet
-  @progress.change(it => it.repairs.tell_apart(sheet, row))
+  change_progress(it => it.repairs.tell_apart(sheet, row))
 }
 
 pub fn rejoin(row: Size) {
   sheet = source.sheet
-  @progress.change(it => it.repairs.rejoin(sheet, row))
+  change_progress(it => it.repairs.rejoin(sheet, row))
 }
 
 // A retry plans the whole repaired sheet afresh, so it keeps every rule that a first try does.
-pub fn retry() { @progress.change(it => it.tried = it.repairs) }
+pub fn retry() { change_progress(it => it.tried = it.repairs) }
 
 // A claim can't name a live value, so app.stet's names this.
 fn shown_plan() -> Preview { @preview }
@@ -211,7 +215,7 @@ pub fn import_rows() {
   }
 
   receipt = Receipt(shown.outcomes)
-  @progress.change(it => it.receipts.push(receipt))
+  change_progress(it => it.receipts.push(receipt))
   @passes.push(Pass { imported: shown, receipts: @receipts })
   go_to(:done)
 }
@@ -226,7 +230,7 @@ pub fn undo_import() {
     return
   }
 
-  @progress.change(it => { _ = it.receipts.pop() })
+  change_progress(it => { _ = it.receipts.pop() })
   go_to(:review)
 }
 

@@ -18,11 +18,7 @@ pub view DoneStep() {
       "Importing these rows again would change nothing."
     </StepHeading>
     <div class="row end">
-      if wizard.can_undo {
-        <button class="ghost" on.click={wizard.undo_import()}>
-          <Icon name={icons.undo_2}/>"Undo this import"
-        </button>
-      }
+      if wizard.can_undo { <UndoButton/> }
       <button on.click={wizard.replace_sheet("")}>"Start a new import"</button>
     </div>
   </div>
@@ -37,6 +33,12 @@ pub view DoneStep() {
     <Leftovers rows={last.rejected_rows}/>
   </div>
   <section class="panel card stack"><People/></section>
+}
+
+view UndoButton() {
+  <button class="ghost" on.click={wizard.undo_import()}>
+    <Icon name={icons.undo_2}/>"Undo this import"
+  </button>
 }
 
 view Receipts() {

@@ -95,7 +95,10 @@ view Import(strangers: Int, on.show_strangers) {
       {strangers.with_noun("update may be a different person", "updates may be different people")}
     </button>
   }
+  <ImportButton changes={changes}/>
+}
 
+view ImportButton(changes: Int) {
   <button class="primary" on.click={wizard.import_rows()}>
     if changes == 0 { "Finish" } else { "Import {changes.with_noun("row", "rows")}" }
     <Icon name={icons.arrow_right}/>
