@@ -105,3 +105,9 @@ test "a suggestion to keep something leaves the person as they were, whoever els
   [keep] = suggest_fixes(preview, 2) else panic("there's nothing else to suggest")
   expect with_fix(preview, keep).outcomes[2] == :unchanged(2)
 }
+
+test "keeping one row's version doesn't drop the extra cells of several others" {
+  preview =
+    preview_of("ID,Name,Title\n9,Ann,Cook\n9,Ann,Chef,Leeds\n9,Ann,Head,York", :id, :leave_alone)
+  expect preview.outcomes[0] is :rejected(:duplicate(_)) and suggest_fixes(preview, 0) == []
+}
