@@ -4,7 +4,7 @@ import ../rules/person { Field, Key, Person }
 import ../rules/problem { Candidate, Problem }
 import ../rules/records { is_ditto_mark }
 import ../rules/repairs { Edit }
-import ../rules/sheet { is_blank, tidy }
+import ../rules/sheet { Sheet, is_blank, tidy }
 import ./files { is_file_of_rejects }
 import ./listing { Listing }
 import ./preview { Preview }
@@ -18,12 +18,27 @@ pub data Fix { label: Text, edits: List<Edit> }
 type Fixer { preview: read Preview, row: Size, told_apart: read Set<Size> }
 
 pub fn suggest_fixes(preview: Preview, row: Size, told_apart: Set<Size> = Set()) -> List<Fix> {
+  // She only sees one row as she picks a fix, so it mustn't lose what others have in them.
+  claim every fix in result { fix.spares_values(preview.sheet) }
+
   :rejected(problem) = preview.outcomes[row] else return []
   fixes = Fixer { preview, row, told_apart }.fixes(problem)
   fixes.filter(fix => fix.edits.any(it => it.cells != preview.sheet.rows[it.row].cells))
 }
 
+// Whether it drops cells from at most one row, or else only blank ones.
+spec fn Fix.spares_values(self, sheet: Sheet) -> Bool {
+  @edits.count(it => sheet.rows.get(it.row) is some(row) and it.cells.size < row.cells.size) <= 1
+    or every change in @edits {
+      if sheet.rows.get(change.row) is some(row) {
+        every column, cell in row.cells { column < change.cells.size or is_blank(cell) }
+      }
+    }
+}
+
 fn Fixer.fixes(self, problem: Problem) -> List<Fix> {
+  claim every fix in result { fix.spares_values(@preview.sheet) }
+
   match problem {
     :extra_cells => @realign()
     :formula_error(column) => @give_up(@preview.settings.roles[column].field else return [])
@@ -53,6 +68,8 @@ fn Fixer.set(self, label: Str, field: Field, text: Str) -> Fix {
 }
 
 fn Fixer.set_in(self, rows: [Size], label: Str, field: Field, text: Str) -> Fix {
+  claim result.spares_values(@preview.sheet)
+
   columns = @preview.settings.columns(field)
   edits = rows.map(row => {
     var cells = copy @preview.sheet.rows[row].cells
@@ -156,6 +173,8 @@ fn Fixer.pick_date(self) -> List<Fix> {
 // Makes the other rows with this key into repeats of this one. If their names differ, or she has
 // told them apart, they may be different people, and that would lose one.
 fn Fixer.prevail(self) -> List<Fix> {
+  claim every fix in result { fix.spares_values(@preview.sheet) }
+
   rows = @rows_with_same(@preview.settings.key.field)
   if rows.count(row => @told_apart.has(row)) > 1 { return [] }
   if not rows.all(row => is_near(name_of(@preview, row), name_of(@preview, @row))) { return [] }
@@ -204,10 +223,12 @@ fn Fixer.realign(self) -> List<Fix> {
 
 // Some programs end every row with a separator, and then the fix is for them all.
 fn Fixer.drop_last_cell(self) -> Fix {
+  claim result.spares_values(@preview.sheet)
+
   sheet = @preview.sheet
   width = sheet.headers.size
   all_trail =
-    sheet.rows.all(row => row.cells.size > width and is_blank(row.cells[width..].join("")))
+    sheet.rows.all(row => row.cells.size > width and row.cells[width..].all(cell => is_blank(cell)))
   rows = @all_rows().filter(row => all_trail or row == @row)
   edits = rows.map(row => {
     cells = sheet.rows[row].cells

@@ -111,3 +111,23 @@ test "keeping one row's version doesn't drop the extra cells of several others" 
     preview_of("ID,Name,Title\n9,Ann,Cook\n9,Ann,Chef,Leeds\n9,Ann,Head,York", :id, :leave_alone)
   expect preview.outcomes[0] is :rejected(:duplicate(_)) and suggest_fixes(preview, 0) == []
 }
+
+const row_endings: List<Text> = ["", ",", ", ", ",x", ", x", ",,x", ",x,"]
+
+test "a suggestion drops cells from several rows only if all those cells are blank" {
+  has_one_key = each(false, true)
+  var text = "ID,Name,Title"
+  for at in 0..3 {
+    text.add("\n9{if has_one_key { 0 } else { at }},Ann,Job {at}{row_endings[each(0..7)]}")
+  }
+
+  preview = preview_of(text, :id, :leave_alone)
+  rows = preview.sheet.rows
+  for row in 0..3 {
+    for fix in suggest_fixes(preview, row) {
+      cut = fix.edits.filter(it => it.cells.size < rows[it.row].cells.size)
+      dropped = cut.flat_map(it => copy rows[it.row].cells[it.cells.size..])
+      expect cut.size <= 1 or not dropped.join("").has('x')
+    }
+  }
+}

@@ -102,3 +102,14 @@ test "keeping a manager keeps that person, though the sheet hands their ID on" {
   tab.click(css(".fix", showing: "Keep Marcus Oyelaran"))
   expect tab.texts(css(".prospect")) == ["Will count as unchanged"]
 }
+
+test "a last cell is dropped from one row alone, if another's has something in it" {
+  tab = review_rows("ID,Name,Job title\nE-201,Roe,Ann,Cook\nE-202,Bo Diaz,Chef,")
+  expect tab.texts(css(".fix")) == ["Drop the last cell", "Drop the last cell"]
+  tab.click(css("#row-3 .fix"))
+  tab.click("Retry rejects")
+  expect sum_of(tab) == "1 addition, 0 updates, 0 unchanged, 1 reject, 2 rows pasted"
+  expect tab.texts(css(".reason")) == ["It has 4 cells for 3 columns."]
+  expect ["ID", "Name", "Job title", "Extra cell 1"].map(header => tab.value("{header} in row 2"))
+    == ["E-201", "Roe", "Ann", "Cook"]
+}
