@@ -179,6 +179,14 @@ fn Fixer.prevail(self) -> List<Fix> {
   if rows.count(row => @told_apart.has(row)) > 1 { return [] }
   if not rows.all(row => is_near(name_of(@preview, row), name_of(@preview, @row))) { return [] }
   edits = rows.map(row => Edit { row, cells: copy @preview.sheet.rows[@row].cells })
+
+  // The other rows would lose any extra cells too.
+  had = @preview.sheet.rows
+  cut = edits.filter(it => it.cells.size < had[it.row].cells.size)
+  if cut.size > 1 and not cut.all(it => had[it.row].cells[it.cells.size..].all(is_blank)) {
+    return []
+  }
+
   [Fix { label: "Keep row {@preview.sheet.rows[@row].number}’s version", edits }]
 }
 
