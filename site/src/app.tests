@@ -1,4 +1,7 @@
+import csv
 import test_tabs { css, open_tab }
+import unicode
+import ./sample/sample
 import ./views/helpers { paste_over, review_rows, review_sample }
 
 with test_tabs
@@ -86,4 +89,64 @@ test "nothing else that she does after an import changes the saved directory" {
       tab.reload()
     },
   )
+}
+
+// Finds each number in such phrases as "Row 2", "row 2’s" and "rows 2, 3 and 4".
+fn rows_named_in(text: Str) -> List<Int> {
+  var numbers = List<Int>()
+
+  // A field's value follows its label after a colon.
+  for line in text.lower_ascii().replace(":", "\n").lines() {
+    var is_after_row = false
+    for word in unicode.split_where(line, c => not unicode.is_word_char(c)) {
+      if word.to_int() is some(number) {
+        if is_after_row { numbers.push(number) }
+      } else if word != "" and word != "and" {
+        is_after_row = word == "row" or word == "rows"
+      }
+    }
+  }
+
+  numbers
+}
+
+// Every row number in each pile, during a repair, after it, and in rejects.csv.
+fn row_numbers_given(lines: Str) -> List<Int> {
+  tab = open_tab("/", browser: "of {lines.size}")
+  tab.paste("Spreadsheet rows", lines)
+  tab.click("Review")
+  var numbers = rows_named_in(tab.screen())
+  for fix in ["Use priya@alder.example", "Use jo@x.org"] { tab.click(fix) }
+  numbers += rows_named_in(tab.screen())
+  tab.click("Retry rejects")
+  for pile in ["added", "updated", "unchanged"] {
+    tab.click(css(".term.{pile}"))
+    numbers += rows_named_in(tab.screen())
+    numbers += tab.texts(css(".tile, td.card-top")).map(text => text.to_int() else panic("{text}"))
+  }
+
+  tab.click(css(".actions .primary"))
+  tab.click("Download rejects.csv")
+  for cells in csv.rows(tab.downloads()[0].text(), ',')[1..] {
+    numbers += rows_named_in("Row {cells[0]}: {cells[1]}")
+  }
+
+  numbers
+}
+
+test "every row number that she's given moves down with its row" {
+  set_time_limit(3m)
+  extra: List<Str> = [
+    ",Al Wong",
+    ",Al Wong",
+    ",Al Wong",
+    "E-300,Jo,jo at x.org,,,,soon",
+    "E-301,Kit,,,,,,E-300",
+  ]
+
+  lines = sample.messy_sheet().lines() + extra
+  packed = row_numbers_given(lines.join("\n"))
+  spread = row_numbers_given("\n".repeat(101) + lines.join("\n\n"))
+  expect Set.of(packed).size == lines.size - 1
+  expect spread == packed.map(number => 100 + 2 * number)
 }

@@ -14,6 +14,31 @@ test "empty lines aren't rows, but the rows under them keep their numbers" {
   expect Sheet.read(" \n\n", true) == Sheet {}
 }
 
+type Shape = person | empty | only_separators | two_lines | ditto
+
+test "a row's number is the one that a spreadsheet shows, whatever is above it" (
+  top: Pick,
+  shapes: List<Shape>,
+  has_header: Bool,
+) {
+  var lines: List<Text> = List.filled(top, "")
+  lines.push(if has_header { "Row,A,B" } else { "{top + 1},x,y" })
+  for shape in shapes {
+    number = lines.size + 1
+    lines.push(match shape {
+      :person => "{number},x,y"
+      :empty => ""
+      :only_separators => ",,"
+      :two_lines => "{number},x,\"y\n\nz\""
+      :ditto => "{number},x,\""
+    })
+  }
+
+  rows = Sheet.read(lines.join("\n"), has_header).rows
+  expect rows.size == Int(not has_header) + shapes.count(it => it is :person | :two_lines | :ditto)
+  expect rows.all(row => "{row.number}" == row.cells[0])
+}
+
 test "a short row is filled out, and a long one keeps its extra cells" {
   expect cells_of("A,B,C\n1,2,3\n1,2\n1,2,3,\n1,2,3,4") == ["1|2|3", "1|2|", "1|2|3|", "1|2|3|4"]
 }

@@ -1,3 +1,4 @@
+import csv
 import test_tabs { BrowserTab, css, open_tab, role }
 import ../rules/person { Person }
 import ../rules/saved { read_saved }
@@ -259,4 +260,15 @@ test "whichever tab made each pass, Undo takes back just the last one that's sho
     expect earlier.pop() == stored_people(tab)
     if tab.is_enabled("Take away") { tab.click("Take away") }
   }
+}
+
+test "an empty line above a reject counts in its number, in the file and on the page" {
+  tab = review_rows("ID,Name,Email,Manager\n\nE-201,Ann Roe,bad,\nE-202,Bo Diaz,,E-201")
+  why = "Reports to Ann Roe, whose row 3 was rejected."
+  expect tab.texts(css("#row-4 .reason")) == [why]
+  tab.click("Waiting on Ann Roe, in row 3")
+  expect tab.is_focused(css("#row-3"))
+  tab.click("Finish")
+  lines = csv.rows(download(tab, "rejects.csv"), ',')
+  expect lines[1..].map(cells => cells[0]) == ["3", "4"] and lines[2][1] == why
 }
