@@ -130,6 +130,28 @@ def check(tab, url):
     tab.step("confirm addresses", "click('Confirm that each is one row')",
              ".run-ons [role=status]", "You’ve confirmed that each is one row.")
     tab.step("review addresses", "click('Review')", *sum_of(updated=ROWS))
+
+    # Every ID is reused for someone else.
+    strangers = "ID,Name" + "".join(f"\nP-{n},Stranger" for n in range(1, ROWS + 1))
+    tab.step("go back", "click('Paste')", ".run-ons h3", "5,000 rows run over several lines")
+    tab.step("paste strangers", f"type('Spreadsheet rows', {json.dumps(strangers)})",
+             ".found", "5,000 rows in 2 columns")
+    tab.step("review strangers", "click('Review')",
+             ".strangers", "5,000 updates may be different people")
+
+    # Every row is pasted alike. She tells them apart, repairs the second, and edits the first's line.
+    alike = "ID,Name" + "\n,Al Wong" * ROWS
+    tab.step("go back", "click('Paste')", ".found", "5,000 rows in 2 columns")
+    tab.step("paste alike rows", f"type('Spreadsheet rows', {json.dumps(alike)})",
+             ".found", "5,000 rows in 2 columns")
+    tab.step("review alike rows", "click('Review')", *sum_of(rejected=ROWS))
+    tab.step("tell them apart", "click('These are different people')",
+             "#row-2 .alike button", "Repair them together again")
+    tab.step("repair one", "type('ID in row 3', 'A-3')", ".reject.ready .number", "Row 3")
+    tab.step("go back", "click('Paste')", ".found", "5,000 rows in 2 columns")
+    tab.step("edit another", f"type('Spreadsheet rows', {json.dumps(alike.replace('Al', 'Bo', 1))})",
+             ".found", "5,000 rows in 2 columns")
+    tab.step("review them again", "click('Review')", ".reject.ready .number", "Row 3")
     assert tab.run("texts('.alert')") == "", "the browser couldn't save it all"
 
 
