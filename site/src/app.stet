@@ -4,6 +4,7 @@ import widgets/dialog
 import widgets/toasts
 import ./report/preview { Preview }
 import ./report/receipt { Receipt }
+import ./state/source
 import ./state/staff
 import ./state/wizard
 import ./views/directory_dialog { DirectoryButton }
@@ -11,9 +12,8 @@ import ./views/done_step { DoneStep }
 import ./views/match_step { MatchStep }
 import ./views/paste_step { PasteStep }
 import ./views/review_step { ReviewStep }
-import ./views/steps { StepList }
-import ./state/source
 import ./views/run_on_list
+import ./views/steps { StepList }
 
 const config = site.Config { base: "./" }
 

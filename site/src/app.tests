@@ -35,6 +35,23 @@ test "every step fits a phone" {
   }
 }
 
+test "the run-on rows and both warnings fit a phone" {
+  set_time_limit(120s)
+  tab = open_tab("/")
+  tab.resize(360, 740)
+  tab.paste(
+    "Spreadsheet rows",
+    "ID,Name\nE-114,\"{"Zed".repeat(40)}\nNew, Jr\"\nE-115,Yan\n,Al\n,Al",
+  )
+  for target in ["Confirm that each is one row", "Review"] {
+    expect not tab.overflows_horizontally(css("html"))
+    tab.click(target)
+  }
+
+  expect tab.is_visible("2 updates may be different people") and tab.count(css(".alike")) == 2
+  expect not tab.overflows_horizontally(css("html"))
+}
+
 test "saying that there's no header leaves an import in the directory" {
   tab = review_rows("ID,Name\nE-201,Ann Roe")
   for button in ["Import 1 row", "Paste", "The first line names the columns"] { tab.click(button) }
