@@ -7,7 +7,8 @@ import ../state/source
 pub view RunOnList() {
   live asked = Set.of(source.unconfirmed.map(it => it.first_line))
 
-  run_ons = source.sheet.run_ons
+  run_ons =
+    source.sheet.run_ons.sorted_by(it => (not it.may_be_several, not @asked.has(it.first_line)))
 
   <section class="run-ons stack" class.asking={@asked.size > 0} tabindex="-1">
     <div>
@@ -15,6 +16,11 @@ pub view RunOnList() {
       <p role="status">
         if @asked.size > 0 {
           "Quotation marks join these lines. If they’re separate people, remove the marks in the box above."
+          if @asked.size < run_ons.size {
+            <strong>
+              " {@asked.size.with_noun("row is", "rows are")} new or changed since you confirmed."
+            </strong>
+          }
         } else {
           "You’ve confirmed that each is one row."
         }

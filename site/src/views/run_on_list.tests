@@ -103,6 +103,14 @@ test "a changed row, a second copy and another sheet each ask again" {
   expect is_shut(tab) and tab.is_visible(confirm)
 }
 
+test "a new row is counted, and isn't left below those that she has confirmed" {
+  tab = paste_rows(stray_marks)
+  tab.click(confirm)
+  paste_over(tab, stray_marks + "\n5,Ed,\"Cook\n6,Flo\"")
+  expect tab.texts(css(".run-ons p strong")) == ["1 row is new or changed since you confirmed."]
+  expect listed(tab) == ["Lines 6 to 7", "Lines 2 to 4 Confirmed"]
+}
+
 test "a review that was saved before she was asked goes back to Paste" {
   tab = open_tab("/")
   tab.store(:local, "progress", `{"step":"review"}`)
