@@ -14,10 +14,13 @@ pub fn find_run_ons(layout: Layout, lines: [Str], records: [Record]) -> List<Run
   require records.all(record => record.line_count >= 1)
   claim records.size + result.sum(it => it.extra_lines()) == lines.size
   claim every run_on in result { run_on.is_true_to(layout, lines) }
+  claim every nth in 0..records.size { is_listed(records, nth, result) }
 
   var found = List<RunOn>(), at: Size = 0
   for done, record in records {
     invariant done + found.sum(it => it.extra_lines()) == at
+    invariant at == records[..done].sum(it => it.line_count)
+    invariant every nth in 0..done { is_listed(records, nth, found) }
 
     own = lines[at..at + record.line_count]
     if own.size > 1 {
@@ -34,6 +37,12 @@ pub fn find_run_ons(layout: Layout, lines: [Str], records: [Record]) -> List<Run
 
   found.sort_by(it => not it.may_be_several)
   found
+}
+
+// Whether a record has only one line, or else is in the list with just its own lines.
+spec fn is_listed(records: [Record], nth: Size, run_ons: [RunOn]) -> Bool {
+  (above, count) = (records[..nth].sum(it => it.line_count), records[nth].line_count)
+  count == 1 or run_ons.any(it => it.first_line == above + 1 and it.last_line == above + count)
 }
 
 pub spec fn RunOn.is_true_to(self, layout: Layout, lines: [Str]) -> Bool {
