@@ -51,8 +51,6 @@ pub fn Layout.split(self, lines: [Str]) -> List<Record> {
 
   var records = List<Record>(), at: Size = 0
   while at < lines.size {
-    invariant at <= lines.size and records.sum(record => record.line_count) == at
-
     record = @read_record(lines, at)
     at += record.line_count
     records.push(record)

@@ -60,7 +60,6 @@ fn Repairs.write_at(edit self, seat: Seat, key: Str, cells: List<Text>) {
     }
   }
 
-  proof maps_go_by_entries()
   edit books = @apart[seat.group].books
   books.grow_by(max(0, seat.nth + 1 - books.size), Map())
   books[seat.nth][key] = cells

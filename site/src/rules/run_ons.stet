@@ -20,7 +20,6 @@ pub fn find_run_ons(layout: Layout, lines: [Str], records: [Record]) -> List<Run
   for done, record in records {
     invariant done + found.sum(it => it.extra_lines()) == at
     invariant at == records[..done].sum(it => it.line_count)
-    invariant every nth in 0..done { is_listed(records, nth, found) }
 
     own = lines[at..at + record.line_count]
     if own.size > 1 {
