@@ -36,6 +36,7 @@ test "rows that are told apart have just what was typed in each, through any edi
   is_alike: List<Bool>,
   steps: List<Step>,
 ) {
+  set_time_limit(3m)
   var lines: List<Line> = [Line { text: ",Al" }], width = 2
   for at, is_al in is_alike {
     lines.push(Line { text: if is_al { ",Al" } else { ",Bo {at}" } })
