@@ -24,16 +24,21 @@ const first_name_headers: List<Text> = ["firstname", "givenname", "forename", "f
 
 pub type Blanks = leave_alone | erase
 
+// Whom the sheet lists. Nobody can be missing from it unless that's everyone.
+pub type Scope = some_staff | everyone
+
 // `roles` has one for each of the sheet's columns.
 pub data Settings {
   roles: List<Role> = [],
   key: Key = :id,
   blanks: Blanks = :leave_alone,
   date_order: DateOrder = :ask,
+  scope: Scope = :some_staff,
 }
 
 pub Role is Json
 pub Blanks is Json
+pub Scope is Json
 pub Settings is Json
 
 pub fn Settings.guess(sheet: Sheet) -> Settings {

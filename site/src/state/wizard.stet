@@ -3,6 +3,7 @@ import json { Json }
 import storage
 import widgets/dialog
 import widgets/toasts
+import ../report/absences { list_absences }
 import ../report/preview { Preview }
 import ../report/receipt { Receipt }
 import ../rules/directory { Directory }
@@ -84,6 +85,8 @@ live has_repairs_to_lose = if @is_imported and @receipts.last() is some(last) {
 } else {
   @repaired_sheet != source.sheet or @rows_told_apart.size > 0
 }
+
+pub live absences = list_absences(staff.directory, @tried_sheet, @settings)
 
 // The import as of the last retry, and as it would be after another.
 pub live preview = Preview(staff.directory, @tried_sheet, @settings)

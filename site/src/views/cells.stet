@@ -7,12 +7,20 @@ pub fn name_column() -> Column {
   data_table.column("person.name", "Person", also_shows: ["person.id", "person.email"])
 }
 
+pub fn job_column() -> Column {
+  data_table.column("person.title", "Job", also_shows: ["person.department"])
+}
+
+pub fn manager_column() -> Column {
+  data_table.column("person.manager_name", "Manager", also_shows: ["person.manager_handle"])
+}
+
 pub fn detail_columns() -> List<Column> {
   [
-    data_table.column("person.title", "Job", also_shows: ["person.department"]),
+    job_column(),
     data_table.column("person.location", "Location"),
     data_table.column("person.start_date", "Start date"),
-    data_table.column("person.manager_name", "Manager", also_shows: ["person.manager_handle"]),
+    manager_column(),
   ]
 }
 

@@ -26,6 +26,17 @@ pub fn review_rows(text: Str) -> BrowserTab {
   tab
 }
 
+pub fn review_everyone(text: Str) -> BrowserTab {
+  tab = open_tab("/")
+  tab.paste("Spreadsheet rows", text)
+  for button in ["Match columns", "Everyone", "Preview"] { tab.click(button) }
+  tab
+}
+
+pub fn missing_ids(tab: BrowserTab) -> List<Text> {
+  tab.texts(css(".missing .name + small")).map(text => "{text.cut(' ').0}")
+}
+
 // Changes the rows in one edit, where `type` would empty the box and go a key at a time.
 pub fn paste_over(tab: BrowserTab, text: Str) {
   tab.press_in("Spreadsheet rows", "ctrl+a")

@@ -1,8 +1,9 @@
-// The second step: what each column is, how rows are matched, and what a blank means.
+// The second step: what each column is, how rows are matched, what a blank means, and whom the
+// sheet lists.
 import icons { Icon }
 import ../rules/dates { DateOrder }
 import ../rules/person { Key }
-import ../rules/settings { Blanks, Role, Settings }
+import ../rules/settings { Blanks, Role, Scope, Settings }
 import ../rules/sheet { is_blank, tidy }
 import ../state/source
 import ../state/staff
@@ -23,6 +24,7 @@ pub view MatchStep() {
     <div class="panel stack">
       <KeyChoice/>
       <BlanksChoice/>
+      <ScopeChoice/>
       if wizard.settings.column(:start_date) is not none { <DateChoice/> }
     </div>
   </div>
@@ -110,6 +112,30 @@ view BlanksChoice() {
       "This will erase {erased.with_noun("value", "values")}. The preview shows each one."
     </p>
   }
+}
+
+view ScopeChoice() {
+  fn choose(scope: Scope) { wizard.choose(Settings { ..wizard.settings, scope }) }
+
+  <fieldset>
+    <legend><h2>"This sheet lists"</h2></legend>
+    <Choice
+      name="scope"
+      title="Some of the staff"
+      is_chosen={wizard.settings.scope == :some_staff}
+      on.choose={choose(:some_staff)}
+    >
+      "Anyone else is left as they are."
+    </Choice>
+    <Choice
+      name="scope"
+      title="Everyone"
+      is_chosen={wizard.settings.scope == :everyone}
+      on.choose={choose(:everyone)}
+    >
+      "See who’s missing, and choose who leaves."
+    </Choice>
+  </fieldset>
 }
 
 view DateChoice() {

@@ -6,6 +6,7 @@ import ../rules/outcome { rejected_only_in }
 import ../state/wizard
 import ./accepted { AcceptedRows }
 import ./ledger { Ledger }
+import ./missing_people { LinkToMissing, MissingPeople }
 import ./rejects { Rejects }
 import ./steps { ActionBar, StepHeading }
 
@@ -27,9 +28,12 @@ pub view ReviewStep() {
     @wants_strangers = false
   }
 
-  <StepHeading title="Here’s what would happen">
-    "The directory doesn’t change until you import."
-  </StepHeading>
+  <div class="row">
+    <StepHeading title="Here’s what would happen">
+      "The directory doesn’t change until you import."
+    </StepHeading>
+    if not wizard.absences.is_empty() { <LinkToMissing/> }
+  </div>
   <Ledger pile={edit @pile}/>
   <tabs.Panel id="piles" class="stack pile-panel">
     if @pile == :rejected {
@@ -43,6 +47,7 @@ pub view ReviewStep() {
       />
     }
   </tabs.Panel>
+  if wizard.settings.scope == :everyone { <MissingPeople/> }
   <ActionBar back={:columns}>
     if wizard.needs_retry {
       <Retry/>
@@ -83,6 +88,8 @@ view Import(strangers: Int, on.show_strangers) {
   <p class="outlook">
     if tally.rejected > 0 {
       "{tally.rejected.with_noun("reject stays", "rejects stay")} out, to repair now or later."
+    } else if changes == 0 and not wizard.absences.is_empty() {
+      "No row changes anything, but {wizard.absences.size.with_noun("person is", "people are")} in no row."
     } else if changes == 0 {
       "The directory already says all of this."
     } else {
