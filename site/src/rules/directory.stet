@@ -1,6 +1,8 @@
-// The staff directory. Every change goes through `put`, and has to keep the type's claims.
+// The staff directory. Every change goes through `put` or `without`, and has to keep the type's
+// claims.
 import ./person { Key, Person, Place }
 import ./ranks { Ranks, a_boss_ranks_higher, any_ranks_lead_alike }
+import ./stayers { Stayers }
 
 // Why a person can't be put in the directory.
 pub type Conflict = taken(key: Key, holder: Place) | no_such_manager | manager_loop
@@ -105,6 +107,54 @@ pub fn Directory.put(edit self, place: Place, take person: Person) {
   retag(edit @places, place, :id, @people[place], person)
   retag(edit @places, place, :email, @people[place], person)
   @people[place] = person
+}
+
+// The directory once all but these people have left, and the leavers' reports have moved up.
+pub fn Directory.without(self, stayers: Stayers) -> Directory {
+  require stayers.places.size == @people.size
+  claim result.people.size == stayers.origins.size
+  claim every place, origin in stayers.origins {
+    result.people[place] == Person { ..@people[origin], manager: @stayer_above(origin, stayers) }
+  }
+
+  people = stayers.origins.map(origin => Person {
+    ..copy @people[origin],
+    manager: @manager_among(stayers, origin),
+  })
+
+  var places = Map<(Key, Text), Place>()
+  for entry, origin in @places {
+    if stayers.places[origin] is some(place) { places[entry] = place }
+  }
+
+  Directory { people, places, ranks: proof_only(@ranks.among(stayers.origins)) }
+}
+
+// The new place of the nearest manager above someone who stays.
+pub fn Directory.manager_among(self, stayers: Stayers, start: Place) -> Place? {
+  require stayers.places.size == @people.size and start < @people.size
+  claim result == @stayer_above(start, stayers)
+
+  var origin = start
+  loop {
+    decreases @ranks.levels[origin]
+    invariant origin < @people.size
+    invariant @stayer_above(origin, stayers) == @stayer_above(start, stayers)
+
+    origin = try @people[origin].manager
+    if stayers.places[origin] is some(place) { return place }
+  }
+}
+
+pub spec fn Directory.stayer_above(self, origin: Place, stayers: Stayers) -> Place? {
+  require stayers.places.size == @people.size and origin < @people.size
+  decreases @ranks.levels[origin]
+  claim if result is some(place) {
+    place < stayers.origins.size and @ranks.levels[stayers.origins[place]] < @ranks.levels[origin]
+  }
+
+  manager = try @people[origin].manager
+  if stayers.places[manager] is some(place) { place } else { @stayer_above(manager, stayers) }
 }
 
 fn Directory.try_put(edit self, place: Place, person: Person) -> Bool {

@@ -1,3 +1,5 @@
+import ./helpers { small_firm }
+
 const ada = Person { id: "E-1", name: "Ada", email: "ada@x.org" }
 const bo = Person { id: "E-2", name: "Bo", manager: 0 }
 const cy = Person { name: "Cy", email: "cy@x.org", manager: 1 }
@@ -39,4 +41,14 @@ test "saved people are restored only if they keep the rules" {
   expect Directory.restore([ada, ada]) is none
   expect Directory.restore([cy]) is none
   expect Directory.restore([Person { ..ada, manager: 1 }, bo]) is none
+}
+
+test "when people leave, their keys are free and their reports move up past them all" {
+  left = small_firm().without(Stayers(4, [1, 2]))
+  expect left.people.map(it => (copy it.id, it.manager)) == [("1", none), ("4", 0)]
+  expect left.find(:id, "2") is none and left.find(:email, "sam@x.org") is none
+  expect left.find(:id, "4") == 1 and left.find(:email, "lee@x.org") == 1
+  expect small_firm().without(Stayers(4, [0, 1])).people.map(it => it.manager) == [none, none]
+  expect small_firm().without(Stayers(4, [])).people == small_firm().people
+  expect small_firm().without(Stayers(4, [0, 1, 2, 3])).people == []
 }

@@ -35,6 +35,13 @@ pub spec fn Ranks.after_move(self, people: [Person], moved: Int, manager: Place?
   }
 }
 
+// Those who stay keep their levels when others leave.
+pub spec fn Ranks.among(self, origins: [Place]) -> Ranks {
+  require every origin in origins { origin < @levels.size }
+
+  Ranks { levels: origins.map(origin => @levels[origin]) }
+}
+
 // `some_lines` is `people` with some of their managers left out.
 pub proof fn a_boss_ranks_higher(
   ranks: Ranks,
