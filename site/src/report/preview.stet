@@ -1,6 +1,7 @@
 // A plan together with what it was made from, which is all that it takes to describe an import.
 import fields
 import unicode
+import ../rules/departure { Departure }
 import ../rules/directory { Directory }
 import ../rules/outcome { Outcome, Pile, Tally }
 import ../rules/person { Field, Place }
@@ -8,19 +9,24 @@ import ../rules/plan { Plan }
 import ../rules/saved { Saved }
 import ../rules/settings { Settings }
 import ../rules/sheet { Sheet }
+import ../rules/ticks { Ticks }
 import ./listing { Listing }
 import ./typos { share_a_word }
 
+// The places in `outcomes` are those in `after`, and `departure` leads from them to those in
+// `before`.
 pub type Preview {
   pub readonly before: Directory,
   pub readonly sheet: Sheet,
   pub readonly settings: Settings,
+  pub readonly departure: Departure,
   pub readonly after: Directory,
   pub readonly outcomes: List<Outcome>,
 }
-  // So all that's proved of a plan is true of any preview.
-  claim if Plan(@before, @sheet, @settings) returns plan {
-    @after.people == plan.after.people and @outcomes == plan.outcomes
+  claim @departure.is_from(@before)
+  // So all that's proved of a plan is true of any preview, once its leavers have gone.
+  claim if Plan(@departure.staying, @sheet, @settings) returns plan {
+    @after.people == plan.after.people and @outcomes.size == plan.outcomes.size
   }
 
 pub data Change { key field: Field, was: Text, now: Text }
@@ -31,12 +37,20 @@ pub data Accepted { row: Size, number: Int, person: Listing, changes: List<Chang
 pub Change is fields.Fields
 pub Accepted is fields.Fields
 
-pub fn Preview.new(take before: Directory, take sheet: Sheet, take settings: Settings) -> Preview {
+pub fn Preview.new(
+  take before: Directory,
+  take sheet: Sheet,
+  take settings: Settings,
+  ticks: Ticks = Ticks(),
+) -> Preview {
   claim result.before.people == old before.people
   claim result.sheet == old sheet and result.settings == old settings
 
-  Plan { after, outcomes } = Plan(before, sheet, settings)
-  Preview { before, sheet, settings, after, outcomes }
+  departure = Departure(before, sheet, settings, ticks)
+  var plan = Plan(departure.staying, sheet, settings)
+  departure.count_moves_in(edit plan.outcomes)
+  Plan { after, outcomes } = take plan
+  Preview { before, sheet, settings, departure, after, outcomes }
 }
 
 // Carries out the plan, unless what's saved is no longer the directory that it was made for.
@@ -63,10 +77,10 @@ pub fn Preview.tally(self) -> Tally { Tally(@outcomes) }
 
 // The fields that the import changes, for someone who was listed before it.
 pub fn Preview.changes(self, place: Place) -> List<Change> {
-  (was, now) = (Listing(@before, place), Listing(@after, place))
+  (was, now) = (Listing(@before, @departure.stayers.origins[place]), Listing(@after, place))
 
   // A manager who's only renamed is still the same manager.
-  has_moved = @before.people[place].manager != @after.people[place].manager
+  has_moved = @departure.moves(place) or @is_moved_by_row(place)
   changed = Field.all.filter(field => if field == :manager {
     has_moved
   } else {
@@ -76,9 +90,15 @@ pub fn Preview.changes(self, place: Place) -> List<Change> {
   changed.map(field => Change { field, was: was.shown(field), now: now.shown(field) })
 }
 
+// Whether a row gives someone another manager than they'd have once the leavers have gone.
+pub fn Preview.is_moved_by_row(self, place: Place) -> Bool {
+  @departure.staying.people[place].manager != @after.people[place].manager
+}
+
+// Counts what blank cells erase, which leaves out a manager who has left.
 pub fn Preview.erased_count(self) -> Int {
   @outcomes.sum(outcome => if outcome is :updated(place) {
-    @changes(place).count(it => it.now == "")
+    @changes(place).count(it => it.now == "" and (it.field != :manager or @is_moved_by_row(place)))
   } else {
     0
   })
@@ -87,7 +107,7 @@ pub fn Preview.erased_count(self) -> Int {
 // Whether an update may be putting a stranger in someone's place, as a reused ID or email would.
 pub fn Preview.may_be_stranger(self, row: Size) -> Bool {
   :updated(place) = @outcomes[row] else return false
-  (was, now) = (@before.people[place].name, @after.people[place].name)
+  (was, now) = (@departure.staying.people[place].name, @after.people[place].name)
   was != now and not share_a_word(was, now)
 }
 
