@@ -1,7 +1,7 @@
 // A person as tables and files show them, with every field as text.
 import fields
 import ../rules/directory { Directory }
-import ../rules/person { Field, Place }
+import ../rules/person { Field, Person, Place }
 
 pub data Listing {
   place: Place,
@@ -32,6 +32,10 @@ pub fn Listing.new(directory: Directory, place: Place) -> Listing {
     manager_handle: person.manager.map(above => directory.people[above].surest_handle()) else "",
     manager_name: person.manager.map(above => copy directory.people[above].name) else "",
   }
+}
+
+pub fn Listing.handle(self) -> Text {
+  Person { id: @id, name: @name, email: @email }.surest_handle()
 }
 
 // What a cell would have to say to give this field its value.

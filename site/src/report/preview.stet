@@ -91,8 +91,20 @@ pub fn Preview.changes(self, place: Place) -> List<Change> {
 }
 
 // Whether a row gives someone another manager than they'd have once the leavers have gone.
-pub fn Preview.is_moved_by_row(self, place: Place) -> Bool {
+fn Preview.is_moved_by_row(self, place: Place) -> Bool {
   @departure.staying.people[place].manager != @after.people[place].manager
+}
+
+// What becomes of someone who reported to a leaver.
+pub fn Preview.move_in_words(self, place: Place) -> Text {
+  person = Listing(@after, place)
+  (who, manager) = ("{person.name} ({person.handle()})", person.shown(:manager))
+  match (@is_moved_by_row(place), manager == "") {
+    (false, false) => "{who} moves up to {manager}."
+    (false, true) => "{who} is left with no manager."
+    (true, false) => "{who} goes to {manager}, as their row says."
+    (true, true) => "{who} has no manager, as their row says."
+  }
 }
 
 // Counts what blank cells erase, which leaves out a manager who has left.

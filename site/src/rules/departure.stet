@@ -43,13 +43,13 @@ pub fn Departure.new(
   Departure { leavers, stayers, staying, lost_managers }
 }
 
-pub fn find_leavers(
+fn find_leavers(
   before: Directory,
   sheet: Sheet,
   settings: Settings,
   ticks: Ticks,
 ) -> List<Place> {
-  if ticks.size() == 0 { return [] }
+  if ticks.is_empty() { return [] }
   find_missing(before, sheet, settings).filter(place => ticks.has(before, place))
 }
 

@@ -15,7 +15,7 @@ pub Ticks is Json
 
 pub fn Ticks.new() -> Ticks { Ticks { ticks: Set() } }
 
-pub fn Ticks.size(self) -> Size { @ticks.size }
+pub fn Ticks.is_empty(self) -> Bool { @ticks.size == 0 }
 
 pub fn Ticks.has(self, directory: Directory, place: Place) -> Bool {
   directory.people.get(place) is not none and @ticks.has(tick_for(directory, place))
@@ -34,6 +34,18 @@ pub fn Ticks.set(edit self, directory: Directory, places: [Place], is_ticked: Bo
     tick = tick_for(directory, place)
     if is_ticked { @ticks.add(tick) } else { _ = @ticks.swap_remove(tick) }
   }
+}
+
+// Every other tick lapses.
+pub fn Ticks.keep_only(edit self, directory: Directory, places: [Place]) {
+  require every place in places { place < directory.people.size }
+  claim every place in 0..directory.people.size {
+    @has(directory, place) == (places.has(place) and (old self).has(directory, place))
+  }
+
+  kept = places.filter(place => @has(directory, place))
+  @ticks = Set()
+  @set(directory, kept, true)
 }
 
 fn tick_for(directory: Directory, place: Place) -> Tick {

@@ -7,9 +7,12 @@ import ../report/absences { list_absences }
 import ../report/preview { Preview }
 import ../report/receipt { Receipt }
 import ../rules/directory { Directory }
+import ../rules/missing { find_missing }
+import ../rules/person { Place }
 import ../rules/repairs { Edit, Repairs }
 import ../rules/settings { Role, Settings }
 import ../rules/sheet { Sheet }
+import ../rules/ticks { Ticks }
 import ./source
 import ./staff
 
@@ -29,6 +32,7 @@ data Progress {
   repairs: Repairs = Repairs(),
   tried: Repairs = Repairs(),
   receipts: List<Receipt> = [],
+  ticks: Ticks = Ticks(),
 }
 
 pub Step is Json
@@ -53,8 +57,10 @@ pub live settings = if @progress.value.headers == source.sheet.headers {
 // There's a receipt for each time that this sheet has been imported.
 pub live receipts = @progress.value.receipts
 
-live is_imported =
-  @receipts.last() is some(last) and not @needs_retry and last.is_final(@preview.outcomes)
+live is_imported = @receipts.last() is some(last)
+  and not @needs_retry
+  and @leaver_count == 0
+  and last.is_final(@preview.outcomes)
 
 // Every tab shows the same receipts, so the last one may be for another tab's import.
 pub live can_undo = @passes.last() is some(pass)
@@ -87,15 +93,18 @@ live has_repairs_to_lose = if @is_imported and @receipts.last() is some(last) {
 }
 
 pub live absences = list_absences(staff.directory, @tried_sheet, @settings)
+pub live ticks = @progress.value.ticks
 
 // The import as of the last retry, and as it would be after another.
-pub live preview = Preview(staff.directory, @tried_sheet, @settings)
+pub live preview = Preview(staff.directory, @tried_sheet, @settings, ticks: @ticks)
 
 pub live forecast = if @needs_retry {
-  Preview(staff.directory, @repaired_sheet, @settings)
+  Preview(staff.directory, @repaired_sheet, @settings, ticks: @ticks)
 } else {
   @preview
 }
+
+pub live leaver_count = @preview.departure.leavers.size
 
 // Past this size, planning at every key would make typing lag.
 pub live is_large = source.sheet.rows.size + staff.directory.people.size > 600
@@ -137,6 +146,8 @@ fn edit_source(make_edit: fn()) {
     it.repairs.follow(was, now)
     it.tried.follow(was, now)
   })
+
+  drop_lapsed_ticks()
 }
 
 fn forget_receipts() {
@@ -155,6 +166,7 @@ pub fn go_to(next: Step) {
 pub fn choose(chosen: Settings) {
   headers = source.sheet.headers
   change_progress(it => it = Progress { ..it, headers, settings: chosen })
+  drop_lapsed_ticks()
 }
 
 pub fn assign(column: Size, role: Role) {
@@ -189,6 +201,8 @@ pub fn withdraw_repair(row: Size) {
     it.repairs.set(sheet, [undoing])
     it.tried.set(sheet, [undoing])
   })
+
+  drop_lapsed_ticks()
 }
 
 pub fn tell_apart(row: Size) {
@@ -202,7 +216,25 @@ pub fn rejoin(row: Size) {
 }
 
 // A retry plans the whole repaired sheet afresh, so it keeps every rule that a first try does.
-pub fn retry() { change_progress(it => it.tried = it.repairs) }
+pub fn retry() {
+  change_progress(it => it.tried = it.repairs)
+  drop_lapsed_ticks()
+}
+
+pub fn set_ticked(places: [Place], is_ticked: Bool) {
+  directory = staff.directory
+  change_progress(it => it.ticks.set(directory, places, is_ticked))
+}
+
+// A plan ignores the tick of someone who isn't missing. This follows each change to who is, so that
+// the tick doesn't come back if they go missing again.
+fn drop_lapsed_ticks() {
+  if @ticks.is_empty() { return }
+
+  directory = staff.directory
+  places = find_missing(directory, @tried_sheet, @settings)
+  change_progress(it => it.ticks.keep_only(directory, places))
+}
 
 // A claim can't name a live value, so app.stet's names this.
 fn shown_plan() -> Preview { @preview }
@@ -218,7 +250,11 @@ pub fn import_rows() {
   }
 
   receipt = Receipt(shown.outcomes)
-  change_progress(it => it.receipts.push(receipt))
+  change_progress(it => {
+    it.receipts.push(receipt)
+    it.ticks = Ticks()
+  })
+
   @passes.push(Pass { imported: shown, receipts: @receipts })
   go_to(:done)
 }
@@ -240,4 +276,5 @@ pub fn undo_import() {
 pub fn replace_directory(directory: Directory) {
   forget_receipts()
   staff.replace_with(directory)
+  drop_lapsed_ticks()
 }

@@ -37,6 +37,14 @@ pub fn missing_ids(tab: BrowserTab) -> List<Text> {
   tab.texts(css(".missing .name + small")).map(text => "{text.cut(' ').0}")
 }
 
+pub fn tick(tab: BrowserTab, ids: [Str]) {
+  for id in ids { tab.click(css(".missing input[aria-label*='({id})']")) }
+}
+
+pub fn ticked_ids(tab: BrowserTab) -> List<Text> {
+  tab.texts(css(".missing label:has(:checked) small")).map(text => "{text.cut(' ').0}")
+}
+
 // Changes the rows in one edit, where `type` would empty the box and go a key at a time.
 pub fn paste_over(tab: BrowserTab, text: Str) {
   tab.press_in("Spreadsheet rows", "ctrl+a")

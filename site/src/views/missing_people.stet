@@ -1,7 +1,11 @@
-// The people who are in no row of a sheet that should list everyone.
+// The people who are in no row of a sheet that should list everyone, and which of them leave.
 import extra/data_table { Column }
+import ../report/absences { Absence }
+import ../state/staff
 import ../state/wizard
 import ./cells { PersonCell, job_column, manager_column, name_column }
+
+live reports = wizard.preview.departure.reports_by_leaver()
 
 pub view MissingPeople() {
   live columns: List<Column> = [name_column(), job_column(), manager_column()]
@@ -14,15 +18,70 @@ pub view MissingPeople() {
       </h2>
       <div class="end"><data_table.Search table={@table} label="Search the missing"/></div>
     </div>
+    if not wizard.absences.is_empty() { <TickAll/> }
     <data_table.Table table={@table} label="Not in this sheet" empty="Everyone is in a row.">
       view cell(absence, field) {
-        <PersonCell person={absence.person} field={field}>
-          if absence.note != "" { <span class="badge warning">{absence.note}</span> }
-        </PersonCell>
+        if field == "person.name" {
+          <Absentee absence={absence}/>
+        } else {
+          <PersonCell person={absence.person} field={field}></PersonCell>
+        }
       }
     </data_table.Table>
     <data_table.Footer table={@table}/>
   </section>
+}
+
+view TickAll() {
+  live unmarked = wizard.absences.filter(it => it.note == "").map(it => it.person.place)
+
+  marked = wizard.absences.size - @unmarked.size
+
+  <div class="row">
+    <button
+      class="small"
+      disabled={@unmarked.is_empty()}
+      on.click={wizard.set_ticked(@unmarked, true)}
+    >
+      "Tick all"
+    </button>
+    <button
+      class="small"
+      disabled={wizard.leaver_count == 0}
+      on.click={wizard.set_ticked(wizard.preview.departure.leavers, false)}
+    >
+      "Untick all"
+    </button>
+    <p class="muted ticked" role="status">
+      "{wizard.leaver_count.with_commas()} ticked to leave."
+      if marked > 0 {
+        " “Tick all” skips {marked.with_commas()} who may be in a row."
+      }
+    </p>
+  </div>
+}
+
+view Absentee(absence: Absence) {
+  person = absence.person
+
+  <div class="absentee">
+    <label>
+      <input
+        type="checkbox"
+        aria-label="{person.name} ({person.handle()}) leaves"
+        checked={wizard.ticks.has(staff.directory, person.place)}
+        on.change={wizard.set_ticked([person.place], checked)}
+      />
+      <PersonCell person={person} field="person.name">
+        if absence.note != "" { <span class="badge warning">{absence.note}</span> }
+      </PersonCell>
+    </label>
+    if @reports.get(person.place) is some(places) {
+      <ul class="moves" aria-label="Reports of {person.name}">
+        for place in places row_height 24 { <li>{wizard.preview.move_in_words(place)}</li> }
+      </ul>
+    }
+  </div>
 }
 
 // The list is under the rows, which may be many.

@@ -1,5 +1,7 @@
-import test_tabs { becomes_true, css, role }
-import ./helpers { match_rows, match_sample, missing_ids, review_everyone, sum_of }
+import test_tabs { becomes_true, css, open_tab, role }
+import ./helpers {
+  match_rows, match_sample, missing_ids, paste_over, review_everyone, sum_of, tick, ticked_ids,
+}
 
 with test_tabs
 
@@ -36,6 +38,16 @@ test "matching by email, a new address leaves its person missing but marked" {
   for button in ["Everyone", "Preview"] { tab.click(button) }
   expect missing_ids(tab).size == 17 and not missing_ids(tab).has("E-114")
   expect tab.texts(css(".missing .name:has(.badge)")) == ["Grace Mbeki May be in row 3"]
+
+  tab.click("Tick all")
+  expect ticked_ids(tab) == missing_ids(tab).filter(id => id != "E-115")
+  expect tab.texts(css(".ticked"))
+    == ["16 ticked to leave. “Tick all” skips 1 who may be in a row."]
+  tick(tab, ["E-115"])
+  tab.click("Tick all")
+  expect ticked_ids(tab).size == 17
+  tab.click("Untick all")
+  expect ticked_ids(tab) == []
 }
 
 test "the review doesn't call the directory up to date while someone is missing" {
@@ -49,4 +61,98 @@ test "each new sheet starts as some of the staff" {
   tab.paste("Spreadsheet rows", "ID,Name\nE-101,Ingrid Halvorsen")
   tab.click("Match")
   expect tab.is_checked("Some of the staff")
+}
+
+test "ticks outlast a reload, and the review shows each move that they make" {
+  tab = review_everyone("ID,Name\nE-118,Callum Reid")
+  expect missing_ids(tab).size == 17 and ticked_ids(tab) == [] and tab.is_visible("Finish")
+  tick(tab, ["E-102", "E-116"])
+  expect sum_of(tab) == "0 additions, 1 update, 0 unchanged, 0 rejects, 1 row pasted"
+  tab.reload()
+  expect ticked_ids(tab) == ["E-102", "E-116"]
+    and tab.is_visible("Import 1 row, and 2 people leave")
+  expect tab.texts(css(".changes li"))
+    == ["Manager Theo Lindqvist (E-116) Ingrid Halvorsen (E-101)"]
+  expect tab.texts(css(".absentee:has([aria-label*='(E-102)']) li")) == [
+    "Sam Lee (E-106) moves up to Ingrid Halvorsen (E-101).",
+    "Nadia Petrova (E-117) moves up to Ingrid Halvorsen (E-101).",
+  ]
+  expect tab.texts(css(".absentee:has([aria-label*='(E-116)']) li"))
+    == ["Callum Reid (E-118) moves up to Ingrid Halvorsen (E-101)."]
+
+  tick(tab, ["E-116"])
+  expect sum_of(tab) == "0 additions, 0 updates, 1 unchanged, 0 rejects, 1 row pasted"
+  expect tab.is_visible("Import, and 1 person leaves") and tab.count(css(".moves li")) == 3
+}
+
+test "a row that goes through decides its own manager, and a rejected one doesn't" {
+  tab = review_everyone("ID,Manager\nE-102,E-103\nE-104,\nE-105,Nobody")
+  for button in ["Match", "Erase", "Preview"] { tab.click(button) }
+  tick(tab, ["E-101", "E-107"])
+  expect tab.texts(css(".moves li")) == [
+    "Marcus Oyelaran (E-102) goes to Maya Chen (E-103), as their row says.",
+    "Maya Chen (E-103) is left with no manager.",
+    "Rafael Duarte (E-104) is left with no manager.",
+    "Fatima Rahman (E-105) is left with no manager.",
+    "Hannah Weiss (E-113) moves up to Rafael Duarte (E-104).",
+  ]
+}
+
+test "a tick lapses for good when a retry finds its person, and the others stay" {
+  tab = match_sample()
+  for button in ["Everyone", "Preview"] { tab.click(button) }
+  tick(tab, ["E-106", "E-114"])
+  tab.click("It’s Omar Haddad (E-114)")
+  expect tab.texts(css("#row-18 .prospect")) == ["Will go in as an update"]
+  expect ticked_ids(tab) == ["E-106", "E-114"]
+  tab.click("Retry rejects")
+  expect missing_ids(tab) == ["E-106", "E-107", "E-118"] and ticked_ids(tab) == ["E-106"]
+
+  tab.click(css(".term.updated"))
+  tab.click("Undo the repair of row 18")
+  expect missing_ids(tab).has("E-114") and ticked_ids(tab) == ["E-106"]
+}
+
+test "ticks lapse for good when she says that it's some of the staff, or empties the directory" {
+  tab = review_everyone("ID,Name\nE-118,Callum Reid")
+  tick(tab, ["E-116"])
+  for button in ["Match", "Some of the staff", "Everyone", "Preview"] { tab.click(button) }
+  expect missing_ids(tab).size == 17 and ticked_ids(tab) == []
+
+  tick(tab, ["E-116"])
+  for button in [
+    "Directory",
+    "Empty it, to load your own",
+    "Remove everyone",
+    "Restore the sample",
+    "Replace",
+    "Close",
+  ] {
+    tab.click(button)
+  }
+
+  expect missing_ids(tab).size == 17 and ticked_ids(tab) == []
+}
+
+test "an edit of the rows, or another key, ends just the ticks of those whom it finds" {
+  rows = "ID,Email\nE-201,nadia@alder.example"
+  tab = review_everyone(rows)
+  tick(tab, ["E-115", "E-116", "E-117"])
+  tab.click("Paste")
+  for text in ["{rows}\n\"E-116", "{rows}\nE-116", rows] { paste_over(tab, text) }
+  tab.click("Review")
+  expect ticked_ids(tab) == ["E-115", "E-117"]
+
+  tab.click("Match")
+  for key in ["Email", "Employee ID"] { tab.click(role(:radio, key)) }
+  tab.click("Preview")
+  expect missing_ids(tab).size == 18 and ticked_ids(tab) == ["E-115"]
+}
+
+test "two tabs tick in the same list" {
+  first = review_everyone("ID,Name\nE-118,Callum Reid")
+  second = open_tab("/")
+  tick(first, ["E-110", "E-111"])
+  tick(second, ["E-111", "E-112"])
+  expect ticked_ids(first) == ["E-110", "E-112"] and ticked_ids(second) == ticked_ids(first)
 }

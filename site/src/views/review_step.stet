@@ -88,6 +88,8 @@ view Import(strangers: Int, on.show_strangers) {
   <p class="outlook">
     if tally.rejected > 0 {
       "{tally.rejected.with_noun("reject stays", "rejects stay")} out, to repair now or later."
+    } else if changes == 0 and wizard.leaver_count > 0 {
+      "No row changes anything."
     } else if changes == 0 and not wizard.absences.is_empty() {
       "No row changes anything, but {wizard.absences.size.with_noun("person is", "people are")} in no row."
     } else if changes == 0 {
@@ -102,12 +104,23 @@ view Import(strangers: Int, on.show_strangers) {
       {strangers.with_noun("update may be a different person", "updates may be different people")}
     </button>
   }
-  <ImportButton changes={changes}/>
+  <ImportButton changes={changes} leavers={wizard.leaver_count}/>
 }
 
-view ImportButton(changes: Int) {
+view ImportButton(changes: Int, leavers: Int) {
   <button class="primary" on.click={wizard.import_rows()}>
-    if changes == 0 { "Finish" } else { "Import {changes.with_noun("row", "rows")}" }
+    {import_label(changes, leavers)}
     <Icon name={icons.arrow_right}/>
   </button>
+}
+
+fn import_label(changes: Int, leavers: Int) -> Text {
+  rows = changes.with_noun("row", "rows")
+  leaving = leavers.with_noun("person leaves", "people leave")
+  match (changes, leavers) {
+    (0, 0) => "Finish"
+    (_, 0) => "Import {rows}"
+    (0, _) => "Import, and {leaving}"
+    else => "Import {rows}, and {leaving}"
+  }
 }
