@@ -1,5 +1,6 @@
 // A person as tables and files show them, with every field as text.
 import fields
+import json { Json }
 import ../rules/directory { Directory }
 import ../rules/person { Field, Person, Place }
 
@@ -17,6 +18,7 @@ pub data Listing {
 }
 
 pub Listing is fields.Fields
+pub Listing is Json
 
 pub fn Listing.new(directory: Directory, place: Place) -> Listing {
   person = directory.people[place]

@@ -10,6 +10,7 @@ import ../rules/saved { Saved }
 import ../rules/settings { Settings }
 import ../rules/sheet { Sheet }
 import ../rules/ticks { Ticks }
+import ./leavers { Leaver, list_leavers }
 import ./listing { Listing }
 import ./typos { share_a_word }
 
@@ -74,6 +75,8 @@ pub fn Preview.take_back_from(self, edit saved: Saved) -> Bool {
 }
 
 pub fn Preview.tally(self) -> Tally { Tally(@outcomes) }
+
+pub fn Preview.leavers(self) -> List<Leaver> { list_leavers(@before, @departure) }
 
 // The fields that the import changes, for someone who was listed before it.
 pub fn Preview.changes(self, place: Place) -> List<Change> {

@@ -2,22 +2,26 @@
 import json { Json }
 import ../rules/outcome { Outcome, Pile, Tally }
 import ../rules/person { Place }
+import ./leavers { Leaver }
 
+// `added` and `updated` are places in the directory as this import left it.
 pub data Receipt {
   tally: Tally,
   added: List<Place>,
   updated: List<Place>,
   rejected_rows: List<Size>,
+  leavers: List<Leaver> = [],
 }
 
 pub Receipt is Json
 
-pub fn Receipt.new(outcomes: [Outcome]) -> Receipt {
+pub fn Receipt.new(outcomes: [Outcome], leavers: List<Leaver> = []) -> Receipt {
   Receipt {
     tally: Tally(outcomes),
     added: places_in(outcomes, :added),
     updated: places_in(outcomes, :updated),
     rejected_rows: rejected_rows_in(outcomes),
+    leavers,
   }
 }
 

@@ -249,7 +249,7 @@ pub fn import_rows() {
     return
   }
 
-  receipt = Receipt(shown.outcomes)
+  receipt = Receipt(shown.outcomes, leavers: shown.leavers())
   change_progress(it => {
     it.receipts.push(receipt)
     it.ticks = Ticks()

@@ -1,6 +1,7 @@
 .receipts { display: grid; gap: 0.75rem; margin: 0 }
 .receipts strong { margin-inline-end: 0.75rem }
 .count { padding: 0.3rem 0.8rem; border-radius: 0.5rem; font-weight: 600; color: var(--ink); background: var(--wash) }
+.leavers { --ink: var(--warning); --wash: var(--warning-soft) }
 
 .columns { --gap: 1.25rem; align-items: stretch }
 

@@ -11,7 +11,7 @@ import ./steps { StepHeading }
 
 pub view DoneStep() {
   last = wizard.receipts.last() else return
-  is_quiet = last.added.is_empty() and last.updated.is_empty()
+  is_quiet = last.added.is_empty() and last.updated.is_empty() and last.leavers.is_empty()
 
   <div class="row">
     <StepHeading title={if is_quiet { "Nothing changed" } else { "The directory is updated" }}>
@@ -53,6 +53,9 @@ view Receipts() {
           </span>
         }
         <span>"= {source.sheet.rows.size.with_noun("row", "rows")} pasted"</span>
+        if not receipt.leavers.is_empty() {
+          <span class="count leavers end">{receipt.leavers.size.with_noun("leaver", "leavers")}</span>
+        }
       </li>
     }
   </ol>

@@ -4,17 +4,10 @@ import ../rules/person { Person }
 import ../rules/saved { read_saved }
 import ../sample/sample
 import ./helpers {
-  match_rows, match_sample, repair_all_of_sample, review_rows, review_sample, sum_of,
+  download, match_rows, match_sample, repair_all_of_sample, review_rows, review_sample, sum_of,
 }
 
 with test_tabs
-
-fn download(tab: BrowserTab, name: Str) -> Text {
-  tab.click("Download {name}")
-  file = tab.downloads().last() else panic("nothing was downloaded")
-  expect file.name == name
-  file.text()
-}
 
 test "an import leaves a directory and a file of what still fails" {
   tab = review_sample()

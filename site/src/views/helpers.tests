@@ -51,6 +51,13 @@ pub fn paste_over(tab: BrowserTab, text: Str) {
   tab.paste("Spreadsheet rows", text)
 }
 
+pub fn download(tab: BrowserTab, name: Str) -> Text {
+  tab.click("Download {name}")
+  file = tab.downloads().last() else panic("nothing was downloaded")
+  expect file.name == name
+  file.text()
+}
+
 pub fn sum_of(tab: BrowserTab) -> Text { tab.texts(css(".term")).join(", ") }
 
 pub fn repair_all_of_sample(tab: BrowserTab) {

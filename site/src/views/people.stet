@@ -6,6 +6,7 @@ import extra/data_table { Column }
 import extra/tree_view
 import extra/viewers/trees
 import ../report/files { directory_file }
+import ../report/leavers { place_after }
 import ../report/listing { Listing }
 import ../report/receipt { Receipt }
 import ../rules/outcome { Pile }
@@ -22,8 +23,17 @@ live marks = marks_from(wizard.receipts)
 
 fn marks_from(receipts: [Receipt]) -> Map<Place, Pile> {
   var found = Map<Place, Pile>()
-  for place in receipts.flat_map(receipt => copy receipt.updated) { found[place] = :updated }
-  for place in receipts.flat_map(receipt => copy receipt.added) { found[place] = :added }
+  for receipt in receipts {
+    var kept = Map<Place, Pile>()
+    for earlier, pile in found {
+      if place_after(receipt.leavers, earlier) is some(place) { kept[place] = pile }
+    }
+
+    for place in receipt.updated { _ = kept.get_or_insert(place, :updated) }
+    for place in receipt.added { kept[place] = :added }
+    found = kept
+  }
+
   found
 }
 

@@ -1,0 +1,85 @@
+// Takes leavers through Import, Take away and Undo.
+import csv
+import test_tabs { BrowserTab, css, open_tab }
+import ./helpers { download, missing_ids, review_everyone, sum_of, tick, ticked_ids }
+
+with test_tabs
+
+// Each person's ID and their manager's, as in "E-102 under E-101".
+fn chart_in(tab: BrowserTab, file: Str) -> List<Text> {
+  csv.rows(download(tab, file), ',')[1..].map(cells => "{cells[0]} under {cells[7]}")
+}
+
+fn headcount(tab: BrowserTab) -> Text { tab.texts(css(".headcount")).join("") }
+
+fn import_without_marcus_and_theo() -> BrowserTab {
+  tab = review_everyone("ID,Name\nE-118,Callum Reid")
+  tick(tab, ["E-102", "E-116"])
+  tab.click("Import 1 row, and 2 people leave")
+  tab
+}
+
+test "leavers go with the import, and trying the same rows again changes nothing" {
+  tab = import_without_marcus_and_theo()
+  expect tab.texts(css(".receipts li"))
+    == ["Pass 1 0 additions + 1 update + 0 unchanged + 0 rejects = 1 row pasted 2 leavers"]
+  chart = chart_in(tab, "directory.csv")
+  expect chart.size == 16 and not chart.any(it => it.contains("E-102") or it.contains("E-116"))
+  expect ["E-106", "E-117", "E-118"].all(id => chart.has("{id} under E-101"))
+  expect chart.has("E-108 under E-106")
+
+  tab.click("Try the same rows again")
+  expect sum_of(tab) == "0 additions, 0 updates, 1 unchanged, 0 rejects, 1 row pasted"
+  expect missing_ids(tab).size == 15 and ticked_ids(tab) == []
+  tab.click("Finish")
+  expect tab.is_visible("Nothing changed") and chart_in(tab, "directory.csv") == chart
+}
+
+test "Undo brings back the leavers and their reports exactly, with nobody ticked" {
+  tab = review_everyone("ID,Name\nE-118,Callum Reid")
+  tab.click("Finish")
+  start = download(tab, "directory.csv")
+  tab.click("Review")
+  tick(tab, ["E-102", "E-116"])
+  expect tab.is_disabled("Take away")
+  for button in ["Import 1 row, and 2 people leave", "Undo this import"] { tab.click(button) }
+  expect missing_ids(tab).size == 17 and ticked_ids(tab) == []
+  tab.click("Take away")
+  expect download(tab, "directory.csv") == start and tab.count(css(".leavers")) == 0
+}
+
+test "a leaver's email is free, and a name that they shared means whoever stays" {
+  tab = review_everyone("ID,Name,Email,Manager\nE-201,Ann Roe,samantha@alder.example,Sam Lee")
+  expect sum_of(tab) == "0 additions, 0 updates, 0 unchanged, 1 reject, 1 row pasted"
+  expect tab.texts(css(".missing label:has(.badge)"))
+    == ["Sam Lee May be in row 2 E-107 · samantha@alder.example"]
+  tick(tab, ["E-107"])
+  expect sum_of(tab) == "1 addition, 0 updates, 0 unchanged, 0 rejects, 1 row pasted"
+  tab.click("Import 1 row, and 1 person leaves")
+  chart = chart_in(tab, "directory.csv")
+  expect chart.size == 18 and chart.has("E-201 under E-106") and chart.has("E-113 under E-104")
+  tab.click("Try the same rows again")
+  expect sum_of(tab) == "0 additions, 0 updates, 1 unchanged, 0 rejects, 1 row pasted"
+}
+
+test "the marks of an earlier pass stay with their people when others leave, and after Undo" {
+  tab = review_everyone("ID,Name,Title\nE-201,Ann Roe,\nE-110,,Chief")
+  marked = css(".name:has(.mark)")
+  for button in ["Import 2 rows", "Review"] { tab.click(button) }
+  tick(tab, ["E-108", "E-112"])
+  tab.click("Import, and 2 people leave")
+  expect tab.is_visible("The directory is updated")
+  expect tab.texts(marked) == ["Ann Roe New", "Kenji Mori Updated"]
+  for button in ["Undo this import", "Take away"] { tab.click(button) }
+  expect tab.texts(marked) == ["Ann Roe New", "Kenji Mori Updated"]
+}
+
+test "neither the rows nor the leavers go through if another tab has changed the directory" {
+  tab = review_everyone("ID,Name\nE-201,Ann Roe")
+  tick(tab, ["E-116"])
+  other = `{"people":[{"id":"E-116","name":"Zed"}]}`
+  tab.store(:local, "directory", other, is_heard: false)
+  tab.click("Import 1 row, and 1 person leaves")
+  expect tab.has_text(css(".toast"), "changed in another tab") and tab.is_disabled("Take away")
+  expect headcount(tab) == "1" and missing_ids(tab) == ["E-116"] and ticked_ids(tab) == []
+}
