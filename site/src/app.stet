@@ -35,6 +35,11 @@ claim before Preview.apply_to(applied, _) {
   any wizard.shown_plan() returned shown { identical(applied, shown) }
 }
 
+// More than a quarter of the directory only leaves once she has said yes.
+claim before Preview.apply_to(applied, _) {
+  applied.departure.leavers.size * 4 <= applied.before.people.size or dialog.confirm returned true
+}
+
 // There's a receipt only for a plan that was carried out.
 claim before Receipt.new(outcomes, leavers) {
   any Preview.apply_to(applied, _) returned true { applied.outcomes == outcomes and applied.leavers() == leavers }

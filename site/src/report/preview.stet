@@ -78,6 +78,16 @@ pub fn Preview.tally(self) -> Tally { Tally(@outcomes) }
 
 pub fn Preview.leavers(self) -> List<Leaver> { list_leavers(@before, @departure) }
 
+// Whether more than a quarter of the directory leaves.
+pub fn Preview.is_mass_exit(self) -> Bool { @departure.leavers.size * 4 > @before.people.size }
+
+pub fn Preview.is_same_as(self, other: Preview) -> Bool {
+  @before.people == other.before.people
+    and @sheet == other.sheet
+    and @settings == other.settings
+    and @departure.leavers == other.departure.leavers
+}
+
 // The fields that the import changes, for someone who was listed before it.
 pub fn Preview.changes(self, place: Place) -> List<Change> {
   (was, now) = (Listing(@before, @departure.stayers.origins[place]), Listing(@after, place))

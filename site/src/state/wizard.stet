@@ -241,6 +241,23 @@ fn shown_plan() -> Preview { @preview }
 
 pub fn import_rows() {
   shown = shown_plan()
+  if shown.is_mass_exit() {
+    (leaving, headcount) = (shown.departure.leavers.size, shown.before.people.size)
+    is_sure = await dialog.confirm(
+      "Let {leaving.with_commas()} of {headcount.with_noun("person", "people")} leave?",
+      detail: "That’s more than a quarter of the directory. Check that this sheet really lists everyone.",
+      accept: "Let them leave",
+      is_destructive: true,
+    )
+    if not is_sure { return }
+
+    // Her yes was to that plan, and another tab may have changed it while she was deciding.
+    if not shown.is_same_as(@preview) {
+      toasts.show("This import was changed in another tab. Check the preview again.", kind: :warning)
+      return
+    }
+  }
+
   if not staff.save(shown) {
     toasts.show(
       "The directory was changed in another tab. Check the preview again.",

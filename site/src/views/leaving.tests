@@ -83,3 +83,58 @@ test "neither the rows nor the leavers go through if another tab has changed the
   expect tab.has_text(css(".toast"), "changed in another tab") and tab.is_disabled("Take away")
   expect headcount(tab) == "1" and missing_ids(tab) == ["E-116"] and ticked_ids(tab) == []
 }
+
+test "Import asks first if more than a quarter would leave, and a no changes nothing" {
+  tab = review_everyone("ID,Name,Email\nE-114,Omar Haddad,bad")
+  expect missing_ids(tab).size == 17 and not missing_ids(tab).has("E-114")
+  four: List<Str> = ["E-108", "E-109", "E-110", "E-111"]
+  tick(tab, four)
+  tab.click("Import, and 4 people leave")
+  expect headcount(tab) == "14"
+
+  tab.click("Undo this import")
+  tick(tab, four + ["E-112"])
+  tab.click("Import, and 5 people leave")
+  expect tab.is_visible("Let 5 of 18 people leave?")
+  for button in ["Cancel", "Tick all", "Import, and 17 people leave", "Cancel"] {
+    tab.click(button)
+  }
+
+  expect headcount(tab) == "18" and ticked_ids(tab).size == 17 and tab.is_disabled("Take away")
+
+  for button in ["Import, and 17 people leave", "Let them leave"] { tab.click(button) }
+  expect csv.rows(download(tab, "directory.csv"), ',')[1..].map(cells => cells.join("|"))
+    == ["E-114|Omar Haddad|omar@alder.example|Accountant|Finance|Bristol|2021-07-19||"]
+}
+
+test "exactly a quarter leaves without a question" {
+  tab = import_without_marcus_and_theo()
+  tab.click("Review")
+  tick(tab, ["E-108", "E-109", "E-110", "E-111"])
+  tab.click("Import, and 4 people leave")
+  expect headcount(tab) == "12"
+}
+
+test "a yes is refused if another tab has changed the ticks or the directory meanwhile" {
+  first = review_everyone("ID,Name\nE-114,Omar Haddad")
+  second = open_tab("/")
+  for button in ["Tick all", "Import 1 row, and 17 people leave"] { first.click(button) }
+  tick(second, ["E-101"])
+  first.click("Let them leave")
+  expect first.has_text(css(".toast"), "changed in another tab") and headcount(first) == "18"
+
+  first.click("Import 1 row, and 16 people leave")
+  first.store(:local, "directory", `{"people":[{"id":"E-9","name":"Zed"}]}`, is_heard: false)
+  first.click("Let them leave")
+  expect missing_ids(first) == ["E-9"] and first.is_disabled("Take away")
+}
+
+test "two tabs that are both asking make one pass" {
+  first = review_everyone("ID,Name\nE-114,Omar Haddad")
+  second = open_tab("/")
+  first.click("Tick all")
+  for tab in [first, second] { tab.click("Import 1 row, and 17 people leave") }
+  for tab in [second, first] { tab.click("Let them leave") }
+  expect first.has_text(css(".toast"), "changed in another tab")
+  expect first.texts(css(".leavers")) == ["17 leavers"] and headcount(first) == "1"
+}
