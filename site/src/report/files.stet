@@ -1,4 +1,4 @@
-// The two files that the administrator takes away. Either can be read back as a sheet.
+// The files that the administrator takes away. Each can be read back as a sheet.
 import csv
 import ../rules/directory { Directory }
 import ../rules/person { Field }
@@ -6,6 +6,7 @@ import ../rules/sheet { Sheet }
 import ./listing { Listing }
 import ./preview { Preview }
 import ./reasons { reason }
+import ./receipt { Receipt }
 
 // These come first, so that a row's extra cells are still extra when the file is imported.
 const reject_headers: List<Text> = ["Source row", "Why it failed"]
@@ -13,11 +14,18 @@ const reject_headers: List<Text> = ["Source row", "Why it failed"]
 // Excel saves a longer number as 1.23457E+11.
 const max_digits_shown = 11
 
-// The Manager column has an ID or an email, since a name may be shared.
 pub fn directory_file(directory: Directory) -> Text {
+  people_file(List.filled_by(directory.people.size, place => Listing(directory, place)))
+}
+
+pub fn leavers_file(receipts: [Receipt]) -> Text {
+  people_file(receipts.flat_map(receipt => receipt.leavers.map(leaver => copy leaver.person)))
+}
+
+// The Manager column has an ID or an email, since a name may be shared.
+fn people_file(listings: [Listing]) -> Text {
   var lines: List<List<Text>> = [Field.all.map(field => "{field.label}") + ["Manager name"]]
-  for place in 0..directory.people.size {
-    listing = Listing(directory, place)
+  for listing in listings {
     lines.push(Field.all.map(field => listing.cell(field)) + [listing.manager_name])
   }
 

@@ -1,7 +1,7 @@
 // The last step: what was imported, and the files to take away.
 import browser
 import icons { Icon }
-import ../report/files { rejects_file }
+import ../report/files { leavers_file, rejects_file }
 import ../rules/outcome { Pile }
 import ../state/source
 import ../state/staff
@@ -31,6 +31,7 @@ pub view DoneStep() {
       <div class="row"><DownloadDirectory class="primary"/></div>
     </section>
     <Leftovers rows={last.rejected_rows}/>
+    <Leavers/>
   </div>
   <section class="panel card stack"><People/></section>
 }
@@ -59,6 +60,22 @@ view Receipts() {
       </li>
     }
   </ol>
+}
+
+view Leavers() {
+  count = wizard.receipts.sum(receipt => receipt.leavers.size)
+  if count == 0 { return }
+
+  <section class="panel parcel leavers">
+    <Icon name={icons.door_open}/>
+    <h2>{count.with_noun("person has left", "people have left")}</h2>
+    <p class="muted">"For closing their accounts. Importing it brings them back."</p>
+    <div class="row">
+      <button on.click={Files.download(File([leavers_file(wizard.receipts)], "leavers.csv"))}>
+        <Icon name={icons.download}/>"Download leavers.csv"
+      </button>
+    </div>
+  </section>
 }
 
 view Leftovers(rows: [Size]) {

@@ -1,6 +1,8 @@
 // Takes leavers through Import, Take away and Undo.
 import csv
 import test_tabs { BrowserTab, css, open_tab }
+import ../report/files { directory_file }
+import ../sample/sample
 import ./helpers { download, missing_ids, review_everyone, sum_of, tick, ticked_ids }
 
 with test_tabs
@@ -136,5 +138,60 @@ test "two tabs that are both asking make one pass" {
   for tab in [first, second] { tab.click("Import 1 row, and 17 people leave") }
   for tab in [second, first] { tab.click("Let them leave") }
   expect first.has_text(css(".toast"), "changed in another tab")
-  expect first.texts(css(".leavers")) == ["17 leavers"] and headcount(first) == "1"
+  expect first.texts(css(".receipts .leavers")) == ["17 leavers"] and headcount(first) == "1"
+}
+
+test "leavers.csv has the leavers' lines of directory.csv, and brings them back" {
+  tab = import_without_marcus_and_theo()
+  file = download(tab, "leavers.csv")
+  at_first = directory_file(sample.company())
+  lines = at_first.lines()
+  expect file.lines()
+    == lines[..1] + lines.filter(line => line.starts_with(`"E-102"`) or line.starts_with(`"E-116"`))
+  expect chart_in(tab, "leavers.csv") == ["E-102 under E-101", "E-116 under E-102"]
+
+  tab.click("Start a new import")
+  tab.add_file("leavers.csv", "text/csv", file.bytes)
+  tab.drop_files(css("textarea"), ["leavers.csv"])
+  tab.click("Match columns")
+  expect tab.is_checked("Some of the staff")
+  tab.click("Preview")
+  expect sum_of(tab) == "2 additions, 0 updates, 0 unchanged, 0 rejects, 2 rows pasted"
+  tab.click("Import 2 rows")
+  chart = chart_in(tab, "directory.csv")
+  expect chart.has("E-116 under E-102") and chart.has("E-118 under E-101")
+  expect not tab.is_visible("Download leavers.csv")
+}
+
+fn let_theo_and_then_callum_leave() -> BrowserTab {
+  tab = review_everyone("ID,Name\nE-101,Ingrid Halvorsen")
+  for id in ["E-116", "E-118"] {
+    tab.click("Review")
+    tick(tab, [id])
+    tab.click("Import, and 1 person leaves")
+  }
+
+  tab
+}
+
+test "leavers.csv has each pass's leavers as they were just before it, after a reload too" {
+  tab = let_theo_and_then_callum_leave()
+  tab.reload()
+  expect tab.texts(css(".parcel h2"))
+    == ["16 people in the directory", "No row was left behind", "2 people have left"]
+  expect tab.texts(css(".receipts li")) == [1, 2].map(
+    pass => "Pass {pass} 0 additions + 0 updates + 1 unchanged + 0 rejects = 1 row pasted 1 leaver"
+  )
+  expect chart_in(tab, "leavers.csv") == ["E-116 under E-102", "E-118 under E-102"]
+}
+
+test "Undo takes just its own pass's leavers out of leavers.csv" {
+  tab = let_theo_and_then_callum_leave()
+  for button in ["Undo this import", "Take away"] { tab.click(button) }
+  expect chart_in(tab, "leavers.csv") == ["E-116 under E-102"]
+  expect chart_in(tab, "directory.csv").has("E-118 under E-102")
+  tab.click("Undo this import")
+  tab.click("Finish")
+  expect download(tab, "directory.csv") == directory_file(sample.company())
+  expect not tab.is_visible("Download leavers.csv")
 }
