@@ -13,6 +13,7 @@ pub table Cause     | title: Str                  | advice: Str {
   duplicate         | "Rows disagree"             | "They have the same key, so none goes in until they agree."
   taken             | "Belongs to someone else"   | "No two people can share an ID or an email. If it’s the same person with a new key, match by the other one."
   unknown_manager   | "Manager not found"         | "Give the ID, email or name of someone in the directory or this sheet."
+  manager_leaving   | "Manager is leaving"        | "Nobody can report to a leaver. Give a manager who stays."
   ambiguous_manager | "Which manager?"            | "An ID or an email says which one you mean."
   manager_loop      | "Reporting loop"            | "Nobody can end up as their own manager."
   manager_rejected  | "Manager was also rejected" | "Repair the manager’s row, and these get their chance with it."
@@ -29,6 +30,7 @@ pub table cause_of(problem: Problem) -> Cause {
   :duplicate(_)                => :duplicate
   :taken(_, _)                 => :taken
   :unknown_manager             => :unknown_manager
+  :manager_leaving(_)          => :manager_leaving
   :ambiguous_manager(_)        => :ambiguous_manager
   :manager_loop                => :manager_loop
   :manager_rejected(_)         => :manager_rejected

@@ -3,10 +3,10 @@ import csv
 import ../rules/directory { Directory }
 import ../rules/person { Field }
 import ../rules/sheet { Sheet }
+import ./leavers { Leaver }
 import ./listing { Listing }
 import ./preview { Preview }
 import ./reasons { reason }
-import ./receipt { Receipt }
 
 // These come first, so that a row's extra cells are still extra when the file is imported.
 const reject_headers: List<Text> = ["Source row", "Why it failed"]
@@ -18,8 +18,8 @@ pub fn directory_file(directory: Directory) -> Text {
   people_file(List.filled_by(directory.people.size, place => Listing(directory, place)))
 }
 
-pub fn leavers_file(receipts: [Receipt]) -> Text {
-  people_file(receipts.flat_map(receipt => receipt.leavers.map(leaver => copy leaver.person)))
+pub fn leavers_file(leavers: [Leaver]) -> Text {
+  people_file(leavers.map(leaver => copy leaver.person))
 }
 
 // The Manager column has an ID or an email, since a name may be shared.

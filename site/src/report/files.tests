@@ -3,6 +3,7 @@ import ../rules/settings { Settings }
 import ../rules/sheet { Sheet }
 import ../sample/sample
 import ./fixes { suggest_fixes }
+import ./receipt { Receipt }
 
 fn preview_of(before: Directory, text: Str, key: Key = :id) -> Preview {
   sheet = Sheet.read(text, true)

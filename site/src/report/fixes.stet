@@ -1,6 +1,6 @@
 // Suggests repairs for a rejected row. None is made until the administrator picks it.
 import ../rules/dates
-import ../rules/person { Field, Key, Person }
+import ../rules/person { Field, Key, Person, Place }
 import ../rules/problem { Candidate, Problem }
 import ../rules/records { is_ditto_mark }
 import ../rules/repairs { Edit }
@@ -53,6 +53,7 @@ fn Fixer.fixes(self, problem: Problem) -> List<Fix> {
     :taken(_, holder) if @may_duplicate(@preview.after.people[holder]) => @identify()
     :taken(key, _) => @identify() + @give_up(key.field)
     :unknown_manager => @respell_manager() + @give_up(:manager)
+    :manager_leaving(leavers) => @move_up(leavers)
     :ambiguous_manager(candidates) => first_few(candidates).flat_map(it => @pick_manager(it))
     :manager_loop => @give_up(:manager)
     :manager_rejected(_) => []
@@ -89,14 +90,17 @@ fn Fixer.set_in(self, rows: [Size], label: Str, field: Field, text: Str) -> Fix 
 // written out, since a blank might erase it.
 fn Fixer.give_up(self, field: Field) -> List<Fix> {
   if field == @preview.settings.key.field { return @identify() }
-  if listed_as(@preview, @row) is some(place) {
-    people = @preview.before.people
+  if listed_as(@preview, @row) is some(origin) {
+    departure = @preview.departure
+    place = departure.stayers.places[origin] else panic("nobody leaves whose key is in a row")
+    people = departure.staying.people
     if field == :manager and people[place].manager is some(manager) {
-      handle = @handle_of(people[manager])
-      return [@set("Keep {people[manager].name} ({handle})", field, handle)]
+      (verb, handle) =
+        (if departure.moves(place) { "Use" } else { "Keep" }, @handle_of(people[manager]))
+      return [@set("{verb} {people[manager].name} ({handle})", field, handle)]
     }
 
-    text = Listing(@preview.before, place).cell(field)
+    text = Listing(departure.staying, place).cell(field)
     if text != "" { return [@set("Keep {text}", field, text)] }
   }
 
@@ -194,6 +198,27 @@ fn Fixer.prevail(self) -> List<Fix> {
 fn Fixer.respell_manager(self) -> List<Fix> {
   (typed, rows) = (@cell(:manager), @rows_with_same(:manager))
   first_few(@preview.after.people.filter(person => is_near(typed, person.name))).map(person => {
+    handle = @handle_of(person)
+    @set_in(rows, "Use {person.name} ({handle}){reach(rows)}", :manager, handle)
+  })
+}
+
+// Offers the manager whom a leaver's reports move up to. If the cell can only mean one leaver, this
+// mends every row that has it, except that manager's own.
+fn Fixer.move_up(self, leavers: [Size]) -> List<Fix> {
+  var heirs = List<Place>()
+  for at in leavers {
+    if @preview.all_leavers[at].heir is some(heir) and not heirs.has(heir) { heirs.push(heir) }
+    if heirs.size == max_people_offered { break }
+  }
+
+  alike: List<Size> = if leavers.size == 1 { @rows_with_same(:manager) } else { [@row] }
+  key = @preview.settings.key
+  heirs.filter_map(heir => {
+    // A receipt can be older than a directory that was edited by hand.
+    person = try @preview.after.people.get(heir)
+    rows = alike.filter(row => cell_for(@preview, row, key.field).lower_ascii() != person.tag(key))
+    if not rows.has(@row) { return none }
     handle = @handle_of(person)
     @set_in(rows, "Use {person.name} ({handle}){reach(rows)}", :manager, handle)
   })

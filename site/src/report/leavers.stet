@@ -1,21 +1,59 @@
 // What's remembered of the people who leave, once they're no longer in the directory.
 import json { Json }
+import unicode
 import ../rules/departure { Departure }
 import ../rules/directory { Directory }
 import ../rules/person { Place }
 import ./listing { Listing }
 
-// `person` is as they were just before they left, and has the place that they had then.
-pub data Leaver { person: Listing }
+// `person` is as they were just before they left, and has the place that they had then. `heir`
+// is the manager whom their reports move up to, as a place in the directory that the import leaves.
+pub data Leaver { person: Listing, formerly: List<Text>, heir: Place? }
 
 pub Leaver is Json
 
 pub fn list_leavers(before: Directory, departure: Departure) -> List<Leaver> {
-  departure.leavers.map(place => Leaver { person: Listing(before, place) })
+  departure.leavers.map(place => Leaver {
+    person: Listing(before, place),
+    formerly: copy before.people[place].formerly,
+    heir: before.manager_among(departure.stayers, place),
+  })
 }
 
 // Where someone is once one pass's leavers have gone. It's none if they're among them.
 pub fn place_after(leavers: [Leaver], place: Place) -> Place? {
-  ahead = leavers.partition_point(it => it.person.place < place)
+  ahead = count_ahead(leavers, place)
   if leavers.get(ahead)?.person.place == place { none } else { place - ahead }
 }
+
+fn count_ahead(leavers: [Leaver], place: Place) -> Size {
+  leavers.partition_point(it => it.person.place < place)
+}
+
+// Adds a pass's leavers to those of the passes before it, whose heirs may now have left too.
+pub fn add_pass(edit earlier: List<Leaver>, leavers: [Leaver]) {
+  for edit leaver in earlier {
+    heir = leaver.heir else continue
+    leaver.heir = place_after(leavers, heir) else leavers[count_ahead(leavers, heir)].heir
+  }
+
+  earlier.extend(leavers)
+}
+
+// For each `unicode.name_key`, the positions of the leavers who have it, or else of those who used
+// to.
+pub fn index_by_handle(leavers: [Leaver]) -> Map<Text, List<Size>> {
+  var current = Map<Text, List<Size>>(), found = Map<Text, List<Size>>()
+  for at, leaver in leavers {
+    for key in keys_of([leaver.person.id, leaver.person.email, leaver.person.name]) {
+      current.get_or_insert(key, []).push(at)
+    }
+
+    for key in keys_of(leaver.formerly) { found.get_or_insert(key, []).push(at) }
+  }
+
+  for key, holders in current { found[key] = holders }
+  found
+}
+
+fn keys_of(handles: [Text]) -> Set<Text> { Set.of(handles.map(handle => unicode.name_key(handle))) }

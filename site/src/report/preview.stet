@@ -8,9 +8,9 @@ import ../rules/person { Field, Place }
 import ../rules/plan { Plan }
 import ../rules/saved { Saved }
 import ../rules/settings { Settings }
-import ../rules/sheet { Sheet }
+import ../rules/sheet { Sheet, tidy }
 import ../rules/ticks { Ticks }
-import ./leavers { Leaver, list_leavers }
+import ./leavers { Leaver, add_pass, index_by_handle, list_leavers }
 import ./listing { Listing }
 import ./typos { share_a_word }
 
@@ -21,6 +21,8 @@ pub type Preview {
   pub readonly sheet: Sheet,
   pub readonly settings: Settings,
   pub readonly departure: Departure,
+  // Everyone who left in an earlier pass of this sheet, and then those who leave in this one.
+  pub readonly all_leavers: List<Leaver>,
   pub readonly after: Directory,
   pub readonly outcomes: List<Outcome>,
 }
@@ -43,6 +45,7 @@ pub fn Preview.new(
   take sheet: Sheet,
   take settings: Settings,
   ticks: Ticks = Ticks(),
+  gone: List<Leaver> = [],
 ) -> Preview {
   claim result.before.people == old before.people
   claim result.sheet == old sheet and result.settings == old settings
@@ -50,8 +53,31 @@ pub fn Preview.new(
   departure = Departure(before, sheet, settings, ticks)
   var plan = Plan(departure.staying, sheet, settings)
   departure.count_moves_in(edit plan.outcomes)
+
+  var all_leavers = copy gone
+  add_pass(edit all_leavers, list_leavers(before, departure))
+  blame_leavers(edit plan.outcomes, sheet, settings, all_leavers)
+
   Plan { after, outcomes } = take plan
-  Preview { before, sheet, settings, departure, after, outcomes }
+  Preview { before, sheet, settings, departure, all_leavers, after, outcomes }
+}
+
+// Gives the real cause to each row whose manager wasn't found, but is known among the leavers.
+fn blame_leavers(edit outcomes: [Outcome], sheet: Sheet, settings: Settings, leavers: [Leaver]) {
+  claim every row, was in old outcomes {
+    outcomes[row] == was
+      or (was == :rejected(:unknown_manager) and outcomes[row] is :rejected(:manager_leaving(_)) and not leavers.is_empty())
+  }
+
+  if leavers.is_empty() or not outcomes.has(:rejected(:unknown_manager)) { return }
+
+  column = settings.column(:manager) else panic("a row has named a manager")
+  by_handle = index_by_handle(leavers)
+  for row in 0..outcomes.size {
+    if outcomes[row] != :rejected(:unknown_manager) { continue }
+    meant = by_handle.get(unicode.name_key(tidy(sheet.rows[row].cell(column)))) else continue
+    outcomes[row] = :rejected(:manager_leaving(meant))
+  }
 }
 
 // Carries out the plan, unless what's saved is no longer the directory that it was made for.

@@ -4,6 +4,8 @@ import ../rules/problem { Problem }
 import ../rules/sheet { tidy }
 import ./preview { Preview }
 
+const max_leavers_named = 4
+
 pub fn reason(preview: Preview, row: Size, problem: Problem) -> Text {
   sheet = preview.sheet
   manager = cell_for(preview, row, :manager)
@@ -22,6 +24,8 @@ pub fn reason(preview: Preview, row: Size, problem: Problem) -> Text {
     :duplicate(other) => disagreement(preview, row, other)
     :taken(key, holder) => "{preview.after.people[holder].name} has the {key.field.noun} {cell_for(preview, row, key.field)}."
     :unknown_manager => "Nobody goes by “{manager}”."
+    :manager_leaving([only]) => "Reports to {name_leaver(preview, only)}, who is a leaver."
+    :manager_leaving(several) => "Everyone who goes by “{manager}” is a leaver: {name_leavers(preview, several)}."
     :ambiguous_manager(candidates) => "{candidates.size} people go by “{manager}”."
     :manager_loop => "Reporting to {manager} would make {name_of(preview, row)} their own manager."
     :manager_rejected(other) =>
@@ -41,7 +45,7 @@ pub fn columns_at_fault(preview: Preview, row: Size, problem: Problem) -> List<S
     :duplicate(other) =>
       settings.columns(settings.key.field) + differing_columns(preview, row, other)
     :taken(key, _) => settings.columns(key.field)
-    :unknown_manager | :ambiguous_manager(_) | :manager_loop => settings.columns(:manager)
+    :unknown_manager | :manager_leaving(_) | :ambiguous_manager(_) | :manager_loop => settings.columns(:manager)
     :manager_rejected(_) => []
   }
 }
@@ -68,6 +72,17 @@ pub fn cell_for(preview: Preview, row: Size, field: Field) -> Text {
   tidy(
     preview.settings.columns(field).map(column => preview.sheet.rows[row].cell(column)).join(" ")
   )
+}
+
+fn name_leaver(preview: Preview, at: Size) -> Text {
+  person = preview.all_leavers[at].person
+  "{person.name} ({person.handle()})"
+}
+
+fn name_leavers(preview: Preview, leavers: [Size]) -> Text {
+  named = leavers[..min(leavers.size, max_leavers_named)].map(at => name_leaver(preview, at))
+  if named.size == leavers.size { return named.join(", ") }
+  "{named.join(", ")} and {(leavers.size - named.size).with_commas()} more"
 }
 
 fn disagreement(preview: Preview, row: Size, other: Size) -> Text {

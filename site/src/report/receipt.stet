@@ -2,7 +2,7 @@
 import json { Json }
 import ../rules/outcome { Outcome, Pile, Tally }
 import ../rules/person { Place }
-import ./leavers { Leaver }
+import ./leavers { Leaver, add_pass }
 
 // `added` and `updated` are places in the directory as this import left it.
 pub data Receipt {
@@ -35,6 +35,12 @@ pub fn Receipt.is_final(self, outcomes: [Outcome]) -> Bool {
   }
 
   not outcomes.any(outcome => outcome.is_change()) and @rejected_rows == rejected_rows_in(outcomes)
+}
+
+pub fn leavers_in(receipts: [Receipt]) -> List<Leaver> {
+  var found = List<Leaver>()
+  for receipt in receipts { add_pass(edit found, receipt.leavers) }
+  found
 }
 
 fn rejected_rows_in(outcomes: [Outcome]) -> List<Size> {

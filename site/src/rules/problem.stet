@@ -17,6 +17,8 @@ pub type Problem =
   | duplicate(row: Size)
   | taken(key: Key, holder: Place)
   | unknown_manager
+  // A plan only knows that this manager isn't there. These are positions in a preview's leavers.
+  | manager_leaving(List<Size>)
   | ambiguous_manager(List<Candidate>)
   | manager_loop
   | manager_rejected(row: Size)

@@ -5,7 +5,7 @@ import widgets/dialog
 import widgets/toasts
 import ../report/absences { list_absences }
 import ../report/preview { Preview }
-import ../report/receipt { Receipt }
+import ../report/receipt { Receipt, leavers_in }
 import ../rules/directory { Directory }
 import ../rules/missing { find_missing }
 import ../rules/person { Place }
@@ -56,6 +56,7 @@ pub live settings = if @progress.value.headers == source.sheet.headers {
 
 // There's a receipt for each time that this sheet has been imported.
 pub live receipts = @progress.value.receipts
+pub live gone = leavers_in(@receipts)
 
 live is_imported = @receipts.last() is some(last)
   and not @needs_retry
@@ -96,10 +97,10 @@ pub live absences = list_absences(staff.directory, @tried_sheet, @settings)
 pub live ticks = @progress.value.ticks
 
 // The import as of the last retry, and as it would be after another.
-pub live preview = Preview(staff.directory, @tried_sheet, @settings, ticks: @ticks)
+pub live preview = Preview(staff.directory, @tried_sheet, @settings, ticks: @ticks, gone: @gone)
 
 pub live forecast = if @needs_retry {
-  Preview(staff.directory, @repaired_sheet, @settings, ticks: @ticks)
+  Preview(staff.directory, @repaired_sheet, @settings, ticks: @ticks, gone: @gone)
 } else {
   @preview
 }
@@ -107,7 +108,7 @@ pub live forecast = if @needs_retry {
 pub live leaver_count = @preview.departure.leavers.size
 
 // Past this size, planning at every key would make typing lag.
-pub live is_large = source.sheet.rows.size + staff.directory.people.size > 600
+pub live is_large = source.sheet.rows.size + staff.directory.people.size + @gone.size > 600
 
 // Every write goes through here, so that app.stet can rule out any other.
 fn change_progress(make_change: pure fn(edit Progress)) { @progress.change(make_change) }

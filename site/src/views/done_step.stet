@@ -63,15 +63,14 @@ view Receipts() {
 }
 
 view Leavers() {
-  count = wizard.receipts.sum(receipt => receipt.leavers.size)
-  if count == 0 { return }
+  if wizard.gone.is_empty() { return }
 
   <section class="panel parcel leavers">
     <Icon name={icons.door_open}/>
-    <h2>{count.with_noun("person has left", "people have left")}</h2>
+    <h2>{wizard.gone.size.with_noun("person has left", "people have left")}</h2>
     <p class="muted">"For closing their accounts. Importing it brings them back."</p>
     <div class="row">
-      <button on.click={Files.download(File([leavers_file(wizard.receipts)], "leavers.csv"))}>
+      <button on.click={Files.download(File([leavers_file(wizard.gone)], "leavers.csv"))}>
         <Icon name={icons.download}/>"Download leavers.csv"
       </button>
     </div>

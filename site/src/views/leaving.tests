@@ -195,3 +195,54 @@ test "Undo takes just its own pass's leavers out of leavers.csv" {
   expect download(tab, "directory.csv") == directory_file(sample.company())
   expect not tab.is_visible("Download leavers.csv")
 }
+
+fn tick_theo_over_his_reports() -> BrowserTab {
+  tab = review_everyone(
+    "ID,Name,Manager\nE-118,Callum Reid,E-116\nE-201,Ann Roe,Theo Lindqvist\nE-202,Bo Diaz,E-201"
+  )
+  expect sum_of(tab) == "2 additions, 0 updates, 1 unchanged, 0 rejects, 3 rows pasted"
+  tick(tab, ["E-116"])
+  tab.click(css(".term.rejected"))
+  tab
+}
+
+fn expect_rows_to_wait_on_theo(tab: BrowserTab) {
+  expect tab.texts(css(".cause h2")) == ["Manager is leaving 2", "Manager was also rejected 1"]
+  expect tab.texts(css(".reject .number")) == ["Row 2", "Row 3", "Row 4"]
+  for row in [2, 3] {
+    expect tab.texts(css("#row-{row} .fix")) == ["Use Marcus Oyelaran (E-102)"]
+  }
+}
+
+test "a row under a leaver is rejected, and names them after the import too" {
+  tab = tick_theo_over_his_reports()
+  expect_rows_to_wait_on_theo(tab)
+  tab.click("Import, and 1 person leaves")
+  tab.reload()
+  expect headcount(tab) == "17" and chart_in(tab, "directory.csv").has("E-118 under E-102")
+  why = "Reports to Theo Lindqvist (E-116), who is a leaver."
+  expect csv.rows(download(tab, "rejects.csv"), ',')[1..].map(cells => cells[1])
+    == [why, why, "Reports to Ann Roe, whose row 3 was rejected."]
+  tab.click("Keep repairing")
+  expect_rows_to_wait_on_theo(tab)
+}
+
+test "taking the offer of the leaver's own manager lets those rows through" {
+  tab = tick_theo_over_his_reports()
+  for row in [2, 3] { tab.click(css("#row-{row} .fix")) }
+  tab.click("Retry rejects")
+  expect sum_of(tab) == "2 additions, 1 update, 0 unchanged, 0 rejects, 3 rows pasted"
+  tab.click("Import 3 rows, and 1 person leaves")
+  expect headcount(tab) == "19"
+}
+
+test "the offer moves further up when that manager leaves in a later pass" {
+  tab = tick_theo_over_his_reports()
+  for button in ["Import, and 1 person leaves", "Keep repairing"] { tab.click(button) }
+  tick(tab, ["E-102"])
+  expect tab.texts(css("#row-3 .fix")) == ["Use Ingrid Halvorsen (E-101)"]
+  for button in ["Import, and 1 person leaves", "Keep repairing"] { tab.click(button) }
+  expect tab.texts(css("#row-3 .fix")) == ["Use Ingrid Halvorsen (E-101)"]
+  tick(tab, ["E-101"])
+  expect tab.count(css(".fix")) == 0
+}
