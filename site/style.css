@@ -32,6 +32,11 @@ h1, h2, h3, p { margin: 0 }
 .unchanged { --ink: var(--muted-foreground); --wash: var(--secondary) }
 .rejected { --ink: var(--destructive); --wash: var(--destructive-soft) }
 
+/* On a phone the bar of buttons takes several lines, and mustn't cover what's scrolled to. */
+@media (max-width: 52rem) {
+  :root { scroll-padding-block-end: 12rem }
+}
+
 /* Toasts stay clear of the bar of buttons. */
 .toasts { --toasts-inset: auto 1rem 6rem auto }
 

@@ -1,5 +1,5 @@
 #!/usr/bin/env python3
-"""Takes README.md's 5,000 rows through the built site in Chromium, and prints each step's time."""
+"""Takes README.md's 5,000 rows and leavers through the built site in Chromium, and prints each step's time."""
 import functools
 import http.server
 import json
@@ -22,6 +22,7 @@ const texts = selector =>
   [...document.querySelectorAll(selector)].map(it => it.textContent.trim()).join(', ');
 const click = label =>
   [...document.querySelectorAll('button')].findLast(it => it.textContent.includes(label)).click();
+const press = label => document.querySelector(`[aria-label="${label}"]`).click();
 const type = (label, text) => {
   const field = document.querySelector(`[aria-label="${label}"]`);
   field.value = text;
@@ -155,6 +156,68 @@ def check(tab, url):
     assert tab.run("texts('.alert')") == "", "the browser couldn't save it all"
 
 
+def open_full_list(tab, text, found):
+    tab.step("paste a full list", f"type('Spreadsheet rows', {json.dumps(text)})", ".found", found)
+    tab.step("match", "click('Match columns')", "h1", "How should these rows be read?")
+    tab.step("say that it's everyone", "press('Everyone')", ".choice:has([name=scope]:checked) strong",
+             "Everyone")
+
+
+def check_leavers(tab):
+    """Starts with the sample and a chain of 5,000 people, each of whom reports to the next."""
+    button = ".actions .primary"
+    tab.step("go back", "click('Paste')", ".found", "5,000 rows in 2 columns")
+    tab.step("clear", "click('Clear')", "dialog h2", "Discard your repairs?")
+    tab.step("discard", "click('Discard them')", ".found", "")
+    open_full_list(tab, "ID,Name\nP-1,Person 1", "1 row in 2 columns")
+    tab.step("list the missing", "click('Preview')", "#missing-title .badge", "5,017")
+    tab.step("search them", "type('Search the missing', 'p4321@')", ".missing .name", "Person 4321")
+    tab.step("tick one", "press('Person 4321 (P-4321) leaves')",
+             ".moves li", "Person 4320 (P-4320) moves up to Person 4322 (P-4322).")
+    tab.step("tick all", "click('Tick all')", button, "Import 1 row, and 5,017 people leave")
+    tab.step("untick one", "press('Person 4321 (P-4321) leaves')",
+             button, "Import 1 row, and 5,016 people leave")
+    tab.step("see the move", "click('1 update')", ".changes ins", "Person 4321 (P-4321)")
+    tab.step("reload", "window.isLeaving = true; location.reload()",
+             button, "Import 1 row, and 5,016 people leave")
+    tab.step("ask", "click('5,016 people leave')", "dialog h2", "Let 5,016 of 5,018 people leave?")
+    tab.step("let them leave", "click('Let them leave')", ".headcount, .count.leavers", "2, 5,016 leavers")
+    tab.step("download them", "click('Download leavers.csv')", ".headcount", "2")
+    tab.step("undo", "click('Undo this import')", ".headcount", "5,018")
+
+    # Everyone has a new ID, and reports to an old one. Half of them keep their names.
+    lines = [f"Q-{n},{'Person' if n % 2 else 'Other'} {n},P-{n // 2 * 2 or 2}" for n in range(1, ROWS + 1)]
+    tab.step("go back", "click('Paste')", ".found", "1 row in 2 columns")
+    tab.step("clear", "click('Clear')", ".found", "")
+    open_full_list(tab, "\n".join(["ID,Name,Manager"] + lines), "5,000 rows in 3 columns")
+    tab.step("mark the missing", "click('Preview')",
+             ".ticked", "0 ticked to leave. “Tick all” skips 2,500 who may be in a row.")
+    tab.step("tick the managers", "click('Tick all')", *sum_of(rejected=ROWS))
+    tab.step("untick one", "press('Ingrid Halvorsen (E-101) leaves')",
+             button, "Import, and 2,517 people leave")
+    tab.step("ask", "click('2,517 people leave')", "dialog h2", "Let 2,517 of 5,018 people leave?")
+    tab.step("let them leave", "click('Let them leave')",
+             ".parcel h2", "2,501 people in the directory, 5,000 rows still fail, 2,517 people have left")
+    tab.step("download rejects", "click('Download rejects.csv')", ".headcount", "2,501")
+    tab.step("keep repairing", "click('Keep repairing')", ".cause h2", "Manager is leaving 5,000")
+    tab.step("take an offer", "document.querySelector('#row-2 .fix').click()",
+             ".outlook", "3 of 5,000 rejects would now go through.")
+
+    # One leaver has 5,000 reports.
+    flat = "ID,Name,Manager" + "".join(f"\nF-{n},Flat {n},E-101" for n in range(1, ROWS + 1))
+    tab.step("go back", "click('Paste')", ".found", "5,000 rows in 3 columns")
+    tab.step("paste a flat firm", f"type('Spreadsheet rows', {json.dumps(flat)})",
+             ".found", "5,000 rows in 3 columns")
+    tab.step("review it", "click('Review')", *sum_of(added=ROWS))
+    tab.step("import it", "click('Import 5,000 rows')", ".headcount", "7,501")
+    tab.step("start anew", "click('Start a new import')", ".pitch em", "second chance.")
+    open_full_list(tab, "ID,Name\nF-1,Flat 1", "1 row in 2 columns")
+    tab.step("list the missing", "click('Preview')", "#missing-title .badge", "7,500")
+    tab.step("tick their manager", "press('Ingrid Halvorsen (E-101) leaves')",
+             ".moves li[aria-posinset='1']", "Flat 1 (F-1) is left with no manager.")
+    assert tab.run("texts('.alert, .toast')") == "", "the browser couldn't save it all"
+
+
 class QuietHandler(http.server.SimpleHTTPRequestHandler):
     def log_message(self, *_):
         pass
@@ -177,7 +240,10 @@ def main():
         command = ["sh", "-c", 'exec "$@" 3<&0 4>&1 >/dev/null 2>&1', "sh", program, *flags]
         with subprocess.Popen(command, stdin=subprocess.PIPE, stdout=subprocess.PIPE) as chromium:
             try:
-                check(Tab(chromium), f"http://127.0.0.1:{server.server_port}/")
+                tab = Tab(chromium)
+                tab.call("Page.setDownloadBehavior", behavior="deny")
+                check(tab, f"http://127.0.0.1:{server.server_port}/")
+                check_leavers(tab)
             finally:
                 chromium.terminate()
 

@@ -42,7 +42,9 @@ claim before Preview.apply_to(applied, _) {
 
 // There's a receipt only for a plan that was carried out.
 claim before Receipt.new(outcomes, leavers) {
-  any Preview.apply_to(applied, _) returned true { applied.outcomes == outcomes and applied.leavers() == leavers }
+  any Preview.apply_to(applied, _) returned true {
+    applied.outcomes == outcomes and applied.leavers() == leavers
+  }
 }
 
 claim never uses staff.undo_save except [done_step.UndoButton]

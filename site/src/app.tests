@@ -52,6 +52,28 @@ test "the run-on rows and both warnings fit a phone" {
   expect not tab.overflows_horizontally(css("html"))
 }
 
+test "the missing, their moves and the leavers' file fit a phone" {
+  set_time_limit(120s)
+  tab = open_tab("/")
+  tab.resize(360, 740)
+  long = "Zed".repeat(40)
+  tab.paste("Spreadsheet rows", "ID,Name,Manager\nE-118,{long},\n,Omar Haddad,\nE-201,Ann,E-116")
+  for target in [
+    "Match columns",
+    "Everyone",
+    "Preview",
+    "Tick all",
+    "Import 1 row, and 16 people leave",
+    "Let them leave",
+  ] {
+    tab.click(target)
+    expect not tab.overflows_horizontally(css("html"))
+    if target == "Tick all" { expect not tab.overflows_horizontally(css(".missing table")) }
+  }
+
+  expect tab.is_visible("Download leavers.csv")
+}
+
 test "saying that there's no header leaves an import in the directory" {
   tab = review_rows("ID,Name\nE-201,Ann Roe")
   for button in ["Import 1 row", "Paste", "The first line names the columns"] { tab.click(button) }

@@ -66,7 +66,9 @@ pub fn Preview.new(
 fn blame_leavers(edit outcomes: [Outcome], sheet: Sheet, settings: Settings, leavers: [Leaver]) {
   claim every row, was in old outcomes {
     outcomes[row] == was
-      or (was == :rejected(:unknown_manager) and outcomes[row] is :rejected(:manager_leaving(_)) and not leavers.is_empty())
+      or (was == :rejected(:unknown_manager)
+        and outcomes[row] is :rejected(:manager_leaving(_))
+        and not leavers.is_empty())
   }
 
   if leavers.is_empty() or not outcomes.has(:rejected(:unknown_manager)) { return }

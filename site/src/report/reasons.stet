@@ -25,7 +25,8 @@ pub fn reason(preview: Preview, row: Size, problem: Problem) -> Text {
     :taken(key, holder) => "{preview.after.people[holder].name} has the {key.field.noun} {cell_for(preview, row, key.field)}."
     :unknown_manager => "Nobody goes by “{manager}”."
     :manager_leaving([only]) => "Reports to {name_leaver(preview, only)}, who is a leaver."
-    :manager_leaving(several) => "Everyone who goes by “{manager}” is a leaver: {name_leavers(preview, several)}."
+    :manager_leaving(several) =>
+      "Everyone who goes by “{manager}” is a leaver: {name_leavers(preview, several)}."
     :ambiguous_manager(candidates) => "{candidates.size} people go by “{manager}”."
     :manager_loop => "Reporting to {manager} would make {name_of(preview, row)} their own manager."
     :manager_rejected(other) =>
@@ -45,7 +46,8 @@ pub fn columns_at_fault(preview: Preview, row: Size, problem: Problem) -> List<S
     :duplicate(other) =>
       settings.columns(settings.key.field) + differing_columns(preview, row, other)
     :taken(key, _) => settings.columns(key.field)
-    :unknown_manager | :manager_leaving(_) | :ambiguous_manager(_) | :manager_loop => settings.columns(:manager)
+    :unknown_manager | :manager_leaving(_) | :ambiguous_manager(_) | :manager_loop =>
+      settings.columns(:manager)
     :manager_rejected(_) => []
   }
 }

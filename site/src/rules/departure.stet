@@ -43,12 +43,7 @@ pub fn Departure.new(
   Departure { leavers, stayers, staying, lost_managers }
 }
 
-fn find_leavers(
-  before: Directory,
-  sheet: Sheet,
-  settings: Settings,
-  ticks: Ticks,
-) -> List<Place> {
+fn find_leavers(before: Directory, sheet: Sheet, settings: Settings, ticks: Ticks) -> List<Place> {
   if ticks.is_empty() { return [] }
   find_missing(before, sheet, settings).filter(place => ticks.has(before, place))
 }

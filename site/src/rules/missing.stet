@@ -6,7 +6,9 @@ import ./settings { Role, Settings }
 import ./sheet { Row, Sheet, tidy }
 
 pub fn find_missing(directory: Directory, sheet: Sheet, settings: Settings) -> List<Place> {
-  claim every place: Place { result.has(place) == is_missing(directory, sheet, settings, place) }
+  claim every place: Place {
+    result.has(place) == is_missing(directory, sheet, settings, place)
+  }
 
   if settings.scope != :everyone { return [] }
 
@@ -26,7 +28,12 @@ pub fn tag_in(row: Row, settings: Settings) -> Text {
   tidy(row.cell(settings.roles.find(role) else return "")).lower_ascii()
 }
 
-pub spec fn is_missing(directory: Directory, sheet: Sheet, settings: Settings, place: Place) -> Bool {
+pub spec fn is_missing(
+  directory: Directory,
+  sheet: Sheet,
+  settings: Settings,
+  place: Place,
+) -> Bool {
   person = directory.people.get(place) else return false
   settings.scope == :everyone and every row in sheet.rows { not has_key_of(row, settings, person) }
 }

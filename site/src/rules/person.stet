@@ -25,7 +25,8 @@ pub fn Key.other(self) -> Key {
   if self == :id { :email } else { :id }
 }
 
-// A person's position in the directory. No row changes it, but it does when people before them leave.
+// A person's position in the directory. No row changes it, but it does when people before them
+// leave.
 pub type Place = Size
 
 // A text is empty if the person has no such value.

@@ -254,7 +254,10 @@ pub fn import_rows() {
 
     // Her yes was to that plan, and another tab may have changed it while she was deciding.
     if not shown.is_same_as(@preview) {
-      toasts.show("This import was changed in another tab. Check the preview again.", kind: :warning)
+      toasts.show(
+        "This import was changed in another tab. Check the preview again.",
+        kind: :warning,
+      )
       return
     }
   }

@@ -55,7 +55,9 @@ view Receipts() {
         }
         <span>"= {source.sheet.rows.size.with_noun("row", "rows")} pasted"</span>
         if not receipt.leavers.is_empty() {
-          <span class="count leavers end">{receipt.leavers.size.with_noun("leaver", "leavers")}</span>
+          <span class="count leavers end">
+            {receipt.leavers.size.with_noun("leaver", "leavers")}
+          </span>
         }
       </li>
     }

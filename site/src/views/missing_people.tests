@@ -149,6 +149,17 @@ test "an edit of the rows, or another key, ends just the ticks of those whom it 
   expect missing_ids(tab).size == 18 and ticked_ids(tab) == ["E-115"]
 }
 
+test "the list stays under her finger when a tick changes the rows above it" {
+  set_time_limit(120s)
+  tab = match_sample()
+  tab.resize(360, 740)
+  for button in ["Everyone", "Preview", "4 people aren’t in this sheet"] { tab.click(button) }
+  top = tab.bounding_box("Sam Lee (E-106) leaves").y
+  tick(tab, ["E-106"])
+  expect tab.is_visible("Manager is leaving 3")
+  expect (tab.bounding_box("Sam Lee (E-106) leaves").y - top).abs() < 2.0
+}
+
 test "two tabs tick in the same list" {
   first = review_everyone("ID,Name\nE-118,Callum Reid")
   second = open_tab("/")

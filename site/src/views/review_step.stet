@@ -108,7 +108,7 @@ view Import(strangers: Int, on.show_strangers) {
 }
 
 view ImportButton(changes: Int, leavers: Int) {
-  <button class="primary" on.click={await wizard.import_rows()}>
+  <button class="primary import" on.click={await wizard.import_rows()}>
     {import_label(changes, leavers)}
     <Icon name={icons.arrow_right}/>
   </button>
