@@ -2,6 +2,7 @@ import icons { Icon }
 import site
 import widgets/dialog
 import widgets/toasts
+import ./report/leavers { Leaver, are_true_to }
 import ./report/preview { Preview }
 import ./report/receipt { Receipt }
 import ./state/source
@@ -37,14 +38,22 @@ claim before Preview.apply_to(applied, _) {
 
 // More than a quarter of the directory only leaves once she has said yes.
 claim before Preview.apply_to(applied, _) {
-  applied.departure.leavers.size * 4 <= applied.before.people.size or dialog.confirm returned true
+  keeps_three_quarters(applied) or dialog.confirm returned true
+}
+
+spec fn keeps_three_quarters(plan: Preview) -> Bool {
+  plan.departure.leavers.size * 4 <= plan.before.people.size
 }
 
 // There's a receipt only for a plan that was carried out.
 claim before Receipt.new(outcomes, leavers) {
   any Preview.apply_to(applied, _) returned true {
-    applied.outcomes == outcomes and applied.leavers() == leavers
+    applied.outcomes == outcomes and are_leavers_of(applied, leavers)
   }
+}
+
+spec fn are_leavers_of(plan: Preview, leavers: [Leaver]) -> Bool {
+  are_true_to(leavers, plan.before, plan.departure)
 }
 
 claim never uses staff.undo_save except [done_step.UndoButton]

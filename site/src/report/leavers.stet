@@ -3,7 +3,7 @@ import json { Json }
 import unicode
 import ../rules/departure { Departure }
 import ../rules/directory { Directory }
-import ../rules/person { Place }
+import ../rules/person { Person, Place }
 import ./listing { Listing }
 
 // `person` is as they were just before they left, and has the place that they had then. `heir`
@@ -13,6 +13,8 @@ pub data Leaver { person: Listing, formerly: List<Text>, heir: Place? }
 pub Leaver is Json
 
 pub fn list_leavers(before: Directory, departure: Departure) -> List<Leaver> {
+  claim are_true_to(result, before, departure)
+
   departure.leavers.map(place => Leaver {
     person: Listing(before, place),
     formerly: copy before.people[place].formerly,
@@ -32,6 +34,8 @@ fn count_ahead(leavers: [Leaver], place: Place) -> Size {
 
 // Adds a pass's leavers to those of the passes before it, whose heirs may now have left too.
 pub fn add_pass(edit earlier: List<Leaver>, leavers: [Leaver]) {
+  claim earlier.size == old earlier.size + leavers.size
+
   for edit leaver in earlier {
     heir = leaver.heir else continue
     leaver.heir = place_after(leavers, heir) else leavers[count_ahead(leavers, heir)].heir
@@ -57,3 +61,14 @@ pub fn index_by_handle(leavers: [Leaver]) -> Map<Text, List<Size>> {
 }
 
 fn keys_of(handles: [Text]) -> Set<Text> { Set.of(handles.map(handle => unicode.name_key(handle))) }
+
+// Whether these are just the people who leave, with the details that they had.
+pub spec fn are_true_to(leavers: [Leaver], before: Directory, departure: Departure) -> Bool {
+  leavers.size == departure.leavers.size and every at, place in departure.leavers {
+    (kept, was) = (leavers[at].person, before.people.get(place) else Person {})
+    kept.place == place
+      and (kept.id, kept.name, kept.email) == (was.id, was.name, was.email)
+      and (kept.title, kept.department) == (was.title, was.department)
+      and (kept.location, kept.start_date) == (was.location, was.start_date)
+  }
+}

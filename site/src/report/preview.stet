@@ -3,6 +3,7 @@ import fields
 import unicode
 import ../rules/departure { Departure }
 import ../rules/directory { Directory }
+import ../rules/missing { is_missing }
 import ../rules/outcome { Outcome, Pile, Tally }
 import ../rules/person { Field, Place }
 import ../rules/plan { Plan }
@@ -10,7 +11,7 @@ import ../rules/saved { Saved }
 import ../rules/settings { Settings }
 import ../rules/sheet { Sheet, tidy }
 import ../rules/ticks { Ticks }
-import ./leavers { Leaver, add_pass, index_by_handle, list_leavers }
+import ./leavers { Leaver, add_pass, are_true_to, index_by_handle, list_leavers }
 import ./listing { Listing }
 import ./typos { share_a_word }
 
@@ -27,10 +28,26 @@ pub type Preview {
   pub readonly outcomes: List<Outcome>,
 }
   claim @departure.is_from(@before)
+  claim if @departure.leavers.is_empty() { identical(@departure.staying, @before) }
+  claim every place in @departure.leavers { is_missing(@before, @sheet, @settings, place) }
   // So all that's proved of a plan is true of any preview, once its leavers have gone.
   claim if Plan(@departure.staying, @sheet, @settings) returns plan {
-    @after.people == plan.after.people and @outcomes.size == plan.outcomes.size
+    @after.people == plan.after.people and restates(@outcomes, plan.outcomes, @departure)
   }
+  claim if @all_leavers.is_empty() and Plan(@before, @sheet, @settings) returns plan {
+    @after.people == plan.after.people and @outcomes == plan.outcomes
+  }
+
+// Whether a plan's outcomes are only changed to count the moves, and to blame a leaver.
+pub spec fn restates(shown: [Outcome], planned: [Outcome], departure: Departure) -> Bool {
+  shown.size == planned.size
+    and departure.has_an_update_for_each_move(shown)
+    and every row, was in planned {
+      shown[row] == was
+        or departure.is_only_update(was, shown, row)
+        or (was == :rejected(:unknown_manager) and shown[row] is :rejected(:manager_leaving(_)))
+    }
+}
 
 pub data Change { key field: Field, was: Text, now: Text }
 
@@ -47,8 +64,14 @@ pub fn Preview.new(
   ticks: Ticks = Ticks(),
   gone: List<Leaver> = [],
 ) -> Preview {
-  claim result.before.people == old before.people
+  claim identical(result.before, old before)
   claim result.sheet == old sheet and result.settings == old settings
+  claim every place: Place {
+    result.departure.leavers.has(place)
+      == (ticks.has(old before, place) and is_missing(old before, old sheet, old settings, place))
+  }
+
+  claim result.all_leavers.size == gone.size + result.departure.leavers.size
 
   departure = Departure(before, sheet, settings, ticks)
   var plan = Plan(departure.staying, sheet, settings)
@@ -104,7 +127,11 @@ pub fn Preview.take_back_from(self, edit saved: Saved) -> Bool {
 
 pub fn Preview.tally(self) -> Tally { Tally(@outcomes) }
 
-pub fn Preview.leavers(self) -> List<Leaver> { list_leavers(@before, @departure) }
+pub fn Preview.leavers(self) -> List<Leaver> {
+  claim are_true_to(result, @before, @departure)
+
+  list_leavers(@before, @departure)
+}
 
 // Whether more than a quarter of the directory leaves.
 pub fn Preview.is_mass_exit(self) -> Bool { @departure.leavers.size * 4 > @before.people.size }

@@ -53,27 +53,47 @@ pub fn Departure.moves(self, place: Place) -> Bool { @lost_managers.get(place) i
 
 // A move makes an update of its person's first row, unless one of their rows is an update already.
 pub fn Departure.count_moves_in(self, edit outcomes: [Outcome]) {
+  claim @has_an_update_for_each_move(outcomes)
   claim every row, was in old outcomes {
-    outcomes[row] == was
-      or (was is :unchanged(place) and @moves(place) and outcomes[row] == :updated(place))
-  }
-
-  claim every outcome in outcomes {
-    if outcome is :unchanged(place) and @moves(place) { outcomes.has(:updated(place)) }
+    outcomes[row] == was or @is_only_update(was, outcomes, row)
   }
 
   var updated = Set<Place>()
-  for outcome in outcomes {
+  for done, outcome in outcomes {
+    invariant every place: Place { updated.has(place) == outcomes[..done].has(:updated(place)) }
+
     if outcome is :updated(place) { updated.add(place) }
   }
 
   for row in 0..outcomes.size {
+    invariant every place: Place { updated.has(place) == outcomes.has(:updated(place)) }
+    invariant every at, was in old outcomes {
+      outcomes[at] == was or (at < row and @is_only_update(was, outcomes, at))
+    }
+
+    invariant every outcome in outcomes[..row] {
+      if outcome is :unchanged(place) and @moves(place) { updated.has(place) }
+    }
+
     :unchanged(place) = outcomes[row] else continue
     if @moves(place) and not updated.has(place) {
       updated.add(place)
       outcomes[row] = :updated(place)
     }
   }
+}
+
+pub spec fn Departure.has_an_update_for_each_move(self, outcomes: [Outcome]) -> Bool {
+  every outcome in outcomes {
+    if outcome is :unchanged(place) and @moves(place) { outcomes.has(:updated(place)) }
+  }
+}
+
+// Whether a row that was unchanged has become the one update of someone who moves.
+pub spec fn Departure.is_only_update(self, was: Outcome, counted: [Outcome], row: Int) -> Bool {
+  was is :unchanged(place)
+    and @moves(place)
+    and every other, outcome in counted { (outcome == :updated(place)) == (other == row) }
 }
 
 // The places after the import of each leaver's reports who stay.

@@ -124,6 +124,14 @@ pub fn Directory.without(self, stayers: Stayers) -> Directory {
 
   var places = Map<(Key, Text), Place>()
   for entry, origin in @places {
+    invariant every done, was in @places {
+      _rest.has(done) or places.get(done) == stayers.places[was]
+    }
+
+    invariant every done, place in places {
+      not _rest.has(done) and @places.get(done) is some(was) and stayers.places[was] == place
+    }
+
     if stayers.places[origin] is some(place) { places[entry] = place }
   }
 

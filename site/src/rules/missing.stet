@@ -13,7 +13,14 @@ pub fn find_missing(directory: Directory, sheet: Sheet, settings: Settings) -> L
   if settings.scope != :everyone { return [] }
 
   var tags = Set<Text>()
-  for row in sheet.rows { tags.add(tag_in(row, settings)) }
+  for done, row in sheet.rows {
+    invariant every person in directory.people {
+      (person.tag(settings.key) != "" and tags.has(person.tag(settings.key)))
+        == any earlier in sheet.rows[..done] { has_key_of(earlier, settings, person) }
+    }
+
+    tags.add(tag_in(row, settings))
+  }
 
   places: List<Place> = List.filled_by(directory.people.size, place => place)
   places.filter(place => {
@@ -24,6 +31,10 @@ pub fn find_missing(directory: Directory, sheet: Sheet, settings: Settings) -> L
 
 // What a row has for its key, whatever is wrong with that cell or with the others.
 pub fn tag_in(row: Row, settings: Settings) -> Text {
+  claim every person: Person {
+    has_key_of(row, settings, person) == (result != "" and result == person.tag(settings.key))
+  }
+
   role: Role = if settings.key == :id { :id } else { :email }
   tidy(row.cell(settings.roles.find(role) else return "")).lower_ascii()
 }

@@ -30,7 +30,12 @@ pub fn Ticks.set(edit self, directory: Directory, places: [Place], is_ticked: Bo
       == (if places.has(place) { is_ticked } else { (old self).has(directory, place) })
   }
 
-  for place in places {
+  for done, place in places {
+    invariant every other in 0..directory.people.size {
+      @has(directory, other)
+        == (if places[..done].has(other) { is_ticked } else { (old self).has(directory, other) })
+    }
+
     tick = tick_for(directory, place)
     if is_ticked { @ticks.add(tick) } else { _ = @ticks.swap_remove(tick) }
   }
