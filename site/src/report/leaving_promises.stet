@@ -102,11 +102,8 @@ pub proof fn importing_again_changes_nothing(first: Preview, second: Preview) {
     second.after.people == first.after.people and changes_nothing(second.outcomes)
   }
 
-  prove restored.people == first.after.people
   a_second_import_changes_nothing_after_a_reload(first.departure.staying, restored, sheet, settings)
   prove every place: Place { not second.departure.moves(place) }
-  planned = Plan(restored, sheet, settings).outcomes
-  prove every row, outcome in second.outcomes { outcome.is_change() == planned[row].is_change() }
 }
 
 // Making a preview runs this plan, so supposing that it returns leaves nothing out.

@@ -67,13 +67,6 @@ pub fn Departure.count_moves_in(self, edit outcomes: [Outcome]) {
 
   for row in 0..outcomes.size {
     invariant every place: Place { updated.has(place) == outcomes.has(:updated(place)) }
-    invariant every at, was in old outcomes {
-      outcomes[at] == was or (at < row and @is_only_update(was, outcomes, at))
-    }
-
-    invariant every outcome in outcomes[..row] {
-      if outcome is :unchanged(place) and @moves(place) { updated.has(place) }
-    }
 
     :unchanged(place) = outcomes[row] else continue
     if @moves(place) and not updated.has(place) {

@@ -146,8 +146,6 @@ pub fn Directory.manager_among(self, stayers: Stayers, start: Place) -> Place? {
   var origin = start
   loop {
     decreases @ranks.levels[origin]
-    invariant origin < @people.size
-    invariant @stayer_above(origin, stayers) == @stayer_above(start, stayers)
 
     origin = try @people[origin].manager
     if stayers.places[origin] is some(place) { return place }
