@@ -9,6 +9,10 @@ with test_tabs
 test "the sum holds after any clicking and typing" {
   set_time_limit(180s)
   tab = review_sample()
+  if each(false, true) {
+    for button in ["Match", "Everyone", "Preview", "Tick all"] { tab.click(button) }
+  }
+
   for _ in 0..6 {
     tab.run_random_steps(15)
     counts = tab.texts(css(".term strong")).filter_map(text => text.to_int())

@@ -246,3 +246,25 @@ test "the offer moves further up when that manager leaves in a later pass" {
   tick(tab, ["E-101"])
   expect tab.count(css(".fix")) == 0
 }
+
+test "an import that was saved before there were leavers still opens, as some of the staff" {
+  tab = open_tab("/")
+  tab.store(:local, "pasted", `{"text":"ID,Name\nE-101,Ingrid Halvorsen"}`)
+  settings = `{"roles":["id","name"],"key":"id","blanks":"erase","date_order":"ask"}`
+  tally = `{"added":0,"updated":0,"unchanged":1,"rejected":0}`
+  receipt = `{"tally":` + tally + `,"added":[],"updated":[],"rejected_rows":[]}`
+  tab.store(
+    :local,
+    "progress",
+    `{"step":"done","headers":["ID","Name"],"settings":`
+      + settings
+      + `,"receipts":[`
+      + receipt
+      + "]}",
+  )
+  tab.reload()
+  expect tab.texts(css(".receipts li"))
+    == ["Pass 1 0 additions + 0 updates + 1 unchanged + 0 rejects = 1 row pasted"]
+  tab.click("Match")
+  expect tab.is_checked("Erase") and tab.is_checked("Some of the staff")
+}

@@ -98,6 +98,15 @@ test "a row that goes through decides its own manager, and a rejected one doesn'
   ]
 }
 
+test "finding the sample's one marked person leaves three missing, and nobody ticked" {
+  tab = match_sample()
+  for button in ["Everyone", "Preview"] { tab.click(button) }
+  tick(tab, ["E-114"])
+  for button in ["It’s Omar Haddad (E-114)", "Retry rejects"] { tab.click(button) }
+  expect missing_ids(tab) == ["E-106", "E-107", "E-118"] and ticked_ids(tab) == []
+  expect tab.is_visible("Import 11 rows")
+}
+
 test "a tick lapses for good when a retry finds its person, and the others stay" {
   tab = match_sample()
   for button in ["Everyone", "Preview"] { tab.click(button) }
