@@ -27,9 +27,10 @@ pub fn list_arrivals(directory: Directory, entries: [Entry], key: Key) -> List<A
 
   entries.map(entry => {
     person = described(directory, entry, key)
-    is_blocked = directory.find(key.other(), person.tag(key.other())) is some(holder)
-      and directory.find(key, entry.tag) != holder
-      and not gives_up[holder]
+    own = directory.find(key, entry.tag)
+    holders = directory.holders(key.other(), person.tag(key.other()))
+    is_blocked =
+      holders.all(holder => own != holder) and holders.any(holder => not gives_up[holder])
     Arrival {
       tag: copy entry.tag,
       handles: person.handles(),
@@ -59,9 +60,15 @@ spec fn keeps_other_key(directory: Directory, entries: [Entry], key: Key, holder
 
 pub spec fn is_doubtful(directory: Directory, entries: [Entry], key: Key, entry: Entry) -> Bool {
   if entry.tag == "" { return true }
-  directory.find(key.other(), described(directory, entry, key).tag(key.other())) is some(holder)
-    and directory.find(key, entry.tag) != holder
-    and keeps_other_key(directory, entries, key, holder)
+  wanted = described(directory, entry, key).tag(key.other())
+  if directory.find(key, entry.tag) is some(own) and directory.holds(own, key.other(), wanted) {
+    return false
+  }
+
+  any holder in 0..directory.people.size {
+    directory.holds(holder, key.other(), wanted)
+      and keeps_other_key(directory, entries, key, holder)
+  }
 }
 
 // Someone whom a handle might mean. `tag` is their matching key.
@@ -96,6 +103,7 @@ pub spec fn is_step(
     and place == (before.find(key, entry.tag) else before.people.size)
     and after.people.size == max(before.people.size, place + 1)
     and entry.values.turn(before.people.get(place) else Person {}, after.people[place])
+    and not before.gains_a_lookalike(place, after.people[place].id)
     and every other, person in before.people { other == place or after.people[other] == person }
 }
 

@@ -1,6 +1,7 @@
 // What a row asks for, in terms of its cells. Only proofs use it. It's kept apart from entry.stet,
 // which it checks, so that one slip can't change both.
 import ./dates
+import ./ids { plain_id }
 import ./person { Person, Place, has_handle, known_name_key }
 import ./settings { Role, Settings }
 import ./sheet { Row, tidy }
@@ -21,7 +22,7 @@ pub spec fn wish(row: Row, settings: Settings, role: Role) -> Text? {
 
 // Whether someone's fields, other than their manager, are what the row makes of what they were.
 pub spec fn has_details_of(row: Row, settings: Settings, was: Person, now: Person) -> Bool {
-  now.id.lower_ascii() == (wish(row, settings, :id) else was.id).lower_ascii()
+  plain_id(now.id) == plain_id(wish(row, settings, :id) else was.id)
     and has_name_of(row, settings, was.name, now.name)
     and (if wish(row, settings, :email) is some(email) {
       now.email == email.lower_ascii()

@@ -1,5 +1,6 @@
 // The staff directory. Every change goes through `put` or `without`, and has to keep the type's
 // claims.
+import ./ids { number_in, plain_id }
 import ./person { Key, Person, Place }
 import ./ranks { Ranks, a_boss_ranks_higher, any_ranks_lead_alike }
 import ./stayers { Stayers }
@@ -10,6 +11,7 @@ pub type Conflict = taken(key: Key, holder: Place) | no_such_manager | manager_l
 pub type Directory {
   pub readonly people: List<Person>,
   places: Map<(Key, Text), Place>,
+  numbers: Numbers,
   ranks: ProofOnly<Ranks>,
 }
   // Nobody points to a manager who doesn't exist.
@@ -27,12 +29,17 @@ pub type Directory {
   claim every entry, place in @places {
     place < @people.size and entry.1 != "" and @people[place].tag(entry.0) == entry.1
   }
+  claim are_numbers_of(@numbers, @people)
+
+// The people whose ID is each number, zeros aside. Only lookalikes share one.
+type Numbers = Map<Text, List<Place>>
 
 pub fn Directory.new() -> Directory {
-  Directory { people: [], places: Map(), ranks: proof_only(Ranks { levels: [] }) }
+  Directory { people: [], places: Map(), numbers: Map(), ranks: proof_only(Ranks { levels: [] }) }
 }
 
-// Rebuilds a directory from its saved people. It's none if they break one of its rules.
+// Rebuilds a directory from its saved people. It's none if they break one of its rules, which
+// lookalikes don't.
 pub fn Directory.restore(people: [Person]) -> Directory? {
   claim if result is some(restored) { restored.people == people }
   claim every original: Directory {
@@ -58,7 +65,7 @@ pub fn Directory.restore(people: [Person]) -> Directory? {
     }
 
     prove every original: Directory {
-      if original.people == people { directory.conflict(place, person) is none }
+      if original.people == people { directory.breach(place, person) is none }
     } by {
       if person.manager is some(manager) {
         a_boss_ranks_higher(
@@ -82,9 +89,27 @@ pub fn Directory.find(self, key: Key, tag: Str) -> Place? {
   @places.get((key, tag))
 }
 
+// Everyone who has this ID or email, with any leading zeros.
+pub fn Directory.holders(self, key: Key, text: Str) -> List<Place> {
+  claim every place: Place { result.has(place) == @holds(place, key, text) }
+
+  tag = text.lower_ascii()
+  if key == :id and number_in(tag) is some(number) { return @numbers.get(number) else [] }
+  [@find(key, tag) else return []]
+}
+
 // Says what stops `person` from being put at `place`, if anything does.
 pub fn Directory.conflict(self, place: Place, person: Person) -> Conflict? {
   claim (result is not none) == @refuses(place, person)
+
+  holders = @holders(:id, person.id)
+  if not holders.has(place) and holders.min() is some(holder) { return :taken(:id, holder) }
+  @breach(place, person)
+}
+
+// The same, but for allowing a new lookalike.
+fn Directory.breach(self, place: Place, person: Person) -> Conflict? {
+  claim (result is not none) == @is_broken_by(place, person)
 
   if @holder(:id, place, person) is some(holder) { return :taken(:id, holder) }
   if @holder(:email, place, person) is some(holder) { return :taken(:email, holder) }
@@ -102,10 +127,23 @@ pub fn Directory.put(edit self, place: Place, take person: Person) {
     other == place or @people[other] == (old @people)[other]
   }
 
+  @write(place, person)
+}
+
+fn Directory.write(edit self, place: Place, take person: Person) {
+  proved require place <= @people.size and @breach(place, person) is none
+  claim @people
+    == (if place < old @people.size {
+      (old @people).with_item_at(place, old person)
+    } else {
+      old @people + [old person]
+    })
+
   @ranks = proof_only(@ranks.after_move(@people, place, person.manager))
   if place == @people.size { @people.push(Person {}) }
   retag(edit @places, place, :id, @people[place], person)
   retag(edit @places, place, :email, @people[place], person)
+  renumber(edit @numbers, place, @people[place].id, person.id)
   @people[place] = person
 }
 
@@ -135,7 +173,8 @@ pub fn Directory.without(self, stayers: Stayers) -> Directory {
     if stayers.places[origin] is some(place) { places[entry] = place }
   }
 
-  Directory { people, places, ranks: proof_only(@ranks.among(stayers.origins)) }
+  numbers = list_numbers(people)
+  Directory { people, places, numbers, ranks: proof_only(@ranks.among(stayers.origins)) }
 }
 
 // The new place of the nearest manager above someone who stays.
@@ -164,8 +203,8 @@ pub spec fn Directory.stayer_above(self, origin: Place, stayers: Stayers) -> Pla
 }
 
 fn Directory.try_put(edit self, place: Place, person: Person) -> Bool {
-  if place > @people.size or @conflict(place, person) is not none { return false }
-  @put(place, person)
+  if place > @people.size or @breach(place, person) is not none { return false }
+  @write(place, person)
   true
 }
 
@@ -195,8 +234,48 @@ fn retag(edit places: Map<(Key, Text), Place>, place: Place, key: Key, was: Pers
   if now.tag(key) != "" { places[(key, now.tag(key))] = place }
 }
 
-// Whether someone else has this person's ID or email, or their manager is missing or under them.
+fn renumber(edit numbers: Numbers, place: Place, was: Str, now: Str) {
+  if number_in(was) is some(number) { numbers.get_or_insert(number, []).retain(it => it != place) }
+  if number_in(now) is some(number) { numbers.get_or_insert(number, []).push(place) }
+}
+
+fn list_numbers(people: [Person]) -> Numbers {
+  claim are_numbers_of(result, people)
+
+  var numbers: Numbers = Map()
+  for place, person in people {
+    invariant are_numbers_of(numbers, people[..place])
+
+    renumber(edit numbers, place, "", person.id)
+  }
+
+  numbers
+}
+
+spec fn are_numbers_of(numbers: Numbers, people: [Person]) -> Bool {
+  every number: Text {
+    every place: Place {
+      (numbers.get(number) is some(places) and places.has(place))
+        == (place < people.size and number_in(people[place].id) == number)
+    }
+  }
+}
+
+pub spec fn Directory.holds(self, place: Place, key: Key, text: Str) -> Bool {
+  place < @people.size and text != "" and key.plain(@people[place].tag(key)) == key.plain(text)
+}
+
 pub spec fn Directory.refuses(self, place: Place, person: Person) -> Bool {
+  @is_broken_by(place, person) or @gains_a_lookalike(place, person.id)
+}
+
+// Whether this ID would be new to whoever is at `place`, and is someone else's, zeros aside.
+pub spec fn Directory.gains_a_lookalike(self, place: Place, id: Str) -> Bool {
+  not @holds(place, :id, id) and any other in 0..@people.size { @holds(other, :id, id) }
+}
+
+// Whether someone else has this person's ID or email, or their manager is missing or under them.
+pub spec fn Directory.is_broken_by(self, place: Place, person: Person) -> Bool {
   is_taken = any other, holder in @people {
     other != place
       and ((person.id != "" and holder.tag(:id) == person.tag(:id))

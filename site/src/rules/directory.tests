@@ -1,4 +1,4 @@
-import ./helpers { small_firm }
+import ./helpers { firm_with_lookalikes, padded_firm, small_firm }
 
 const ada = Person { id: "E-1", name: "Ada", email: "ada@x.org" }
 const bo = Person { id: "E-2", name: "Bo", manager: 0 }
@@ -51,4 +51,19 @@ test "when people leave, their keys are free and their reports move up past them
   expect small_firm().without(Stayers(4, [0, 1])).people.map(it => it.manager) == [none, none]
   expect small_firm().without(Stayers(4, [])).people == small_firm().people
   expect small_firm().without(Stayers(4, [0, 1, 2, 3])).people == []
+}
+
+test "saved lookalikes are restored, and may change, but nobody new may join them" {
+  firm = firm_with_lookalikes()
+  expect firm.holders(:id, each("7", "07", "007")) == [0, 1]
+  expect firm.conflict(1, Person { ..firm.people[1], title: "Cook" }) is none
+  expect firm.conflict(each(2, 3), Person { id: "07" }) == :taken(:id, 0)
+}
+
+test "a number follows its holder when an ID changes, and when people leave" {
+  var firm = padded_firm()
+  expect firm.try_put(1, Person { ..firm.people[1], id: "043" })
+  expect firm.holders(:id, "42") == [] and firm.holders(:id, "43") == [1]
+  left = firm.without(Stayers(4, [0]))
+  expect left.holders(:id, "7") == [] and left.holders(:id, "0315") == [1]
 }

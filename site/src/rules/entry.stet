@@ -3,6 +3,7 @@
 import email { Email }
 import ./asked { has_details_of, wish }
 import ./dates
+import ./ids { plain_id }
 import ./person { Key, Person }
 import ./problem { Problem }
 import ./records { is_ditto_mark }
@@ -64,7 +65,7 @@ pub fn Values.applied_to(self, person: Person) -> Person {
 
   Person {
     ..person,
-    id: if @id is some(id) and not id.equals_no_case_ascii(person.id) { id } else { person.id },
+    id: if @id is some(id) and plain_id(id) != plain_id(person.id) { id } else { person.id },
     name: @name else (if person.name == "" { @half_name?.text() else "" } else { person.name }),
     email: @email else person.email,
     title: @title else person.title,
@@ -215,7 +216,7 @@ fn find_disputes(entries: [Entry]) -> Map<Text, (Size, Size)> {
 }
 
 pub fn agree(one: Entry, other: Entry) -> Bool {
-  one.values.id?.lower_ascii() == other.values.id?.lower_ascii()
+  one.values.id.map(plain_id) == other.values.id.map(plain_id)
     and Values { ..one.values, id: none } == Values { ..other.values, id: none }
 }
 

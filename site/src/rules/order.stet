@@ -41,7 +41,7 @@ fn find_givers(directory: Directory, entries: [Entry], key: Key) -> List<Size?> 
   }
 
   entries.map(entry => {
-    holder = try directory.find(key.other(), entry.values.of_key(key.other()).lower_ascii())
+    holder = try directory.holders(key.other(), entry.values.of_key(key.other())).min()
     if directory.find(key, entry.tag) == holder { none } else { copy rows_by_place.get(holder) }
   })
 }

@@ -1,6 +1,7 @@
 // One person in the directory, and the fields that an import can change.
 import json { Json }
 import unicode
+import ./ids { plain_id }
 
 pub table Field | label: Str    | noun: Str {
   id            | "Employee ID" | "employee ID"
@@ -25,6 +26,11 @@ pub fn Key.other(self) -> Key {
   if self == :id { :email } else { :id }
 }
 
+// What's left of an ID or an email without all that a sheet is free to write differently.
+pub fn Key.plain(self, text: Str) -> Text {
+  if self == :id { plain_id(text) } else { text.lower_ascii() }
+}
+
 // A person's position in the directory. No row changes it, but it does when people before them
 // leave.
 pub type Place = Size
@@ -45,7 +51,8 @@ pub data Person {
 
 pub Person is Json
 
-// A tag is an ID or an email in the form in which it's compared, so that e-7 matches E-7.
+// A tag is an ID or an email in the form that no two people share, so that e-7 matches E-7. It
+// keeps its zeros, since an old save may have lookalikes: people whose IDs differ only in those.
 pub fn Person.tag(self, key: Key) -> Text {
   match key {
     :id => @id.lower_ascii()

@@ -1,9 +1,14 @@
-import ./helpers { small_firm }
+import ./helpers { firm_with_lookalikes, padded_firm, small_firm }
 import ./settings { Blanks }
 
-fn plan_of(text: Str, key: Key = :id, blanks: Blanks = :leave_alone) -> Plan {
+fn plan_of(
+  text: Str,
+  key: Key = :id,
+  blanks: Blanks = :leave_alone,
+  before: Directory = small_firm(),
+) -> Plan {
   sheet = Sheet.read(text, true)
-  Plan(small_firm(), sheet, Settings { ..Settings.guess(sheet), key, blanks })
+  Plan(before, sheet, Settings { ..Settings.guess(sheet), key, blanks })
 }
 
 test "rows are sorted into additions, updates, unchanged rows and rejects" {
@@ -195,4 +200,34 @@ test "any chain of rows that each wait for the next goes in with one round" (
   settings = Settings.guess(sheet)
   before = Plan(Directory(), Sheet.read(listed, true), settings).after
   expect after_rounds(1, before, sheet).all(outcome => outcome.is_change())
+}
+
+fn by_email(rows: Str, before: Directory = padded_firm()) -> Plan {
+  plan_of("Email,ID,Name,Manager\n{rows}", key: :email, before: before)
+}
+
+test "by email, zeros alone never change an ID, even in a row that changes something else" {
+  plan = by_email("bo@x.org,42\nbo@x.org,042\ncy@x.org,00315,Cy Woo\ndi@x.org,E-7")
+  expect plan.outcomes == [:unchanged(1), :unchanged(1), :updated(2), :updated(3)]
+  expect plan.after.people.map(it => it.id) == ["00007", "00042", "315", "E-7"]
+}
+
+test "by email, an ID that's someone else's but for its zeros is taken until they give it up" {
+  expect by_email("rob@x.org,42,Rob\ndi@x.org,0315").outcomes
+    == [:rejected(:taken(:id, 1)), :rejected(:taken(:id, 2))]
+  expect by_email("ed@x.org,050,Ed\nflo@x.org,50,Flo").outcomes
+    == [:added(4), :rejected(:taken(:id, 4))]
+  expect by_email("rob@x.org,42,Rob\nbo@x.org,43").after.people.map(it => it.id)
+    == ["00007", "43", "315", "E-007", "42"]
+}
+
+test "a row that wants someone's ID without its zeros doesn't make their name ambiguous" {
+  expect by_email("new@x.org,42,Bo Diaz\ned@x.org,,Ed,Bo Diaz").outcomes
+    == [:rejected(:taken(:id, 1)), :added(4)]
+}
+
+test "by email, lookalikes keep their own IDs, and one can be given another" {
+  before = firm_with_lookalikes()
+  expect by_email("ann@x.org,7\nbo@x.org,07", before).outcomes == [:unchanged(0), :unchanged(1)]
+  expect by_email("bo@x.org,9", before).after.people.map(it => it.id) == ["007", "9", "8"]
 }

@@ -43,3 +43,10 @@ test "a saved directory in which a manager is missing isn't believed" {
   tab.reload()
   expect tab.has_text(css(".alert"), "couldn’t be read") and tab.texts(css(".headcount")) == ["18"]
 }
+
+test "a directory that was saved with both 007 and 7 still opens" {
+  tab = open_tab("/")
+  tab.store(:local, "directory", `{"people":[{"id":"007","name":"Ann"},{"id":"7","name":"Bo"}]}`)
+  tab.reload()
+  expect tab.count(css(".alert")) == 0 and tab.texts(css(".headcount")) == ["2"]
+}
