@@ -7,6 +7,7 @@ pub table Cause     | title: Str                  | advice: Str {
   formula           | "Spreadsheet error"         | "A formula failed, and left its error in place of a value."
   ditto             | "Ditto mark"                | "A cell has to spell out its value, even if the row above has the same one."
   missing           | "Missing key or name"       | "A row needs its matching key, and a person needs a name. Rows that have only the other key can follow in a second import, matched by that."
+  ambiguous_id      | "Which person?"             | "Their IDs differ only in leading zeros, so write one exactly as the directory has it."
   half_name         | "Half a name"               | "To change a name, give both the first name and the last."
   email             | "Email isn’t valid"         | "An address looks like name@example.com."
   date              | "Date isn’t clear"          | "2026-03-14 and 14 March 2026 are always understood."
@@ -24,6 +25,7 @@ pub table cause_of(problem: Problem) -> Cause {
   :formula_error(_)            => :formula
   :ditto_mark(_)               => :ditto
   :missing(_)                  => :missing
+  :ambiguous_id                => :ambiguous_id
   :half_name                   => :half_name
   :bad_email                   => :email
   :bad_date or :ambiguous_date => :date

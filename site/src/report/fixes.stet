@@ -1,5 +1,6 @@
 // Suggests repairs for a rejected row. None is made until the administrator picks it.
 import ../rules/dates
+import ../rules/ids { is_same_number }
 import ../rules/person { Field, Key, Person, Place }
 import ../rules/problem { Candidate, Problem }
 import ../rules/records { is_ditto_mark }
@@ -8,7 +9,7 @@ import ../rules/sheet { Sheet, is_blank, tidy }
 import ./files { is_file_of_rejects }
 import ./listing { Listing }
 import ./preview { Preview }
-import ./reasons { cell_for, listed_as, name_of }
+import ./reasons { cell_for, listed_as, lookalikes_for, name_of }
 import ./typos { is_near, mended_email, share_a_word }
 
 const max_people_offered = 4
@@ -45,6 +46,7 @@ fn Fixer.fixes(self, problem: Problem) -> List<Fix> {
     :ditto_mark(column) => @copy_down(column)
     :missing(:name) => @give_up(:name)
     :missing(_) => @identify()
+    :ambiguous_id => @offer_keys(lookalikes_for(@preview, @row))
     :half_name => @complete_name() + @give_up(:name)
     :bad_email => @mend_email()
     :bad_date => @pick_date() + @give_up(:start_date)
@@ -122,15 +124,21 @@ fn Fixer.identify(self) -> List<Fix> {
   described = Person { id: @cell(:id), name: @cell(:name), email: @cell(:email) }
   likely =
     @preview.before.people.filter(person => person.tag(key) != "" and resembles(described, person))
-  first_few(likely).map(person => {
+  @offer_keys(likely)
+}
+
+fn Fixer.offer_keys(self, people: [Person]) -> List<Fix> {
+  first_few(people).map(person => {
     text = @handle_of(person)
-    @set("It’s {person.name} ({text})", key.field, text)
+    @set("It’s {person.name} ({text})", @preview.settings.key.field, text)
   })
 }
 
 fn resembles(described: Person, person: Person) -> Bool {
   if described.name != "" { return is_near(described.name, person.name) }
-  Key.all.any(key => described.tag(key) != "" and described.tag(key) == person.tag(key))
+  Key.all.any(
+    key => described.tag(key) != "" and key.plain(described.tag(key)) == key.plain(person.tag(key))
+  )
 }
 
 // Offers the nearest cell above that isn't a ditto mark too.
@@ -279,7 +287,16 @@ fn Fixer.all_rows(self) -> List<Size> { List.filled_by(@preview.sheet.rows.size,
 
 fn Fixer.rows_with_same(self, field: Field) -> List<Size> {
   text = @cell(field)
-  @all_rows().filter(row => cell_for(@preview, row, field).equals_no_case_ascii(text))
+  @all_rows().filter(row => {
+    cell = cell_for(@preview, row, field)
+    cell.equals_no_case_ascii(text) or (field == :id and @is_same_id(cell, text))
+  })
+}
+
+// Whether two IDs differ only in zeros that don't tell lookalikes apart.
+fn Fixer.is_same_id(self, one: Str, other: Str) -> Bool {
+  is_same_number(one, other)
+    and @preview.before.matches(:id, one) == @preview.before.matches(:id, other)
 }
 
 fn first_few<T>(people: [T]) -> [T] { people[..min(people.size, max_people_offered)] }

@@ -1,4 +1,5 @@
-import ../rules/helpers { small_firm }
+import ../rules/directory { Directory }
+import ../rules/helpers { firm_with_lookalikes, padded_firm, small_firm }
 import ../rules/settings { Blanks, Settings }
 import ../rules/sheet { Sheet }
 import ./causes { group_rejects }
@@ -130,4 +131,29 @@ test "a suggestion drops cells from several rows only if all those cells are bla
       expect cut.size <= 1 or not dropped.join("").has('x')
     }
   }
+}
+
+// The first row's reason, and then each suggestion with the rows that it mends.
+fn first_card(before: Directory, text: Str) -> List<Text> {
+  sheet = Sheet.read(text, true)
+  preview = Preview(before, sheet, Settings.guess(sheet))
+  :rejected(problem) = preview.outcomes[0] else panic("it's a reject")
+  [reason(preview, 0, problem)] + suggest_fixes(preview, 0)
+    .map(fix => "{fix.label}: {fix.edits.map(it => "{it.row}").join(" ")}")
+}
+
+test "a reject is known for whom it is, without its ID's zeros" {
+  expect first_card(padded_firm(), "ID,Title\n42,#N/A")[1..] == ["Keep Cook: 0"]
+  expect first_card(padded_firm(), "ID,Title\n42,Chef\n042,Head")
+    == ["Row 3 has the same employee ID, but differs in Title.", "Keep row 2’s version: 0 1"]
+}
+
+test "an ID that could be either lookalike offers both, and a fix for one spares the other" {
+  expect first_card(firm_with_lookalikes(), "ID,Title\n07,Chef") == [
+    "“07” could be Ann Roe (007) or Bo Diaz (7).",
+    "It’s Ann Roe (007): 0",
+    "It’s Bo Diaz (7): 0",
+  ]
+  expect first_card(firm_with_lookalikes(), "ID,Name,Title\n7,Al,Chef\n007,Al,Chef\n7,Al,Head")[1..]
+    == ["Keep row 2’s version: 0 2"]
 }

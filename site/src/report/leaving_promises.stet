@@ -98,7 +98,7 @@ pub proof fn importing_again_changes_nothing(first: Preview, second: Preview) {
   require second.sheet == first.sheet and second.settings == first.settings
 
   spec (sheet, settings, restored) = (first.sheet, first.settings, second.departure.staying)
-  claim if Managers(restored, read_entries(sheet, settings), settings.key) returns _ {
+  claim if Managers(restored, read_entries(restored, sheet, settings), settings.key) returns _ {
     second.after.people == first.after.people and changes_nothing(second.outcomes)
   }
 

@@ -1,5 +1,6 @@
 // Says in a sentence why a row was rejected, and which of its cells to look at.
-import ../rules/person { Field, Place }
+import ../rules/ids { is_same_number }
+import ../rules/person { Field, Person, Place }
 import ../rules/problem { Problem }
 import ../rules/sheet { tidy }
 import ./preview { Preview }
@@ -16,6 +17,7 @@ pub fn reason(preview: Preview, row: Size, problem: Problem) -> Text {
     :missing(:name) if listed_as(preview, row) is not none => "A name can’t be erased."
     :missing(:name) => "This would be a new person, and has no name."
     :missing(field) => "It has no {field.noun} to match by."
+    :ambiguous_id => "“{cell_for(preview, row, :id)}” could be {name_lookalikes(preview, row)}."
     :half_name =>
       "“{cell_for(preview, row, :name)}” is only half a name, and isn’t what the directory has."
     :bad_email => "“{cell_for(preview, row, :email)}” isn’t an email address."
@@ -40,6 +42,7 @@ pub fn columns_at_fault(preview: Preview, row: Size, problem: Problem) -> List<S
     :extra_cells => List.filled_by(preview.sheet.rows[row].cells.size, column => column)
     :formula_error(column) | :ditto_mark(column) => [column]
     :missing(field) => settings.columns(field)
+    :ambiguous_id => settings.columns(:id)
     :half_name => settings.columns(:name)
     :bad_email => settings.columns(:email)
     :bad_date | :ambiguous_date => settings.columns(:start_date)
@@ -67,13 +70,23 @@ pub fn name_of(preview: Preview, row: Size) -> Text {
 // Whoever had this row's key before the import.
 pub fn listed_as(preview: Preview, row: Size) -> Place? {
   key = preview.settings.key
-  preview.before.find(key, cell_for(preview, row, key.field).lower_ascii())
+  preview.before.recognize(key, cell_for(preview, row, key.field))
+}
+
+// The people whom a row's ID could mean, if it's none of theirs exactly.
+pub fn lookalikes_for(preview: Preview, row: Size) -> List<Person> {
+  places = preview.before.matches(:id, cell_for(preview, row, :id))
+  places.map(place => copy preview.before.people[place])
 }
 
 pub fn cell_for(preview: Preview, row: Size, field: Field) -> Text {
   tidy(
     preview.settings.columns(field).map(column => preview.sheet.rows[row].cell(column)).join(" ")
   )
+}
+
+fn name_lookalikes(preview: Preview, row: Size) -> Text {
+  lookalikes_for(preview, row).map(person => "{person.name} ({person.id})").join(" or ")
 }
 
 fn name_leaver(preview: Preview, at: Size) -> Text {
@@ -96,9 +109,10 @@ fn disagreement(preview: Preview, row: Size, other: Size) -> Text {
 fn differing_columns(preview: Preview, row: Size, other: Size) -> List<Size> {
   var columns = List<Size>()
   for column, role in preview.settings.roles {
-    differs =
-      tidy(preview.sheet.rows[row].cell(column)) != tidy(preview.sheet.rows[other].cell(column))
-    if role != :ignored and differs { columns.push(column) }
+    one = tidy(preview.sheet.rows[row].cell(column))
+    another = tidy(preview.sheet.rows[other].cell(column))
+    if role == :id and is_same_number(one, another) { continue }
+    if role != :ignored and one != another { columns.push(column) }
   }
 
   columns

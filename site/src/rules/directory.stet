@@ -98,6 +98,18 @@ pub fn Directory.holders(self, key: Key, text: Str) -> List<Place> {
   [@find(key, tag) else return []]
 }
 
+// Everyone whom a row's key can mean. Of lookalikes, that's the one who has it exactly, if any.
+pub fn Directory.matches(self, key: Key, cell: Str) -> List<Place> {
+  [@find(key, cell.lower_ascii()) else return @holders(key, cell)]
+}
+
+// The one person whom a row's key means.
+pub fn Directory.recognize(self, key: Key, cell: Str) -> Place? {
+  places = @matches(key, cell)
+  first = try places.first()
+  if places.all(place => place == first) { first } else { none }
+}
+
 // Says what stops `person` from being put at `place`, if anything does.
 pub fn Directory.conflict(self, place: Place, person: Person) -> Conflict? {
   claim (result is not none) == @refuses(place, person)

@@ -1,14 +1,16 @@
-// Turns rows of cells into what they ask of the directory. This finds every problem that shows in
-// the sheet alone.
+// Turns rows of cells into what they ask of the directory. This finds every problem that shows
+// before any row is tried.
 import email { Email }
 import ./asked { has_details_of, wish }
 import ./dates
+import ./directory { Directory }
 import ./ids { plain_id }
 import ./person { Key, Person }
 import ./problem { Problem }
 import ./records { is_ditto_mark }
 import ./settings { Role, Settings }
 import ./sheet { Row, Sheet, tidy }
+import ./spellings { respell_ids }
 
 // All that a row gives of a name in two columns, if the other is blank and blanks are left alone.
 // A last name with no column for the first is half a name too.
@@ -49,12 +51,13 @@ const formula_errors: List<Text> = [
   "#CALC!",
 ]
 
-pub fn read_entries(sheet: Sheet, settings: Settings) -> List<Entry> {
+pub fn read_entries(directory: Directory, sheet: Sheet, settings: Settings) -> List<Entry> {
   claim result.size == sheet.rows.size
   claim are_consistent(result, settings.key)
   claim every at, row in sheet.rows { result[at].values.are_true_to(row, settings) }
 
   var entries = sheet.rows.map(row => read_entry(row, sheet.headers.size, settings))
+  if settings.key == :id { entries = respell_ids(directory, entries) }
   mark_duplicates(edit entries)
   entries
 }

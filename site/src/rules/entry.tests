@@ -2,7 +2,7 @@ import ./settings { Blanks }
 
 fn entries_of(text: Str, blanks: Blanks = :leave_alone) -> List<Entry> {
   sheet = Sheet.read(text, true)
-  read_entries(sheet, Settings { ..Settings.guess(sheet), blanks })
+  read_entries(Directory(), sheet, Settings { ..Settings.guess(sheet), blanks })
 }
 
 fn problems_of(text: Str) -> List<Problem?> { entries_of(text).map(entry => entry.problem) }
@@ -61,7 +61,7 @@ test "what can't be seen around a cell makes no difference to how it's read" {
 
   [plain, padded] = ["{cell}", "{unseen}{cell}{unseen}"].map(text => {
     sheet = Sheet { headers, rows: [Row { ..row, cells: row.cells_with(column, text) }] }
-    read_entries(sheet, Settings.guess(sheet))
+    read_entries(Directory(), sheet, Settings.guess(sheet))
   }) else panic("there are two")
 
   expect plain == padded

@@ -13,3 +13,7 @@ pub fn without_zeros(text: Str) -> Text { number_in(text) else text }
 
 // The form in which a sheet's ID is compared, so that 42 is 00042 and e-7 is E-7.
 pub fn plain_id(id: Str) -> Text { without_zeros(id.lower_ascii()) }
+
+pub fn is_same_number(one: Str, other: Str) -> Bool {
+  number_in(one) is some(number) and number_in(other) == number
+}

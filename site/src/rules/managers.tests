@@ -5,7 +5,7 @@ import ./sheet { Sheet }
 
 fn managers_of(rows: Str) -> Managers {
   sheet = Sheet.read("ID,Name,Manager\n{rows}", true)
-  Managers(small_firm(), read_entries(sheet, Settings.guess(sheet)), :id)
+  Managers(small_firm(), read_entries(small_firm(), sheet, Settings.guess(sheet)), :id)
 }
 
 test "a manager is found by ID, email, name or former name" {

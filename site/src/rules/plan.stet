@@ -23,8 +23,8 @@ import ./verdict { has_grounds, judge, satisfies }
 pub data Plan { after: Directory, outcomes: List<Outcome> }
 
 pub fn Plan.new(before: Directory, sheet: Sheet, settings: Settings) -> Plan {
-  spec asked = read_entries(sheet, settings)
-  claim read_entries(sheet, settings) returns _
+  spec asked = read_entries(before, sheet, settings)
+  claim read_entries(before, sheet, settings) returns _
   claim result.outcomes.size == sheet.rows.size
   claim is_true_account(result.outcomes, before, result.after, asked, settings.key)
   claim result.is_final(asked, settings.key)
@@ -36,7 +36,7 @@ pub fn Plan.new(before: Directory, sheet: Sheet, settings: Settings) -> Plan {
   claim never panics
   claim Plan.try_rows.calls.size <= sheet.rows.size + 1
 
-  entries = read_entries(sheet, settings)
+  entries = read_entries(before, sheet, settings)
 
   // The first round replaces every one of these outcomes.
   var plan = Plan {

@@ -73,7 +73,7 @@ test "a new manager who was given someone else's ID doesn't hand their reports t
 }
 
 fn after_rounds(rounds: Int, before: Directory, sheet: Sheet) -> List<Outcome> {
-  entries = read_entries(sheet, Settings.guess(sheet))
+  entries = read_entries(before, sheet, Settings.guess(sheet))
   var plan = Plan {
     after: before,
     outcomes: List.filled(entries.size, Outcome.rejected(:unknown_manager)),
@@ -230,4 +230,28 @@ test "by email, lookalikes keep their own IDs, and one can be given another" {
   before = firm_with_lookalikes()
   expect by_email("ann@x.org,7\nbo@x.org,07", before).outcomes == [:unchanged(0), :unchanged(1)]
   expect by_email("bo@x.org,9", before).after.people.map(it => it.id) == ["007", "9", "8"]
+}
+
+fn by_id(rows: Str, before: Directory = padded_firm()) -> Plan {
+  plan_of("ID,Name,Manager\n{rows}", before: before)
+}
+
+test "by ID, a row finds its person with any leading zeros, and leaves their ID alone" {
+  plan = by_id("{each("42", "042", "000042")},Bo Park\n00315,Cy Wu")
+  expect plan.outcomes == [:updated(1), :unchanged(2)]
+  expect plan.after.people.map(it => it.id) == ["00007", "00042", "315", "E-007"]
+}
+
+test "rows whose IDs differ only in zeros are about one person, who's stored as the first writes it" {
+  repeated = by_id("050,Ed\n50,Ed\n0050,Ed")
+  expect repeated.outcomes == [:added(4), :unchanged(4), :unchanged(4)]
+  expect repeated.after.people[4].id == "050"
+  expect by_id("050,Ed,,extra\n50,Ed").after.people[4].id == "50"
+  expect by_id(each("050,Ed\n50,Flo", "42,Ed\n00042,Flo")).outcomes
+    == [:rejected(:duplicate(1)), :rejected(:duplicate(0))]
+}
+
+test "each lookalike is found by their exact ID, and any other spelling is rejected" {
+  plan = by_id("7,Bo Park\n007,Ann Roe\n07,Ed", firm_with_lookalikes())
+  expect plan.outcomes == [:updated(1), :unchanged(0), :rejected(:ambiguous_id)]
 }

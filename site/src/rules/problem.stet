@@ -10,6 +10,7 @@ pub type Problem =
   | formula_error(column: Size)
   | ditto_mark(column: Size)
   | missing(Field)
+  | ambiguous_id
   | half_name
   | bad_email
   | bad_date

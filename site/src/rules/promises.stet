@@ -54,7 +54,7 @@ pub proof fn a_second_try_rejects_the_same_rows(
 
   if Plan(before, sheet, settings) returns first
       and Plan(first.after, sheet, settings) returns second {
-    entries = read_entries(sheet, settings)
+    entries = read_entries(before, sheet, settings)
     managers = Managers(first.after, entries, settings.key)
     prove identical(second.after, first.after) and not second.outcomes[row].is_change()
     prove stands(second.outcomes[row], first.after, managers, row, entries[row])
@@ -79,7 +79,7 @@ pub proof fn a_reject_changes_nothing(before: Directory, sheet: Sheet, settings:
 pub proof fn a_reject_has_grounds(before: Directory, sheet: Sheet, settings: Settings, row: Size) {
   require row < sheet.rows.size
   claim if Plan(before, sheet, settings) returns plan and plan.outcomes[row] is :rejected(_) {
-    entries = read_entries(sheet, settings)
+    entries = read_entries(before, sheet, settings)
     managers = Managers(plan.after, entries, settings.key)
     has_grounds(plan.after, managers, row, entries[row], settings.key)
   }
@@ -88,8 +88,9 @@ pub proof fn a_reject_has_grounds(before: Directory, sheet: Sheet, settings: Set
 pub proof fn nobody_outside_the_sheet_changes(before: Directory, sheet: Sheet, settings: Settings) {
   claim if Plan(before, sheet, settings) returns plan {
     every place, person in before.people {
-      plan.after.people.get(place) == person
-        or any entry in read_entries(sheet, settings) { entry.tag == person.tag(settings.key) }
+      plan.after.people.get(place) == person or any entry in read_entries(before, sheet, settings) {
+        entry.tag == person.tag(settings.key)
+      }
     }
   }
 }
@@ -112,7 +113,7 @@ pub proof fn each_person_ends_as_their_row_asked(
   claim has_manager_of(sheet.rows[row], settings, was, now, plan.after.people)
 
   // The row is satisfied at the end, and only it or a repeat of it has changed this person.
-  entries = read_entries(sheet, settings)
+  entries = read_entries(before, sheet, settings)
   managers = Managers(plan.after, entries, settings.key)
   prove is_true_account(plan.outcomes, before, plan.after, entries, settings.key)
   prove are_consistent(entries, settings.key)

@@ -36,13 +36,13 @@ pub proof fn a_second_import_changes_nothing_after_a_reload(
   // A plan begins by looking up the managers, so supposing that this returns leaves nothing out.
   claim if Plan(before, sheet, settings) returns first
       and restored.people == first.after.people
-      and Managers(restored, read_entries(sheet, settings), settings.key) returns _
+      and Managers(restored, read_entries(restored, sheet, settings), settings.key) returns _
       and Plan(restored, sheet, settings) returns second {
     second.after.people == first.after.people and changes_nothing(second.outcomes)
   }
 
   if Plan(before, sheet, settings) returns first and restored.people == first.after.people {
-    entries = read_entries(sheet, settings)
+    entries = read_entries(before, sheet, settings)
     stays_settled(first.after, restored, entries, settings.key)
   }
 }

@@ -1,3 +1,4 @@
+import ./directory { Directory }
 import ./entry { read_entries }
 import ./person { Person }
 
@@ -65,7 +66,8 @@ test "a guess imports a name whole or not at all, whichever columns it's spread 
 
   text = columns.map(it => copy it.0).join(",") + "\n" + columns.map(it => copy it.1).join(",")
   sheet = Sheet.read(text, true)
-  name = read_entries(sheet, Settings.guess(sheet))[0].values.applied_to(Person {}).name
+  name =
+    read_entries(Directory(), sheet, Settings.guess(sheet))[0].values.applied_to(Person {}).name
   is_all_there = has_full or (has_first and has_last and last_headers[headers.1] != "Nachname")
   expect name == (if is_all_there { full } else { "" })
 }

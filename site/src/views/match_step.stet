@@ -71,7 +71,7 @@ view KeyChoice() {
       >
         if wizard.settings.column(by_key.field) is some(column) {
           found = source.sheet.rows.count(
-            row => staff.directory.find(by_key, tidy(row.cell(column)).lower_ascii()) is not none
+            row => staff.directory.recognize(by_key, tidy(row.cell(column))) is not none
           )
           "Recognizes {found.with_noun("row", "rows")}."
         } else {
