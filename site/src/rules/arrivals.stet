@@ -1,19 +1,17 @@
 // Whom each row would put in the directory, which a manager cell may refer to before they're there.
 import ./directory { Directory }
 import ./entry { Entry, agree, are_consistent }
-import ./person { Key, Person, Place, has_handle }
+import ./ids { number_in }
+import ./mention { Mention }
+import ./person { Key, Person, Place, known_name_key }
 
 // A row is doubtful if it has no key, or has an ID or email that someone else is keeping. It can't
 // go in, and may well be about someone else who's listed, so it mustn't make them ambiguous.
-pub data Arrival { tag: Text, handles: List<Text>, is_doubtful: Bool }
+pub data Arrival { tag: Text, person: Person, is_doubtful: Bool }
 
-pub fn list_arrivals(directory: Directory, entries: [Entry], key: Key) -> List<Arrival> {
-  claim result.size == entries.size
-  claim every row, entry in entries {
-    result[row].tag == entry.tag
-      and result[row].handles == described(directory, entry, key).handles()
-      and result[row].is_doubtful == is_doubtful(directory, entries, key, entry)
-  }
+// For each listed person, whether a row would change the key that rows aren't matched by.
+pub fn find_key_changes(directory: Directory, entries: [Entry], key: Key) -> List<Bool> {
+  claim are_key_changes(result, directory, entries, key)
 
   var gives_up = List.filled(directory.people.size, false)
   for row, entry in entries {
@@ -25,17 +23,57 @@ pub fn list_arrivals(directory: Directory, entries: [Entry], key: Key) -> List<A
     if changes_other_key(entry, directory.people[place], key) { gives_up[place] = true }
   }
 
+  gives_up
+}
+
+pub fn list_arrivals(
+  directory: Directory,
+  entries: [Entry],
+  key: Key,
+  gives_up: [Bool],
+) -> List<Arrival> {
+  proved require are_key_changes(gives_up, directory, entries, key)
+  claim result.size == entries.size
+  claim every row, entry in entries {
+    result[row].tag == entry.tag
+      and result[row].person == described(directory, entry, key)
+      and result[row].is_doubtful == is_doubtful(directory, entries, key, entry)
+  }
+
   entries.map(entry => {
     person = described(directory, entry, key)
     own = directory.find(key, entry.tag)
     holders = directory.holders(key.other(), person.tag(key.other()))
     is_blocked =
       holders.all(holder => own != holder) and holders.any(holder => not gives_up[holder])
-    Arrival {
-      tag: copy entry.tag,
-      handles: person.handles(),
-      is_doubtful: entry.tag == "" or is_blocked,
+    Arrival { tag: copy entry.tag, person, is_doubtful: entry.tag == "" or is_blocked }
+  })
+}
+
+// Reads each row's manager cell. One that's exactly the ID of someone who's keeping it doesn't mean
+// their lookalikes too.
+pub fn list_mentions(
+  directory: Directory,
+  entries: [Entry],
+  key: Key,
+  gives_up: [Bool],
+) -> List<Mention> {
+  proved require are_key_changes(gives_up, directory, entries, key)
+  claim result.size == entries.size
+  claim every row, entry in entries {
+    is_mention_of(result[row], directory, entries, key, entry.values.manager else "")
+  }
+
+  entries.map(entry => {
+    cell = entry.values.manager else ""
+    var mention = Mention(cell)
+    if mention.number is not none
+        and directory.find(:id, cell) is some(holder)
+        and (key == :id or not gives_up[holder]) {
+      mention.number = none
     }
+
+    mention
   })
 }
 
@@ -58,6 +96,36 @@ spec fn keeps_other_key(directory: Directory, entries: [Entry], key: Key, holder
   }
 }
 
+pub spec fn are_key_changes(
+  gives_up: [Bool],
+  directory: Directory,
+  entries: [Entry],
+  key: Key,
+) -> Bool {
+  gives_up.size == directory.people.size and every holder in 0..gives_up.size {
+    gives_up[holder] != keeps_other_key(directory, entries, key, holder)
+  }
+}
+
+// Whether a cell is only digits, and is exactly the ID of someone whom no row gives another.
+pub spec fn is_kept_id(directory: Directory, entries: [Entry], key: Key, cell: Str) -> Bool {
+  number_in(cell) is not none
+    and directory.find(:id, cell) is some(holder)
+    and (key == :id or keeps_other_key(directory, entries, key, holder))
+}
+
+pub spec fn is_mention_of(
+  mention: Mention,
+  directory: Directory,
+  entries: [Entry],
+  key: Key,
+  cell: Str,
+) -> Bool {
+  known_name_key(cell) == mention.handle
+    and mention.number
+      == (if is_kept_id(directory, entries, key, cell) { none } else { number_in(cell) })
+}
+
 pub spec fn is_doubtful(directory: Directory, entries: [Entry], key: Key, entry: Entry) -> Bool {
   if entry.tag == "" { return true }
   wanted = described(directory, entry, key).tag(key.other())
@@ -71,23 +139,23 @@ pub spec fn is_doubtful(directory: Directory, entries: [Entry], key: Key, entry:
   }
 }
 
-// Someone whom a handle might mean. `tag` is their matching key.
-pub data Claimant { handle: Text, place: Place, tag: Text }
+// Someone whom a cell might mean. `tag` is their matching key.
+pub data Claimant { mention: Mention, place: Place, tag: Text }
 
 pub spec fn Claimant.is_alone_among(self, people: [Person], key: Key) -> Bool {
   every place, person in people {
-    if has_handle(person.handles(), @handle) {
+    if person.goes_by(@mention) {
       if person.tag(key) == "" { place == @place } else { person.tag(key) == @tag }
     }
   }
 }
 
-// Whether nobody else has the handle, or could get it from these rows.
+// Whether nobody else has what's mentioned, or could get it from these rows.
 pub spec fn Claimant.is_unrivaled(self, directory: Directory, entries: [Entry], key: Key) -> Bool {
   @is_alone_among(directory.people, key) and every entry in entries {
     entry.tag == @tag
       or is_doubtful(directory, entries, key, entry)
-      or not has_handle(described(directory, entry, key).handles(), @handle)
+      or not described(directory, entry, key).goes_by(@mention)
   }
 }
 

@@ -1,7 +1,8 @@
 // What a row asks for, in terms of its cells. Only proofs use it. It's kept apart from entry.stet,
 // which it checks, so that one slip can't change both.
 import ./dates
-import ./ids { plain_id }
+import ./ids { is_same_number, number_in, plain_id }
+import ./mention { Mention }
 import ./person { Person, Place, has_handle, known_name_key }
 import ./settings { Role, Settings }
 import ./sheet { Row, tidy }
@@ -66,10 +67,14 @@ pub spec fn has_manager_of(
   now.manager is some(manager) and is_meant(cell, manager, people)
 }
 
-// Whether someone has or had the ID, email or name in a cell, and nobody else has it now.
+// Whether someone has or had the ID, email or name in a cell, and nobody else has it now. Another's
+// ID may differ from the cell in just its zeros only if the manager's is the cell exactly.
 pub spec fn is_meant(cell: Str, manager: Place, people: [Person]) -> Bool {
   handle = known_name_key(cell) else return false
-  manager < people.size and people[manager].is_known_as(handle) and every place in 0..people.size {
-    if has_handle(people[place].handles(), handle) { place == manager }
+  person = people.get(manager) else return false
+  person.is_known_as(Mention { handle, number: number_in(cell) }) and every place, other in people {
+    is_rival =
+      has_handle(other.handles(), handle) or (is_same_number(cell, other.id) and person.id != cell)
+    place == manager or not is_rival
   }
 }

@@ -1,10 +1,15 @@
 // Works out whom each row's manager cell means. It may hold an ID, an email or a name, of someone
 // in the directory or of someone anywhere in the same sheet.
 import unicode
-import ./arrivals { Arrival, Claimant, has_no_new_rivals, is_step, keys_stay, list_arrivals }
+import ./arrivals {
+  Arrival, Claimant, find_key_changes, has_no_new_rivals, is_mention_of, is_step, keys_stay,
+  list_arrivals, list_mentions,
+}
 import ./asked { is_meant }
 import ./directory { Directory }
 import ./entry { Entry }
+import ./ids { number_in }
+import ./mention { Mention, Term }
 import ./person { Key, Person, Place, has_handle }
 import ./problem { Candidate }
 
@@ -12,32 +17,38 @@ part proofs/managers
 
 pub type Managers { pub readonly key: Key, by_row: List<Reference> }
 
-// `is_current` is false if only doubtful rows or former names answer to the handle.
-type Reference { handle: Text, answers: List<Answer>, is_current: Bool }
+// `is_current` is false if only doubtful rows or former names answer to the mention.
+type Reference { mention: Mention, answers: List<Answer>, is_current: Bool }
 
 // Who answers to each ID, email and name. `tag` is their matching key, which shows when a row and a
 // listed person, or two rows, are the same person.
-type Index { answers: Map<Text, List<Answer>> = Map() }
+type Index { answers: Map<Term, List<Answer>> = Map() }
 type Answer { candidate: Candidate, tag: Text }
 
 pub fn Managers.new(directory: Directory, entries: [Entry], key: Key) -> Managers {
   claim result.fit(directory, entries.size)
   claim result.key == key and result.are_for(directory, entries, key)
 
-  arrivals = list_arrivals(directory, entries, key)
-  Managers { key, by_row: look_up(directory.people, arrivals, entries, key) }
+  gives_up = find_key_changes(directory, entries, key)
+  arrivals = list_arrivals(directory, entries, key, gives_up)
+  mentions = list_mentions(directory, entries, key, gives_up)
+  Managers { key, by_row: look_up(directory.people, arrivals, mentions, key) }
 }
 
-fn look_up(people: [Person], arrivals: [Arrival], entries: [Entry], key: Key) -> List<Reference> {
-  claim result.size == entries.size
+fn look_up(
+  people: [Person],
+  arrivals: [Arrival],
+  mentions: [Mention],
+  key: Key,
+) -> List<Reference> {
+  claim result.size == mentions.size
   claim every reference in result { are_in_range(reference.answers, people.size, arrivals.size) }
   claim every row, reference in result {
-    reference.handle == unicode.name_key(entries[row].values.manager else "")
-      and every who: Claimant {
-        if who.handle == reference.handle {
-          reference.has_no_rival(who.place, who.tag) == is_alone(who, people, arrivals, key)
-        }
+    reference.mention == mentions[row] and every who: Claimant {
+      if who.mention == reference.mention {
+        reference.has_no_rival(who.place, who.tag) == is_alone(who, people, arrivals, key)
       }
+    }
   }
 
   var current = Index {}, doubtful = Index {}, former = Index {}
@@ -47,8 +58,11 @@ fn look_up(people: [Person], arrivals: [Arrival], entries: [Entry], key: Key) ->
     invariant current.lists(people[..place], [], key)
 
     answer = Answer { candidate: :listed(place), tag: person.tag(key) }
-    current.add(person.handles(), answer)
-    former.add(person.formerly, answer)
+    current.add(person, answer)
+    for handle in person.formerly {
+      former.add_one(:handle(unicode.name_key(handle)), answer)
+      if number_in(handle) is some(number) { former.add_one(:number(number), answer) }
+    }
   }
 
   for row, arrival in arrivals {
@@ -58,16 +72,19 @@ fn look_up(people: [Person], arrivals: [Arrival], entries: [Entry], key: Key) ->
 
     answer = Answer { candidate: :incoming(row), tag: copy arrival.tag }
     if arrival.is_doubtful {
-      doubtful.add(arrival.handles, answer)
+      doubtful.add(arrival.person, answer)
     } else {
-      current.add(arrival.handles, answer)
+      current.add(arrival.person, answer)
     }
   }
 
-  entries.map(entry => {
-    handle = unicode.name_key(entry.values.manager else "")
-    found = current.find(handle) else doubtful.find(handle) else former.find(handle)
-    Reference { is_current: current.answers.has(handle), handle, answers: found else [] }
+  mentions.map(mention => match current.find(mention) {
+    some(answers) => Reference { mention, answers, is_current: true }
+    none => Reference {
+      mention,
+      answers: doubtful.find(mention) else former.find(mention) else [],
+      is_current: false,
+    }
   })
 }
 
@@ -101,7 +118,7 @@ pub fn Managers.listed(self, row: Size, directory: Directory, present: Place?) -
 }
 
 fn Reference.can_mean(self, place: Place, person: Person, key: Key) -> Bool {
-  person.answers_to(@handle) and @has_no_rival(place, person.tag(key))
+  person.answers_to(@mention) and @has_no_rival(place, person.tag(key))
 }
 
 fn Reference.has_no_rival(self, place: Place, tag: Str) -> Bool {
@@ -131,30 +148,46 @@ pub fn Managers.is_in_loop(self, start: Size) -> Bool {
   false
 }
 
-fn Index.add(edit self, handles: [Text], answer: Answer) {
-  claim @extends(old self, handles, answer)
+fn Index.add(edit self, person: Person, answer: Answer) {
+  claim @extends(old self, person, answer)
   claim @gains_only(old self, answer)
 
+  handles = person.handles()
   for done, handle in handles {
     invariant @gains_only(old self, answer)
-    invariant @extends(old self, handles[..done], answer)
+    invariant @extends_by_handles(old self, handles[..done], answer)
 
-    @add_one(unicode.name_key(handle), answer)
+    @add_one(:handle(unicode.name_key(handle)), answer)
   }
+
+  if number_in(person.id) is some(number) { @add_one(:number(number), answer) }
 }
 
-fn Index.add_one(edit self, handle: Str, answer: Answer) {
+fn Index.add_one(edit self, term: Term, answer: Answer) {
   claim @gains_only(old self, answer)
   claim every who: Claimant {
     @has_only(who)
-      == ((old self).has_only(who) and (answer.is_of(who.place, who.tag) or who.handle != handle))
+      == ((old self).has_only(who)
+        and (answer.is_of(who.place, who.tag) or not is_term_of(who.mention, term)))
   }
 
-  edit known = @answers.get_or_insert(handle, [])
+  edit known = @answers.get_or_insert(term, [])
   if answer.tag == "" or known.all(it => it.tag != answer.tag) { known.push(copy answer) }
 }
 
-fn Index.find(self, handle: Str) -> List<Answer>? { @answers.get(handle) }
+fn Index.find(self, mention: Mention) -> List<Answer>? {
+  number = mention.number else return @answers.get(:handle(mention.handle))
+  by_number = @answers.get(:number(number)) else return @answers.get(:handle(mention.handle))
+  by_handle = @answers.get(:handle(mention.handle)) else return by_number
+
+  // Whoever has an ID with the same zeros is in both lists.
+  known = Set.of(by_number.map(answer => answer.identity()))
+  by_number + by_handle.filter(answer => not known.has(answer.identity()))
+}
+
+fn Answer.identity(self) -> (Text, Candidate?) {
+  (@tag, if @tag == "" { @candidate } else { none })
+}
 
 // Whether a row's manager cell can mean the person at `place`, and nobody else has a better claim
 // to it.
@@ -163,7 +196,7 @@ pub spec fn Managers.allow(self, row: Size, directory: Directory, place: Place) 
 
   reference = @by_row.get(row) else return false
   person = directory.people.get(place) else return false
-  person.is_known_as(reference.handle) and reference.has_no_rival(place, person.tag(@key))
+  person.is_known_as(reference.mention) and reference.has_no_rival(place, person.tag(@key))
 }
 
 pub spec fn Managers.choice(self, row: Size, directory: Directory, present: Place?) -> Place? {
@@ -179,9 +212,9 @@ pub spec fn Managers.choice(self, row: Size, directory: Directory, present: Plac
 
 pub spec fn Managers.are_for(self, directory: Directory, entries: [Entry], key: Key) -> Bool {
   @key == key and @by_row.size == entries.size and every row, reference in @by_row {
-    reference.handle == unicode.name_key(entries[row].values.manager else "")
+    is_mention_of(reference.mention, directory, entries, key, entries[row].values.manager else "")
       and every who: Claimant {
-        if who.handle == reference.handle {
+        if who.mention == reference.mention {
           reference.has_no_rival(who.place, who.tag) == who.is_unrivaled(directory, entries, key)
         }
       }

@@ -1,7 +1,8 @@
 // One person in the directory, and the fields that an import can change.
 import json { Json }
 import unicode
-import ./ids { plain_id }
+import ./ids { number_in, plain_id }
+import ./mention { Mention }
 
 pub table Field | label: Str    | noun: Str {
   id            | "Employee ID" | "employee ID"
@@ -63,21 +64,29 @@ pub fn Person.tag(self, key: Key) -> Text {
 // The texts by which a manager cell can refer to this person.
 pub fn Person.handles(self) -> List<Text> { [@id, @email, @name].filter(handle => handle != "") }
 
-// Whether they have, or once had, a handle with this `unicode.name_key`.
-pub fn Person.answers_to(self, handle: Str) -> Bool {
-  claim result == @is_known_as(handle)
+// Whether they have, or once had, what a cell mentions.
+pub fn Person.answers_to(self, mention: Mention) -> Bool {
+  claim result == @is_known_as(mention)
 
-  @handles().any(it => known_name_key(it) == handle)
-    or @formerly.any(it => known_name_key(it) == handle)
+  mention.is_number_of(@id)
+    or @handles().any(it => known_name_key(it) == mention.handle)
+    or @formerly.any(it => known_name_key(it) == mention.handle or mention.is_number_of(it))
 }
 
-pub spec fn Person.is_known_as(self, handle: Str) -> Bool {
-  has_handle(@handles(), handle) or has_handle(@formerly, handle)
+pub spec fn Person.goes_by(self, mention: Mention) -> Bool {
+  has_handle(@handles(), mention.handle) or mention.is_number_of(@id)
+}
+
+pub spec fn Person.is_known_as(self, mention: Mention) -> Bool {
+  @goes_by(mention)
+    or has_handle(@formerly, mention.handle)
+    or any it in @formerly { mention.is_number_of(it) }
 }
 
 pub spec fn Person.remembers(self, earlier: Person) -> Bool {
   earlier.formerly.all(it => @formerly.has(it))
     and earlier.handles().all(it => @handles().has(it) or @formerly.has(it))
+    and (number_in(earlier.id) is none or @id == earlier.id or @formerly.has(earlier.id))
 }
 
 pub spec fn has_handle(handles: [Text], handle: Str) -> Bool {
@@ -97,6 +106,11 @@ pub fn Person.remember(edit self, earlier: Person) {
 
   for handle in earlier.handles() {
     if not @handles().has(handle) and not @formerly.has(handle) { @formerly.push(handle) }
+  }
+
+  // A name that's written just like their old ID wouldn't be found without its zeros.
+  if number_in(earlier.id) is not none and @id != earlier.id and not @formerly.has(earlier.id) {
+    @formerly.push(earlier.id)
   }
 }
 

@@ -255,3 +255,47 @@ test "each lookalike is found by their exact ID, and any other spelling is rejec
   plan = by_id("7,Bo Park\n007,Ann Roe\n07,Ed", firm_with_lookalikes())
   expect plan.outcomes == [:updated(1), :unchanged(0), :rejected(:ambiguous_id)]
 }
+
+// The ID of the last person's manager.
+fn last_manager(plan: Plan) -> Text? {
+  people = plan.after.people
+  people[try people[people.size - 1].manager].id
+}
+
+test "a manager's ID is found with any zeros, whether they're listed or arriving" {
+  cell = each("42", "042", "00042", "000042")
+  expect last_manager(by_id("9,Ed,{cell}")) == "00042"
+  expect last_manager(by_id("9,Ed,{cell}\n0042,Flo", Directory())) == "0042"
+  expect by_id("9,Ed,{cell}\n0042,Flo,Nobody", Directory()).outcomes[0]
+    == :rejected(:manager_rejected(1))
+  expect by_id("9,Ed,E-7").outcomes == [:rejected(:unknown_manager)]
+}
+
+test "a former ID is found with any zeros, unless it has been handed on" {
+  cell = each("42", "042", "00042")
+  renumbered = by_email("bo@x.org,43,{each("Bo Diaz", "00042")}").after
+  expect last_manager(by_id("9,Ed,{cell}", renumbered)) == "43"
+  expect last_manager(by_email("ed@x.org,,Ed,{cell}\nbo@x.org,43\ncy@x.org,042")) == "042"
+}
+
+test "a name's zeros count, even if it's only digits" {
+  before = by_id("E-1,007\nE-2,7", Directory()).after
+  expect last_manager(by_id("E-3,Ed,007", before)) == "E-1"
+  expect last_manager(by_id("E-3,Ed,7", before)) == "E-2"
+  expect by_id("E-3,Ed,07", before).outcomes == [:rejected(:unknown_manager)]
+}
+
+test "a manager's exact ID means that lookalike, and any other spelling could be either" {
+  (before, id) = (firm_with_lookalikes(), each("7", "007"))
+  expect last_manager(by_id("9,Ed,{id}", before)) == id
+  expect last_manager(by_email("ed@x.org,9,Ed,{id}", before)) == id
+  expect by_id("9,Ed,07", before).outcomes
+    == [:rejected(:ambiguous_manager([:listed(0), :listed(1)]))]
+}
+
+test "an ID that a lookalike gives up means the other, on the first try as on the second" {
+  rows = "ed@x.org,5,Ed,7\nbo@x.org,9"
+  plan = by_email(rows, firm_with_lookalikes())
+  expect last_manager(plan) == "007"
+  expect by_email(rows, plan.after).outcomes == [:unchanged(3), :unchanged(1)]
+}

@@ -1,6 +1,6 @@
 // Takes IDs that have lost or gained leading zeros through the whole page.
 import csv
-import test_tabs { BrowserTab, css, open_tab }
+import test_tabs { BrowserTab, css, open_tab, role }
 import ./helpers { download, sum_of }
 
 with test_tabs
@@ -35,6 +35,21 @@ fn chart_in(tab: BrowserTab, file: Str) -> List<Text> {
   csv.rows(download(tab, file), ',')[1..].map(cells => "{cells[0]} under {cells[7]}")
 }
 
+test "a list that has lost its zeros finds everyone, and changes no ID" {
+  tab = open_with_four_people()
+  match_anew(
+    tab,
+    "ID,Name,Title,Manager\n7,Ann Roe,Chief,\n42,Bo Diaz,Chef,7\n00315,Cy Wu,Porter,42",
+  )
+  expect tab.texts(css(".choice:has([name=key]:checked)")) == ["Employee ID Recognizes 3 rows."]
+  tab.click("Preview")
+  expect sum_of(tab) == "0 additions, 1 update, 2 unchanged, 0 rejects, 3 rows pasted"
+  expect tab.texts(css(".changes li")) == ["Job title Cook Chef"]
+  tab.click(css(".actions .primary"))
+  expect chart_in(tab, "directory.csv")
+    == ["00007 under ", "00042 under 00007", "E-007 under 00007", "315 under 00042"]
+}
+
 test "other IDs are new people, and are stored as they're written" {
   tab = open_with_four_people()
   match_anew(tab, "ID,Name\nE-7,Ed Fox\n70,Flo Gill\n7.0,Gus Hart")
@@ -42,6 +57,36 @@ test "other IDs are new people, and are stored as they're written" {
   expect sum_of(tab) == "3 additions, 0 updates, 0 unchanged, 0 rejects, 3 rows pasted"
   tab.click("Import 3 rows")
   expect chart_in(tab, "directory.csv")[4..] == ["E-7 under ", "70 under ", "7.0 under "]
+}
+
+test "a listed or an arriving manager is found with other zeros" {
+  tab = open_with_four_people()
+  match_anew(tab, "ID,Name,Manager\n0051,Flo Gill,50\n0050,Ed Fox,042")
+  tab.click("Preview")
+  expect sum_of(tab) == "2 additions, 0 updates, 0 unchanged, 0 rejects, 2 rows pasted"
+  tab.click("Import 2 rows")
+  expect chart_in(tab, "directory.csv")[4..] == ["0050 under 00042", "0051 under 0050"]
+}
+
+fn preview_by_email(tab: BrowserTab, text: Str) {
+  match_anew(tab, text)
+  tab.click(role(:radio, "Email"))
+  tab.click("Preview")
+}
+
+test "by email, lost zeros change nothing, and a former ID is found without them" {
+  tab = open_with_four_people()
+  preview_by_email(tab, "Email,ID,Name\nbo@x.org,42,Bo Diaz")
+  expect sum_of(tab) == "0 additions, 0 updates, 1 unchanged, 0 rejects, 1 row pasted"
+  tab.click(css(".actions .primary"))
+  expect chart_in(tab, "directory.csv")[1] == "00042 under 00007"
+
+  preview_by_email(tab, "Email,ID,Name\nbo@x.org,43,Bo Diaz")
+  expect tab.texts(css(".changes li")) == ["Employee ID 00042 43"]
+  tab.click("Import 1 row")
+  preview_by_email(tab, "Email,Name,Manager\ned@x.org,Ed Fox,42")
+  tab.click("Import 1 row")
+  expect chart_in(tab, "directory.csv")[4..] == [" under 43"]
 }
 
 test "an ID can be of any length, or all zeros" {

@@ -24,14 +24,26 @@ spec fn Index.gains_only(self, earlier: Index, answer: Answer) -> Bool {
 
 spec fn is_alone(who: Claimant, people: [Person], arrivals: [Arrival], key: Key) -> Bool {
   who.is_alone_among(people, key) and every arrival in arrivals {
-    if has_handle(arrival.handles, who.handle) and not arrival.is_doubtful {
+    if arrival.person.goes_by(who.mention) and not arrival.is_doubtful {
       arrival.tag != "" and arrival.tag == who.tag
     }
   }
 }
 
+spec fn is_term_of(mention: Mention, term: Term) -> Bool {
+  match term {
+    :handle(handle) => mention.handle == handle
+    :number(number) => mention.number == number
+  }
+}
+
 spec fn Index.has_only(self, who: Claimant) -> Bool {
-  answers = @answers.get(who.handle) else return true
+  @has_only_under(:handle(who.mention.handle), who)
+    and if who.mention.number is some(number) { @has_only_under(:number(number), who) }
+}
+
+spec fn Index.has_only_under(self, term: Term, who: Claimant) -> Bool {
+  answers = @answers.get(term) else return true
   answers.all(answer => answer.is_of(who.place, who.tag))
 }
 
@@ -39,11 +51,19 @@ spec fn Index.lists(self, people: [Person], arrivals: [Arrival], key: Key) -> Bo
   every who: Claimant { @has_only(who) == is_alone(who, people, arrivals, key) }
 }
 
-spec fn Index.extends(self, earlier: Index, handles: [Text], answer: Answer) -> Bool {
+spec fn Index.extends(self, earlier: Index, person: Person, answer: Answer) -> Bool {
   every who: Claimant {
     @has_only(who)
       == (earlier.has_only(who)
-        and (answer.is_of(who.place, who.tag) or not has_handle(handles, who.handle)))
+        and (answer.is_of(who.place, who.tag) or not person.goes_by(who.mention)))
+  }
+}
+
+spec fn Index.extends_by_handles(self, earlier: Index, handles: [Text], answer: Answer) -> Bool {
+  every who: Claimant {
+    @has_only(who)
+      == (earlier.has_only(who)
+        and (answer.is_of(who.place, who.tag) or not has_handle(handles, who.mention.handle)))
   }
 }
 
@@ -61,7 +81,7 @@ pub proof fn a_manager_stays_allowed(
   require has_no_new_rivals(before, after, entries, key) and earlier.allow(row, after, place)
   claim later.allow(row, after, place)
 
-  who = Claimant { handle: earlier.by_row[row].handle, place, tag: after.people[place].tag(key) }
+  who = Claimant { mention: earlier.by_row[row].mention, place, tag: after.people[place].tag(key) }
   prove who.is_unrivaled(before, entries, key)
   prove who.is_unrivaled(after, entries, key)
 }
@@ -81,7 +101,7 @@ pub proof fn like_cells_mean_the_same(
   claim managers.allow(other, directory, place)
 
   who = Claimant {
-    handle: managers.by_row[row].handle,
+    mention: managers.by_row[row].mention,
     place,
     tag: directory.people[place].tag(key),
   }
@@ -119,7 +139,7 @@ pub proof fn an_allowed_manager_is_meant(
   claim is_meant(entries[row].values.manager else "", place, directory.people)
 
   who = Claimant {
-    handle: managers.by_row[row].handle,
+    mention: managers.by_row[row].mention,
     place,
     tag: directory.people[place].tag(managers.key),
   }
@@ -136,5 +156,8 @@ pub proof fn the_people_decide_the_managers(
   require one.answers_like(other)
   claim Managers(one, entries, key) == Managers(other, entries, key)
 
-  prove list_arrivals(one, entries, key) == list_arrivals(other, entries, key)
+  gives_up = find_key_changes(one, entries, key)
+  prove gives_up == find_key_changes(other, entries, key)
+  prove list_arrivals(one, entries, key, gives_up) == list_arrivals(other, entries, key, gives_up)
+  prove list_mentions(one, entries, key, gives_up) == list_mentions(other, entries, key, gives_up)
 }
