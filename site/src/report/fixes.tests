@@ -157,3 +157,10 @@ test "an ID that could be either lookalike offers both, and a fix for one spares
   expect first_card(firm_with_lookalikes(), "ID,Name,Title\n7,Al,Chef\n007,Al,Chef\n7,Al,Head")[1..]
     == ["Keep row 2’s version: 0 2"]
 }
+
+test "a manager's zeros are only blamed for a disagreement if they make it someone else" {
+  expect first_card(padded_firm(), "ID,Title,Manager\n42,Chef,7\n42,Head,007")[0]
+    == "Row 3 has the same employee ID, but differs in Title."
+  expect first_card(firm_with_lookalikes(), "ID,Title,Manager\n8,Chef,7\n8,Chef,007")[0]
+    == "Row 3 has the same employee ID, but differs in Manager."
+}

@@ -111,9 +111,10 @@ fn differing_columns(preview: Preview, row: Size, other: Size) -> List<Size> {
   for column, role in preview.settings.roles {
     one = tidy(preview.sheet.rows[row].cell(column))
     another = tidy(preview.sheet.rows[other].cell(column))
-    if role == :id and is_same_number(one, another) { continue }
+    if role is :id | :manager and is_same_number(one, another) { continue }
     if role != :ignored and one != another { columns.push(column) }
   }
 
-  columns
+  // If nothing else differs, then the zeros do, by making the manager someone else.
+  if columns.is_empty() { preview.settings.columns(:manager) } else { columns }
 }

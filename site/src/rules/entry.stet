@@ -4,7 +4,7 @@ import email { Email }
 import ./asked { has_details_of, wish }
 import ./dates
 import ./directory { Directory }
-import ./ids { plain_id }
+import ./ids { plain_id, without_zeros }
 import ./person { Key, Person }
 import ./problem { Problem }
 import ./records { is_ditto_mark }
@@ -220,7 +220,9 @@ fn find_disputes(entries: [Entry]) -> Map<Text, (Size, Size)> {
 
 pub fn agree(one: Entry, other: Entry) -> Bool {
   one.values.id.map(plain_id) == other.values.id.map(plain_id)
-    and Values { ..one.values, id: none } == Values { ..other.values, id: none }
+    and one.values.manager.map(without_zeros) == other.values.manager.map(without_zeros)
+    and Values { ..one.values, id: none, manager: none }
+      == Values { ..other.values, id: none, manager: none }
 }
 
 // Whether these values turn `was` into `now`. It doesn't say who a new manager is.

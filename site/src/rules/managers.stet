@@ -12,10 +12,13 @@ import ./ids { number_in }
 import ./mention { Mention, Term }
 import ./person { Key, Person, Place, has_handle }
 import ./problem { Candidate }
+import ./spellings { are_manager_spellings, list_manager_spellings }
 
 part proofs/managers
 
-pub type Managers { pub readonly key: Key, by_row: List<Reference> }
+// Rows that repeat each other may write their manager's ID with different zeros. `spellings` has a
+// row for each way, since they all have to mean the same person.
+pub type Managers { pub readonly key: Key, by_row: List<Reference>, spellings: List<List<Size>> }
 
 // `is_current` is false if only doubtful rows or former names answer to the mention.
 type Reference { mention: Mention, answers: List<Answer>, is_current: Bool }
@@ -32,7 +35,11 @@ pub fn Managers.new(directory: Directory, entries: [Entry], key: Key) -> Manager
   gives_up = find_key_changes(directory, entries, key)
   arrivals = list_arrivals(directory, entries, key, gives_up)
   mentions = list_mentions(directory, entries, key, gives_up)
-  Managers { key, by_row: look_up(directory.people, arrivals, mentions, key) }
+  Managers {
+    key,
+    by_row: look_up(directory.people, arrivals, mentions, key),
+    spellings: list_manager_spellings(entries),
+  }
 }
 
 fn look_up(
@@ -102,19 +109,27 @@ pub fn Managers.listed(self, row: Size, directory: Directory, present: Place?) -
   claim if result is some(place) { @allow(row, directory, place) }
   claim if present is some(place) and @allow(row, directory, place) { result == place }
 
-  reference = @by_row[row]
-  if present is some(place) and reference.can_mean(place, directory.people[place], @key) {
-    return place
-  }
+  if present is some(place) and @can_mean(row, place, directory.people[place]) { return place }
 
-  [answer] = reference.answers else return none
+  [answer] = @by_row[row].answers else return none
   found = if answer.candidate is :listed(place) {
     place
   } else {
     try directory.find(@key, answer.tag)
   }
 
-  if reference.can_mean(found, directory.people[found], @key) { found } else { none }
+  if @can_mean(row, found, directory.people[found]) { found } else { none }
+}
+
+// A repeat of this row whose zeros make it mean someone else, as they can with lookalikes, or with
+// a name that's only digits.
+pub fn Managers.dissenter(self, row: Size) -> Size? {
+  @spellings[row].first_where(other => @candidates(other) != @candidates(row))
+}
+
+fn Managers.can_mean(self, row: Size, place: Place, person: Person) -> Bool {
+  @by_row[row].can_mean(place, person, @key)
+    and @spellings[row].all(other => @by_row[other].can_mean(place, person, @key))
 }
 
 fn Reference.can_mean(self, place: Place, person: Person, key: Key) -> Bool {
@@ -194,6 +209,12 @@ fn Answer.identity(self) -> (Text, Candidate?) {
 pub spec fn Managers.allow(self, row: Size, directory: Directory, place: Place) -> Bool {
   opaque
 
+  @cell_allows(row, directory, place)
+    and @spellings.get(row) is some(others)
+    and every other in others { @cell_allows(other, directory, place) }
+}
+
+spec fn Managers.cell_allows(self, row: Size, directory: Directory, place: Place) -> Bool {
   reference = @by_row.get(row) else return false
   person = directory.people.get(place) else return false
   person.is_known_as(reference.mention) and reference.has_no_rival(place, person.tag(@key))
@@ -211,18 +232,25 @@ pub spec fn Managers.choice(self, row: Size, directory: Directory, present: Plac
 }
 
 pub spec fn Managers.are_for(self, directory: Directory, entries: [Entry], key: Key) -> Bool {
-  @key == key and @by_row.size == entries.size and every row, reference in @by_row {
-    is_mention_of(reference.mention, directory, entries, key, entries[row].values.manager else "")
-      and every who: Claimant {
-        if who.mention == reference.mention {
-          reference.has_no_rival(who.place, who.tag) == who.is_unrivaled(directory, entries, key)
+  @key == key
+    and are_manager_spellings(@spellings, entries)
+    and @by_row.size == entries.size
+    and every row, reference in @by_row {
+      is_mention_of(reference.mention, directory, entries, key, entries[row].values.manager else "")
+        and every who: Claimant {
+          if who.mention == reference.mention {
+            reference.has_no_rival(who.place, who.tag) == who.is_unrivaled(directory, entries, key)
+          }
         }
-      }
-  }
+    }
 }
 
 // Whether every person and row that's a candidate exists.
 pub spec fn Managers.fit(self, directory: Directory, rows: Size) -> Bool {
   @by_row.size == rows
+    and @spellings.size == rows
+    and (every others in @spellings {
+      every other in others { other < rows }
+    })
     and every reference in @by_row { are_in_range(reference.answers, directory.people.size, rows) }
 }

@@ -299,3 +299,15 @@ test "an ID that a lookalike gives up means the other, on the first try as on th
   expect last_manager(plan) == "007"
   expect by_email(rows, plan.after).outcomes == [:unchanged(3), :unchanged(1)]
 }
+
+test "a row is a repeat even if it writes its manager's ID with other zeros" {
+  expect by_id("050,Ed,00042\n50,Ed,42").outcomes == [:added(4), :unchanged(4)]
+  expect by_id("050,Ed,061\n50,Ed,61\n0061,Flo").outcomes == [:added(5), :unchanged(5), :added(4)]
+  expect by_id("050,Ed,061\n50,Ed,61").outcomes.all(it => it == :rejected(:unknown_manager))
+}
+
+test "rows disagree if those zeros make it another manager" {
+  disagree: List<Outcome> = [:rejected(:duplicate(1)), :rejected(:duplicate(0))]
+  expect by_id("8,,007\n8,,7", firm_with_lookalikes()).outcomes == disagree
+  expect by_id("E-3,Ed,007\nE-3,Ed,7", by_id("E-1,007", Directory()).after).outcomes == disagree
+}

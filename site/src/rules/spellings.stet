@@ -1,9 +1,10 @@
-// Writes each row's ID with the zeros that its person has, or will have, so that from here on rows
-// about one person have one key.
+// Deals with a sheet that writes one ID with different leading zeros.
 import ./directory { Directory }
 import ./entry { Entry, Values }
 import ./ids { number_in }
 
+// Writes each row's ID with the zeros that its person has, or will have, so that from here on the
+// rows about one person have one key.
 pub fn respell_ids(directory: Directory, entries: [Entry]) -> List<Entry> {
   firsts = first_spellings(entries)
   entries.map(entry => {
@@ -30,4 +31,35 @@ fn first_spellings(entries: [Entry]) -> Map<Text, Text> {
   }
 
   firsts
+}
+
+// For each row whose manager cell is only digits, one row for each way in which the rows with its
+// key write that number.
+pub fn list_manager_spellings(entries: [Entry]) -> List<List<Size>> {
+  claim are_manager_spellings(result, entries)
+
+  var found = Map<(Text, Text), List<Size>>()
+  for row, entry in entries {
+    edit rows = found.get_or_insert(key_and_manager(entry) else continue, [])
+    if rows.all(it => entries[it].values.manager != entry.values.manager) { rows.push(row) }
+  }
+
+  entries.map(entry => if key_and_manager(entry) is some(both) { copy found[both] } else { [] })
+}
+
+fn key_and_manager(entry: Entry) -> (Text, Text)? {
+  (entry.tag, try number_in(try entry.values.manager))
+}
+
+// Whether each row's list has its own spelling, and is the same as that of each row that it
+// repeats.
+pub spec fn are_manager_spellings(lists: [List<Size>], entries: [Entry]) -> Bool {
+  lists.size == entries.size and every row, entry in entries {
+    (every it in lists[row] { it < entries.size })
+      and (every other, repeat in entries {
+        key_and_manager(repeat) != key_and_manager(entry) or lists[other] == lists[row]
+      })
+      and (key_and_manager(entry) is none
+        or any it in lists[row] { entries[it].values.manager == entry.values.manager })
+  }
 }

@@ -97,6 +97,7 @@ fn revise(
 }
 
 fn why_no_manager(managers: Managers, row: Size) -> Problem {
+  if managers.dissenter(row) is some(other) { return :duplicate(other) }
   match managers.candidates(row) {
     [] => :unknown_manager
     [:incoming(_)] if managers.is_in_loop(row) => :manager_loop
