@@ -1,8 +1,8 @@
 // Describes the people who are in no row, and warns of those who may be there under another key.
 import fields
-import unicode
 import ../rules/directory { Directory }
-import ../rules/missing { find_missing, tag_in }
+import ../rules/mention { Term, terms_of }
+import ../rules/missing { find_missing, people_in }
 import ../rules/person { Field }
 import ../rules/settings { Settings }
 import ../rules/sheet { Row, Sheet, tidy }
@@ -17,17 +17,18 @@ pub fn list_absences(directory: Directory, sheet: Sheet, settings: Settings) -> 
   places = find_missing(directory, sheet, settings)
   if places.is_empty() { return [] }
 
-  var first_numbers = Map<Text, Int>()
+  var first_numbers = Map<Term, Int>()
   for row in sheet.rows {
-    if directory.find(settings.key, tag_in(row, settings)) is not none { continue }
-    for text in own_handles(row, sheet.headers.size, settings) {
-      _ = first_numbers.get_or_insert(unicode.name_key(tidy(text)), row.number)
+    if not people_in(row, settings, directory).is_empty() { continue }
+    for term in own_terms(row, sheet.headers.size, settings) {
+      _ = first_numbers.get_or_insert(term, row.number)
     }
   }
 
   places.map(place => {
-    handles = directory.people[place].handles()
-    number = handles.filter_map(handle => copy first_numbers.get(unicode.name_key(handle))).min()
+    person = directory.people[place]
+    terms = terms_of(person.handles(), [person.id])
+    number = terms.filter_map(term => copy first_numbers.get(term)).min()
     Absence {
       person: Listing(directory, place),
       note: number.map(it => "May be in row {it}") else "",
@@ -35,10 +36,11 @@ pub fn list_absences(directory: Directory, sheet: Sheet, settings: Settings) -> 
   })
 }
 
-// The texts that may say whom a row is about. With too many cells, they could be in any column.
-fn own_handles(row: Row, width: Size, settings: Settings) -> List<Text> {
+// What may say whom a row is about. With too many cells, it could be in any column.
+fn own_terms(row: Row, width: Size, settings: Settings) -> List<Term> {
   own = [Field.id, Field.email, Field.name].map(
-    field => settings.columns(field).map(column => row.cell(column)).join(" ")
+    field => tidy(settings.columns(field).map(column => row.cell(column)).join(" "))
   )
-  if row.cells.size > width { own + row.cells } else { own }
+  strays = if row.cells.size > width { row.cells.map(tidy) } else { List<Text>() }
+  terms_of(own + strays, own[..1] + strays)
 }

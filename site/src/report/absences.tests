@@ -1,4 +1,4 @@
-import ../rules/helpers { small_firm }
+import ../rules/helpers { firm_with_lookalikes, padded_firm, small_firm }
 import ../rules/person { Key, Person }
 
 fn absences_in(text: Str, key: Key = :id, directory: Directory = small_firm()) -> List<Text> {
@@ -39,4 +39,17 @@ test "a manager or an unimported cell marks nobody, unless the row has too many 
 
 test "a row whose key matches someone marks nobody else" {
   expect absences_in("ID,Name\n3,Sam Lee\n1,Ada Byron,Bo Diaz") == ["2", "4"]
+}
+
+test "an ID with other zeros is in the sheet, or marks its holder, but a name's zeros count" {
+  firm = padded_firm()
+  expect absences_in("ID,Name\n7,Ann\n0315,Cy\nE-7,42", directory: firm) == ["00042", "E-007"]
+  expect absences_in("ID,Name\nx,7,0315", directory: firm)
+    == ["00007 May be in row 2", "00042", "315 May be in row 2", "E-007"]
+}
+
+test "a lookalike is missing if only the other's exact ID is there" {
+  firm = firm_with_lookalikes()
+  expect absences_in("ID,Name\n007,Ann", directory: firm) == ["7", "8"]
+  expect absences_in("ID,Name\n07,Ann", directory: firm) == ["8"]
 }

@@ -221,15 +221,22 @@ fn Fixer.move_up(self, leavers: [Size]) -> List<Fix> {
   }
 
   alike: List<Size> = if leavers.size == 1 { @rows_with_same(:manager) } else { [@row] }
-  key = @preview.settings.key
   heirs.filter_map(heir => {
     // A receipt can be older than a directory that was edited by hand.
     person = try @preview.after.people.get(heir)
-    rows = alike.filter(row => cell_for(@preview, row, key.field).lower_ascii() != person.tag(key))
+    rows = alike.filter(row => not @is_about(row, heir))
     if not rows.has(@row) { return none }
     handle = @handle_of(person)
     @set_in(rows, "Use {person.name} ({handle}){reach(rows)}", :manager, handle)
   })
+}
+
+// Whether a row has the key of the person at this place after the import.
+fn Fixer.is_about(self, row: Size, place: Place) -> Bool {
+  key = @preview.settings.key
+  cell = cell_for(@preview, row, key.field)
+  cell.lower_ascii() == @preview.after.people[place].tag(key)
+    or @preview.after.recognize(key, cell) == place
 }
 
 fn Fixer.pick_manager(self, candidate: Candidate) -> List<Fix> {
@@ -289,7 +296,10 @@ fn Fixer.rows_with_same(self, field: Field) -> List<Size> {
   text = @cell(field)
   @all_rows().filter(row => {
     cell = cell_for(@preview, row, field)
-    cell.equals_no_case_ascii(text) or (field == :id and @is_same_id(cell, text))
+    if cell.equals_no_case_ascii(text) { return true }
+
+    // A row that goes through may have found a manager whose name is those digits.
+    field != :email and @preview.outcomes[row] is :rejected(_) and @is_same_id(cell, text)
   })
 }
 

@@ -1,8 +1,8 @@
 // What's remembered of the people who leave, once they're no longer in the directory.
 import json { Json }
-import unicode
 import ../rules/departure { Departure }
 import ../rules/directory { Directory }
+import ../rules/mention { Term, terms_of }
 import ../rules/person { Person, Place }
 import ./listing { Listing }
 
@@ -44,23 +44,37 @@ pub fn add_pass(edit earlier: List<Leaver>, leavers: [Leaver]) {
   earlier.extend(leavers)
 }
 
-// For each `unicode.name_key`, the positions of the leavers who have it, or else of those who used
-// to.
-pub fn index_by_handle(leavers: [Leaver]) -> Map<Text, List<Size>> {
-  var current = Map<Text, List<Size>>(), found = Map<Text, List<Size>>()
+// The positions of the leavers who have each term, and of those who used to.
+pub type LeaverIndex { current: Map<Term, List<Size>>, former: Map<Term, List<Size>> }
+
+pub fn LeaverIndex.new(leavers: [Leaver]) -> LeaverIndex {
+  var current = Map<Term, List<Size>>(), former = Map<Term, List<Size>>()
   for at, leaver in leavers {
-    for key in keys_of([leaver.person.id, leaver.person.email, leaver.person.name]) {
-      current.get_or_insert(key, []).push(at)
+    person = leaver.person
+    for term in terms_of([person.id, person.email, person.name], [person.id]) {
+      current.get_or_insert(term, []).push(at)
     }
 
-    for key in keys_of(leaver.formerly) { found.get_or_insert(key, []).push(at) }
+    for term in terms_of(leaver.formerly, leaver.formerly) {
+      former.get_or_insert(term, []).push(at)
+    }
   }
 
-  for key, holders in current { found[key] = holders }
-  found
+  LeaverIndex { current, former }
 }
 
-fn keys_of(handles: [Text]) -> Set<Text> { Set.of(handles.map(handle => unicode.name_key(handle))) }
+// The leavers who have what's in a manager cell, or else those who used to.
+pub fn LeaverIndex.find(self, cell: Str) -> List<Size>? {
+  terms = terms_of([cell], [cell])
+  holders_in(@current, terms) else holders_in(@former, terms)
+}
+
+fn holders_in(index: Map<Term, List<Size>>, terms: [Term]) -> List<Size>? {
+  var found = terms.flat_map(term => copy index.get(term) else [])
+  found.sort()
+  found.dedup()
+  if found.is_empty() { none } else { found }
+}
 
 // Whether these are just the people who leave, with the details that they had.
 pub spec fn are_true_to(leavers: [Leaver], before: Directory, departure: Departure) -> Bool {

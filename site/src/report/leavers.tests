@@ -1,4 +1,4 @@
-import ../rules/helpers { small_firm }
+import ../rules/helpers { firm_with_lookalikes, padded_firm, small_firm }
 import ../rules/person { Key }
 import ../rules/settings { Settings }
 import ../rules/sheet { Sheet }
@@ -63,4 +63,24 @@ test "after the import, the offer still finds a manager whose place and ID have 
   second = without([], text, before: first.after, key: :email, gone: first.all_leavers)
   expected: List<Text> = ["Reports to Sam Lee (3), who is a leaver.", "Use Bo Diaz (bo@x.org)"]
   expect card(first, 1) == expected and card(second, 1) == expected
+}
+
+test "a leaver's ID is known with any zeros, and the offer mends every spelling but the heir's own" {
+  preview = without([1], "ID,Name,Manager\n9,Zed,42\n7,,42\n8,Yan,0042", before: padded_firm())
+  expect card(preview, 0)
+    == ["Reports to Bo Diaz (00042), who is a leaver.", "Use Ann Roe (00007), in 2 rows"]
+  expect suggest_fixes(preview, 0)[0].edits.map(it => it.row) == [0, 2]
+}
+
+test "a leaver's former ID is known without its zeros, in a later pass too" {
+  renumbered = without([], "Email,ID\nbo@x.org,43", before: padded_firm(), key: :email).after
+  text = "ID,Name,Manager\n9,Zed,42"
+  first = without([1], text, before: renumbered)
+  second = without([], text, before: first.after, gone: first.all_leavers)
+  expect card(each(first, second), 0)[0] == "Reports to Bo Diaz (43), who is a leaver."
+}
+
+test "once a lookalike leaves, their ID means the one who stays" {
+  preview = without([1], "ID,Manager\n007,\n8,7", before: firm_with_lookalikes())
+  expect preview.after.people.map(it => (copy it.id, it.manager)) == [("007", none), ("8", 0)]
 }

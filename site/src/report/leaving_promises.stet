@@ -24,7 +24,7 @@ pub proof fn just_the_ticked_who_are_in_no_row_leave(
 ) {
   require origin < before.people.size
   claim if Preview(before, sheet, settings, ticks: ticks, gone: gone) returns preview {
-    is_in_a_row = any row in sheet.rows { has_key_of(row, settings, before.people[origin]) }
+    is_in_a_row = any row in sheet.rows { has_key_of(row, settings, before, before.people[origin]) }
     (preview.departure.stayers.places[origin] is none)
       == (settings.scope == :everyone and ticks.has(before, origin) and not is_in_a_row)
   }

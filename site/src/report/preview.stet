@@ -11,7 +11,7 @@ import ../rules/saved { Saved }
 import ../rules/settings { Settings }
 import ../rules/sheet { Sheet, tidy }
 import ../rules/ticks { Ticks }
-import ./leavers { Leaver, add_pass, are_true_to, index_by_handle, list_leavers }
+import ./leavers { Leaver, LeaverIndex, add_pass, are_true_to, list_leavers }
 import ./listing { Listing }
 import ./typos { share_a_word }
 
@@ -97,10 +97,10 @@ fn blame_leavers(edit outcomes: [Outcome], sheet: Sheet, settings: Settings, lea
   if leavers.is_empty() or not outcomes.has(:rejected(:unknown_manager)) { return }
 
   column = settings.column(:manager) else panic("a row has named a manager")
-  by_handle = index_by_handle(leavers)
+  index = LeaverIndex(leavers)
   for row in 0..outcomes.size {
     if outcomes[row] != :rejected(:unknown_manager) { continue }
-    meant = by_handle.get(unicode.name_key(tidy(sheet.rows[row].cell(column)))) else continue
+    meant = index.find(tidy(sheet.rows[row].cell(column))) else continue
     outcomes[row] = :rejected(:manager_leaving(meant))
   }
 }

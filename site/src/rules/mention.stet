@@ -16,3 +16,9 @@ pub fn Mention.new(cell: Str) -> Mention {
 pub fn Mention.is_number_of(self, id: Str) -> Bool {
   @number is not none and @number == number_in(id)
 }
+
+// The terms that find someone who has these handles, of which these may be IDs.
+pub fn terms_of(handles: [Text], ids: [Text]) -> List<Term> {
+  handles.map(handle => Term.handle(unicode.name_key(handle)))
+    + ids.filter_map(number_in).map(number => Term.number(number))
+}

@@ -1,6 +1,7 @@
 // Finds who's in the directory but not in a sheet that should list everyone.
 import ./asked { cell_of }
 import ./directory { Directory }
+import ./ids { is_same_number }
 import ./person { Key, Person, Place }
 import ./settings { Role, Settings }
 import ./sheet { Row, Sheet, tidy }
@@ -12,31 +13,28 @@ pub fn find_missing(directory: Directory, sheet: Sheet, settings: Settings) -> L
 
   if settings.scope != :everyone { return [] }
 
-  var tags = Set<Text>()
+  var listed = Set<Place>()
   for done, row in sheet.rows {
-    invariant every person in directory.people {
-      (person.tag(settings.key) != "" and tags.has(person.tag(settings.key)))
-        == any earlier in sheet.rows[..done] { has_key_of(earlier, settings, person) }
+    invariant every place, person in directory.people {
+      listed.has(place)
+        == any earlier in sheet.rows[..done] { has_key_of(earlier, settings, directory, person) }
     }
 
-    tags.add(tag_in(row, settings))
+    for place in people_in(row, settings, directory) { listed.add(place) }
   }
 
   places: List<Place> = List.filled_by(directory.people.size, place => place)
-  places.filter(place => {
-    tag = directory.people[place].tag(settings.key)
-    tag == "" or not tags.has(tag)
-  })
+  places.filter(place => not listed.has(place))
 }
 
-// What a row has for its key, whatever is wrong with that cell or with the others.
-pub fn tag_in(row: Row, settings: Settings) -> Text {
-  claim every person: Person {
-    has_key_of(row, settings, person) == (result != "" and result == person.tag(settings.key))
+// Whoever has a row's key, whatever is wrong with that cell or with the others.
+pub fn people_in(row: Row, settings: Settings, directory: Directory) -> List<Place> {
+  claim every place, person in directory.people {
+    result.has(place) == has_key_of(row, settings, directory, person)
   }
 
   role: Role = if settings.key == :id { :id } else { :email }
-  tidy(row.cell(settings.roles.find(role) else return "")).lower_ascii()
+  directory.matches(settings.key, tidy(row.cell(settings.roles.find(role) else return [])))
 }
 
 pub spec fn is_missing(
@@ -46,14 +44,20 @@ pub spec fn is_missing(
   place: Place,
 ) -> Bool {
   person = directory.people.get(place) else return false
-  settings.scope == :everyone and every row in sheet.rows { not has_key_of(row, settings, person) }
+  settings.scope == :everyone
+    and every row in sheet.rows { not has_key_of(row, settings, directory, person) }
 }
 
-pub spec fn has_key_of(row: Row, settings: Settings, person: Person) -> Bool {
+// An ID with other zeros counts, unless it's exactly a lookalike's.
+pub spec fn has_key_of(row: Row, settings: Settings, directory: Directory, person: Person) -> Bool {
   (cell, own) = match settings.key {
     :id => (cell_of(row, settings, :id), person.id)
     :email => (cell_of(row, settings, :email), person.email)
   }
 
-  own != "" and cell is some(text) and text.lower_ascii() == own.lower_ascii()
+  text = cell else return false
+  (own != "" and text.lower_ascii() == own.lower_ascii())
+    or (settings.key == :id
+      and is_same_number(text, own)
+      and every other in directory.people { other.id != text })
 }

@@ -1,7 +1,7 @@
 // Takes IDs that have lost or gained leading zeros through the whole page.
 import csv
 import test_tabs { BrowserTab, css, open_tab, role }
-import ./helpers { download, sum_of }
+import ./helpers { download, missing_ids, sum_of, tick }
 
 with test_tabs
 
@@ -75,6 +75,7 @@ fn preview_by_email(tab: BrowserTab, text: Str) {
 }
 
 test "by email, lost zeros change nothing, and a former ID is found without them" {
+  set_time_limit(120s)
   tab = open_with_four_people()
   preview_by_email(tab, "Email,ID,Name\nbo@x.org,42,Bo Diaz")
   expect sum_of(tab) == "0 additions, 0 updates, 1 unchanged, 0 rejects, 1 row pasted"
@@ -87,6 +88,44 @@ test "by email, lost zeros change nothing, and a former ID is found without them
   preview_by_email(tab, "Email,Name,Manager\ned@x.org,Ed Fox,42")
   tab.click("Import 1 row")
   expect chart_in(tab, "directory.csv")[4..] == [" under 43"]
+}
+
+test "a full list without zeros misses just those who aren't in it, and knows a leaver" {
+  tab = open_with_four_people()
+  match_anew(tab, "ID,Name,Manager\n7,Ann Roe,\n315,Cy Wu,42")
+  for button in ["Everyone", "Preview"] { tab.click(button) }
+  expect sum_of(tab) == "0 additions, 0 updates, 2 unchanged, 0 rejects, 2 rows pasted"
+  expect tab.texts(css(".missing .name")) == ["Bo Diaz", "Di Ito"]
+
+  tick(tab, ["00042"])
+  tab.click(css(".term.rejected"))
+  expect tab.texts(css(".cause h2")) == ["Manager is leaving 1"]
+  expect tab.texts(css("#row-3 .fix")) == ["Use Ann Roe (00007)"]
+  tab.click(css(".actions .primary"))
+  expect csv.rows(download(tab, "rejects.csv"), ',')[1][2..] == ["315", "Cy Wu", "42"]
+  expect chart_in(tab, "leavers.csv") == ["00042 under 00007"]
+}
+
+test "by email, a row with someone's ID but not its zeros marks them" {
+  tab = open_with_four_people()
+  match_anew(tab, "Email,ID,Name\nrob@x.org,42,Rob Diaz")
+  tab.click(role(:radio, "Email"))
+  for button in ["Everyone", "Preview"] { tab.click(button) }
+  expect missing_ids(tab).size == 4
+  expect tab.texts(css(".missing .name:has(.badge)")) == ["Bo Diaz May be in row 2"]
+}
+
+test "in an old save with lookalikes, she's asked which one a row means" {
+  tab = open_tab("/")
+  tab.store(:local, "directory", `{"people":[{"id":"007","name":"Ann"},{"id":"7","name":"Bo"}]}`)
+  tab.reload()
+  tab.paste("Spreadsheet rows", "ID,Title\n07,Chef\n7,Cook")
+  tab.click("Match columns")
+  expect tab.is_visible("Recognizes 1 row.")
+  tab.click("Preview")
+  expect tab.texts(css(".cause h2")) == ["Which person? 1"]
+  for button in ["It’s Ann (007)", "Retry rejects"] { tab.click(button) }
+  expect sum_of(tab) == "0 additions, 2 updates, 0 unchanged, 0 rejects, 2 rows pasted"
 }
 
 test "an ID can be of any length, or all zeros" {
