@@ -218,6 +218,35 @@ def check_leavers(tab):
     assert tab.run("texts('.alert, .toast')") == "", "the browser couldn't save it all"
 
 
+def check_zeros(tab):
+    """Loads a chain of 5,000 people whose IDs have zeros, and then lists that have lost them."""
+    def chain(width, title):
+        lines = [f"{n:0{width}},Person {n},p{n}@x.org,{title},{n + 1:0{width}}" for n in range(1, ROWS)]
+        return "\n".join(["ID,Name,Email,Title,Manager"] + lines + [f"{ROWS:0{width}},Top,top@x.org,{title},"])
+
+    tab.step("start afresh", "localStorage.clear(); window.isLeaving = true; location.reload()",
+             ".headcount", "18")
+    tab.step("paste padded IDs", f"type('Spreadsheet rows', {json.dumps(chain(6, 'Joiner'))})",
+             ".found", "5,000 rows in 5 columns")
+    tab.step("review them", "click('Review')", *sum_of(added=ROWS))
+    tab.step("import them", "click('Import 5,000 rows')", ".headcount", "5,018")
+    tab.step("start anew", "click('Start a new import')", ".pitch em", "second chance.")
+    open_full_list(tab, chain(1, "Joiner"), "5,000 rows in 5 columns")
+    assert tab.run("texts('.choice:has([name=key]:checked) small')") == "Recognizes 5,000 rows."
+    tab.step("review without zeros", "click('Preview')", *sum_of(unchanged=ROWS))
+    assert tab.run("texts('#missing-title .badge')") == "18"
+    tab.step("go back", "click('Paste')", ".found", "5,000 rows in 5 columns")
+    tab.step("paste updates", f"type('Spreadsheet rows', {json.dumps(chain(1, 'Turner'))})",
+             ".found", "5,000 rows in 5 columns")
+    tab.step("match", "click('Match columns')", "h1", "How should these rows be read?")
+    tab.step("match by email", "document.querySelectorAll('[name=key]')[1].click()",
+             ".choice:has([name=key]:checked) strong", "Email")
+    tab.step("review by email", "click('Preview')", *sum_of(updated=ROWS))
+    tab.step("import by email", "click('Import 5,000 rows')", ".parcel h2",
+             "5,018 people in the directory, No row was left behind")
+    assert tab.run("JSON.parse(localStorage.directory).people.filter(it => it.id.length == 6).length") == ROWS
+
+
 class QuietHandler(http.server.SimpleHTTPRequestHandler):
     def log_message(self, *_):
         pass
@@ -244,6 +273,7 @@ def main():
                 tab.call("Page.setDownloadBehavior", behavior="deny")
                 check(tab, f"http://127.0.0.1:{server.server_port}/")
                 check_leavers(tab)
+                check_zeros(tab)
             finally:
                 chromium.terminate()
 

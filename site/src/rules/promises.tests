@@ -168,3 +168,49 @@ test "an ID or an email that its holder is keeping always finds them, whatever o
   plan = Plan(small_firm(), sheet, Settings { ..Settings.guess(sheet), key, blanks })
   expect plan.outcomes[0] is :added(place) and plan.after.people[place].manager == 1
 }
+
+// Puts up to two zeros before each ID and each manager's ID, as `counts` says in turn.
+fn with_zeros(sheet: Sheet, counts: [u8; 10]) -> Sheet {
+  var padded = copy sheet
+  for at in 0..padded.rows.size {
+    for turn, column in [0, 6] {
+      edit cell = padded.rows[at].cells[column]
+      if cell.to_int() is not none { cell = "0".repeat(counts[at * 2 + turn] % 3) + cell }
+    }
+  }
+
+  padded
+}
+
+fn unpadded(people: [Person]) -> List<Person> {
+  people.map(it => Person {
+    ..it,
+    id: it.id.replace("0", ""),
+    formerly: Set.of(it.formerly.map(handle => handle.replace("0", ""))).keys(),
+  })
+}
+
+test "a series of imports goes the same way, whatever zeros its IDs are given" (
+  batches: List<([Line; 5], [u8; 10], Key)>,
+  blanks: Blanks,
+) {
+  var plain = small_firm()
+  var padded = Directory.restore(plain.people.map(it => Person { ..it, id: "0{it.id}" }))
+    else panic("they break no rule")
+
+  for (lines, counts, key) in batches {
+    sheet = sheet_of(lines)
+    settings = Settings { ..Settings.guess(sheet), key, blanks }
+    expected = Plan(plain, sheet, settings)
+    plan = Plan(padded, with_zeros(sheet, counts), settings)
+    expect plan.outcomes == expected.outcomes
+      and unpadded(plan.after.people) == expected.after.people
+    for place, was in padded.people {
+      now = plan.after.people[place]
+      expect now.id == was.id or now.id.to_int() != was.id.to_int()
+    }
+
+    plain = expected.after
+    padded = plan.after
+  }
+}
