@@ -3,6 +3,7 @@ import ./arrivals { is_step, keys_stay }
 import ./asked { has_details_of }
 import ./directory { Directory }
 import ./entry { Entry, agree, are_consistent }
+import ./ids { is_same_number }
 import ./outcome { Outcome }
 import ./person { Key, Person, Place }
 import ./settings { Settings }
@@ -21,6 +22,7 @@ pub spec fn is_true_account(
     and after.people.size == before.people.size + outcomes.count(outcome => outcome is :added(_))
     and names_every_change(outcomes, before, after)
     and names_nobody_twice(outcomes)
+    and has_no_new_lookalikes(before, after)
     and every row, outcome in outcomes {
       really_happened(outcome, before, after, entries[row], key)
     }
@@ -39,6 +41,17 @@ pub spec fn names_nobody_twice(outcomes: [Outcome]) -> Bool {
       other == row
         or not outcome.is_change()
         or outcomes[other].changed_place() != outcome.changed_place()
+    }
+  }
+}
+
+// Whether any two people whose IDs differ only in zeros had those very IDs before.
+pub spec fn has_no_new_lookalikes(before: Directory, after: Directory) -> Bool {
+  every place, person in after.people {
+    every other in 0..after.people.size {
+      other == place
+        or not is_same_number(person.id, after.people[other].id)
+        or (place < before.people.size and before.people[place].id == person.id)
     }
   }
 }

@@ -1,7 +1,7 @@
 // Whom each row would put in the directory, which a manager cell may refer to before they're there.
 import ./directory { Directory }
 import ./entry { Entry, agree, are_consistent }
-import ./ids { number_in }
+import ./ids { number_in, plain_id }
 import ./mention { Mention }
 import ./person { Key, Person, Place, known_name_key }
 
@@ -200,6 +200,33 @@ proof fn doubt_stays(
   claim is_doubtful(after, entries, key, entries[other])
 
   keys_stay(before, after, entries[row], key, place)
+  if entries[other].tag == entries[row].tag {
+    prove agree(entries[row], entries[other])
+    a_doubtful_row_stays_out(before, after, entries, key, entries[row], entries[other], place)
+  }
+}
+
+proof fn a_doubtful_row_stays_out(
+  before: Directory,
+  after: Directory,
+  entries: [Entry],
+  key: Key,
+  entry: Entry,
+  repeat: Entry,
+  place: Place,
+) {
+  require entry.sets_its_key(key) and is_step(before, after, entry, key, place)
+  require repeat.tag == entry.tag and agree(entry, repeat)
+  claim not is_doubtful(before, entries, key, repeat)
+
+  (wanted, now) = (described(before, repeat, key), after.people[place])
+  prove wanted.email == now.email and plain_id(wanted.id) == plain_id(now.id)
+  prove (wanted.id == "") == (now.id == "")
+  prove every holder: Place {
+    before.holds(holder, :id, wanted.tag(:id)) == before.holds(holder, :id, now.id)
+  }
+
+  cases key
 }
 
 // No row that goes in gives anyone a new rival for a handle.
@@ -240,7 +267,11 @@ pub spec fn has_no_new_rivals(
   entries: [Entry],
   key: Key,
 ) -> Bool {
-  every who: Claimant {
+  keeps_ids = every cell: Text {
+    if is_kept_id(before, entries, key, cell) { is_kept_id(after, entries, key, cell) }
+  }
+
+  keeps_ids and every who: Claimant {
     if who.is_unrivaled(before, entries, key) { who.is_unrivaled(after, entries, key) }
   }
 }

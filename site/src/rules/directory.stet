@@ -105,6 +105,16 @@ pub fn Directory.matches(self, key: Key, cell: Str) -> List<Place> {
 
 // The one person whom a row's key means.
 pub fn Directory.recognize(self, key: Key, cell: Str) -> Place? {
+  claim every place: Place {
+    (result == place)
+      == (if @find(key, cell.lower_ascii()) is some(exact) {
+        place == exact
+      } else {
+        @holds(place, key, cell)
+          and every other in 0..@people.size { other == place or not @holds(other, key, cell) }
+      })
+  }
+
   places = @matches(key, cell)
   first = try places.first()
   if places.all(place => place == first) { first } else { none }

@@ -4,7 +4,7 @@ import ./account { is_true_account }
 import ./arrivals { has_no_new_rivals, is_step }
 import ./asked { has_manager_of, wish }
 import ./directory { Directory }
-import ./entry { Entry, are_consistent }
+import ./entry { Entry, agree, are_consistent }
 import ./managers {
   Managers, a_manager_stays_allowed, a_step_allows_the_same, an_allowed_manager_is_meant,
   like_cells_mean_the_same,
@@ -74,7 +74,7 @@ pub proof fn a_repeat_is_done(
   place = now.find(managers.key, entries[row].tag) else return
   first = outcomes.find_where(outcome => outcome.changed_place() == place) else return
   prove entries[first].tag == entries[row].tag and entries[first].problem is none
-  prove entries[first].values.manager == entries[row].values.manager
+  prove agree(entries[first], entries[row])
   if now.people[place].manager is some(manager) and managers.allow(first, now, manager) {
     like_cells_mean_the_same(managers, seen, now, entries, managers.key, first, row, manager)
   }

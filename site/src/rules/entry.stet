@@ -1,16 +1,20 @@
 // Turns rows of cells into what they ask of the directory. This finds every problem that shows
 // before any row is tried.
 import email { Email }
-import ./asked { has_details_of, wish }
+import ./account { is_true_account }
+import ./asked { cell_of, has_details_of, wish }
 import ./dates
 import ./directory { Directory }
-import ./ids { plain_id, without_zeros }
-import ./person { Key, Person }
+import ./ids { digits_have_no_case, is_same_number, plain_id, without_zeros }
+import ./outcome { Outcome }
+import ./person { Key, Person, Place }
 import ./problem { Problem }
 import ./records { is_ditto_mark }
 import ./settings { Role, Settings }
 import ./sheet { Row, Sheet, tidy }
-import ./spellings { respell_ids }
+import ./spellings { a_sole_holder_decides, respell_ids, spellings_stay }
+
+part proofs/entry
 
 // All that a row gives of a name in two columns, if the other is blank and blanks are left alone.
 // A last name with no column for the first is half a name too.
@@ -56,8 +60,17 @@ pub fn read_entries(directory: Directory, sheet: Sheet, settings: Settings) -> L
   claim are_consistent(result, settings.key)
   claim every at, row in sheet.rows { result[at].values.are_true_to(row, settings) }
 
-  var entries = sheet.rows.map(row => read_entry(row, sheet.headers.size, settings))
-  if settings.key == :id { entries = respell_ids(directory, entries) }
+  written = read_as_written(sheet, settings)
+  with_duplicates_marked(
+    if settings.key == :id { respell_ids(directory, written) } else { written }
+  )
+}
+
+fn read_as_written(sheet: Sheet, settings: Settings) -> List<Entry> {
+  sheet.rows.map(row => read_entry(row, sheet.headers.size, settings))
+}
+
+fn with_duplicates_marked(take entries: List<Entry>) -> List<Entry> {
   mark_duplicates(edit entries)
   entries
 }
@@ -96,6 +109,8 @@ pub fn is_email(text: Str) -> Bool {
 fn read_entry(row: Row, width: Size, settings: Settings) -> Entry {
   claim if result.problem is none { result.sets_its_key(settings.key) }
   claim result.values.are_true_to(row, settings)
+  claim result.tag == "" or result.sets_its_key(settings.key)
+  claim result.values.id == wish(row, settings, :id)
 
   values = read_values(row, settings)
   tag = read_tag(values.of_key(settings.key), settings)
@@ -112,7 +127,7 @@ fn read_entry(row: Row, width: Size, settings: Settings) -> Entry {
 }
 
 fn read_values(row: Row, settings: Settings) -> Values {
-  claim result.are_true_to(row, settings)
+  claim result.are_true_to(row, settings) and result.id == wish(row, settings, :id)
 
   (name, half_name) = read_name(row, settings)
   Values {

@@ -2,17 +2,19 @@
 // in the directory or of someone anywhere in the same sheet.
 import unicode
 import ./arrivals {
-  Arrival, Claimant, find_key_changes, has_no_new_rivals, is_mention_of, is_step, keys_stay,
-  list_arrivals, list_mentions,
+  Arrival, Claimant, find_key_changes, has_no_new_rivals, is_kept_id, is_mention_of, is_step,
+  keys_stay, list_arrivals, list_mentions,
 }
 import ./asked { is_meant }
 import ./directory { Directory }
-import ./entry { Entry }
-import ./ids { number_in }
+import ./entry { Entry, agree }
+import ./ids { digits_have_no_case, number_in }
 import ./mention { Mention, Term }
-import ./person { Key, Person, Place, has_handle }
+import ./person { Key, Person, Place, has_handle, known_name_key }
 import ./problem { Candidate }
-import ./spellings { are_manager_spellings, list_manager_spellings }
+import ./spellings {
+  a_repeat_has_the_same_spellings, are_manager_spellings, list_manager_spellings,
+}
 
 part proofs/managers
 
@@ -234,6 +236,7 @@ pub spec fn Managers.choice(self, row: Size, directory: Directory, present: Plac
 pub spec fn Managers.are_for(self, directory: Directory, entries: [Entry], key: Key) -> Bool {
   @key == key
     and are_manager_spellings(@spellings, entries)
+    and known_spellings(entries) == @spellings
     and @by_row.size == entries.size
     and every row, reference in @by_row {
       is_mention_of(reference.mention, directory, entries, key, entries[row].values.manager else "")
@@ -244,6 +247,9 @@ pub spec fn Managers.are_for(self, directory: Directory, entries: [Entry], key: 
         }
     }
 }
+
+// The result is optional so that proofs needn't show that it returns.
+fn known_spellings(entries: [Entry]) -> List<List<Size>>? { list_manager_spellings(entries) }
 
 // Whether every person and row that's a candidate exists.
 pub spec fn Managers.fit(self, directory: Directory, rows: Size) -> Bool {

@@ -20,11 +20,19 @@ pub fn find_missing(directory: Directory, sheet: Sheet, settings: Settings) -> L
         == any earlier in sheet.rows[..done] { has_key_of(earlier, settings, directory, person) }
     }
 
-    for place in people_in(row, settings, directory) { listed.add(place) }
+    spec so_far = listed
+    places = people_in(row, settings, directory)
+    for added, place in places {
+      invariant every it: Place {
+        listed.has(it) == (so_far.has(it) or places[..added].has(it))
+      }
+
+      listed.add(place)
+    }
   }
 
-  places: List<Place> = List.filled_by(directory.people.size, place => place)
-  places.filter(place => not listed.has(place))
+  everyone: List<Place> = List.filled_by(directory.people.size, place => place)
+  everyone.filter(place => not listed.has(place))
 }
 
 // Whoever has a row's key, whatever is wrong with that cell or with the others.

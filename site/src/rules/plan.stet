@@ -27,6 +27,7 @@ pub fn Plan.new(before: Directory, sheet: Sheet, settings: Settings) -> Plan {
   claim read_entries(before, sheet, settings) returns _
   claim result.outcomes.size == sheet.rows.size
   claim is_true_account(result.outcomes, before, result.after, asked, settings.key)
+  claim Managers(result.after, asked, settings.key) returns _
   claim result.is_final(asked, settings.key)
   claim if is_settled(before, asked, settings.key) {
     identical(result.after, before) and changes_nothing(result.outcomes)
@@ -73,6 +74,7 @@ fn Plan.try_rows(edit self, entries: [Entry], key: Key, before: ProofOnly<Direct
     identical(@after, old @after) and @rows_left() == old @rows_left()
   }
 
+  claim if not result { Managers(@after, entries, key) returns _ }
   claim if not result { @is_final(entries, key) }
 
   managers = Managers(@after, entries, key)

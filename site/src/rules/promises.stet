@@ -4,7 +4,7 @@ import ./account { an_accepted_row_is_obeyed, is_true_account }
 import ./asked { has_details_of, has_manager_of, wish }
 import ./directory { Directory }
 import ./done { a_satisfied_row_has_its_manager }
-import ./entry { are_consistent, read_entries }
+import ./entry { are_consistent, read_entries, rows_read_the_same_afterward }
 import ./managers { Managers }
 import ./outcome { Tally }
 import ./person { Person, Place }
@@ -34,6 +34,10 @@ pub proof fn a_second_import_changes_nothing(before: Directory, sheet: Sheet, se
     tally = Tally(second.outcomes)
     identical(second.after, first.after) and tally.added == 0 and tally.updated == 0
   }
+
+  if Plan(before, sheet, settings) returns first {
+    rows_read_the_same_afterward(first.outcomes, before, first.after, sheet, settings)
+  }
 }
 
 // So a row that went in never shows as a reject on the next try.
@@ -54,6 +58,7 @@ pub proof fn a_second_try_rejects_the_same_rows(
 
   if Plan(before, sheet, settings) returns first
       and Plan(first.after, sheet, settings) returns second {
+    rows_read_the_same_afterward(first.outcomes, before, first.after, sheet, settings)
     entries = read_entries(before, sheet, settings)
     managers = Managers(first.after, entries, settings.key)
     prove identical(second.after, first.after) and not second.outcomes[row].is_change()

@@ -1,7 +1,7 @@
 // The directory as the browser stores it, and the proof that storing it loses nothing.
 import json { Json }
 import ./directory { Directory, the_people_decide_everything }
-import ./entry { Entry, read_entries }
+import ./entry { Entry, read_entries, rows_read_the_same_afterward }
 import ./managers { Managers, the_people_decide_the_managers }
 import ./person { Key, Person }
 import ./plan { Plan, changes_nothing, has_nothing_to_do, is_settled }
@@ -42,13 +42,17 @@ pub proof fn a_second_import_changes_nothing_after_a_reload(
   }
 
   if Plan(before, sheet, settings) returns first and restored.people == first.after.people {
+    rows_read_the_same_afterward(first.outcomes, before, restored, sheet, settings)
     entries = read_entries(before, sheet, settings)
-    stays_settled(first.after, restored, entries, settings.key)
+    if Managers(restored, entries, settings.key) returns _ {
+      stays_settled(first.after, restored, entries, settings.key)
+    }
   }
 }
 
 proof fn stays_settled(original: Directory, restored: Directory, entries: [Entry], key: Key) {
   require original.people == restored.people and is_settled(original, entries, key)
+  require Managers(original, entries, key) returns _ and Managers(restored, entries, key) returns _
   claim is_settled(restored, entries, key)
 
   the_people_decide_everything(original, restored)

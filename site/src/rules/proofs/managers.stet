@@ -81,9 +81,63 @@ pub proof fn a_manager_stays_allowed(
   require has_no_new_rivals(before, after, entries, key) and earlier.allow(row, after, place)
   claim later.allow(row, after, place)
 
+  prove earlier.spellings == later.spellings
+  prove every other in 0..entries.size {
+    if earlier.cell_allows(other, after, place) { later.cell_allows(other, after, place) }
+  } by {
+    a_cell_still_allows(earlier, later, before, after, entries, key, other, place)
+  }
+}
+
+proof fn a_cell_still_allows(
+  earlier: Managers,
+  later: Managers,
+  before: Directory,
+  after: Directory,
+  entries: [Entry],
+  key: Key,
+  row: Size,
+  place: Place,
+) {
+  require earlier.are_for(before, entries, key) and later.are_for(after, entries, key)
+  require has_no_new_rivals(before, after, entries, key) and earlier.cell_allows(row, after, place)
+  claim later.cell_allows(row, after, place)
+
   who = Claimant { mention: earlier.by_row[row].mention, place, tag: after.people[place].tag(key) }
   prove who.is_unrivaled(before, entries, key)
   prove who.is_unrivaled(after, entries, key)
+
+  // The cell may have become someone's exact ID, and then it's theirs.
+  cell = entries[row].values.manager else ""
+  narrowed = Claimant { ..who, mention: later.by_row[row].mention }
+  if is_kept_id(after, entries, key, cell) {
+    an_exact_id_is_its_holders(after, entries, key, cell, who)
+    prove after.people[place].is_known_as(narrowed.mention)
+    prove narrowed.is_unrivaled(after, entries, key)
+  } else {
+    prove narrowed == who
+  }
+}
+
+proof fn an_exact_id_is_its_holders(
+  directory: Directory,
+  entries: [Entry],
+  key: Key,
+  cell: Str,
+  who: Claimant,
+) {
+  require is_kept_id(directory, entries, key, cell) and known_name_key(cell) == who.mention.handle
+  require who.is_alone_among(directory.people, key)
+  require directory.people.get(who.place) is some(person) and person.tag(key) == who.tag
+  claim directory.people[who.place].id == cell
+  claim has_handle(directory.people[who.place].handles(), who.mention.handle)
+
+  holder = directory.find(:id, cell) else return
+  digits_have_no_case(directory.people[holder].id)
+  prove directory.people[holder].id == cell
+  prove directory.people[holder].handles().has(cell)
+  prove has_handle(directory.people[holder].handles(), who.mention.handle)
+  prove holder == who.place
 }
 
 pub proof fn like_cells_mean_the_same(
@@ -97,8 +151,30 @@ pub proof fn like_cells_mean_the_same(
   place: Place,
 ) {
   require managers.are_for(seen, entries, key) and managers.allow(row, directory, place)
-  require other < entries.size and entries[other].values.manager == entries[row].values.manager
+  require other < entries.size and entries[other].tag == entries[row].tag
+  require agree(entries[row], entries[other])
   claim managers.allow(other, directory, place)
+
+  a_repeat_has_the_same_spellings(managers.spellings, entries, row, other)
+  alike = managers.spellings[row].first_where(
+    it => entries[it].values.manager == entries[other].values.manager
+  ) else row
+  equal_cells_allow_the_same(managers, seen, directory, entries, key, alike, other, place)
+}
+
+proof fn equal_cells_allow_the_same(
+  managers: Managers,
+  seen: Directory,
+  directory: Directory,
+  entries: [Entry],
+  key: Key,
+  row: Size,
+  other: Size,
+  place: Place,
+) {
+  require managers.are_for(seen, entries, key) and managers.cell_allows(row, directory, place)
+  require other < entries.size and entries[other].values.manager == entries[row].values.manager
+  claim managers.cell_allows(other, directory, place)
 
   who = Claimant {
     mention: managers.by_row[row].mention,
@@ -106,6 +182,7 @@ pub proof fn like_cells_mean_the_same(
     tag: directory.people[place].tag(key),
   }
 
+  prove managers.by_row[other].mention == who.mention
   prove who.is_unrivaled(seen, entries, key)
 }
 
@@ -125,6 +202,20 @@ pub proof fn a_step_allows_the_same(
   }
 
   keys_stay(before, after, entry, managers.key, changed)
+  prove every row: Size {
+    every place: Place {
+      if managers.cell_allows(row, before, place) { managers.cell_allows(row, after, place) }
+    }
+  } by {
+    if place == changed {
+      nothing_is_forgotten(before.people[place], after.people[place], managers.by_row[row].mention)
+    }
+  }
+}
+
+proof fn nothing_is_forgotten(was: Person, now: Person, mention: Mention) {
+  require now.remembers(was) and was.is_known_as(mention)
+  claim now.is_known_as(mention)
 }
 
 pub proof fn an_allowed_manager_is_meant(
@@ -145,6 +236,10 @@ pub proof fn an_allowed_manager_is_meant(
   }
 
   prove who.is_unrivaled(directory, entries, managers.key)
+  cell = entries[row].values.manager else ""
+  if is_kept_id(directory, entries, managers.key, cell) {
+    an_exact_id_is_its_holders(directory, entries, managers.key, cell, who)
+  }
 }
 
 pub proof fn the_people_decide_the_managers(
