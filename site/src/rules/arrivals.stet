@@ -14,11 +14,7 @@ pub fn find_key_changes(directory: Directory, entries: [Entry], key: Key) -> Lis
   claim are_key_changes(result, directory, entries, key)
 
   var gives_up = List.filled(directory.people.size, false)
-  for row, entry in entries {
-    invariant every holder in 0..gives_up.size {
-      gives_up[holder] != keeps_other_key(directory, entries[..row], key, holder)
-    }
-
+  for entry in entries {
     place = directory.find(key, entry.tag) else continue
     if changes_other_key(entry, directory.people[place], key) { gives_up[place] = true }
   }
@@ -225,8 +221,6 @@ proof fn a_doubtful_row_stays_out(
   prove every holder: Place {
     before.holds(holder, :id, wanted.tag(:id)) == before.holds(holder, :id, now.id)
   }
-
-  cases key
 }
 
 // No row that goes in gives anyone a new rival for a handle.

@@ -1,6 +1,5 @@
 // What must hold when a spreadsheet drops or adds leading zeros. It's proved for every directory,
 // sheet and choice of settings. ids.stet proves which IDs are the same number.
-import ./account { really_happened }
 import ./asked { cell_of }
 import ./directory { Directory }
 import ./entry { a_number_is_read_as_its_holders, read_entries }
@@ -27,7 +26,6 @@ pub proof fn zeros_never_rewrite_an_id(
       and plan.outcomes.find_where(outcome => outcome.changed_place() == place) is some(row) {
     (was, now) = (before.people[place], plan.after.people[place])
     entry = read_entries(before, sheet, settings)[row]
-    prove really_happened(plan.outcomes[row], before, plan.after, entry, settings.key)
     prove now.id == entry.values.applied_to(was).id
       and now.tag(settings.key) == was.tag(settings.key)
     prove now.id == was.id or plain_id(now.id) != plain_id(was.id)

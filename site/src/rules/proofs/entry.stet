@@ -43,11 +43,9 @@ pub proof fn a_number_is_read_as_its_holders(
 
   cell = cell_of(sheet.rows[row], settings, :id) else return
   digits_have_no_case(cell)
-  digits_have_no_case(directory.people[place].id)
   if read_entries(directory, sheet, settings) returns entries and entries[row].problem is none {
     written = read_as_written(sheet, settings)
     prove written[row].problem is none
-    prove written[row].tag == cell
     a_sole_holder_decides(directory, written, row, place)
   }
 }

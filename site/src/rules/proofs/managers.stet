@@ -81,7 +81,6 @@ pub proof fn a_manager_stays_allowed(
   require has_no_new_rivals(before, after, entries, key) and earlier.allow(row, after, place)
   claim later.allow(row, after, place)
 
-  prove earlier.spellings == later.spellings
   prove every other in 0..entries.size {
     if earlier.cell_allows(other, after, place) { later.cell_allows(other, after, place) }
   } by {
@@ -105,17 +104,13 @@ proof fn a_cell_still_allows(
 
   who = Claimant { mention: earlier.by_row[row].mention, place, tag: after.people[place].tag(key) }
   prove who.is_unrivaled(before, entries, key)
-  prove who.is_unrivaled(after, entries, key)
 
   // The cell may have become someone's exact ID, and then it's theirs.
   cell = entries[row].values.manager else ""
   narrowed = Claimant { ..who, mention: later.by_row[row].mention }
   if is_kept_id(after, entries, key, cell) {
     an_exact_id_is_its_holders(after, entries, key, cell, who)
-    prove after.people[place].is_known_as(narrowed.mention)
     prove narrowed.is_unrivaled(after, entries, key)
-  } else {
-    prove narrowed == who
   }
 }
 
@@ -134,10 +129,8 @@ proof fn an_exact_id_is_its_holders(
 
   holder = directory.find(:id, cell) else return
   digits_have_no_case(directory.people[holder].id)
-  prove directory.people[holder].id == cell
   prove directory.people[holder].handles().has(cell)
   prove has_handle(directory.people[holder].handles(), who.mention.handle)
-  prove holder == who.place
 }
 
 pub proof fn like_cells_mean_the_same(
@@ -252,7 +245,6 @@ pub proof fn the_people_decide_the_managers(
   claim Managers(one, entries, key) == Managers(other, entries, key)
 
   gives_up = find_key_changes(one, entries, key)
-  prove gives_up == find_key_changes(other, entries, key)
   prove list_arrivals(one, entries, key, gives_up) == list_arrivals(other, entries, key, gives_up)
   prove list_mentions(one, entries, key, gives_up) == list_mentions(other, entries, key, gives_up)
 }

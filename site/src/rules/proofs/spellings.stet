@@ -108,8 +108,6 @@ pub proof fn a_repeat_has_the_same_spellings(
   claim lists[other] == lists[row]
   claim entries[other].values.manager == entries[row].values.manager
     or any it in lists[row] { entries[it].values.manager == entries[other].values.manager }
-
-  prove key_and_manager(entries[row]) == key_and_manager(entries[other])
 }
 
 pub proof fn a_sole_holder_decides(
