@@ -97,3 +97,93 @@ Each of these may be meant, and README.md names several, but each could hurt.
   The page does say so.
 - **A long list of rejects is slow.** With 5,000 people, and 200 rejects shown under "Manager not
   found", one repair takes 9 s.
+
+## 8 January 2027, a second review, of 2a6d9e0
+
+The code is as it was, so the seven bugs above stand. I drove the built site in Chromium, and looked
+where that review didn't: 500 generated sheets of valid CSV against Python's reader, odd encodings and
+line ends, a reload after a failed save, repairs that outlive their sheet, rows that are told apart, real
+clicks and keys, and odd shapes of 5,000 rows. In 67 random sessions, with 8,000 actions in two tabs that
+included edits to the text and the mapping, nothing panicked and every sum was right. Cells full of `=`,
+`+`, quotation marks and separators came back the same from directory.csv and rejects.csv, and a double
+click never imported by accident. Of the 500 sheets, 31 weren't read as Python reads them. I looked at 13:
+one was refused, and in the rest a cell's opening quotation mark was taken for a ditto mark, as in bug 8.
+
+Cases are written as above, and `\n` is a line break inside a cell.
+
+### Bugs, worst first
+
+**8. A valid CSV row is split in two, which adds someone who doesn't exist and erases real values.**
+- Input: `ID,Name,Address,Title,Manager` / `E-114,Omar Haddad,"\n12 High St, Bristol,",Accountant,E-105`,
+  with "Erase", pasted or opened as a file. The address starts with a line break and ends with a comma.
+  So too if one cell starts with a line break, and a later one ends with a comma.
+- Right: 1 unchanged row, which Paste lists as running over several lines. README.md says that it lists
+  each such row, and it does if the address has no final comma. Neither line is a full one.
+- Seen: "2 rows", nothing to confirm, and "Every row goes through". Omar's job title and manager are
+  erased, and an accountant called Bristol is added, with the ID `12 High St`.
+
+**9. After a failed save and a reload, leavers.csv lists someone who hasn't left.**
+- Input: paste the sheet below, choose "Everyone", tick Theo (E-116) and import. The page says that it
+  couldn't save the directory (15,000 rows still fit). Reload, tick nobody, and import again.
+
+      rows = [f"P-{n},Person {n},person.{n}@alder.example,Senior Joiner,Workshop,Bristol,14 Mar 2020,E-101"
+              for n in range(18000)]
+      "\n".join(["ID,Name,Email,Job title,Department,Location,Start date,Manager"] + rows)
+
+- Right: no leavers. The reload brought back all 18 people, and the import that she then made kept Theo.
+- Seen: "1 person has left", and Theo is in both directory.csv and leavers.csv, which is "for closing
+  their accounts". There are two passes of 18,000 additions each. If she does tick him again, he's in
+  leavers.csv twice. Straight after the reload nothing says that the import was lost, and Directory marks
+  Callum Reid, who was there all along, as "New" (both seen with 20,000 rows).
+
+**10. Clear and "Open a file" discard her repairs without asking, if the text can't be read just then.**
+- Input: `ID,Name,Email` / `E-201,Ann,bad`. Repair the email and retry. On Paste, add the line
+  `E-202,"Bo`, which is refused for its quotation mark. Then press Clear, or open the first two lines
+  again as a file. Emptying the box by hand before she opens the file does the same.
+- Right: "Discard your repairs?". README.md says that both ask about repairs that haven't gone in, and
+  these are still alive: if she deletes the new line instead, Ann is an addition.
+- Seen: nothing is asked, and every repair is gone. Ann is rejected again.
+
+**11. A suggestion makes one "different person" a copy of the other.**
+- Input: `Email,Name` / `sam at x.org,Sam Fox` / `sam at x.org,Sam Fox`, matching by email. Press "These
+  are different people", take "Use sam@x.org" in row 2 and then in row 3, and retry. So too with
+  "It's Omar Haddad (E-114)", in `ID,Name,Title` / `,Omar Haddad,Cook` / `,Omar Haddad,Cook`.
+- Right: row 3 isn't offered the key that row 2 has taken. README.md says that from then on "no
+  suggestion makes one a copy of another".
+- Seen: 1 addition and 1 unchanged, marked "Repeats row 2", and "Every row goes through". The second
+  person is in neither the directory nor rejects.csv.
+
+**Bug 1 has a second way in.** After its import, select all the text on Paste and paste the very same
+text over it. leavers.csv, Undo and Theo's details are gone, though the text hasn't changed.
+
+### For the owner to decide
+
+- **An old repair can overrule a later sheet.** In `ID,Name,Title` / `E-112,Daniel Okafor,Key Account
+  Manager` / `E-112,Daniel Okafor,Account Director`, keep row 2's version and import. Later, paste a sheet
+  with just the Account Director row over it. Even under other headers, which make it a new sheet, he
+  stays Key Account Manager, and "The directory already says all of this". The only sign is a "Repaired"
+  badge on the row.
+- **A row with too many cells goes in askew once its file has been through a spreadsheet.** `ID,Name,Title,
+  Team,Office` / `E-117,Nadia Petrova,Buyer, Timber,Operations,Bristol` is rejected. Its rejects.csv has no
+  header over the extra cell. Pasted back with a blank one, as cells from a spreadsheet would be, "Every
+  row goes through", and her department is Timber and her location Operations. I padded the header by
+  script, having no spreadsheet here.
+- **"Tick all" ignores the search.** With 17 missing, a search for Workshop shows 3, and it ticks all 17.
+- **Ticking a leaver hands their new reports to a namesake.** `E-201,Zed,Sam Lee` is under "Which
+  manager?". Once Sam Lee (E-106) is ticked, Zed goes in under the other Sam Lee, with no mark.
+- **A sheet with no header and no emails loses its first person.** `E-114,Omar Haddad,Cook` /
+  `E-115,Grace Mbeki,Chef` is "1 row". With "Everyone", Omar is then missing and unmarked.
+- **A cell that starts with a line break can become a person,** even without bug 8, since the ditto rule
+  wins over valid CSV. `ID,Name,Address` / `E-201,Ann Roe,"\n12 High St, Clifton, Bristol"` adds Clifton,
+  with nothing to confirm. A footer such as `Total,1,` is added as a person too.
+- **An ID that only looks the same adds the person again.** That's E-114 with a non-breaking hyphen, or
+  E-115 with a zero-width space inside. The only mark is "Shares a name". `="00042"`, which some exports
+  write to keep the zeros, is stored just so.
+- **"Keep row 2's version" can drop a person.** It's offered for `E-201,Daniel Li,daniel.li@x.org` /
+  `E-201,Daniela Li,daniela.li@x.org`, and Daniela then counts as unchanged.
+- **directory.csv has apostrophes that README.md doesn't mention.** A job title of `-` is written `'-`,
+  and an ID of `@ann` as `'@ann`. That stops formulas, and this page drops them, but another program won't.
+- **Some ordinary cells are refused or misread.** `josé@x.org` and `ann@münchen.de` aren't emails. A date
+  written year first, `27/01/08`, is 27 January 2008 without a question. `Employee #`, in a sheet with no
+  name column, is guessed to be the name.
+- **A file that's padded to Excel's 16,384 columns** takes over 20 s to open Match, with 20 rows or 100.
