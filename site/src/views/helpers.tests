@@ -1,3 +1,4 @@
+import csv
 import test_tabs { BrowserTab, css, open_tab }
 
 pub fn match_sample() -> BrowserTab {
@@ -57,6 +58,13 @@ pub fn download(tab: BrowserTab, name: Str) -> Text {
   expect file.name == name
   file.text()
 }
+
+// Each person's ID and their manager's, as in "E-102 under E-101".
+pub fn chart_in(tab: BrowserTab, file: Str) -> List<Text> {
+  csv.rows(download(tab, file), ',')[1..].map(cells => "{cells[0]} under {cells[7]}")
+}
+
+pub fn headcount(tab: BrowserTab) -> Text { tab.texts(css(".headcount")).join("") }
 
 pub fn sum_of(tab: BrowserTab) -> Text { tab.texts(css(".term")).join(", ") }
 

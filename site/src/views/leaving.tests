@@ -3,16 +3,9 @@ import csv
 import test_tabs { BrowserTab, css, open_tab }
 import ../report/files { directory_file }
 import ../sample/sample
-import ./helpers { download, missing_ids, review_everyone, sum_of, tick, ticked_ids }
+import ./helpers { chart_in, download, headcount, missing_ids, review_everyone, sum_of, tick, ticked_ids }
 
 with test_tabs
-
-// Each person's ID and their manager's, as in "E-102 under E-101".
-fn chart_in(tab: BrowserTab, file: Str) -> List<Text> {
-  csv.rows(download(tab, file), ',')[1..].map(cells => "{cells[0]} under {cells[7]}")
-}
-
-fn headcount(tab: BrowserTab) -> Text { tab.texts(css(".headcount")).join("") }
 
 fn import_without_marcus_and_theo() -> BrowserTab {
   tab = review_everyone("ID,Name\nE-118,Callum Reid")
