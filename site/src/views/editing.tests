@@ -1,4 +1,5 @@
 // What's kept, and what ends, when she goes back to Paste and changes something.
+import random
 import test_tabs { BrowserTab, css, open_tab }
 import ../report/files { directory_file }
 import ../sample/sample
@@ -9,8 +10,8 @@ with test_tabs
 const header_checkbox = "The first line names the columns"
 const just_callum = "ID,Name\nE-118,Callum Reid"
 
-fn let_theo_leave(text: Str = just_callum) -> BrowserTab {
-  tab = review_everyone(text)
+fn let_theo_leave() -> BrowserTab {
+  tab = review_everyone(just_callum)
   tick(tab, ["E-116"])
   tab.click(css(".import"))
   tab
@@ -110,4 +111,118 @@ test "a row that's added under an earlier leaver names them, and is offered a ma
   tick(tab, ["E-102"])
   for button in ["Import, and 1 person leaves", "Keep repairing"] { tab.click(button) }
   expect tab.texts(css(".fix")) == ["Use Ingrid Halvorsen (E-101)"]
+}
+
+type Move = paste_the_same | switch_header | edit_and_restore | reload | let_one_leave | undo
+
+const other_texts: List<Text> = [
+  "",
+  "{just_callum}\nE-202,Bo",
+  "{just_callum}\n1,\"A",
+  "Email\na@x.org",
+]
+
+// Imports the sheet as it's now read, and lets these people leave.
+fn import_without(tab: BrowserTab, ids: [Str]) {
+  tab.click("Match")
+  if tab.is_visible("Use Column 1 as") { tab.type("Use Column 1 as", "Employee ID") }
+  for button in ["Everyone", "Preview"] { tab.click(button) }
+  tick(tab, ids)
+  tab.click(css(".import"))
+}
+
+test "whatever she does on Paste, leavers.csv has all who left, and only a real change ends a receipt" {
+  set_time_limit(5m)
+
+  // A few long sessions cost less than the 200 that a test with parameters would get.
+  var dice = random.new(each(1, 2, 3, 4, 5, 6))
+  tab = review_everyone(just_callum)
+  import_without(tab, ["E-117"])
+  var left: List<Text> = ["E-117"], has_header = true
+
+  // The passes that still have receipts, and how many of those she can undo.
+  var passes = 1, undoable = 1, passes_had_header = true
+
+  for _ in 0..16 {
+    tab.click("Paste")
+    match Move.all[dice.below(Move.all.size)] {
+      :paste_the_same => paste_over(tab, just_callum)
+      :switch_header => {
+        tab.click(header_checkbox)
+        has_header = not has_header
+      }
+      :edit_and_restore => {
+        tab.type("Spreadsheet rows", other_texts[dice.below(other_texts.size)])
+        paste_over(tab, just_callum)
+        (passes, undoable) = (0, 0)
+      }
+      :reload => {
+        tab.reload()
+        undoable = 0
+      }
+      :let_one_leave => {
+        id = "E-{107 + left.size}"
+        import_without(tab, [id])
+        left.push(id)
+        if has_header != passes_had_header { (passes, undoable) = (0, 0) }
+        (passes, undoable, passes_had_header) = (passes + 1, undoable + 1, has_header)
+      }
+      :undo if undoable > 0 and has_header == passes_had_header => {
+        for button in ["Take away", "Undo this import"] { tab.click(button) }
+        _ = left.pop()
+        (passes, undoable) = (passes - 1, undoable - 1)
+      }
+      :undo => {}
+    }
+
+    is_open = passes > 0 and has_header == passes_had_header
+    expect tab.is_enabled("Take away") == is_open
+    if is_open {
+      tab.click("Take away")
+      expect tab.count(css(".receipts li")) == passes
+      expect tab.is_visible("Undo this import") == (undoable > 0)
+    }
+  }
+
+  import_without(tab, [])
+  expect leaver_ids(tab) == left and headcount(tab) == "{18 - left.size}"
+}
+
+type Ending = clear | open_a_file | new_import | empty_directory | restore_directory
+
+test "leavers.csv ends with the sheet or the directory, wherever its people were being kept" {
+  set_time_limit(5m)
+  (ending, is_edited) = (Ending.all[each(0..5)], each(true, false))
+  tab = review_everyone(just_callum)
+  import_without(tab, ["E-117"])
+  tab.click("Paste")
+  if is_edited { paste_over(tab, just_callum + "\n") } else { tab.click(header_checkbox) }
+  match ending {
+    :clear => tab.click("Clear")
+    :open_a_file => {
+      tab.add_file("staff.csv", "text/csv", just_callum.bytes)
+      tab.drop_files("Spreadsheet rows", ["staff.csv"])
+    }
+    :new_import => {
+      import_without(tab, [])
+      expect leaver_ids(tab) == ["E-117"]
+      tab.click("Start a new import")
+    }
+    :empty_directory => for button in [
+      "Directory",
+      "Empty it, to load your own",
+      "Remove everyone",
+      "Close",
+    ] {
+      tab.click(button)
+    }
+    :restore_directory => for button in ["Directory", "Restore the sample", "Replace", "Close"] {
+      tab.click(button)
+    }
+  }
+
+  paste_over(tab, just_callum)
+  if not tab.is_checked(header_checkbox) { tab.click(header_checkbox) }
+  import_without(tab, [])
+  expect leaver_ids(tab) == []
 }
