@@ -37,8 +37,9 @@ pub fn Receipt.is_final(self, outcomes: [Outcome]) -> Bool {
   not outcomes.any(outcome => outcome.is_change()) and @rejected_rows == rejected_rows_in(outcomes)
 }
 
-pub fn leavers_in(receipts: [Receipt]) -> List<Leaver> {
-  var found = List<Leaver>()
+// Everyone who left in these passes, after those who had left before them.
+pub fn leavers_in(receipts: [Receipt], earlier: [Leaver]) -> List<Leaver> {
+  var found: List<Leaver> = earlier
   for receipt in receipts { add_pass(edit found, receipt.leavers) }
   found
 }

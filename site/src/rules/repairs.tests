@@ -100,3 +100,23 @@ test "repairs that were saved before rows could be told apart still apply" {
   repairs = json.decode<Repairs>(`{"by_pasted":{"[\"\",\"Al\"]":["E-1","Al"]}}`)
   expect repairs.applied_to(sheet_of("a", 2, ",Al\n,Al")).rows.all(row => row.cells[0] == "E-1")
 }
+
+const alike_lines: List<Text> = [",Al", ",Al,", ",Bo", ",Al,,"]
+
+test "rows that are told apart have their own repairs again once the header checkbox is back" (
+  picks: List<Few>,
+  has_header: Bool,
+) {
+  text = picks.map(pick => "{alike_lines[pick]}\n").join("") + ",Al\n,Al"
+  (sheet, switched) = (Sheet.read(text, has_header), Sheet.read(text, not has_header))
+  var repairs = Repairs()
+  for row, pasted in sheet.rows {
+    repairs.tell_apart(sheet, row)
+    repairs.set(sheet, [Edit { row, cells: pasted.cells_with(0, "E-{row}") }])
+  }
+
+  expected = repairs.applied_to(sheet)
+  repairs.follow(sheet, switched)
+  repairs.follow(switched, sheet)
+  expect repairs.applied_to(sheet) == expected
+}

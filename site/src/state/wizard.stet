@@ -4,6 +4,7 @@ import storage
 import widgets/dialog
 import widgets/toasts
 import ../report/absences { list_absences }
+import ../report/leavers { Leaver }
 import ../report/preview { Preview }
 import ../report/receipt { Receipt, leavers_in }
 import ../rules/directory { Directory }
@@ -33,10 +34,43 @@ data Progress {
   tried: Repairs = Repairs(),
   receipts: List<Receipt> = [],
   ticks: Ticks = Ticks(),
+  // Those who left in passes whose receipts have ended.
+  earlier_leavers: List<Leaver> = [],
+  // Whether the header checkbox is the other way from when the receipts were made.
+  is_header_switched: Bool = false,
+  set_aside: Choices = Choices {},
 }
+
+// What she had chosen before she last changed the header checkbox.
+data Choices { headers: List<Text> = [], settings: Settings = Settings {}, ticks: Ticks = Ticks() }
 
 pub Step is Json
 Progress is Json
+Choices is Json
+
+fn Progress.gone(self) -> List<Leaver> { leavers_in(@receipts, @earlier_leavers) }
+
+fn Progress.end_receipts(edit self) {
+  claim @gone() == (old self).gone() and @receipts.is_empty()
+
+  @earlier_leavers = @gone()
+  (@receipts, @is_header_switched, @set_aside) = ([], false, Choices {})
+}
+
+// `headers` are the sheet's, now that the checkbox has changed.
+fn Progress.switch_header(edit self, headers: [Text]) {
+  claim @gone() == (old self).gone() and @receipts == old @receipts
+
+  back = replace(edit @set_aside, Choices { headers: @headers, settings: @settings, ticks: @ticks })
+  (@ticks, @is_header_switched) = (back.ticks, not @is_header_switched)
+  if back.headers == headers { (@headers, @settings) = (back.headers, back.settings) }
+}
+
+fn Progress.add_receipt(edit self, receipt: Receipt) {
+  if @is_header_switched { @end_receipts() }
+  @receipts.push(receipt)
+  (@ticks, @set_aside) = (Ticks(), Choices {})
+}
 
 // An import that this tab has made, with the receipts as it left them.
 data Pass { imported: Preview, receipts: List<Receipt> }
@@ -54,9 +88,14 @@ pub live settings = if @progress.value.headers == source.sheet.headers {
   Settings.guess(source.sheet)
 }
 
-// There's a receipt for each time that this sheet has been imported.
-pub live receipts = @progress.value.receipts
-pub live gone = leavers_in(@receipts)
+// There's a receipt for each time that this sheet has been imported, as it now reads.
+pub live receipts: List<Receipt> = if @progress.value.is_header_switched {
+  []
+} else {
+  @progress.value.receipts
+}
+
+pub live gone = @progress.value.gone()
 
 live is_imported = @receipts.last() is some(last)
   and not @needs_retry
@@ -132,12 +171,25 @@ fn start_with(text: Str) {
   source.open(text)
 }
 
-pub fn edit_text(text: Str) { edit_source(() => source.set_text(text)) }
+pub fn edit_text(text: Str) {
+  if as_shown(text) != as_shown(source.text) { end_receipts() }
+  edit_source(() => source.set_text(text))
+}
 
-pub fn set_has_header(choice: Bool) { edit_source(() => source.set_has_header(choice)) }
+// The box ends every line in the same way, whatever a file had.
+fn as_shown(text: Str) -> Text { text.replace("\r\n", "\n").replace("\r", "\n") }
+
+pub fn set_has_header(choice: Bool) {
+  if choice == source.has_header { return }
+
+  edit_source(() => {
+    source.set_has_header(choice)
+    headers = source.sheet.headers
+    change_progress(it => it.switch_header(headers))
+  })
+}
 
 fn edit_source(make_edit: fn()) {
-  forget_receipts()
   if not source.sheet.rows.is_empty() { @earlier_sheet = source.sheet }
   make_edit()
   if source.sheet.rows.is_empty() { return }
@@ -151,9 +203,9 @@ fn edit_source(make_edit: fn()) {
   drop_lapsed_ticks()
 }
 
-fn forget_receipts() {
+fn end_receipts() {
   @passes.clear()
-  change_progress(it => it.receipts.clear())
+  change_progress(it => it.end_receipts())
 }
 
 pub fn can_go_to(next: Step) -> Bool { Int(next) <= Int(@furthest_step) }
@@ -271,11 +323,8 @@ pub fn import_rows() {
   }
 
   receipt = Receipt(shown.outcomes, leavers: shown.leavers())
-  change_progress(it => {
-    it.receipts.push(receipt)
-    it.ticks = Ticks()
-  })
-
+  if @receipts.is_empty() { @passes.clear() }
+  change_progress(it => it.add_receipt(receipt))
   @passes.push(Pass { imported: shown, receipts: @receipts })
   go_to(:done)
 }
@@ -295,7 +344,8 @@ pub fn undo_import() {
 }
 
 pub fn replace_directory(directory: Directory) {
-  forget_receipts()
+  end_receipts()
+  change_progress(it => it.earlier_leavers.clear())
   staff.replace_with(directory)
   drop_lapsed_ticks()
 }

@@ -3,7 +3,9 @@ import csv
 import test_tabs { BrowserTab, css, open_tab }
 import ../report/files { directory_file }
 import ../sample/sample
-import ./helpers { chart_in, download, headcount, missing_ids, review_everyone, sum_of, tick, ticked_ids }
+import ./helpers {
+  chart_in, download, headcount, missing_ids, review_everyone, sum_of, tick, ticked_ids,
+}
 
 with test_tabs
 
