@@ -186,3 +186,35 @@ test "a header is told from a person with an email, however the file is laid out
 
   expect seems_to_have_header(text) == has_header
 }
+
+const awkward_cells: List<Text> = ["x", "\nx", "\nx,", "x,", "\n", "\nx, y, z,", "x\n\"", ",\nx"]
+
+// Whether a row that's written like this has a lone mark that would join two full lines.
+fn is_taken_for_dittos(written: Str, width: Int) -> Bool {
+  lines = written.lines()
+  lines[0].split(',').list().has(`"`) and lines.count(it => it.split(',').list().size >= width) > 1
+}
+
+test "valid CSV reads back cell for cell and is listed, unless a lone mark would join two full lines" (
+  rows: List<[Pick; 4]>,
+  has_header: Bool,
+) {
+  var text = "", kept = List<List<Text>>(), run_ons = 0
+  for picks in rows {
+    cells: List<Text> = ["n"] + picks.map(it => copy awkward_cells[it])
+    var writer = csv.Writer.for_programs(',', line_ending: :lf)
+    writer.write_row(cells)
+    written = writer.take_text()
+    if is_taken_for_dittos(written, cells.size) { continue }
+
+    text.add(written)
+    kept.push(cells)
+    if written.lines().size > 1 { run_ons += 1 }
+  }
+
+  // The first of them may be the header, and has to say how many cells a row has.
+  if kept.is_empty() { return }
+  sheet = Sheet.read(text, has_header)
+  expect sheet.rows.map(row => row.cells) == kept[Int(has_header)..]
+  expect sheet.headers.size == 5 and sheet.run_ons.size == run_ons
+}
