@@ -24,7 +24,17 @@ pub fn Layout.guess(text: Str) -> Layout {
 
   // No line can have this many cells, so the first record may take as many lines as it needs.
   unlimited = Layout { separator, width: text.size + 2 }
-  Layout { separator, width: unlimited.read_record(lines, start).cells.size }
+
+  // If it does run on, it has all of its cells, and its lines are measured against those.
+  width = unlimited.run_on_width(lines, start) else unlimited.width
+  Layout { separator, width: Layout { separator, width }.read_record(lines, start).cells.size }
+}
+
+fn Layout.run_on_width(self, lines: [Str], at: Size) -> Size? {
+  require at < lines.size
+
+  quoted = @read_quoted(lines, at) catch _ { return none }
+  if quoted.line_count > 1 { quoted.cells.size } else { none }
 }
 
 // Values often have commas in them, so one isn't the separator if the first line uses another.
@@ -60,7 +70,7 @@ pub fn Layout.split(self, lines: [Str]) -> List<Record> {
 }
 
 // A cell that's only a quotation mark is a ditto mark, unless it opens a quotation that ends as one
-// should, and leaves the row with all of its cells.
+// should, leaves the row with all of its cells, and doesn't join two whole rows.
 fn Layout.read_record(self, lines: [Str], at: Size) -> Record {
   require at < lines.size
   claim if succeeds { is_one_row(lines, at, result.line_count) }
@@ -75,9 +85,7 @@ fn Layout.read_record(self, lines: [Str], at: Size) -> Record {
     return @read_quoted(lines, at) catch _ { fail error }
   }
 
-  ends_at_a_ditto = quoted.line_count > 1
-    and @parts(lines[at + quoted.line_count - 1])[1..].any(part => is_ditto_mark(part))
-  if quoted.cells.size >= @width and not ends_at_a_ditto { return quoted }
+  if quoted.cells.size >= @width { return quoted }
   @read_dittos(lines[at]) else quoted
 }
 

@@ -79,7 +79,18 @@ test "a ditto mark is a cell, and swallows neither the next row nor the next cel
   text = "ID,Name,Job title\n10,A,Cook\n11,B,\"\n12,C,\"\n13,D,Chef".replace(",", separator)
   expect cells_of(text) == ["10|A|Cook", `11|B|"`, `12|C|"`, "13|D|Chef"]
   expect cells_of("A,B,C,D\n1,\",\",x".replace(",", separator)) == [`1|"|"|x`]
-  expect cells_of("A,B,C\n1,x,\"\n2,\"".replace(",", separator)) == [`1|x|"`, `2|"|`]
+}
+
+test "a lone mark joins a short line to its own, but only if the row then has all its cells" {
+  separator = each("\t", ",", ";", "|")
+  joined = Sheet.read("A,B,C\n1,x,\"\n2,\"".replace(",", separator), true)
+  expect joined.rows.map(row => row.cells[2]) == ["\n2{separator}"] and joined.run_ons.size == 1
+  expect cells_of("A,B,C\n1,\"\n2,x,\"".replace(",", separator)) == [`1|"|`, `2|x|"`]
+}
+
+test "a header's cell can start with a line break too" {
+  sheet = Sheet.read("ID,\"\nName\",Title\n1,Ann,Cook", true)
+  expect sheet.headers == ["ID", "Name", "Title"] and sheet.run_ons.size == 1
 }
 
 test "a quotation that takes in a second whole row is marked as possibly several people" {
