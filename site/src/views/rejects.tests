@@ -1,5 +1,5 @@
-import test_tabs { css }
-import ./helpers { match_rows, review_rows, review_sample }
+import test_tabs { css, open_tab }
+import ./helpers { match_rows, review_rows, review_sample, sum_of }
 
 with test_tabs
 
@@ -69,4 +69,27 @@ test "a tile leads to its row, even from another tab and far down a group" {
   expect tab.is_visible("Ann") and tab.count(css(".reject")) == 0
   tab.click(css(".tile", text: "25"))
   expect tab.is_focused(css("#row-25")) and tab.is_visible("Show more (12 left)")
+}
+
+const padded_rejects = """
+  Source row,Why it failed,ID,Name,Title,Team,Office,
+  2,Too many cells,E-117,Nadia Petrova,Buyer, Timber,Operations,Bristol
+  3,No ID,E-201,Ann Roe,Cook,Operations,Bristol,
+  """
+
+test "a row still has too many cells once a spreadsheet has padded its file of rejects" {
+  tab = open_tab("/")
+  tab.paste("Spreadsheet rows", padded_rejects.replace(",", each(",", "\t")))
+  tab.click("Review")
+  expect sum_of(tab) == "1 addition, 0 updates, 0 unchanged, 1 reject, 2 rows pasted"
+  expect tab.texts(css(".cause h2, .reject h3")) == ["Too many cells 1", "Nadia Petrova"]
+  for button in ["Join “Buyer, Timber”", "Retry rejects"] { tab.click(button) }
+  expect sum_of(tab) == "1 addition, 1 update, 0 unchanged, 0 rejects, 2 rows pasted"
+  tab.click(css(".term.updated"))
+  expect tab.texts(css(".changes li")) == ["Job title Buyer Buyer, Timber"]
+}
+
+test "in any other sheet, a blank header is a column" {
+  tab = review_rows("ID,Name,\nE-201,Ann Roe,part time")
+  expect sum_of(tab) == "1 addition, 0 updates, 0 unchanged, 0 rejects, 1 row pasted"
 }
