@@ -172,3 +172,36 @@ test "a column is marked only if it has a number that would change" {
   expect not rejects_of(sample_preview()).has('\'')
   expect rejects_of(preview_of(Directory(), "ID,Name\n123456789012,")).contains("'123456789012")
 }
+
+// A spreadsheet gives every line as many cells as the longest has.
+fn through_a_spreadsheet(file: Str, separator: csv.Separator) -> Text {
+  lines = csv.rows(file, ',')
+  width = lines.map(cells => cells.size).max() else panic("there's a header")
+  var writer = csv.Writer.for_programs(separator)
+  for cells in lines {
+    writer.write_row(cells + List.filled(width - cells.size, ""))
+  }
+
+  writer.take_text()
+}
+
+test "a spreadsheet changes nothing in a file of rejects, unless an extra cell at the end is blank" (
+  rows: List<(Pick, List<Pick>)>,
+  has_tabs: Bool,
+) {
+  var writer = csv.Writer.for_programs('\t')
+  writer.write_row(["ID", "Name", "Title"])
+  for (title, extras) in rows {
+    var cells: List<Text> = ["", "Ann", odd_values[title]]
+    if not extras.is_empty() {
+      cells += extras[1..].map(pick => copy odd_values[pick]) + ["Leeds"]
+    }
+
+    writer.write_row(cells)
+  }
+
+  file = rejects_of(preview_of(Directory(), writer.take_text()))
+  direct = preview_of(Directory(), file)
+  padded = preview_of(Directory(), through_a_spreadsheet(file, if has_tabs { '\t' } else { ',' }))
+  expect padded.outcomes == direct.outcomes and padded.sheet == direct.sheet
+}
