@@ -2,14 +2,11 @@
 import csv
 import ../rules/directory { Directory }
 import ../rules/person { Field }
-import ../rules/sheet { Sheet }
+import ../rules/sheet { is_file_of_rejects, reject_headers }
 import ./leavers { Leaver }
 import ./listing { Listing }
 import ./preview { Preview }
 import ./reasons { reason }
-
-// These come first, so that a row's extra cells are still extra when the file is imported.
-const reject_headers: List<Text> = ["Source row", "Why it failed"]
 
 // Excel saves a longer number as 1.23457E+11.
 const max_digits_shown = 11
@@ -37,7 +34,7 @@ pub fn rejects_file(preview: Preview, rejected_rows: [Size]) -> Text {
   sheet = preview.sheet
 
   // If the sheet was itself a file of rejects, its old reasons give way to the new ones.
-  start = if is_file_of_rejects(sheet) { reject_headers.size } else { 0 }
+  start = if is_file_of_rejects(sheet.headers) { reject_headers.size } else { 0 }
 
   var lines: List<List<Text>> = [reject_headers + sheet.headers[start..]]
   for at in rejected_rows {
@@ -63,8 +60,6 @@ fn format_for(lines: [List<Text>], column: Int) -> csv.ColumnFormat {
 fn is_unusual_number(cell: Str) -> Bool {
   cell.to_float() is some(number) and ("{number}" != cell or cell.size > max_digits_shown)
 }
-
-pub fn is_file_of_rejects(sheet: Sheet) -> Bool { sheet.headers.starts_with(reject_headers) }
 
 fn as_csv(lines: [List<Text>], take formats: List<csv.ColumnFormat> = []) -> Text {
   var writer = csv.Writer.for_people(',', columns: formats)

@@ -5,8 +5,7 @@ import ../rules/person { Field, Key, Person, Place }
 import ../rules/problem { Candidate, Problem }
 import ../rules/records { is_ditto_mark }
 import ../rules/repairs { Edit }
-import ../rules/sheet { Sheet, is_blank, tidy }
-import ./files { is_file_of_rejects }
+import ../rules/sheet { Sheet, is_blank, is_file_of_rejects, tidy }
 import ./listing { Listing }
 import ./preview { Preview }
 import ./reasons { cell_for, listed_as, lookalikes_for, name_of }
@@ -144,7 +143,7 @@ fn resembles(described: Person, person: Person) -> Bool {
 // Offers the nearest cell above that isn't a ditto mark too.
 fn Fixer.copy_down(self, column: Size) -> List<Fix> {
   // That file doesn't have the rows that went in, so the one above may be anyone's.
-  if is_file_of_rejects(@preview.sheet) { return [] }
+  if is_file_of_rejects(@preview.sheet.headers) { return [] }
 
   rows = @preview.sheet.rows
   above = rows[..@row].last_where(row => not is_ditto_mark(tidy(row.cell(column)))) else return []

@@ -4,6 +4,9 @@ import unicode
 import ./records { Layout, with_usual_line_ends }
 import ./run_ons { RunOn, find_run_ons }
 
+// These come first in rejects.csv, so that a row's extra cells are still extra when it's imported.
+pub const reject_headers: List<Text> = ["Source row", "Why it failed"]
+
 // `number` is the one that a spreadsheet shows beside the row. There's a cell for each column,
 // and there are more if the row was pasted with too many.
 pub data Row { key number: Int, cells: List<Text> }
@@ -87,12 +90,13 @@ pub fn Sheet.read(pasted: Str, has_header: Bool) -> Sheet {
   empty_lines = records.size - rows.size
   if rows.is_empty() { return Sheet {} }
 
-  names: List<Text> = if has_header {
+  var names: List<Text> = if has_header {
     rows.remove(0).cells
   } else {
     List.filled(usual_width(rows), "")
   }
 
+  if is_file_of_rejects(names) { drop_padding(edit names, edit rows) }
   fill_out(edit rows, names.size)
   run_ons = find_run_ons(layout, lines, records)
   Sheet { headers: name_columns(names), rows, empty_lines, run_ons }
@@ -114,6 +118,26 @@ pub fn tidy(cell: Str) -> Text {
 pub fn is_blank(cell: Str) -> Bool { tidy(cell).is_empty() }
 
 fn usual_width(rows: [Row]) -> Size { rows.map(row => row.cells.size).sorted()[rows.size / 2] }
+
+pub fn is_file_of_rejects(headers: [Text]) -> Bool {
+  headers.map(header => tidy(header)).starts_with(reject_headers)
+}
+
+// A spreadsheet gives every line as many cells as the longest. rejects.csv is written with no blank
+// header, so without one it hasn't been padded, and a blank that ends a row is that row's own.
+fn drop_padding(edit names: List<Text>, edit rows: [Row]) {
+  width = size_without_blanks(names)
+  if width == names.size { return }
+
+  names.truncate(width)
+  for edit row in rows {
+    row.cells.truncate(max(width, size_without_blanks(row.cells)))
+  }
+}
+
+fn size_without_blanks(cells: [Text]) -> Size {
+  cells.find_last_where(cell => not is_blank(cell)).map(last => last + 1) else 0
+}
 
 // An extra cell is kept even if it's empty, since it may be the only sign that a stray comma has
 // pushed a row's values along.

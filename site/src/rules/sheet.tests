@@ -47,6 +47,14 @@ test "a separator that ends every row still makes an extra cell" {
   expect cells_of("A,B\n1,2,\n3,4,") == ["1|2|", "3|4|"]
 }
 
+test "in a file of rejects, blanks are padding just if the header ends in some" {
+  start = "Source row,Why it failed"
+  rows = "2,x,a,,\n3,x,a,b, \n4,x,a,,c\n5,x,,,\n6,x,a,,,"
+  expect cells_of("{start},A,, \n{rows}") == ["2|x|a", "3|x|a|b", "4|x|a||c", "5|x|", "6|x|a"]
+  expect cells_of("{start},A\n2,x,a,") == ["2|x|a|"]
+  expect Sheet.read("{start},,B,\n{rows}", true).headers[2..] == ["Column 3", "B"]
+}
+
 test "every column gets a name of its own" {
   expect Sheet.read("Name,, Name \n1,2,3", true).headers == ["Name", "Column 2", "Name (column 3)"]
   headless = Sheet.read("Ada,ada@x.org", false)
