@@ -110,6 +110,38 @@ test "no suggestion makes one of them a copy of the other" {
   expect tab.texts(css(".fix")) == []
 }
 
+test "an email that one of them has taken isn't suggested for the other, before a retry or after" {
+  tab = review_rows("Email,Name\nsam at x.org,Sam Fox\nsam at x.org,Sam Fox")
+  tell_apart(tab, 2)
+  expect tab.texts(css("#row-3 .fix")) == ["Use sam@x.org"]
+  tab.click(css("#row-2 .fix"))
+  expect tab.texts(css("#row-3 .fix")) == []
+  tab.click("Retry rejects")
+  expect sum_of(tab) == "1 addition, 0 updates, 0 unchanged, 1 reject, 2 rows pasted"
+  expect tab.texts(css("#row-3 .fix")) == []
+  tab.type("Email in row 3", "sam.fox@x.org")
+  tab.click("Retry rejects")
+  expect sum_of(tab) == "2 additions, 0 updates, 0 unchanged, 0 rejects, 2 rows pasted"
+}
+
+test "nor is the ID of a listed person, whether she picked it or typed it" {
+  tab = review_rows("ID,Name,Title\n,Omar Haddad,Cook\n,Omar Haddad,Cook")
+  tell_apart(tab, 2)
+  expect tab.texts(css("#row-3 .fix")) == ["It’s Omar Haddad (E-114)"]
+  if each(true, false) { tab.click(css("#row-2 .fix")) } else { tab.type("ID in row 2", "e-114 ") }
+  expect tab.texts(css("#row-3 .fix")) == []
+  tab.click("Retry rejects")
+  expect sum_of(tab) == "0 additions, 1 update, 0 unchanged, 1 reject, 2 rows pasted"
+}
+
+test "if she types the same key in both, they're a repeat" {
+  tab = review_rows(two_cooks)
+  tell_apart(tab, 2)
+  for number in [2, 3] { tab.type("ID in row {number}", "E-201") }
+  tab.click("Retry rejects")
+  expect sum_of(tab) == "1 addition, 0 updates, 1 unchanged, 0 rejects, 2 rows pasted"
+}
+
 test "clearing the sheet asks before it forgets that they're different people" {
   tab = review_rows(two_cooks)
   tell_apart(tab, 2)
