@@ -1,5 +1,6 @@
 import ../rules/directory { Directory }
 import ../rules/helpers { firm_with_lookalikes, padded_firm, small_firm }
+import ../rules/repairs { Repairs }
 import ../rules/settings { Blanks, Settings }
 import ../rules/sheet { Sheet }
 import ./causes { group_rejects }
@@ -105,6 +106,39 @@ test "a suggestion to keep something leaves the person as they were, whoever els
   preview = preview_of(text, :email, blanks)
   [keep] = suggest_fixes(preview, 2) else panic("there's nothing else to suggest")
   expect with_fix(preview, keep).outcomes[2] == :unchanged(2)
+}
+
+// Each has no usable key, and a suggestion that would give it one.
+const rows_without_keys: List<(Text, Key)> = [
+  ("Bo Diaz,,,", :id),
+  ("Sam Lee,,,", :id),
+  ("Bo Diaz,,#N/A,", :id),
+  (`Zed,,",`, :id),
+  ("Zed, Jr,,9,", :id),
+  ("Bo Diaz,,,", :email),
+  ("Zed,,,z at x.org", :email),
+  ("Zed, Jr,,,z@x.org", :email),
+]
+
+test "no run of suggestions makes one person of rows that are told apart" (
+  kind: u8,
+  clicks: List<(Few, Few)>,
+) {
+  (line, key) = rows_without_keys[Int(kind) % rows_without_keys.size]
+  sheet = Sheet.read("Name,Title,ID,Email\nYan,,8,\n" + "{line}\n".repeat(3), true)
+  settings = Settings { ..Settings.guess(sheet), key }
+  var repairs = Repairs()
+  repairs.tell_apart(sheet, 1)
+
+  for (row, choice) in clicks {
+    preview = Preview(small_firm(), repairs.applied_to(sheet), settings)
+    fixes = suggest_fixes(preview, 1 + row % 3, told_apart: repairs.rows_told_apart(sheet))
+    if not fixes.is_empty() { repairs.set(sheet, fixes[choice % fixes.size].edits) }
+
+    outcomes = Preview(small_firm(), repairs.applied_to(sheet), settings).outcomes
+    people = outcomes[1..].filter_map(outcome => outcome.place())
+    expect Set.of(people).size == people.size
+  }
 }
 
 test "keeping one row's version doesn't drop the extra cells of several others" {
