@@ -1,5 +1,6 @@
 // Suggests repairs for a rejected row. None is made until the administrator picks it.
 import ../rules/dates
+import ../rules/entry { read_tag }
 import ../rules/ids { is_same_number }
 import ../rules/person { Field, Key, Person, Place }
 import ../rules/problem { Candidate, Problem }
@@ -15,15 +16,36 @@ const max_people_offered = 4
 
 pub data Fix { label: Text, edits: List<Edit> }
 
-type Fixer { preview: read Preview, row: Size, told_apart: read Set<Size> }
+type Fixer { preview: read Preview, row: Size, told_apart: read Map<Size, Size> }
 
-pub fn suggest_fixes(preview: Preview, row: Size, told_apart: Set<Size> = Set()) -> List<Fix> {
+pub fn suggest_fixes(
+  preview: Preview,
+  row: Size,
+  told_apart: Map<Size, Size> = Map(),
+) -> List<Fix> {
   // She only sees one row as she picks a fix, so it mustn't lose what others have in them.
   claim every fix in result { fix.spares_values(preview.sheet) }
 
   :rejected(problem) = preview.outcomes[row] else return []
-  fixes = Fixer { preview, row, told_apart }.fixes(problem)
-  fixes.filter(fix => fix.edits.any(it => it.cells != preview.sheet.rows[it.row].cells))
+  fixer = Fixer { preview, row, told_apart }
+  fixer.fixes(problem).filter(
+    fix => fix.edits.any(it => it.cells != preview.sheet.rows[it.row].cells)
+      and not fix.edits.any(it => fixer.merges_people(it))
+  )
+}
+
+// Whether an edit gives a row the key of one that she has told it apart from.
+fn Fixer.merges_people(self, change: Edit) -> Bool {
+  group = @told_apart.get(change.row) else return false
+  field = @preview.settings.key.field
+  key = tidy(change.cells[@preview.settings.column(field) else return false])
+  if read_tag(key, @preview.settings) == "" or @has_key(change.row, key) { return false }
+  @told_apart.any((other, its_group) => its_group == group and @has_key(other, key))
+}
+
+fn Fixer.has_key(self, row: Size, key: Str) -> Bool {
+  cell = cell_for(@preview, row, @preview.settings.key.field)
+  cell.equals_no_case_ascii(key) or @is_same_id(cell, key)
 }
 
 // Whether it drops cells from at most one row, or else only blank ones.

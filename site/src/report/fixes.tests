@@ -141,6 +141,29 @@ test "no run of suggestions makes one person of rows that are told apart" (
   }
 }
 
+// What's offered to the last row, once `typed` is the first one's ID.
+fn offers_after(before: Directory, lines: Str, typed: Str) -> List<Text> {
+  sheet = Sheet.read("ID,Name,Started\n{lines}", true)
+  var repairs = Repairs()
+  for row in 0..sheet.rows.size { repairs.tell_apart(sheet, row) }
+  repairs.set(sheet, [Edit { row: 0, cells: sheet.rows[0].cells_with(0, typed) }])
+  preview = Preview(before, repairs.applied_to(sheet), Settings.guess(sheet))
+  fixes = suggest_fixes(preview, sheet.rows.size - 1, told_apart: repairs.rows_told_apart(sheet))
+  fixes.map(fix => copy fix.label)
+}
+
+test "a key is the same without its zeros, unless those tell lookalikes apart" {
+  expect offers_after(padded_firm(), ",Bo Diaz\n,Bo Diaz", "42") == []
+  expect offers_after(firm_with_lookalikes(), "07,Al\n07,Al", "007") == ["It’s Bo Diaz (7)"]
+}
+
+test "a row that's told apart is still offered any other key, and whatever leaves its key alone" {
+  expect offers_after(small_firm(), ",Sam Lee\n,Sam Lee", "3") == ["It’s Sam Lee (4)"]
+  expect offers_after(small_firm(), ",Bo Diaz\n,Bo Diaz\n,Bo Dias\n,Bo Dias", "2")
+    == ["It’s Bo Diaz (2)"]
+  expect offers_after(small_firm(), "9,Al,soon\n9,Al,soon", "9") == ["Leave it blank"]
+}
+
 test "keeping one row's version doesn't drop the extra cells of several others" {
   preview =
     preview_of("ID,Name,Title\n9,Ann,Cook\n9,Ann,Chef,Leeds\n9,Ann,Head,York", :id, :leave_alone)

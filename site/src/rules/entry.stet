@@ -165,7 +165,7 @@ fn standard_date(text: Str, settings: Settings) -> Text {
   if dates.readings(text, settings.date_order) is [day] { "{day}" } else { text }
 }
 
-fn read_tag(cell: Str, settings: Settings) -> Text {
+pub fn read_tag(cell: Str, settings: Settings) -> Text {
   is_usable = not formula_errors.has(cell)
     and not is_ditto_mark(cell)
     and (settings.key == :id or is_email(cell))

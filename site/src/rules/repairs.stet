@@ -28,7 +28,7 @@ pub fn Repairs.set(edit self, sheet: Sheet, edits: [Edit]) {
   claim @groups() == (old self).groups()
 
   // A row that she has told apart changes only by an edit of its own.
-  claim every row in (old self).rows_told_apart(sheet) {
+  claim every row, _ in (old self).rows_told_apart(sheet) {
     edits.any(it => it.row == row)
       or @applied_to(sheet).rows[row] == (old self).applied_to(sheet).rows[row]
   }
@@ -133,14 +133,15 @@ pub fn Repairs.rejoin(edit self, sheet: Sheet, row: Size) {
   @apart.retain(group => not is_pasted_as(sheet.rows[row], group.pasted, sheet.headers.size))
 }
 
-pub fn Repairs.rows_told_apart(self, sheet: Sheet) -> Set<Size> {
+// Gives each such row a number, which it shares with just those that it was told apart from.
+pub fn Repairs.rows_told_apart(self, sheet: Sheet) -> Map<Size, Size> {
   claim every row: Size {
     result.has(row) == (row < sheet.rows.size and @seats(sheet)[row] is not none)
   }
 
-  var rows = Set<Size>()
-  for row, seat in @seats(sheet) {
-    if seat is not none { rows.add(row) }
+  var rows = Map<Size, Size>()
+  for row, found in @seats(sheet) {
+    if found is some(seat) { rows[row] = seat.group }
   }
 
   rows
