@@ -48,3 +48,95 @@ test "with no repair, Clear doesn't ask" {
   expect not tab.is_visible(question) and tab.value("Spreadsheet rows") == ""
   expect tab.is_disabled("Clear")
 }
+
+type Work =
+  | typed
+  | told_apart
+  | taken_back
+  | imported
+  | still_failing
+  | import_undone
+  | directory_replaced
+
+// Leaves her on Paste, and returns whether she has a repair that hasn't gone in.
+fn do_work(tab: BrowserTab, work: Work) -> Bool {
+  if work == :told_apart {
+    tab.click(css("#row-2 button", text: "These are different people"))
+  } else {
+    tab.type("Email in row 2", if work == :still_failing { "ann@x" } else { "ann@x.org" })
+  }
+
+  buttons: List<Str> = match work {
+    :typed | :told_apart => []
+    :taken_back => ["Undo the repair of row 2"]
+    :imported => ["Retry rejects", "Import 1 row"]
+    :still_failing => ["Retry rejects", "Finish"]
+    :import_undone => ["Retry rejects", "Import 1 row", "Undo this import"]
+    :directory_replaced => [
+      "Retry rejects", "Import 1 row", "Directory", "Restore the sample", "Replace", "Close",
+    ]
+  }
+
+  for button in buttons + ["Paste"] { tab.click(button) }
+  work is not :taken_back | :imported
+}
+
+// Each is a text in which her rows can't be seen for now.
+const hiding_texts: List<Text> = [
+  "",
+  "ID,Name,Email",
+  "{ann}\nE-201,Ann,bad\nE-202,\"Bo",
+  "ID,Name,Email\n1,\"Al\nE-201,Ann,bad\nE-201,Ann,bad\n2,Bo\"",
+]
+
+test "whatever hides her rows, she's asked just if a repair hasn't gone in" {
+  set_time_limit(5m)
+  tab = review_rows("{ann}\nE-201,Ann,bad")
+  has_one_to_lose = do_work(tab, Work.all[each(0..7)])
+  tab.type("Spreadsheet rows", hiding_texts[each(0..4)])
+  tab.reload()
+  if tab.is_enabled("Clear") { tab.click("Clear") } else { tab.click("Try a messy sample") }
+  expect tab.is_visible(question) == has_one_to_lose
+}
+
+test "she's asked about a repaired first row that the checkbox has made into the header" {
+  tab = open_tab("/")
+  paste_over(tab, "E-201,Ann,ann@x\nE-202,Bo,bo@x.org")
+  tab.click("Match columns")
+  tab.type("Use Column 1 as", "Employee ID")
+  tab.type("Use Column 3 as", "Email")
+  tab.click("Preview")
+  tab.type("Column 3 in row 1", "ann@x.org")
+  for button in ["Paste", "The first line names the columns"] { tab.click(button) }
+  tab.reload()
+  tab.click("Clear")
+  expect tab.is_visible(question)
+}
+
+test "a repair that sat out an import, or was made after it, hasn't gone in" {
+  tab = repair_ann()
+  if each(true, false) {
+    tab.click("Paste")
+    paste_over(tab, "ID,Name,Email\nE-202,Bo,")
+    for button in ["Review", "Import 1 row", "Paste"] { tab.click(button) }
+    paste_over(tab, ann)
+  } else {
+    for button in ["Import 1 row", "Paste"] { tab.click(button) }
+    paste_over(tab, "{ann}\nE-202,Bo,bad")
+    tab.click("Review")
+    tab.type("Email in row 3", "bo@x.org")
+    tab.click("Paste")
+  }
+
+  tab.type("Spreadsheet rows", "")
+  tab.click("Clear")
+  expect tab.is_visible(question)
+}
+
+test "a repair that has lapsed with its row's text isn't asked about" {
+  tab = repair_ann()
+  tab.click("Paste")
+  paste_over(tab, ann.replace("bad", "a@x.org"))
+  tab.click("Clear")
+  expect not tab.is_visible(question) and tab.value("Spreadsheet rows") == ""
+}
