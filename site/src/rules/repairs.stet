@@ -67,6 +67,26 @@ fn Repairs.write_at(edit self, seat: Seat, key: Str, cells: List<Text>) {
 
 fn key_of(cells: List<Text>) -> Text { json.encode(cells) }
 
+// Whether she has repaired or told apart any row but these.
+pub fn Repairs.has_any_outside(self, rows: [Row]) -> Bool {
+  var copies = Map<Text, Int>()
+  for row in rows { copies.get_or_insert(key_of(row.cells), 0) += 1 }
+
+  @by_pasted.any((key, cells) => not copies.has(key) and key_of(cells) != key)
+    or @apart.any(group => (copies.get(key_of(group.pasted)) else 0) < max(group.books.size, 1))
+}
+
+// The numbers of the rows that she has repaired or told apart.
+pub fn Repairs.numbers_in(self, sheet: Sheet) -> Set<Int> {
+  (repaired, told_apart) = (@applied_to(sheet), @rows_told_apart(sheet))
+  var numbers = Set<Int>()
+  for at, row in sheet.rows {
+    if repaired.rows[at] != row or told_apart.has(at) { numbers.add(row.number) }
+  }
+
+  numbers
+}
+
 pub fn Repairs.applied_to(self, sheet: Sheet) -> Sheet {
   // Repairs never add, drop or reorder a row.
   claim result.rows.size == sheet.rows.size

@@ -21,6 +21,9 @@ pub live sheet = @reading.sheet
 pub live complaint = @reading.complaint
 pub live unconfirmed = @pasted.value.confirmed.leaves_out(@sheet.run_ons)
 
+// What the text would read as if she changed the header checkbox.
+pub fn switched_sheet() -> Sheet { read_pasted(@text, not @has_header).sheet }
+
 // Every write goes through here, so that app.stet can rule out any other.
 fn change_pasted(make_change: pure fn(edit Pasted)) { @pasted.change(make_change) }
 

@@ -39,6 +39,8 @@ data Progress {
   // Whether the header checkbox is the other way from when the receipts were made.
   is_header_switched: Bool = false,
   set_aside: Choices = Choices {},
+  // Whether every repair is known to have gone in, which the receipts can't say once they've ended.
+  are_repairs_imported: Bool = false,
 }
 
 // What she had chosen before she last changed the header checkbox.
@@ -126,8 +128,8 @@ live tried_sheet = @tried.applied_to(source.sheet)
 pub live needs_retry = @repaired_sheet != @tried_sheet
 pub live rows_told_apart = @repairs.rows_told_apart(source.sheet)
 
-live has_repairs_to_lose = if @is_imported and @receipts.last() is some(last) {
-  last.rejected_rows.any(row => is_repaired(row) or @rows_told_apart.has(row))
+live shows_repairs_to_lose = if @is_imported and @receipts.last() is some(last) {
+  has_repairs_in(last.rejected_rows)
 } else {
   @repaired_sheet != source.sheet or @rows_told_apart.size > 0
 }
@@ -152,11 +154,31 @@ pub live is_large = source.sheet.rows.size + staff.directory.people.size + @gone
 // Every write goes through here, so that app.stet can rule out any other.
 fn change_progress(make_change: pure fn(edit Progress)) { @progress.change(make_change) }
 
+fn change_repairs(make_change: pure fn(edit Repairs)) {
+  change_progress(it => {
+    make_change(edit it.repairs)
+    it.are_repairs_imported = false
+  })
+}
+
+pub fn has_repairs_to_lose() -> Bool {
+  @shows_repairs_to_lose or (not @progress.value.are_repairs_imported and has_hidden_repairs())
+}
+
+// A repair's row may only be out of sight until she mends the text, or changes the checkbox back.
+fn has_hidden_repairs() -> Bool {
+  if not @repairs.has_any_outside([]) { return false }
+  if @furthest_step == :paste { return true }
+
+  shown = @repairs.numbers_in(source.sheet)
+  @repairs.numbers_in(source.switched_sheet()).any(number => not shown.has(number))
+}
+
 pub action replace_sheet(text: Text) {
   restart if running
 
-  if @has_repairs_to_lose {
-    detail = "They belong to the rows that are here now, and haven’t all been imported."
+  if has_repairs_to_lose() {
+    detail = "They belong to the rows that you pasted, and haven’t all been imported."
     is_sure = await dialog.confirm("Discard your repairs?", detail: detail, accept: "Discard them")
     if not is_sure { return }
   }
@@ -230,6 +252,10 @@ pub fn assign(column: Size, role: Role) {
 
 pub fn is_repaired(row: Size) -> Bool { @repaired_sheet.rows[row] != source.sheet.rows[row] }
 
+fn has_repairs_in(rows: [Size]) -> Bool {
+  rows.any(row => is_repaired(row) or @rows_told_apart.has(row))
+}
+
 // Whether a row is rejected now, but a retry would let it through.
 pub fn is_ready(row: Size) -> Bool {
   @preview.outcomes[row] is :rejected(_) and @forecast.outcomes[row] is not :rejected(_)
@@ -237,7 +263,7 @@ pub fn is_ready(row: Size) -> Bool {
 
 pub fn apply(edits: [Edit]) {
   sheet = source.sheet
-  change_progress(it => it.repairs.set(sheet, edits))
+  change_repairs(it => it.set(sheet, edits))
 }
 
 pub fn repair(row: Size, cells: List<Text>) { apply([Edit { row, cells }]) }
@@ -260,12 +286,12 @@ pub fn withdraw_repair(row: Size) {
 
 pub fn tell_apart(row: Size) {
   sheet = source.sheet
-  change_progress(it => it.repairs.tell_apart(sheet, row))
+  change_repairs(it => it.tell_apart(sheet, row))
 }
 
 pub fn rejoin(row: Size) {
   sheet = source.sheet
-  change_progress(it => it.repairs.rejoin(sheet, row))
+  change_repairs(it => it.rejoin(sheet, row))
 }
 
 // A retry plans the whole repaired sheet afresh, so it keeps every rule that a first try does.
@@ -324,7 +350,13 @@ pub fn import_rows() {
 
   receipt = Receipt(shown.outcomes, leavers: shown.leavers())
   if @receipts.is_empty() { @passes.clear() }
-  change_progress(it => it.add_receipt(receipt))
+  has_all_repairs =
+    not has_repairs_in(receipt.rejected_rows) and not @repairs.has_any_outside(source.sheet.rows)
+  change_progress(it => {
+    it.add_receipt(receipt)
+    if has_all_repairs { it.are_repairs_imported = true }
+  })
+
   @passes.push(Pass { imported: shown, receipts: @receipts })
   go_to(:done)
 }
@@ -339,13 +371,21 @@ pub fn undo_import() {
     return
   }
 
-  change_progress(it => { _ = it.receipts.pop() })
+  change_progress(it => {
+    _ = it.receipts.pop()
+    it.are_repairs_imported = false
+  })
+
   go_to(:review)
 }
 
 pub fn replace_directory(directory: Directory) {
   end_receipts()
-  change_progress(it => it.earlier_leavers.clear())
+  change_progress(it => {
+    it.earlier_leavers.clear()
+    it.are_repairs_imported = false
+  })
+
   staff.replace_with(directory)
   drop_lapsed_ticks()
 }

@@ -38,7 +38,7 @@ pub view PasteStep() {
         </uploads.FileButton>
         <button
           class="ghost small"
-          disabled={source.text == ""}
+          disabled={source.text == "" and not wizard.has_repairs_to_lose()}
           on.click={wizard.replace_sheet("")}
         >
           "Clear"
