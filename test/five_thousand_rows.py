@@ -183,6 +183,10 @@ def check_leavers(tab):
     tab.step("ask", "click('5,016 people leave')", "dialog h2", "Let 5,016 of 5,018 people leave?")
     tab.step("let them leave", "click('Let them leave')", ".headcount, .count.leavers", "2, 5,016 leavers")
     tab.step("download them", "click('Download leavers.csv')", ".headcount", "2")
+    tab.step("go back", "click('Paste')", ".found", "1 row in 2 columns")
+    for found in ["2 rows in 2 columns", "1 row in 2 columns"]:
+        tab.step("switch the header", "document.querySelector('.found + label input').click()", ".found", found)
+    tab.step("take away again", "click('Take away')", ".count.leavers", "5,016 leavers")
     tab.step("undo", "click('Undo this import')", ".headcount", "5,018")
 
     # Everyone has a new ID, and reports to an old one. Half of them keep their names.
@@ -209,7 +213,8 @@ def check_leavers(tab):
     tab.step("paste a flat firm", f"type('Spreadsheet rows', {json.dumps(flat)})",
              ".found", "5,000 rows in 3 columns")
     tab.step("review it", "click('Review')", *sum_of(added=ROWS))
-    tab.step("import it", "click('Import 5,000 rows')", ".headcount", "7,501")
+    tab.step("import it", "click('Import 5,000 rows')", ".parcel h2",
+             "7,501 people in the directory, No row was left behind, 2,517 people have left")
     tab.step("start anew", "click('Start a new import')", ".pitch em", "second chance.")
     open_full_list(tab, "ID,Name\nF-1,Flat 1", "1 row in 2 columns")
     tab.step("list the missing", "click('Preview')", "#missing-title .badge", "7,500")
@@ -247,6 +252,28 @@ def check_zeros(tab):
     assert tab.run("JSON.parse(localStorage.directory).people.filter(it => it.id.length == 6).length") == ROWS
 
 
+def check_repairs(tab):
+    """Takes a padded file of 5,000 rejects, and then 5,000 rows that could all be one person."""
+    padded = "Source row,Why it failed,ID,Name,Title," + "".join(
+        f"\n{n},,R-{n},Person {n},Buyer, Timber" for n in range(ROWS))
+    alike = "ID,Name" + "\n,Omar Haddad" * ROWS
+
+    tab.step("start anew", "click('Start a new import')", ".pitch em", "second chance.")
+    tab.step("paste padded rejects", f"type('Spreadsheet rows', {json.dumps(padded)})",
+             ".found", "5,000 rows in 5 columns")
+    tab.step("review them", "click('Review')", ".cause h2", "Too many cells 5,000")
+    tab.step("go back", "click('Paste')", ".found", "5,000 rows in 5 columns")
+    tab.step("paste alike rows", f"type('Spreadsheet rows', {json.dumps(alike)})",
+             ".found", "5,000 rows in 2 columns")
+    tab.step("review them", "click('Review')", *sum_of(rejected=ROWS))
+    tab.step("tell them apart", "click('These are different people')",
+             "#row-2 .alike button", "Repair them together again")
+    tab.step("say who one is", "click('It’s Omar Haddad')", ".reject.ready .number, .fix", "Row 11")
+    tab.step("go back", "click('Paste')", ".found", "5,000 rows in 2 columns")
+    tab.step("empty the box", "type('Spreadsheet rows', '')", ".found", "")
+    tab.step("try the sample", "click('Try a messy sample')", "dialog h2", "Discard your repairs?")
+
+
 class QuietHandler(http.server.SimpleHTTPRequestHandler):
     def log_message(self, *_):
         pass
@@ -274,6 +301,7 @@ def main():
                 check(tab, f"http://127.0.0.1:{server.server_port}/")
                 check_leavers(tab)
                 check_zeros(tab)
+                check_repairs(tab)
             finally:
                 chromium.terminate()
 
