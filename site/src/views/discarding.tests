@@ -133,6 +133,14 @@ test "a repair that sat out an import, or was made after it, hasn't gone in" {
   expect tab.is_visible(question)
 }
 
+test "she's asked about repairs that an older version saved with an empty box" {
+  tab = open_tab("/")
+  tab.store(:local, "progress", `{"repairs":{"by_pasted":{"[\"\",\"Al\"]":["E-1","Al"]}}}`)
+  tab.reload()
+  tab.click("Try a messy sample")
+  expect tab.is_visible(question)
+}
+
 test "a repair that has lapsed with its row's text isn't asked about" {
   tab = repair_ann()
   tab.click("Paste")

@@ -113,6 +113,21 @@ test "a row that's added under an earlier leaver names them, and is offered a ma
   expect tab.texts(css(".fix")) == ["Use Ingrid Halvorsen (E-101)"]
 }
 
+test "another tab's checkbox only suspends this tab's Undo, and its edit keeps the leavers" {
+  first = review_everyone(just_callum)
+  import_without(first, ["E-117"])
+  second = open_tab("/")
+  for button in ["Paste", header_checkbox] { second.click(button) }
+  expect first.is_disabled("Take away")
+  for button in [header_checkbox, "Take away"] { first.click(button) }
+  expect first.is_visible("Undo this import") and leaver_ids(second) == ["E-117"]
+
+  second.click("Paste")
+  paste_over(second, "{just_callum}\nE-202,Bo")
+  import_without(second, ["E-115"])
+  expect leaver_ids(first) == ["E-117", "E-115"] and not first.is_visible("Undo this import")
+}
+
 type Move = paste_the_same | switch_header | edit_and_restore | reload | let_one_leave | undo
 
 const other_texts: List<Text> = [
