@@ -1,5 +1,8 @@
 # Reviews
 
+Bugs 1, 8, 10 and 11 have since been fixed, and so has the reject that went in askew after a
+spreadsheet. The owner has decided that the rest stand, and README.md gives their limits.
+
 ## 8 January 2027, of 6f90492
 
 I drove the built site in Chromium, with odd emails, dates, quotation and ditto marks, a sheet pasted
