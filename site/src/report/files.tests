@@ -173,6 +173,13 @@ test "a column is marked only if it has a number that would change" {
   expect rejects_of(preview_of(Directory(), "ID,Name\n123456789012,")).contains("'123456789012")
 }
 
+test "a file of rejects is read by its own separator, though its uneven rows each hold another" {
+  text =
+    "ID\tName\tTitle\n\tAnn\t,\t- x, @y\ta;b|c\tLeeds\n\tAnn\ta;b|c\t- x, @y\tCook\tCook\tLeeds"
+  reopened = preview_of(Directory(), rejects_of(preview_of(Directory(), text)))
+  expect reopened.sheet.headers == ["Source row", "Why it failed", "ID", "Name", "Title"]
+}
+
 // A spreadsheet gives every line as many cells as the longest has.
 fn through_a_spreadsheet(file: Str, separator: csv.Separator) -> Text {
   lines = csv.rows(file, ',')
