@@ -2,7 +2,8 @@
 import csv
 import ../rules/directory { Directory }
 import ../rules/person { Field }
-import ../rules/sheet { is_file_of_rejects, reject_headers }
+import ../rules/records { reject_headers }
+import ../rules/sheet { is_file_of_rejects }
 import ./leavers { Leaver }
 import ./listing { Listing }
 import ./preview { Preview }

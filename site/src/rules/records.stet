@@ -8,6 +8,9 @@ pub data Record { cells: List<Text>, line_count: Size }
 // `width` is the number of cells in the first record that has anything in it.
 pub data Layout { separator: Separator, width: Size }
 
+// These come first in rejects.csv, so that a row's extra cells are still extra when it's imported.
+pub const reject_headers: List<Text> = ["Source row", "Why it failed"]
+
 const leniency = csv.Leniency { quotes: :allow_stray, trim_around_quotes: true }
 
 // An old Mac ends its lines with a lone CR.
@@ -37,11 +40,13 @@ fn Layout.run_on_width(self, lines: [Str], at: Size) -> Size? {
   if quoted.line_count > 1 { quoted.cells.size } else { none }
 }
 
-// Values often have commas in them, so one isn't the separator if the first line uses another.
+// Values often have commas in them, so one isn't the separator if the first line uses another. Nor
+// is any other in a file of rejects, whose uneven rows can mislead the guess.
 fn guess_separator(text: Str) -> Separator {
   likeliest = csv.guess_separator(text)
   first_line = text.trim_start().cut('\n').0
-  if likeliest == ',' and not first_line.has(',') {
+  is_doubtful = likeliest == ',' or reject_headers.all(header => first_line.contains(header))
+  if is_doubtful and not first_line.has(likeliest) {
     csv.guess_separator(first_line)
   } else {
     likeliest

@@ -1,11 +1,8 @@
 // Splits pasted text into rows and cells, without yet asking what any of them mean.
 import csv
 import unicode
-import ./records { Layout, with_usual_line_ends }
+import ./records { Layout, reject_headers, with_usual_line_ends }
 import ./run_ons { RunOn, find_run_ons }
-
-// These come first in rejects.csv, so that a row's extra cells are still extra when it's imported.
-pub const reject_headers: List<Text> = ["Source row", "Why it failed"]
 
 // `number` is the one that a spreadsheet shows beside the row. There's a cell for each column,
 // and there are more if the row was pasted with too many.
