@@ -150,3 +150,11 @@ test "clearing the sheet asks before it forgets that they're different people" {
   tab.click("Review")
   expect tab.count(css("button", text: "These are different people")) == 2
 }
+
+test "if they already shared their key, the same suggestion in each makes them a repeat" {
+  tab = review_rows("ID,Name,Email\nE-201,Sam Fox,sam at x.org\nE-201,Sam Fox,sam at x.org")
+  tell_apart(tab, 2)
+  for number in [2, 3] { tab.click(css("#row-{number} .fix", text: "Use sam@x.org")) }
+  tab.click("Retry rejects")
+  expect sum_of(tab) == "1 addition, 0 updates, 1 unchanged, 0 rejects, 2 rows pasted"
+}

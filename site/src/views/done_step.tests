@@ -265,3 +265,13 @@ test "an empty line above a reject counts in its number, in the file and on the 
   lines = csv.rows(download(tab, "rejects.csv"), ',')
   expect lines[1..].map(cells => cells[0]) == ["3", "4"] and lines[2][1] == why
 }
+
+test "a leading apostrophe is dropped, a short year comes last, and a manager's ID has no case" {
+  tab = review_rows(
+    "ID,Name,Team,Start date,Manager\né-1,Ann Roe,'24 intake,27/01/08,\nÉ-2,Bo Diaz,,,É-1"
+  )
+  expect sum_of(tab) == "2 additions, 0 updates, 0 unchanged, 0 rejects, 2 rows pasted"
+  tab.click("Import 2 rows")
+  expect download(tab, "directory.csv").lines()[19..]
+    == ["é-1,Ann Roe,,,24 intake,,2008-01-27,,", "É-2,Bo Diaz,,,,,,é-1,Ann Roe"]
+}

@@ -3,7 +3,10 @@ import random
 import test_tabs { BrowserTab, css, open_tab }
 import ../report/files { directory_file }
 import ../sample/sample
-import ./helpers { chart_in, download, headcount, paste_over, review_everyone, tick, ticked_ids }
+import ./helpers {
+  chart_in, download, headcount, paste_over, review_everyone, review_rows, sum_of, tick, ticked_ids,
+  match_rows,
+}
 
 with test_tabs
 
@@ -240,4 +243,47 @@ test "leavers.csv ends with the sheet or the directory, wherever its people were
   if not tab.is_checked(header_checkbox) { tab.click(header_checkbox) }
   import_without(tab, [])
   expect leaver_ids(tab) == []
+}
+
+fn choices_on_match(tab: BrowserTab) -> List<Text> {
+  tab.click("Match")
+  tab.texts(css(".choice:has(:checked) strong"))
+}
+
+test "her choices come back with their headers, if she has chosen nothing meanwhile" {
+  tab = match_rows(just_callum)
+  for button in ["Everyone", "Erase", "Paste"] { tab.click(button) }
+  paste_over(tab, "ID,Title\nE-101,X")
+  expect choices_on_match(tab) == ["Employee ID", "Leave alone", "Some of the staff"]
+  tab.click("Paste")
+  paste_over(tab, "ID,Name\nE-101,X")
+  expect choices_on_match(tab) == ["Employee ID", "Erase", "Everyone"]
+}
+
+test "a leaver whose row is added comes back without his manager or reports, and is still a leaver" {
+  tab = let_theo_leave()
+  tab.click("Paste")
+  paste_over(tab, "{just_callum}\nE-116,Theo Lindqvist")
+  tab.click("Review")
+  expect sum_of(tab) == "1 addition, 0 updates, 1 unchanged, 0 rejects, 2 rows pasted"
+  tab.click("Import 1 row")
+  expect headcount(tab) == "18" and tab.count(css(".receipts li")) == 1
+  chart = chart_in(tab, "directory.csv")
+  expect chart.has("E-116 under ") and chart.has("E-118 under E-102")
+  expect chart_in(tab, "leavers.csv") == ["E-116 under E-102"]
+}
+
+test "an old repair overrules a sheet that's pasted over it, and Clear asks about it" {
+  director = "E-112,Daniel Okafor,Account Director"
+  tab = review_rows("ID,Name,Title\nE-112,Daniel Okafor,Key Account Manager\n{director}")
+  for button in ["Keep row 2’s version", "Retry rejects", "Import 1 row", "Paste"] {
+    tab.click(button)
+  }
+
+  paste_over(tab, "ID,Name,Title\n{director}")
+  tab.click("Review")
+  expect sum_of(tab) == "0 additions, 0 updates, 1 unchanged, 0 rejects, 1 row pasted"
+  expect tab.texts(css("tbody .badge")) == ["Repaired"]
+  for button in ["Paste", "Clear"] { tab.click(button) }
+  expect tab.is_visible("Discard your repairs?")
 }

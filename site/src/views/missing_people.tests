@@ -176,3 +176,11 @@ test "two tabs tick in the same list" {
   tick(second, ["E-111", "E-112"])
   expect ticked_ids(first) == ["E-110", "E-112"] and ticked_ids(second) == ticked_ids(first)
 }
+
+test "Tick all takes in the people whom a search is hiding" {
+  tab = review_everyone("ID,Name\nE-101,Ingrid Halvorsen")
+  tab.type("Search the missing", "Workshop")
+  expect missing_ids(tab) == ["E-106", "E-108", "E-109"]
+  tab.click("Tick all")
+  expect tab.texts(css(".ticked")) == ["17 ticked to leave."]
+}

@@ -113,3 +113,14 @@ test "a last cell is dropped from one row alone, if another's has something in i
   expect ["ID", "Name", "Job title", "Extra cell 1"].map(header => tab.value("{header} in row 2"))
     == ["E-201", "Roe", "Ann", "Cook"]
 }
+
+test "a manager who could be either of two rejects is offered both, and then waits on her choice" {
+  tab = review_rows(
+    "ID,Name,Email,Title,Manager\nE-201,Jo Park,bad,Chef,\nE-202,Jo Park,,Porter,\nE-203,Al Wong,,Cook,Jo Park"
+  )
+  expect sum_of(tab) == "1 addition, 0 updates, 0 unchanged, 2 rejects, 3 rows pasted"
+  expect tab.texts(css(".cause:has(#row-4) h2")) == ["Which manager? 1"]
+  expect tab.texts(css("#row-4 .fix")) == ["Porter (E-202)", "Chef (E-201)"]
+  for button in ["Chef (E-201)", "Retry rejects"] { tab.click(button) }
+  expect tab.texts(css(".cause:has(#row-4) h2")) == ["Manager was also rejected 1"]
+}
