@@ -5,6 +5,9 @@ import widgets/toasts
 import ./report/leavers { Leaver, are_true_to }
 import ./report/preview { Preview }
 import ./report/receipt { Receipt }
+import ./state/discarding
+import ./state/importing
+import ./state/progress
 import ./state/source
 import ./state/staff
 import ./state/wizard
@@ -25,7 +28,7 @@ claim never uses Storage.set except [
   staff.undo_save,
   staff.replace_with,
   source.change_pasted,
-  wizard.change_progress,
+  progress.change,
 ]
 
 // Nothing but the review's Import button saves a plan, and it's the one that the review draws.
@@ -33,7 +36,7 @@ claim never uses staff.save except [review_step.ImportButton]
 claim never uses Preview.apply_to except [review_step.ImportButton]
 
 claim before Preview.apply_to(applied, _) {
-  any wizard.shown_plan() returned shown { identical(applied, shown) }
+  any importing.shown_plan() returned shown { identical(applied, shown) }
 }
 
 // More than a quarter of the directory only leaves once she has said yes.
@@ -70,7 +73,7 @@ claim before staff.replace_with(_) { dialog.confirm returned true }
 claim never uses source.confirm_run_ons except [run_on_list.RunOnList]
 
 // An import is only forgotten by the action that first asks about her repairs.
-claim never uses wizard.start_with except [wizard.replace_sheet]
+claim never uses discarding.start_with except [discarding.replace_sheet]
 
 view Page() {
   <div class="page">

@@ -3,7 +3,8 @@ import icons { Icon }
 import extra/data_table { Column }
 import ../report/preview { Accepted, Change }
 import ../rules/outcome { Pile }
-import ../state/wizard
+import ../state/current
+import ../state/repairing
 import ./cells { PersonCell, detail_columns, name_column }
 
 fn columns_for(pile: Pile) -> List<Column> {
@@ -13,8 +14,8 @@ fn columns_for(pile: Pile) -> List<Column> {
 }
 
 pub view AcceptedRows(pile: Pile, only_strangers: Bool, on.show_all) {
-  live rows = wizard.preview.accepted(pile)
-    .filter(it => not only_strangers or wizard.preview.may_be_stranger(it.row))
+  live rows = current.preview.accepted(pile)
+    .filter(it => not only_strangers or current.preview.may_be_stranger(it.row))
   live columns = columns_for(pile)
   live table = data_table.table(@rows, accepted => "{accepted.row}", @columns)
 
@@ -45,14 +46,14 @@ pub view AcceptedRows(pile: Pile, only_strangers: Bool, on.show_all) {
 
 view Remarks(accepted: Accepted, pile: Pile) {
   if accepted.note != "" { <span class="badge warning">{accepted.note}</span> }
-  if wizard.is_repaired(accepted.row) {
+  if current.is_repaired(accepted.row) {
     <span class="badge primary">"Repaired"</span>
     // Undoing a repair that has been imported wouldn't take it out of the directory.
-    if pile != :unchanged or wizard.receipts.is_empty() {
+    if pile != :unchanged or current.receipts.is_empty() {
       <button
         class="link small"
         aria-label="Undo the repair of row {accepted.number}"
-        on.click={wizard.withdraw_repair(accepted.row)}
+        on.click={repairing.withdraw_repair(accepted.row)}
       >
         "Undo"
       </button>

@@ -1,6 +1,7 @@
 // Says that a reject was pasted just like other rows, and lets her tell them apart.
+import ../state/current
+import ../state/repairing
 import ../state/source
-import ../state/wizard
 
 pub view AlikeRows(row: Size) {
   live others = source.sheet.rows_like(row).filter(other => other != row)
@@ -8,12 +9,14 @@ pub view AlikeRows(row: Size) {
   if @others.is_empty() { return }
 
   <div class="alike">
-    if wizard.rows_told_apart.has(row) {
+    if current.rows_told_apart.has(row) {
       <p>"Pasted just like {name_rows(@others)}, but a different person."</p>
-      <button class="small" on.click={wizard.rejoin(row)}>"Repair them together again"</button>
+      <button class="small" on.click={repairing.rejoin(row)}>"Repair them together again"</button>
     } else {
       <p>"Pasted just like {name_rows(@others)}, so they’re repaired together."</p>
-      <button class="small" on.click={wizard.tell_apart(row)}>"These are different people"</button>
+      <button class="small" on.click={repairing.tell_apart(row)}>
+        "These are different people"
+      </button>
     }
   </div>
 }

@@ -3,8 +3,8 @@ import icons { Icon }
 import widgets/dialog
 import ../rules/directory { Directory }
 import ../sample/sample
+import ../state/importing
 import ../state/staff
-import ../state/wizard
 import ./people { DownloadDirectory, People }
 
 action empty_directory() {
@@ -17,7 +17,7 @@ action empty_directory() {
     accept: "Remove everyone",
     is_destructive: true,
   ) {
-    wizard.replace_directory(Directory())
+    importing.replace_directory(Directory())
   }
 }
 
@@ -31,7 +31,7 @@ action restore_sample() {
     accept: "Replace",
     is_destructive: true,
   ) {
-    wizard.replace_directory(sample.company())
+    importing.replace_directory(sample.company())
   }
 }
 

@@ -3,14 +3,17 @@ import browser
 import icons { Icon }
 import ../report/files { leavers_file, rejects_file }
 import ../rules/outcome { Pile }
+import ../state/current
+import ../state/discarding
 import ../state/source
 import ../state/staff
+import ../state/undo
 import ../state/wizard
 import ./people { DownloadDirectory, People }
 import ./steps { StepHeading }
 
 pub view DoneStep() {
-  last = wizard.receipts.last() else return
+  last = current.receipts.last() else return
   is_quiet = last.added.is_empty() and last.updated.is_empty() and last.leavers.is_empty()
 
   <div class="row">
@@ -18,8 +21,8 @@ pub view DoneStep() {
       "Importing these rows again would change nothing."
     </StepHeading>
     <div class="row end">
-      if wizard.can_undo { <UndoButton/> }
-      <button on.click={wizard.replace_sheet("")}>"Start a new import"</button>
+      if undo.can_undo { <UndoButton/> }
+      <button on.click={discarding.replace_sheet("")}>"Start a new import"</button>
     </div>
   </div>
   <Receipts/>
@@ -37,14 +40,14 @@ pub view DoneStep() {
 }
 
 view UndoButton() {
-  <button class="ghost" on.click={wizard.undo_import()}>
+  <button class="ghost" on.click={undo.undo_import()}>
     <Icon name={icons.undo_2}/>"Undo this import"
   </button>
 }
 
 view Receipts() {
   <ol class="panel receipts">
-    for at, receipt in wizard.receipts key at {
+    for at, receipt in current.receipts key at {
       <li class="row">
         <strong>"Pass {at + 1}"</strong>
         for pile in Pile.all {
@@ -65,14 +68,14 @@ view Receipts() {
 }
 
 view Leavers() {
-  if wizard.gone.is_empty() { return }
+  if current.gone.is_empty() { return }
 
   <section class="panel parcel leavers">
     <Icon name={icons.door_open}/>
-    <h2>{wizard.gone.size.with_noun("person has left", "people have left")}</h2>
+    <h2>{current.gone.size.with_noun("person has left", "people have left")}</h2>
     <p class="muted">"For closing their accounts. Importing it brings them back."</p>
     <div class="row">
-      <button on.click={Files.download(File([leavers_file(wizard.gone)], "leavers.csv"))}>
+      <button on.click={Files.download(File([leavers_file(current.gone)], "leavers.csv"))}>
         <Icon name={icons.download}/>"Download leavers.csv"
       </button>
     </div>
@@ -98,7 +101,7 @@ view Leftovers(rows: [Size]) {
       <p class="muted">"The file says why, and can be mended and imported."</p>
       <div class="row">
         <button
-          on.click={Files.download(File([rejects_file(wizard.preview, rows)], "rejects.csv"))}
+          on.click={Files.download(File([rejects_file(current.preview, rows)], "rejects.csv"))}
         >
           <Icon name={icons.download}/>"Download rejects.csv"
         </button>

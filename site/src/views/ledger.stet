@@ -2,15 +2,15 @@
 import widgets/tabs
 import ../report/reasons { name_of }
 import ../rules/outcome { Pile }
+import ../state/current
 import ../state/source
 import ../state/spotlight
-import ../state/wizard
 
 // With more rows than this, the tiles give way to a bar.
 const max_tiles = 120
 
 pub view Ledger(edit pile: Pile) {
-  live tally = wizard.preview.tally()
+  live tally = current.preview.tally()
 
   <section class="panel stack">
     <div class="sum">
@@ -52,18 +52,18 @@ pub view Ledger(edit pile: Pile) {
 // The tiles are a shortcut for the pointer. The keyboard reaches the same rows through the tabs.
 view Tiles(edit pile: Pile) {
   fn show(row: Size) {
-    @pile = wizard.preview.outcomes[row].pile()
+    @pile = current.preview.outcomes[row].pile()
     if @pile == :rejected { spotlight.go_to(row) }
   }
 
   <div class="tiles">
-    for row, outcome in wizard.preview.outcomes key row {
-      number = wizard.preview.sheet.rows[row].number
+    for row, outcome in current.preview.outcomes key row {
+      number = current.preview.sheet.rows[row].number
       <button
         class="plain tile {outcome.pile().name}"
-        class.ready={wizard.is_ready(row)}
+        class.ready={current.is_ready(row)}
         tabindex="-1"
-        title="{name_of(wizard.preview, row)}: {outcome.pile().one}"
+        title="{name_of(current.preview, row)}: {outcome.pile().one}"
         on.click={show(row)}
       >
         "{number}"

@@ -5,6 +5,8 @@ import ../rules/dates { DateOrder }
 import ../rules/person { Key }
 import ../rules/settings { Blanks, Role, Scope, Settings }
 import ../rules/sheet { is_blank, tidy }
+import ../state/current
+import ../state/matching
 import ../state/source
 import ../state/staff
 import ../state/wizard
@@ -25,7 +27,7 @@ pub view MatchStep() {
       <KeyChoice/>
       <BlanksChoice/>
       <ScopeChoice/>
-      if wizard.settings.column(:start_date) is not none { <DateChoice/> }
+      if current.settings.column(:start_date) is not none { <DateChoice/> }
     </div>
   </div>
   <ActionBar back={:paste}>
@@ -42,7 +44,7 @@ pub view MatchStep() {
 
 view Column(column: Size, header: Str) {
   live filled = source.sheet.rows.map(row => tidy(row.cell(column))).filter(cell => cell != "")
-  live role = wizard.settings.roles.get(column) else Role.ignored
+  live role = current.settings.roles.get(column) else Role.ignored
 
   blanks = source.sheet.rows.size - @filled.size
 
@@ -53,7 +55,7 @@ view Column(column: Size, header: Str) {
       <small>{@filled[..min(3, @filled.size)].join(" · ")}</small>
     </div>
     <Icon name={icons.arrow_right}/>
-    <select aria-label="Use {header} as" value={@role} on.change={wizard.assign(column, value)}>
+    <select aria-label="Use {header} as" value={@role} on.change={matching.assign(column, value)}>
       for choice in Role.all { <option value={choice.name}>{choice.label}</option> }
     </select>
   </div>
@@ -66,10 +68,10 @@ view KeyChoice() {
       <Choice
         name="key"
         title={by_key.field.label}
-        is_chosen={wizard.settings.key == by_key}
-        on.choose={wizard.choose(Settings { ..wizard.settings, key: by_key })}
+        is_chosen={current.settings.key == by_key}
+        on.choose={matching.choose(Settings { ..current.settings, key: by_key })}
       >
-        if wizard.settings.column(by_key.field) is some(column) {
+        if current.settings.column(by_key.field) is some(column) {
           found = source.sheet.rows.count(
             row => staff.directory.recognize(by_key, tidy(row.cell(column))) is not none
           )
@@ -83,14 +85,14 @@ view KeyChoice() {
 }
 
 view BlanksChoice() {
-  fn choose(blanks: Blanks) { wizard.choose(Settings { ..wizard.settings, blanks }) }
+  fn choose(blanks: Blanks) { matching.choose(Settings { ..current.settings, blanks }) }
 
   <fieldset>
     <legend><h2>"A blank cell means"</h2></legend>
     <Choice
       name="blanks"
       title="Leave alone"
-      is_chosen={wizard.settings.blanks == :leave_alone}
+      is_chosen={current.settings.blanks == :leave_alone}
       on.choose={choose(:leave_alone)}
     >
       "The directory keeps what it has."
@@ -98,14 +100,14 @@ view BlanksChoice() {
     <Choice
       name="blanks"
       title="Erase"
-      is_chosen={wizard.settings.blanks == :erase}
+      is_chosen={current.settings.blanks == :erase}
       on.choose={choose(:erase)}
     >
       "The directory’s value is cleared."
     </Choice>
   </fieldset>
 
-  erased = wizard.preview.erased_count()
+  erased = current.preview.erased_count()
 
   if erased > 0 {
     <p class="alert warning">
@@ -115,14 +117,14 @@ view BlanksChoice() {
 }
 
 view ScopeChoice() {
-  fn choose(scope: Scope) { wizard.choose(Settings { ..wizard.settings, scope }) }
+  fn choose(scope: Scope) { matching.choose(Settings { ..current.settings, scope }) }
 
   <fieldset>
     <legend><h2>"This sheet lists"</h2></legend>
     <Choice
       name="scope"
       title="Some of the staff"
-      is_chosen={wizard.settings.scope == :some_staff}
+      is_chosen={current.settings.scope == :some_staff}
       on.choose={choose(:some_staff)}
     >
       "Anyone else is left as they are."
@@ -130,7 +132,7 @@ view ScopeChoice() {
     <Choice
       name="scope"
       title="Everyone"
-      is_chosen={wizard.settings.scope == :everyone}
+      is_chosen={current.settings.scope == :everyone}
       on.choose={choose(:everyone)}
     >
       "See who’s missing, and choose who leaves."
@@ -142,8 +144,8 @@ view DateChoice() {
   <label>
     "If a date could be read two ways, like 03/04/2026"
     <select
-      value={wizard.settings.date_order}
-      on.change={wizard.choose(Settings { ..wizard.settings, date_order: value })}
+      value={current.settings.date_order}
+      on.change={matching.choose(Settings { ..current.settings, date_order: value })}
     >
       for order in DateOrder.all { <option value={order.name}>{order.label}</option> }
     </select>
@@ -160,11 +162,11 @@ view Choice(name: HtmlName, title: Str, is_chosen: Bool, children: view(), on.ch
 view Outlook() {
   <p class="outlook" role="status">
     if wizard.can_go_to(:review) {
-      tally = wizard.preview.tally()
+      tally = current.preview.tally()
       "{tally.added} to add, {tally.updated} to update, {tally.unchanged} unchanged, {tally.rejected} rejected"
     } else {
       <span class="danger">
-        "Say which column has the {wizard.settings.key.field.noun}, to match people by."
+        "Say which column has the {current.settings.key.field.noun}, to match people by."
       </span>
     }
   </p>

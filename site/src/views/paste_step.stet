@@ -3,6 +3,8 @@ import icons { Icon }
 import uploads
 import widgets/toasts
 import ../sample/sample
+import ../state/discarding
+import ../state/editing
 import ../state/source
 import ../state/staff
 import ../state/wizard
@@ -13,7 +15,7 @@ action open_file(files: List<File>) {
 
   file = files.first() else return
   if await Files.read_text(file) is some(text) {
-    wizard.replace_sheet(text)
+    discarding.replace_sheet(text)
   } else {
     toasts.show(
       "That file isn’t UTF-8 text. Save it as “CSV UTF-8”, or copy its cells and paste them.",
@@ -38,8 +40,8 @@ pub view PasteStep() {
         </uploads.FileButton>
         <button
           class="ghost small"
-          disabled={source.text == "" and not wizard.has_repairs_to_lose()}
-          on.click={wizard.replace_sheet("")}
+          disabled={source.text == "" and not discarding.has_repairs_to_lose()}
+          on.click={discarding.replace_sheet("")}
         >
           "Clear"
         </button>
@@ -51,7 +53,7 @@ pub view PasteStep() {
         wrap="off"
         spellcheck="false"
         value={source.text}
-        on.input={wizard.edit_text(value)}
+        on.input={editing.edit_text(value)}
         on.paste={event.stop_propagation()}
       ></textarea>
       <Findings/>
@@ -88,7 +90,7 @@ view Findings() {
   } else if sheet.headers.is_empty() {
     <div class="row">
       <span class="muted">"Nothing to hand?"</span>
-      <button class="primary end" on.click={wizard.replace_sheet(sample.messy_sheet())}>
+      <button class="primary end" on.click={discarding.replace_sheet(sample.messy_sheet())}>
         <Icon name={icons.sparkles}/>"Try a messy sample"
       </button>
     </div>
@@ -110,7 +112,7 @@ view Findings() {
           <input
             type="checkbox"
             checked={source.has_header}
-            on.change={wizard.set_has_header(checked)}
+            on.change={editing.set_has_header(checked)}
           />
           "The first line names the columns"
         </label>

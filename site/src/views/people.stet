@@ -11,15 +11,15 @@ import ../report/listing { Listing }
 import ../report/receipt { Receipt }
 import ../rules/outcome { Pile }
 import ../rules/person { Person, Place }
+import ../state/current
 import ../state/staff
-import ../state/wizard
 import ./cells { PersonCell, detail_columns, name_column }
 
 data Line { person: Listing }
 
 pub Line is fields.Fields
 
-live marks = marks_from(wizard.receipts)
+live marks = marks_from(current.receipts)
 
 fn marks_from(receipts: [Receipt]) -> Map<Place, Pile> {
   var found = Map<Place, Pile>()

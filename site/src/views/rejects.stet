@@ -1,14 +1,14 @@
 // The rejected rows, in a group for each cause.
 import icons { Icon }
 import ../report/causes { Group, group_rejects }
+import ../state/current
 import ../state/spotlight
-import ../state/wizard
 import ./reject_card { RejectCard }
 
 const cards_at_a_time = 10
 
 pub view Rejects() {
-  live groups = group_rejects(wizard.preview.outcomes)
+  live groups = group_rejects(current.preview.outcomes)
 
   for group in @groups { <CauseGroup group={group}/> }
   if @groups.is_empty() {

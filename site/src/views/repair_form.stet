@@ -2,8 +2,9 @@
 import icons { Icon }
 import ../report/preview { Preview }
 import ../report/reasons { columns_at_fault, reason }
+import ../state/current
+import ../state/repairing
 import ../state/source
-import ../state/wizard
 import ./suggestions { ManagerField, Suggestions }
 
 const pause_in_typing = 600ms
@@ -16,9 +17,9 @@ fn faults(preview: Preview, row: Size) -> List<Size> {
 pub view RepairForm(row: Size, children: view()) {
   var shows_all = false
   live pasted = source.sheet.rows[row]
-  live cells = wizard.forecast.sheet.rows[row].cells
-  live first_faults = faults(wizard.preview, row)
-  live faults_left = faults(wizard.forecast, row)
+  live cells = current.forecast.sheet.rows[row].cells
+  live first_faults = faults(current.preview, row)
+  live faults_left = faults(current.forecast, row)
 
   <div class="repair">
     <div class="fields">
@@ -34,11 +35,11 @@ pub view RepairForm(row: Size, children: view()) {
       <Suggestions row={row}/>
       children()
       <span class="row end">
-        if wizard.is_repaired(row) {
+        if current.is_repaired(row) {
           <button
             class="ghost small"
             aria-label="Undo the repair of row {@pasted.number}"
-            on.click={wizard.repair(row, @pasted.cells)}
+            on.click={repairing.repair(row, @pasted.cells)}
           >
             <Icon name={icons.undo_2}/>"Undo"
           </button>
@@ -61,14 +62,14 @@ view CellField(row: Size, column: Size, text: Str, is_at_fault: Bool) {
 
   fn send() {
     typed = @unsent.take() else return
-    wizard.set_cell(row, column, typed)
+    repairing.set_cell(row, column, typed)
   }
 
   action hear(typed: Text) {
     restart if running
 
     @unsent = typed
-    if wizard.is_large { await sleep(pause_in_typing) }
+    if current.is_large { await sleep(pause_in_typing) }
     send()
   }
 
@@ -80,7 +81,7 @@ view CellField(row: Size, column: Size, text: Str, is_at_fault: Bool) {
 
   <label on.focusout={send()}>
     <span class="header">{header}</span>
-    if wizard.settings.column(:manager) == column {
+    if current.settings.column(:manager) == column {
       <ManagerField name={name} text={shown} is_at_fault={is_at_fault} on.input={hear(value)}/>
     } else {
       <input
@@ -96,15 +97,16 @@ view CellField(row: Size, column: Size, text: Str, is_at_fault: Bool) {
 }
 
 view Prospect(row: Size) {
-  outcome = wizard.forecast.outcomes[row]
+  outcome = current.forecast.outcomes[row]
 
   <p class="prospect" role="status">
     match outcome {
       :added(_) => <Ready>"Will go in as an addition"</Ready>
       :updated(_) => <Ready>"Will go in as an update"</Ready>
       :unchanged(_) => <Ready>"Will count as unchanged"</Ready>
-      :rejected(problem) => if wizard.is_repaired(row) or outcome != wizard.preview.outcomes[row] {
-        <span class="danger">"Not yet. {reason(wizard.forecast, row, problem)}"</span>
+      :rejected(problem) => if current.is_repaired(row)
+          or outcome != current.preview.outcomes[row] {
+        <span class="danger">"Not yet. {reason(current.forecast, row, problem)}"</span>
       }
     }
   </p>

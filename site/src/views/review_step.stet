@@ -3,6 +3,9 @@ import icons { Icon }
 import widgets/tabs
 import widgets/toasts
 import ../rules/outcome { rejected_only_in }
+import ../state/current
+import ../state/importing
+import ../state/repairing
 import ../state/wizard
 import ./accepted { AcceptedRows }
 import ./ledger { Ledger }
@@ -11,9 +14,9 @@ import ./rejects { Rejects }
 import ./steps { ActionBar, StepHeading }
 
 pub view ReviewStep() {
-  var pile = wizard.preview.tally().most_pressing()
+  var pile = current.preview.tally().most_pressing()
   var wants_strangers = false
-  live strangers = wizard.preview.stranger_count()
+  live strangers = current.preview.stranger_count()
   live only_strangers = @wants_strangers and @pile == :updated and @strangers > 0
 
   fn show_strangers() {
@@ -32,7 +35,7 @@ pub view ReviewStep() {
     <StepHeading title="Here’s what would happen">
       "The directory doesn’t change until you import."
     </StepHeading>
-    if not wizard.absences.is_empty() { <LinkToMissing/> }
+    if not current.absences.is_empty() { <LinkToMissing/> }
   </div>
   <Ledger pile={edit @pile}/>
   <tabs.Panel id="piles" class="stack pile-panel">
@@ -47,9 +50,9 @@ pub view ReviewStep() {
       />
     }
   </tabs.Panel>
-  if wizard.settings.scope == :everyone { <MissingPeople/> }
+  if current.settings.scope == :everyone { <MissingPeople/> }
   <ActionBar back={:columns}>
-    if wizard.needs_retry {
+    if current.needs_retry {
       <Retry/>
     } else {
       <Import strangers={@strangers} on.show_strangers={show_strangers()}/>
@@ -58,22 +61,22 @@ pub view ReviewStep() {
 }
 
 view Retry() {
-  live freed = rejected_only_in(wizard.preview.outcomes, wizard.forecast.outcomes)
-  live lost = rejected_only_in(wizard.forecast.outcomes, wizard.preview.outcomes)
+  live freed = rejected_only_in(current.preview.outcomes, current.forecast.outcomes)
+  live lost = rejected_only_in(current.forecast.outcomes, current.preview.outcomes)
 
   fn retry() {
-    left = wizard.forecast.tally().rejected
+    left = current.forecast.tally().rejected
     kind: toasts.Kind = if @freed > 0 { :success } else { :warning }
     toasts.show(
       "{@freed.with_noun("row", "rows")} went through, with {left} still rejected.",
       kind: kind,
     )
-    wizard.retry()
+    repairing.retry()
     wizard.go_to(:review)
   }
 
   <p class="outlook">
-    "{@freed} of {wizard.preview.tally().rejected.with_noun("reject", "rejects")} would now go through."
+    "{@freed} of {current.preview.tally().rejected.with_noun("reject", "rejects")} would now go through."
     if @lost > 0 {
       <span class="danger">" {@lost.with_noun("other row", "other rows")} would be rejected."</span>
     }
@@ -82,16 +85,16 @@ view Retry() {
 }
 
 view Import(strangers: Int, on.show_strangers) {
-  tally = wizard.preview.tally()
+  tally = current.preview.tally()
   changes = tally.added + tally.updated
 
   <p class="outlook">
     if tally.rejected > 0 {
       "{tally.rejected.with_noun("reject stays", "rejects stay")} out, to repair now or later."
-    } else if changes == 0 and wizard.leaver_count > 0 {
+    } else if changes == 0 and current.leaver_count > 0 {
       "No row changes anything."
-    } else if changes == 0 and not wizard.absences.is_empty() {
-      "No row changes anything, but {wizard.absences.size.with_noun("person is", "people are")} in no row."
+    } else if changes == 0 and not current.absences.is_empty() {
+      "No row changes anything, but {current.absences.size.with_noun("person is", "people are")} in no row."
     } else if changes == 0 {
       "The directory already says all of this."
     } else {
@@ -104,11 +107,11 @@ view Import(strangers: Int, on.show_strangers) {
       {strangers.with_noun("update may be a different person", "updates may be different people")}
     </button>
   }
-  <ImportButton changes={changes} leavers={wizard.leaver_count}/>
+  <ImportButton changes={changes} leavers={current.leaver_count}/>
 }
 
 view ImportButton(changes: Int, leavers: Int) {
-  <button class="primary import" on.click={await wizard.import_rows()}>
+  <button class="primary import" on.click={await importing.import_rows()}>
     {import_label(changes, leavers)}
     <Icon name={icons.arrow_right}/>
   </button>

@@ -1,6 +1,7 @@
 // The parts that frame each step: the list of steps, the heading and the bar of buttons.
 import icons { Icon }
-import ../state/wizard { Step }
+import ../state/progress { Step }
+import ../state/wizard
 
 pub view StepList() {
   <nav aria-label="Steps">

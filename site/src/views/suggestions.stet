@@ -4,15 +4,16 @@ import text_search
 import widgets/combobox
 import ../report/fixes { Fix, suggest_fixes }
 import ../rules/person { Person }
-import ../state/wizard
+import ../state/current
+import ../state/repairing
 
 const max_matches = 8
 
 pub view Suggestions(row: Size) {
-  live fixes = suggest_fixes(wizard.forecast, row, told_apart: wizard.rows_told_apart)
+  live fixes = suggest_fixes(current.forecast, row, told_apart: current.rows_told_apart)
 
   for at, fix in @fixes key at {
-    <button class="small fix" on.click={wizard.apply(fix.edits)}>
+    <button class="small fix" on.click={repairing.apply(fix.edits)}>
       <Icon name={icons.wand_sparkles}/>{fix.label}
     </button>
   }
@@ -39,11 +40,11 @@ pub view ManagerField(name: Str, text: Str, is_at_fault: Bool, on.input: Text) {
   </combobox.Combobox>
 }
 
-fn handle_of(person: Person) -> Text { person.surest_handle_by(wizard.settings.key) }
+fn handle_of(person: Person) -> Text { person.surest_handle_by(current.settings.key) }
 
 fn people_like(typed: Str) -> List<Person> {
   var found = List<Person>()
-  for person in wizard.preview.after.people {
+  for person in current.preview.after.people {
     // Once the cell says exactly who is meant, a list would only cover the buttons under it.
     if handle_of(person) == typed { return [] }
     if text_search.contains(person.handles().join(" "), typed.trim()) { found.push(copy person) }

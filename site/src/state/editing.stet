@@ -1,0 +1,41 @@
+// Changing the pasted text or the header checkbox, while the same import goes on.
+import ../rules/sheet { Sheet }
+import ./importing { end_receipts }
+import ./progress
+import ./source
+import ./ticking { drop_lapsed_ticks }
+
+// What the text read as before its latest edit, or before it stopped reading as any rows.
+var earlier_sheet = Sheet {}
+
+pub fn edit_text(text: Str) {
+  if as_shown(text) != as_shown(source.text) { end_receipts() }
+  edit_source(() => source.set_text(text))
+}
+
+// The box ends every line in the same way, whatever a file had.
+fn as_shown(text: Str) -> Text { text.replace("\r\n", "\n").replace("\r", "\n") }
+
+pub fn set_has_header(choice: Bool) {
+  if choice == source.has_header { return }
+
+  edit_source(() => {
+    source.set_has_header(choice)
+    headers = source.sheet.headers
+    progress.change(it => it.switch_header(headers))
+  })
+}
+
+fn edit_source(make_edit: fn()) {
+  if not source.sheet.rows.is_empty() { @earlier_sheet = source.sheet }
+  make_edit()
+  if source.sheet.rows.is_empty() { return }
+
+  (was, now) = (@earlier_sheet, source.sheet)
+  progress.change(it => {
+    it.repairs.follow(was, now)
+    it.tried.follow(was, now)
+  })
+
+  drop_lapsed_ticks()
+}
