@@ -67,6 +67,11 @@ fn Repairs.write_at(edit self, seat: Seat, key: Str, cells: List<Text>) {
 
 fn key_of(cells: List<Text>) -> Text { json.encode(cells) }
 
+// A repair that has been undone doesn't count, and telling rows apart does.
+pub fn Repairs.is_empty(self) -> Bool {
+  @apart.is_empty() and @by_pasted.all((key, cells) => key_of(cells) == key)
+}
+
 // Whether she has repaired or told apart any row but these.
 pub fn Repairs.has_any_outside(self, rows: [Row]) -> Bool {
   var copies = Map<Text, Int>()

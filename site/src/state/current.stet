@@ -46,15 +46,20 @@ pub live leaver_count = @preview.departure.leavers.size
 // Past this size, planning at every key would make typing lag.
 pub live is_large = source.sheet.rows.size + staff.directory.people.size + @gone.size > 600
 
-internal live is_imported = @receipts.last() is some(last)
-  and not @needs_retry
-  and @leaver_count == 0
-  and last.is_final(@preview.outcomes)
+// The last receipt, so long as it's up to date and there's nothing more to import.
+internal live final_receipt: Receipt? = if @receipts.last() is some(last)
+    and not @needs_retry
+    and @leaver_count == 0
+    and last.is_final(@preview.outcomes) {
+  last
+} else {
+  none
+}
 
 pub fn is_repaired(row: Size) -> Bool { @repaired_sheet.rows[row] != source.sheet.rows[row] }
 
-internal fn has_repairs_in(rows: [Size]) -> Bool {
-  rows.any(row => is_repaired(row) or @rows_told_apart.has(row))
+internal fn is_repaired_or_told_apart(row: Size) -> Bool {
+  is_repaired(row) or @rows_told_apart.has(row)
 }
 
 // Whether a row is rejected now, but a retry would let it through.

@@ -6,21 +6,23 @@ import ./source
 import ./undo
 import ./wizard
 
-live shows_repairs_to_lose = if current.is_imported and current.receipts.last() is some(last) {
-  current.has_repairs_in(last.rejected_rows)
-} else {
-  current.repaired_sheet != source.sheet or current.rows_told_apart.size > 0
-}
-
+// She's asked just if this is true.
 pub fn has_repairs_to_lose() -> Bool {
-  @shows_repairs_to_lose or (not progress.saved.are_repairs_imported and has_hidden_repairs())
-}
+  // Of the rows that she can see, only an up-to-date receipt can say that any has gone in.
+  left_out: List<Size> = match current.final_receipt {
+    some(receipt) => receipt.rejected_rows
+    none => List.filled_by(source.sheet.rows.size, row => row)
+  }
 
-// A repair's row may only be out of sight until she mends the text, or changes the checkbox back.
-fn has_hidden_repairs() -> Bool {
-  if not current.repairs.has_any_outside([]) { return false }
+  if left_out.any(row => current.is_repaired_or_told_apart(row)) { return true }
+
+  // Any other repair matters if it hasn't gone in, and its row is only out of sight for now.
+  if current.repairs.is_empty() or progress.saved.are_repairs_imported { return false }
+
+  // Every row is, until she has mended or confirmed the text.
   if not wizard.can_go_to(:columns) { return true }
 
+  // So is one that changing the header checkbox would bring back. The rest have lapsed.
   shown = current.repairs.numbers_in(source.sheet)
   current.repairs.numbers_in(source.switched_sheet()).any(number => not shown.has(number))
 }

@@ -47,7 +47,7 @@ pub fn import_rows() {
 
   receipt = Receipt(shown.outcomes, leavers: shown.leavers())
   if current.receipts.is_empty() { undo.forget() }
-  has_all_repairs = not current.has_repairs_in(receipt.rejected_rows)
+  has_all_repairs = not receipt.rejected_rows.any(row => current.is_repaired_or_told_apart(row))
     and not current.repairs.has_any_outside(source.sheet.rows)
   progress.change(it => {
     it.add_receipt(receipt)

@@ -7,7 +7,7 @@ live furthest_step: Step = if source.sheet.rows.is_empty() or not source.unconfi
   :paste
 } else if current.settings.column(current.settings.key.field) is none {
   :columns
-} else if current.is_imported {
+} else if current.final_receipt is not none {
   :done
 } else {
   :review

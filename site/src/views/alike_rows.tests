@@ -1,13 +1,9 @@
-import test_tabs { BrowserTab, css }
-import ./helpers { paste_over, review_rows, sum_of }
+import test_tabs { css }
+import ./helpers { paste_over, review_rows, sum_of, tell_apart }
 
 with test_tabs
 
 const two_cooks = "ID,Name,Job title\n,Al Wong,Cook\n,Al Wong,Cook"
-
-fn tell_apart(tab: BrowserTab, number: Int) {
-  tab.click(css("#row-{number} button", text: "These are different people"))
-}
 
 test "two people who were pasted alike each get their own ID, once she says so" {
   set_time_limit(2m)
@@ -138,23 +134,6 @@ test "if she types the same key in both, they're a repeat" {
   tab = review_rows(two_cooks)
   tell_apart(tab, 2)
   for number in [2, 3] { tab.type("ID in row {number}", "E-201") }
-  tab.click("Retry rejects")
-  expect sum_of(tab) == "1 addition, 0 updates, 1 unchanged, 0 rejects, 2 rows pasted"
-}
-
-test "clearing the sheet asks before it forgets that they're different people" {
-  tab = review_rows(two_cooks)
-  tell_apart(tab, 2)
-  for button in ["Paste", "Clear", "Discard them"] { tab.click(button) }
-  paste_over(tab, two_cooks)
-  tab.click("Review")
-  expect tab.count(css("button", text: "These are different people")) == 2
-}
-
-test "if they already shared their key, the same suggestion in each makes them a repeat" {
-  tab = review_rows("ID,Name,Email\nE-201,Sam Fox,sam at x.org\nE-201,Sam Fox,sam at x.org")
-  tell_apart(tab, 2)
-  for number in [2, 3] { tab.click(css("#row-{number} .fix", text: "Use sam@x.org")) }
   tab.click("Retry rejects")
   expect sum_of(tab) == "1 addition, 0 updates, 1 unchanged, 0 rejects, 2 rows pasted"
 }

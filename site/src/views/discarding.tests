@@ -1,6 +1,6 @@
-// When she's asked "Discard your repairs?", though the rows that they're for aren't showing.
+// When she's asked "Discard your repairs?".
 import test_tabs { BrowserTab, css, open_tab }
-import ./helpers { paste_over, review_rows, sum_of }
+import ./helpers { paste_over, review_rows, review_sample, sum_of, tell_apart }
 
 with test_tabs
 
@@ -13,6 +13,75 @@ fn repair_ann() -> BrowserTab {
   tab.type("Email in row 2", "ann@x.org")
   tab.click("Retry rejects")
   tab
+}
+
+test "repairs aren't thrown away without asking" {
+  tab = review_sample()
+  tab.click("Use priya@alder.example")
+  tab.click("Paste")
+  tab.click("Clear")
+  tab.click("Cancel")
+  expect tab.texts(css(".found")) == ["28 rows in 9 columns"]
+  tab.click("Clear")
+  tab.click("Discard them")
+  expect tab.value("Spreadsheet rows") == ""
+}
+
+test "starting a new import asks before it drops the repairs of a row that still fails" {
+  tab = review_rows("ID,Name,Email,Manager\nE-1,Ann,ann,Nobody")
+  tab.type("Email in row 2", "ann@x.org")
+  for button in ["Retry rejects", "Finish", "Start a new import", "Cancel", "Keep repairing"] {
+    tab.click(button)
+  }
+
+  expect tab.value("Email in row 2") == "ann@x.org"
+}
+
+type Stage = typed | retried | imported
+type WayOut = clear | drop_a_file | new_import
+
+test "however she leaves a sheet, she's asked just if a repair hasn't gone in" {
+  set_time_limit(5m)
+  (stage, way, is_enough) = (Stage.all[each(0..3)], WayOut.all[each(0..3)], each(false, true))
+  if way == :new_import and stage != :imported { return }
+
+  tab = review_rows("ID,Name,Email\nE-1,Ann,ann")
+  tab.type("Email in row 2", if is_enough { "ann@x.org" } else { "ann@x" })
+  if stage != :typed { tab.click("Retry rejects") }
+  if stage == :imported {
+    tab.click(if is_enough { "Import 1 row" } else { "Finish" })
+  }
+
+  if way != :new_import { tab.click("Paste") }
+  match way {
+    :clear => tab.click("Clear")
+    :new_import => tab.click("Start a new import")
+    :drop_a_file => {
+      tab.add_file("staff.csv", "text/csv", "ID,Name\n1,Bob".bytes)
+      tab.drop_files("Spreadsheet rows", ["staff.csv"])
+    }
+  }
+
+  has_gone_in = is_enough and stage == :imported
+  expect tab.is_visible(question) != has_gone_in
+}
+
+test "clearing the sheet asks before it forgets that they're different people" {
+  two_cooks = "ID,Name,Job title\n,Al Wong,Cook\n,Al Wong,Cook"
+  tab = review_rows(two_cooks)
+  tell_apart(tab, 2)
+  for button in ["Paste", "Clear", "Discard them"] { tab.click(button) }
+  paste_over(tab, two_cooks)
+  tab.click("Review")
+  expect tab.count(css("button", text: "These are different people")) == 2
+}
+
+test "if they already shared their key, the same suggestion in each makes them a repeat" {
+  tab = review_rows("ID,Name,Email\nE-201,Sam Fox,sam at x.org\nE-201,Sam Fox,sam at x.org")
+  tell_apart(tab, 2)
+  for number in [2, 3] { tab.click(css("#row-{number} .fix", text: "Use sam@x.org")) }
+  tab.click("Retry rejects")
+  expect sum_of(tab) == "1 addition, 0 updates, 1 unchanged, 0 rejects, 2 rows pasted"
 }
 
 test "she's asked while the text can't be read or the box is empty, and a no keeps everything" {
@@ -61,7 +130,7 @@ type Work =
 // Leaves her on Paste, and returns whether she has a repair that hasn't gone in.
 fn do_work(tab: BrowserTab, work: Work) -> Bool {
   if work == :told_apart {
-    tab.click(css("#row-2 button", text: "These are different people"))
+    tell_apart(tab, 2)
   } else {
     tab.type("Email in row 2", if work == :still_failing { "ann@x" } else { "ann@x.org" })
   }
@@ -147,4 +216,16 @@ test "a repair that has lapsed with its row's text isn't asked about" {
   paste_over(tab, ann.replace("bad", "a@x.org"))
   tab.click("Clear")
   expect not tab.is_visible(question) and tab.value("Spreadsheet rows") == ""
+}
+
+test "withdrawing one repair that has gone in doesn't bring the question back for another" {
+  both = "{ann}\nE-202,Bo,bad"
+  tab = review_rows(both)
+  for number in [2, 3] { tab.type("Email in row {number}", "p{number}@x.org") }
+  for button in ["Retry rejects", "Import 2 rows", "Paste"] { tab.click(button) }
+  paste_over(tab, "{both}\n")
+  for button in ["Review", "Undo the repair of row 2", "Paste"] { tab.click(button) }
+  tab.type("Spreadsheet rows", "")
+  tab.click("Try a messy sample")
+  expect tab.texts(css(".found")) == ["28 rows in 9 columns"]
 }

@@ -78,3 +78,7 @@ pub fn repair_all_of_sample(tab: BrowserTab) {
   tab.click("Showroom Manager (E-107)")
   tab.click("Keep Marcus Oyelaran (E-102)")
 }
+
+pub fn tell_apart(tab: BrowserTab, number: Int) {
+  tab.click(css("#row-{number} button", text: "These are different people"))
+}

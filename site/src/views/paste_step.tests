@@ -1,5 +1,4 @@
 import test_tabs { css, open_tab }
-import ./helpers { review_rows, review_sample }
 
 with test_tabs
 
@@ -50,55 +49,4 @@ test "ditto marks don't join two rows" {
   tab.type("Spreadsheet rows", "ID,Team\n1,\"\n2,\"\n3,Sales")
   expect tab.texts(css(".found")) == ["3 rows in 2 columns"]
     and tab.count(css(".alert, .run-ons")) == 0
-}
-
-test "repairs aren't thrown away without asking" {
-  tab = review_sample()
-  tab.click("Use priya@alder.example")
-  tab.click("Paste")
-  tab.click("Clear")
-  tab.click("Cancel")
-  expect tab.texts(css(".found")) == ["28 rows in 9 columns"]
-  tab.click("Clear")
-  tab.click("Discard them")
-  expect tab.value("Spreadsheet rows") == ""
-}
-
-test "starting a new import asks before it drops the repairs of a row that still fails" {
-  tab = review_rows("ID,Name,Email,Manager\nE-1,Ann,ann,Nobody")
-  tab.type("Email in row 2", "ann@x.org")
-  for button in ["Retry rejects", "Finish", "Start a new import", "Cancel", "Keep repairing"] {
-    tab.click(button)
-  }
-
-  expect tab.value("Email in row 2") == "ann@x.org"
-}
-
-type Stage = typed | retried | imported
-type WayOut = clear | drop_a_file | new_import
-
-test "however she leaves a sheet, she's asked just if a repair hasn't gone in" {
-  set_time_limit(5m)
-  (stage, way, is_enough) = (Stage.all[each(0..3)], WayOut.all[each(0..3)], each(false, true))
-  if way == :new_import and stage != :imported { return }
-
-  tab = review_rows("ID,Name,Email\nE-1,Ann,ann")
-  tab.type("Email in row 2", if is_enough { "ann@x.org" } else { "ann@x" })
-  if stage != :typed { tab.click("Retry rejects") }
-  if stage == :imported {
-    tab.click(if is_enough { "Import 1 row" } else { "Finish" })
-  }
-
-  if way != :new_import { tab.click("Paste") }
-  match way {
-    :clear => tab.click("Clear")
-    :new_import => tab.click("Start a new import")
-    :drop_a_file => {
-      tab.add_file("staff.csv", "text/csv", "ID,Name\n1,Bob".bytes)
-      tab.drop_files("Spreadsheet rows", ["staff.csv"])
-    }
-  }
-
-  has_gone_in = is_enough and stage == :imported
-  expect tab.is_visible("Discard your repairs?") != has_gone_in
 }
