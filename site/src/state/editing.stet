@@ -1,15 +1,15 @@
 // Changing the pasted text or the header checkbox, while the same import goes on.
 import ../rules/sheet { Sheet }
-import ./importing { end_receipts }
 import ./progress
 import ./source
 import ./ticking { drop_lapsed_ticks }
+import ./undo
 
 // What the text read as before its latest edit, or before it stopped reading as any rows.
 var earlier_sheet = Sheet {}
 
 pub fn edit_text(text: Str) {
-  if as_shown(text) != as_shown(source.text) { end_receipts() }
+  if as_shown(text) != as_shown(source.text) { undo.change_receipts(it => it.end_receipts()) }
   edit_source(() => source.set_text(text))
 }
 

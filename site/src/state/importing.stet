@@ -5,7 +5,6 @@ import ../report/preview { Preview }
 import ../report/receipt { Receipt }
 import ../rules/directory { Directory }
 import ./current
-import ./progress
 import ./source
 import ./staff
 import ./ticking { drop_lapsed_ticks }
@@ -46,10 +45,9 @@ pub fn import_rows() {
   }
 
   receipt = Receipt(shown.outcomes, leavers: shown.leavers())
-  if current.receipts.is_empty() { undo.forget() }
   has_all_repairs = not receipt.rejected_rows.any(row => current.is_repaired_or_told_apart(row))
     and not current.repairs.has_any_outside(source.sheet.rows)
-  progress.change(it => {
+  undo.change_receipts(it => {
     it.add_receipt(receipt)
     if has_all_repairs { it.are_repairs_imported = true }
   })
@@ -59,17 +57,12 @@ pub fn import_rows() {
 }
 
 pub fn replace_directory(directory: Directory) {
-  end_receipts()
-  progress.change(it => {
+  undo.change_receipts(it => {
+    it.end_receipts()
     it.earlier_leavers.clear()
     it.are_repairs_imported = false
   })
 
   staff.replace_with(directory)
   drop_lapsed_ticks()
-}
-
-internal fn end_receipts() {
-  undo.forget()
-  progress.change(it => it.end_receipts())
 }

@@ -3,7 +3,7 @@ import widgets/toasts
 import ../report/preview { Preview }
 import ../report/receipt { Receipt }
 import ./current
-import ./progress
+import ./progress { Progress }
 import ./staff
 import ./wizard
 
@@ -21,7 +21,13 @@ internal fn remember(imported: Preview) {
   @passes.push(Pass { imported, receipts: current.receipts })
 }
 
-internal fn forget() { @passes.clear() }
+// Saves a change that may end the receipts or begin new ones. A pass can be undone only while there
+// have been receipts ever since, and an equal one from another tab mustn't bring it back.
+internal fn change_receipts(make_change: pure fn(edit Progress)) {
+  had_none = current.receipts.is_empty()
+  progress.change(make_change)
+  if had_none or current.receipts.is_empty() { @passes.clear() }
+}
 
 pub fn undo_import() {
   pass = @passes.pop() else panic("Undo is only offered for this tab's import")

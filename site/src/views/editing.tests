@@ -287,3 +287,14 @@ test "an old repair overrules a sheet that's pasted over it, and Clear asks abou
   for button in ["Paste", "Clear"] { tab.click(button) }
   expect tab.is_visible("Discard your repairs?")
 }
+
+test "once her edit has ended a receipt, an equal one from another tab doesn't bring Undo back" {
+  first = review_rows(just_callum)
+  first.click("Finish")
+  expect first.is_visible("Undo this import")
+  first.click("Paste")
+  paste_over(first, "{just_callum}\n")
+  second = open_tab("/")
+  for button in ["Review", "Finish"] { second.click(button) }
+  expect first.count(css(".receipts li")) == 1 and not first.is_visible("Undo this import")
+}
