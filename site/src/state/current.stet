@@ -13,13 +13,7 @@ pub live settings = if progress.saved.headers == source.sheet.headers {
   Settings.guess(source.sheet)
 }
 
-// There's a receipt for each time that this sheet has been imported, as it now reads.
-pub live receipts: List<Receipt> = if progress.saved.is_header_switched {
-  []
-} else {
-  progress.saved.receipts
-}
-
+pub live receipts = progress.saved.receipts
 pub live gone = progress.saved.gone()
 
 internal live repairs = progress.saved.repairs

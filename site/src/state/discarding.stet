@@ -41,6 +41,6 @@ pub action replace_sheet(text: Text) {
 
 // Forgets the import that's under way, and begins one with this text.
 fn start_with(text: Str) {
-  undo.change_receipts(it => it = Progress {})
+  undo.change_receipts(it => it = Progress())
   source.open(text)
 }

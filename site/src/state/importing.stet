@@ -57,12 +57,7 @@ pub fn import_rows() {
 }
 
 pub fn replace_directory(directory: Directory) {
-  undo.change_receipts(it => {
-    it.end_receipts()
-    it.earlier_leavers.clear()
-    it.are_repairs_imported = false
-  })
-
+  undo.change_receipts(it => it.forget_imports())
   staff.replace_with(directory)
   drop_lapsed_ticks()
 }

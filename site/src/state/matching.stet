@@ -1,13 +1,13 @@
 // Her choices on Match.
 import ../rules/settings { Role, Settings }
 import ./current
-import ./progress { Progress }
+import ./progress
 import ./source
 import ./ticking { drop_lapsed_ticks }
 
 pub fn choose(chosen: Settings) {
   headers = source.sheet.headers
-  progress.change(it => it = Progress { ..it, headers, settings: chosen })
+  progress.change(it => (it.headers, it.settings) = (headers, chosen))
   drop_lapsed_ticks()
 }
 

@@ -7,6 +7,8 @@ import ../rules/repairs { Repairs }
 import ../rules/settings { Settings }
 import ../rules/ticks { Ticks }
 
+part old_progress
+
 pub table Step | label: Str {
   paste        | "Paste"
   columns      | "Match"
@@ -16,59 +18,86 @@ pub table Step | label: Str {
 
 // `settings` were chosen for a sheet with these `headers`, and hold for no other. `tried` has the
 // repairs as they were at the last retry.
-pub data Progress {
-  step: Step = :paste,
-  headers: List<Text> = [],
-  settings: Settings = Settings {},
-  repairs: Repairs = Repairs(),
-  tried: Repairs = Repairs(),
-  receipts: List<Receipt> = [],
-  ticks: Ticks = Ticks(),
+pub type Progress {
+  pub step: Step = :paste,
+  pub headers: List<Text> = [],
+  pub settings: Settings = Settings {},
+  pub repairs: Repairs = Repairs(),
+  pub tried: Repairs = Repairs(),
+  pub ticks: Ticks = Ticks(),
+  // There's one for each time that this sheet has been imported, as it now reads.
+  pub readonly receipts: List<Receipt> = [],
   // Those who left in passes whose receipts have ended.
   earlier_leavers: List<Leaver> = [],
-  // Whether the header checkbox is the other way from when the receipts were made.
-  is_header_switched: Bool = false,
-  set_aside: Choices = Choices {},
+  set_aside: SetAside = SetAside {},
   // Whether every repair is known to have gone in, which the receipts can't say once they've ended.
-  are_repairs_imported: Bool = false,
+  pub are_repairs_imported: Bool = false,
 }
+  claim @receipts.is_empty() or @set_aside.receipts.is_empty()
 
-// What she had chosen before she last changed the header checkbox.
-pub data Choices {
+// What she had before she last changed the header checkbox, and gets again by changing it back.
+data SetAside {
   headers: List<Text> = [],
   settings: Settings = Settings {},
   ticks: Ticks = Ticks(),
+  receipts: List<Receipt> = [],
 }
 
 pub Step is Json
-pub Progress is Json
-pub Choices is Json
+SetAside is Json
 
-internal fn Progress.gone(self) -> List<Leaver> { leavers_in(@receipts, @earlier_leavers) }
+pub Progress is Json {
+  is_saved = true
+  version = 2
+  fn upgrade(take old: ProgressV1) -> Progress { old.upgraded() }
+}
 
-internal fn Progress.end_receipts(edit self) {
-  claim @gone() == (old self).gone() and @receipts.is_empty()
+pub fn Progress.new() -> Progress { Progress {} }
+
+// The people in leavers.csv.
+pub fn Progress.gone(self) -> List<Leaver> { leavers_in(@kept_receipts(), @earlier_leavers) }
+
+// The receipts that haven't ended, whether or not they're set aside.
+fn Progress.kept_receipts(self) -> [Receipt] {
+  if @receipts.is_empty() { @set_aside.receipts } else { @receipts }
+}
+
+pub fn Progress.end_receipts(edit self) {
+  claim @gone() == (old self).gone() and @kept_receipts().is_empty()
 
   @earlier_leavers = @gone()
-  (@receipts, @is_header_switched, @set_aside) = ([], false, Choices {})
+  (@receipts, @set_aside) = ([], SetAside {})
 }
 
 // `headers` are the sheet's, now that the checkbox has changed.
-internal fn Progress.switch_header(edit self, headers: [Text]) {
-  claim @gone() == (old self).gone() and @receipts == old @receipts
+pub fn Progress.switch_header(edit self, headers: [Text]) {
+  claim @gone() == (old self).gone() and @kept_receipts() == (old self).kept_receipts()
 
-  back = replace(edit @set_aside, Choices { headers: @headers, settings: @settings, ticks: @ticks })
-  (@ticks, @is_header_switched) = (back.ticks, not @is_header_switched)
+  now = SetAside { headers: @headers, settings: @settings, ticks: @ticks, receipts: @receipts }
+  back = replace(edit @set_aside, now)
+  (@ticks, @receipts) = (back.ticks, back.receipts)
   if back.headers == headers { (@headers, @settings) = (back.headers, back.settings) }
 }
 
-internal fn Progress.add_receipt(edit self, receipt: Receipt) {
-  if @is_header_switched { @end_receipts() }
+// An import also ends the ticks, and whatever was set aside.
+pub fn Progress.add_receipt(edit self, receipt: Receipt) {
+  if not @set_aside.receipts.is_empty() { @end_receipts() }
+  (@ticks, @set_aside) = (Ticks(), SetAside {})
   @receipts.push(receipt)
-  (@ticks, @set_aside) = (Ticks(), Choices {})
 }
 
-live slot = storage.slot("progress", Progress {})
+pub fn Progress.take_back_receipt(edit self) {
+  _ = @receipts.pop()
+  @are_repairs_imported = false
+}
+
+// Nothing has been imported into a directory that has just been replaced, and nobody has left it.
+pub fn Progress.forget_imports(edit self) {
+  (@receipts, @earlier_leavers, @set_aside) = ([], [], SetAside {})
+  @are_repairs_imported = false
+}
+
+live slot = storage.slot("progress", Progress())
 
 internal live saved = @slot.value
 

@@ -39,10 +39,6 @@ pub fn undo_import() {
     return
   }
 
-  progress.change(it => {
-    _ = it.receipts.pop()
-    it.are_repairs_imported = false
-  })
-
+  progress.change(it => it.take_back_receipt())
   wizard.go_to(:review)
 }

@@ -38,3 +38,19 @@ test "a repair that an older version knew had gone in isn't asked about" {
   tab.click("Try a messy sample")
   expect tab.texts(css(".found")) == ["28 rows in 9 columns"]
 }
+
+test "an older version's receipt is still set aside, until the checkbox is back, through reloads" {
+  tab = open_old_save()
+  tab.click("Match")
+  tab.type("Use Column 1 as", "Employee ID")
+  tab.reload()
+  expect tab.is_disabled("Take away")
+  for button in ["Paste", "The first line names the columns", "Review", "Untick all"] {
+    tab.click(button)
+  }
+
+  tab.reload()
+  tab.click("Take away")
+  expect tab.count(css(".receipts li")) == 1
+  expect chart_in(tab, "leavers.csv") == ["E-118 under E-116"]
+}
