@@ -16,8 +16,8 @@ pub live settings = if progress.saved.headers == source.sheet.headers {
 pub live receipts = progress.saved.receipts
 pub live gone = progress.saved.gone()
 
-internal live repairs = progress.saved.repairs
-live tried = progress.saved.tried
+internal live repairs = progress.saved.repairs.made
+live tried = progress.saved.repairs.tried
 internal live repaired_sheet = @repairs.applied_to(source.sheet)
 internal live tried_sheet = @tried.applied_to(source.sheet)
 pub live needs_retry = @repaired_sheet != @tried_sheet

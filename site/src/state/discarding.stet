@@ -17,7 +17,7 @@ pub fn has_repairs_to_lose() -> Bool {
   if left_out.any(row => current.is_repaired_or_told_apart(row)) { return true }
 
   // Any other repair matters if it hasn't gone in, and its row is only out of sight for now.
-  if current.repairs.is_empty() or progress.saved.are_repairs_imported { return false }
+  if current.repairs.is_empty() or progress.saved.repairs.are_imported { return false }
 
   // Every row is, until she has mended or confirmed the text.
   if not wizard.can_go_to(:columns) { return true }

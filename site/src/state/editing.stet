@@ -32,10 +32,6 @@ fn edit_source(make_edit: fn()) {
   if source.sheet.rows.is_empty() { return }
 
   (was, now) = (@earlier_sheet, source.sheet)
-  progress.change(it => {
-    it.repairs.follow(was, now)
-    it.tried.follow(was, now)
-  })
-
+  progress.change(it => it.repairs.follow(was, now))
   drop_lapsed_ticks()
 }

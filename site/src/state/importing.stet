@@ -49,7 +49,7 @@ pub fn import_rows() {
     and not current.repairs.has_any_outside(source.sheet.rows)
   undo.change_receipts(it => {
     it.add_receipt(receipt)
-    if has_all_repairs { it.are_repairs_imported = true }
+    if has_all_repairs { it.repairs.record_import() }
   })
 
   undo.remember(shown)

@@ -27,8 +27,7 @@ fn ProgressV1.upgraded(take self) -> Progress {
     step: @step,
     headers: @headers,
     settings: @settings,
-    repairs: @repairs,
-    tried: @tried,
+    repairs: RepairStages(made: @repairs, tried: @tried, are_imported: @are_repairs_imported),
     ticks: @ticks,
     receipts: if @is_header_switched { [] } else { @receipts },
     earlier_leavers: @earlier_leavers,
@@ -38,6 +37,5 @@ fn ProgressV1.upgraded(take self) -> Progress {
       ticks,
       receipts: if @is_header_switched { @receipts } else { [] },
     },
-    are_repairs_imported: @are_repairs_imported,
   }
 }

@@ -6,6 +6,7 @@ import ../report/receipt { Receipt, leavers_in }
 import ../rules/repairs { Repairs }
 import ../rules/settings { Settings }
 import ../rules/ticks { Ticks }
+import ./repair_stages { RepairStages }
 
 part old_progress
 
@@ -16,22 +17,18 @@ pub table Step | label: Str {
   done         | "Take away"
 }
 
-// `settings` were chosen for a sheet with these `headers`, and hold for no other. `tried` has the
-// repairs as they were at the last retry.
+// `settings` were chosen for a sheet with these `headers`, and hold for no other.
 pub type Progress {
   pub step: Step = :paste,
   pub headers: List<Text> = [],
   pub settings: Settings = Settings {},
-  pub repairs: Repairs = Repairs(),
-  pub tried: Repairs = Repairs(),
+  pub repairs: RepairStages = RepairStages(),
   pub ticks: Ticks = Ticks(),
   // There's one for each time that this sheet has been imported, as it now reads.
   pub readonly receipts: List<Receipt> = [],
   // Those who left in passes whose receipts have ended.
   earlier_leavers: List<Leaver> = [],
   set_aside: SetAside = SetAside {},
-  // Whether every repair is known to have gone in, which the receipts can't say once they've ended.
-  pub are_repairs_imported: Bool = false,
 }
   claim @receipts.is_empty() or @set_aside.receipts.is_empty()
 
@@ -88,13 +85,13 @@ pub fn Progress.add_receipt(edit self, receipt: Receipt) {
 
 pub fn Progress.take_back_receipt(edit self) {
   _ = @receipts.pop()
-  @are_repairs_imported = false
+  @repairs.forget_import()
 }
 
 // Nothing has been imported into a directory that has just been replaced, and nobody has left it.
 pub fn Progress.forget_imports(edit self) {
   (@receipts, @earlier_leavers, @set_aside) = ([], [], SetAside {})
-  @are_repairs_imported = false
+  @repairs.forget_import()
 }
 
 live slot = storage.slot("progress", Progress())

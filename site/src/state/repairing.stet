@@ -5,16 +5,11 @@ import ./progress
 import ./source
 import ./ticking { drop_lapsed_ticks }
 
-fn change_repairs(make_change: pure fn(edit Repairs)) {
-  progress.change(it => {
-    make_change(edit it.repairs)
-    it.are_repairs_imported = false
-  })
-}
+fn make_repair(make_change: pure fn(edit Repairs)) { progress.change(it => it.repairs.make(make_change)) }
 
 pub fn apply(edits: [Edit]) {
   sheet = source.sheet
-  change_repairs(it => it.set(sheet, edits))
+  make_repair(it => it.set(sheet, edits))
 }
 
 pub fn repair(row: Size, cells: List<Text>) { apply([Edit { row, cells }]) }
@@ -23,30 +18,23 @@ pub fn set_cell(row: Size, column: Size, text: Str) {
   repair(row, current.repaired_sheet.rows[row].cells_with(column, text))
 }
 
-// Takes back a repair that has been through a retry.
 pub fn withdraw_repair(row: Size) {
   sheet = source.sheet
-  undoing = Edit { row, cells: sheet.rows[row].cells }
-  progress.change(it => {
-    it.repairs.set(sheet, [undoing])
-    it.tried.set(sheet, [undoing])
-  })
-
+  progress.change(it => it.repairs.withdraw(sheet, row))
   drop_lapsed_ticks()
 }
 
 pub fn tell_apart(row: Size) {
   sheet = source.sheet
-  change_repairs(it => it.tell_apart(sheet, row))
+  make_repair(it => it.tell_apart(sheet, row))
 }
 
 pub fn rejoin(row: Size) {
   sheet = source.sheet
-  change_repairs(it => it.rejoin(sheet, row))
+  make_repair(it => it.rejoin(sheet, row))
 }
 
-// A retry plans the whole repaired sheet afresh, so it keeps every rule that a first try does.
 pub fn retry() {
-  progress.change(it => it.tried = it.repairs)
+  progress.change(it => it.repairs.retry())
   drop_lapsed_ticks()
 }
