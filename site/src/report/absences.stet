@@ -38,9 +38,7 @@ pub fn list_absences(directory: Directory, sheet: Sheet, settings: Settings) -> 
 
 // What may say whom a row is about. With too many cells, it could be in any column.
 fn own_terms(row: Row, width: Size, settings: Settings) -> List<Term> {
-  own = [Field.id, Field.email, Field.name].map(
-    field => tidy(settings.columns(field).map(column => row.cell(column)).join(" "))
-  )
+  own = [Field.id, Field.email, Field.name].map(field => settings.cell(row, field))
   strays = if row.cells.size > width { row.cells.map(tidy) } else { List<Text>() }
   terms_of(own + strays, own[..1] + strays)
 }

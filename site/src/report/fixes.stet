@@ -9,7 +9,7 @@ import ../rules/repairs { Edit }
 import ../rules/sheet { Sheet, is_blank, is_file_of_rejects, tidy }
 import ./listing { Listing }
 import ./preview { Preview }
-import ./reasons { cell_for, listed_as, lookalikes_for, name_of }
+import ./reasons { listed_as, lookalikes_for, name_of }
 import ./typos { is_near, mended_email, share_a_word }
 
 const max_people_offered = 4
@@ -44,7 +44,7 @@ fn Fixer.merges_people(self, change: Edit) -> Bool {
 }
 
 fn Fixer.has_key(self, row: Size, key: Str) -> Bool {
-  cell = cell_for(@preview, row, @preview.settings.key.field)
+  cell = @preview.cell(row, @preview.settings.key.field)
   cell.equals_no_case_ascii(key) or @is_same_id(cell, key)
 }
 
@@ -83,7 +83,7 @@ fn Fixer.fixes(self, problem: Problem) -> List<Fix> {
   }
 }
 
-fn Fixer.cell(self, field: Field) -> Text { cell_for(@preview, @row, field) }
+fn Fixer.cell(self, field: Field) -> Text { @preview.cell(@row, field) }
 
 fn Fixer.handle_of(self, person: Person) -> Text { person.surest_handle_by(@preview.settings.key) }
 
@@ -255,7 +255,7 @@ fn Fixer.move_up(self, leavers: [Size]) -> List<Fix> {
 // Whether a row has the key of the person at this place after the import.
 fn Fixer.is_about(self, row: Size, place: Place) -> Bool {
   key = @preview.settings.key
-  cell = cell_for(@preview, row, key.field)
+  cell = @preview.cell(row, key.field)
   cell.lower_ascii() == @preview.after.people[place].tag(key)
     or @preview.after.recognize(key, cell) == place
 }
@@ -264,8 +264,7 @@ fn Fixer.pick_manager(self, candidate: Candidate) -> List<Fix> {
   (handle, title) = match candidate {
     :listed(place) =>
       (@handle_of(@preview.after.people[place]), copy @preview.after.people[place].title)
-    :incoming(row) =>
-      (cell_for(@preview, row, @preview.settings.key.field), cell_for(@preview, row, :title))
+    :incoming(row) => (@preview.cell(row, @preview.settings.key.field), @preview.cell(row, :title))
   }
 
   if handle == "" { return [] }
@@ -316,7 +315,7 @@ fn Fixer.all_rows(self) -> List<Size> { List.filled_by(@preview.sheet.rows.size,
 fn Fixer.rows_with_same(self, field: Field) -> List<Size> {
   text = @cell(field)
   @all_rows().filter(row => {
-    cell = cell_for(@preview, row, field)
+    cell = @preview.cell(row, field)
     if cell.equals_no_case_ascii(text) { return true }
 
     // A row that goes through may have found a manager whose name is those digits.

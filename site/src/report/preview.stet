@@ -125,6 +125,8 @@ pub fn Preview.take_back_from(self, edit saved: Saved) -> Bool {
   true
 }
 
+pub fn Preview.cell(self, row: Size, field: Field) -> Text { @settings.cell(@sheet.rows[row], field) }
+
 pub fn Preview.tally(self) -> Tally { Tally(@outcomes) }
 
 pub fn Preview.leavers(self) -> List<Leaver> {

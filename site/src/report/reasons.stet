@@ -1,6 +1,6 @@
 // Says in a sentence why a row was rejected, and which of its cells to look at.
 import ../rules/ids { is_same_number }
-import ../rules/person { Field, Person, Place }
+import ../rules/person { Person, Place }
 import ../rules/problem { Problem }
 import ../rules/sheet { tidy }
 import ./preview { Preview }
@@ -9,7 +9,7 @@ const max_leavers_named = 4
 
 pub fn reason(preview: Preview, row: Size, problem: Problem) -> Text {
   sheet = preview.sheet
-  manager = cell_for(preview, row, :manager)
+  manager = preview.cell(row, :manager)
   match problem {
     :extra_cells => "It has {sheet.rows[row].cells.size} cells for {sheet.headers.size.with_noun("column", "columns")}."
     :formula_error(column) => "{sheet.header(column)} says {tidy(sheet.rows[row].cell(column))}."
@@ -17,14 +17,14 @@ pub fn reason(preview: Preview, row: Size, problem: Problem) -> Text {
     :missing(:name) if listed_as(preview, row) is not none => "A name can’t be erased."
     :missing(:name) => "This would be a new person, and has no name."
     :missing(field) => "It has no {field.noun} to match by."
-    :ambiguous_id => "“{cell_for(preview, row, :id)}” could be {name_lookalikes(preview, row)}."
+    :ambiguous_id => "“{preview.cell(row, :id)}” could be {name_lookalikes(preview, row)}."
     :half_name =>
-      "“{cell_for(preview, row, :name)}” is only half a name, and isn’t what the directory has."
-    :bad_email => "“{cell_for(preview, row, :email)}” isn’t an email address."
-    :bad_date => "“{cell_for(preview, row, :start_date)}” can’t be read as a date."
-    :ambiguous_date => "“{cell_for(preview, row, :start_date)}” could be either of two dates."
+      "“{preview.cell(row, :name)}” is only half a name, and isn’t what the directory has."
+    :bad_email => "“{preview.cell(row, :email)}” isn’t an email address."
+    :bad_date => "“{preview.cell(row, :start_date)}” can’t be read as a date."
+    :ambiguous_date => "“{preview.cell(row, :start_date)}” could be either of two dates."
     :duplicate(other) => disagreement(preview, row, other)
-    :taken(key, holder) => "{preview.after.people[holder].name} has the {key.field.noun} {cell_for(preview, row, key.field)}."
+    :taken(key, holder) => "{preview.after.people[holder].name} has the {key.field.noun} {preview.cell(row, key.field)}."
     :unknown_manager => "Nobody goes by “{manager}”."
     :manager_leaving([only]) => "Reports to {name_leaver(preview, only)}, who is a leaver."
     :manager_leaving(several) =>
@@ -59,10 +59,10 @@ pub fn columns_at_fault(preview: Preview, row: Size, problem: Problem) -> List<S
 pub fn name_of(preview: Preview, row: Size) -> Text {
   listed = listed_as(preview, row).map(place => copy preview.before.people[place].name) else ""
   names = [
-    cell_for(preview, row, :name),
+    preview.cell(row, :name),
     listed,
-    cell_for(preview, row, :email),
-    cell_for(preview, row, :id),
+    preview.cell(row, :email),
+    preview.cell(row, :id),
   ]
   names.first_where(name => name != "") else "No name"
 }
@@ -70,19 +70,13 @@ pub fn name_of(preview: Preview, row: Size) -> Text {
 // Whoever had this row's key before the import.
 pub fn listed_as(preview: Preview, row: Size) -> Place? {
   key = preview.settings.key
-  preview.before.recognize(key, cell_for(preview, row, key.field))
+  preview.before.recognize(key, preview.cell(row, key.field))
 }
 
 // The people whom a row's ID could mean, if it's none of theirs exactly.
 pub fn lookalikes_for(preview: Preview, row: Size) -> List<Person> {
-  places = preview.before.matches(:id, cell_for(preview, row, :id))
+  places = preview.before.matches(:id, preview.cell(row, :id))
   places.map(place => copy preview.before.people[place])
-}
-
-pub fn cell_for(preview: Preview, row: Size, field: Field) -> Text {
-  tidy(
-    preview.settings.columns(field).map(column => preview.sheet.rows[row].cell(column)).join(" ")
-  )
 }
 
 fn name_lookalikes(preview: Preview, row: Size) -> Text {

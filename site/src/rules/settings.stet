@@ -4,7 +4,7 @@ import text_search
 import unicode
 import ./dates { DateOrder }
 import ./person { Field, Key }
-import ./sheet { Sheet }
+import ./sheet { Row, Sheet, tidy }
 
 // What a column is used for. `headers` are the names that it's guessed from, likeliest first.
 pub table Role | label: Str                   | field: Field? | headers: Str {
@@ -66,6 +66,11 @@ pub fn Settings.column(self, field: Field) -> Size? { @columns(field).first() }
 // Only a name can have two columns, and then the first name comes first.
 pub fn Settings.columns(self, field: Field) -> List<Size> {
   Role.all.filter(role => role.field == field).filter_map(role => @roles.find(role))
+}
+
+// What a row says of a field, tidied. It's empty if no column has that field.
+pub fn Settings.cell(self, row: Row, field: Field) -> Text {
+  tidy(@columns(field).map(column => row.cell(column)).join(" "))
 }
 
 // Gives a column a role, and takes that from any other column that had it.
