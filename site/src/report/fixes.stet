@@ -1,27 +1,27 @@
 // Suggests repairs for a rejected row. None is made until the administrator picks it.
 import ../rules/dates
 import ../rules/entry { read_tag }
-import ../rules/ids { is_same_number }
-import ../rules/person { Field, Key, Person, Place }
+import ../rules/person { Field, Person, Place }
 import ../rules/problem { Candidate, Problem }
 import ../rules/records { is_ditto_mark }
-import ../rules/repairs { Edit }
+import ../rules/repairs { Edit, ToldApart }
 import ../rules/sheet { Sheet, is_blank, is_file_of_rejects, tidy }
 import ./listing { Listing }
 import ./preview { Preview }
 import ./reasons { listed_as, lookalikes_for, name_of }
+import ./sameness { has_key, has_manager, likely_people, may_be_row_of }
 import ./typos { is_near, mended_email, share_a_word }
 
 const max_people_offered = 4
 
 pub data Fix { label: Text, edits: List<Edit> }
 
-type Fixer { preview: read Preview, row: Size, told_apart: read Map<Size, Size> }
+type Fixer { preview: read Preview, row: Size, told_apart: read ToldApart }
 
 pub fn suggest_fixes(
   preview: Preview,
   row: Size,
-  told_apart: Map<Size, Size> = Map(),
+  told_apart: ToldApart = ToldApart(),
 ) -> List<Fix> {
   // She only sees one row as she picks a fix, so it mustn't lose what others have in them.
   claim every fix in result { fix.spares_values(preview.sheet) }
@@ -30,22 +30,29 @@ pub fn suggest_fixes(
   fixer = Fixer { preview, row, told_apart }
   fixer.fixes(problem).filter(
     fix => fix.edits.any(it => it.cells != preview.sheet.rows[it.row].cells)
-      and not fix.edits.any(it => fixer.merges_people(it))
+      and not fixer.may_merge_people(problem, fix)
   )
 }
 
-// Whether an edit gives a row the key of one that she has told it apart from.
-fn Fixer.merges_people(self, change: Edit) -> Bool {
-  group = @told_apart.get(change.row) else return false
-  field = @preview.settings.key.field
-  key = tidy(change.cells[@preview.settings.column(field) else return false])
-  if read_tag(key, @preview.settings) == "" or @has_key(change.row, key) { return false }
-  @told_apart.any((other, its_group) => its_group == group and @has_key(other, key))
+// Whether a fix could make one person of rows that are different people, and so lose one.
+fn Fixer.may_merge_people(self, problem: Problem, fix: Fix) -> Bool {
+  if problem is not :duplicate(_) { return fix.edits.any(it => @takes_key_of_twin(it)) }
+
+  // These rows share their key already, and the fix makes them alike in all else.
+  name = name_of(@preview, @row)
+  fix.edits.count(it => @told_apart.has(it.row)) > 1
+    or not fix.edits.all(it => is_near(name_of(@preview, it.row), name))
 }
 
-fn Fixer.has_key(self, row: Size, key: Str) -> Bool {
-  cell = @preview.cell(row, @preview.settings.key.field)
-  cell.equals_no_case_ascii(key) or @is_same_id(cell, key)
+// Whether an edit gives a row a new key, and she has told it apart from a row which has that.
+fn Fixer.takes_key_of_twin(self, change: Edit) -> Bool {
+  if not @told_apart.has(change.row) { return false }
+
+  settings = @preview.settings
+  key = tidy(change.cells[settings.column(settings.key.field) else return false])
+  read_tag(key, settings) != ""
+    and not has_key(@preview, change.row, key)
+    and @told_apart.any_twin(change.row, twin => has_key(@preview, twin, key))
 }
 
 // Whether it drops cells from at most one row, or else only blank ones.
@@ -141,11 +148,7 @@ fn Fixer.may_duplicate(self, person: Person) -> Bool {
 // Offers the key of each listed person whom the row seems to be about.
 fn Fixer.identify(self) -> List<Fix> {
   if listed_as(@preview, @row) is not none { return [] }
-  key = @preview.settings.key
-  described = Person { id: @cell(:id), name: @cell(:name), email: @cell(:email) }
-  likely =
-    @preview.before.people.filter(person => person.tag(key) != "" and resembles(described, person))
-  @offer_keys(likely)
+  @offer_keys(likely_people(@preview, @row).filter(it => it.tag(@preview.settings.key) != ""))
 }
 
 fn Fixer.offer_keys(self, people: [Person]) -> List<Fix> {
@@ -153,13 +156,6 @@ fn Fixer.offer_keys(self, people: [Person]) -> List<Fix> {
     text = @handle_of(person)
     @set("It’s {person.name} ({text})", @preview.settings.key.field, text)
   })
-}
-
-fn resembles(described: Person, person: Person) -> Bool {
-  if described.name != "" { return is_near(described.name, person.name) }
-  Key.all.any(
-    key => described.tag(key) != "" and key.plain(described.tag(key)) == key.plain(person.tag(key))
-  )
 }
 
 // Offers the nearest cell above that isn't a ditto mark too.
@@ -203,14 +199,12 @@ fn Fixer.pick_date(self) -> List<Fix> {
     .map(day => @set(dates.in_words(day), :start_date, "{day}"))
 }
 
-// Makes the other rows with this key into repeats of this one. If their names differ, or she has
-// told them apart, they may be different people, and that would lose one.
+// Makes the other rows with this key into repeats of this one.
 fn Fixer.prevail(self) -> List<Fix> {
   claim every fix in result { fix.spares_values(@preview.sheet) }
 
-  rows = @rows_with_same(@preview.settings.key.field)
-  if rows.count(row => @told_apart.has(row)) > 1 { return [] }
-  if not rows.all(row => is_near(name_of(@preview, row), name_of(@preview, @row))) { return [] }
+  key = @preview.key_of(@row)
+  rows = @all_rows().filter(row => has_key(@preview, row, key))
   edits = rows.map(row => Edit { row, cells: copy @preview.sheet.rows[@row].cells })
 
   // The other rows would lose any extra cells too.
@@ -225,11 +219,9 @@ fn Fixer.prevail(self) -> List<Fix> {
 
 // A misspelled manager is often copied down a column, so this mends every row that has it.
 fn Fixer.respell_manager(self) -> List<Fix> {
-  (typed, rows) = (@cell(:manager), @rows_with_same(:manager))
-  first_few(@preview.after.people.filter(person => is_near(typed, person.name))).map(person => {
-    handle = @handle_of(person)
-    @set_in(rows, "Use {person.name} ({handle}){reach(rows)}", :manager, handle)
-  })
+  (typed, rows) = (@cell(:manager), @rows_with_same_manager())
+  first_few(@preview.after.people.filter(person => is_near(typed, person.name)))
+    .map(person => @use_manager(rows, person))
 }
 
 // Offers the manager whom a leaver's reports move up to. If the cell can only mean one leaver, this
@@ -241,30 +233,30 @@ fn Fixer.move_up(self, leavers: [Size]) -> List<Fix> {
     if heirs.size == max_people_offered { break }
   }
 
-  alike: List<Size> = if leavers.size == 1 { @rows_with_same(:manager) } else { [@row] }
+  alike: List<Size> = if leavers.size == 1 { @rows_with_same_manager() } else { [@row] }
   heirs.filter_map(heir => {
     // A receipt can be older than a directory that was edited by hand.
     person = try @preview.after.people.get(heir)
-    rows = alike.filter(row => not @is_about(row, heir))
-    if not rows.has(@row) { return none }
-    handle = @handle_of(person)
-    @set_in(rows, "Use {person.name} ({handle}){reach(rows)}", :manager, handle)
+    rows = alike.filter(row => not may_be_row_of(@preview, row, heir))
+    if rows.has(@row) { @use_manager(rows, person) } else { none }
   })
 }
 
-// Whether a row has the key of the person at this place after the import.
-fn Fixer.is_about(self, row: Size, place: Place) -> Bool {
-  key = @preview.settings.key
-  cell = @preview.cell(row, key.field)
-  cell.lower_ascii() == @preview.after.people[place].tag(key)
-    or @preview.after.recognize(key, cell) == place
+fn Fixer.rows_with_same_manager(self) -> List<Size> {
+  manager = @cell(:manager)
+  @all_rows().filter(row => has_manager(@preview, row, manager))
+}
+
+fn Fixer.use_manager(self, rows: [Size], person: Person) -> Fix {
+  handle = @handle_of(person)
+  @set_in(rows, "Use {person.name} ({handle}){reach(rows)}", :manager, handle)
 }
 
 fn Fixer.pick_manager(self, candidate: Candidate) -> List<Fix> {
   (handle, title) = match candidate {
     :listed(place) =>
       (@handle_of(@preview.after.people[place]), copy @preview.after.people[place].title)
-    :incoming(row) => (@preview.cell(row, @preview.settings.key.field), @preview.cell(row, :title))
+    :incoming(row) => (@preview.key_of(row), @preview.cell(row, :title))
   }
 
   if handle == "" { return [] }
@@ -311,22 +303,5 @@ fn reach(rows: [Size]) -> Text {
 }
 
 fn Fixer.all_rows(self) -> List<Size> { List.filled_by(@preview.sheet.rows.size, row => row) }
-
-fn Fixer.rows_with_same(self, field: Field) -> List<Size> {
-  text = @cell(field)
-  @all_rows().filter(row => {
-    cell = @preview.cell(row, field)
-    if cell.equals_no_case_ascii(text) { return true }
-
-    // A row that goes through may have found a manager whose name is those digits.
-    field != :email and @preview.outcomes[row] is :rejected(_) and @is_same_id(cell, text)
-  })
-}
-
-// Whether two IDs differ only in zeros that don't tell lookalikes apart.
-fn Fixer.is_same_id(self, one: Str, other: Str) -> Bool {
-  is_same_number(one, other)
-    and @preview.before.matches(:id, one) == @preview.before.matches(:id, other)
-}
 
 fn first_few<T>(people: [T]) -> [T] { people[..min(people.size, max_people_offered)] }

@@ -1,5 +1,6 @@
 import ../rules/directory { Directory }
 import ../rules/helpers { firm_with_lookalikes, padded_firm, small_firm }
+import ../rules/person { Key }
 import ../rules/repairs { Repairs }
 import ../rules/settings { Blanks, Settings }
 import ../rules/sheet { Sheet }

@@ -69,8 +69,7 @@ pub fn name_of(preview: Preview, row: Size) -> Text {
 
 // Whoever had this row's key before the import.
 pub fn listed_as(preview: Preview, row: Size) -> Place? {
-  key = preview.settings.key
-  preview.before.recognize(key, preview.cell(row, key.field))
+  preview.before.recognize(preview.settings.key, preview.key_of(row))
 }
 
 // The people whom a row's ID could mean, if it's none of theirs exactly.

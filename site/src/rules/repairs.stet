@@ -18,6 +18,9 @@ data Seat { group: Size, nth: Size }
 // All other rows share `by_pasted`, so those that were pasted alike are repaired together.
 pub type Repairs { by_pasted: Book, apart: List<Apart> = [] }
 
+// The rows of one sheet that she has told apart, each with the group that it was pasted like.
+pub type ToldApart { groups: Map<Size, Size> }
+
 Apart is Json
 pub Repairs is Json
 
@@ -28,7 +31,7 @@ pub fn Repairs.set(edit self, sheet: Sheet, edits: [Edit]) {
   claim @groups() == (old self).groups()
 
   // A row that she has told apart changes only by an edit of its own.
-  claim every row, _ in (old self).rows_told_apart(sheet) {
+  claim every row, _ in (old self).rows_told_apart(sheet).groups {
     edits.any(it => it.row == row)
       or @applied_to(sheet).rows[row] == (old self).applied_to(sheet).rows[row]
   }
@@ -158,18 +161,27 @@ pub fn Repairs.rejoin(edit self, sheet: Sheet, row: Size) {
   @apart.retain(group => not is_pasted_as(sheet.rows[row], group.pasted, sheet.headers.size))
 }
 
-// Gives each such row a number, which it shares with just those that it was told apart from.
-pub fn Repairs.rows_told_apart(self, sheet: Sheet) -> Map<Size, Size> {
+pub fn Repairs.rows_told_apart(self, sheet: Sheet) -> ToldApart {
   claim every row: Size {
     result.has(row) == (row < sheet.rows.size and @seats(sheet)[row] is not none)
   }
 
-  var rows = Map<Size, Size>()
+  var groups = Map<Size, Size>()
   for row, found in @seats(sheet) {
-    if found is some(seat) { rows[row] = seat.group }
+    if found is some(seat) { groups[row] = seat.group }
   }
 
-  rows
+  ToldApart { groups }
+}
+
+pub fn ToldApart.new() -> ToldApart { ToldApart { groups: Map() } }
+
+pub fn ToldApart.has(self, row: Size) -> Bool { @groups.has(row) }
+
+// Whether this is true of any row that she has told `row` apart from.
+pub fn ToldApart.any_twin(self, row: Size, is_match: fn(Size) -> Bool) -> Bool {
+  group = @groups.get(row) else return false
+  @groups.any((other, its_group) => other != row and its_group == group and is_match(other))
 }
 
 fn Repairs.groups(self) -> List<List<Text>> { @apart.map(it => copy it.pasted) }
