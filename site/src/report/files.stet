@@ -1,9 +1,8 @@
 // The files that the administrator takes away. Each can be read back as a sheet.
 import csv
 import ../rules/directory { Directory }
+import ../rules/file_of_rejects { reject_lines }
 import ../rules/person { Field }
-import ../rules/records { reject_headers }
-import ../rules/sheet { is_file_of_rejects }
 import ./leavers { Leaver }
 import ./listing { Listing }
 import ./preview { Preview }
@@ -32,21 +31,12 @@ fn people_file(listings: [Listing]) -> Text {
 
 // Has every cell of each rejected row, with any repairs, even in columns that aren't imported.
 pub fn rejects_file(preview: Preview, rejected_rows: [Size]) -> Text {
-  sheet = preview.sheet
+  rejects = rejected_rows.map(row => {
+    :rejected(problem) = preview.outcomes[row] else panic("these rows still fail")
+    (row, reason(preview, row, problem))
+  })
 
-  // If the sheet was itself a file of rejects, its old reasons give way to the new ones.
-  start = if is_file_of_rejects(sheet.headers) { reject_headers.size } else { 0 }
-
-  var lines: List<List<Text>> = [reject_headers + sheet.headers[start..]]
-  for at in rejected_rows {
-    row = sheet.rows[at]
-    :rejected(problem) = preview.outcomes[at] else panic("these rows still fail")
-    why: List<Text> = ["{row.number}", reason(preview, at, problem)]
-
-    // The import reads a line break as a space anyway, and the next line might look like a row.
-    lines.push(why + row.cells[start..].map(cell => cell.replace("\n", " ")))
-  }
-
+  lines = reject_lines(preview.sheet, rejects)
   width = lines.map(line => line.size).max() else panic("there's a header")
   as_csv(lines, formats: List.filled_by(width, column => format_for(lines, column)))
 }

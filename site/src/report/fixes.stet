@@ -1,11 +1,12 @@
 // Suggests repairs for a rejected row. None is made until the administrator picks it.
 import ../rules/dates
 import ../rules/entry { read_tag }
+import ../rules/file_of_rejects { is_file_of_rejects }
 import ../rules/person { Field, Person, Place }
 import ../rules/problem { Candidate, Problem }
 import ../rules/records { is_ditto_mark }
 import ../rules/repairs { Edit, ToldApart }
-import ../rules/sheet { Sheet, is_blank, is_file_of_rejects, tidy }
+import ../rules/sheet { Sheet, is_blank, tidy }
 import ./listing { Listing }
 import ./preview { Preview }
 import ./reasons { listed_as, lookalikes_for, name_of }

@@ -1,15 +1,13 @@
 // Decides which pasted lines belong together. A quoted cell may run over several lines, so a stray
 // quotation mark could swallow the rows under it. run_ons.stet lists such records for her to check.
 import csv { ParseError, Separator }
+import ./file_of_rejects { may_head_a_file_of_rejects }
 
 // A header, a row or an empty line.
 pub data Record { cells: List<Text>, line_count: Size }
 
 // `width` is the number of cells in the first record that has anything in it.
 pub data Layout { separator: Separator, width: Size }
-
-// These come first in rejects.csv, so that a row's extra cells are still extra when it's imported.
-pub const reject_headers: List<Text> = ["Source row", "Why it failed"]
 
 const leniency = csv.Leniency { quotes: :allow_stray, trim_around_quotes: true }
 
@@ -45,7 +43,7 @@ fn Layout.run_on_width(self, lines: [Str], at: Size) -> Size? {
 fn guess_separator(text: Str) -> Separator {
   likeliest = csv.guess_separator(text)
   first_line = text.trim_start().cut('\n').0
-  is_doubtful = likeliest == ',' or reject_headers.all(header => first_line.contains(header))
+  is_doubtful = likeliest == ',' or may_head_a_file_of_rejects(first_line)
   if is_doubtful and not first_line.has(likeliest) {
     csv.guess_separator(first_line)
   } else {

@@ -1,7 +1,8 @@
 // Splits pasted text into rows and cells, without yet asking what any of them mean.
 import csv
 import unicode
-import ./records { Layout, reject_headers, with_usual_line_ends }
+import ./file_of_rejects { drop_padding, is_file_of_rejects }
+import ./records { Layout, with_usual_line_ends }
 import ./run_ons { RunOn, find_run_ons }
 
 // `number` is the one that a spreadsheet shows beside the row. There's a cell for each column,
@@ -115,26 +116,6 @@ pub fn tidy(cell: Str) -> Text {
 pub fn is_blank(cell: Str) -> Bool { tidy(cell).is_empty() }
 
 fn usual_width(rows: [Row]) -> Size { rows.map(row => row.cells.size).sorted()[rows.size / 2] }
-
-pub fn is_file_of_rejects(headers: [Text]) -> Bool {
-  headers.map(header => tidy(header)).starts_with(reject_headers)
-}
-
-// A spreadsheet gives every line as many cells as the longest. rejects.csv is written with no blank
-// header, so without one it hasn't been padded, and a blank that ends a row is that row's own.
-fn drop_padding(edit names: List<Text>, edit rows: [Row]) {
-  width = size_without_blanks(names)
-  if width == names.size { return }
-
-  names.truncate(width)
-  for edit row in rows {
-    row.cells.truncate(max(width, size_without_blanks(row.cells)))
-  }
-}
-
-fn size_without_blanks(cells: [Text]) -> Size {
-  cells.find_last_where(cell => not is_blank(cell)).map(last => last + 1) else 0
-}
 
 // An extra cell is kept even if it's empty, since it may be the only sign that a stray comma has
 // pushed a row's values along.
