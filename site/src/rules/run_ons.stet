@@ -27,7 +27,7 @@ pub fn find_run_ons(layout: Layout, lines: [Str], records: [Record]) -> List<Run
         first_line: at + 1,
         last_line: at + own.size,
         text: own.join("\n"),
-        may_be_several: own.count(line => layout.is_whole_row(line)) > 1,
+        may_be_several: layout.joins_whole_rows(own),
       })
     }
 

@@ -139,6 +139,15 @@ test "any one kind of line ending will do, but a stray one is reported" {
   expect Sheet.read("A,B\n1,x\r2,y\n3,z", true) fails csv.ParseError { line: 2, kind: :bare_cr }
 }
 
+test "a fault in a later whole row is blamed on the mark that's open above it" {
+  expect Sheet.read("A,B\n1,\"x\n2,y\"\rz", true) fails csv.ParseError {
+    line: 2,
+    kind: :unclosed_quote,
+  }
+
+  expect Sheet.read("A,B\n1,\"x\ny\"\rz", true) fails csv.ParseError { kind: :bare_cr, .. }
+}
+
 test "commas in the values don't outvote the header's separator" {
   expect cells_of("ID;A;B;C\nn;,;\"x\ny\";,\nn;,;\"x\ny\";,") == ["n|,|x\ny|,", "n|,|x\ny|,"]
 }

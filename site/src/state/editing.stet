@@ -1,4 +1,5 @@
 // Changing the pasted text or the header checkbox, while the same import goes on.
+import ../rules/records { with_line_feeds }
 import ../rules/sheet { Sheet }
 import ./progress
 import ./source
@@ -9,12 +10,10 @@ import ./undo
 var earlier_sheet = Sheet {}
 
 pub fn edit_text(text: Str) {
-  if as_shown(text) != as_shown(source.text) { undo.change_receipts(it => it.end_receipts()) }
+  // The box changes a file's line ends, which isn't an edit of hers.
+  if with_line_feeds(text) != with_line_feeds(source.text) { undo.change_receipts(it => it.end_receipts()) }
   edit_source(() => source.set_text(text))
 }
-
-// The box ends every line in the same way, whatever a file had.
-fn as_shown(text: Str) -> Text { text.replace("\r\n", "\n").replace("\r", "\n") }
 
 pub fn set_has_header(choice: Bool) {
   if choice == source.has_header { return }
