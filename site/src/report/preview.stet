@@ -125,7 +125,9 @@ pub fn Preview.take_back_from(self, edit saved: Saved) -> Bool {
   true
 }
 
-pub fn Preview.cell(self, row: Size, field: Field) -> Text { @settings.cell(@sheet.rows[row], field) }
+pub fn Preview.cell(self, row: Size, field: Field) -> Text {
+  @settings.cell(@sheet.rows[row], field)
+}
 
 // The cell that a row is matched by.
 pub fn Preview.key_of(self, row: Size) -> Text { @cell(row, @settings.key.field) }

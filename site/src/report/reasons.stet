@@ -24,7 +24,8 @@ pub fn reason(preview: Preview, row: Size, problem: Problem) -> Text {
     :bad_date => "“{preview.cell(row, :start_date)}” can’t be read as a date."
     :ambiguous_date => "“{preview.cell(row, :start_date)}” could be either of two dates."
     :duplicate(other) => disagreement(preview, row, other)
-    :taken(key, holder) => "{preview.after.people[holder].name} has the {key.field.noun} {preview.cell(row, key.field)}."
+    :taken(key, holder) =>
+      "{preview.after.people[holder].name} has the {key.field.noun} {preview.cell(row, key.field)}."
     :unknown_manager => "Nobody goes by “{manager}”."
     :manager_leaving([only]) => "Reports to {name_leaver(preview, only)}, who is a leaver."
     :manager_leaving(several) =>
@@ -58,12 +59,7 @@ pub fn columns_at_fault(preview: Preview, row: Size, problem: Problem) -> List<S
 // The best name that there is for the person in a row.
 pub fn name_of(preview: Preview, row: Size) -> Text {
   listed = listed_as(preview, row).map(place => copy preview.before.people[place].name) else ""
-  names = [
-    preview.cell(row, :name),
-    listed,
-    preview.cell(row, :email),
-    preview.cell(row, :id),
-  ]
+  names = [preview.cell(row, :name), listed, preview.cell(row, :email), preview.cell(row, :id)]
   names.first_where(name => name != "") else "No name"
 }
 

@@ -1,5 +1,6 @@
 // Which rows and people a suggestion takes for the same. Two cells are compared by `is_same_key`,
-// and a cell with a person by the directory. Each function says where it departs from that, and why.
+// and a cell with a person by the directory. Each function says where it departs from that, and
+// why.
 import ../rules/ids { is_same_number }
 import ../rules/person { Key, Person, Place }
 import ./preview { Preview }
@@ -38,7 +39,9 @@ pub fn may_be_row_of(preview: Preview, row: Size, place: Place) -> Bool {
 // this is looser: a name can be a slip or two out, and with no name an ID means every lookalike.
 pub fn likely_people(preview: Preview, row: Size) -> List<Person> {
   name = preview.cell(row, :name)
-  if name != "" { return preview.before.people.filter(person => is_near(name, person.name)) }
+  if name != "" {
+    return preview.before.people.filter(person => is_near(name, person.name))
+  }
 
   var places = Key.all.flat_map(key => preview.before.holders(key, preview.cell(row, key.field)))
   places.sort()

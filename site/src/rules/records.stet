@@ -83,8 +83,8 @@ fn Layout.read_record(self, lines: [Str], at: Size) -> Record {
   }
 }
 
-// The rule for a lone mark. It opens a quotation if that closes as valid CSV, doesn't join two whole
-// rows, and leaves the row with all of its cells. Otherwise it's a ditto mark.
+// The rule for a lone mark. It opens a quotation if that closes as valid CSV, doesn't join two
+// whole rows, and leaves the row with all of its cells. Otherwise it's a ditto mark.
 fn Layout.read_as_quotation(self, lines: [Str], at: Size) -> Record? {
   require at < lines.size
   claim if result is some(record) { is_one_row(lines, at, record.line_count) }
@@ -144,7 +144,8 @@ fn read_as_dittos(separator: Separator, line: Str) -> Record? {
   claim if result is some(record) { record.line_count == 1 }
 
   if not has_lone_mark(separator, line) { return none }
-  escaped: List<Text> = parts_of(separator, line).map(part => if is_ditto_mark(part) { `""""` } else { copy part })
+  escaped: List<Text> =
+    parts_of(separator, line).map(part => if is_ditto_mark(part) { `""""` } else { copy part })
   cells = parse_cells(separator, escaped.join("{Char(separator)}")) catch _ { return none }
   Record { cells, line_count: 1 }
 }

@@ -11,7 +11,10 @@ var earlier_sheet = Sheet {}
 
 pub fn edit_text(text: Str) {
   // The box changes a file's line ends, which isn't an edit of hers.
-  if with_line_feeds(text) != with_line_feeds(source.text) { undo.change_receipts(it => it.end_receipts()) }
+  if with_line_feeds(text) != with_line_feeds(source.text) {
+    undo.change_receipts(it => it.end_receipts())
+  }
+
   edit_source(() => source.set_text(text))
 }
 

@@ -5,7 +5,9 @@ import ./progress
 import ./source
 import ./ticking { drop_lapsed_ticks }
 
-fn make_repair(make_change: pure fn(edit Repairs)) { progress.change(it => it.repairs.make(make_change)) }
+fn make_repair(make_change: pure fn(edit Repairs)) {
+  progress.change(it => it.repairs.make(make_change))
+}
 
 pub fn apply(edits: [Edit]) {
   sheet = source.sheet
