@@ -1,8 +1,8 @@
 // Turns rows of cells into what they ask of the directory. This finds every problem that shows
 // before any row is tried.
 import email { Email }
-import ./account { is_true_account }
-import ./asked { cell_of, has_details_of, wish }
+import ./proofs/account { is_true_account }
+import ./proofs/asked { cell_of, has_details_of, wish }
 import ./dates
 import ./directory { Directory }
 import ./ids { digits_have_no_case, is_same_number, plain_id, without_zeros }

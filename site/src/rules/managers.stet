@@ -5,7 +5,7 @@ import ./arrivals {
   Arrival, Claimant, find_key_changes, has_no_new_rivals, is_kept_id, is_mention_of, is_step,
   keys_stay, list_arrivals, list_mentions,
 }
-import ./asked { is_meant }
+import ./proofs/asked { is_meant }
 import ./directory { Directory }
 import ./entry { Entry, agree }
 import ./ids { digits_have_no_case, number_in }
@@ -204,59 +204,4 @@ fn Index.find(self, mention: Mention) -> List<Answer>? {
 
 fn Answer.identity(self) -> (Text, Candidate?) {
   (@tag, if @tag == "" { @candidate } else { none })
-}
-
-// Whether a row's manager cell can mean the person at `place`, and nobody else has a better claim
-// to it.
-pub spec fn Managers.allow(self, row: Size, directory: Directory, place: Place) -> Bool {
-  opaque
-
-  @cell_allows(row, directory, place)
-    and @spellings.get(row) is some(others)
-    and every other in others { @cell_allows(other, directory, place) }
-}
-
-spec fn Managers.cell_allows(self, row: Size, directory: Directory, place: Place) -> Bool {
-  reference = @by_row.get(row) else return false
-  person = directory.people.get(place) else return false
-  person.is_known_as(reference.mention) and reference.has_no_rival(place, person.tag(@key))
-}
-
-pub spec fn Managers.choice(self, row: Size, directory: Directory, present: Place?) -> Place? {
-  if present is some(place) and @allow(row, directory, place) { return place }
-  [answer] = (try @by_row.get(row)).answers else return none
-  found = match answer.candidate {
-    :listed(place) => place
-    :incoming(_) => try directory.find(@key, answer.tag)
-  }
-
-  if @allow(row, directory, found) { found } else { none }
-}
-
-pub spec fn Managers.are_for(self, directory: Directory, entries: [Entry], key: Key) -> Bool {
-  @key == key
-    and are_manager_spellings(@spellings, entries)
-    and known_spellings(entries) == @spellings
-    and @by_row.size == entries.size
-    and every row, reference in @by_row {
-      is_mention_of(reference.mention, directory, entries, key, entries[row].values.manager else "")
-        and every who: Claimant {
-          if who.mention == reference.mention {
-            reference.has_no_rival(who.place, who.tag) == who.is_unrivaled(directory, entries, key)
-          }
-        }
-    }
-}
-
-// The result is optional so that proofs needn't show that it returns.
-fn known_spellings(entries: [Entry]) -> List<List<Size>>? { list_manager_spellings(entries) }
-
-// Whether every person and row that's a candidate exists.
-pub spec fn Managers.fit(self, directory: Directory, rows: Size) -> Bool {
-  @by_row.size == rows
-    and @spellings.size == rows
-    and (every others in @spellings {
-      every other in others { other < rows }
-    })
-    and every reference in @by_row { are_in_range(reference.answers, directory.people.size, rows) }
 }

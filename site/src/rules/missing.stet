@@ -1,5 +1,5 @@
 // Finds who's in the directory but not in a sheet that should list everyone.
-import ./asked { cell_of }
+import ./proofs/asked { cell_of }
 import ./directory { Directory }
 import ./ids { is_same_number }
 import ./person { Key, Person, Place }

@@ -3,10 +3,10 @@
 // One row can clear the way for another, by adding its manager or giving up an email. So the rows
 // are tried round after round, until a round changes nothing. No row goes in twice, so that takes
 // at most one more round than there are rows.
-import ./account { a_step_keeps_the_account, is_true_account }
+import ./proofs/account { a_step_keeps_the_account, is_true_account }
 import ./arrivals { has_no_new_rivals, rivals_only_leave }
 import ./directory { Directory }
-import ./done {
+import ./proofs/satisfied {
   a_new_round_undoes_nothing, a_repeat_is_done, a_step_undoes_nothing, are_done, is_done_if_repeat,
   stay_done,
 }

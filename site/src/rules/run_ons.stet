@@ -3,6 +3,8 @@
 import json { Json }
 import ./records { Layout, Record }
 
+part proofs/run_ons
+
 // It may be the header. `first_line` counts from 1, and `text` is its lines as they were pasted.
 pub data RunOn { key first_line: Int, last_line: Int, text: Text, may_be_several: Bool }
 
@@ -73,10 +75,4 @@ fn Confirmed.copies_of(self, text: Str) -> Int { @copies.get(text) else 0 }
 pub fn Confirmed.leaves_out(self, run_ons: [RunOn]) -> List<RunOn> {
   pasted = Confirmed(run_ons)
   run_ons.filter(it => pasted.copies_of(it.text) > @copies_of(it.text))
-}
-
-pub proof fn she_is_asked_just_about_new_or_changed_rows(seen: [RunOn], now: [RunOn]) {
-  claim Confirmed(seen).leaves_out(now).is_empty() == every row in now {
-    now.count(it => it.text == row.text) <= seen.count(it => it.text == row.text)
-  }
 }

@@ -1,9 +1,9 @@
 // Imports generated sheets, whose few values often collide, and checks from their text that the
 // outcomes tell the truth about what happened to the directory.
-import ./helpers { small_firm }
-import ./outcome { Outcome }
-import ./person { Key, Person }
-import ./settings { Blanks }
+import ../helpers { small_firm }
+import ../outcome { Outcome }
+import ../person { Key, Person }
+import ../settings { Blanks }
 
 type Pick = Int where 0 <= it <= 7
 type Handle = id(Pick) | name(Pick) | first_name(Pick) | email(Pick)

@@ -1,19 +1,19 @@
 // Shows that a row which has gone in has nothing left to do, whatever goes in after it. Only proofs
 // use it, so none of it runs.
 import ./account { is_true_account }
-import ./arrivals { has_no_new_rivals, is_step }
+import ../arrivals { has_no_new_rivals, is_step }
 import ./asked { has_manager_of, wish }
-import ./directory { Directory }
-import ./entry { Entry, agree, are_consistent }
-import ./managers {
+import ../directory { Directory }
+import ../entry { Entry, agree, are_consistent }
+import ../managers {
   Managers, a_manager_stays_allowed, a_step_allows_the_same, an_allowed_manager_is_meant,
   like_cells_mean_the_same,
 }
-import ./outcome { Outcome }
-import ./person { Key, Person, Place }
-import ./settings { Settings }
-import ./sheet { Row }
-import ./verdict { satisfies }
+import ../outcome { Outcome }
+import ../person { Key, Person, Place }
+import ../settings { Settings }
+import ../sheet { Row }
+import ../verdict { satisfies }
 
 // Whether each row that went in is satisfied, if manager cells mean what `managers` say.
 pub spec fn are_done(

@@ -1,18 +1,18 @@
 // What must hold when people leave. It's proved for every directory, sheet, choice of settings and
 // set of ticks, of the very preview that the page shows and saves.
-import ../rules/directory { Directory }
-import ../rules/entry { read_entries }
-import ../rules/managers { Managers }
-import ../rules/missing { has_key_of }
-import ../rules/outcome { Tally }
-import ../rules/person { Person, Place }
-import ../rules/plan { Plan, changes_nothing }
-import ../rules/saved { a_second_import_changes_nothing_after_a_reload }
-import ../rules/settings { Settings }
-import ../rules/sheet { Sheet }
-import ../rules/ticks { Ticks }
-import ./leavers { Leaver }
-import ./preview { Preview }
+import ../../rules/directory { Directory }
+import ../../rules/entry { read_entries }
+import ../../rules/managers { Managers }
+import ../../rules/missing { has_key_of }
+import ../../rules/outcome { Tally }
+import ../../rules/person { Person, Place }
+import ../../rules/plan { Plan, changes_nothing }
+import ../../rules/saved { a_second_import_changes_nothing_after_a_reload }
+import ../../rules/settings { Settings }
+import ../../rules/sheet { Sheet }
+import ../../rules/ticks { Ticks }
+import ../leavers { Leaver }
+import ../preview { Preview }
 
 pub proof fn just_the_ticked_who_are_in_no_row_leave(
   before: Directory,

@@ -1,5 +1,5 @@
 // Shows that reporting lines never form a loop. Only proofs use it, so none of it runs.
-import ./person { Person, Place }
+import ../person { Person, Place }
 
 // A level for each person. If everyone is on a deeper level than their manager, then no chain of
 // managers can come back to where it began.

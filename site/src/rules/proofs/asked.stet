@@ -1,11 +1,11 @@
 // What a row asks for, in terms of its cells. Only proofs use it. It's kept apart from entry.stet,
 // which it checks, so that one slip can't change both.
-import ./dates
-import ./ids { is_same_number, number_in, plain_id }
-import ./mention { Mention }
-import ./person { Person, Place, has_handle, known_name_key }
-import ./settings { Role, Settings }
-import ./sheet { Row, tidy }
+import ../dates
+import ../ids { is_same_number, number_in, plain_id }
+import ../mention { Mention }
+import ../person { Person, Place, has_handle, known_name_key }
+import ../settings { Role, Settings }
+import ../sheet { Row, tidy }
 
 // It's none if no column has this role.
 pub spec fn cell_of(row: Row, settings: Settings, role: Role) -> Text? {
