@@ -65,12 +65,12 @@ pub fn name_of(preview: Preview, row: Size) -> Text {
 
 // Whoever had this row's key before the import.
 pub fn listed_as(preview: Preview, row: Size) -> Place? {
-  preview.before.recognize(preview.settings.key, preview.key_of(row))
+  preview.before.one_meant_by(preview.settings.key, preview.key_of(row))
 }
 
 // The people whom a row's ID could mean, if it's none of theirs exactly.
 pub fn lookalikes_for(preview: Preview, row: Size) -> List<Person> {
-  places = preview.before.matches(:id, preview.cell(row, :id))
+  places = preview.before.all_meant_by(:id, preview.cell(row, :id))
   places.map(place => copy preview.before.people[place])
 }
 

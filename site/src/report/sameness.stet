@@ -10,7 +10,7 @@ import ./typos { is_near }
 fn is_same_key(preview: Preview, one: Str, other: Str) -> Bool {
   one.equals_no_case_ascii(other)
     or (is_same_number(one, other)
-      and preview.before.matches(:id, one) == preview.before.matches(:id, other))
+      and preview.before.all_meant_by(:id, one) == preview.before.all_meant_by(:id, other))
 }
 
 // Whether a row's matching key is this one.
@@ -32,7 +32,7 @@ pub fn has_manager(preview: Preview, row: Size, manager: Str) -> Bool {
 pub fn may_be_row_of(preview: Preview, row: Size, place: Place) -> Bool {
   (key, cell) = (preview.settings.key, preview.key_of(row))
   if cell == "" { return preview.after.people[place].tag(key) == "" }
-  preview.after.recognize(key, cell) == place
+  preview.after.one_meant_by(key, cell) == place
 }
 
 // The listed people whom a row may have meant, when its key finds nobody. She gets to choose, so
@@ -43,7 +43,8 @@ pub fn likely_people(preview: Preview, row: Size) -> List<Person> {
     return preview.before.people.filter(person => is_near(name, person.name))
   }
 
-  var places = Key.all.flat_map(key => preview.before.holders(key, preview.cell(row, key.field)))
+  var places =
+    Key.all.flat_map(key => preview.before.find_with_any_zeros(key, preview.cell(row, key.field)))
   places.sort()
   places.dedup()
   places.map(place => copy preview.before.people[place])

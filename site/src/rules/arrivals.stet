@@ -17,7 +17,7 @@ pub fn find_key_changes(directory: Directory, entries: [Entry], key: Key) -> Lis
 
   var gives_up = List.filled(directory.people.size, false)
   for entry in entries {
-    place = directory.find(key, entry.tag) else continue
+    place = directory.find_exact(key, entry.tag) else continue
     if changes_other_key(entry, directory.people[place], key) { gives_up[place] = true }
   }
 
@@ -40,8 +40,8 @@ pub fn list_arrivals(
 
   entries.map(entry => {
     person = described(directory, entry, key)
-    own = directory.find(key, entry.tag)
-    holders = directory.holders(key.other(), person.tag(key.other()))
+    own = directory.find_exact(key, entry.tag)
+    holders = directory.find_with_any_zeros(key.other(), person.tag(key.other()))
     is_blocked =
       holders.all(holder => own != holder) and holders.any(holder => not gives_up[holder])
     Arrival { tag: copy entry.tag, person, is_doubtful: entry.tag == "" or is_blocked }
@@ -66,7 +66,7 @@ pub fn list_mentions(
     cell = entry.values.manager else ""
     var mention = Mention(cell)
     if mention.number is not none
-        and directory.find(:id, cell) is some(holder)
+        and directory.find_exact(:id, cell) is some(holder)
         and (key == :id or not gives_up[holder]) {
       mention.number = none
     }
@@ -77,7 +77,7 @@ pub fn list_mentions(
 
 // The person whom a row is about, as it would leave them.
 pub fn described(directory: Directory, entry: Entry, key: Key) -> Person {
-  match directory.find(key, entry.tag) {
+  match directory.find_exact(key, entry.tag) {
     some(place) => entry.values.applied_to(directory.people[place])
     none => entry.values.applied_to(Person {})
   }

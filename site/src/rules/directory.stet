@@ -1,8 +1,8 @@
-// The staff directory. Every change goes through `put` or `without`, and has to keep the type's
-// claims.
+// The staff directory. An import changes it by `put` and `without`, and `restore` rebuilds a saved
+// one, which may have lookalikes that `put` would refuse. Each has to keep the type's claims.
 import ./ids { number_in, plain_id }
 import ./person { Key, Person, Place }
-import ./proofs/ranks { Ranks, a_boss_ranks_higher, any_ranks_lead_alike }
+import ./proofs/ranks { Ranks, a_boss_has_no_greater_level, any_ranks_lead_alike }
 import ./stayers { Stayers }
 
 part proofs/directory
@@ -70,7 +70,7 @@ pub fn Directory.restore(people: [Person]) -> Directory? {
       if original.people == people { directory.breach(place, person) is none }
     } by {
       if person.manager is some(manager) {
-        a_boss_ranks_higher(
+        a_boss_has_no_greater_level(
           original.ranks, people, directory.ranks, directory.people, manager, place,
         )
       }
@@ -82,7 +82,8 @@ pub fn Directory.restore(people: [Person]) -> Directory? {
   directory
 }
 
-pub fn Directory.find(self, key: Key, tag: Str) -> Place? {
+// Whoever has just this tag, zeros and all.
+pub fn Directory.find_exact(self, key: Key, tag: Str) -> Place? {
   claim if result is some(place) { place < @people.size and @people[place].tag(key) == tag }
   claim if result is none and tag != "" {
     every person in @people { person.tag(key) != tag }
@@ -92,24 +93,24 @@ pub fn Directory.find(self, key: Key, tag: Str) -> Place? {
 }
 
 // Everyone who has this ID or email, with any leading zeros.
-pub fn Directory.holders(self, key: Key, text: Str) -> List<Place> {
+pub fn Directory.find_with_any_zeros(self, key: Key, text: Str) -> List<Place> {
   claim every place: Place { result.has(place) == @holds(place, key, text) }
 
   tag = text.lower_ascii()
   if key == :id and number_in(tag) is some(number) { return @numbers.get(number) else [] }
-  [@find(key, tag) else return []]
+  [@find_exact(key, tag) else return []]
 }
 
 // Everyone whom a row's key can mean. Of lookalikes, that's the one who has it exactly, if any.
-pub fn Directory.matches(self, key: Key, cell: Str) -> List<Place> {
-  [@find(key, cell.lower_ascii()) else return @holders(key, cell)]
+pub fn Directory.all_meant_by(self, key: Key, cell: Str) -> List<Place> {
+  [@find_exact(key, cell.lower_ascii()) else return @find_with_any_zeros(key, cell)]
 }
 
-// The one person whom a row's key means.
-pub fn Directory.recognize(self, key: Key, cell: Str) -> Place? {
+// The person whom a row's key means. It's none if that's nobody, or could be several.
+pub fn Directory.one_meant_by(self, key: Key, cell: Str) -> Place? {
   claim every place: Place {
     (result == place)
-      == (if @find(key, cell.lower_ascii()) is some(exact) {
+      == (if @find_exact(key, cell.lower_ascii()) is some(exact) {
         place == exact
       } else {
         @holds(place, key, cell)
@@ -117,7 +118,7 @@ pub fn Directory.recognize(self, key: Key, cell: Str) -> Place? {
       })
   }
 
-  places = @matches(key, cell)
+  places = @all_meant_by(key, cell)
   first = try places.first()
   if places.all(place => place == first) { first } else { none }
 }
@@ -126,7 +127,7 @@ pub fn Directory.recognize(self, key: Key, cell: Str) -> Place? {
 pub fn Directory.conflict(self, place: Place, person: Person) -> Conflict? {
   claim (result is not none) == @refuses(place, person)
 
-  holders = @holders(:id, person.id)
+  holders = @find_with_any_zeros(:id, person.id)
   if not holders.has(place) and holders.min() is some(holder) { return :taken(:id, holder) }
   @breach(place, person)
 }
@@ -135,8 +136,8 @@ pub fn Directory.conflict(self, place: Place, person: Person) -> Conflict? {
 fn Directory.breach(self, place: Place, person: Person) -> Conflict? {
   claim (result is not none) == @is_broken_by(place, person)
 
-  if @holder(:id, place, person) is some(holder) { return :taken(:id, holder) }
-  if @holder(:email, place, person) is some(holder) { return :taken(:email, holder) }
+  if @find_other_holder(:id, place, person) is some(holder) { return :taken(:id, holder) }
+  if @find_other_holder(:email, place, person) is some(holder) { return :taken(:email, holder) }
   manager = try person.manager
   if manager >= @people.size { return :no_such_manager }
   if @is_at_or_under(manager, place) { return :manager_loop }
@@ -233,8 +234,8 @@ fn Directory.try_put(edit self, place: Place, person: Person) -> Bool {
 }
 
 // Returns who else already has this person's ID or email.
-fn Directory.holder(self, key: Key, place: Place, person: Person) -> Place? {
-  holder = try @find(key, person.tag(key))
+fn Directory.find_other_holder(self, key: Key, place: Place, person: Person) -> Place? {
+  holder = try @find_exact(key, person.tag(key))
   if holder == place { none } else { holder }
 }
 
@@ -244,7 +245,7 @@ fn Directory.is_at_or_under(self, start: Place, boss: Place) -> Bool {
 
   var place = start
   while place != boss {
-    // The climb ends, since each manager is on a higher level than their reports.
+    // The climb ends, since each manager has a lower level than their reports.
     decreases @ranks.levels[place]
 
     place = @people[place].manager else return false

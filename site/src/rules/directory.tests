@@ -9,10 +9,10 @@ fn three() -> Directory {
 }
 
 test "a person is found by either key, and nobody by a blank" {
-  expect three().find(:id, "e-2") == 1
-  expect three().find(:email, "cy@x.org") == 2
-  expect three().find(:email, "e-2") is none
-  expect three().find(:id, "") is none
+  expect three().find_exact(:id, "e-2") == 1
+  expect three().find_exact(:email, "cy@x.org") == 2
+  expect three().find_exact(:email, "e-2") is none
+  expect three().find_exact(:id, "") is none
 }
 
 test "an ID or an email that someone else has is a conflict, whatever its case" {
@@ -32,7 +32,7 @@ test "an email that's given up is free for someone else" {
   var directory = three()
   expect directory.try_put(0, Person { ..ada, email: "boss@x.org" })
   expect directory.try_put(1, Person { ..bo, email: "ada@x.org" })
-  expect directory.find(:email, "ada@x.org") == 1
+  expect directory.find_exact(:email, "ada@x.org") == 1
 }
 
 test "saved people are restored only if they keep the rules" {
@@ -46,8 +46,8 @@ test "saved people are restored only if they keep the rules" {
 test "when people leave, their keys are free and their reports move up past them all" {
   left = small_firm().without(Stayers(4, [1, 2]))
   expect left.people.map(it => (copy it.id, it.manager)) == [("1", none), ("4", 0)]
-  expect left.find(:id, "2") is none and left.find(:email, "sam@x.org") is none
-  expect left.find(:id, "4") == 1 and left.find(:email, "lee@x.org") == 1
+  expect left.find_exact(:id, "2") is none and left.find_exact(:email, "sam@x.org") is none
+  expect left.find_exact(:id, "4") == 1 and left.find_exact(:email, "lee@x.org") == 1
   expect small_firm().without(Stayers(4, [0, 1])).people.map(it => it.manager) == [none, none]
   expect small_firm().without(Stayers(4, [])).people == small_firm().people
   expect small_firm().without(Stayers(4, [0, 1, 2, 3])).people == []
@@ -55,7 +55,7 @@ test "when people leave, their keys are free and their reports move up past them
 
 test "saved lookalikes are restored, and may change, but nobody new may join them" {
   firm = firm_with_lookalikes()
-  expect firm.holders(:id, each("7", "07", "007")) == [0, 1]
+  expect firm.find_with_any_zeros(:id, each("7", "07", "007")) == [0, 1]
   expect firm.conflict(1, Person { ..firm.people[1], title: "Cook" }) is none
   expect firm.conflict(each(2, 3), Person { id: "07" }) == :taken(:id, 0)
 }
@@ -63,7 +63,7 @@ test "saved lookalikes are restored, and may change, but nobody new may join the
 test "a number follows its holder when an ID changes, and when people leave" {
   var firm = padded_firm()
   expect firm.try_put(1, Person { ..firm.people[1], id: "043" })
-  expect firm.holders(:id, "42") == [] and firm.holders(:id, "43") == [1]
+  expect firm.find_with_any_zeros(:id, "42") == [] and firm.find_with_any_zeros(:id, "43") == [1]
   left = firm.without(Stayers(4, [0]))
-  expect left.holders(:id, "7") == [] and left.holders(:id, "0315") == [1]
+  expect left.find_with_any_zeros(:id, "7") == [] and left.find_with_any_zeros(:id, "0315") == [1]
 }

@@ -117,7 +117,7 @@ pub fn Managers.listed(self, row: Size, directory: Directory, present: Place?) -
   found = if answer.candidate is :listed(place) {
     place
   } else {
-    try directory.find(@key, answer.tag)
+    try directory.find_exact(@key, answer.tag)
   }
 
   if @can_mean(row, found, directory.people[found]) { found } else { none }

@@ -42,7 +42,7 @@ pub fn people_in(row: Row, settings: Settings, directory: Directory) -> List<Pla
   }
 
   role: Role = if settings.key == :id { :id } else { :email }
-  directory.matches(settings.key, tidy(row.cell(settings.roles.find(role) else return [])))
+  directory.all_meant_by(settings.key, tidy(row.cell(settings.roles.find(role) else return [])))
 }
 
 pub spec fn is_missing(

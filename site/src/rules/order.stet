@@ -37,12 +37,16 @@ fn find_givers(directory: Directory, entries: [Entry], key: Key) -> List<Size?> 
 
   var rows_by_place = Map<Place, Size>()
   for row, entry in entries {
-    if directory.find(key, entry.tag) is some(place) { rows_by_place[place] = row }
+    if directory.find_exact(key, entry.tag) is some(place) { rows_by_place[place] = row }
   }
 
   entries.map(entry => {
-    holder = try directory.holders(key.other(), entry.values.of_key(key.other())).min()
-    if directory.find(key, entry.tag) == holder { none } else { copy rows_by_place.get(holder) }
+    holder = try directory.find_with_any_zeros(key.other(), entry.values.of_key(key.other())).min()
+    if directory.find_exact(key, entry.tag) == holder {
+      none
+    } else {
+      copy rows_by_place.get(holder)
+    }
   })
 }
 
@@ -58,7 +62,7 @@ fn find_levels(
   claim result.size == entries.size
 
   movers = List.filled_by(entries.size, row => if outcomes[row] == :rejected(:manager_loop) {
-    directory.find(managers.key, entries[row].tag)
+    directory.find_exact(managers.key, entries[row].tag)
   } else {
     none
   })

@@ -217,7 +217,7 @@ pub spec fn already_in(
   row: Size,
   entry: Entry,
 ) -> Place? {
-  place = try directory.find(managers.key, entry.tag)
+  place = try directory.find_exact(managers.key, entry.tag)
   if satisfies(directory.people[place], entry, row, managers, directory) { place } else { none }
 }
 

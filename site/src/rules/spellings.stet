@@ -36,8 +36,8 @@ fn spelling(directory: Directory, id: Str, if_new: Str) -> Text? {
   proved require is_same_number(id, if_new)
   claim if result is some(found) { is_same_number(id, found) }
 
-  if directory.holders(:id, id).is_empty() { return if_new }
-  directory.people[try directory.recognize(:id, id)].id
+  if directory.find_with_any_zeros(:id, id).is_empty() { return if_new }
+  directory.people[try directory.one_meant_by(:id, id)].id
 }
 
 // How the sheet first writes each number. A row that has a problem can't add anyone, so it only

@@ -20,16 +20,16 @@ pub fn judge(
 
   // A row can only change the person who has its key, and only adds someone if nobody has it.
   claim if result is :put(place, _) {
-    place == (directory.find(key, entry.tag) else directory.people.size)
+    place == (directory.find_exact(key, entry.tag) else directory.people.size)
   }
 
   // A row is unchanged just when the directory already says all that it does.
   claim if result is :same(place) {
-    directory.find(key, entry.tag) == place
+    directory.find_exact(key, entry.tag) == place
       and satisfies(directory.people[place], entry, row, managers, directory)
   }
 
-  claim if directory.find(key, entry.tag) is some(place)
+  claim if directory.find_exact(key, entry.tag) is some(place)
       and satisfies(directory.people[place], entry, row, managers, directory) {
     result == :same(place)
   }
@@ -47,7 +47,7 @@ pub fn judge(
   }
 
   if entry.problem is some(problem) { return :reject(problem) }
-  place = directory.find(key, entry.tag) else directory.people.size
+  place = directory.find_exact(key, entry.tag) else directory.people.size
   current = directory.people.get(place) else Person {}
   person = revise(current, entry, directory, managers, row) catch problem {
     return :reject(problem)
@@ -134,7 +134,7 @@ pub spec fn has_grounds(
   entry: Entry,
   key: Key,
 ) -> Bool {
-  place = directory.find(key, entry.tag) else directory.people.size
+  place = directory.find_exact(key, entry.tag) else directory.people.size
   current = directory.people.get(place) else Person {}
   wanted = revision(current, entry, directory, managers, row) else return true
   entry.problem is not none or directory.refuses(place, wanted)

@@ -73,7 +73,7 @@ view KeyChoice() {
       >
         if current.settings.column(by_key.field) is some(column) {
           found = source.sheet.rows.count(
-            row => staff.directory.recognize(by_key, tidy(row.cell(column))) is not none
+            row => staff.directory.one_meant_by(by_key, tidy(row.cell(column))) is not none
           )
           "Recognizes {found.with_noun("row", "rows")}."
         } else {

@@ -114,7 +114,7 @@ pub proof fn an_accepted_row_is_obeyed(
 ) {
   require is_true_account(outcomes, before, after, entries, settings.key)
   require are_consistent(entries, settings.key) and row < entries.size
-  require entries[row].problem is none and after.find(settings.key, entries[row].tag) == place
+  require entries[row].problem is none and after.find_exact(settings.key, entries[row].tag) == place
 
   spec values = entries[row].values
   spec was = before.people.get(place) else Person {}

@@ -3,7 +3,7 @@ part of arrivals
 
 spec fn keeps_other_key(directory: Directory, entries: [Entry], key: Key, holder: Place) -> Bool {
   holder < directory.people.size and every entry in entries {
-    directory.find(key, entry.tag) != holder
+    directory.find_exact(key, entry.tag) != holder
       or not changes_other_key(entry, directory.people[holder], key)
   }
 }
@@ -22,7 +22,7 @@ pub spec fn are_key_changes(
 // Whether a cell is only digits, and is exactly the ID of someone whom no row gives another.
 pub spec fn is_kept_id(directory: Directory, entries: [Entry], key: Key, cell: Str) -> Bool {
   number_in(cell) is not none
-    and directory.find(:id, cell) is some(holder)
+    and directory.find_exact(:id, cell) is some(holder)
     and (key == :id or keeps_other_key(directory, entries, key, holder))
 }
 
@@ -41,7 +41,8 @@ pub spec fn is_mention_of(
 pub spec fn is_doubtful(directory: Directory, entries: [Entry], key: Key, entry: Entry) -> Bool {
   if entry.tag == "" { return true }
   wanted = described(directory, entry, key).tag(key.other())
-  if directory.find(key, entry.tag) is some(own) and directory.holds(own, key.other(), wanted) {
+  if directory.find_exact(key, entry.tag) is some(own)
+      and directory.holds(own, key.other(), wanted) {
     return false
   }
 
@@ -80,7 +81,7 @@ pub spec fn is_step(
   place: Place,
 ) -> Bool {
   entry.problem is none
-    and place == (before.find(key, entry.tag) else before.people.size)
+    and place == (before.find_exact(key, entry.tag) else before.people.size)
     and after.people.size == max(before.people.size, place + 1)
     and entry.values.turn(before.people.get(place) else Person {}, after.people[place])
     and not before.gains_a_lookalike(place, after.people[place].id)
@@ -92,7 +93,8 @@ pub proof fn keys_stay(before: Directory, after: Directory, entry: Entry, key: K
   require entry.sets_its_key(key) and is_step(before, after, entry, key, place)
   claim after.people[place].tag(key) == entry.tag
   claim every tag: Text {
-    after.find(key, tag) == (if tag == entry.tag { some(place) } else { before.find(key, tag) })
+    after.find_exact(key, tag)
+      == (if tag == entry.tag { some(place) } else { before.find_exact(key, tag) })
   }
 }
 

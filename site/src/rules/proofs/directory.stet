@@ -59,7 +59,7 @@ pub proof fn the_people_decide_everything(one: Directory, other: Directory) {
 
 pub spec fn Directory.answers_like(self, other: Directory) -> Bool {
   finds_alike = every key: Key {
-    every tag: Text { @find(key, tag) == other.find(key, tag) }
+    every tag: Text { @find_exact(key, tag) == other.find_exact(key, tag) }
   }
 
   @people == other.people and finds_alike and every place: Place {

@@ -22,7 +22,7 @@ pub spec fn Managers.choice(self, row: Size, directory: Directory, present: Plac
   [answer] = (try @by_row.get(row)).answers else return none
   found = match answer.candidate {
     :listed(place) => place
-    :incoming(_) => try directory.find(@key, answer.tag)
+    :incoming(_) => try directory.find_exact(@key, answer.tag)
   }
 
   if @allow(row, directory, found) { found } else { none }
@@ -182,7 +182,7 @@ proof fn an_exact_id_is_its_holders(
   claim directory.people[who.place].id == cell
   claim has_handle(directory.people[who.place].handles(), who.mention.handle)
 
-  holder = directory.find(:id, cell) else return
+  holder = directory.find_exact(:id, cell) else return
   digits_have_no_case(directory.people[holder].id)
   prove directory.people[holder].handles().has(cell)
   prove has_handle(directory.people[holder].handles(), who.mention.handle)

@@ -125,7 +125,8 @@ pub proof fn each_person_ends_as_their_row_asked(
   prove entries[row].values.are_true_to(sheet.rows[row], settings)
   prove already_in(plan.after, managers, row, entries[row]) == place
   prove satisfies(now, entries[row], row, managers, plan.after)
-  prove entries[row].problem is none and plan.after.find(settings.key, entries[row].tag) == place
+  prove entries[row].problem is none
+    and plan.after.find_exact(settings.key, entries[row].tag) == place
   prove entries[row].values.turn(now, now)
   prove entries[row].values.allow_name(now.name)
   an_accepted_row_is_obeyed(

@@ -1,7 +1,7 @@
 // Shows that reporting lines never form a loop. Only proofs use it, so none of it runs.
 import ../person { Person, Place }
 
-// A level for each person. If everyone is on a deeper level than their manager, then no chain of
+// A level for each person. If each manager has a lower level than their reports, then no chain of
 // managers can come back to where it began.
 pub spec data Ranks { levels: List<Int> }
 
@@ -22,16 +22,16 @@ pub spec fn Ranks.leads_to(self, people: [Person], place: Int, boss: Int) -> Boo
   place == boss or (people[place].manager is some(manager) and @leads_to(people, manager, boss))
 }
 
-// Whoever moves, and all who are under them, sink below the new manager together.
+// Whoever moves, and all who are under them, gain enough levels to pass the new manager.
 pub spec fn Ranks.after_move(self, people: [Person], moved: Int, manager: Place?) -> Ranks {
   require @fit(people)
   require if manager is some(place) { place < people.size }
 
-  drop = if manager is some(place) { @levels[place] + 1 } else { 0 }
-  if moved == people.size { return Ranks { levels: @levels + [drop] } }
+  gain = if manager is some(place) { @levels[place] + 1 } else { 0 }
+  if moved == people.size { return Ranks { levels: @levels + [gain] } }
   Ranks {
     levels: range_list(0, people.size)
-      .map(place => @levels[place] + (if @leads_to(people, place, moved) { drop } else { 0 })),
+      .map(place => @levels[place] + (if @leads_to(people, place, moved) { gain } else { 0 })),
   }
 }
 
@@ -43,7 +43,7 @@ pub spec fn Ranks.among(self, origins: [Place]) -> Ranks {
 }
 
 // `some_lines` is `people` with some of their managers left out.
-pub proof fn a_boss_ranks_higher(
+pub proof fn a_boss_has_no_greater_level(
   ranks: Ranks,
   people: [Person],
   partial: Ranks,
@@ -61,7 +61,7 @@ pub proof fn a_boss_ranks_higher(
   claim if partial.leads_to(some_lines, place, boss) { ranks.levels[boss] <= ranks.levels[place] }
 
   if some_lines[place].manager is some(manager) {
-    a_boss_ranks_higher(ranks, people, partial, some_lines, manager, boss)
+    a_boss_has_no_greater_level(ranks, people, partial, some_lines, manager, boss)
   }
 }
 

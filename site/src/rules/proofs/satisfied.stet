@@ -50,7 +50,7 @@ pub spec fn is_done_if_repeat(
   entry: Entry,
   row: Size,
 ) -> Bool {
-  place = directory.find(managers.key, entry.tag) else return true
+  place = directory.find_exact(managers.key, entry.tag) else return true
   entry.problem is not none
     or satisfies(directory.people[place], entry, row, managers, directory)
     or every outcome in outcomes { outcome.changed_place() != place }
@@ -71,7 +71,7 @@ pub proof fn a_repeat_is_done(
     and are_done(outcomes, now, managers, entries)
   claim is_done_if_repeat(outcomes, now, managers, entries[row], row)
 
-  place = now.find(managers.key, entries[row].tag) else return
+  place = now.find_exact(managers.key, entries[row].tag) else return
   first = outcomes.find_where(outcome => outcome.changed_place() == place) else return
   prove entries[first].tag == entries[row].tag and entries[first].problem is none
   prove agree(entries[first], entries[row])
