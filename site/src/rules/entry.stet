@@ -1,14 +1,14 @@
 // Turns rows of cells into what they ask of the directory. This finds every problem that shows
 // before any row is tried.
 import email { Email }
-import ./proofs/account { is_true_account }
-import ./proofs/asked { cell_of, has_details_of, wish }
 import ./dates
 import ./directory { Directory }
 import ./ids { digits_have_no_case, is_same_number, plain_id, without_zeros }
 import ./outcome { Outcome }
 import ./person { Key, Person, Place }
 import ./problem { Problem }
+import ./proofs/account { is_true_account }
+import ./proofs/asked { cell_of, has_details_of, wish }
 import ./records { is_ditto_mark }
 import ./settings { Role, Settings }
 import ./sheet { Row, Sheet, tidy }

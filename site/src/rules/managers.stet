@@ -5,22 +5,22 @@ import ./arrivals {
   Arrival, Claimant, find_key_changes, has_no_new_rivals, is_kept_id, is_mention_of, is_step,
   keys_stay, list_arrivals, list_mentions,
 }
-import ./proofs/asked { is_meant }
 import ./directory { Directory }
 import ./entry { Entry, agree }
 import ./ids { digits_have_no_case, number_in }
+import ./manager_variants {
+  a_repeat_has_the_same_variants, are_manager_variants, list_manager_variants,
+}
 import ./mention { Mention, Term }
 import ./person { Key, Person, Place, has_handle, known_name_key }
 import ./problem { Candidate }
-import ./spellings {
-  a_repeat_has_the_same_spellings, are_manager_spellings, list_manager_spellings,
-}
+import ./proofs/asked { is_meant }
 
 part proofs/managers
 
-// Rows that repeat each other may write their manager's ID with different zeros. `spellings` has a
-// row for each way, since they all have to mean the same person.
-pub type Managers { pub readonly key: Key, by_row: List<Reference>, spellings: List<List<Size>> }
+// For each row, `variants` has a row for each way in which it and its repeats write their manager's
+// ID.
+pub type Managers { pub readonly key: Key, by_row: List<Reference>, variants: List<List<Size>> }
 
 // `is_current` is false if only doubtful rows or former names answer to the mention.
 type Reference { mention: Mention, answers: List<Answer>, is_current: Bool }
@@ -40,7 +40,7 @@ pub fn Managers.new(directory: Directory, entries: [Entry], key: Key) -> Manager
   Managers {
     key,
     by_row: look_up(directory.people, arrivals, mentions, key),
-    spellings: list_manager_spellings(entries),
+    variants: list_manager_variants(entries),
   }
 }
 
@@ -126,12 +126,12 @@ pub fn Managers.listed(self, row: Size, directory: Directory, present: Place?) -
 // A repeat of this row whose zeros make it mean someone else, as they can with lookalikes, or with
 // a name that's only digits.
 pub fn Managers.dissenter(self, row: Size) -> Size? {
-  @spellings[row].first_where(other => @candidates(other) != @candidates(row))
+  @variants[row].first_where(other => @candidates(other) != @candidates(row))
 }
 
 fn Managers.can_mean(self, row: Size, place: Place, person: Person) -> Bool {
   @by_row[row].can_mean(place, person, @key)
-    and @spellings[row].all(other => @by_row[other].can_mean(place, person, @key))
+    and @variants[row].all(other => @by_row[other].can_mean(place, person, @key))
 }
 
 fn Reference.can_mean(self, place: Place, person: Person, key: Key) -> Bool {

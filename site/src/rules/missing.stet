@@ -1,8 +1,8 @@
 // Finds who's in the directory but not in a sheet that should list everyone.
-import ./proofs/asked { cell_of }
 import ./directory { Directory }
 import ./ids { is_same_number }
 import ./person { Key, Person, Place }
+import ./proofs/asked { cell_of }
 import ./settings { Role, Settings }
 import ./sheet { Row, Sheet, tidy }
 

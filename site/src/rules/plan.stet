@@ -3,18 +3,18 @@
 // One row can clear the way for another, by adding its manager or giving up an email. So the rows
 // are tried round after round, until a round changes nothing. No row goes in twice, so that takes
 // at most one more round than there are rows.
-import ./proofs/account { a_step_keeps_the_account, is_true_account }
 import ./arrivals { has_no_new_rivals, rivals_only_leave }
 import ./directory { Directory }
-import ./proofs/satisfied {
-  a_new_round_undoes_nothing, a_repeat_is_done, a_step_undoes_nothing, are_done, is_done_if_repeat,
-  stay_done,
-}
 import ./entry { Entry, are_consistent, read_entries }
 import ./managers { Managers }
 import ./order { order_rows }
 import ./outcome { Outcome, Tally }
 import ./person { Key, Place }
+import ./proofs/account { a_step_keeps_the_account, is_true_account }
+import ./proofs/satisfied {
+  a_new_round_undoes_nothing, a_repeat_is_satisfied, a_step_undoes_nothing, are_satisfied,
+  is_satisfied_if_repeat, stay_satisfied,
+}
 import ./settings { Settings }
 import ./sheet { Sheet }
 import ./verdict { has_grounds, judge, satisfies }
@@ -49,7 +49,7 @@ pub fn Plan.new(before: Directory, sheet: Sheet, settings: Settings) -> Plan {
     decreases plan.rows_left()
     invariant Plan.try_rows.calls.size + plan.rows_left() <= entries.size
     invariant is_true_account(plan.outcomes, before, plan.after, entries, settings.key)
-    invariant stay_done(plan.outcomes, plan.after, entries, settings.key)
+    invariant stay_satisfied(plan.outcomes, plan.after, entries, settings.key)
     invariant if is_settled(before, entries, settings.key) {
       identical(plan.after, before) and changes_nothing(plan.outcomes)
     }
@@ -63,9 +63,9 @@ pub fn Plan.new(before: Directory, sheet: Sheet, settings: Settings) -> Plan {
 fn Plan.try_rows(edit self, entries: [Entry], key: Key, before: ProofOnly<Directory>) -> Bool {
   proved require are_consistent(entries, key)
   proved require is_true_account(@outcomes, before, @after, entries, key)
-    and stay_done(@outcomes, @after, entries, key)
+    and stay_satisfied(@outcomes, @after, entries, key)
   claim is_true_account(@outcomes, before, @after, entries, key)
-  claim stay_done(@outcomes, @after, entries, key)
+  claim stay_satisfied(@outcomes, @after, entries, key)
   claim if result {
     @rows_left() < old @rows_left() and not is_settled(old @after, entries, key)
   }
@@ -82,7 +82,7 @@ fn Plan.try_rows(edit self, entries: [Entry], key: Key, before: ProofOnly<Direct
   var has_changed = false
   for done, row in order {
     invariant is_true_account(@outcomes, before, @after, entries, key)
-    invariant are_done(@outcomes, @after, managers, entries)
+    invariant are_satisfied(@outcomes, @after, managers, entries)
     invariant @after.people.size >= old @after.people.size
     invariant has_no_new_rivals(old @after, @after, entries, key)
     invariant if has_changed {
@@ -98,7 +98,7 @@ fn Plan.try_rows(edit self, entries: [Entry], key: Key, before: ProofOnly<Direct
     }
 
     if @outcomes[row].is_change() { continue }
-    proof a_repeat_is_done(@outcomes, before, old @after, @after, managers, entries, row)
+    proof a_repeat_is_satisfied(@outcomes, before, old @after, @after, managers, entries, row)
     @try_row(managers, row, entries, key, before)
     if @outcomes[row].is_change() { has_changed = true }
   }
@@ -123,12 +123,12 @@ fn Plan.try_row(
     and is_true_account(@outcomes, before, @after, entries, key)
   proved require managers.fit(@after, entries.size)
   proved require managers.key == key and row < entries.size and not @outcomes[row].is_change()
-  proved require are_done(@outcomes, @after, managers, entries)
-    and is_done_if_repeat(@outcomes, @after, managers, entries[row], row)
+  proved require are_satisfied(@outcomes, @after, managers, entries)
+    and is_satisfied_if_repeat(@outcomes, @after, managers, entries[row], row)
   claim @outcomes.size == entries.size
     and @outcomes == (old @outcomes).with_item_at(row, @outcomes[row])
   claim is_true_account(@outcomes, before, @after, entries, key)
-  claim are_done(@outcomes, @after, managers, entries)
+  claim are_satisfied(@outcomes, @after, managers, entries)
   claim has_no_new_rivals(old @after, @after, entries, key)
   claim if @outcomes[row].is_change() {
     not has_nothing_to_do(old @after, managers, row, entries[row])

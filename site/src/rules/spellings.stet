@@ -1,6 +1,7 @@
-// Deals with a sheet that writes one ID with different leading zeros.
+// A sheet may write a person's own ID with any leading zeros. Its spelling is the zeros that the
+// directory has, or will have.
 import ./directory { Directory }
-import ./entry { Entry, Values, agree }
+import ./entry { Entry, Values }
 import ./ids { digits_have_no_case, is_same_number, number_in }
 import ./person { Place }
 
@@ -55,48 +56,6 @@ fn first_spellings(entries: [Entry]) -> Map<Text, Text> {
   }
 
   firsts
-}
-
-// For each row whose manager cell is only digits, one row for each way in which the rows with its
-// key write that number.
-pub fn list_manager_spellings(entries: [Entry]) -> List<List<Size>> {
-  claim are_manager_spellings(result, entries)
-
-  var found = Map<(Text, Text), List<Size>>()
-  for row, entry in entries {
-    invariant every _, rows in found {
-      every it in rows { it < row }
-    }
-
-    invariant every earlier in entries[..row] {
-      if key_and_manager(earlier) is some(both) {
-        found.get(both) is some(rows)
-          and any it in rows { entries[it].values.manager == earlier.values.manager }
-      }
-    }
-
-    edit rows = found.get_or_insert(key_and_manager(entry) else continue, [])
-    if rows.all(it => entries[it].values.manager != entry.values.manager) { rows.push(row) }
-  }
-
-  entries.map(entry => if key_and_manager(entry) is some(both) { copy found[both] } else { [] })
-}
-
-fn key_and_manager(entry: Entry) -> (Text, Text)? {
-  (entry.tag, try number_in(try entry.values.manager))
-}
-
-// Whether each row's list has its own spelling, and is the same as that of each row that it
-// repeats.
-pub spec fn are_manager_spellings(lists: [List<Size>], entries: [Entry]) -> Bool {
-  lists.size == entries.size and every row, entry in entries {
-    (every it in lists[row] { it < entries.size })
-      and (every other, repeat in entries {
-        key_and_manager(repeat) != key_and_manager(entry) or lists[other] == lists[row]
-      })
-      and (key_and_manager(entry) is none
-        or any it in lists[row] { entries[it].values.manager == entry.values.manager })
-  }
 }
 
 spec fn has_spelling_for(firsts: Map<Text, Text>, entry: Entry) -> Bool {

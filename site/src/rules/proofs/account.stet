@@ -1,6 +1,5 @@
 // What it means for an import's outcomes to be true. Only proofs use it, so none of it runs.
 import ../arrivals { is_step, keys_stay }
-import ./asked { has_details_of }
 import ../directory { Directory }
 import ../entry { Entry, agree, are_consistent }
 import ../ids { is_same_number }
@@ -8,6 +7,7 @@ import ../outcome { Outcome }
 import ../person { Key, Person, Place }
 import ../settings { Settings }
 import ../sheet { Row }
+import ./asked { has_details_of }
 
 // Whether the additions and updates are exactly what differs between two directories. So no other
 // row, and in particular no reject, has changed anything.

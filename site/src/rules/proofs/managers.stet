@@ -7,7 +7,7 @@ pub spec fn Managers.allow(self, row: Size, directory: Directory, place: Place) 
   opaque
 
   @cell_allows(row, directory, place)
-    and @spellings.get(row) is some(others)
+    and @variants.get(row) is some(others)
     and every other in others { @cell_allows(other, directory, place) }
 }
 
@@ -30,8 +30,8 @@ pub spec fn Managers.choice(self, row: Size, directory: Directory, present: Plac
 
 pub spec fn Managers.are_for(self, directory: Directory, entries: [Entry], key: Key) -> Bool {
   @key == key
-    and are_manager_spellings(@spellings, entries)
-    and known_spellings(entries) == @spellings
+    and are_manager_variants(@variants, entries)
+    and known_variants(entries) == @variants
     and @by_row.size == entries.size
     and every row, reference in @by_row {
       is_mention_of(reference.mention, directory, entries, key, entries[row].values.manager else "")
@@ -44,13 +44,13 @@ pub spec fn Managers.are_for(self, directory: Directory, entries: [Entry], key: 
 }
 
 // The result is optional so that proofs needn't show that it returns.
-fn known_spellings(entries: [Entry]) -> List<List<Size>>? { list_manager_spellings(entries) }
+fn known_variants(entries: [Entry]) -> List<List<Size>>? { list_manager_variants(entries) }
 
 // Whether every person and row that's a candidate exists.
 pub spec fn Managers.fit(self, directory: Directory, rows: Size) -> Bool {
   @by_row.size == rows
-    and @spellings.size == rows
-    and (every others in @spellings {
+    and @variants.size == rows
+    and (every others in @variants {
       every other in others { other < rows }
     })
     and every reference in @by_row { are_in_range(reference.answers, directory.people.size, rows) }
@@ -203,8 +203,8 @@ pub proof fn like_cells_mean_the_same(
   require agree(entries[row], entries[other])
   claim managers.allow(other, directory, place)
 
-  a_repeat_has_the_same_spellings(managers.spellings, entries, row, other)
-  alike = managers.spellings[row].first_where(
+  a_repeat_has_the_same_variants(managers.variants, entries, row, other)
+  alike = managers.variants[row].first_where(
     it => entries[it].values.manager == entries[other].values.manager
   ) else row
   equal_cells_allow_the_same(managers, seen, directory, entries, key, alike, other, place)

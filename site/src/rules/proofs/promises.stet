@@ -1,9 +1,6 @@
 // The three rules of SPEC.md, and then what each pile means. They're proved for every directory,
 // sheet and choice of settings.
-import ./account { an_accepted_row_is_obeyed, is_true_account }
-import ./asked { has_details_of, has_manager_of, wish }
 import ../directory { Directory }
-import ./satisfied { a_satisfied_row_has_its_manager }
 import ../entry { are_consistent, read_entries, rows_read_the_same_afterward }
 import ../managers { Managers }
 import ../outcome { Tally }
@@ -12,6 +9,9 @@ import ../plan { Plan, already_in, stands }
 import ../settings { Settings }
 import ../sheet { Sheet }
 import ../verdict { has_grounds, satisfies }
+import ./account { an_accepted_row_is_obeyed, is_true_account }
+import ./asked { has_details_of, has_manager_of, wish }
+import ./satisfied { a_satisfied_row_has_its_manager }
 
 pub proof fn every_row_is_counted(before: Directory, sheet: Sheet, settings: Settings) {
   claim if Plan(before, sheet, settings) returns plan {

@@ -1,8 +1,6 @@
 // Shows that a row which has gone in has nothing left to do, whatever goes in after it. Only proofs
 // use it, so none of it runs.
-import ./account { is_true_account }
 import ../arrivals { has_no_new_rivals, is_step }
-import ./asked { has_manager_of, wish }
 import ../directory { Directory }
 import ../entry { Entry, agree, are_consistent }
 import ../managers {
@@ -14,9 +12,11 @@ import ../person { Key, Person, Place }
 import ../settings { Settings }
 import ../sheet { Row }
 import ../verdict { satisfies }
+import ./account { is_true_account }
+import ./asked { has_manager_of, wish }
 
 // Whether each row that went in is satisfied, if manager cells mean what `managers` say.
-pub spec fn are_done(
+pub spec fn are_satisfied(
   outcomes: [Outcome],
   directory: Directory,
   managers: Managers,
@@ -31,19 +31,19 @@ pub spec fn are_done(
 }
 
 // The same, when the manager cells are looked up afresh.
-pub spec fn stay_done(
+pub spec fn stay_satisfied(
   outcomes: [Outcome],
   directory: Directory,
   entries: [Entry],
   key: Key,
 ) -> Bool {
   if Managers(directory, entries, key) returns managers {
-    are_done(outcomes, directory, managers, entries)
+    are_satisfied(outcomes, directory, managers, entries)
   }
 }
 
 // Whether a row is satisfied, if it could go in and is about someone who's already been changed.
-pub spec fn is_done_if_repeat(
+pub spec fn is_satisfied_if_repeat(
   outcomes: [Outcome],
   directory: Directory,
   managers: Managers,
@@ -56,7 +56,7 @@ pub spec fn is_done_if_repeat(
     or every outcome in outcomes { outcome.changed_place() != place }
 }
 
-pub proof fn a_repeat_is_done(
+pub proof fn a_repeat_is_satisfied(
   outcomes: [Outcome],
   before: Directory,
   seen: Directory,
@@ -68,8 +68,8 @@ pub proof fn a_repeat_is_done(
   require are_consistent(entries, managers.key) and row < entries.size
   require is_true_account(outcomes, before, now, entries, managers.key)
   require managers.are_for(seen, entries, managers.key)
-    and are_done(outcomes, now, managers, entries)
-  claim is_done_if_repeat(outcomes, now, managers, entries[row], row)
+    and are_satisfied(outcomes, now, managers, entries)
+  claim is_satisfied_if_repeat(outcomes, now, managers, entries[row], row)
 
   place = now.find_exact(managers.key, entries[row].tag) else return
   first = outcomes.find_where(outcome => outcome.changed_place() == place) else return
@@ -90,14 +90,14 @@ pub proof fn a_step_undoes_nothing(
   row: Size,
   place: Place,
 ) {
-  require are_done(outcomes, before, managers, entries) and row < entries.size
+  require are_satisfied(outcomes, before, managers, entries) and row < entries.size
   require outcome.changed_place() == place
     and every other in outcomes { other.changed_place() != place }
   require entries[row].sets_its_key(managers.key)
     and is_step(before, after, entries[row], managers.key, place)
   require after.people[place].remembers(before.people.get(place) else Person {})
   require satisfies(after.people[place], entries[row], row, managers, before)
-  claim are_done(outcomes.with_item_at(row, outcome), after, managers, entries)
+  claim are_satisfied(outcomes.with_item_at(row, outcome), after, managers, entries)
 
   a_step_allows_the_same(managers, before, after, entries[row], place)
 }
@@ -110,9 +110,9 @@ pub proof fn a_new_round_undoes_nothing(
   entries: [Entry],
   key: Key,
 ) {
-  require managers.are_for(seen, entries, key) and are_done(outcomes, now, managers, entries)
+  require managers.are_for(seen, entries, key) and are_satisfied(outcomes, now, managers, entries)
   require has_no_new_rivals(seen, now, entries, key)
-  claim stay_done(outcomes, now, entries, key)
+  claim stay_satisfied(outcomes, now, entries, key)
 
   if Managers(now, entries, key) returns later {
     prove every row in 0..entries.size {

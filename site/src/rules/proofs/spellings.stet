@@ -97,19 +97,6 @@ proof fn a_spelling_stays(
   }
 }
 
-pub proof fn a_repeat_has_the_same_spellings(
-  lists: [List<Size>],
-  entries: [Entry],
-  row: Size,
-  other: Size,
-) {
-  require are_manager_spellings(lists, entries) and row < entries.size and other < entries.size
-  require entries[other].tag == entries[row].tag and agree(entries[row], entries[other])
-  claim lists[other] == lists[row]
-  claim entries[other].values.manager == entries[row].values.manager
-    or any it in lists[row] { entries[it].values.manager == entries[other].values.manager }
-}
-
 pub proof fn a_sole_holder_decides(
   directory: Directory,
   written: [Entry],

@@ -1,6 +1,5 @@
 // What must hold when a spreadsheet drops or adds leading zeros. It's proved for every directory,
 // sheet and choice of settings. ids.stet proves which IDs are the same number.
-import ./asked { cell_of }
 import ../directory { Directory }
 import ../entry { a_number_is_read_as_its_holders, read_entries }
 import ../ids { digits_have_no_case, is_same_number, plain_id }
@@ -9,6 +8,7 @@ import ../person { Place }
 import ../plan { Plan, already_in }
 import ../settings { Settings }
 import ../sheet { Sheet }
+import ./asked { cell_of }
 
 pub proof fn zeros_never_rewrite_an_id(
   before: Directory,
