@@ -5,6 +5,7 @@ import ../rules/repairs { Repairs }
 import ../rules/settings { Blanks, Settings }
 import ../rules/sheet { Sheet }
 import ./causes { group_rejects }
+import ./fixtures { card, preview_of }
 import ./reasons { columns_at_fault, reason }
 
 const cells: List<Text> = [
@@ -34,8 +35,7 @@ test "any reject has a group, a reason, and either a cell to edit or a row to wa
     if extra is some(pick) and pick > 6 { text.add(",{cells[pick]}") }
   }
 
-  sheet = Sheet.read(text, true)
-  preview = Preview(small_firm(), sheet, Settings { ..Settings.guess(sheet), key, blanks })
+  preview = preview_of(text, key: key, blanks: blanks)
   rejects = group_rejects(preview.outcomes).flat_map(group => copy group.rejects)
   expect rejects.size == preview.tally().rejected
   for reject in rejects {
@@ -43,21 +43,15 @@ test "any reject has a group, a reason, and either a cell to edit or a row to wa
     expect reject.root != reject.row or columns_at_fault(preview, reject.row, reject.problem) != []
     for fix in suggest_fixes(preview, reject.row) {
       expect fix.edits.all(it => it.cells.size >= 5)
-      expect fix.edits.any(it => it.cells != sheet.rows[it.row].cells)
+      expect fix.edits.any(it => it.cells != preview.sheet.rows[it.row].cells)
     }
   }
 }
 
 test "a fix that would change nothing isn't offered" {
   // The second row's ID is also two people's name, so writing it again wouldn't settle anything.
-  sheet = Sheet.read("ID,Manager\n2,Sam Lee\nSam Lee,", true)
-  fixes = suggest_fixes(Preview(small_firm(), sheet, Settings.guess(sheet)), 0)
+  fixes = suggest_fixes(preview_of("ID,Manager\n2,Sam Lee\nSam Lee,"), 0)
   expect fixes.map(fix => fix.label) == ["Cook (3)", "Porter (4)"]
-}
-
-fn preview_of(text: Str, key: Key, blanks: Blanks) -> Preview {
-  sheet = Sheet.read(text, true)
-  Preview(small_firm(), sheet, Settings { ..Settings.guess(sheet), key, blanks })
 }
 
 fn with_fix(preview: Preview, fix: Fix) -> Preview {
@@ -83,7 +77,9 @@ test "no run of suggestions adds someone again, if their row has their ID or the
   keys = if key == :id { "9,{email}" } else { "{id},new@x.org" }
   rows = "{id},{email},Bo Diaz\n{keys},{names_for_bo[name]},{dates_and_managers[other_faults]}"
 
-  var tries: List<Preview> = [preview_of("ID,Email,Name,Started,Manager\n{rows}", key, blanks)]
+  var tries: List<Preview> = [
+    preview_of("ID,Email,Name,Started,Manager\n{rows}", key: key, blanks: blanks),
+  ]
   while tries.pop() is some(preview) {
     expect preview.outcomes[1] is not :added(_)
     for fix in suggest_fixes(preview, 1) { tries.push(with_fix(preview, fix)) }
@@ -104,7 +100,7 @@ test "a suggestion to keep something leaves the person as they were, whoever els
 ) {
   others = "ada@x.org,{new_ids[ids[0]]},Ada Byron,,\nbo@x.org,{new_ids[ids[1]]},Bo Diaz,,"
   text = "Email,ID,Name,Title,Manager\n{others}\nsam@x.org,{faulty_rows[fault]}"
-  preview = preview_of(text, :email, blanks)
+  preview = preview_of(text, key: :email, blanks: blanks)
   [keep] = suggest_fixes(preview, 2) else panic("there's nothing else to suggest")
   expect with_fix(preview, keep).outcomes[2] == :unchanged(2)
 }
@@ -166,8 +162,7 @@ test "a row that's told apart is still offered any other key, and whatever leave
 }
 
 test "keeping one row's version doesn't drop the extra cells of several others" {
-  preview =
-    preview_of("ID,Name,Title\n9,Ann,Cook\n9,Ann,Chef,Leeds\n9,Ann,Head,York", :id, :leave_alone)
+  preview = preview_of("ID,Name,Title\n9,Ann,Cook\n9,Ann,Chef,Leeds\n9,Ann,Head,York")
   expect preview.outcomes[0] is :rejected(:duplicate(_)) and suggest_fixes(preview, 0) == []
 }
 
@@ -180,7 +175,7 @@ test "a suggestion drops cells from several rows only if all those cells are bla
     text.add("\n9{if has_one_key { 0 } else { at }},Ann,Job {at}{row_endings[each(0..7)]}")
   }
 
-  preview = preview_of(text, :id, :leave_alone)
+  preview = preview_of(text)
   rows = preview.sheet.rows
   for row in 0..3 {
     for fix in suggest_fixes(preview, row) {
@@ -191,34 +186,29 @@ test "a suggestion drops cells from several rows only if all those cells are bla
   }
 }
 
-// The first row's reason, and then each suggestion with the rows that it mends.
-fn first_card(before: Directory, text: Str) -> List<Text> {
-  sheet = Sheet.read(text, true)
-  preview = Preview(before, sheet, Settings.guess(sheet))
-  :rejected(problem) = preview.outcomes[0] else panic("it's a reject")
-  [reason(preview, 0, problem)] + suggest_fixes(preview, 0)
-    .map(fix => "{fix.label}: {fix.edits.map(it => "{it.row}").join(" ")}")
-}
-
 test "a reject is known for whom it is, without its ID's zeros" {
-  expect first_card(padded_firm(), "ID,Title\n42,#N/A")[1..] == ["Keep Cook: 0"]
-  expect first_card(padded_firm(), "ID,Title\n42,Chef\n042,Head")
+  expect card(preview_of("ID,Title\n42,#N/A", before: padded_firm()), 0)[1..] == ["Keep Cook: 0"]
+  expect card(preview_of("ID,Title\n42,Chef\n042,Head", before: padded_firm()), 0)
     == ["Row 3 has the same employee ID, but differs in Title.", "Keep row 2’s version: 0 1"]
 }
 
 test "an ID that could be either lookalike offers both, and a fix for one spares the other" {
-  expect first_card(firm_with_lookalikes(), "ID,Title\n07,Chef") == [
+  expect card(preview_of("ID,Title\n07,Chef", before: firm_with_lookalikes()), 0) == [
     "“07” could be Ann Roe (007) or Bo Diaz (7).",
     "It’s Ann Roe (007): 0",
     "It’s Bo Diaz (7): 0",
   ]
-  expect first_card(firm_with_lookalikes(), "ID,Name,Title\n7,Al,Chef\n007,Al,Chef\n7,Al,Head")[1..]
-    == ["Keep row 2’s version: 0 2"]
+  expect card(
+    preview_of("ID,Name,Title\n7,Al,Chef\n007,Al,Chef\n7,Al,Head", before: firm_with_lookalikes()),
+    0,
+  )[1..] == ["Keep row 2’s version: 0 2"]
 }
 
 test "a manager's zeros are only blamed for a disagreement if they make it someone else" {
-  expect first_card(padded_firm(), "ID,Title,Manager\n42,Chef,7\n42,Head,007")[0]
+  expect card(preview_of("ID,Title,Manager\n42,Chef,7\n42,Head,007", before: padded_firm()), 0)[0]
     == "Row 3 has the same employee ID, but differs in Title."
-  expect first_card(firm_with_lookalikes(), "ID,Title,Manager\n8,Chef,7\n8,Chef,007")[0]
-    == "Row 3 has the same employee ID, but differs in Manager."
+  expect card(
+    preview_of("ID,Title,Manager\n8,Chef,7\n8,Chef,007", before: firm_with_lookalikes()),
+    0,
+  )[0] == "Row 3 has the same employee ID, but differs in Manager."
 }

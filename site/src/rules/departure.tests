@@ -1,5 +1,6 @@
 // Compares imports that have leavers with a slow model of the rules, which knows people by their
 // IDs.
+import ../report/fixtures { preview_of }
 import ../report/preview { Preview }
 import ./person { Key }
 import ./settings { Blanks }
@@ -109,26 +110,18 @@ test "just the ticked who are in no row leave, and the review shows all that hap
 }
 
 // Person 2 reports to person 1, who reports to person 0.
-fn chain_without(leavers: [Place], text: Str, blanks: Blanks = :leave_alone) -> Preview {
-  before = firm_of(List.filled_by(3, who => Member { boss: max(0, who - 1), is_ticked: false }))
-  var ticks = Ticks()
-  ticks.set(before, leavers, true)
-  sheet = Sheet.read(text, true)
-  Preview(
-    before,
-    sheet,
-    Settings { ..Settings.guess(sheet), blanks, scope: :everyone },
-    ticks: ticks,
-  )
+fn chain() -> Directory {
+  firm_of(List.filled_by(3, who => Member { boss: max(0, who - 1), is_ticked: false }))
 }
 
 test "a move makes an update of a row, and not of its repeat" {
-  preview = chain_without([1], "ID,Title\n2,Cook\n2,Cook")
+  preview = preview_of("ID,Title\n2,Cook\n2,Cook", before: chain(), leavers: [1])
   expect preview.outcomes == [:updated(1), :unchanged(1)]
   expect preview.changes(1).map(it => "{it.was} to {it.now}") == ["Person 1 (1) to Person 0 (0)"]
 }
 
 test "a manager who leaves with nobody above isn't counted among what blanks erase" {
-  expect chain_without([0, 1], "ID,Title\n2,Cook").erased_count() == 0
-  expect chain_without([1], "ID,Manager\n2,", blanks: :erase).erased_count() == 1
+  expect preview_of("ID,Title\n2,Cook", before: chain(), leavers: [0, 1]).erased_count() == 0
+  expect preview_of("ID,Manager\n2,", before: chain(), blanks: :erase, leavers: [1]).erased_count()
+    == 1
 }
