@@ -2,7 +2,7 @@ import csv
 import test_tabs { css, open_tab }
 import unicode
 import ./sample/sample
-import ./views/helpers { paste_over, review_rows, review_sample }
+import ./views/helpers { ask_to_empty_directory, paste_over, review_rows, review_sample }
 
 with test_tabs
 
@@ -104,18 +104,9 @@ test "nothing else that she does after an import changes the saved directory" {
       }
 
       tab.type("ID in row 3", "E-9")
-      for button in [
-        "Retry rejects",
-        "Match",
-        "Erase",
-        "Directory",
-        "Empty it, to load your own",
-        "Cancel",
-        "Restore the sample",
-        "Cancel",
-        "Close",
-        "Paste",
-      ] {
+      for button in ["Retry rejects", "Match", "Erase"] { tab.click(button) }
+      ask_to_empty_directory(tab)
+      for button in ["Cancel", "Restore the sample", "Cancel", "Close", "Paste"] {
         tab.click(button)
       }
 

@@ -1,16 +1,11 @@
 import test_tabs { css, open_tab, role }
-import ./helpers { review_sample, sum_of }
+import ./helpers { empty_directory, review_sample, sum_of }
 
 with test_tabs
 
 test "she can empty the directory, load her own, and see who reports to whom" {
   tab = open_tab("/")
-  tab.click("Directory")
-  tab.click("Empty it, to load your own")
-  tab.click("Remove everyone")
-  expect tab.is_visible("Nobody yet. Import your staff list to fill it.")
-  tab.click("Close")
-
+  empty_directory(tab)
   tab.paste(
     "Spreadsheet rows",
     "Email,Name,Manager\nc@x.org,Cy,Bo\nb@x.org,Bo,Ann\na@x.org,Ann,\nd@x.org,Di,Ann",

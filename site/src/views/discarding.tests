@@ -1,6 +1,6 @@
 // When she's asked "Discard your repairs?".
 import test_tabs { BrowserTab, css, open_tab }
-import ./helpers { paste_over, review_rows, review_sample, sum_of, tell_apart }
+import ./helpers { paste_over, restore_sample, review_rows, review_sample, sum_of, tell_apart }
 
 with test_tabs
 
@@ -138,15 +138,14 @@ fn do_work(tab: BrowserTab, work: Work) -> Bool {
   buttons: List<Str> = match work {
     :typed | :told_apart => []
     :taken_back => ["Undo the repair of row 2"]
-    :imported => ["Retry rejects", "Import 1 row"]
+    :imported | :directory_replaced => ["Retry rejects", "Import 1 row"]
     :still_failing => ["Retry rejects", "Finish"]
     :import_undone => ["Retry rejects", "Import 1 row", "Undo this import"]
-    :directory_replaced => [
-      "Retry rejects", "Import 1 row", "Directory", "Restore the sample", "Replace", "Close",
-    ]
   }
 
-  for button in buttons + ["Paste"] { tab.click(button) }
+  for button in buttons { tab.click(button) }
+  if work == :directory_replaced { restore_sample(tab) }
+  tab.click("Paste")
   work is not :taken_back | :imported
 }
 

@@ -4,8 +4,8 @@ import test_tabs { BrowserTab, css, open_tab }
 import ../report/files { directory_file }
 import ../sample/sample
 import ./helpers {
-  chart_in, download, headcount, paste_over, review_everyone, review_rows, sum_of, tick, ticked_ids,
-  match_rows,
+  chart_in, download, empty_directory, headcount, match_rows, paste_over, restore_sample,
+  review_everyone, review_rows, sum_of, tick, ticked_ids,
 }
 
 with test_tabs
@@ -226,17 +226,8 @@ test "leavers.csv ends with the sheet or the directory, wherever its people were
       expect leaver_ids(tab) == ["E-117"]
       tab.click("Start a new import")
     }
-    :empty_directory => for button in [
-      "Directory",
-      "Empty it, to load your own",
-      "Remove everyone",
-      "Close",
-    ] {
-      tab.click(button)
-    }
-    :restore_directory => for button in ["Directory", "Restore the sample", "Replace", "Close"] {
-      tab.click(button)
-    }
+    :empty_directory => empty_directory(tab)
+    :restore_directory => restore_sample(tab)
   }
 
   paste_over(tab, just_callum)

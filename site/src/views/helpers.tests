@@ -52,6 +52,22 @@ pub fn paste_over(tab: BrowserTab, text: Str) {
   tab.paste("Spreadsheet rows", text)
 }
 
+// Leaves the directory's dialog open, with its question showing.
+pub fn ask_to_empty_directory(tab: BrowserTab) {
+  for button in ["Directory", "Empty it, to load your own"] { tab.click(button) }
+}
+
+pub fn empty_directory(tab: BrowserTab) {
+  ask_to_empty_directory(tab)
+  tab.click("Remove everyone")
+  expect tab.is_visible("Nobody yet. Import your staff list to fill it.")
+  tab.click("Close")
+}
+
+pub fn restore_sample(tab: BrowserTab) {
+  for button in ["Directory", "Restore the sample", "Replace", "Close"] { tab.click(button) }
+}
+
 pub fn download(tab: BrowserTab, name: Str) -> Text {
   tab.click("Download {name}")
   file = tab.downloads().last() else panic("nothing was downloaded")

@@ -1,6 +1,7 @@
 import test_tabs { becomes_true, css, open_tab, role }
 import ./helpers {
-  match_rows, match_sample, missing_ids, paste_over, review_everyone, sum_of, tick, ticked_ids,
+  empty_directory, match_rows, match_sample, missing_ids, paste_over, restore_sample,
+  review_everyone, sum_of, tick, ticked_ids,
 }
 
 with test_tabs
@@ -129,17 +130,8 @@ test "ticks lapse for good when she says that it's some of the staff, or empties
   expect missing_ids(tab).size == 17 and ticked_ids(tab) == []
 
   tick(tab, ["E-116"])
-  for button in [
-    "Directory",
-    "Empty it, to load your own",
-    "Remove everyone",
-    "Restore the sample",
-    "Replace",
-    "Close",
-  ] {
-    tab.click(button)
-  }
-
+  empty_directory(tab)
+  restore_sample(tab)
   expect missing_ids(tab).size == 17 and ticked_ids(tab) == []
 }
 

@@ -1,7 +1,7 @@
 // Takes IDs that have lost or gained leading zeros through the whole page.
 import csv
 import test_tabs { BrowserTab, css, open_tab, role }
-import ./helpers { download, missing_ids, sum_of, tick }
+import ./helpers { chart_in, download, empty_directory, missing_ids, sum_of, tick }
 
 with test_tabs
 
@@ -15,10 +15,7 @@ const four_people = """
 
 fn open_with_four_people() -> BrowserTab {
   tab = open_tab("/")
-  for button in ["Directory", "Empty it, to load your own", "Remove everyone", "Close"] {
-    tab.click(button)
-  }
-
+  empty_directory(tab)
   tab.paste("Spreadsheet rows", four_people)
   for button in ["Review", "Import 4 rows"] { tab.click(button) }
   tab
@@ -28,11 +25,6 @@ fn match_anew(tab: BrowserTab, text: Str) {
   tab.click("Start a new import")
   tab.paste("Spreadsheet rows", text)
   tab.click("Match columns")
-}
-
-// Each person's ID and their manager's, as in "00042 under 00007".
-fn chart_in(tab: BrowserTab, file: Str) -> List<Text> {
-  csv.rows(download(tab, file), ',')[1..].map(cells => "{cells[0]} under {cells[7]}")
 }
 
 test "a list that has lost its zeros finds everyone, and changes no ID" {
