@@ -2,9 +2,54 @@ import csv
 import test_tabs { css, open_tab }
 import unicode
 import ./sample/sample
-import ./views/helpers { ask_to_empty_directory, paste_over, review_rows, review_sample }
+import ./views/helpers {
+  ask_to_empty_directory, download, paste_over, review_rows, review_sample, sum_of,
+}
 
 with test_tabs
+
+const readme_sheet = """
+  ID,Name,Email,Job title,Manager
+  E-201,Priya Nair,priya at alder.example,Head of Digital,Ingrid Halvorsen
+  E-202,Jonas Becker,jonas@alder.example,Web Developer,Priya Nair
+  E-114,Omar Haddad,,Senior Accountant,
+  E-118,Callum Reid,,Driver,
+  E-203,Yara Mansour,yara@alder.example,Buyer,Pat Green
+  """
+
+test "README.md's example runs just as it's shown" {
+  set_time_limit(2m)
+  tab = open_tab("/")
+  tab.paste("Spreadsheet rows", readme_sheet)
+  expect tab.texts(css(".found")) == ["5 rows in 5 columns"]
+  tab.click("Match columns")
+  expect tab.texts(css(".outlook")) == ["0 to add, 1 to update, 1 unchanged, 3 rejected"]
+
+  tab.click("Preview")
+  expect tab.texts(css(".cause h2, .reject h3")) == [
+    "Email isn’t valid 1", "Priya Nair", "Manager not found 1", "Yara Mansour",
+    "Manager was also rejected 1", "Jonas Becker",
+  ]
+
+  tab.click("Use priya@alder.example")
+  expect tab.texts(css(".reject.ready h3")) == ["Priya Nair", "Jonas Becker"]
+  expect tab.texts(css(".outlook")) == ["2 of 3 rejects would now go through."]
+  tab.click("Retry rejects")
+  expect sum_of(tab) == "2 additions, 1 update, 1 unchanged, 1 reject, 5 rows pasted"
+  tab.click("1 update")
+  expect tab.texts(css(".changes li")) == ["Job title Accountant Senior Accountant"]
+
+  tab.click("Import 3 rows")
+  expect tab.texts(css(".parcel h2")) == ["20 people in the directory", "1 row still fails"]
+  expect download(tab, "directory.csv").lines().size == 21
+  expect download(tab, "rejects.csv").trim_prefix("\u{feff}").lines() == [
+    `"Source row","Why it failed","ID","Name","Email","Job title","Manager"`,
+    `"6","Nobody goes by “Pat Green”.","E-203","Yara Mansour","yara@alder.example","Buyer","Pat Green"`,
+  ]
+
+  tab.click("Keep repairing")
+  expect sum_of(tab) == "0 additions, 0 updates, 4 unchanged, 1 reject, 5 rows pasted"
+}
 
 test "the sum holds after any clicking and typing" {
   set_time_limit(180s)
