@@ -19,10 +19,10 @@ pub fn has_repairs_to_lose() -> Bool {
   // Any other repair matters if it hasn't gone in, and its row is only out of sight for now.
   if current.repairs.is_empty() or progress.saved.repairs.are_imported { return false }
 
-  // Every row is, until she has mended or confirmed the text.
+  // Every row is out of sight while the text is empty, can't be read or isn't confirmed.
   if not wizard.can_go_to(:columns) { return true }
 
-  // So is one that changing the header checkbox would bring back. The rest have lapsed.
+  // Otherwise only the header checkbox can be hiding one, and any other repair has lapsed.
   shown = current.repairs.numbers_in(source.sheet)
   current.repairs.numbers_in(source.switched_sheet()).any(number => not shown.has(number))
 }
